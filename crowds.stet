@@ -1,0 +1,3 @@
+// Blends a table's records into small crowds, so that no row stands out on the chosen columns.
+
+pub module
