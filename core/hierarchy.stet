@@ -121,6 +121,12 @@ pub spec fn Hierarchy.covers(self, ancestor: Int, category: Int) -> Bool {
       and @covers(ancestor, parent))
 }
 
+pub proof fn covering_is_transitive(hierarchy: Hierarchy, top: Int, middle: Int, bottom: Int) {
+  claim if hierarchy.covers(top, middle) and hierarchy.covers(middle, bottom) {
+    hierarchy.covers(top, bottom)
+  }
+}
+
 // Returns the lowest category that covers both, or none if they're in different trees.
 internal fn Hierarchy.common_ancestor(self, a: Category, b: Category) -> Category? {
   claim if result is some(found) { @covers(found, a) and @covers(found, b) }
