@@ -5,7 +5,7 @@
 pub type Category = Size
 
 // Every Hierarchy has this category, for cells with nothing in them. It's a tree by itself.
-const blank: Category = 0
+pub const blank: Category = 0
 
 pub type Hierarchy { nodes: List<Node>, by_name: Map<Text, Category> }
   // A parent comes before its children, so there's no cycle.

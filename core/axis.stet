@@ -1,0 +1,102 @@
+// Measures the detail that a column loses when rows are blended. Every kind of column is scaled so
+// that a cell loses 1, on average, if nothing is left to tell it from the others. That's what lets
+// losses in different columns be added up.
+
+import ./categories { Categories }
+import ./column { Column }
+import ./hierarchy { blank }
+import ./numbers { Numbers }
+
+// The lists have an item for each row of the table.
+pub type Axis =
+  // For averages, in standard deviations. A cell loses the square of how far it moves.
+  | spread(List<F64>)
+  // For ranges, from 0 to 1. A cell loses its range's width.
+  | width(List<F64>)
+  // For categories. A cell loses the breadth that it gains.
+  | tree(Tree)
+
+// A category's breadth counts the column's different values that it covers, and is scaled so that
+// rising from one of them to all of them gains 1. So branches that no row uses make no difference.
+pub data Tree { categories: Categories, breadths: List<F64> }
+
+// The scale comes only from the rows that will be released, or else one outlier that's withheld
+// would make the others' losses look small.
+pub fn Axis.of(column: Column, released: [Size]) -> Axis {
+  match column {
+    :averaged(numbers) => :spread(standard_scores(numbers, released))
+    :ranged(numbers) => :width(fractions_of_span(numbers, released))
+    :categorized(categories) => :tree(Tree { categories, breadths: breadths(categories, released) })
+  }
+}
+
+// Blanks are all at 0. They only meet each other, so they lose nothing.
+fn fractions_of_span(numbers: Numbers, released: [Size]) -> List<F64> {
+  var fractions = List.filled(numbers.cells.size, 0.0)
+  whole = numbers.range(released) else return fractions
+  span = whole.high.sub(whole.low)
+  if span.is_zero() { return fractions }
+
+  for row in released {
+    cell = numbers.cells[row] else continue
+    fractions[row] = cell.sub(whole.low).divide_to_float(span) else panic("it's from 0 to 1")
+  }
+
+  fractions
+}
+
+fn standard_scores(numbers: Numbers, released: [Size]) -> List<F64> {
+  fractions = fractions_of_span(numbers, released)
+  filled = released.filter(row => numbers.cells[row] is not none)
+  if filled.all(row => fractions[row] == 0.0) { return fractions }
+
+  deviation = (squared_error(fractions, filled) / F64(filled.size)).sqrt()
+  fractions.map(fraction => fraction / deviation)
+}
+
+fn breadths(categories: Categories, released: [Size]) -> List<F64> {
+  var counts = List.filled(categories.hierarchy.size(), 0)
+  for row in released { counts[categories.cells[row]] = 1 }
+  counts[blank] = 0
+  others = counts.sum() - 1
+  if others < 1 { return List.filled(counts.size, 0.0) }
+
+  // Children come after their parents, so each count is complete before it's passed up.
+  for category in reverse 0..counts.size {
+    if categories.hierarchy.parent(category) is some(parent) { counts[parent] += counts[category] }
+  }
+
+  counts.map(count => F64(count) / F64(others))
+}
+
+// Returns what a group's cells lose in all, if they're blended.
+pub fn Axis.loss(self, group: [Size]) -> F64 {
+  require not group.is_empty()
+
+  match self {
+    :spread(scores) => squared_error(scores, group)
+    :width(fractions) => width(fractions, group) * F64(group.size)
+    :tree(tree) => tree.breadth_gained(group)
+  }
+}
+
+fn squared_error(positions: [F64], group: [Size]) -> F64 {
+  // Measuring from one of the group makes the answer exactly 0 if they're all equal.
+  origin = positions[group[0]]
+  mean = group.sum(row => positions[row] - origin) / F64(group.size)
+  group.sum(row => (positions[row] - origin - mean).powi(2))
+}
+
+fn width(positions: [F64], group: [Size]) -> F64 {
+  var low = F64.infinity(), high = -F64.infinity()
+  for row in group {
+    (low, high) = (min(low, positions[row]), max(high, positions[row]))
+  }
+
+  high - low
+}
+
+fn Tree.breadth_gained(self, group: [Size]) -> F64 {
+  shared = @breadths[@categories.ancestor(group)]
+  group.sum(row => shared - @breadths[@categories.cells[row]])
+}
