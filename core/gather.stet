@@ -1,0 +1,29 @@
+// Forms the first groups. Working from the outside in keeps the outliers from being left to the
+// end, when their only companions would be each other.
+
+import ./axis { Axis }
+import ./pool { Pool }
+
+// Repeatedly groups the most remote row with its closest companions. The last group takes all that
+// are left, since they can't make two.
+pub fn gather(rows: [Size], axes: [Axis], min_size: Size) -> List<List<Size>> {
+  require 1 <= min_size <= rows.size
+  claim every group in result { min_size <= group.size < 2 * min_size }
+
+  var pool = Pool.of(rows, axes), groups = List<List<Size>>()
+  while pool.rows.size >= 2 * min_size {
+    decreases pool.rows.size
+
+    var group = List<Size>()
+
+    // Going backward, a removal never moves a row that's still to be removed.
+    for position in reverse pool.closest(pool.most_remote(), min_size) {
+      group.push(pool.remove(position))
+    }
+
+    groups.push(group)
+  }
+
+  groups.push(pool.rows)
+  groups
+}

@@ -1,0 +1,135 @@
+// A set of rows that can be searched by distance. The distance between two rows is what they would
+// lose if they were blended as a pair.
+//
+// Every search visits every row, so the pool keeps a dense copy of each column.
+
+import math
+import ./axis { Axis, Tree }
+import ./hierarchy { Category }
+
+// A row's *position* is its index in `rows` and in each strip. Positions change as rows are
+// removed.
+pub type Pool { pub readonly rows: List<Size>, strips: List<Strip> }
+
+type Strip = spread(List<F64>) | width(List<F64>) | tree(TreeStrip)
+
+// Each row has a code, which is an index into `categories` and `counts`. That way a distance is
+// worked out once for each category, and not for each row.
+type TreeStrip { tree: read Tree, codes: List<Size>, categories: List<Category>, counts: List<Int> }
+
+// In each column, the rows have to be of one family.
+pub fn Pool.of(rows: [Size], axes: [Axis]) -> Pool {
+  var strips = List<Strip>()
+  for axis in axes {
+    strips.push(match axis {
+      :spread(scores) => :spread(rows.map(row => scores[row]))
+      :width(fractions) => :width(rows.map(row => fractions[row]))
+      :tree(tree) => :tree(TreeStrip.of(rows, tree))
+    })
+  }
+
+  Pool { rows, strips }
+}
+
+fn TreeStrip.of(rows: [Size], tree: Tree) -> TreeStrip {
+  var code_of = Map<Category, Size>()
+  codes = rows.map(row => code_of.get_or_insert(tree.categories.cells[row], code_of.size))
+  var counts = List.filled(code_of.size, 0)
+  for code in codes { counts[code] += 1 }
+  TreeStrip { tree, codes, categories: code_of.keys(), counts }
+}
+
+// Returns the position of the row that's furthest from the pool's center.
+pub fn Pool.most_remote(self) -> Size {
+  @distances_from(:center).find_max_by(distance => distance) else panic("the pool has rows")
+}
+
+// Returns the positions of the `count` rows that are closest to the one at `position`, counting
+// that row itself. They're in order of position.
+pub fn Pool.closest(self, position: Size, count: Size) -> List<Size> {
+  require 1 <= count <= @rows.size
+  claim result.size == count
+
+  distances = @distances_from(:row(position))
+  var best = Heap.of(List.filled_by(count, at => (distances[at], Size(at))), is_further)
+  var limit = furthest(best)
+  for at in count..distances.size {
+    if distances[at] < limit {
+      best.replace_first((distances[at], at), is_further)
+      limit = furthest(best)
+    }
+  }
+
+  best.unordered().map(((_, at)) => at).sorted()
+}
+
+fn is_further(a: (F64, Size), b: (F64, Size)) -> Bool { a > b }
+
+fn furthest(best: Heap<(F64, Size)>) -> F64 { best.unordered()[0].0 }
+
+// Removes the row at `position` and returns it. The last row takes its place.
+pub fn Pool.remove(edit self, position: Size) -> Size {
+  for edit strip in @strips {
+    match edit strip {
+      :spread(values) | :width(values) => values.swap_remove(position)
+      :tree(coded) => coded.counts[coded.codes.swap_remove(position)] -= 1
+    }
+  }
+
+  @rows.swap_remove(position)
+}
+
+// The center has the mean of each column of numbers, and the commonest of each column's categories.
+type Origin = center | row(Size)
+
+fn Pool.distances_from(self, origin: Origin) -> List<F64> {
+  var distances = List.filled(@rows.size, 0.0)
+  for strip in @strips {
+    match strip {
+      :spread(scores) => add_spreads(edit distances, scores, origin.number_in(scores))
+      :width(fractions) => add_widths(edit distances, fractions, origin.number_in(fractions))
+      :tree(coded) => coded.add_distances(edit distances, origin.category_in(coded))
+    }
+  }
+
+  distances
+}
+
+fn Origin.number_in(self, values: [F64]) -> F64 {
+  match self {
+    :center => math.sum(values) / F64(values.size)
+    :row(position) => values[position]
+  }
+}
+
+fn Origin.category_in(self, strip: TreeStrip) -> Category {
+  strip.categories[
+    match self {
+      :center => strip.counts.find_max_by(count => count) else panic("the pool has rows")
+      :row(position) => strip.codes[position]
+    }
+  ]
+}
+
+simd fn add_spreads(edit distances: [F64], scores: [F64], origin: F64) {
+  require scores.size == distances.size
+
+  for at, score in scores { distances[at] += 0.5 * (score - origin) * (score - origin) }
+}
+
+simd fn add_widths(edit distances: [F64], fractions: [F64], origin: F64) {
+  require fractions.size == distances.size
+
+  for at, fraction in fractions { distances[at] += 2.0 * (fraction - origin).abs() }
+}
+
+fn TreeStrip.add_distances(self, edit distances: [F64], origin: Category) {
+  require @codes.size == distances.size
+
+  breadths = @tree.breadths
+  by_code = @categories.map(category => {
+    2.0 * breadths[@tree.categories.join(origin, category)] - breadths[origin] - breadths[category]
+  })
+
+  for at, code in @codes { distances[at] += by_code[code] }
+}

@@ -1,0 +1,35 @@
+import ./samples { Person, Town, axes_of, first_rows, numbers_axis }
+
+test "the most remote number is the furthest from the mean of those that are left" {
+  axes = [numbers_axis([0, 40, 41, 42, 55, 100], each(:average, :range))]
+  var pool = Pool.of(first_rows(6), axes)
+  expect pool.remove(pool.most_remote()) == 5
+  expect pool.remove(pool.most_remote()) == 0
+  expect pool.remove(pool.most_remote()) == 4
+}
+
+test "the most remote category is the furthest from the commonest of those that are left" {
+  towns: List<Town> = [:york, :york, :york, :leeds, :dover, :dover]
+  axes = axes_of(towns.map(town => Person { age: 0, income: 0, town }))
+  var pool = Pool.of(first_rows(6), axes)
+  expect pool.rows[pool.most_remote()] == 4
+  for row in 0..2 { _ = pool.remove(row) }
+  expect pool.rows[pool.most_remote()] is 2 | 3
+}
+
+test "the closest rows are those that lose least as a pair" (people: List<Person>, count: u8) {
+  if people.size < 2 { return }
+  axes = axes_of(people)
+  var pool = Pool.of(first_rows(people.size), axes)
+  _ = pool.remove(0)
+
+  for origin, origin_row in pool.rows {
+    losses = pool.rows.map(row => axes.sum(axis => axis.loss([origin_row, row])))
+    closest = pool.closest(origin, 1 + Int(count) % pool.rows.size)
+    expect Set.of(closest).size == closest.size
+
+    for other, loss in losses {
+      expect closest.has(other) or closest.all(chosen => losses[chosen] <= loss + 1e-9)
+    }
+  }
+}
