@@ -1,0 +1,171 @@
+// Writes the blended rows. The rules about what's released are proved here, whatever the groups
+// are.
+
+import ./column { Column }
+
+// `rows[i]` was made from the original row `sources[i]`.
+pub data Release { rows: List<List<Text>>, sources: List<Size>, withheld: List<Size> }
+
+// Replaces each row's cells in the chosen columns with its group's, and withholds the rows that
+// aren't in a group. `columns` has none for a column that wasn't chosen.
+pub fn release(rows: [List<Text>], columns: [Column?], groups: [List<Size>]) -> Release {
+  require every row in rows { row.size == columns.size }
+
+  // A row's chosen cells are shared by at least as many rows as its group has.
+  claim every row in result.rows {
+    any group in groups {
+      result.rows.count(other => agree(row, other, columns)) >= group.size
+    }
+  }
+
+  claim result.sources.size == result.rows.size
+  claim every at, source in result.sources {
+    source < rows.size and keeps_other_cells(rows[source], result.rows[at], columns)
+  }
+
+  // A row's chosen cells are the ones that were worked out for a group that the row is in.
+  claim every at, source in result.sources {
+    any group in groups {
+      group.has(source) and shows(result.rows[at], shared_cells(columns, group))
+    }
+  }
+
+  claim is_rising(result.sources)
+  claim every row in 0..rows.size { result.sources.has(row) != result.withheld.has(row) }
+  claim every row in 0..rows.size { result.withheld.has(row) == not is_grouped(row, groups) }
+
+  labels = label_rows(rows.size, groups)
+  shared = groups.map(group => shared_cells(columns, group))
+
+  var blended = List<List<Text>>(), sources = List<Size>(), withheld = List<Size>()
+  for source, label in labels {
+    invariant every group in 0..groups.size {
+      blended.count(row => shows(row, shared[group])) >= labels[..source].count(l => l == group)
+    }
+
+    invariant sources.size == blended.size
+    invariant every at, done in sources {
+      done < source
+        and labels[done] is some(group)
+        and shows(blended[at], shared[group])
+        and keeps_other_cells(rows[done], blended[at], columns)
+    }
+
+    invariant is_rising(sources)
+    invariant every row in withheld { row < source }
+    invariant every row in 0..source { sources.has(row) == (labels[row] is not none) }
+    invariant every row in 0..source { withheld.has(row) == (labels[row] is none) }
+
+    if label is some(group) {
+      blended.push(overlay(rows[source], shared[group]))
+      sources.push(source)
+    } else {
+      withheld.push(source)
+    }
+  }
+
+  prove every at, row in blended {
+    labels[sources[at]] is some(group)
+      and blended.count(other => agree(row, other, columns)) >= groups[group].size
+  } by {
+    if labels[sources[at]] is some(group) {
+      showing_rows_agree(blended, row, shared[group], columns)
+    }
+  }
+
+  Release { rows: blended, sources, withheld }
+}
+
+// Returns the index of each row's group.
+fn label_rows(row_count: Size, groups: [List<Size>]) -> List<Size?> {
+  claim result.size == row_count
+  claim every index, group in groups { result.count(l => l == index) == group.size }
+  claim every index, group in groups {
+    every row in group { row < row_count and result[row] == index }
+  }
+
+  claim every row, label in result {
+    if label is some(index) { index < groups.size and groups[index].has(row) }
+  }
+
+  var labels = List<Size?>.filled(row_count, none)
+  for index, group in groups {
+    invariant every done in 0..index { labels.count(l => l == done) == groups[done].size }
+    invariant every done in 0..index {
+      every row in groups[done] { row < row_count and labels[row] == done }
+    }
+
+    invariant every row, label in labels {
+      if label is some(done) { done < index and groups[done].has(row) }
+    }
+
+    for at, row in group {
+      invariant every done in 0..index { labels.count(l => l == done) == groups[done].size }
+      invariant labels.count(l => l == index) == at
+      invariant every done in 0..index {
+        every member in groups[done] { member < row_count and labels[member] == done }
+      }
+
+      invariant every member in group[..at] { member < row_count and labels[member] == index }
+      invariant every member, label in labels {
+        if label is some(done) { done <= index and groups[done].has(member) }
+      }
+
+      // A row that was counted twice would leave its group too small.
+      if labels[row] is not none { panic("no row is in a group twice, or in two groups") }
+      labels[row] = index
+    }
+  }
+
+  labels
+}
+
+fn shared_cells(columns: [Column?], group: [Size]) -> List<Text?> {
+  claim result.size == columns.size
+  claim every at, column in columns { (result[at] is none) == (column is none) }
+
+  columns.map(column => column?.shared_cell(group))
+}
+
+fn overlay(row: [Text], shared: [Text?]) -> List<Text> {
+  require row.size == shared.size
+  claim shows(result, shared)
+  claim every at, cell in shared {
+    if cell is none { result[at] == row[at] }
+  }
+
+  List.filled_by(row.size, at => shared[at] else row[at])
+}
+
+// Whether two rows are the same in every chosen column.
+pub spec fn agree(a: [Text], b: [Text], columns: [Column?]) -> Bool {
+  every at, column in columns {
+    if column is not none { a.get(at) == b.get(at) }
+  }
+}
+
+pub spec fn keeps_other_cells(original: [Text], blended: [Text], columns: [Column?]) -> Bool {
+  blended.size == original.size and every at, column in columns {
+    if column is none { blended.get(at) == original.get(at) }
+  }
+}
+
+pub spec fn is_rising(rows: [Size]) -> Bool {
+  every at in 1..rows.size { rows[at - 1] < rows[at] }
+}
+
+pub spec fn is_grouped(row: Int, groups: [List<Size>]) -> Bool {
+  any group in groups { group.has(row) }
+}
+
+spec fn shows(row: [Text], shared: [Text?]) -> Bool {
+  row.size == shared.size and every at, cell in shared {
+    if cell is some(text) { row[at] == text }
+  }
+}
+
+proof fn showing_rows_agree(rows: [List<Text>], row: [Text], shared: [Text?], columns: [Column?]) {
+  require shows(row, shared), shared.size == columns.size
+  require every at, column in columns { (shared[at] is none) == (column is none) }
+  claim rows.count(other => agree(row, other, columns)) >= rows.count(other => shows(other, shared))
+}
