@@ -2,7 +2,117 @@
 
 pub module
 
+import ./core/axis { Axis }
+import ./core/cohorts { viable_cohorts }
+import ./core/column
+import ./core/field { is_chosen, read_columns }
+import ./core/gather { gather }
 import ./core/hierarchy
+import ./core/problem
+import ./core/release { agree, release }
 
+pub type Field = field.Field
+pub type Method = column.Method
 pub type Hierarchy = hierarchy.Hierarchy
 pub type HierarchyProblem = hierarchy.HierarchyProblem
+pub type Problem = problem.Problem
+pub type Cell = problem.Cell
+
+// Only `rows` is meant to be shared. The rest is for the table's keeper.
+pub data Blended {
+  // The released rows, in their original order.
+  rows: List<List<Text>>,
+  // For each released row, its index in the original table.
+  sources: List<Size>,
+  // The indexes of the original rows that weren't released, in order.
+  withheld: List<Size>,
+  // For each column of the header, the share of its detail that was lost, from 0 to 1.
+  distortions: List<F64>,
+}
+
+// Gathers similar rows into groups of at least `min_size`, and gives each group's rows the same
+// values in the columns that `fields` names. `rows` doesn't include the header.
+pub fn blend(header: [Text], rows: [List<Text>], fields: [Field], min_size: Int) -> Blended
+    fails Problem {
+  // Nobody stands out.
+  claim if succeeds {
+    every row in result.rows {
+      result.rows.count(other => look_alike(row, other, header, fields)) >= min_size
+    }
+  }
+
+  // Other fields are untouched.
+  claim if succeeds {
+    result.sources.size == result.rows.size and every at, source in result.sources {
+      source < rows.size and keeps_other_fields(rows[source], result.rows[at], header, fields)
+    }
+  }
+
+  // Each row is either released once, in its original order, or listed as withheld.
+  claim if succeeds {
+    (every at in 1..result.sources.size { result.sources[at - 1] < result.sources[at] })
+      and every row in 0..rows.size { result.sources.has(row) != result.withheld.has(row) }
+  }
+
+  if min_size < 1 { fail :min_size_below_one }
+  columns = read_columns(header, rows, fields)
+  chosen = columns.filter_map(column => column)
+  cohorts = viable_cohorts(rows.size, chosen, min_size)
+  kept = cohorts.flat_map(cohort => cohort)
+  axes = chosen.map(column => Axis.of(column, kept))
+
+  var groups = List<List<Size>>()
+  for cohort in cohorts {
+    invariant every group in groups { group.size >= min_size }
+
+    groups.append(gather(cohort, axes, min_size))
+  }
+
+  released = release(rows, columns, groups)
+  prove every row in released.rows {
+    released.rows.count(other => look_alike(row, other, header, fields)) >= min_size
+  } by {
+    count_same(
+      released.rows,
+      other => look_alike(row, other, header, fields),
+      other => agree(row, other, columns),
+    )
+  }
+
+  Blended {
+    rows: released.rows,
+    sources: released.sources,
+    withheld: released.withheld,
+    distortions: distortions(columns, axes, groups),
+  }
+}
+
+// `axes` has an item for each column that was chosen.
+fn distortions(columns: [column.Column?], axes: [Axis], groups: [List<Size>]) -> List<F64> {
+  var shares = List.filled(columns.size, 0.0), next_axis = 0
+  for at, column in columns {
+    if column is none { continue }
+    shares[at] = axes[next_axis].distortion(groups)
+    next_axis += 1
+  }
+
+  shares
+}
+
+// Whether two rows are the same in all the chosen fields.
+spec fn look_alike(a: [Text], b: [Text], header: [Text], fields: [Field]) -> Bool {
+  every at, name in header {
+    if is_chosen(name, fields) { a.get(at) == b.get(at) }
+  }
+}
+
+spec fn keeps_other_fields(
+  original: [Text],
+  blended: [Text],
+  header: [Text],
+  fields: [Field],
+) -> Bool {
+  blended.size == original.size and every at, name in header {
+    is_chosen(name, fields) or blended.get(at) == original.get(at)
+  }
+}

@@ -80,6 +80,15 @@ pub fn Axis.loss(self, group: [Size]) -> F64 {
   }
 }
 
+// Returns what the groups' cells lose on average, from 0 to 1.
+pub fn Axis.distortion(self, groups: [List<Size>]) -> F64 {
+  if groups.is_empty() { return 0.0 }
+  mean = groups.sum(group => @loss(group)) / F64(groups.sum(group => group.size))
+
+  // Rounding can take a total loss a hair past 1.
+  min(mean, 1.0)
+}
+
 fn squared_error(positions: [F64], group: [Size]) -> F64 {
   // Measuring from one of the group makes the answer exactly 0 if they're all equal.
   origin = positions[group[0]]

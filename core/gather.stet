@@ -6,7 +6,7 @@ import ./pool { Pool }
 
 // Repeatedly groups the most remote row with its closest companions. The last group takes all that
 // are left, since they can't make two.
-pub fn gather(rows: [Size], axes: [Axis], min_size: Size) -> List<List<Size>> {
+pub fn gather(rows: [Size], axes: [Axis], min_size: Int) -> List<List<Size>> {
   require 1 <= min_size <= rows.size
   claim every group in result { min_size <= group.size < 2 * min_size }
 

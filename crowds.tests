@@ -1,0 +1,82 @@
+const header: List<Text> = ["age", "town", "income", "illness"]
+
+fn fields() -> List<Field> {
+  towns = Hierarchy.of([
+    ["Leeds", "Yorkshire", "England"],
+    ["York", "Yorkshire", "England"],
+    ["Dover", "Kent", "England"],
+    ["Lyon", "France"],
+  ])
+
+  [
+    Field { column: "income", method: :average },
+    Field { column: "age", method: :range },
+    Field { column: "town", method: :ancestor(towns) },
+  ]
+}
+
+fn rows_of(lines: [Str]) -> List<List<Text>> {
+  lines.map(line => line.split(',').map(cell => "{cell}"))
+}
+
+test "similar rows are blended, and each column's distortion is measured" {
+  rows = rows_of(["20,Leeds,10,flu", "60,Dover,50,gout", "24,York,30,cold", "56,Dover,70,flu"])
+  blended = blend(header, rows, fields(), 2)
+  expect blended.rows == rows_of([
+    "20..24,Yorkshire,20,flu",
+    "56..60,Dover,60,gout",
+    "20..24,Yorkshire,20,cold",
+    "56..60,Dover,60,flu",
+  ])
+
+  expect blended.sources == [0, 1, 2, 3] and blended.withheld == []
+  expect blended.distortions.map(share => share.to_fixed(6))
+    == ["0.100000", "0.250000", "0.200000", "0.000000"]
+}
+
+test "a row is withheld if too few others share its tree or its blanks" {
+  rows = rows_of([
+    "20,Leeds,10,a",
+    "21,Lyon,10,b",
+    ",York,10,c",
+    "22,Leeds,,d",
+    "23,Dover,10,e",
+    ",York,20,f",
+  ])
+
+  blended = blend(header, rows, fields(), 2)
+  expect blended.withheld == [1, 3] and blended.sources == [0, 2, 4, 5]
+  expect blended.rows
+    == rows_of(["20..23,England,10,a", ",York,15,c", "20..23,England,10,e", ",York,15,f"])
+}
+
+test "a table that's smaller than one group is withheld whole" {
+  rows = rows_of(["20,Leeds,10,a", "20,Leeds,10,b"])
+  blended = blend(header, rows, fields(), each(3, Int.max_value()))
+  expect blended.rows == [] and blended.withheld == [0, 1]
+  expect blended.distortions == [0.0, 0.0, 0.0, 0.0]
+}
+
+test "an empty table blends to an empty one" {
+  blended = blend(header, [], fields(), 3)
+  expect blended.rows == [] and blended.withheld == []
+}
+
+test "groups of one lose nothing" {
+  rows = rows_of(["20,Leeds,10.5,a", "60,Lyon,-3,b", "21,York,7,c"])
+  blended = blend(header, rows, fields(), 1)
+  expect blended.rows == rows and blended.distortions == [0.0, 0.0, 0.0, 0.0]
+}
+
+test "a minimum below one is refused" {
+  expect blend(header, [], fields(), each(0, -1, Int.min_value())) fails :min_size_below_one
+}
+
+test "a message says where a bad cell is, and not what it holds" {
+  _ = blend(header, rows_of(["20,Leeds,10,a", "20,Secret,10,b"]), fields(), 2) catch e {
+    expect "{e}" == `"town" in rows[1] isn't in its hierarchy`
+    return
+  }
+
+  expect false
+}
