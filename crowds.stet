@@ -8,6 +8,7 @@ import ./core/column
 import ./core/field { is_chosen, read_columns }
 import ./core/gather { gather }
 import ./core/hierarchy
+import ./core/improve { improve }
 import ./core/problem
 import ./core/release { agree, release }
 
@@ -65,7 +66,9 @@ pub fn blend(header: [Text], rows: [List<Text>], fields: [Field], min_size: Int)
   for cohort in cohorts {
     invariant every group in groups { group.size >= min_size }
 
-    groups.append(gather(cohort, axes, min_size))
+    var gathered = gather(cohort, axes, min_size)
+    improve(edit gathered, axes)
+    groups.append(gathered)
   }
 
   released = release(rows, columns, groups)

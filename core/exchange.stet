@@ -11,6 +11,9 @@ const units_per_cell = 1e9
 // A smaller gain could be just a rounding error.
 const least_gain = 10
 
+// Whether an exchange with this estimated gain, in cells, has a chance of being kept.
+pub fn is_worth_trying(gain: F64) -> Bool { gain * units_per_cell >= F64(least_gain) }
+
 // The place of one row in a list of groups.
 pub data Seat { group: Size, member: Size }
 

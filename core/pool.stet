@@ -44,6 +44,11 @@ pub fn Pool.most_remote(self) -> Size {
   @distances_from(:center).find_max_by(distance => distance) else panic("the pool has rows")
 }
 
+// Returns the row that's nearest to the pool's center.
+pub fn Pool.central_row(self) -> Size {
+  @rows[@distances_from(:center).find_min_by(distance => distance) else panic("the pool has rows")]
+}
+
 // Returns the positions of the `count` rows that are closest to the one at `position`, counting
 // that row itself. They're in order of position.
 pub fn Pool.closest(self, position: Size, count: Size) -> List<Size> {

@@ -1,0 +1,99 @@
+// Improves groups by exchanges, until no exchange between two neighboring groups would help.
+
+import ./axis { Axis }
+import ./estimate { Side }
+import ./exchange { Seat, group_loss, is_worth_trying, same_sizes, total_loss, try_exchange }
+import ./pool { Pool }
+
+// Groups that are far apart seldom gain from an exchange, and trying every pair would take much
+// longer than gathering does.
+const neighbor_count = 16
+
+// The groups have to be of one cohort.
+pub fn improve(edit groups: List<List<Size>>, axes: [Axis]) {
+  claim same_sizes(groups, old groups)
+  claim groups == old groups or total_loss(groups, axes) < total_loss(old groups, axes)
+
+  pairs = neighboring_pairs(groups, axes)
+
+  // A pair is only worth another look if one of its groups changed in the last pass.
+  var is_fresh = List.filled(groups.size, true)
+  loop {
+    invariant same_sizes(groups, old groups)
+    invariant groups == old groups or total_loss(groups, axes) < total_loss(old groups, axes)
+    decreases total_loss(groups, axes)
+
+    spec before = groups
+    var changed = List.filled(groups.size, false), has_improved = false
+    for (a, b) in pairs {
+      invariant same_sizes(groups, before)
+      invariant if has_improved {
+        total_loss(groups, axes) < total_loss(before, axes)
+      } else {
+        groups == before
+      }
+
+      if (is_fresh[a] or is_fresh[b]) and improve_pair(edit groups, a, b, axes) {
+        (changed[a], changed[b], has_improved) = (true, true, true)
+      }
+    }
+
+    if not has_improved { return }
+    is_fresh = changed
+  }
+}
+
+// Offers each member of group `a` its best exchange with `b`, and returns whether any was made.
+fn improve_pair(edit groups: List<List<Size>>, a: Size, b: Size, axes: [Axis]) -> Bool {
+  claim same_sizes(groups, old groups)
+  claim if result {
+    total_loss(groups, axes) < total_loss(old groups, axes)
+  } else {
+    groups == old groups
+  }
+
+  if group_loss(groups[a], axes) == 0 and group_loss(groups[b], axes) == 0 { return false }
+
+  var ours = Side.of(groups[a], axes), theirs = Side.of(groups[b], axes), has_improved = false
+  for member in 0..groups[a].size {
+    invariant same_sizes(groups, old groups)
+    invariant if has_improved {
+      total_loss(groups, axes) < total_loss(old groups, axes)
+    } else {
+      groups == old groups
+    }
+
+    offer = ours.best_offer(member, theirs)
+    if not is_worth_trying(offer.gain) { continue }
+    partner = Seat { group: b, member: offer.member }
+    if try_exchange(edit groups, Seat { group: a, member }, partner, axes) {
+      (ours, theirs) = (Side.of(groups[a], axes), Side.of(groups[b], axes))
+      has_improved = true
+    }
+  }
+
+  has_improved
+}
+
+fn neighboring_pairs(groups: [List<Size>], axes: [Axis]) -> Set<(Size, Size)> {
+  var pairs = Set<(Size, Size)>()
+  all = List.filled_by(groups.size, at => Size(at))
+  lossy = all.filter(at => group_loss(groups[at], axes) > 0)
+  if lossy.is_empty() { return pairs }
+  add_neighbors(edit pairs, all, groups, axes)
+
+  // Where many rows are alike, groups that lose nothing can hide the others from each other.
+  if lossy.size < all.size { add_neighbors(edit pairs, lossy, groups, axes) }
+  pairs
+}
+
+// Pairs each of the groups that `among` lists with its nearest others there.
+fn add_neighbors(edit pairs: Set<(Size, Size)>, among: [Size], groups: [List<Size>], axes: [Axis]) {
+  centers = Pool.of(among.map(at => Pool.of(groups[at], axes).central_row()), axes)
+  for position, group in among {
+    for neighbor in centers.closest(position, min(neighbor_count + 1, among.size)) {
+      other = among[neighbor]
+      if other != group { pairs.add((min(group, other), max(group, other))) }
+    }
+  }
+}
