@@ -34,6 +34,18 @@ test "similar rows are blended, and each column's distortion is measured" {
     == ["0.100000", "0.250000", "0.200000", "0.000000"]
 }
 
+test "exchanges mend what gathering alone gets wrong" {
+  // Gathering pairs the remote first row with the second, which leaves the last two far apart.
+  rows = rows_of(["0,0", "6,4", "10,2", "3,8"])
+  both = ["x", "y"].map(name => Field { column: name, method: :range })
+  columns = read_columns(["x", "y"], rows, both).filter_map(column => column)
+  axes = columns.map(column => Axis.of(column, [0, 1, 2, 3]))
+  expect gather([0, 1, 2, 3], axes, 2).any(group => group.sorted() == [0, 1])
+
+  expect blend(["x", "y"], rows, both, 2).rows
+    == rows_of(["0..3,0..8", "6..10,2..4", "6..10,2..4", "0..3,0..8"])
+}
+
 test "a row is withheld if too few others share its tree or its blanks" {
   rows = rows_of([
     "20,Leeds,10,a",
