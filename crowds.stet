@@ -3,10 +3,11 @@
 pub module
 
 import ./core/axis { Axis }
-import ./core/cohorts { viable_cohorts }
+import ./core/cohorts { kinships, viable_cohorts }
 import ./core/column
 import ./core/field { is_chosen, read_columns }
 import ./core/gather { gather }
+import ./core/groups { is_grouped }
 import ./core/hierarchy
 import ./core/improve { improve }
 import ./core/problem
@@ -55,21 +56,22 @@ pub fn blend(header: [Text], rows: [List<Text>], fields: [Field], min_size: Int)
       and every row in 0..rows.size { result.sources.has(row) != result.withheld.has(row) }
   }
 
+  // A row is withheld exactly when too few rows could be blended with it.
+  claim if succeeds
+      and read_columns(header, rows, fields) returns parsed
+      and kinships(rows.size, parsed) returns kin {
+    every row, kinship in kin {
+      result.withheld.has(row) == (kin.count(other => other == kinship) < min_size)
+    }
+  }
+
   if min_size < 1 { fail :min_size_below_one }
   columns = read_columns(header, rows, fields)
   chosen = columns.filter_map(column => column)
-  cohorts = viable_cohorts(rows.size, chosen, min_size)
+  cohorts = viable_cohorts(kinships(rows.size, columns), min_size)
   kept = cohorts.flat_map(cohort => cohort)
   axes = chosen.map(column => Axis.of(column, kept))
-
-  var groups = List<List<Size>>()
-  for cohort in cohorts {
-    invariant every group in groups { group.size >= min_size }
-
-    var gathered = gather(cohort, axes, min_size)
-    improve(edit gathered, axes)
-    groups.append(gathered)
-  }
+  groups = form_groups(cohorts, axes, min_size)
 
   released = release(rows, columns, groups)
   prove every row in released.rows {
@@ -88,6 +90,23 @@ pub fn blend(header: [Text], rows: [List<Text>], fields: [Field], min_size: Int)
     withheld: released.withheld,
     distortions: distortions(columns, axes, groups),
   }
+}
+
+fn form_groups(cohorts: [List<Size>], axes: [Axis], min_size: Int) -> List<List<Size>> {
+  claim every group in result { group.size >= min_size }
+  claim every row: Size { is_grouped(row, result) == is_grouped(row, cohorts) }
+
+  var groups = List<List<Size>>()
+  for at, cohort in cohorts {
+    invariant every group in groups { group.size >= min_size }
+    invariant every row: Size { is_grouped(row, groups) == is_grouped(row, cohorts[..at]) }
+
+    var gathered = gather(cohort, axes, min_size)
+    improve(edit gathered, axes)
+    groups.append(gathered)
+  }
+
+  groups
 }
 
 // `axes` has an item for each column that was chosen.

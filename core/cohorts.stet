@@ -1,13 +1,41 @@
 // Decides which rows can be released at all.
 
 import ./column { Column }
+import ./groups { is_grouped }
 
-// A cohort is all the rows that could share a group, because they're of one family in every chosen
-// column. This returns those that are large enough to form one. Any other row has to be withheld.
-pub fn viable_cohorts(row_count: Size, chosen: [Column], min_size: Int) -> List<List<Size>> {
+// A row's family in each chosen column. Rows can share a group only if they have the same kinship.
+pub type Kinship = List<Int>
+
+pub fn kinships(row_count: Size, columns: [Column?]) -> List<Kinship> {
+  claim result.size == row_count
+
+  List.filled_by(row_count, row => columns.filter_map(column => column?.family(row)))
+}
+
+// A cohort is all the rows with one kinship. This returns those that are large enough to form a
+// group. Any other row has to be withheld.
+pub fn viable_cohorts(kinships: [Kinship], min_size: Int) -> List<List<Size>> {
   claim every cohort in result { cohort.size >= min_size }
+  claim every row, kinship in kinships {
+    is_grouped(row, result) == (kinships.count(other => other == kinship) >= min_size)
+  }
 
-  rows = List.filled_by(row_count, row => Size(row))
-  cohorts = rows.group_by(row => chosen.map(column => column.family(row)))
+  var cohorts = Map<Kinship, List<Size>>()
+  for row, kinship in kinships {
+    invariant every key, cohort in cohorts {
+      cohort.size == kinships[..row].count(other => other == key)
+    }
+
+    invariant every key, cohort in cohorts {
+      every member in cohort { member < row and kinships[member] == key }
+    }
+
+    invariant every done in 0..row {
+      cohorts.get(kinships[done]) is some(cohort) and cohort.has(done)
+    }
+
+    cohorts.get_or_insert(kinship, []).push(row)
+  }
+
   cohorts.values().filter(cohort => cohort.size >= min_size)
 }

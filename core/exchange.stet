@@ -1,6 +1,7 @@
 // Makes one exchange, if it reduces the loss. Nothing else moves a row between groups.
 
 import ./axis { Axis }
+import ./groups { is_reshuffle }
 
 // Losses are compared in whole billionths of a cell, so a series of exchanges has to come to an
 // end.
@@ -32,10 +33,6 @@ pub spec fn total_loss(groups: [List<Size>], axes: [Axis]) -> Int {
 // To a proof, this is none for a group that `group_loss` would panic on.
 fn known_loss(group: [Size], axes: [Axis]) -> Loss? { group_loss(group, axes) }
 
-pub spec fn same_sizes(a: [List<Size>], b: [List<Size>]) -> Bool {
-  a.size == b.size and every at in 0..a.size { a[at].size == b[at].size }
-}
-
 // Swaps the rows in two seats if that reduces the loss, and returns whether it did.
 pub fn try_exchange(edit groups: List<List<Size>>, a: Seat, b: Seat, axes: [Axis]) -> Bool {
   require a.group != b.group
@@ -45,7 +42,7 @@ pub fn try_exchange(edit groups: List<List<Size>>, a: Seat, b: Seat, axes: [Axis
     groups == old groups
   }
 
-  claim same_sizes(groups, old groups)
+  claim is_reshuffle(groups, old groups)
 
   var first = copy groups[a.group], second = copy groups[b.group]
   before = group_loss(first, axes) + group_loss(second, axes)

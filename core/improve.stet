@@ -2,7 +2,8 @@
 
 import ./axis { Axis }
 import ./estimate { Side }
-import ./exchange { Seat, group_loss, is_worth_trying, same_sizes, total_loss, try_exchange }
+import ./exchange { Seat, group_loss, is_worth_trying, total_loss, try_exchange }
+import ./groups { is_reshuffle }
 import ./pool { Pool }
 
 // Groups that are far apart seldom gain from an exchange, and trying every pair would take much
@@ -11,7 +12,7 @@ const neighbor_count = 16
 
 // The groups have to be of one cohort.
 pub fn improve(edit groups: List<List<Size>>, axes: [Axis]) {
-  claim same_sizes(groups, old groups)
+  claim is_reshuffle(groups, old groups)
   claim groups == old groups or total_loss(groups, axes) < total_loss(old groups, axes)
 
   pairs = neighboring_pairs(groups, axes)
@@ -19,14 +20,14 @@ pub fn improve(edit groups: List<List<Size>>, axes: [Axis]) {
   // A pair is only worth another look if one of its groups changed in the last pass.
   var is_fresh = List.filled(groups.size, true)
   loop {
-    invariant same_sizes(groups, old groups)
+    invariant is_reshuffle(groups, old groups)
     invariant groups == old groups or total_loss(groups, axes) < total_loss(old groups, axes)
     decreases total_loss(groups, axes)
 
     spec before = groups
     var changed = List.filled(groups.size, false), has_improved = false
     for (a, b) in pairs {
-      invariant same_sizes(groups, before)
+      invariant is_reshuffle(groups, before)
       invariant if has_improved {
         total_loss(groups, axes) < total_loss(before, axes)
       } else {
@@ -45,7 +46,7 @@ pub fn improve(edit groups: List<List<Size>>, axes: [Axis]) {
 
 // Offers each member of group `a` its best exchange with `b`, and returns whether any was made.
 fn improve_pair(edit groups: List<List<Size>>, a: Size, b: Size, axes: [Axis]) -> Bool {
-  claim same_sizes(groups, old groups)
+  claim is_reshuffle(groups, old groups)
   claim if result {
     total_loss(groups, axes) < total_loss(old groups, axes)
   } else {
@@ -56,7 +57,7 @@ fn improve_pair(edit groups: List<List<Size>>, a: Size, b: Size, axes: [Axis]) -
 
   var ours = Side.of(groups[a], axes), theirs = Side.of(groups[b], axes), has_improved = false
   for member in 0..groups[a].size {
-    invariant same_sizes(groups, old groups)
+    invariant is_reshuffle(groups, old groups)
     invariant if has_improved {
       total_loss(groups, axes) < total_loss(old groups, axes)
     } else {

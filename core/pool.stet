@@ -74,6 +74,9 @@ fn furthest(best: Heap<(F64, Size)>) -> F64 { best.unordered()[0].0 }
 
 // Removes the row at `position` and returns it. The last row takes its place.
 pub fn Pool.remove(edit self, position: Size) -> Size {
+  claim @rows.size == old @rows.size - 1
+  claim every row: Size { (old @rows).has(row) == (row == result or @rows.has(row)) }
+
   for edit strip in @strips {
     match edit strip {
       :spread(values) | :width(values) => values.swap_remove(position)

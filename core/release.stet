@@ -2,6 +2,7 @@
 // are.
 
 import ./column { Column }
+import ./groups { is_grouped }
 
 // `rows[i]` was made from the original row `sources[i]`.
 pub data Release { rows: List<List<Text>>, sources: List<Size>, withheld: List<Size> }
@@ -152,10 +153,6 @@ pub spec fn keeps_other_cells(original: [Text], blended: [Text], columns: [Colum
 
 pub spec fn is_rising(rows: [Size]) -> Bool {
   every at in 1..rows.size { rows[at - 1] < rows[at] }
-}
-
-pub spec fn is_grouped(row: Int, groups: [List<Size>]) -> Bool {
-  any group in groups { group.has(row) }
 }
 
 spec fn shows(row: [Text], shared: [Text?]) -> Bool {
