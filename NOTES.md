@@ -18,3 +18,22 @@
    if too few others could be blended with it.
 5. An exchange is kept only if it reduces the loss.
 6. The distortion that's reported is that of the table that I get.
+
+## Other rules
+- The most remote row is the furthest from the center of the rows that are left, which has each
+  column's mean or commonest category. Two rows are as far apart as what they'd lose as a pair.
+- A group has exactly the minimum number of rows, except that the last one among rows that can be
+  blended together takes the remainder.
+- Exchanges are tried between each group and its 16 nearest, and between each group that loses
+  something and the 16 nearest that also do. One has to gain a hundred-millionth of a cell's detail.
+- The same input always gives the same output.
+- A column's span, variance and different values are those of the released rows. A blank cell loses
+  nothing and counts in the mean. If nothing is released, every distortion is 0.
+- An average that's halfway between two roundings goes to the even one.
+- Numbers are released with no exponent, plus sign or needless zeros, so a postal code should be a
+  category. An exponent can be from -5,000 to 5,000.
+- Chosen cells and a hierarchy's names are trimmed of ASCII whitespace, and otherwise have to match
+  exactly. A cell may name a category at any level.
+- A name that's repeated next to itself in a path is one category.
+- A minimum of 1 is allowed, and hides nobody.
+- A `Problem` gives a bad cell's row and column, and never its contents.

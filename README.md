@@ -1,4 +1,108 @@
 # crowds
 
 A Stet package that blends a table's records into small crowds, so that no row stands out on the
-columns that you choose. SPEC.md describes it.
+columns that you choose (k-anonymity, by microaggregation). It repeatedly groups the most remote
+row with its closest companions, improves the groups by exchanges, and gives each group's rows the
+same values.
+
+Add it to your project with `stet add PATH_TO_THIS_FOLDER local/crowds`, and then:
+
+```stet
+import local/crowds { Field, Hierarchy }
+
+fn main() {
+  header: List<Text> = ["age", "town", "income", "illness"]
+  rows: List<List<Text>> = [
+    ["20", "Leeds", "21000", "flu"],
+    ["60", "Dover", "48000", "gout"],
+    ["35", "Lyon", "33000", "eczema"],
+    ["24", "York", "26500", "cold"],
+    ["56", "Dover", "45000", "flu"],
+  ]
+
+  towns = Hierarchy.of([
+    ["Leeds", "Yorkshire", "England"],
+    ["York", "Yorkshire", "England"],
+    ["Dover", "Kent", "England"],
+    ["Lyon", "France"],
+  ])
+
+  fields = [
+    Field { column: "age", method: :range },
+    Field { column: "town", method: :ancestor(towns) },
+    Field { column: "income", method: :average },
+  ]
+
+  blended = crowds.blend(header, rows, fields, min_size: 2)
+  for row in blended.rows { Console.print(row.join(",")) }
+  Console.print("withheld: {blended.withheld}")
+  Console.print("age lost {blended.distortions[0].to_fixed(2)}")
+}
+```
+```text
+20..24,Yorkshire,23750,flu
+56..60,Dover,46500,gout
+20..24,Yorkshire,23750,cold
+56..60,Dover,46500,flu
+withheld: [2]
+age lost 0.10
+```
+
+demo/main.stet does the same from CSV to CSV.
+
+## What you get
+| `blended.` | What it is |
+|-|-|
+| `rows` | The blended rows, in their original order. **Share only this.** |
+| `sources` | For each of those, its index in your rows. |
+| `withheld` | The indexes of the rows that couldn't be released. |
+| `distortions` | For each column of the header, the share of its detail that was lost, from 0 to 1. |
+
+A column's distortion is the mean of what its released cells lose:
+
+| Method | A cell becomes | and loses |
+|-|-|-|
+| `:range` | The group's least and greatest numbers, as `20..24`, or one number if they're equal | The range's width, over the column's span |
+| `:average` | The group's mean, to two more decimal places than the column's most precise cell | The square of its distance from the unrounded mean, over the column's variance |
+| `:ancestor(hierarchy)` | The lowest category that covers the group's | The number of the column's different values that it newly covers, over one less than the number that there are |
+
+Each path of a hierarchy lists a category and then its ancestors. `[child, parent]` pairs work too.
+Numbers are exact decimals, such as `-3`, `0.25` or `1.5e6`, of up to 5,000 digits.
+
+**A row is withheld** if it has too few possible companions. A blank cell can only be blended with
+other blanks, and a category only with others under the same top. Above, nobody else is from France.
+To release that row, end every path with a name such as `"Anywhere"`.
+
+**`blend` fails** with a `Problem` if `min_size` is below 1, there are no fields, a field doesn't
+name exactly one column or is repeated, a row isn't as wide as the header, or a chosen cell isn't a
+number or isn't in its hierarchy. `Hierarchy.of` fails on a blank name, a second parent or a cycle.
+
+## What it doesn't hide
+- The other columns. Remove names and ids yourself. If a whole crowd has one illness, it shows.
+- The order. If your rows are sorted by something identifying, shuffle them.
+- The ends of a range, which are real values from its group.
+
+## Speed
+Time grows with the square of the number of rows. With four chosen columns and a minimum of 5, one
+core took 0.2 s for 10,000 rows, 8 s for 100,000 and 50 s for 250,000. For 100,000 rows, a minimum
+of 500 took 70 s, and a column with 40,000 categories in place of 500 took 45 s.
+
+## What's proved
+For every call of `blend` that returns a table:
+- Every released combination of the chosen fields is shared by at least `min_size` rows. This relies
+  on no row being in two groups, which is checked on every call.
+- Other fields are untouched, and rows keep their order.
+- Each row is either released once or listed as withheld. It's withheld exactly when fewer than
+  `min_size` rows, counting itself, are of its kind. Telling its kind from its blanks and its
+  categories' tops is only tested.
+
+For its steps:
+- A row's chosen cells are those that were worked out for its own group. A group's range is the
+  narrowest that covers its numbers, and its category is the lowest that covers its categories.
+  Reading cells and hierarchies, writing the results as text, and averages are only tested.
+- An exchange is kept only if it reduces the total loss. That the loss is measured as the table
+  above says is only tested.
+
+Also only tested: the distortions that are reported, that the most remote row and its closest
+companions are the ones gathered, and that no useful exchange is left in a small table. The search
+is a heuristic, so the groups may not be the best possible.
