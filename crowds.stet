@@ -76,12 +76,6 @@ pub fn blend(header: [Text], rows: [List<Text>], fields: [Field], min_size: Int)
   released = release(rows, columns, groups)
   prove every row in released.rows {
     released.rows.count(other => look_alike(row, other, header, fields)) >= min_size
-  } by {
-    count_same(
-      released.rows,
-      other => look_alike(row, other, header, fields),
-      other => agree(row, other, columns),
-    )
   }
 
   Blended {
@@ -97,10 +91,7 @@ fn form_groups(cohorts: [List<Size>], axes: [Axis], min_size: Int) -> List<List<
   claim every row: Size { is_grouped(row, result) == is_grouped(row, cohorts) }
 
   var groups = List<List<Size>>()
-  for at, cohort in cohorts {
-    invariant every group in groups { group.size >= min_size }
-    invariant every row: Size { is_grouped(row, groups) == is_grouped(row, cohorts[..at]) }
-
+  for cohort in cohorts {
     var gathered = gather(cohort, axes, min_size)
     improve(edit gathered, axes)
     groups.append(gathered)

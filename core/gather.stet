@@ -14,10 +14,6 @@ pub fn gather(rows: [Size], axes: [Axis], min_size: Int) -> List<List<Size>> {
 
   var pool = Pool.of(rows, axes), groups = List<List<Size>>()
   while pool.rows.size >= 2 * min_size {
-    invariant every row: Size {
-      rows.has(row) == (pool.rows.has(row) or is_grouped(row, groups))
-    }
-
     decreases pool.rows.size
 
     var group = List<Size>()

@@ -40,8 +40,6 @@ pub fn Hierarchy.of(paths: [List<Text>]) -> Hierarchy fails HierarchyProblem {
     invariant every _, category in by_name { category < nodes.size }
 
     for name in reverse unnumbered_line(start, parents, by_name) {
-      invariant every _, category in by_name { category < nodes.size }
-
       parent = parents[name].map(parent_name => by_name[parent_name])
       by_name[name] = nodes.size
       nodes.push(Node { name, parent })

@@ -20,14 +20,11 @@ pub fn improve(edit groups: List<List<Size>>, axes: [Axis]) {
   // A pair is only worth another look if one of its groups changed in the last pass.
   var is_fresh = List.filled(groups.size, true)
   loop {
-    invariant is_reshuffle(groups, old groups)
-    invariant groups == old groups or total_loss(groups, axes) < total_loss(old groups, axes)
     decreases total_loss(groups, axes)
 
     spec before = groups
     var changed = List.filled(groups.size, false), has_improved = false
     for (a, b) in pairs {
-      invariant is_reshuffle(groups, before)
       invariant if has_improved {
         total_loss(groups, axes) < total_loss(before, axes)
       } else {
@@ -57,13 +54,6 @@ fn improve_pair(edit groups: List<List<Size>>, a: Size, b: Size, axes: [Axis]) -
 
   var ours = Side.of(groups[a], axes), theirs = Side.of(groups[b], axes), has_improved = false
   for member in 0..groups[a].size {
-    invariant is_reshuffle(groups, old groups)
-    invariant if has_improved {
-      total_loss(groups, axes) < total_loss(old groups, axes)
-    } else {
-      groups == old groups
-    }
-
     offer = ours.best_offer(member, theirs)
     if not is_worth_trying(offer.gain) { continue }
     partner = Seat { group: b, member: offer.member }

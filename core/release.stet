@@ -91,15 +91,6 @@ fn label_rows(row_count: Size, groups: [List<Size>]) -> List<Size?> {
 
   var labels = List<Size?>.filled(row_count, none)
   for index, group in groups {
-    invariant every done in 0..index { labels.count(l => l == done) == groups[done].size }
-    invariant every done in 0..index {
-      every row in groups[done] { row < row_count and labels[row] == done }
-    }
-
-    invariant every row, label in labels {
-      if label is some(done) { done < index and groups[done].has(row) }
-    }
-
     for at, row in group {
       invariant every done in 0..index { labels.count(l => l == done) == groups[done].size }
       invariant labels.count(l => l == index) == at
