@@ -88,7 +88,7 @@ core took 0.2 s for 10,000 rows, 8 s for 100,000 and 50 s for 250,000. For 100,0
 of 500 took 70 s, and a column with 40,000 categories in place of 500 took 45 s.
 
 ## What's proved
-For every call of `blend` that returns a table:
+`blend` never loops forever, and for every call that returns a table:
 - Every released combination of the chosen fields is shared by at least `min_size` rows. This relies
   on no row being in two groups, which is checked on every call.
 - Other fields are untouched, and rows keep their order.

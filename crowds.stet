@@ -11,7 +11,7 @@ import ./core/groups { is_grouped }
 import ./core/hierarchy
 import ./core/improve { improve }
 import ./core/problem
-import ./core/release { agree, release }
+import ./core/release { release }
 
 pub type Field = field.Field
 pub type Method = column.Method
@@ -64,6 +64,9 @@ pub fn blend(header: [Text], rows: [List<Text>], fields: [Field], min_size: Int)
       result.withheld.has(row) == (kin.count(other => other == kinship) < min_size)
     }
   }
+
+  // The exchanges come to an end.
+  claim terminates
 
   if min_size < 1 { fail :min_size_below_one }
   columns = read_columns(header, rows, fields)
