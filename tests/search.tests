@@ -1,0 +1,153 @@
+// Checks from outside that the groups are found as the spec says, against a slow, plain model. The
+// model uses none of the package's own code.
+
+import crowds { Field, Hierarchy }
+import random
+
+table Town | path: List<Text> {
+  leeds    | ["leeds", "yorkshire", "england"]
+  york     | ["york", "yorkshire", "england"]
+  dover    | ["dover", "kent", "england"]
+  deal     | ["deal", "kent", "england"]
+  lyon     | ["lyon", "rhone", "france"]
+  vienne   | ["vienne", "rhone", "france"]
+  nice     | ["nice", "france"]
+  perth    | ["perth", "scotland"]
+}
+
+data Person { id: Size, age: F64, pay: F64, town: Town }
+type Group = List<Person>
+
+// Three countries' people, mixed together. A tie could be broken either way, so the numbers are all
+// different, and one town in each country is much the commonest.
+fn people_from(seed: Int, count: Size) -> List<Person> {
+  var rng = random.new(seed)
+  List.filled_by(count, id => {
+    towns: List<Town> = match id % 3 {
+      0 => [:leeds, :york, :dover, :deal]
+      1 => [:lyon, :vienne, :nice]
+      else => [:perth]
+    }
+
+    town = towns[if rng.chance(0.7) { 0 } else { rng.below(towns.size) }]
+    Person { id, age: F64(rng.below(1_000_000)), pay: F64(rng.below(1_000_000)), town }
+  })
+}
+
+// Returns the groups that `blend` forms, as they show in the released rows.
+fn blended_groups(people: [Person], min_size: Int) -> List<Group> {
+  rows: List<List<Text>> =
+    people.map(person => ["{person.age}", "{person.pay}", "{person.town.name}"])
+  fields = [
+    Field { column: "age", method: :range },
+    Field { column: "pay", method: :average },
+    Field { column: "town", method: :ancestor(Hierarchy.of(Town.all.map(town => town.path))) },
+  ]
+
+  blended = crowds.blend(["age", "pay", "town"], rows, fields, min_size)
+  expect blended.withheld.is_empty()
+  people.group_by(person => blended.rows[person.id]).values()
+}
+
+fn country(person: Person) -> Text { person.town.path[person.town.path.size - 1] }
+
+fn mean(values: [F64]) -> F64 { values.sum() / F64(values.size) }
+
+fn width(values: [F64]) -> F64 { (values.max() else 0.0) - (values.min() else 0.0) }
+
+fn squared_error(values: [F64]) -> F64 {
+  middle = mean(values)
+  values.sum(value => (value - middle).powi(2))
+}
+
+// What README.md's table divides each column's loss by.
+data Scale { span: F64, variance: F64, towns: List<Town> }
+
+fn Scale.of(people: [Person]) -> Scale {
+  Scale {
+    span: width(people.map(person => person.age)),
+    variance: squared_error(people.map(person => person.pay)) / F64(people.size),
+    towns: Set.of(people.map(person => person.town)).keys(),
+  }
+}
+
+fn Scale.loss(self, group: [Person]) -> F64 {
+  ancestor = group[0].town.path.first_where(name => group.all(person => person.town.path.has(name)))
+    else panic("a group is from one country")
+  gained = @towns.count(town => town.path.has(ancestor)) - 1
+
+  F64(group.size) * width(group.map(person => person.age)) / @span
+    + squared_error(group.map(person => person.pay)) / @variance
+    + F64(group.size * gained) / F64(@towns.size - 1)
+}
+
+fn center(people: [Person]) -> Person {
+  Person {
+    id: 0,
+    age: mean(people.map(person => person.age)),
+    pay: mean(people.map(person => person.pay)),
+    town: Town.all.max_by(town => people.count(person => person.town == town)) else :leeds,
+  }
+}
+
+// Gathers one country's people, with no exchanges.
+fn Scale.gathered(self, people: [Person], min_size: Size) -> List<Group> {
+  var left = copy people, groups = List<Group>()
+  while left.size >= 2 * min_size {
+    middle = center(left)
+    remote = left.max_by(person => @loss([middle, person])) else panic("some are left")
+    closest = left.sorted_by(person => @loss([remote, person]))
+    groups.push(copy closest[..min_size])
+    left = copy closest[min_size..]
+  }
+
+  groups + [left]
+}
+
+fn Scale.has_useful_exchange(self, groups: [Group]) -> Bool {
+  for at, ours in groups {
+    for theirs in groups[..at] {
+      before = @loss(ours) + @loss(theirs)
+      for leaving in 0..ours.size {
+        for arriving in 0..theirs.size {
+          var a = copy ours, b = copy theirs
+          swap(edit a[leaving], edit b[arriving])
+          if @loss(a) + @loss(b) < before - 1e-7 { return true }
+        }
+      }
+    }
+  }
+
+  false
+}
+
+fn ids(groups: [Group]) -> List<List<Size>> {
+  groups.map(group => group.map(person => person.id).sorted()).sorted()
+}
+
+test "each country is gathered by all the columns, and then improved until no exchange helps" {
+  (count, min_size) = each((21, 2), (33, 3), (60, 2), (90, 4))
+  var kept = 0, improved = 0
+  for seed in 0..12 {
+    people = people_from(seed, count)
+    scale = Scale.of(people)
+    found = blended_groups(people, min_size).group_by(group => country(group[0]))
+
+    for name, cohort in people.group_by(person => country(person)) {
+      (gathered, groups) = (scale.gathered(cohort, min_size), found[name])
+      expect groups.map(group => group.size).sorted() == gathered.map(group => group.size)
+      expect not scale.has_useful_exchange(groups)
+
+      if scale.has_useful_exchange(gathered) {
+        expect groups.sum(group => scale.loss(group)) < gathered.sum(group => scale.loss(group))
+        improved += 1
+      } else {
+        expect ids(groups) == ids(gathered)
+        kept += 1
+      }
+    }
+  }
+
+  // Otherwise these tables would be too easy or too hard to show anything.
+  expect kept > 0 and improved > 0
+}
