@@ -19,6 +19,14 @@ test "an exchange that makes no difference is refused, however the losses are ro
   expect not try_exchange(edit groups, first_of_one, first_of_other, axes)
 }
 
+test "an exchange is refused if it gains less than a hundred-millionth of a cell" {
+  // Each of four cells gains gap / 10^10.
+  (gap, is_kept) = each((20, false), (30, true))
+  axes = [numbers_axis([5_000_000_000 + gap, 0, 5_000_000_000, 10_000_000_000], :range)]
+  var groups: List<List<Size>> = [[0, 1], [2, 3]]
+  expect try_exchange(edit groups, first_of_one, first_of_other, axes) == is_kept
+}
+
 test "a gain in one column has to outweigh the loss in another" {
   groups: List<List<Size>> = [[0, 1], [2, 3]]
   gaining = numbers_axis([10, 0, 2, 10], :range)  // The widths go from 1.8 to 0.2.

@@ -1,3 +1,4 @@
+import random
 import ./samples { Person, axes_of, first_rows, in_order, numbers_axis }
 
 // Deals the rows out in turn, which pays no attention to their values.
@@ -6,6 +7,10 @@ fn dealt(row_count: Size, group_count: Size) -> List<List<Size>> {
     group_count,
     group => first_rows(row_count).filter(row => row % group_count == group),
   )
+}
+
+fn threes(row_count: Size) -> List<List<Size>> {
+  first_rows(row_count).chunks(3).map(chunk => copy chunk)
 }
 
 fn plain_loss(groups: [List<Size>], axes: [Axis]) -> F64 {
@@ -21,7 +26,7 @@ test "exchanges sort out groups that were dealt at random" {
 test "two mixed groups find each other among many that lose nothing" {
   values = List.filled(120, 0) + List.filled(120, 9) + [0, 0, 9, 0, 9, 9]
   axes = [numbers_axis(values, :range)]
-  var groups = first_rows(values.size).chunks(3).map(chunk => copy chunk)
+  var groups = threes(values.size)
   improve(edit groups, axes)
   expect plain_loss(groups, axes) == 0.0
 }
@@ -49,4 +54,71 @@ test "in a small table, no row is lost and no useful exchange is left" (
       expect plain_loss(swapped, axes) > loss - 1e-7
     }
   }
+}
+
+// Returns two averaged columns for 60 groups of three rows in turn. Every third group has three
+// equal rows, so it loses nothing. Other rows are all different, so no distances tie.
+fn scattered_axes(seed: Int) -> List<Axis> {
+  var rng = random.new(seed)
+  List.filled_by(2, _ => {
+    numbers = List.filled_by(180, _ => rng.below(1_000_000))
+    repeated = List.filled_by(180, row => numbers[if row % 9 < 3 { row - row % 9 } else { row }])
+    numbers_axis(repeated, :average)
+  })
+}
+
+// Returns the row that's nearest to the group's mean.
+fn plain_center(group: [Size], axes: [Axis]) -> Size {
+  central = group.min_by(row => axes.sum(axis => {
+    :spread(scores) = axis else panic("the columns are averaged")
+    (scores[row] - group.sum(other => scores[other]) / F64(group.size)).powi(2)
+  }))
+
+  central else panic("a group has rows")
+}
+
+fn plain_pairs(among: [Size], groups: [List<Size>], axes: [Axis]) -> Set<(Size, Size)> {
+  centers = groups.map(group => plain_center(group, axes))
+  var pairs = Set<(Size, Size)>()
+  for group in among {
+    others = among
+      .filter(other => other != group)
+      .sorted_by(other => plain_loss([[centers[group], centers[other]]], axes))
+    for other in others[..16] { pairs.add((min(group, other), max(group, other))) }
+  }
+
+  pairs
+}
+
+test "a group meets its 16 nearest, and one that loses something also meets the 16 nearest such" {
+  axes = scattered_axes(each(0..4))
+  groups = threes(180)
+  lossy = first_rows(60).filter(group => group % 3 != 0)
+  expect neighboring_pairs(groups, axes)
+    == plain_pairs(first_rows(60), groups, axes).union(plain_pairs(lossy, groups, axes))
+}
+
+test "in a large table, no useful exchange is left between groups that began as neighbors" {
+  axes = scattered_axes(each(0..4))
+  var groups = threes(180)
+  pairs = neighboring_pairs(groups, axes)
+  improve(edit groups, axes)
+
+  for (a, b) in pairs {
+    loss = plain_loss([groups[a], groups[b]], axes)
+    for seats in 0..9 {
+      var ours = copy groups[a], theirs = copy groups[b]
+      swap(edit ours[seats / 3], edit theirs[seats % 3])
+      expect plain_loss([ours, theirs], axes) > loss - 1e-7
+    }
+  }
+}
+
+test "an exchange has to gain a hundred-millionth of a cell" {
+  // The exchange takes `gap` off both groups' widths, so each of four cells gains gap / 10^10.
+  (gap, is_made) = each((20, false), (30, true))
+  axes = [numbers_axis([0, 5_000_000_000 + gap, 5_000_000_000, 10_000_000_000], :range)]
+  var groups: List<List<Size>> = [[0, 1], [2, 3]]
+  improve(edit groups, axes)
+  expect in_order(groups) == if is_made { [[0, 2], [1, 3]] } else { [[0, 1], [2, 3]] }
 }

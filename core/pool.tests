@@ -17,6 +17,11 @@ test "the most remote category is the furthest from the commonest of those that 
   expect pool.rows[pool.most_remote()] is 2 | 3
 }
 
+test "the central row is the nearest to the mean, and is given as a row and not a position" {
+  axes = [numbers_axis([7, 0, 100, 45, 30, 55], each(:average, :range))]
+  expect Pool.of([5, 4, 3, 2, 1], axes).central_row() == 3
+}
+
 test "the closest rows are those that lose least as a pair" (people: List<Person>, count: u8) {
   if people.size < 2 { return }
   axes = axes_of(people)
