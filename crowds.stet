@@ -7,7 +7,7 @@ import ./core/cohorts { kinships, viable_cohorts }
 import ./core/column
 import ./core/field { is_chosen, read_columns }
 import ./core/gather { gather }
-import ./core/groups { is_grouped }
+import ./core/groups { times_grouped }
 import ./core/hierarchy
 import ./core/improve { improve }
 import ./core/problem
@@ -91,7 +91,7 @@ pub fn blend(header: [Text], rows: [List<Text>], fields: [Field], min_size: Int)
 
 fn form_groups(cohorts: [List<Size>], axes: [Axis], min_size: Int) -> List<List<Size>> {
   claim every group in result { group.size >= min_size }
-  claim every row: Size { is_grouped(row, result) == is_grouped(row, cohorts) }
+  claim every row: Size { times_grouped(row, result) == times_grouped(row, cohorts) }
 
   var groups = List<List<Size>>()
   for cohort in cohorts {

@@ -1,7 +1,7 @@
 // Decides which rows can be released at all.
 
 import ./column { Column }
-import ./groups { is_grouped }
+import ./groups { are_disjoint, is_grouped, times_grouped }
 
 // A row's family in each chosen column. Rows can share a group only if they have the same kinship.
 pub type Kinship = List<Int>
@@ -16,6 +16,7 @@ pub fn kinships(row_count: Size, columns: [Column?]) -> List<Kinship> {
 // group. Any other row has to be withheld.
 pub fn viable_cohorts(kinships: [Kinship], min_size: Int) -> List<List<Size>> {
   claim every cohort in result { cohort.size >= min_size }
+  claim are_disjoint(result)
   claim every row, kinship in kinships {
     is_grouped(row, result) == (kinships.count(other => other == kinship) >= min_size)
   }
@@ -30,6 +31,7 @@ pub fn viable_cohorts(kinships: [Kinship], min_size: Int) -> List<List<Size>> {
       every member in cohort { member < row and kinships[member] == key }
     }
 
+    invariant every member: Size { times_grouped(member, cohorts.values()) == Int(member < row) }
     invariant every done in 0..row {
       cohorts.get(kinships[done]) is some(cohort) and cohort.has(done)
     }

@@ -2,7 +2,7 @@
 // end, when their only companions would be each other.
 
 import ./axis { Axis }
-import ./groups { is_grouped }
+import ./groups { times_grouped }
 import ./pool { Pool }
 
 // Repeatedly groups the most remote row with its closest companions. The last group takes all that
@@ -10,7 +10,7 @@ import ./pool { Pool }
 pub fn gather(rows: [Size], axes: [Axis], min_size: Int) -> List<List<Size>> {
   require 1 <= min_size <= rows.size
   claim every group in result { min_size <= group.size < 2 * min_size }
-  claim every row: Size { is_grouped(row, result) == rows.has(row) }
+  claim every row: Size { times_grouped(row, result) == rows.count_of(row) }
 
   var pool = Pool.of(rows, axes), groups = List<List<Size>>()
   while pool.rows.size >= 2 * min_size {
@@ -21,7 +21,8 @@ pub fn gather(rows: [Size], axes: [Axis], min_size: Int) -> List<List<Size>> {
     // Going backward, a removal never moves a row that's still to be removed.
     for position in reverse pool.closest(pool.most_remote(), min_size) {
       invariant every row: Size {
-        rows.has(row) == (pool.rows.has(row) or group.has(row) or is_grouped(row, groups))
+        rows.count_of(row)
+          == pool.rows.count_of(row) + group.count_of(row) + times_grouped(row, groups)
       }
 
       group.push(pool.remove(position))

@@ -4,9 +4,34 @@ pub spec fn is_grouped(row: Int, groups: [List<Size>]) -> Bool {
   any group in groups { group.has(row) }
 }
 
+// How many seats a row has, in all the groups.
+pub spec fn times_grouped(row: Size, groups: [List<Size>]) -> Int {
+  claim result >= 0 and (result > 0) == is_grouped(row, groups)
+
+  groups.sum(group => group.count_of(row))
+}
+
+// Whether no row is in two groups, or in one group twice.
+pub spec fn are_disjoint(groups: [List<Size>]) -> Bool {
+  every row: Size { times_grouped(row, groups) <= 1 }
+}
+
 // Whether `now` is `before` with nothing changed but which rows are in which group.
 pub spec fn is_reshuffle(now: [List<Size>], before: [List<Size>]) -> Bool {
   now.size == before.size
     and (every at in 0..now.size { now[at].size == before[at].size })
-    and every row: Size { is_grouped(row, now) == is_grouped(row, before) }
+    and every row: Size { times_grouped(row, now) == times_grouped(row, before) }
+}
+
+pub proof fn has_one_seat(groups: [List<Size>], index: Int, at: Int) {
+  require are_disjoint(groups), 0 <= index < groups.size, 0 <= at < groups[index].size
+
+  spec row = groups[index][at]
+  claim not is_grouped(row, groups[..index]) and not groups[index][..at].has(row)
+
+  prove times_grouped(row, groups)
+    == times_grouped(row, groups[..index])
+      + groups[index].count_of(row)
+      + times_grouped(row, groups[index + 1..])
+  prove groups[index].count_of(row) >= groups[index][..at].count_of(row) + 1
 }

@@ -75,7 +75,9 @@ fn furthest(best: Heap<(F64, Size)>) -> F64 { best.unordered()[0].0 }
 // Removes the row at `position` and returns it. The last row takes its place.
 pub fn Pool.remove(edit self, position: Size) -> Size {
   claim @rows.size == old @rows.size - 1
-  claim every row: Size { (old @rows).has(row) == (row == result or @rows.has(row)) }
+  claim every row: Size {
+    (old @rows).count_of(row) == @rows.count_of(row) + Int(row == result)
+  }
 
   for edit strip in @strips {
     match edit strip {

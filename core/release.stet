@@ -2,7 +2,7 @@
 // are.
 
 import ./column { Column }
-import ./groups { is_grouped }
+import ./groups { are_disjoint, has_one_seat, is_grouped }
 
 // `rows[i]` was made from the original row `sources[i]`.
 pub data Release { rows: List<List<Text>>, sources: List<Size>, withheld: List<Size> }
@@ -11,6 +11,9 @@ pub data Release { rows: List<List<Text>>, sources: List<Size>, withheld: List<S
 // aren't in a group. `columns` has none for a column that wasn't chosen.
 pub fn release(rows: [List<Text>], columns: [Column?], groups: [List<Size>]) -> Release {
   require every row in rows { row.size == columns.size }
+
+  // A row that was counted twice would leave its group too small.
+  proved require are_disjoint(groups)
 
   // A row's chosen cells are shared by at least as many rows as its group has.
   claim every row in result.rows {
@@ -79,6 +82,7 @@ pub fn release(rows: [List<Text>], columns: [Column?], groups: [List<Size>]) -> 
 
 // Returns the index of each row's group.
 fn label_rows(row_count: Size, groups: [List<Size>]) -> List<Size?> {
+  proved require are_disjoint(groups)
   claim result.size == row_count
   claim every index, group in groups { result.count(l => l == index) == group.size }
   claim every index, group in groups {
@@ -103,8 +107,11 @@ fn label_rows(row_count: Size, groups: [List<Size>]) -> List<Size?> {
         if label is some(done) { done <= index and groups[done].has(member) }
       }
 
-      // A row that was counted twice would leave its group too small.
-      if labels[row] is not none { panic("no row is in a group twice, or in two groups") }
+      invariant every member, label in labels {
+        if label == index { group[..at].has(member) }
+      }
+
+      proof has_one_seat(groups, index, at)
       labels[row] = index
     }
   }
