@@ -1,6 +1,8 @@
 // The tree that a column's categories rise through. There may be several trees, and categories in
 // different ones have no common ancestor.
 
+part proofs/hierarchy
+
 // A category's position in its Hierarchy.
 pub type Category = Size
 
@@ -8,10 +10,17 @@ pub type Category = Size
 pub const blank: Category = 0
 
 pub type Hierarchy { nodes: List<Node>, by_name: Map<Text, Category> }
-  // A parent comes before its children, so there's no cycle.
+  // A parent comes before its children, so there's no cycle. Nothing is under the blank.
   claim every category, node in @nodes {
-    if node.parent is some(parent) { parent < category }
+    if node.parent is some(parent) { blank < parent < category }
   }
+
+  // Each category has a name of its own, which finds it.
+  claim every category, node in @nodes { @by_name.get(node.name) == category }
+  claim every name, category in @by_name {
+    category < @nodes.size and @nodes[category].name == name
+  }
+  claim @by_name.get("") == blank
 
 type Node { name: Text, parent: Category? }
 
@@ -31,15 +40,38 @@ HierarchyProblem is Shown {
 // ["Leeds", "Yorkshire", "England"]. A path may stop early if another carries on from there, so a
 // list of [child, parent] pairs works too. Names are trimmed.
 pub fn Hierarchy.of(paths: [List<Text>]) -> Hierarchy fails HierarchyProblem {
+  // It has the paths' names and links, and no others.
+  claim if succeeds {
+    every name: Text { result.has(name) == (name == "" or is_named(paths, name)) }
+  }
+
+  claim if succeeds {
+    every child: Text, parent: Text {
+      result.has_link(child, parent) == is_linked(paths, child, parent)
+    }
+  }
+
   parents = parents_in(paths)
   var nodes: List<Node> = [Node { name: "", parent: none }]
   var by_name = Map<Text, Category>()
   by_name[""] = blank
 
   for start, _ in parents {
-    invariant every _, category in by_name { category < nodes.size }
+    invariant is_numbering(nodes, by_name, parents)
+    invariant every name, _ in parents { _rest.has(name) or by_name.has(name) }
 
-    for name in reverse unnumbered_line(start, parents, by_name) {
+    spec numbered = by_name
+    line = unnumbered_line(start, parents, by_name)
+    for at, name in reverse line {
+      invariant is_numbering(nodes, by_name, parents)
+      invariant every other: Text {
+        by_name.has(other) == (numbered.has(other) or line[at..].has(other))
+      }
+
+      prove every later in at + 1..line.size { line[later] != name } by {
+        has_no_repeat(line, parents, numbered, at, later)
+      }
+
       parent = parents[name].map(parent_name => by_name[parent_name])
       by_name[name] = nodes.size
       nodes.push(Node { name, parent })
@@ -51,9 +83,30 @@ pub fn Hierarchy.of(paths: [List<Text>]) -> Hierarchy fails HierarchyProblem {
 
 // Returns every name in the paths, with its parent's name if it has one.
 fn parents_in(paths: [List<Text>]) -> Map<Text, Text?> fails HierarchyProblem {
+  claim if succeeds { not result.has("") and has_links_of(paths, result) }
+  claim if succeeds {
+    every _, parent in result {
+      if parent is some(name) { result.has(name) }
+    }
+  }
+
   var parents = Map<Text, Text?>()
   for index, path in paths {
+    invariant not parents.has("") and has_links_of(paths[..index], parents)
+
     for level, untrimmed in path {
+      invariant not parents.has("")
+      invariant every name: Text {
+        parents.has(name)
+          == (is_named(paths[..index], name) or any done in 0..level { path[done].trim() == name })
+      }
+
+      invariant every child: Text, parent: Text {
+        (parents.get(child) is some(some(found)) and found == parent)
+          == (is_linked(paths[..index], child, parent)
+            or any done in 0..level { links_at(path, done, child, parent) })
+      }
+
       name = untrimmed.trim()
       if name.is_empty() { fail :blank_name(index) }
       edit known = parents.get_or_insert(name, none)
@@ -75,8 +128,21 @@ fn unnumbered_line(
   parents: Map<Text, Text?>,
   numbered: Map<Text, Category>,
 ) -> List<Text> fails HierarchyProblem {
+  claim if succeeds { is_line(result, parents, numbered) }
+  claim if succeeds {
+    if result.is_empty() { numbered.has(start) } else { result[0] == start }
+  }
+
   var line = List<Text>(), name: Text = start
   while not numbered.has(name) {
+    invariant every done in line { parents.has(done) and not numbered.has(done) }
+    invariant every at in 1..line.size { parents[line[at - 1]] == line[at] }
+    invariant if line.last() is some(last) {
+      line[0] == start and parents[last] == name
+    } else {
+      name == start
+    }
+
     decreases parents.size - line.size
 
     if line.size >= parents.size { fail :cycle(name) }
@@ -85,6 +151,34 @@ fn unnumbered_line(
   }
 
   line
+}
+
+pub spec fn is_named(paths: [List<Text>], name: Str) -> Bool {
+  any path in paths {
+    any untrimmed in path { untrimmed.trim() == name }
+  }
+}
+
+// Whether some path has `parent` just after `child`.
+pub spec fn is_linked(paths: [List<Text>], child: Str, parent: Str) -> Bool {
+  any path in paths {
+    any level in 0..path.size { links_at(path, level, child, parent) }
+  }
+}
+
+spec fn links_at(path: [Text], level: Int, child: Str, parent: Str) -> Bool {
+  0 <= level < path.size - 1
+    and path[level].trim() == child
+    and path[level + 1].trim() == parent
+    and child != parent
+}
+
+pub spec fn Hierarchy.has(self, name: Str) -> Bool { @by_name.has(name) }
+
+pub spec fn Hierarchy.has_link(self, child: Str, parent: Str) -> Bool {
+  @by_name.get(child) is some(category)
+    and @nodes[category].parent is some(above)
+    and @nodes[above].name == parent
 }
 
 internal fn Hierarchy.size(self) -> Size { @nodes.size }

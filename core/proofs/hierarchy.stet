@@ -1,0 +1,57 @@
+// The steps that show that a Hierarchy is the one that its paths describe.
+
+part of hierarchy
+
+// Whether `parents` has the paths' names and links, and no others.
+spec fn has_links_of(paths: [List<Text>], parents: Map<Text, Text?>) -> Bool {
+  (every name: Text { parents.has(name) == is_named(paths, name) })
+    and every child: Text, parent: Text {
+      (parents.get(child) is some(some(found)) and found == parent)
+        == is_linked(paths, child, parent)
+    }
+}
+
+// Whether the nodes so far have their own names, and the parents that `parents` gives them.
+spec fn is_numbering(
+  nodes: [Node],
+  by_name: Map<Text, Category>,
+  parents: Map<Text, Text?>,
+) -> Bool {
+  by_name.get("") == blank
+    and (every name, category in by_name { category < nodes.size and nodes[category].name == name })
+    and (every category, node in nodes { by_name.get(node.name) == category })
+    and (every category, node in nodes { category == blank or parents.has(node.name) })
+    and every category, node in nodes {
+      if node.parent is some(parent) {
+        blank < parent < category
+          and parents.get(node.name) is some(some(name))
+          and name == nodes[parent].name
+      } else {
+        parents.get(node.name) is not some(some(_))
+      }
+    }
+}
+
+// Whether each name is the parent of the one before, up to a top or a name that has a number.
+spec fn is_line(line: [Text], parents: Map<Text, Text?>, numbered: Map<Text, Category>) -> Bool {
+  (every name in line { parents.has(name) and not numbered.has(name) })
+    and (every at in 1..line.size { parents[line[at - 1]] == line[at] })
+    and if line.last() is some(last) and parents[last] is some(parent) { numbered.has(parent) }
+}
+
+// A line that came back to a name would go round forever.
+proof fn has_no_repeat(
+  line: [Text],
+  parents: Map<Text, Text?>,
+  numbered: Map<Text, Category>,
+  a: Int,
+  b: Int,
+) {
+  require is_line(line, parents, numbered), 0 <= a < b < line.size
+  claim line[a] != line[b]
+  decreases line.size - b
+
+  prove parents[line[a]] == line[a + 1]
+
+  if b + 1 < line.size { has_no_repeat(line, parents, numbered, a + 1, b + 1) }
+}
