@@ -1,0 +1,49 @@
+// Terms for claims about what a number's text means. They use none of the code that reads or writes
+// numbers.
+
+// Its value is `units` divided by 10 to the power `places`, which may be negative. It was written
+// with this many digits, and this exponent.
+pub spec data Number { units: Int, places: Int, digit_count: Int, exponent: Int }
+
+// The number that a text stands for: a sign, digits with a point among them, and an exponent. Only
+// the digits have to be there.
+pub spec fn number_in(text: [u8]) -> Number? {
+  (mantissa, exponent_text) = text.map(byte => byte.lower_ascii()).cut('e')
+  exponent = try parsed_int(exponent_text else "0")
+  (whole, after_point) = mantissa.cut('.')
+  fraction = after_point else ""
+  if not are_digits(fraction) { return none }
+
+  Number {
+    units: try parsed_int(whole + fraction),
+    places: fraction.size - exponent,
+    digit_count: whole.size + fraction.size - Int(whole.starts_with("-") or whole.starts_with("+")),
+    exponent,
+  }
+}
+
+pub spec fn are_digits(text: [u8]) -> Bool {
+  every byte in text { '0' <= byte <= '9' }
+}
+
+// Whether a text is a number within the limits that README.md gives.
+pub spec fn is_readable_number(text: [u8]) -> Bool {
+  number_in(text) is some(number)
+    and number.digit_count <= 5000
+    and -5000 <= number.exponent <= 5000
+}
+
+// Whether a text's value is exactly `units` divided by 10 to the power `places`.
+pub spec fn spells(text: [u8], units: Int, places: Int) -> Bool {
+  number_in(text) is some(number)
+    and number.places <= places
+    and number.units * pow10(places - number.places) == units
+}
+
+// Whether a text has a digit after any point, and doesn't begin with one. A number like that can't
+// be confused with the ".." of a range.
+pub spec fn is_plain(text: [u8]) -> Bool {
+  every at, byte in text {
+    if byte == '.' { 0 < at < text.size - 1 and text[at + 1] != '.' }
+  }
+}
