@@ -5,7 +5,7 @@ pub module
 import ./core/axis { Axis }
 import ./core/cohorts { kinships, viable_cohorts }
 import ./core/column
-import ./core/field { is_chosen, read_columns }
+import ./core/field { is_chosen, is_valid_table, read_columns }
 import ./core/gather { gather }
 import ./core/groups { times_grouped }
 import ./core/hierarchy
@@ -36,6 +36,9 @@ pub data Blended {
 // values in the columns that `fields` names. `rows` doesn't include the header.
 pub fn blend(header: [Text], rows: [List<Text>], fields: [Field], min_size: Int) -> Blended
     fails Problem {
+  // A valid table is never refused.
+  claim succeeds == (min_size >= 1 and is_valid_table(header, rows, fields))
+
   // Nobody stands out.
   claim if succeeds {
     every row in result.rows {

@@ -2,6 +2,7 @@
 
 import ./categories { Categories }
 import ./hierarchy { Hierarchy }
+import ./notation { a_blank_is_no_number, is_readable_number, smaller_units_spell_too, spells }
 import ./numbers { Numbers }
 import ./numeral { Numeral }
 import ./problem { Cell, Problem }
@@ -9,9 +10,33 @@ import ./problem { Cell, Problem }
 // What a group's values in a column are replaced with.
 pub type Method = average | range | ancestor(Hierarchy)
 
+pub spec fn Method.accepts(self, cell: Str) -> Bool {
+  match self {
+    :average | :range => cell.is_blank() or is_readable_number(cell.trim())
+    :ancestor(hierarchy) => hierarchy.has(cell.trim())
+  }
+}
+
 pub type Column = averaged(Numbers) | ranged(Numbers) | categorized(Categories)
 
+// Whether a row of the column is the caller's cell, as the caller's method reads it.
+pub spec fn Column.holds(self, row: Int, cell: Str, method: Method) -> Bool {
+  match self {
+    :averaged(numbers) => method is :average and numbers.holds(row, cell)
+    :ranged(numbers) => method is :range and numbers.holds(row, cell)
+    :categorized(categories) => method is :ancestor(hierarchy)
+      and identical(categories.hierarchy, hierarchy)
+      and 0 <= row < categories.cells.size
+      and hierarchy.is_called(categories.cells[row], cell.trim())
+  }
+}
+
 pub fn Column.read(name: Str, cells: [Str], method: Method) -> Column fails Problem {
+  claim succeeds == every cell in cells { method.accepts(cell) }
+  claim if succeeds {
+    every row, cell in cells { result.holds(row, cell, method) }
+  }
+
   match method {
     :average => :averaged(read_numbers(name, cells))
     :range => :ranged(read_numbers(name, cells))
@@ -20,14 +45,38 @@ pub fn Column.read(name: Str, cells: [Str], method: Method) -> Column fails Prob
 }
 
 fn read_numbers(name: Str, cells: [Str]) -> Numbers fails Problem {
+  claim succeeds == every cell in cells { cell.is_blank() or is_readable_number(cell.trim()) }
+  claim if succeeds {
+    every row, cell in cells { result.holds(row, cell) }
+  }
+
   var numerals = List<Numeral?>()
   for row, cell in cells {
+    invariant numerals.size == row
+    invariant every done, numeral in numerals {
+      if numeral is some(number) {
+        not cells[done].is_blank()
+          and is_readable_number(cells[done].trim())
+          and spells(cells[done].trim(), number.units.value(), number.places)
+      } else {
+        cells[done].is_blank()
+      }
+    }
+
+    proof a_blank_is_no_number(cell)
     numeral = Numeral.read(cell)
     if numeral is none and not cell.is_blank() { fail :not_a_number(Cell { row, column: name }) }
     numerals.push(numeral)
   }
 
-  Numbers.of(numerals)
+  numbers = Numbers.of(numerals)
+  prove every row, cell in cells { numbers.holds(row, cell) } by {
+    if numerals[row] is some(numeral) {
+      smaller_units_spell_too(cell.trim(), numeral.units.value(), numeral.places, numbers.places)
+    }
+  }
+
+  numbers
 }
 
 fn read_categories(name: Str, cells: [Str], hierarchy: Hierarchy) -> Categories fails Problem {

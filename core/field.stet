@@ -10,9 +10,50 @@ pub spec fn is_chosen(name: Str, fields: [Field]) -> Bool {
   any field in fields { field.column == name }
 }
 
+// Whether each field names a column of its own, and there's at least one.
+spec fn are_valid_fields(header: [Text], fields: [Field]) -> Bool {
+  not fields.is_empty() and every field in fields {
+    header.count(name => name == field.column) == 1
+      and fields.count(other => other.column == field.column) == 1
+  }
+}
+
+// Whether the fields are valid, and every row fits the header and has chosen cells that can be
+// read.
+pub spec fn is_valid_table(header: [Text], rows: [List<Text>], fields: [Field]) -> Bool {
+  are_valid_fields(header, fields) and every row in rows {
+    row.size == header.size and every at, name in header {
+      every field in fields {
+        if field.column == name { field.method.accepts(row[at]) }
+      }
+    }
+  }
+}
+
+// Whether each chosen column has the caller's cells, as its field's method reads them.
+pub spec fn holds_table(
+  columns: [Column?],
+  header: [Text],
+  rows: [List<Text>],
+  fields: [Field],
+) -> Bool {
+  columns.size == header.size
+    and (every row in rows { row.size == header.size })
+    and every at, name in header {
+      every field in fields {
+        if field.column == name {
+          columns[at] is some(column)
+            and every index, row in rows { column.holds(index, row[at], field.method) }
+        }
+      }
+    }
+}
+
 // Returns an item for each name in the header, which is none if that column wasn't chosen.
 pub fn read_columns(header: [Text], rows: [List<Text>], fields: [Field]) -> List<Column?>
     fails Problem {
+  claim succeeds == is_valid_table(header, rows, fields)
+  claim if succeeds { holds_table(result, header, rows, fields) }
   claim if succeeds {
     result.size == header.size
       and every at, name in header { (result[at] is not none) == is_chosen(name, fields) }
@@ -36,6 +77,8 @@ pub fn read_columns(header: [Text], rows: [List<Text>], fields: [Field]) -> List
 
 // A mistake here could release a column that was meant to be blended.
 fn check_fields(header: [Text], fields: [Field]) fails Problem {
+  claim succeeds == are_valid_fields(header, fields)
+
   if fields.is_empty() { fail :no_fields }
   for field in fields {
     name = field.column

@@ -175,6 +175,10 @@ spec fn links_at(path: [Text], level: Int, child: Str, parent: Str) -> Bool {
 
 pub spec fn Hierarchy.has(self, name: Str) -> Bool { @by_name.has(name) }
 
+pub spec fn Hierarchy.is_called(self, category: Category, name: Str) -> Bool {
+  category < @nodes.size and @nodes[category].name == name
+}
+
 pub spec fn Hierarchy.has_link(self, child: Str, parent: Str) -> Bool {
   @by_name.get(child) is some(category)
     and @nodes[category].parent is some(above)
@@ -184,7 +188,12 @@ pub spec fn Hierarchy.has_link(self, child: Str, parent: Str) -> Bool {
 internal fn Hierarchy.size(self) -> Size { @nodes.size }
 
 // Returns the category that a cell names.
-internal fn Hierarchy.find(self, cell: Str) -> Category? { @by_name.get(cell.trim()) }
+internal fn Hierarchy.find(self, cell: Str) -> Category? {
+  claim (result is not none) == @has(cell.trim())
+  claim if result is some(category) { @is_called(category, cell.trim()) }
+
+  @by_name.get(cell.trim())
+}
 
 internal fn Hierarchy.name(self, category: Category) -> Str { @nodes[category].name }
 

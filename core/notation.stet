@@ -47,3 +47,19 @@ pub spec fn is_plain(text: [u8]) -> Bool {
     if byte == '.' { 0 < at < text.size - 1 and text[at + 1] != '.' }
   }
 }
+
+pub proof fn smaller_units_spell_too(text: [u8], units: Int, places: Int, more_places: Int) {
+  require spells(text, units, places), places <= more_places
+  claim spells(text, units * pow10(more_places - places), more_places)
+
+  if number_in(text) is some(number) { pow10_of_sum(places - number.places, more_places - places) }
+}
+
+pub proof fn a_blank_is_no_number(cell: Str) {
+  claim if cell.is_blank() { number_in(cell.trim()) is none }
+
+  if number_in(cell.trim()) is not none {
+    prove any byte in cell.trim() { '0' <= byte <= '9' }
+    prove any byte in cell.bytes { '0' <= byte <= '9' }
+  }
+}

@@ -1,6 +1,7 @@
 // A column of numbers, and the ranges and averages that its groups share.
 
 import big
+import ./notation { spells }
 import ./numeral { Numeral }
 
 // An average has this many more decimal places than the column's most precise cell.
@@ -12,8 +13,29 @@ pub data Numbers { cells: List<big.Integer?>, places: Size }
 pub data Range { low: big.Integer, high: big.Integer }
 
 internal fn Numbers.of(numerals: [Numeral?]) -> Numbers {
+  claim result.cells.size == numerals.size
+  claim every row, numeral in numerals {
+    if numeral is some(number) {
+      number.places <= result.places
+        and result.cells[row] is some(cell)
+        and cell.value() == number.units.value() * pow10(result.places - number.places)
+    } else {
+      result.cells[row] is none
+    }
+  }
+
   places = numerals.filter_map(numeral => numeral?.places).max() else 0
   Numbers { cells: numerals.map(numeral => numeral?.units_at(places)), places }
+}
+
+// Whether a row has the number that the caller's cell spells, or is blank as that cell is.
+pub spec fn Numbers.holds(self, row: Int, cell: Str) -> Bool {
+  0 <= row < @cells.size
+    and if @cells[row] is some(units) {
+      not cell.is_blank() and spells(cell.trim(), units.value(), @places)
+    } else {
+      cell.is_blank()
+    }
 }
 
 // Returns the narrowest range that covers these rows' numbers, or none if they're all blank.

@@ -35,6 +35,7 @@ internal fn Numeral.read(cell: Str) -> Numeral? {
 // Returns the number as a count of smaller units.
 internal fn Numeral.units_at(self, places: Size) -> big.Integer {
   require places >= @places
+  claim result.value() == @units.value() * pow10(places - @places)
 
   shifted(@units, places - @places)
 }
