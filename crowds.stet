@@ -2,10 +2,12 @@
 
 pub module
 
+part proofs/crowds
+
 import ./core/axis { Axis }
-import ./core/cohorts { kinships, viable_cohorts }
-import ./core/column
-import ./core/field { is_chosen, is_valid_table, read_columns }
+import ./core/cohorts { Kinship, kinships, viable_cohorts }
+import ./core/column { Column, a_family_can_blend }
+import ./core/field { can_blend, holds_table, is_chosen, is_valid_table, read_columns }
 import ./core/gather { gather }
 import ./core/groups { times_grouped }
 import ./core/hierarchy
@@ -60,11 +62,10 @@ pub fn blend(header: [Text], rows: [List<Text>], fields: [Field], min_size: Int)
   }
 
   // A row is withheld exactly when too few rows could be blended with it.
-  claim if succeeds
-      and read_columns(header, rows, fields) returns parsed
-      and kinships(rows.size, parsed) returns kin {
-    every row, kinship in kin {
-      result.withheld.has(row) == (kin.count(other => other == kinship) < min_size)
+  claim if succeeds {
+    every at, row in rows {
+      result.withheld.has(at)
+        == (rows.count(other => can_blend(row, other, header, fields)) < min_size)
     }
   }
 
@@ -74,7 +75,9 @@ pub fn blend(header: [Text], rows: [List<Text>], fields: [Field], min_size: Int)
   if min_size < 1 { fail :min_size_below_one }
   columns = read_columns(header, rows, fields)
   chosen = columns.filter_map(column => column)
-  cohorts = viable_cohorts(kinships(rows.size, columns), min_size)
+  kin = kinships(rows.size, chosen)
+  proof kin_are_counted(kin, columns, header, rows, fields)
+  cohorts = viable_cohorts(kin, min_size)
   kept = cohorts.flat_map(cohort => cohort)
   axes = chosen.map(column => Axis.of(column, kept))
   groups = form_groups(cohorts, axes, min_size)
@@ -107,7 +110,7 @@ fn form_groups(cohorts: [List<Size>], axes: [Axis], min_size: Int) -> List<List<
 }
 
 // `axes` has an item for each column that was chosen.
-fn distortions(columns: [column.Column?], axes: [Axis], groups: [List<Size>]) -> List<F64> {
+fn distortions(columns: [Column?], axes: [Axis], groups: [List<Size>]) -> List<F64> {
   var shares = List.filled(columns.size, 0.0), next_axis = 0
   for at, column in columns {
     if column is none { continue }

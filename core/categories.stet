@@ -4,6 +4,12 @@ import ./hierarchy { Category, Hierarchy, covering_is_transitive }
 
 pub data Categories { cells: List<Category>, hierarchy: Hierarchy }
 
+// The top of the tree that a row's category is in, or none if there's no such row or category.
+pub spec fn Categories.tree_of(self, row: Size) -> Category? {
+  category = try @cells.get(row)
+  if category < @hierarchy.size() { @hierarchy.top(category) } else { none }
+}
+
 // Returns the lowest category that covers those of all these rows, which have to be in one tree.
 internal fn Categories.ancestor(self, rows: [Size]) -> Category {
   require not rows.is_empty()

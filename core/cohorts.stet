@@ -6,10 +6,16 @@ import ./groups { are_disjoint, is_grouped, times_grouped }
 // A row's family in each chosen column. Rows can share a group only if they have the same kinship.
 pub type Kinship = List<Int>
 
-pub fn kinships(row_count: Size, columns: [Column?]) -> List<Kinship> {
+pub fn kinships(row_count: Size, columns: [Column]) -> List<Kinship> {
   claim result.size == row_count
+  claim every a in 0..row_count {
+    every b in 0..row_count {
+      (result[a] == result[b])
+        == every column in columns { column.family_of(a) == column.family_of(b) }
+    }
+  }
 
-  List.filled_by(row_count, row => columns.filter_map(column => column?.family(row)))
+  List.filled_by(row_count, row => columns.map(column => column.family(row)))
 }
 
 // A cohort is all the rows with one kinship. This returns those that are large enough to form a
@@ -17,6 +23,14 @@ pub fn kinships(row_count: Size, columns: [Column?]) -> List<Kinship> {
 pub fn viable_cohorts(kinships: [Kinship], min_size: Int) -> List<List<Size>> {
   claim every cohort in result { cohort.size >= min_size }
   claim are_disjoint(result)
+  claim every cohort in result {
+    every a in cohort {
+      every b in cohort {
+        a < kinships.size and b < kinships.size and kinships[a] == kinships[b]
+      }
+    }
+  }
+
   claim every row, kinship in kinships {
     is_grouped(row, result) == (kinships.count(other => other == kinship) >= min_size)
   }

@@ -1,7 +1,7 @@
 // A chosen column, once its cells have been read.
 
 import ./categories { Categories }
-import ./hierarchy { Hierarchy }
+import ./hierarchy { Hierarchy, relatives_share_a_top }
 import ./notation { a_blank_is_no_number, is_readable_number, smaller_units_spell_too, spells }
 import ./numbers { Numbers }
 import ./numeral { Numeral }
@@ -14,6 +14,14 @@ pub spec fn Method.accepts(self, cell: Str) -> Bool {
   match self {
     :average | :range => cell.is_blank() or is_readable_number(cell.trim())
     :ancestor(hierarchy) => hierarchy.has(cell.trim())
+  }
+}
+
+// Whether one value could stand for both cells.
+pub spec fn Method.can_blend(self, a: Str, b: Str) -> Bool {
+  match self {
+    :average | :range => a.is_blank() == b.is_blank()
+    :ancestor(hierarchy) => hierarchy.are_related(a.trim(), b.trim())
   }
 }
 
@@ -90,9 +98,45 @@ fn read_categories(name: Str, cells: [Str], hierarchy: Hierarchy) -> Categories 
 // One value can cover two rows' cells exactly when they're in the same family. Blanks are one
 // family, numbers are another, and so is each tree of categories.
 pub fn Column.family(self, row: Size) -> Int {
+  claim result == @family_of(row)
+
   match self {
     :averaged(numbers) | :ranged(numbers) => Int(numbers.cells[row] is not none)
     :categorized(categories) => categories.hierarchy.root(categories.cells[row])
+  }
+}
+
+// What `family` returns, or none for a row that the column doesn't have.
+pub spec fn Column.family_of(self, row: Size) -> Int? {
+  match self {
+    :averaged(numbers) | :ranged(numbers) => if row < numbers.cells.size {
+      Int(numbers.cells[row] is not none)
+    } else {
+      none
+    }
+    :categorized(categories) => categories.tree_of(row)
+  }
+}
+
+pub proof fn a_family_can_blend(
+  column: Column,
+  method: Method,
+  a: Size,
+  a_cell: Str,
+  b: Size,
+  b_cell: Str,
+) {
+  require column.holds(a, a_cell, method), column.holds(b, b_cell, method)
+  claim method.can_blend(a_cell, b_cell) == (column.family_of(a) == column.family_of(b))
+
+  if column is :categorized(categories) {
+    relatives_share_a_top(
+      categories.hierarchy,
+      categories.cells[a],
+      a_cell.trim(),
+      categories.cells[b],
+      b_cell.trim(),
+    )
   }
 }
 

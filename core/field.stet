@@ -49,6 +49,15 @@ pub spec fn holds_table(
     }
 }
 
+// Whether two rows could be in one group, going by the caller's own cells.
+pub spec fn can_blend(a: [Text], b: [Text], header: [Text], fields: [Field]) -> Bool {
+  a.size == header.size and b.size == header.size and every at, name in header {
+    every field in fields {
+      if field.column == name { field.method.can_blend(a[at], b[at]) }
+    }
+  }
+}
+
 // Returns an item for each name in the header, which is none if that column wasn't chosen.
 pub fn read_columns(header: [Text], rows: [List<Text>], fields: [Field]) -> List<Column?>
     fails Problem {

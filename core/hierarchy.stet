@@ -201,14 +201,35 @@ internal fn Hierarchy.parent(self, category: Category) -> Category? { @nodes[cat
 
 // Returns the top of the tree that a category is in.
 internal fn Hierarchy.root(self, category: Category) -> Category {
+  claim result == @top(category)
+
   var top = category
   while @parent(top) is some(parent) {
+    invariant @top(top) == @top(category)
     decreases top
 
     top = parent
   }
 
   top
+}
+
+pub spec fn Hierarchy.top(self, category: Category) -> Category {
+  claim @covers(result, category)
+  decreases category
+
+  if @nodes.get(category) is some(node) and node.parent is some(parent) {
+    @top(parent)
+  } else {
+    category
+  }
+}
+
+// Whether two names are of categories that one category covers.
+pub spec fn Hierarchy.are_related(self, a: Str, b: Str) -> Bool {
+  @by_name.get(a) is some(first)
+    and @by_name.get(b) is some(second)
+    and any ancestor: Category { @covers(ancestor, first) and @covers(ancestor, second) }
 }
 
 // Whether `ancestor` is the category itself, its parent, its parent's parent or so on.

@@ -1,4 +1,4 @@
-// The steps that show that a Hierarchy is the one that its paths describe.
+// Steps for the proofs about hierarchies.
 
 part of hierarchy
 
@@ -54,4 +54,30 @@ proof fn has_no_repeat(
   prove parents[line[a]] == line[a + 1]
 
   if b + 1 < line.size { has_no_repeat(line, parents, numbered, a + 1, b + 1) }
+}
+
+pub proof fn ancestors_share_a_top(hierarchy: Hierarchy, ancestor: Category, category: Category) {
+  claim if hierarchy.covers(ancestor, category) {
+    hierarchy.top(ancestor) == hierarchy.top(category)
+  }
+}
+
+pub proof fn relatives_share_a_top(
+  hierarchy: Hierarchy,
+  a: Category,
+  a_name: Str,
+  b: Category,
+  b_name: Str,
+) {
+  require hierarchy.is_called(a, a_name), hierarchy.is_called(b, b_name)
+  claim hierarchy.are_related(a_name, b_name) == (hierarchy.top(a) == hierarchy.top(b))
+
+  prove every ancestor: Category {
+    if hierarchy.covers(ancestor, a) and hierarchy.covers(ancestor, b) {
+      hierarchy.top(a) == hierarchy.top(b)
+    }
+  } by {
+    ancestors_share_a_top(hierarchy, ancestor, a)
+    ancestors_share_a_top(hierarchy, ancestor, b)
+  }
 }
