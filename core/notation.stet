@@ -48,6 +48,25 @@ pub spec fn is_plain(text: [u8]) -> Bool {
   }
 }
 
+// The two ends of a range such as "20..24". A number by itself is both.
+pub spec fn ends_of(range: [u8]) -> ([u8], [u8]) {
+  at = range_list(0, range.size - 1).find_where(at => range[at] == '.' and range[at + 1] == '.')
+    else return (range, range)
+  (range[..at], range[at + 2..])
+}
+
+pub proof fn plain_ends_read_back(low: [u8], high: [u8]) {
+  require is_plain(low)
+  claim ends_of(low) == (low, low)
+  claim ends_of(low + ".." + high) == (low, high)
+
+  range = low + ".." + high
+  prove every at in 0..low.size { range[at] != '.' or range[at + 1] != '.' }
+  prove range_list(0, range.size - 1)[low.size] == low.size
+  prove range_list(0, range.size - 1).find_where(at => range[at] == '.' and range[at + 1] == '.')
+    == low.size
+}
+
 pub proof fn smaller_units_spell_too(text: [u8], units: Int, places: Int, more_places: Int) {
   require spells(text, units, places), places <= more_places
   claim spells(text, units * pow10(more_places - places), more_places)

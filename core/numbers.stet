@@ -1,7 +1,7 @@
 // A column of numbers, and the ranges and averages that its groups share.
 
 import big
-import ./notation { spells }
+import ./notation { ends_of, plain_ends_read_back, spells }
 import ./numeral { Numeral }
 
 // An average has this many more decimal places than the column's most precise cell.
@@ -40,6 +40,7 @@ pub spec fn Numbers.holds(self, row: Int, cell: Str) -> Bool {
 
 // Returns the narrowest range that covers these rows' numbers, or none if they're all blank.
 internal fn Numbers.range(self, rows: [Size]) -> Range? {
+  claim every row in rows { row < @cells.size }
   claim every row in rows {
     if @cells[row] is some(cell) {
       result is some(range) and range.low.value() <= cell.value() <= range.high.value()
@@ -67,21 +68,71 @@ internal fn Numbers.range(self, rows: [Size]) -> Range? {
 // Writes a range as "23..31", since a dash could be a minus sign. If its ends are equal, it's just
 // that number.
 internal fn Numbers.range_text(self, rows: [Size]) -> Text {
+  claim @is_range_of(result, rows)
+
   range = @range(rows) else return ""
+  prove rows.any(row => @units_of(row) == range.low.value())
+    and rows.any(row => @units_of(row) == range.high.value())
   low = Numeral { units: range.low, places: @places }.written()
+  proof plain_ends_read_back(low, "")
   if range.low == range.high { return low }
-  "{low}..{Numeral { units: range.high, places: @places }.written()}"
+  high = Numeral { units: range.high, places: @places }.written()
+  proof plain_ends_read_back(low, high)
+  "{low}..{high}"
 }
 
 internal fn Numbers.average_text(self, rows: [Size]) -> Text {
+  claim @is_average_of(result, rows)
+
   values = rows.filter_map(row => @cells[row])
+  prove values.size == rows.count(row => @units_of(row) is not none)
+  prove values.sum(value => value.value()) == rows.sum(row => @units_of(row) else 0)
   if values.is_empty() { return "" }
 
   var total = Numeral { units: big.Integer.from_int(0), places: @places }
-  for value in values { total.units = total.units.add(value) }
+  for at, value in values {
+    invariant total.places == @places
+      and total.units.value() == values[..at].sum(done => done.value())
+
+    total.units = total.units.add(value)
+  }
 
   places = @places + extra_places
   units = total.units_at(places).div_rounded(big.Integer.from_int(values.size), :half_even)
     else panic("there's at least one value")
   Numeral { units, places }.written()
+}
+
+// A row's count of units, or none if it's blank.
+pub spec fn Numbers.units_of(self, row: Size) -> Int? {
+  if row < @cells.size and @cells[row] is some(cell) { cell.value() } else { none }
+}
+
+// Whether a text's two ends are the least and greatest of these rows' numbers.
+pub spec fn Numbers.is_range_of(self, text: [u8], rows: [Size]) -> Bool {
+  if every row in rows { @units_of(row) is none } { return text.is_empty() }
+  (low_end, high_end) = ends_of(text)
+  any least in rows {
+    any most in rows {
+      @units_of(least) is some(low)
+        and spells(low_end, low, @places)
+        and @units_of(most) is some(high)
+        and spells(high_end, high, @places)
+        and every row in rows {
+          if @units_of(row) is some(units) { low <= units <= high }
+        }
+    }
+  }
+}
+
+// Whether a text is the mean of these rows' numbers, rounded to two more places than the column
+// has.
+pub spec fn Numbers.is_average_of(self, text: [u8], rows: [Size]) -> Bool {
+  count = rows.count(row => @units_of(row) is not none)
+  total = rows.sum(row => @units_of(row) else 0)
+  if count == 0 { return text.is_empty() }
+  any mean: big.Integer {
+    spells(text, mean.value(), @places + 2)
+      and big.is_rounded_quotient(mean.value(), 100 * total, count, :half_even)
+  }
 }
