@@ -5,15 +5,17 @@ pub module
 part proofs/crowds
 
 import ./core/axis { Axis }
-import ./core/cohorts { Kinship, kinships, viable_cohorts }
-import ./core/column { Column, a_family_can_blend }
-import ./core/field { can_blend, holds_table, is_chosen, is_valid_table, read_columns }
+import ./core/cohorts {
+  Kinship, are_families, are_kinships, have_one_kinship, kinships, viable_cohorts,
+}
+import ./core/column { Column, a_family_can_blend, a_shared_cell_covers }
+import ./core/field { can_blend, covers_row, holds_table, is_chosen, is_valid_table, read_columns }
 import ./core/gather { gather }
-import ./core/groups { times_grouped }
+import ./core/groups { is_grouped, keep_within, times_grouped }
 import ./core/hierarchy
 import ./core/improve { improve }
 import ./core/problem
-import ./core/release { release }
+import ./core/release { Release, agree, release, shows_group }
 
 pub type Field = field.Field
 pub type Method = column.Method
@@ -48,6 +50,13 @@ pub fn blend(header: [Text], rows: [List<Text>], fields: [Field], min_size: Int)
     }
   }
 
+  // Each range or category covers the value that it replaced.
+  claim if succeeds {
+    result.sources.size == result.rows.size and every at, source in result.sources {
+      source < rows.size and covers_row(result.rows[at], rows[source], header, fields)
+    }
+  }
+
   // Other fields are untouched.
   claim if succeeds {
     result.sources.size == result.rows.size and every at, source in result.sources {
@@ -76,16 +85,18 @@ pub fn blend(header: [Text], rows: [List<Text>], fields: [Field], min_size: Int)
   columns = read_columns(header, rows, fields)
   chosen = columns.filter_map(column => column)
   kin = kinships(rows.size, chosen)
-  proof kin_are_counted(kin, columns, header, rows, fields)
   cohorts = viable_cohorts(kin, min_size)
+  proof kin_are_counted(kin, columns, header, rows, fields)
+  proof kin_are_families(cohorts, kin, chosen)
+
   kept = cohorts.flat_map(cohort => cohort)
   axes = chosen.map(column => Axis.of(column, kept))
   groups = form_groups(cohorts, axes, min_size)
+  proof parts_are_families(groups, cohorts, chosen)
 
   released = release(rows, columns, groups)
-  prove every row in released.rows {
-    released.rows.count(other => look_alike(row, other, header, fields)) >= min_size
-  }
+  proof agreeing_rows_look_alike(released.rows, columns, header, fields)
+  proof released_rows_cover(released, groups, columns, header, rows, fields)
 
   Blended {
     rows: released.rows,
@@ -98,11 +109,18 @@ pub fn blend(header: [Text], rows: [List<Text>], fields: [Field], min_size: Int)
 fn form_groups(cohorts: [List<Size>], axes: [Axis], min_size: Int) -> List<List<Size>> {
   claim every group in result { group.size >= min_size }
   claim every row: Size { times_grouped(row, result) == times_grouped(row, cohorts) }
+  claim keep_within(result, cohorts)
 
   var groups = List<List<Size>>()
   for cohort in cohorts {
     var gathered = gather(cohort, axes, min_size)
     improve(edit gathered, axes)
+    prove every group in gathered {
+      every row in group {
+        is_grouped(row, gathered) and times_grouped(row, gathered) > 0 and cohort.has(row)
+      }
+    }
+
     groups.append(gathered)
   }
 

@@ -13,12 +13,7 @@ pub spec fn Categories.tree_of(self, row: Size) -> Category? {
 // Returns the lowest category that covers those of all these rows, which have to be in one tree.
 internal fn Categories.ancestor(self, rows: [Size]) -> Category {
   require not rows.is_empty()
-  claim every row in rows { @hierarchy.covers(result, @cells[row]) }
-  claim every other: Category {
-    if every row in rows { @hierarchy.covers(other, @cells[row]) } {
-      @hierarchy.covers(other, result)
-    }
-  }
+  claim @is_ancestor_of(result, rows)
 
   var ancestor = @cells[rows[0]]
   for at, row in rows {
@@ -37,4 +32,17 @@ internal fn Categories.ancestor(self, rows: [Size]) -> Category {
 
 internal fn Categories.join(self, a: Category, b: Category) -> Category {
   @hierarchy.common_ancestor(a, b) else panic("only rows of one tree are brought together")
+}
+
+// Whether a category is the lowest that covers those of all these rows.
+pub spec fn Categories.is_ancestor_of(self, ancestor: Category, rows: [Size]) -> Bool {
+  @covers_all(ancestor, rows) and every other: Category {
+    if @covers_all(other, rows) { @hierarchy.covers(other, ancestor) }
+  }
+}
+
+spec fn Categories.covers_all(self, ancestor: Category, rows: [Size]) -> Bool {
+  every row in rows {
+    row < @cells.size and @hierarchy.covers(ancestor, @cells[row])
+  }
 }

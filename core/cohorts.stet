@@ -7,13 +7,7 @@ import ./groups { are_disjoint, is_grouped, times_grouped }
 pub type Kinship = List<Int>
 
 pub fn kinships(row_count: Size, columns: [Column]) -> List<Kinship> {
-  claim result.size == row_count
-  claim every a in 0..row_count {
-    every b in 0..row_count {
-      (result[a] == result[b])
-        == every column in columns { column.family_of(a) == column.family_of(b) }
-    }
-  }
+  claim result.size == row_count and are_kinships(result, columns)
 
   List.filled_by(row_count, row => columns.map(column => column.family(row)))
 }
@@ -23,14 +17,7 @@ pub fn kinships(row_count: Size, columns: [Column]) -> List<Kinship> {
 pub fn viable_cohorts(kinships: [Kinship], min_size: Int) -> List<List<Size>> {
   claim every cohort in result { cohort.size >= min_size }
   claim are_disjoint(result)
-  claim every cohort in result {
-    every a in cohort {
-      every b in cohort {
-        a < kinships.size and b < kinships.size and kinships[a] == kinships[b]
-      }
-    }
-  }
-
+  claim every cohort in result { have_one_kinship(cohort, kinships) }
   claim every row, kinship in kinships {
     is_grouped(row, result) == (kinships.count(other => other == kinship) >= min_size)
   }
@@ -54,4 +41,32 @@ pub fn viable_cohorts(kinships: [Kinship], min_size: Int) -> List<List<Size>> {
   }
 
   cohorts.values().filter(cohort => cohort.size >= min_size)
+}
+
+// Whether two rows have the same kinship exactly when they're of one family in every column.
+pub spec fn are_kinships(kinships: [Kinship], columns: [Column]) -> Bool {
+  (every row in 0..kinships.size {
+    every column in columns { column.family_of(row) is not none }
+  })
+    and every a in 0..kinships.size {
+      every b in 0..kinships.size {
+        (kinships[a] == kinships[b])
+          == every column in columns { column.family_of(a) == column.family_of(b) }
+      }
+    }
+}
+
+pub spec fn have_one_kinship(rows: [Size], kinships: [Kinship]) -> Bool {
+  every a in rows {
+    every b in rows {
+      a < kinships.size and b < kinships.size and kinships[a] == kinships[b]
+    }
+  }
+}
+
+// Whether each group's rows are of one family in every column.
+pub spec fn are_families(groups: [List<Size>], columns: [Column]) -> Bool {
+  every group in groups {
+    every column in columns { column.is_one_family(group) }
+  }
 }

@@ -1,8 +1,13 @@
 // A chosen column, once its cells have been read.
 
+part proofs/column
+
 import ./categories { Categories }
-import ./hierarchy { Hierarchy, relatives_share_a_top }
-import ./notation { a_blank_is_no_number, is_readable_number, smaller_units_spell_too, spells }
+import ./hierarchy { Category, Hierarchy, relatives_share_a_top }
+import ./notation {
+  a_blank_is_no_number, ends_of, is_at_most, is_in_range, number_in, units_keep_order,
+  is_readable_number, smaller_units_spell_too, spells,
+}
 import ./numbers { Numbers }
 import ./numeral { Numeral }
 import ./problem { Cell, Problem }
@@ -22,6 +27,16 @@ pub spec fn Method.can_blend(self, a: Str, b: Str) -> Bool {
   match self {
     :average | :range => a.is_blank() == b.is_blank()
     :ancestor(hierarchy) => hierarchy.are_related(a.trim(), b.trim())
+  }
+}
+
+// Whether a released cell says nothing false of the cell that it replaced.
+pub spec fn Method.covers(self, released: Str, original: Str) -> Bool {
+  match self {
+    :ancestor(hierarchy) => hierarchy.is_within(original.trim(), released)
+    _ if original.is_blank() => released.is_empty()
+    :range => is_in_range(original.trim(), released)
+    :average => number_in(released) is not none
   }
 }
 
@@ -118,33 +133,30 @@ pub spec fn Column.family_of(self, row: Size) -> Int? {
   }
 }
 
-pub proof fn a_family_can_blend(
-  column: Column,
-  method: Method,
-  a: Size,
-  a_cell: Str,
-  b: Size,
-  b_cell: Str,
-) {
-  require column.holds(a, a_cell, method), column.holds(b, b_cell, method)
-  claim method.can_blend(a_cell, b_cell) == (column.family_of(a) == column.family_of(b))
-
-  if column is :categorized(categories) {
-    relatives_share_a_top(
-      categories.hierarchy,
-      categories.cells[a],
-      a_cell.trim(),
-      categories.cells[b],
-      b_cell.trim(),
-    )
-  }
-}
-
 // Returns what's released in place of these rows' cells, which have to be of one family.
 pub fn Column.shared_cell(self, rows: [Size]) -> Text {
+  claim @is_shared_cell(result, rows)
+
   match self {
     :averaged(numbers) => numbers.average_text(rows)
     :ranged(numbers) => numbers.range_text(rows)
     :categorized(categories) => categories.hierarchy.name(categories.ancestor(rows))
+  }
+}
+
+// Whether a text is these rows' mean, their narrowest range or their lowest common ancestor.
+pub spec fn Column.is_shared_cell(self, text: Str, rows: [Size]) -> Bool {
+  match self {
+    :averaged(numbers) => numbers.is_average_of(text, rows)
+    :ranged(numbers) => numbers.is_range_of(text, rows)
+    :categorized(categories) => any ancestor: Category {
+      categories.hierarchy.is_called(ancestor, text) and categories.is_ancestor_of(ancestor, rows)
+    }
+  }
+}
+
+pub spec fn Column.is_one_family(self, rows: [Size]) -> Bool {
+  every a in rows {
+    every b in rows { @family_of(a) is not none and @family_of(a) == @family_of(b) }
   }
 }

@@ -58,6 +58,20 @@ pub spec fn can_blend(a: [Text], b: [Text], header: [Text], fields: [Field]) -> 
   }
 }
 
+// Whether each chosen cell of a released row covers the one that it replaced.
+pub spec fn covers_row(
+  released: [Text],
+  original: [Text],
+  header: [Text],
+  fields: [Field],
+) -> Bool {
+  released.size == header.size and original.size == header.size and every at, name in header {
+    every field in fields {
+      if field.column == name { field.method.covers(released[at], original[at]) }
+    }
+  }
+}
+
 // Returns an item for each name in the header, which is none if that column wasn't chosen.
 pub fn read_columns(header: [Text], rows: [List<Text>], fields: [Field]) -> List<Column?>
     fails Problem {

@@ -35,3 +35,12 @@ pub proof fn has_one_seat(groups: [List<Size>], index: Int, at: Int) {
       + times_grouped(row, groups[index + 1..])
   prove groups[index].count_of(row) >= groups[index][..at].count_of(row) + 1
 }
+
+// Whether each group's rows are all from one of the cohorts.
+pub spec fn keep_within(groups: [List<Size>], cohorts: [List<Size>]) -> Bool {
+  every group in groups {
+    any cohort in cohorts {
+      every row in group { cohort.has(row) }
+    }
+  }
+}

@@ -225,6 +225,13 @@ pub spec fn Hierarchy.top(self, category: Category) -> Category {
   }
 }
 
+// Whether `ancestor` names the category that's called `name`, or one above it.
+pub spec fn Hierarchy.is_within(self, name: Str, ancestor: Str) -> Bool {
+  @by_name.get(name) is some(category)
+    and @by_name.get(ancestor) is some(above)
+    and @covers(above, category)
+}
+
 // Whether two names are of categories that one category covers.
 pub spec fn Hierarchy.are_related(self, a: Str, b: Str) -> Bool {
   @by_name.get(a) is some(first)

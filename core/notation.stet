@@ -55,6 +55,19 @@ pub spec fn ends_of(range: [u8]) -> ([u8], [u8]) {
   (range[..at], range[at + 2..])
 }
 
+// Whether both texts are numbers, and the first is no greater than the second.
+pub spec fn is_at_most(a: [u8], b: [u8]) -> Bool {
+  number_in(a) is some(first) and number_in(b) is some(second) and {
+    places = max(first.places, second.places)
+    first.units * pow10(places - first.places) <= second.units * pow10(places - second.places)
+  }
+}
+
+pub spec fn is_in_range(number: [u8], range: [u8]) -> Bool {
+  (low, high) = ends_of(range)
+  is_at_most(low, number) and is_at_most(number, high)
+}
+
 pub proof fn plain_ends_read_back(low: [u8], high: [u8]) {
   require is_plain(low)
   claim ends_of(low) == (low, low)
@@ -65,6 +78,17 @@ pub proof fn plain_ends_read_back(low: [u8], high: [u8]) {
   prove range_list(0, range.size - 1)[low.size] == low.size
   prove range_list(0, range.size - 1).find_where(at => range[at] == '.' and range[at + 1] == '.')
     == low.size
+}
+
+pub proof fn units_keep_order(a: [u8], a_units: Int, b: [u8], b_units: Int, places: Int) {
+  require spells(a, a_units, places), spells(b, b_units, places), a_units <= b_units
+  claim is_at_most(a, b)
+
+  if number_in(a) is some(first) and number_in(b) is some(second) {
+    common = max(first.places, second.places)
+    pow10_of_sum(common - first.places, places - common)
+    pow10_of_sum(common - second.places, places - common)
+  }
 }
 
 pub proof fn smaller_units_spell_too(text: [u8], units: Int, places: Int, more_places: Int) {

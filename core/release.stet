@@ -30,7 +30,7 @@ pub fn release(rows: [List<Text>], columns: [Column?], groups: [List<Size>]) -> 
   // A row's chosen cells are the ones that were worked out for a group that the row is in.
   claim every at, source in result.sources {
     any group in groups {
-      group.has(source) and shows(result.rows[at], shared_cells(columns, group))
+      group.has(source) and shows_group(result.rows[at], columns, group)
     }
   }
 
@@ -122,6 +122,11 @@ fn label_rows(row_count: Size, groups: [List<Size>]) -> List<Size?> {
 fn shared_cells(columns: [Column?], group: [Size]) -> List<Text?> {
   claim result.size == columns.size
   claim every at, column in columns { (result[at] is none) == (column is none) }
+  claim every at, column in columns {
+    if column is some(chosen) {
+      result[at] is some(text) and chosen.is_shared_cell(text, group)
+    }
+  }
 
   columns.map(column => column?.shared_cell(group))
 }
@@ -146,6 +151,13 @@ pub spec fn agree(a: [Text], b: [Text], columns: [Column?]) -> Bool {
 pub spec fn keeps_other_cells(original: [Text], blended: [Text], columns: [Column?]) -> Bool {
   blended.size == original.size and every at, column in columns {
     if column is none { blended.get(at) == original.get(at) }
+  }
+}
+
+// Whether each of a row's chosen cells is the one that a group shares.
+pub spec fn shows_group(row: [Text], columns: [Column?], group: [Size]) -> Bool {
+  row.size == columns.size and every at, column in columns {
+    if column is some(chosen) { chosen.is_shared_cell(row[at], group) }
   }
 }
 

@@ -11,14 +11,7 @@ proof fn kin_are_counted(
 ) {
   require holds_table(columns, header, rows, fields), kin.size == rows.size
   require every at, name in header { (columns[at] is not none) == is_chosen(name, fields) }
-  require every a in 0..rows.size {
-    every b in 0..rows.size {
-      (kin[a] == kin[b]) == every column in columns.filter_map(column => column) {
-        column.family_of(a) == column.family_of(b)
-      }
-    }
-  }
-
+  require are_kinships(kin, columns.filter_map(column => column))
   claim every at, row in rows {
     rows.count(other => can_blend(row, other, header, fields))
       == kin.count(other => other == kin[at])
@@ -57,5 +50,75 @@ proof fn kin_can_blend(
     if field.column == name and columns[at] is some(column) {
       a_family_can_blend(column, field.method, a, rows[a][at], b, rows[b][at])
     }
+  }
+}
+
+proof fn released_rows_cover(
+  released: Release,
+  groups: [List<Size>],
+  columns: [Column?],
+  header: [Text],
+  rows: [List<Text>],
+  fields: [Field],
+) {
+  require holds_table(columns, header, rows, fields), released.sources.size == released.rows.size
+  require are_families(groups, columns.filter_map(column => column))
+  require every at, source in released.sources {
+    source < rows.size and any group in groups {
+      group.has(source) and shows_group(released.rows[at], columns, group)
+    }
+  }
+
+  claim every at, source in released.sources {
+    covers_row(released.rows[at], rows[source], header, fields)
+  } by {
+    prove every group in groups {
+      if group.has(source) and shows_group(released.rows[at], columns, group) {
+        covers_row(released.rows[at], rows[source], header, fields)
+      }
+    } by {
+      prove every index, name in header {
+        every field in fields {
+          if field.column == name {
+            field.method.covers(released.rows[at][index], rows[source][index])
+          }
+        }
+      } by {
+        if columns[index] is some(column) {
+          a_shared_cell_covers(
+            column,
+            field.method,
+            released.rows[at][index],
+            group,
+            source,
+            rows[source][index],
+          )
+        }
+      }
+    }
+  }
+}
+
+proof fn kin_are_families(cohorts: [List<Size>], kin: [Kinship], columns: [Column]) {
+  require are_kinships(kin, columns), every cohort in cohorts { have_one_kinship(cohort, kin) }
+  claim are_families(cohorts, columns)
+}
+
+proof fn parts_are_families(groups: [List<Size>], cohorts: [List<Size>], columns: [Column]) {
+  require are_families(cohorts, columns), keep_within(groups, cohorts)
+  claim are_families(groups, columns)
+}
+
+proof fn agreeing_rows_look_alike(
+  rows: [List<Text>],
+  columns: [Column?],
+  header: [Text],
+  fields: [Field],
+) {
+  require columns.size == header.size
+  require every at, name in header { (columns[at] is not none) == is_chosen(name, fields) }
+  claim every row in rows {
+    rows.count(other => look_alike(row, other, header, fields))
+      == rows.count(other => agree(row, other, columns))
   }
 }
