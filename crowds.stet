@@ -4,11 +4,12 @@ pub module
 
 part proofs/crowds
 
-import ./core/axis { Axis }
+import ./core/axis { Axis, can_mix }
 import ./core/cohorts {
   Kinship, are_families, are_kinships, have_one_kinship, kinships, viable_cohorts,
 }
 import ./core/column { Column, a_family_can_blend, a_shared_cell_covers }
+import ./core/exchange { group_loss }
 import ./core/field { can_blend, covers_row, holds_table, is_chosen, is_valid_table, read_columns }
 import ./core/gather { gather }
 import ./core/groups { is_grouped, keep_within, times_grouped }
@@ -91,8 +92,10 @@ pub fn blend(header: [Text], rows: [List<Text>], fields: [Field], min_size: Int)
 
   kept = cohorts.flat_map(cohort => cohort)
   axes = chosen.map(column => Axis.of(column, kept))
+  proof families_can_mix(cohorts, chosen, axes)
   groups = form_groups(cohorts, axes, min_size)
   proof parts_are_families(groups, cohorts, chosen)
+  proof families_can_mix(groups, chosen, axes)
 
   released = release(rows, columns, groups)
   proof agreeing_rows_look_alike(released.rows, columns, header, fields)
@@ -107,6 +110,9 @@ pub fn blend(header: [Text], rows: [List<Text>], fields: [Field], min_size: Int)
 }
 
 fn form_groups(cohorts: [List<Size>], axes: [Axis], min_size: Int) -> List<List<Size>> {
+  proved require min_size >= 1
+  proved require every cohort in cohorts { cohort.size >= min_size and can_mix(cohort, axes) }
+  claim never panics except [group_loss]
   claim every group in result { group.size >= min_size }
   claim every row: Size { times_grouped(row, result) == times_grouped(row, cohorts) }
   claim keep_within(result, cohorts)
@@ -114,7 +120,9 @@ fn form_groups(cohorts: [List<Size>], axes: [Axis], min_size: Int) -> List<List<
   var groups = List<List<Size>>()
   for cohort in cohorts {
     var gathered = gather(cohort, axes, min_size)
-    improve(edit gathered, axes)
+
+    // Exchanging groups of one would change nothing.
+    if min_size > 1 { improve(edit gathered, axes) }
     prove every group in gathered {
       every row in group {
         is_grouped(row, gathered) and times_grouped(row, gathered) > 0 and cohort.has(row)
@@ -129,6 +137,8 @@ fn form_groups(cohorts: [List<Size>], axes: [Axis], min_size: Int) -> List<List<
 
 // `axes` has an item for each column that was chosen.
 fn distortions(columns: [Column?], axes: [Axis], groups: [List<Size>]) -> List<F64> {
+  proved require every group in groups { not group.is_empty() and can_mix(group, axes) }
+
   var shares = List.filled(columns.size, 0.0), next_axis = 0
   for at, column in columns {
     if column is none { continue }

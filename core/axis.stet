@@ -4,6 +4,7 @@
 
 import ./categories { Categories }
 import ./column { Column }
+import ./groups { is_grouped }
 import ./hierarchy { blank }
 import ./numbers { Numbers }
 
@@ -20,9 +21,53 @@ pub type Axis =
 // rising from one of them to all of them gains 1. So branches that no row uses make no difference.
 pub data Tree { categories: Categories, breadths: List<F64> }
 
+// Rows can be measured together if they have the same family. This is none for a row that the axis
+// doesn't have.
+pub spec fn Axis.family_of(self, row: Size) -> Int? {
+  match self {
+    :spread(values) | :width(values) => if row < values.size { 0 } else { none }
+    :tree(tree) => if tree.is_complete() { tree.categories.tree_of(row) } else { none }
+  }
+}
+
+pub spec fn Tree.is_complete(self) -> Bool { @breadths.size == @categories.hierarchy.size() }
+
+pub spec fn Axis.is_one_family(self, rows: [Size]) -> Bool {
+  every a in rows {
+    every b in rows { @family_of(a) is not none and @family_of(a) == @family_of(b) }
+  }
+}
+
+// Whether the axis can measure any two rows that are of one family in the column.
+pub spec fn Axis.measures(self, column: Column) -> Bool {
+  every a: Size, b: Size {
+    if column.family_of(a) is not none and column.family_of(a) == column.family_of(b) {
+      @family_of(a) is not none and @family_of(a) == @family_of(b)
+    }
+  }
+}
+
+// Whether any of these rows can be put with any other, in every column.
+pub spec fn can_mix(rows: [Size], axes: [Axis]) -> Bool {
+  every axis in axes { axis.is_one_family(rows) }
+}
+
+// Whether any two rows of these groups can be put together.
+pub spec fn can_mix_groups(groups: [List<Size>], axes: [Axis]) -> Bool {
+  every axis in axes {
+    every a: Size, b: Size {
+      if is_grouped(a, groups) and is_grouped(b, groups) {
+        axis.family_of(a) is not none and axis.family_of(a) == axis.family_of(b)
+      }
+    }
+  }
+}
+
 // The scale comes only from the rows that will be released, or else one outlier that's withheld
 // would make the others' losses look small.
 pub fn Axis.of(column: Column, released: [Size]) -> Axis {
+  claim result.measures(column)
+
   match column {
     :averaged(numbers) => :spread(standard_scores(numbers, released))
     :ranged(numbers) => :width(fractions_of_span(numbers, released))
@@ -72,6 +117,8 @@ fn breadths(categories: Categories, released: [Size]) -> List<F64> {
 // Returns what a group's cells lose in all, if they're blended.
 pub fn Axis.loss(self, group: [Size]) -> F64 {
   require not group.is_empty()
+  proved require @is_one_family(group)
+  claim never panics
 
   match self {
     :spread(scores) => squared_error(scores, group)
@@ -82,6 +129,8 @@ pub fn Axis.loss(self, group: [Size]) -> F64 {
 
 // Returns what the groups' cells lose on average, from 0 to 1.
 pub fn Axis.distortion(self, groups: [List<Size>]) -> F64 {
+  proved require every group in groups { not group.is_empty() and @is_one_family(group) }
+
   if groups.is_empty() { return 0.0 }
   mean = groups.sum(group => @loss(group)) / F64(groups.sum(group => group.size))
 

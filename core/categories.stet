@@ -1,6 +1,6 @@
 // A column of categories, and the ancestors that its groups share.
 
-import ./hierarchy { Category, Hierarchy, covering_is_transitive }
+import ./hierarchy { Category, Hierarchy, ancestors_share_a_top, covering_is_transitive }
 
 pub data Categories { cells: List<Category>, hierarchy: Hierarchy }
 
@@ -10,14 +10,23 @@ pub spec fn Categories.tree_of(self, row: Size) -> Category? {
   if category < @hierarchy.size() { @hierarchy.top(category) } else { none }
 }
 
+pub spec fn Categories.are_in_one_tree(self, rows: [Size]) -> Bool {
+  every a in rows {
+    every b in rows { @tree_of(a) is not none and @tree_of(a) == @tree_of(b) }
+  }
+}
+
 // Returns the lowest category that covers those of all these rows, which have to be in one tree.
 internal fn Categories.ancestor(self, rows: [Size]) -> Category {
   require not rows.is_empty()
   claim @is_ancestor_of(result, rows)
+  claim if @are_in_one_tree(rows) { result < @hierarchy.size() }
 
   var ancestor = @cells[rows[0]]
   for at, row in rows {
     invariant every done in rows[..at] { @hierarchy.covers(ancestor, @cells[done]) }
+
+    invariant if @are_in_one_tree(rows) { @hierarchy.share_a_tree(ancestor, @cells[rows[0]]) }
 
     higher = @join(ancestor, @cells[row])
     prove every done in rows[..at] { @hierarchy.covers(higher, @cells[done]) } by {
@@ -31,7 +40,12 @@ internal fn Categories.ancestor(self, rows: [Size]) -> Category {
 }
 
 internal fn Categories.join(self, a: Category, b: Category) -> Category {
-  @hierarchy.common_ancestor(a, b) else panic("only rows of one tree are brought together")
+  claim if @hierarchy.share_a_tree(a, b) { @hierarchy.share_a_tree(result, a) }
+
+  ancestor =
+    @hierarchy.common_ancestor(a, b) else panic("only rows of one tree are brought together")
+  proof ancestors_share_a_top(@hierarchy, ancestor, a)
+  ancestor
 }
 
 // Whether a category is the lowest that covers those of all these rows.

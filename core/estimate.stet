@@ -1,7 +1,7 @@
 // Estimates what an exchange would gain, without going over the members of its two groups. An
 // estimate only picks the exchange to try, so a wrong one can't make a table worse.
 
-import ./axis { Axis }
+import ./axis { Axis, can_mix }
 import ./hierarchy { Category, blank }
 
 // Enough about some rows in one column to compare losses. Each kind of axis uses its own fields.
@@ -9,15 +9,21 @@ data Summary { sum: F64 = 0.0, low: F64 = 0.0, high: F64 = 0.0, ancestor: Catego
 
 // One column of a group: the summary of each member alone, and of the group without that member.
 type Profile { axis: read Axis, members: List<Summary>, others: List<Summary>, cost: F64 }
+  claim @members.size >= 2 and @others.size == @members.size
+  claim every item in @members + @others { item.is_in(@family(), @axis) }
 
 // A group that has been made ready for estimates. It's out of date once the group changes.
 pub type Side { size: Size, profiles: List<Profile> }
+  claim @size >= 2 and every profile in @profiles { profile.members.size == @size }
 
 // A member of the other group, and what an exchange with it would gain.
 pub data Offer { member: Size, gain: F64 }
 
 pub fn Side.of(group: [Size], axes: [Axis]) -> Side {
   require group.size >= 2
+  proved require can_mix(group, axes)
+  claim never panics
+  claim result.describes(group, axes)
 
   var profiles = List<Profile>()
   for axis in axes { profiles.push(Profile.of(group, axis)) }
@@ -26,6 +32,10 @@ pub fn Side.of(group: [Size], axes: [Axis]) -> Side {
 
 // Finds the best member of `other` to exchange one of this group's members for.
 pub fn Side.best_offer(self, member: Size, other: Side) -> Offer {
+  proved require @can_offer(member, other)
+  claim never panics
+  claim other.has_member(result.member)
+
   var gains = List.filled(other.size, 0.0)
   for column, ours in @profiles { ours.add_gains(edit gains, member, other.profiles[column]) }
   best = gains.find_max_by(gain => gain) else panic("a group has members")
@@ -33,15 +43,26 @@ pub fn Side.best_offer(self, member: Size, other: Side) -> Offer {
 }
 
 fn Profile.of(group: [Size], axis: Axis) -> Profile {
+  proved require group.size >= 2 and axis.is_one_family(group)
+  claim never panics
+  claim result.members.size == group.size and result.describes(group, axis)
+
   members = group.map(row => summary(axis, row))
 
   // The members before each one are merged on the way up, and those after it on the way down.
   last = members.size - 1
   var others = List.filled(members.size, members[0])
-  for at in 2..=last { others[at] = merge(axis, others[at - 1], members[at - 1]) }
+  spec family = axis.family_of(group[0]) else 0
+  for at in 2..=last {
+    invariant every item in others { item.is_in(family, axis) }
+
+    others[at] = merge(axis, others[at - 1], members[at - 1])
+  }
 
   var after = members[last]
   for at in reverse 1..last {
+    invariant after.is_in(family, axis) and every item in others { item.is_in(family, axis) }
+
     others[at] = merge(axis, others[at], after)
     after = merge(axis, after, members[at])
   }
@@ -52,6 +73,9 @@ fn Profile.of(group: [Size], axis: Axis) -> Profile {
 }
 
 fn Profile.add_gains(self, edit gains: [F64], member: Size, theirs: Profile) {
+  proved require member < @members.size and gains.size == theirs.members.size and @can_meet(theirs)
+  claim never panics
+
   leaving = @members[member]
   staying = @others[member]
   for at, arriving in theirs.members {
@@ -85,4 +109,43 @@ inline fn cost(axis: Axis, group: Summary, size: F64) -> F64 {
     :width(_) => (group.high - group.low) * size
     :tree(tree) => tree.breadths[group.ancestor] * size
   }
+}
+
+// Only categories can be of different families here, which are their trees.
+spec fn Summary.is_in(self, family: Int, axis: Axis) -> Bool {
+  if axis is :tree(tree) {
+    tree.is_complete()
+      and @ancestor < tree.breadths.size
+      and tree.categories.hierarchy.top(@ancestor) == family
+  }
+}
+
+spec fn Profile.family(self) -> Int {
+  if @axis is :tree(tree) and @members.first() is some(first) {
+    tree.categories.hierarchy.top(first.ancestor)
+  } else {
+    0
+  }
+}
+
+spec fn Profile.describes(self, group: [Size], axis: Axis) -> Bool {
+  identical(@axis, axis) and every row in group { axis.family_of(row) == @family() }
+}
+
+spec fn Profile.can_meet(self, other: Profile) -> Bool {
+  identical(@axis, other.axis) and @family() == other.family()
+}
+
+pub spec fn Side.describes(self, group: [Size], axes: [Axis]) -> Bool {
+  @size == group.size
+    and @profiles.size == axes.size
+    and every column, axis in axes { @profiles[column].describes(group, axis) }
+}
+
+pub spec fn Side.has_member(self, member: Size) -> Bool { member < @size }
+
+pub spec fn Side.can_offer(self, member: Size, other: Side) -> Bool {
+  @has_member(member)
+    and @profiles.size == other.profiles.size
+    and every column, ours in @profiles { ours.can_meet(other.profiles[column]) }
 }

@@ -1,11 +1,14 @@
 // Makes one exchange, if it reduces the loss. Nothing else moves a row between groups.
 
-import ./axis { Axis }
+import ./axis { Axis, can_mix, can_mix_groups }
 import ./groups { is_reshuffle }
 
 // Losses are compared in whole billionths of a cell, so a series of exchanges has to come to an
 // end.
-pub type Loss = Int where it >= 0
+pub type Loss = Int where 0 <= it <= most_loss
+
+// This leaves room to add two groups' losses. It's over four billion cells.
+const most_loss = Int.max_value() / 2
 
 const units_per_cell = 1e9
 
@@ -18,24 +21,52 @@ pub fn is_worth_trying(gain: F64) -> Bool { gain * units_per_cell >= F64(least_g
 // The place of one row in a list of groups.
 pub data Seat { group: Size, member: Size }
 
+pub spec fn Seat.is_in(self, groups: [List<Size>]) -> Bool {
+  @group < groups.size and @member < groups[@group].size
+}
+
 // Returns what a group loses in all the columns.
 pub fn group_loss(group: [Size], axes: [Axis]) -> Loss {
-  loss = axes.sum(axis => axis.loss(group)) * units_per_cell
-  loss.to_int(0, Int.max_value()) else panic("a group loses no more than all of the table's cells")
+  proved require not group.is_empty() and can_mix(group, axes)
+  claim never panics except [group_loss]
+  claim loss_of(group, axes) == result
+
+  known_loss(group, axes) else panic("a group loses no more than all of the table's cells")
+}
+
+// This is none if the floats add up to something that isn't a Loss.
+fn known_loss(group: [Size], axes: [Axis]) -> Loss? {
+  proved require not group.is_empty() and can_mix(group, axes)
+  claim never panics
+  claim terminates
+
+  (axes.sum(axis => axis.loss(group)) * units_per_cell).to_int(0, most_loss)
 }
 
 pub spec fn total_loss(groups: [List<Size>], axes: [Axis]) -> Int {
   claim result >= 0
 
-  groups.sum(group => known_loss(group, axes) else 0)
+  groups.sum(group => loss_of(group, axes) else 0)
 }
 
-// To a proof, this is none for a group that `group_loss` would panic on.
-fn known_loss(group: [Size], axes: [Axis]) -> Loss? { group_loss(group, axes) }
+// A group's loss, or none if it can't be worked out.
+pub spec fn loss_of(group: [Size], axes: [Axis]) -> Int? {
+  claim if result is some(loss) { loss >= 0 }
+
+  if not (1 <= group.size <= Size.max_items()
+      and axes.size <= Size.max_items()
+      and can_mix(group, axes)) {
+    return none
+  }
+
+  try known_loss(group, axes)
+}
 
 // Swaps the rows in two seats if that reduces the loss, and returns whether it did.
 pub fn try_exchange(edit groups: List<List<Size>>, a: Seat, b: Seat, axes: [Axis]) -> Bool {
   require a.group != b.group
+  proved require a.is_in(groups) and b.is_in(groups) and can_mix_groups(groups, axes)
+  claim never panics except [group_loss]
   claim if result {
     total_loss(groups, axes) < total_loss(old groups, axes)
   } else {

@@ -1,7 +1,7 @@
 // Forms the first groups. Working from the outside in keeps the outliers from being left to the
 // end, when their only companions would be each other.
 
-import ./axis { Axis }
+import ./axis { Axis, can_mix }
 import ./groups { times_grouped }
 import ./pool { Pool }
 
@@ -9,6 +9,8 @@ import ./pool { Pool }
 // are left, since they can't make two.
 pub fn gather(rows: [Size], axes: [Axis], min_size: Int) -> List<List<Size>> {
   require 1 <= min_size <= rows.size
+  proved require can_mix(rows, axes)
+  claim never panics
   claim every group in result { min_size <= group.size < 2 * min_size }
   claim every row: Size { times_grouped(row, result) == rows.count_of(row) }
 
@@ -19,7 +21,9 @@ pub fn gather(rows: [Size], axes: [Axis], min_size: Int) -> List<List<Size>> {
     var group = List<Size>()
 
     // Going backward, a removal never moves a row that's still to be removed.
-    for position in reverse pool.closest(pool.most_remote(), min_size) {
+    positions = pool.closest(pool.most_remote(), min_size)
+    for at, position in reverse positions {
+      invariant at == 0 or positions[at - 1] < pool.rows.size
       invariant every row: Size {
         rows.count_of(row)
           == pool.rows.count_of(row) + group.count_of(row) + times_grouped(row, groups)

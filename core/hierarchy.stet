@@ -225,6 +225,10 @@ pub spec fn Hierarchy.top(self, category: Category) -> Category {
   }
 }
 
+pub spec fn Hierarchy.share_a_tree(self, a: Category, b: Category) -> Bool {
+  a < @nodes.size and b < @nodes.size and @top(a) == @top(b)
+}
+
 // Whether `ancestor` names the category that's called `name`, or one above it.
 pub spec fn Hierarchy.is_within(self, name: Str, ancestor: Str) -> Bool {
   @by_name.get(name) is some(category)

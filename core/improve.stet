@@ -1,17 +1,18 @@
 // Improves groups by exchanges, until no exchange between two neighboring groups would help.
 
-import ./axis { Axis }
+import ./axis { Axis, can_mix_groups }
 import ./estimate { Side }
 import ./exchange { Seat, group_loss, is_worth_trying, total_loss, try_exchange }
-import ./groups { is_reshuffle }
+import ./groups { is_grouped, is_reshuffle }
 import ./pool { Pool }
 
 // Groups that are far apart seldom gain from an exchange, and trying every pair would take much
 // longer than gathering does.
 const neighbor_count = 16
 
-// The groups have to be of one cohort.
 pub fn improve(edit groups: List<List<Size>>, axes: [Axis]) {
+  proved require can_exchange(groups, axes)
+  claim never panics except [group_loss]
   claim is_reshuffle(groups, old groups)
   claim groups == old groups or total_loss(groups, axes) < total_loss(old groups, axes)
 
@@ -22,15 +23,21 @@ pub fn improve(edit groups: List<List<Size>>, axes: [Axis]) {
   loop {
     decreases total_loss(groups, axes)
 
+    invariant is_reshuffle(groups, old groups)
+      and can_exchange(groups, axes)
+      and is_fresh.size == groups.size
+
     spec before = groups
     var changed = List.filled(groups.size, false), has_improved = false
     for (a, b) in pairs {
+      invariant is_reshuffle(groups, old groups) and can_exchange(groups, axes)
       invariant if has_improved {
         total_loss(groups, axes) < total_loss(before, axes)
       } else {
         groups == before
       }
 
+      prove a < b < groups.size
       if (is_fresh[a] or is_fresh[b]) and improve_pair(edit groups, a, b, axes) {
         (changed[a], changed[b], has_improved) = (true, true, true)
       }
@@ -43,7 +50,9 @@ pub fn improve(edit groups: List<List<Size>>, axes: [Axis]) {
 
 // Offers each member of group `a` its best exchange with `b`, and returns whether any was made.
 fn improve_pair(edit groups: List<List<Size>>, a: Size, b: Size, axes: [Axis]) -> Bool {
-  claim is_reshuffle(groups, old groups)
+  proved require a < b < groups.size and can_exchange(groups, axes)
+  claim never panics except [group_loss]
+  claim is_reshuffle(groups, old groups) and can_exchange(groups, axes)
   claim if result {
     total_loss(groups, axes) < total_loss(old groups, axes)
   } else {
@@ -54,6 +63,10 @@ fn improve_pair(edit groups: List<List<Size>>, a: Size, b: Size, axes: [Axis]) -
 
   var ours = Side.of(groups[a], axes), theirs = Side.of(groups[b], axes), has_improved = false
   for member in 0..groups[a].size {
+    invariant is_reshuffle(groups, old groups) and can_exchange(groups, axes)
+    invariant ours.describes(groups[a], axes) and theirs.describes(groups[b], axes)
+
+    prove is_grouped(groups[a][0], groups) and is_grouped(groups[b][0], groups)
     offer = ours.best_offer(member, theirs)
     if not is_worth_trying(offer.gain) { continue }
     partner = Seat { group: b, member: offer.member }
@@ -67,6 +80,10 @@ fn improve_pair(edit groups: List<List<Size>>, a: Size, b: Size, axes: [Axis]) -
 }
 
 fn neighboring_pairs(groups: [List<Size>], axes: [Axis]) -> Set<(Size, Size)> {
+  proved require can_exchange(groups, axes)
+  claim never panics except [group_loss]
+  claim are_pairs(result, groups.size)
+
   var pairs = Set<(Size, Size)>()
   all = List.filled_by(groups.size, at => Size(at))
   lossy = all.filter(at => group_loss(groups[at], axes) > 0)
@@ -80,6 +97,12 @@ fn neighboring_pairs(groups: [List<Size>], axes: [Axis]) -> Set<(Size, Size)> {
 
 // Pairs each of the groups that `among` lists with its nearest others there.
 fn add_neighbors(edit pairs: Set<(Size, Size)>, among: [Size], groups: [List<Size>], axes: [Axis]) {
+  proved require not among.is_empty()
+    and can_exchange(groups, axes)
+    and every at in among { at < groups.size }
+  claim never panics
+  claim if are_pairs(old pairs, groups.size) { are_pairs(pairs, groups.size) }
+
   centers = Pool.of(among.map(at => Pool.of(groups[at], axes).central_row()), axes)
   for position, group in among {
     for neighbor in centers.closest(position, min(neighbor_count + 1, among.size)) {
@@ -87,4 +110,13 @@ fn add_neighbors(edit pairs: Set<(Size, Size)>, among: [Size], groups: [List<Siz
       if other != group { pairs.add((min(group, other), max(group, other))) }
     }
   }
+}
+
+// Whether the groups are of one cohort, and each has a row to keep as well as one to exchange.
+pub spec fn can_exchange(groups: [List<Size>], axes: [Axis]) -> Bool {
+  can_mix_groups(groups, axes) and every group in groups { group.size >= 2 }
+}
+
+spec fn are_pairs(pairs: Set<(Size, Size)>, group_count: Int) -> Bool {
+  every pair in pairs { pair.0 < pair.1 < group_count }
 }

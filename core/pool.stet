@@ -4,12 +4,13 @@
 // Every search visits every row, so the pool keeps a dense copy of each column.
 
 import math
-import ./axis { Axis, Tree }
+import ./axis { Axis, Tree, can_mix }
 import ./hierarchy { Category }
 
 // A row's *position* is its index in `rows` and in each strip. Positions change as rows are
 // removed.
 pub type Pool { pub readonly rows: List<Size>, strips: List<Strip> }
+  claim every strip in @strips { strip.fits(@rows.size) }
 
 type Strip = spread(List<F64>) | width(List<F64>) | tree(TreeStrip)
 
@@ -17,8 +18,30 @@ type Strip = spread(List<F64>) | width(List<F64>) | tree(TreeStrip)
 // worked out once for each category, and not for each row.
 type TreeStrip { tree: read Tree, codes: List<Size>, categories: List<Category>, counts: List<Int> }
 
-// In each column, the rows have to be of one family.
+spec fn Strip.fits(self, row_count: Int) -> Bool {
+  match self {
+    :spread(values) | :width(values) => values.size == row_count
+    :tree(coded) => coded.codes.size == row_count and coded.is_valid()
+  }
+}
+
+// Whether each code stands for a category and is counted, and the categories are all in one tree.
+spec fn TreeStrip.is_valid(self) -> Bool {
+  hierarchy = @tree.categories.hierarchy
+  @tree.is_complete()
+    and @counts.size == @categories.size
+    and (every code in @codes { code < @categories.size })
+    and (every code, count in @counts { count == @codes.count_of(code) })
+    and every a in @categories {
+      every b in @categories { hierarchy.share_a_tree(a, b) }
+    }
+}
+
 pub fn Pool.of(rows: [Size], axes: [Axis]) -> Pool {
+  proved require not rows.is_empty() and can_mix(rows, axes)
+  claim never panics
+  claim result.rows == rows
+
   var strips = List<Strip>()
   for axis in axes {
     strips.push(match axis {
@@ -32,20 +55,46 @@ pub fn Pool.of(rows: [Size], axes: [Axis]) -> Pool {
 }
 
 fn TreeStrip.of(rows: [Size], tree: Tree) -> TreeStrip {
+  proved require tree.is_complete() and tree.categories.are_in_one_tree(rows)
+  claim never panics
+
+  claim result.codes.size == rows.size and result.is_valid()
+
   var code_of = Map<Category, Size>()
-  codes = rows.map(row => code_of.get_or_insert(tree.categories.cells[row], code_of.size))
+  codes = rows.map(row => {
+    invariant every category, code in code_of {
+      code < code_of.size and rows.any(member => tree.categories.cells[member] == category)
+    }
+
+    code_of.get_or_insert(tree.categories.cells[row], code_of.size)
+  })
+
+  prove every code in codes { code < code_of.size }
   var counts = List.filled(code_of.size, 0)
-  for code in codes { counts[code] += 1 }
+  for at, code in codes {
+    invariant every counted, count in counts { count == codes[..at].count_of(counted) }
+
+    counts[code] += 1
+  }
+
   TreeStrip { tree, codes, categories: code_of.keys(), counts }
 }
 
 // Returns the position of the row that's furthest from the pool's center.
 pub fn Pool.most_remote(self) -> Size {
+  proved require not @rows.is_empty()
+  claim never panics
+  claim result < @rows.size
+
   @distances_from(:center).find_max_by(distance => distance) else panic("the pool has rows")
 }
 
 // Returns the row that's nearest to the pool's center.
 pub fn Pool.central_row(self) -> Size {
+  proved require not @rows.is_empty()
+  claim never panics
+  claim @rows.has(result)
+
   @rows[@distances_from(:center).find_min_by(distance => distance) else panic("the pool has rows")]
 }
 
@@ -53,19 +102,28 @@ pub fn Pool.central_row(self) -> Size {
 // that row itself. They're in order of position.
 pub fn Pool.closest(self, position: Size, count: Size) -> List<Size> {
   require 1 <= count <= @rows.size
+  proved require position < @rows.size
+  claim never panics
   claim result.size == count
+  claim (every at in result { at < @rows.size })
+    and every at in 1..count { result[at - 1] < result[at] }
 
   distances = @distances_from(:row(position))
   var best = Heap.of(List.filled_by(count, at => (distances[at], Size(at))), is_further)
   var limit = furthest(best)
   for at in count..distances.size {
+    invariant best.size == count and every entry in best.unordered() { entry.1 < at }
+    invariant best.unordered().all_distinct(entry => entry.1)
+
     if distances[at] < limit {
       best.replace_first((distances[at], at), is_further)
       limit = furthest(best)
     }
   }
 
-  best.unordered().map(((_, at)) => at).sorted()
+  positions = best.unordered().map(((_, at)) => at)
+  proof permutation_distinct(positions.sorted(), positions, at => at)
+  positions.sorted()
 }
 
 fn is_further(a: (F64, Size), b: (F64, Size)) -> Bool { a > b }
@@ -74,6 +132,8 @@ fn furthest(best: Heap<(F64, Size)>) -> F64 { best.unordered()[0].0 }
 
 // Removes the row at `position` and returns it. The last row takes its place.
 pub fn Pool.remove(edit self, position: Size) -> Size {
+  proved require position < @rows.size
+  claim never panics
   claim @rows.size == old @rows.size - 1
   claim every row: Size {
     (old @rows).count_of(row) == @rows.count_of(row) + Int(row == result)
@@ -93,6 +153,10 @@ pub fn Pool.remove(edit self, position: Size) -> Size {
 type Origin = center | row(Size)
 
 fn Pool.distances_from(self, origin: Origin) -> List<F64> {
+  proved require if origin is :row(position) { position < @rows.size } else { not @rows.is_empty() }
+  claim never panics
+  claim result.size == @rows.size
+
   var distances = List.filled(@rows.size, 0.0)
   for strip in @strips {
     match strip {

@@ -122,3 +122,9 @@ proof fn agreeing_rows_look_alike(
       == rows.count(other => agree(row, other, columns))
   }
 }
+
+proof fn families_can_mix(groups: [List<Size>], columns: [Column], axes: [Axis]) {
+  require are_families(groups, columns), axes.size == columns.size
+  require every at, column in columns { axes[at].measures(column) }
+  claim every group in groups { can_mix(group, axes) }
+}
