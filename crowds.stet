@@ -9,7 +9,7 @@ import ./core/cohorts {
   Kinship, are_families, are_kinships, have_one_kinship, kinships, viable_cohorts,
 }
 import ./core/column { Column, a_family_can_blend, a_shared_cell_covers }
-import ./core/exchange { group_loss }
+import ./core/exchange { group_loss, loses_less, total_loss }
 import ./core/field { can_blend, covers_row, holds_table, is_chosen, is_valid_table, read_columns }
 import ./core/gather { gather }
 import ./core/groups { is_grouped, keep_within, times_grouped }
@@ -117,19 +117,41 @@ fn form_groups(cohorts: [List<Size>], axes: [Axis], min_size: Int) -> List<List<
   claim every row: Size { times_grouped(row, result) == times_grouped(row, cohorts) }
   claim keep_within(result, cohorts)
 
+  // The groups are those that were gathered by all the columns, unless they lose less than those.
+  claim if every cohort in cohorts { gather(cohort, axes, min_size) returns _ } {
+    is_no_worse(result, joined(cohorts.map(cohort => gather(cohort, axes, min_size))), axes)
+  }
+
+  gathered = cohorts.map(cohort => gather(cohort, axes, min_size))
   var groups = List<List<Size>>()
-  for cohort in cohorts {
-    var gathered = gather(cohort, axes, min_size)
+  for at, first_groups in gathered {
+    invariant every group in groups { group.size >= min_size }
+    invariant every row: Size {
+      times_grouped(row, groups) == times_grouped(row, cohorts[..at])
+    }
+
+    invariant keep_within(groups, cohorts)
+    invariant if min_size == 1 {
+      groups == joined(gathered[..at])
+    } else {
+      total_loss(groups, axes) is not none
+    }
+
+    invariant is_no_worse(groups, joined(gathered[..at]), axes)
+
+    var improved = copy first_groups
+    prove every row: Size { times_grouped(row, improved) == cohorts[at].count_of(row) }
 
     // Exchanging groups of one would change nothing.
-    if min_size > 1 { improve(edit gathered, axes) }
-    prove every group in gathered {
+    if min_size > 1 { improve(edit improved, axes) }
+    prove every group in improved {
       every row in group {
-        is_grouped(row, gathered) and times_grouped(row, gathered) > 0 and cohort.has(row)
+        is_grouped(row, improved) and times_grouped(row, improved) > 0 and cohorts[at].has(row)
       }
     }
 
-    groups.append(gathered)
+    proof gains_add_up(groups, joined(gathered[..at]), improved, first_groups, axes)
+    groups.append(improved)
   }
 
   groups
@@ -147,6 +169,12 @@ fn distortions(columns: [Column?], axes: [Axis], groups: [List<Size>]) -> List<F
   }
 
   shares
+}
+
+spec fn joined(lists: [List<List<Size>>]) -> [List<Size>] { lists.flat_map(groups => groups) }
+
+spec fn is_no_worse(now: [List<Size>], before: [List<Size>], axes: [Axis]) -> Bool {
+  now == before or loses_less(now, before, axes)
 }
 
 // Whether two rows are the same in all the chosen fields.

@@ -43,12 +43,6 @@ fn known_loss(group: [Size], axes: [Axis]) -> Loss? {
   (axes.sum(axis => axis.loss(group)) * units_per_cell).to_int(0, most_loss)
 }
 
-pub spec fn total_loss(groups: [List<Size>], axes: [Axis]) -> Int {
-  claim result >= 0
-
-  groups.sum(group => loss_of(group, axes) else 0)
-}
-
 // A group's loss, or none if it can't be worked out.
 pub spec fn loss_of(group: [Size], axes: [Axis]) -> Int? {
   claim if result is some(loss) { loss >= 0 }
@@ -62,16 +56,26 @@ pub spec fn loss_of(group: [Size], axes: [Axis]) -> Int? {
   try known_loss(group, axes)
 }
 
+// What the groups lose in all, or none if some group's loss can't be worked out.
+pub spec fn total_loss(groups: [List<Size>], axes: [Axis]) -> Int? {
+  claim if result is some(loss) { loss >= 0 }
+
+  if any group in groups { loss_of(group, axes) is none } { return none }
+  groups.sum(group => loss_of(group, axes) else 0)
+}
+
+// Whether both losses can be worked out, and `now` has the smaller.
+pub spec fn loses_less(now: [List<Size>], before: [List<Size>], axes: [Axis]) -> Bool {
+  total_loss(now, axes) is some(less) and total_loss(before, axes) is some(more) and less < more
+}
+
 // Swaps the rows in two seats if that reduces the loss, and returns whether it did.
 pub fn try_exchange(edit groups: List<List<Size>>, a: Seat, b: Seat, axes: [Axis]) -> Bool {
   require a.group != b.group
+  proved require total_loss(groups, axes) is not none
   proved require a.is_in(groups) and b.is_in(groups) and can_mix_groups(groups, axes)
   claim never panics except [group_loss]
-  claim if result {
-    total_loss(groups, axes) < total_loss(old groups, axes)
-  } else {
-    groups == old groups
-  }
+  claim if result { loses_less(groups, old groups, axes) } else { groups == old groups }
 
   claim is_reshuffle(groups, old groups)
 

@@ -2,7 +2,7 @@
 
 import ./axis { Axis, can_mix_groups }
 import ./estimate { Side }
-import ./exchange { Seat, group_loss, is_worth_trying, total_loss, try_exchange }
+import ./exchange { Seat, group_loss, is_worth_trying, loses_less, total_loss, try_exchange }
 import ./groups { is_grouped, is_reshuffle }
 import ./pool { Pool }
 
@@ -14,14 +14,17 @@ pub fn improve(edit groups: List<List<Size>>, axes: [Axis]) {
   proved require can_exchange(groups, axes)
   claim never panics except [group_loss]
   claim is_reshuffle(groups, old groups)
-  claim groups == old groups or total_loss(groups, axes) < total_loss(old groups, axes)
+  claim total_loss(groups, axes) is not none
+  claim groups == old groups or loses_less(groups, old groups, axes)
 
   pairs = neighboring_pairs(groups, axes)
 
   // A pair is only worth another look if one of its groups changed in the last pass.
   var is_fresh = List.filled(groups.size, true)
   loop {
-    decreases total_loss(groups, axes)
+    invariant total_loss(groups, axes) is not none
+    invariant groups == old groups or loses_less(groups, old groups, axes)
+    decreases total_loss(groups, axes) else 0
 
     invariant is_reshuffle(groups, old groups)
       and can_exchange(groups, axes)
@@ -31,11 +34,7 @@ pub fn improve(edit groups: List<List<Size>>, axes: [Axis]) {
     var changed = List.filled(groups.size, false), has_improved = false
     for (a, b) in pairs {
       invariant is_reshuffle(groups, old groups) and can_exchange(groups, axes)
-      invariant if has_improved {
-        total_loss(groups, axes) < total_loss(before, axes)
-      } else {
-        groups == before
-      }
+      invariant if has_improved { loses_less(groups, before, axes) } else { groups == before }
 
       prove a < b < groups.size
       if (is_fresh[a] or is_fresh[b]) and improve_pair(edit groups, a, b, axes) {
@@ -50,14 +49,11 @@ pub fn improve(edit groups: List<List<Size>>, axes: [Axis]) {
 
 // Offers each member of group `a` its best exchange with `b`, and returns whether any was made.
 fn improve_pair(edit groups: List<List<Size>>, a: Size, b: Size, axes: [Axis]) -> Bool {
+  proved require total_loss(groups, axes) is not none
   proved require a < b < groups.size and can_exchange(groups, axes)
   claim never panics except [group_loss]
   claim is_reshuffle(groups, old groups) and can_exchange(groups, axes)
-  claim if result {
-    total_loss(groups, axes) < total_loss(old groups, axes)
-  } else {
-    groups == old groups
-  }
+  claim if result { loses_less(groups, old groups, axes) } else { groups == old groups }
 
   if group_loss(groups[a], axes) == 0 and group_loss(groups[b], axes) == 0 { return false }
 
@@ -83,6 +79,7 @@ fn neighboring_pairs(groups: [List<Size>], axes: [Axis]) -> Set<(Size, Size)> {
   proved require can_exchange(groups, axes)
   claim never panics except [group_loss]
   claim are_pairs(result, groups.size)
+  claim total_loss(groups, axes) is not none
 
   var pairs = Set<(Size, Size)>()
   all = List.filled_by(groups.size, at => Size(at))
