@@ -2,6 +2,10 @@
 
 pub module
 
+// A valid table must never meet a bad index or an overflow. README.md lists the panics that are
+// left.
+must only panic explicitly
+
 part proofs/crowds
 
 import ./core/axis { Axis, can_mix }
@@ -160,9 +164,12 @@ fn form_groups(cohorts: [List<Size>], axes: [Axis], min_size: Int) -> List<List<
 // `axes` has an item for each column that was chosen.
 fn distortions(columns: [Column?], axes: [Axis], groups: [List<Size>]) -> List<F64> {
   proved require every group in groups { not group.is_empty() and can_mix(group, axes) }
+  proved require axes.size == columns.filter_map(column => column).size
 
   var shares = List.filled(columns.size, 0.0), next_axis = 0
   for at, column in columns {
+    invariant next_axis == columns[..at].filter_map(done => done).size
+
     if column is none { continue }
     shares[at] = axes[next_axis].distortion(groups)
     next_axis += 1

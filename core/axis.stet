@@ -66,6 +66,7 @@ pub spec fn can_mix_groups(groups: [List<Size>], axes: [Axis]) -> Bool {
 // The scale comes only from the rows that will be released, or else one outlier that's withheld
 // would make the others' losses look small.
 pub fn Axis.of(column: Column, released: [Size]) -> Axis {
+  proved require every row in released { column.family_of(row) is not none }
   claim result.measures(column)
 
   match column {
@@ -77,6 +78,9 @@ pub fn Axis.of(column: Column, released: [Size]) -> Axis {
 
 // Blanks are all at 0. They only meet each other, so they lose nothing.
 fn fractions_of_span(numbers: Numbers, released: [Size]) -> List<F64> {
+  proved require every row in released { row < numbers.cells.size }
+  claim result.size == numbers.cells.size
+
   var fractions = List.filled(numbers.cells.size, 0.0)
   whole = numbers.range(released) else return fractions
   span = whole.high.sub(whole.low)
@@ -91,6 +95,8 @@ fn fractions_of_span(numbers: Numbers, released: [Size]) -> List<F64> {
 }
 
 fn standard_scores(numbers: Numbers, released: [Size]) -> List<F64> {
+  proved require every row in released { row < numbers.cells.size }
+
   fractions = fractions_of_span(numbers, released)
   filled = released.filter(row => numbers.cells[row] is not none)
   if filled.all(row => fractions[row] == 0.0) { return fractions }
@@ -100,6 +106,8 @@ fn standard_scores(numbers: Numbers, released: [Size]) -> List<F64> {
 }
 
 fn breadths(categories: Categories, released: [Size]) -> List<F64> {
+  proved require every row in released { categories.tree_of(row) is not none }
+
   var counts = List.filled(categories.hierarchy.size(), 0)
   for row in released { counts[categories.cells[row]] = 1 }
   counts[blank] = 0
@@ -108,6 +116,8 @@ fn breadths(categories: Categories, released: [Size]) -> List<F64> {
 
   // Children come after their parents, so each count is complete before it's passed up.
   for category in reverse 0..counts.size {
+    invariant counts.all(count => count >= 0) and counts[..category].sum() <= counts.size
+
     if categories.hierarchy.parent(category) is some(parent) { counts[parent] += counts[category] }
   }
 
@@ -132,13 +142,15 @@ pub fn Axis.distortion(self, groups: [List<Size>]) -> F64 {
   proved require every group in groups { not group.is_empty() and @is_one_family(group) }
 
   if groups.is_empty() { return 0.0 }
-  mean = groups.sum(group => @loss(group)) / F64(groups.sum(group => group.size))
+  mean = groups.sum(group => @loss(group)) / groups.sum(group => F64(group.size))
 
   // Rounding can take a total loss a hair past 1.
   min(mean, 1.0)
 }
 
 fn squared_error(positions: [F64], group: [Size]) -> F64 {
+  proved require not group.is_empty() and every row in group { row < positions.size }
+
   // Measuring from one of the group makes the answer exactly 0 if they're all equal.
   origin = positions[group[0]]
   mean = group.sum(row => positions[row] - origin) / F64(group.size)
@@ -146,6 +158,8 @@ fn squared_error(positions: [F64], group: [Size]) -> F64 {
 }
 
 fn width(positions: [F64], group: [Size]) -> F64 {
+  proved require every row in group { row < positions.size }
+
   var low = F64.infinity(), high = -F64.infinity()
   for row in group {
     (low, high) = (min(low, positions[row]), max(high, positions[row]))
@@ -155,6 +169,8 @@ fn width(positions: [F64], group: [Size]) -> F64 {
 }
 
 fn Tree.breadth_gained(self, group: [Size]) -> F64 {
+  proved require not group.is_empty() and @is_complete() and @categories.are_in_one_tree(group)
+
   shared = @breadths[@categories.ancestor(group)]
   group.sum(row => shared - @breadths[@categories.cells[row]])
 }

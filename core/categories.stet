@@ -19,14 +19,14 @@ pub spec fn Categories.are_in_one_tree(self, rows: [Size]) -> Bool {
 // Returns the lowest category that covers those of all these rows, which have to be in one tree.
 internal fn Categories.ancestor(self, rows: [Size]) -> Category {
   require not rows.is_empty()
-  claim @is_ancestor_of(result, rows)
-  claim if @are_in_one_tree(rows) { result < @hierarchy.size() }
+  proved require @are_in_one_tree(rows)
+  claim @is_ancestor_of(result, rows) and result < @hierarchy.size()
 
   var ancestor = @cells[rows[0]]
   for at, row in rows {
     invariant every done in rows[..at] { @hierarchy.covers(ancestor, @cells[done]) }
 
-    invariant if @are_in_one_tree(rows) { @hierarchy.share_a_tree(ancestor, @cells[rows[0]]) }
+    invariant @hierarchy.share_a_tree(ancestor, @cells[rows[0]])
 
     higher = @join(ancestor, @cells[row])
     prove every done in rows[..at] { @hierarchy.covers(higher, @cells[done]) } by {
@@ -40,10 +40,10 @@ internal fn Categories.ancestor(self, rows: [Size]) -> Category {
 }
 
 internal fn Categories.join(self, a: Category, b: Category) -> Category {
-  claim if @hierarchy.share_a_tree(a, b) { @hierarchy.share_a_tree(result, a) }
+  proved require @hierarchy.share_a_tree(a, b)
+  claim @hierarchy.share_a_tree(result, a)
 
-  ancestor =
-    @hierarchy.common_ancestor(a, b) else panic("only rows of one tree are brought together")
+  ancestor = @hierarchy.common_ancestor(a, b) else never
   proof ancestors_share_a_top(@hierarchy, ancestor, a)
   ancestor
 }

@@ -7,9 +7,19 @@ import ./groups { are_disjoint, is_grouped, times_grouped }
 pub type Kinship = List<Int>
 
 pub fn kinships(row_count: Size, columns: [Column]) -> List<Kinship> {
+  proved require every row in 0..row_count {
+    every column in columns { column.family_of(row) is not none }
+  }
+
   claim result.size == row_count and are_kinships(result, columns)
 
-  List.filled_by(row_count, row => columns.map(column => column.family(row)))
+  kin = List.filled_by(row_count, row => columns.map(column => column.family(row)))
+  prove every row, kinship in kin {
+    kinship.size == columns.size
+      and every at, column in columns { column.family_of(row) == kinship[at] }
+  }
+
+  kin
 }
 
 // A cohort is all the rows with one kinship. This returns those that are large enough to form a

@@ -9,7 +9,7 @@ import ./notation {
   is_readable_number, smaller_units_spell_too, spells,
 }
 import ./numbers { Numbers }
-import ./numeral { Numeral }
+import ./numeral { Numeral, max_places }
 import ./problem { Cell, Problem }
 
 // What a group's values in a column are replaced with.
@@ -78,7 +78,8 @@ fn read_numbers(name: Str, cells: [Str]) -> Numbers fails Problem {
     invariant numerals.size == row
     invariant every done, numeral in numerals {
       if numeral is some(number) {
-        not cells[done].is_blank()
+        number.places <= max_places
+          and not cells[done].is_blank()
           and is_readable_number(cells[done].trim())
           and spells(cells[done].trim(), number.units.value(), number.places)
       } else {
@@ -113,6 +114,7 @@ fn read_categories(name: Str, cells: [Str], hierarchy: Hierarchy) -> Categories 
 // One value can cover two rows' cells exactly when they're in the same family. Blanks are one
 // family, numbers are another, and so is each tree of categories.
 pub fn Column.family(self, row: Size) -> Int {
+  proved require @family_of(row) is not none
   claim result == @family_of(row)
 
   match self {
@@ -135,6 +137,7 @@ pub spec fn Column.family_of(self, row: Size) -> Int? {
 
 // Returns what's released in place of these rows' cells, which have to be of one family.
 pub fn Column.shared_cell(self, rows: [Size]) -> Text {
+  proved require not rows.is_empty() and @is_one_family(rows)
   claim @is_shared_cell(result, rows)
 
   match self {

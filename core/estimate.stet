@@ -38,7 +38,7 @@ pub fn Side.best_offer(self, member: Size, other: Side) -> Offer {
 
   var gains = List.filled(other.size, 0.0)
   for column, ours in @profiles { ours.add_gains(edit gains, member, other.profiles[column]) }
-  best = gains.find_max_by(gain => gain) else panic("a group has members")
+  best = gains.find_max_by(gain => gain) else never
   Offer { member: best, gain: gains[best] }
 }
 
@@ -86,6 +86,8 @@ fn Profile.add_gains(self, edit gains: [F64], member: Size, theirs: Profile) {
 }
 
 fn summary(axis: Axis, row: Size) -> Summary {
+  proved require axis.family_of(row) is not none
+
   match axis {
     :spread(scores) => Summary { sum: scores[row] }
     :width(fractions) => Summary { low: fractions[row], high: fractions[row] }

@@ -128,6 +128,10 @@ fn unnumbered_line(
   parents: Map<Text, Text?>,
   numbered: Map<Text, Category>,
 ) -> List<Text> fails HierarchyProblem {
+  proved require parents.has(start) and every _, parent in parents {
+    if parent is some(name) { parents.has(name) }
+  }
+
   claim if succeeds { is_line(result, parents, numbered) }
   claim if succeeds {
     if result.is_empty() { numbered.has(start) } else { result[0] == start }
@@ -195,12 +199,21 @@ internal fn Hierarchy.find(self, cell: Str) -> Category? {
   @by_name.get(cell.trim())
 }
 
-internal fn Hierarchy.name(self, category: Category) -> Str { @nodes[category].name }
+internal fn Hierarchy.name(self, category: Category) -> Str {
+  proved require category < @size()
 
-internal fn Hierarchy.parent(self, category: Category) -> Category? { @nodes[category].parent }
+  @nodes[category].name
+}
+
+internal fn Hierarchy.parent(self, category: Category) -> Category? {
+  proved require category < @size()
+
+  @nodes[category].parent
+}
 
 // Returns the top of the tree that a category is in.
 internal fn Hierarchy.root(self, category: Category) -> Category {
+  proved require category < @size()
   claim result == @top(category)
 
   var top = category
@@ -262,6 +275,7 @@ pub proof fn covering_is_transitive(hierarchy: Hierarchy, top: Int, middle: Int,
 
 // Returns the lowest category that covers both, or none if they're in different trees.
 internal fn Hierarchy.common_ancestor(self, a: Category, b: Category) -> Category? {
+  proved require a < @size() and b < @size()
   claim if result is some(found) { @covers(found, a) and @covers(found, b) }
   claim every other: Category {
     if @covers(other, a) and @covers(other, b) { result is some(found) and @covers(other, found) }

@@ -2,17 +2,21 @@
 
 import big
 import ./notation { ends_of, plain_ends_read_back, spells }
-import ./numeral { Numeral }
+import ./numeral { Numeral, max_places }
 
 // An average has this many more decimal places than the column's most precise cell.
 const extra_places = 2
 
 // Every cell is a count of the same unit, which has `places` decimal places. A blank one is none.
-pub data Numbers { cells: List<big.Integer?>, places: Size }
+pub data Numbers { cells: List<big.Integer?>, places: Size } where places <= max_places
 
 pub data Range { low: big.Integer, high: big.Integer }
 
 internal fn Numbers.of(numerals: [Numeral?]) -> Numbers {
+  proved require every numeral in numerals {
+    if numeral is some(number) { number.places <= max_places }
+  }
+
   claim result.cells.size == numerals.size
   claim every row, numeral in numerals {
     if numeral is some(number) {
@@ -40,7 +44,7 @@ pub spec fn Numbers.holds(self, row: Int, cell: Str) -> Bool {
 
 // Returns the narrowest range that covers these rows' numbers, or none if they're all blank.
 internal fn Numbers.range(self, rows: [Size]) -> Range? {
-  claim every row in rows { row < @cells.size }
+  proved require every row in rows { row < @cells.size }
   claim every row in rows {
     if @cells[row] is some(cell) {
       result is some(range) and range.low.value() <= cell.value() <= range.high.value()
@@ -68,6 +72,7 @@ internal fn Numbers.range(self, rows: [Size]) -> Range? {
 // Writes a range as "23..31", since a dash could be a minus sign. If its ends are equal, it's just
 // that number.
 internal fn Numbers.range_text(self, rows: [Size]) -> Text {
+  proved require every row in rows { row < @cells.size }
   claim @is_range_of(result, rows)
 
   range = @range(rows) else return ""
@@ -82,6 +87,7 @@ internal fn Numbers.range_text(self, rows: [Size]) -> Text {
 }
 
 internal fn Numbers.average_text(self, rows: [Size]) -> Text {
+  proved require every row in rows { row < @cells.size }
   claim @is_average_of(result, rows)
 
   values = rows.filter_map(row => @cells[row])
@@ -98,8 +104,8 @@ internal fn Numbers.average_text(self, rows: [Size]) -> Text {
   }
 
   places = @places + extra_places
-  units = total.units_at(places).div_rounded(big.Integer.from_int(values.size), :half_even)
-    else panic("there's at least one value")
+  units =
+    total.units_at(places).div_rounded(big.Integer.from_int(values.size), :half_even) else never
   Numeral { units, places }.written()
 }
 

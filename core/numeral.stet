@@ -13,9 +13,13 @@ internal data Numeral { units: big.Integer, places: Size }
 // short as "1e999999999" would fill the memory.
 pub const max_digits = big.max_decimal_digits
 
+// The most decimal places that a number which was read can have.
+pub const max_places = 2 * max_digits
+
 // Reads a number such as "42", "-0.5", ".5" or "1.2e-3", which may have spaces around it.
 internal fn Numeral.read(cell: Str) -> Numeral? {
   claim (result is not none) == is_readable_number(cell.trim())
+  claim if result is some(numeral) { numeral.places <= max_places }
   claim if result is some(numeral) { spells(cell.trim(), numeral.units.value(), numeral.places) }
 
   (mantissa, exponent_text) = cell.trim().lower_ascii().cut('e')

@@ -86,7 +86,7 @@ pub fn Pool.most_remote(self) -> Size {
   claim never panics
   claim result < @rows.size
 
-  @distances_from(:center).find_max_by(distance => distance) else panic("the pool has rows")
+  @distances_from(:center).find_max_by(distance => distance) else never
 }
 
 // Returns the row that's nearest to the pool's center.
@@ -95,7 +95,7 @@ pub fn Pool.central_row(self) -> Size {
   claim never panics
   claim @rows.has(result)
 
-  @rows[@distances_from(:center).find_min_by(distance => distance) else panic("the pool has rows")]
+  @rows[@distances_from(:center).find_min_by(distance => distance) else never]
 }
 
 // Returns the positions of the `count` rows that are closest to the one at `position`, counting
@@ -128,7 +128,11 @@ pub fn Pool.closest(self, position: Size, count: Size) -> List<Size> {
 
 fn is_further(a: (F64, Size), b: (F64, Size)) -> Bool { a > b }
 
-fn furthest(best: Heap<(F64, Size)>) -> F64 { best.unordered()[0].0 }
+fn furthest(best: Heap<(F64, Size)>) -> F64 {
+  proved require best.size > 0
+
+  best.unordered()[0].0
+}
 
 // Removes the row at `position` and returns it. The last row takes its place.
 pub fn Pool.remove(edit self, position: Size) -> Size {
@@ -152,8 +156,12 @@ pub fn Pool.remove(edit self, position: Size) -> Size {
 // The center has the mean of each column of numbers, and the commonest of each column's categories.
 type Origin = center | row(Size)
 
+spec fn Origin.is_among(self, row_count: Int) -> Bool {
+  if self is :row(position) { position < row_count } else { row_count > 0 }
+}
+
 fn Pool.distances_from(self, origin: Origin) -> List<F64> {
-  proved require if origin is :row(position) { position < @rows.size } else { not @rows.is_empty() }
+  proved require origin.is_among(@rows.size)
   claim never panics
   claim result.size == @rows.size
 
@@ -170,6 +178,8 @@ fn Pool.distances_from(self, origin: Origin) -> List<F64> {
 }
 
 fn Origin.number_in(self, values: [F64]) -> F64 {
+  proved require @is_among(values.size)
+
   match self {
     :center => math.sum(values) / F64(values.size)
     :row(position) => values[position]
@@ -177,9 +187,11 @@ fn Origin.number_in(self, values: [F64]) -> F64 {
 }
 
 fn Origin.category_in(self, strip: TreeStrip) -> Category {
+  proved require @is_among(strip.codes.size) and strip.is_valid()
+
   strip.categories[
     match self {
-      :center => strip.counts.find_max_by(count => count) else panic("the pool has rows")
+      :center => strip.counts.find_max_by(count => count) else never
       :row(position) => strip.codes[position]
     }
   ]
@@ -199,6 +211,7 @@ simd fn add_widths(edit distances: [F64], fractions: [F64], origin: F64) {
 
 fn TreeStrip.add_distances(self, edit distances: [F64], origin: Category) {
   require @codes.size == distances.size
+  proved require @is_valid() and @categories.has(origin)
 
   breadths = @tree.breadths
   by_code = @categories.map(category => {

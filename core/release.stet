@@ -14,6 +14,9 @@ pub fn release(rows: [List<Text>], columns: [Column?], groups: [List<Size>]) -> 
 
   // A row that was counted twice would leave its group too small.
   proved require are_disjoint(groups)
+  proved require every group in groups {
+    can_share(group, columns) and every row in group { row < rows.size }
+  }
 
   // A row's chosen cells are shared by at least as many rows as its group has.
   claim every row in result.rows {
@@ -83,6 +86,10 @@ pub fn release(rows: [List<Text>], columns: [Column?], groups: [List<Size>]) -> 
 // Returns the index of each row's group.
 fn label_rows(row_count: Size, groups: [List<Size>]) -> List<Size?> {
   proved require are_disjoint(groups)
+  proved require every group in groups {
+    every row in group { row < row_count }
+  }
+
   claim result.size == row_count
   claim every index, group in groups { result.count(l => l == index) == group.size }
   claim every index, group in groups {
@@ -120,6 +127,7 @@ fn label_rows(row_count: Size, groups: [List<Size>]) -> List<Size?> {
 }
 
 fn shared_cells(columns: [Column?], group: [Size]) -> List<Text?> {
+  proved require can_share(group, columns)
   claim result.size == columns.size
   claim every at, column in columns { (result[at] is none) == (column is none) }
   claim every at, column in columns {
@@ -139,6 +147,12 @@ fn overlay(row: [Text], shared: [Text?]) -> List<Text> {
   }
 
   List.filled_by(row.size, at => shared[at] else row[at])
+}
+
+pub spec fn can_share(group: [Size], columns: [Column?]) -> Bool {
+  not group.is_empty() and every column in columns {
+    if column is some(chosen) { chosen.is_one_family(group) }
+  }
 }
 
 // Whether two rows are the same in every chosen column.
