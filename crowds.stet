@@ -20,7 +20,7 @@ import ./core/groups { is_grouped, keep_within, times_grouped }
 import ./core/hierarchy
 import ./core/improve { improve }
 import ./core/problem
-import ./core/release { Release, agree, release, shows_group }
+import ./core/release { Release, agree, is_rising, release, shows_group }
 
 pub type Field = field.Field
 pub type Method = column.Method
@@ -44,7 +44,7 @@ pub data Blended {
 // Gathers similar rows into groups of at least `min_size`, and gives each group's rows the same
 // values in the columns that `fields` names. `rows` doesn't include the header.
 pub fn blend(header: [Text], rows: [List<Text>], fields: [Field], min_size: Int) -> Blended
-    fails Problem {
+    fails Problem uses nothing {
   // A valid table is never refused.
   claim succeeds == (min_size >= 1 and is_valid_table(header, rows, fields))
 
@@ -73,6 +73,10 @@ pub fn blend(header: [Text], rows: [List<Text>], fields: [Field], min_size: Int)
   claim if succeeds {
     (every at in 1..result.sources.size { result.sources[at - 1] < result.sources[at] })
       and every row in 0..rows.size { result.sources.has(row) != result.withheld.has(row) }
+  }
+
+  claim if succeeds {
+    is_rising(result.withheld) and every row in result.withheld { row < rows.size }
   }
 
   // A row is withheld exactly when too few rows could be blended with it.

@@ -37,7 +37,8 @@ pub fn release(rows: [List<Text>], columns: [Column?], groups: [List<Size>]) -> 
     }
   }
 
-  claim is_rising(result.sources)
+  claim is_rising(result.sources) and is_rising(result.withheld)
+  claim every row in result.withheld { row < rows.size }
   claim every row in 0..rows.size { result.sources.has(row) != result.withheld.has(row) }
   claim every row in 0..rows.size { result.withheld.has(row) == not is_grouped(row, groups) }
 
@@ -58,7 +59,7 @@ pub fn release(rows: [List<Text>], columns: [Column?], groups: [List<Size>]) -> 
         and keeps_other_cells(rows[done], blended[at], columns)
     }
 
-    invariant is_rising(sources)
+    invariant is_rising(sources) and is_rising(withheld)
     invariant every row in withheld { row < source }
     invariant every row in 0..source { sources.has(row) == (labels[row] is not none) }
     invariant every row in 0..source { withheld.has(row) == (labels[row] is none) }
