@@ -92,3 +92,39 @@ test "a message says where a bad cell is, and not what it holds" {
 
   expect false
 }
+
+test "nor does the message for a bad number or a row of the wrong width" {
+  (line, message) = each(
+    ("Secret,Leeds,10,a", `"age" in rows[0] isn't a number of up to 5000 digits`),
+    ("20,Leeds,Secret", "rows[0] doesn't have one cell for each column of the header"),
+  )
+
+  _ = blend(header, rows_of([line]), fields(), 2) catch e {
+    expect "{e}" == message
+    return
+  }
+
+  expect false
+}
+
+// The proofs stop at two panics about floats, so this tries numbers that no float could hold.
+table Extreme | cell: Str {
+  blank       | ""
+  zero        | "0"
+  one         | "1"
+  above_one   | "1.0000000000000000000000001"
+  tiny        | "1e-5000"
+  subnormal   | "5e-324"
+  large       | "1.8e308"
+  huge        | "9e5000"
+  minus       | "-9e5000"
+}
+
+test "numbers of any size are blended, and their distortions are from 0 to 1" (
+  cells: List<(Extreme, Extreme)>,
+  extra: u8,
+) {
+  lines = cells.first_items(10).map(((age, income)) => "{age.cell},Leeds,{income.cell},flu")
+  blended = blend(header, rows_of(lines.map(line => line[..])), fields(), 1 + Int(extra) % 3)
+  expect blended.distortions.all(share => 0.0 <= share <= 1.0)
+}

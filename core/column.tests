@@ -50,6 +50,11 @@ test "blanks stay blank" {
   expect shared_by_all(["", " "], each(Method.average, Method.range, places())) == ""
 }
 
+test "a number's cell is blank if it has only spaces of any kind, but a category's has to be ASCII" {
+  expect shared_by_all(["", "\u{a0}", "\u{200b} "], each(Method.average, Method.range)) == ""
+  expect Column.read("x", ["\u{a0}"], places()) fails :unknown_category(_)
+}
+
 test "blanks and separate trees are families of their own" {
   ages = Column.read("age", ["1", "", "0"], :range)
   expect ages.family(0) == ages.family(2) and ages.family(0) != ages.family(1)

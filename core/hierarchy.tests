@@ -70,3 +70,29 @@ test "each name in an accepted path has the next as its parent" (letters: List<L
     }
   }
 }
+
+// Whether no letter has two parents, and none is its own ancestor.
+fn is_forest(paths: [List<Letter>]) -> Bool {
+  var parents = Map<Letter, Letter>()
+  for path in paths {
+    for level in 1..path.size {
+      (child, parent) = (path[level - 1], path[level])
+      if child != parent and parents.get_or_insert(child, parent) != parent { return false }
+    }
+  }
+
+  // With no cycle, five steps up from any of five letters go past a top.
+  var rising = copy Letter.all[..]
+  for _ in 0..5 { rising = rising.filter_map(letter => parents.get(letter)) }
+  rising.is_empty()
+}
+
+test "paths are accepted exactly when they make trees" (letters: List<List<Letter>>, count: u8) {
+  short = letters.first_items(5).map(path => copy path.first_items(2 + Int(count) % 3))
+  paths = short.map(path => path.map(letter => "{letter.name}"))
+  if is_forest(short) {
+    expect Hierarchy.of(paths) succeeds
+  } else {
+    expect Hierarchy.of(paths) fails :two_parents(_) | :cycle(_)
+  }
+}

@@ -32,6 +32,7 @@ test "no digit is lost, where a float or an Int would lose some" {
 
 test "a number may be as long as the limit, and no longer" {
   expect rewritten("1e5000") == "1" + "0".repeat(5000)
+  expect rewritten("1e-5000") == "0." + "0".repeat(4999) + "1"
   expect rewritten("9".repeat(5000)) == "9".repeat(5000)
   expect Numeral.read(each("1e5001", "1e-5001", "1e-9223372036854775808")) is none
   expect Numeral.read("9".repeat(5001)) is none
