@@ -24,6 +24,8 @@ pub fn gather(rows: [Size], axes: [Axis], min_size: Int) -> List<List<Size>> {
     positions = pool.closest(pool.most_remote(), min_size)
     for at, position in reverse positions {
       invariant at == 0 or positions[at - 1] < pool.rows.size
+
+      // A row is always in exactly one place.
       invariant every row: Size {
         rows.count_of(row)
           == pool.rows.count_of(row) + group.count_of(row) + times_grouped(row, groups)

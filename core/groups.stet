@@ -28,12 +28,6 @@ pub proof fn has_one_seat(groups: [List<Size>], index: Int, at: Int) {
 
   spec row = groups[index][at]
   claim not is_grouped(row, groups[..index]) and not groups[index][..at].has(row)
-
-  prove times_grouped(row, groups)
-    == times_grouped(row, groups[..index])
-      + groups[index].count_of(row)
-      + times_grouped(row, groups[index + 1..])
-  prove groups[index].count_of(row) >= groups[index][..at].count_of(row) + 1
 }
 
 // Whether each group's rows are all from one of the cohorts.

@@ -218,7 +218,6 @@ internal fn Hierarchy.root(self, category: Category) -> Category {
 
   var top = category
   while @parent(top) is some(parent) {
-    invariant @top(top) == @top(category)
     decreases top
 
     top = parent

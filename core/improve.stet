@@ -22,8 +22,6 @@ pub fn improve(edit groups: List<List<Size>>, axes: [Axis]) {
   // A pair is only worth another look if one of its groups changed in the last pass.
   var is_fresh = List.filled(groups.size, true)
   loop {
-    invariant total_loss(groups, axes) is not none
-    invariant groups == old groups or loses_less(groups, old groups, axes)
     decreases total_loss(groups, axes) else 0
 
     invariant is_reshuffle(groups, old groups)
@@ -33,10 +31,8 @@ pub fn improve(edit groups: List<List<Size>>, axes: [Axis]) {
     spec before = groups
     var changed = List.filled(groups.size, false), has_improved = false
     for (a, b) in pairs {
-      invariant is_reshuffle(groups, old groups) and can_exchange(groups, axes)
       invariant if has_improved { loses_less(groups, before, axes) } else { groups == before }
 
-      prove a < b < groups.size
       if (is_fresh[a] or is_fresh[b]) and improve_pair(edit groups, a, b, axes) {
         (changed[a], changed[b], has_improved) = (true, true, true)
       }

@@ -79,7 +79,6 @@ internal fn Numbers.range_text(self, rows: [Size]) -> Text {
   prove rows.any(row => @units_of(row) == range.low.value())
     and rows.any(row => @units_of(row) == range.high.value())
   low = Numeral { units: range.low, places: @places }.written()
-  proof plain_ends_read_back(low, "")
   if range.low == range.high { return low }
   high = Numeral { units: range.high, places: @places }.written()
   proof plain_ends_read_back(low, high)

@@ -58,11 +58,7 @@ internal fn Numeral.written(self) -> Text {
   digits = @units.magnitude.decimal().pad_start(@places + 1, '0')
   point = digits.size - @places
   var end = digits.size
-  while end > point and digits[end - 1] == '0' {
-    invariant every at in end..digits.size { digits[at] == '0' }
-
-    end -= 1
-  }
+  while end > point and digits[end - 1] == '0' { end -= 1 }
 
   sign = if @units.negative { "-" } else { "" }
   text = if end == point {
@@ -71,10 +67,9 @@ internal fn Numeral.written(self) -> Text {
     "{sign}{digits[..point]}.{digits[point..end]}"
   }
 
+  // Neither the zeros that were added nor those that were dropped change the value.
   spec magnitude = @units.magnitude.value()
-  prove are_digits(digits)
   prove value_of_digits(digits, 10) == magnitude by {
-    decimal_back(magnitude)
     leading_zeros_add_nothing(digits.size - decimal(magnitude).size, decimal(magnitude))
   }
 

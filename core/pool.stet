@@ -122,7 +122,6 @@ pub fn Pool.closest(self, position: Size, count: Size) -> List<Size> {
   }
 
   positions = best.unordered().map(((_, at)) => at)
-  proof permutation_distinct(positions.sorted(), positions, at => at)
   positions.sorted()
 }
 

@@ -51,6 +51,7 @@ proof fn has_no_repeat(
   claim line[a] != line[b]
   decreases line.size - b
 
+  // If two names were the same, their parents would be too.
   prove parents[line[a]] == line[a + 1]
 
   if b + 1 < line.size { has_no_repeat(line, parents, numbered, a + 1, b + 1) }
@@ -72,6 +73,7 @@ pub proof fn relatives_share_a_top(
   require hierarchy.is_called(a, a_name), hierarchy.is_called(b, b_name)
   claim hierarchy.are_related(a_name, b_name) == (hierarchy.top(a) == hierarchy.top(b))
 
+  // A common ancestor has the same top as each of them.
   prove every ancestor: Category {
     if hierarchy.covers(ancestor, a) and hierarchy.covers(ancestor, b) {
       hierarchy.top(a) == hierarchy.top(b)

@@ -47,11 +47,4 @@ proof fn plain_text_reads(text: [u8], sign: [u8], digits: [u8], point: Int) {
   prove parsed_int("0") == 0
   prove parsed_int(sign + digits)
     == if sign == "-" { -value_of_digits(digits, 10) } else { value_of_digits(digits, 10) }
-
-  if point < digits.size {
-    prove text.find('.') == sign.size + point
-    prove text[..sign.size + point] + text[sign.size + point + 1..] == sign + digits
-  } else {
-    prove text.find('.') is none
-  }
 }
