@@ -9,18 +9,16 @@ must only panic explicitly
 part proofs/crowds
 
 import ./core/axis { Axis, can_mix }
-import ./core/cohorts {
-  Kinship, are_families, are_kinships, have_one_kinship, kinships, viable_cohorts,
-}
-import ./core/column { Column, a_family_can_blend, a_shared_cell_covers }
+import ./core/cohorts { kinships, viable_cohorts }
+import ./core/column { Column }
 import ./core/exchange { group_loss, loses_less, total_loss }
-import ./core/field { can_blend, covers_row, holds_table, is_chosen, is_valid_table, read_columns }
+import ./core/field { can_blend, covers_row, is_chosen, is_valid_table, read_columns }
 import ./core/gather { gather }
 import ./core/groups { is_grouped, keep_within, times_grouped }
 import ./core/hierarchy
 import ./core/improve { improve }
 import ./core/problem
-import ./core/release { Release, agree, is_rising, release, shows_group }
+import ./core/release { is_rising, release }
 
 pub type Field = field.Field
 pub type Method = column.Method
