@@ -18,6 +18,7 @@
    if too few others could be blended with it.
 5. An exchange is kept only if it reduces the loss.
 6. The distortion that's reported is that of the table that I get.
+7. A valid table is always blended, and never refused.
 
 ## Other rules
 - The most remote row is the furthest from the center of the rows that are left, which has each
@@ -25,7 +26,8 @@
 - A group has exactly the minimum number of rows, except that the last one among rows that can be
   blended together takes the remainder.
 - Exchanges are tried between each group and its 16 nearest, and between each group that loses
-  something and the 16 nearest that also do. One has to gain a hundred-millionth of a cell's detail.
+  something and the 16 nearest that also do. Groups are as far apart as their most central rows
+  were when they were gathered. An exchange has to gain a hundred-millionth of a cell's detail.
 - The same input always gives the same output.
 - A column's span, variance and different values are those of the released rows. A blank cell loses
   nothing and counts in the mean. If nothing is released, every distortion is 0.
@@ -34,6 +36,7 @@
   category. An exponent can be from -5,000 to 5,000.
 - Chosen cells and a hierarchy's names are trimmed of ASCII whitespace, and otherwise have to match
   exactly. A cell may name a category at any level.
+- A number's cell is also blank if it has nothing but other spaces, such as no-break ones.
 - A name that's repeated next to itself in a path is one category.
 - A minimum of 1 is allowed, and hides nobody.
 - A `Problem` gives a bad cell's row and column, and never its contents.

@@ -88,21 +88,37 @@ core took 0.2 s for 10,000 rows, 8 s for 100,000 and 50 s for 250,000. For 100,0
 of 500 took 70 s, and a column with 40,000 categories in place of 500 took 45 s.
 
 ## What's proved
-`blend` never loops forever, and for every call that returns a table:
-- Every released combination of the chosen fields is shared by at least `min_size` rows. This relies
-  on no row being in two groups, which is checked on every call.
+For every call of `blend`, from the text that goes in to the text that comes out:
+- It never loops forever, and it fails only for the reasons listed above, and always for those.
+- Every released combination of the chosen fields is shared by at least `min_size` rows.
+- Each released range covers the number that it replaced, and each released category is the
+  original or one of its ancestors. A cell is released blank only if it was blank.
 - Other fields are untouched, and rows keep their order.
-- Each row is either released once or listed as withheld. It's withheld exactly when fewer than
-  `min_size` rows, counting itself, are of its kind. Telling its kind from its blanks and its
-  categories' tops is only tested.
+- Each row is either released once or listed once as withheld. It's withheld exactly when fewer than
+  `min_size` rows, counting itself, have blanks in the same chosen fields and categories under the
+  same tops.
 
-For its steps:
-- A row's chosen cells are those that were worked out for its own group. A group's range is the
-  narrowest that covers its numbers, and its category is the lowest that covers its categories.
-  Reading cells and hierarchies, writing the results as text, and averages are only tested.
-- An exchange is kept only if it reduces the total loss. That the loss is measured as the table
-  above says is only tested.
+For its steps, whose joining up in `blend` is otherwise only tested:
+- No row is in two groups, and a row's chosen cells are its own group's. A group's range is the
+  narrowest that covers its numbers, its category is the lowest that covers its categories, and its
+  average is its exact mean, rounded. That it's rounded by the most precise cell is only tested.
+- An exchange is kept only if it reduces the total loss. The final groups are the ones that were
+  first gathered, or else lose less than those. That the loss is measured as the table above says is
+  only tested, and so is that a useful exchange does get made.
+- A hierarchy that `Hierarchy.of` returns has the names and links of its paths, and no others. Which
+  paths it refuses is only tested.
 
-Also only tested: the distortions that are reported, that the most remote row and its closest
-companions are the ones gathered, and that no useful exchange is left in a small table. The search
-is a heuristic, so the groups may not be the best possible.
+**Panics.** No index, lookup or integer sum in the package can go wrong, which is proved too. Two
+facts about floats are checked on every call instead, and would panic if they were false: that a
+number's place in its column's span can be held in a float, and that a group's loss is from 0 to
+about four billion cells. They're tested on numbers from `1e-5000` to `9e5000`. The proofs don't
+cover running out of memory or stack, or a panic inside Stet's own libraries, such as `big`.
+
+## What's only tested
+- The distortions that are reported, which tests/promises.tests works out again from the text.
+- That the most remote row and its closest companions are the ones gathered, by all the chosen
+  columns. tests/search.tests compares that with a plain model.
+- Which groups are neighbors, and that no useful exchange is left between them. The search is a
+  heuristic, so the groups may not be the best possible.
+- Which `Problem` an invalid table gets, and that its message doesn't hold a cell's contents.
+- That numbers are released in their shortest spelling.
