@@ -1,13 +1,5 @@
 # Notes
 
-## Open questions about the spec
-- **Which records "had to" be withheld?** Only those that can't be in any group: fewer than the
-  minimum have categories with a common ancestor and blanks in the same fields. An outlier is never
-  withheld just to lower the loss.
-- **What is "the loss"?** The spec names no measure. It's the sum of the chosen columns'
-  distortions, which README.md defines, and every chosen column weighs the same.
-- **Is an "exchange" always one record for another?** Here it is, so it never changes a group's size.
-
 ## Rules that must always hold
 1. Nobody stands out: every released combination of the chosen fields is shared by at least the
    minimum number of rows.
@@ -21,6 +13,10 @@
 7. A valid table is always blended, and never refused.
 
 ## Other rules
+- A row is withheld only if it can't be in any group: fewer than the minimum have categories with a
+  common ancestor and blanks in the same fields. An outlier is never withheld just to lower the loss.
+- The loss is the sum of the chosen columns' distortions, and each column weighs the same.
+- An exchange is one record for another, so it never changes a group's size.
 - The most remote row is the furthest from the center of the rows that are left, which has each
   column's mean or commonest category. Two rows are as far apart as what they'd lose as a pair.
 - A group has exactly the minimum number of rows, except that the last one among rows that can be
