@@ -2,10 +2,10 @@
 
 part of crowds
 
-import /core/cohorts { Kinship, are_families, are_kinships, have_one_kinship }
-import /core/column { a_family_can_blend, a_shared_cell_covers }
-import /core/field { holds_table }
-import /core/release { Release, agree, shows_group }
+import ../core/cohorts { Kinship, are_families, are_kinships, have_one_kinship }
+import ../core/column { a_family_can_blend, a_shared_cell_covers }
+import ../core/field { holds_table }
+import ../core/release { Release, agree, shows_group }
 
 proof fn kin_are_counted(
   kin: [Kinship],
