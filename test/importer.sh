@@ -10,7 +10,7 @@ trap 'rm -rf "$work"' EXIT
 # Prints README.md's blocks of one language.
 readme_block() { sed -n "/^\`\`\`$1\$/,/^\`\`\`\$/{/^\`\`\`/!p;}" "$package/README.md"; }
 
-# Makes a program of NAME.stet, which has to print exactly NAME.expected.
+# Makes a program of NAME.stet, whose build and release both have to print exactly NAME.expected.
 check_program() (
   stet new "$1" tool empty
   cd "$1"
@@ -20,6 +20,10 @@ check_program() (
   stet build
   tmp/main > built.txt
   diff "../$1.expected" built.txt
+
+  stet release
+  out/main > released.txt
+  diff "../$1.expected" released.txt
 )
 
 cd "$work"
