@@ -54,10 +54,12 @@ pub fn viable_cohorts(kinships: [Kinship], min_size: Int) -> List<List<Size>> {
 }
 
 // Whether two rows have the same kinship exactly when they're of one family in every column.
+// A proof's list has no limit, so this says that each of its indexes is a Size.
 pub spec fn are_kinships(kinships: [Kinship], columns: [Column]) -> Bool {
-  (every row in 0..kinships.size {
-    every column in columns { column.family_of(row) is not none }
-  })
+  kinships.size <= Size.max_items()
+    and (every row in 0..kinships.size {
+      every column in columns { column.family_of(row) is not none }
+    })
     and every a in 0..kinships.size {
       every b in 0..kinships.size {
         (kinships[a] == kinships[b])

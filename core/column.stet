@@ -5,7 +5,7 @@ part proofs/column
 import ./categories { Categories }
 import ./hierarchy { Category, Hierarchy, relatives_share_a_top }
 import ./notation {
-  a_blank_is_no_number, ends_of, is_at_most, is_in_range, number_in, units_keep_order,
+  a_blank_is_no_number, ends_of, is_at_most, is_blank, is_in_range, number_in, units_keep_order,
   is_readable_number, smaller_units_spell_too, spells,
 }
 import ./numbers { Numbers }
@@ -17,7 +17,7 @@ pub type Method = average | range | ancestor(Hierarchy)
 
 pub spec fn Method.accepts(self, cell: Str) -> Bool {
   match self {
-    :average | :range => cell.is_blank() or is_readable_number(cell.trim())
+    :average | :range => is_blank(cell) or is_readable_number(cell.trim())
     :ancestor(hierarchy) => hierarchy.has(cell.trim())
   }
 }
@@ -25,7 +25,7 @@ pub spec fn Method.accepts(self, cell: Str) -> Bool {
 // Whether one value could stand for both cells.
 pub spec fn Method.can_blend(self, a: Str, b: Str) -> Bool {
   match self {
-    :average | :range => a.is_blank() == b.is_blank()
+    :average | :range => is_blank(a) == is_blank(b)
     :ancestor(hierarchy) => hierarchy.are_related(a.trim(), b.trim())
   }
 }
@@ -34,7 +34,7 @@ pub spec fn Method.can_blend(self, a: Str, b: Str) -> Bool {
 pub spec fn Method.covers(self, released: Str, original: Str) -> Bool {
   match self {
     :ancestor(hierarchy) => hierarchy.is_within(original.trim(), released)
-    _ if original.is_blank() => released.is_empty()
+    _ if is_blank(original) => released.is_empty()
     :range => is_in_range(original.trim(), released)
     :average => number_in(released) is not none
   }
@@ -68,7 +68,7 @@ pub fn Column.read(name: Str, cells: [Str], method: Method) -> Column fails Prob
 }
 
 fn read_numbers(name: Str, cells: [Str]) -> Numbers fails Problem {
-  claim succeeds == every cell in cells { cell.is_blank() or is_readable_number(cell.trim()) }
+  claim succeeds == every cell in cells { is_blank(cell) or is_readable_number(cell.trim()) }
   claim if succeeds {
     every row, cell in cells { result.holds(row, cell) }
   }
@@ -79,11 +79,11 @@ fn read_numbers(name: Str, cells: [Str]) -> Numbers fails Problem {
     invariant every done, numeral in numerals {
       if numeral is some(number) {
         number.places <= max_places
-          and not cells[done].is_blank()
+          and not is_blank(cells[done])
           and is_readable_number(cells[done].trim())
           and spells(cells[done].trim(), number.units.value(), number.places)
       } else {
-        cells[done].is_blank()
+        is_blank(cells[done])
       }
     }
 

@@ -26,6 +26,12 @@ pub spec fn are_digits(text: [u8]) -> Bool {
   every byte in text { '0' <= byte <= '9' }
 }
 
+// Whether a text has nothing but spaces. Claims use this in place of `Str.is_blank`, which is code,
+// and so can't be given a proof's text of any size.
+pub spec fn is_blank(text: [u8]) -> Bool {
+  every char in utf8_chars(text) { is_blank_char(char) }
+}
+
 // Whether a text is a number within the limits that README.md gives.
 pub spec fn is_readable_number(text: [u8]) -> Bool {
   number_in(text) is some(number)
@@ -100,7 +106,7 @@ pub proof fn smaller_units_spell_too(text: [u8], units: Int, places: Int, more_p
 }
 
 pub proof fn a_blank_is_no_number(cell: Str) {
-  claim if cell.is_blank() { number_in(cell.trim()) is none }
+  claim if is_blank(cell) { number_in(cell.trim()) is none }
 
   if number_in(cell.trim()) is not none {
     prove any byte in cell.trim() { '0' <= byte <= '9' }

@@ -1,7 +1,7 @@
 // A column of numbers, and the ranges and averages that its groups share.
 
 import big
-import ./notation { ends_of, plain_ends_read_back, spells }
+import ./notation { ends_of, is_blank, plain_ends_read_back, spells }
 import ./numeral { Numeral, max_places }
 
 // An average has this many more decimal places than the column's most precise cell.
@@ -36,9 +36,9 @@ internal fn Numbers.of(numerals: [Numeral?]) -> Numbers {
 pub spec fn Numbers.holds(self, row: Int, cell: Str) -> Bool {
   0 <= row < @cells.size
     and if @cells[row] is some(units) {
-      not cell.is_blank() and spells(cell.trim(), units.value(), @places)
+      not is_blank(cell) and spells(cell.trim(), units.value(), @places)
     } else {
-      cell.is_blank()
+      is_blank(cell)
     }
 }
 
