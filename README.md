@@ -50,6 +50,9 @@ age lost 0.10
 
 demo/main.stet does the same from CSV to CSV.
 
+Your program's first `stet release` proves the claims that the package's code relies on, which takes
+about a minute.
+
 ## What you get
 | `blended.` | What it is |
 |-|-|
@@ -122,3 +125,5 @@ cover running out of memory or stack, or a panic inside Stet's own libraries, su
   heuristic, so the groups may not be the best possible.
 - Which `Problem` an invalid table gets, and that its message doesn't hold a cell's contents.
 - That numbers are released in their shortest spelling.
+- That another program can add the package, and be built and released. test/importer.sh tries that
+  with the example above, and with a program that uses every public name.
