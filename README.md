@@ -50,8 +50,8 @@ age lost 0.10
 
 demo/main.stet does the same from CSV to CSV.
 
-Your program's first `stet release` proves the claims that the package's code relies on, which takes
-about a minute.
+Adding the package takes about a minute, and your program's first `stet release` half that, since
+Stet goes through the package's proofs.
 
 ## What you get
 | `blended.` | What it is |
@@ -125,5 +125,7 @@ cover running out of memory or stack, or a panic inside Stet's own libraries, su
   heuristic, so the groups may not be the best possible.
 - Which `Problem` an invalid table gets, and that its message doesn't hold a cell's contents.
 - That numbers are released in their shortest spelling.
-- That another program can add the package, and be built and released. test/importer.sh tries that
-  with the example above, and with a program that uses every public name.
+- That another program can import the package, and be built and released. test/importer.sh builds
+  the example above and a program that uses every public name. test/claims.sh looks for the kind of
+  claim that passes here and fails in an importer's release. slow/release.sh, which is run by hand,
+  adds the package to both programs and releases them.
