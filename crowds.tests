@@ -128,3 +128,12 @@ test "numbers of any size are blended, and their distortions are from 0 to 1" (
   blended = blend(header, rows_of(lines.map(line => line[..])), fields(), 1 + Int(extra) % 3)
   expect blended.distortions.all(share => 0.0 <= share <= 1.0)
 }
+
+// Files often have such a number where a value is missing.
+test "one far-off number doesn't keep the others from their closest companions" {
+  far = each("9.99e37", "-9.99e37", "-9223372036854775808")
+  (method, low, high) = each((Method.range, "20..21", "60..61"), (Method.average, "20.5", "60.5"))
+  rows = rows_of([far, far, "20", "60", "21", "61"])
+  blended = blend(["x"], rows, [Field { column: "x", method }], 2)
+  expect blended.rows[2..] == rows_of([low, high, low, high])
+}
