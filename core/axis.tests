@@ -56,3 +56,29 @@ test "numbers that are too large, small or close for a float are still measured"
   cells = each(["1e999", "3e999"], ["1e-999", "3e-999"], ["1e22", "10000000000000000000001"])
   expect is_near(axis_of(cells, each(Method.average, Method.range)).loss([0, 1]), 2.0)
 }
+
+type Exponent = Int where 0 <= it <= 100
+
+// The error is relative to each pair's own loss, since pairs are ranked however little they lose.
+test "a pair's loss is right, however far the column's other numbers are" (
+  drawn: List<(i16, Exponent)>,
+) {
+  cells = drawn.first_items(6).map(((digits, exponent)) => "{digits}e{exponent}")
+  values = cells.map(cell => cell.to_float() else panic("it's a number"))
+  span = (values.max() else 0.0) - (values.min() else 0.0)
+  if span == 0.0 { return }
+  mean = values.sum() / F64(values.size)
+  variance = values.sum(value => (value - mean).powi(2)) / F64(values.size)
+
+  ranged = axis_of(cells.map(cell => cell[..]), :range)
+  averaged = axis_of(cells.map(cell => cell[..]), :average)
+  for a in 0..values.size {
+    for b in 0..a {
+      gap = (values[a] - values[b]).abs()
+      expect is_relatively_near(ranged.loss([a, b]), 2.0 * gap / span)
+      expect is_relatively_near(averaged.loss([a, b]), 2.0 * (gap / 2.0).powi(2) / variance)
+    }
+  }
+}
+
+fn is_relatively_near(found: F64, right: F64) -> Bool { (found - right).abs() <= 1e-9 * right }
