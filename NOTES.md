@@ -19,6 +19,8 @@
 - An exchange is one record for another, so it never changes a group's size.
 - The most remote row is the furthest from the center of the rows that are left, which has each
   column's mean or commonest category. Two rows are as far apart as what they'd lose as a pair.
+- The search uses floats. It may take two numbers or two distances as equal if they agree to about
+  15 digits, and two numbers if they differ by less than 1e-150 of their column's span.
 - A group has exactly the minimum number of rows, except that the last one among rows that can be
   blended together takes the remainder.
 - Exchanges are tried between each group and its 16 nearest, and between each group that loses

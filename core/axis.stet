@@ -2,6 +2,7 @@
 // that a cell loses 1, on average, if nothing is left to tell it from the others. That's what lets
 // losses in different columns be added up.
 
+import big
 import ./categories { Categories }
 import ./column { Column }
 import ./groups { is_grouped }
@@ -12,7 +13,7 @@ import ./numbers { Numbers }
 pub type Axis =
   // For averages, in standard deviations. A cell loses the square of how far it moves.
   | spread(List<F64>)
-  // For ranges, from 0 to 1. A cell loses its range's width.
+  // For ranges, as fractions of the column's span. A cell loses its range's width.
   | width(List<F64>)
   // For categories. A cell loses the breadth that it gains.
   | tree(Tree)
@@ -86,9 +87,19 @@ fn fractions_of_span(numbers: Numbers, released: [Size]) -> List<F64> {
   span = whole.high.sub(whole.low)
   if span.is_zero() { return fractions }
 
+  // Floats are finest near 0, so this measures from the point of the span that's nearest to 0. From
+  // a far-off end, all the other numbers would round to the same fraction.
+  origin = if whole.high.negative {
+    whole.high
+  } else if whole.low.negative {
+    big.Integer.from_int(0)
+  } else {
+    whole.low
+  }
+
   for row in released {
     cell = numbers.cells[row] else continue
-    fractions[row] = cell.sub(whole.low).divide_to_float(span) else panic("it's from 0 to 1")
+    fractions[row] = cell.sub(origin).divide_to_float(span) else panic("it's from -1 to 1")
   }
 
   fractions

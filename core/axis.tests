@@ -53,7 +53,13 @@ test "a withheld row doesn't set the scale" {
 }
 
 test "numbers that are too large, small or close for a float are still measured" {
-  cells = each(["1e999", "3e999"], ["1e-999", "3e-999"], ["1e22", "10000000000000000000001"])
+  cells = each(
+    ["1e999", "3e999"],
+    ["1e-999", "3e-999"],
+    ["1e22", "10000000000000000000001"],
+    ["-1e22", "-10000000000000000000001"],
+  )
+
   expect is_near(axis_of(cells, each(Method.average, Method.range)).loss([0, 1]), 2.0)
 }
 
