@@ -1,3 +1,5 @@
+import tasks
+
 fn places() -> Hierarchy {
   Hierarchy.of([
     ["Leeds", "Yorkshire", "England"],
@@ -95,4 +97,14 @@ test "paths are accepted exactly when they make trees" (letters: List<List<Lette
   } else {
     expect Hierarchy.of(paths) fails :two_parents(_) | :cycle(_)
   }
+}
+
+test "a cycle among many other names is refused without filling the memory" {
+  (a, b) = ("a".repeat(20_000), "b".repeat(20_000))
+  var paths: List<List<Text>> = [[a, b, a]]
+  for at in 0..20_000 { paths.push(["{at}"]) }
+
+  // The paths hold about 150 KB of text.
+  limits = tasks.Limits { memory: 32 << 20 }
+  expect tasks.isolated(limits, f: () => Hierarchy.of(paths)) fails HierarchyProblem.cycle(_)
 }
