@@ -139,6 +139,8 @@ fn unnumbered_line(
 
   var line = List<Text>(), name: Text = start
   while not numbered.has(name) {
+    // No name is copied twice, so the line is never larger than the paths.
+    invariant line.all_distinct(done => done)
     invariant every done in line { parents.has(done) and not numbered.has(done) }
     invariant every at in 1..line.size { parents[line[at - 1]] == line[at] }
     invariant if line.last() is some(last) {
