@@ -51,6 +51,8 @@ pub fn Hierarchy.of(paths: [List<Text>]) -> Hierarchy fails HierarchyProblem {
     }
   }
 
+  claim terminates
+
   parents = parents_in(paths)
   var nodes: List<Node> = [Node { name: "", parent: none }]
   var by_name = Map<Text, Category>()
@@ -66,10 +68,6 @@ pub fn Hierarchy.of(paths: [List<Text>]) -> Hierarchy fails HierarchyProblem {
       invariant is_numbering(nodes, by_name, parents)
       invariant every other: Text {
         by_name.has(other) == (numbered.has(other) or line[at..].has(other))
-      }
-
-      prove every later in at + 1..line.size { line[later] != name } by {
-        has_no_repeat(line, parents, numbered, at, later)
       }
 
       parent = parents[name].map(parent_name => by_name[parent_name])
@@ -137,11 +135,14 @@ fn unnumbered_line(
     if result.is_empty() { numbered.has(start) } else { result[0] == start }
   }
 
-  var line = List<Text>(), name: Text = start
+  var line = List<Text>(), seen = Set<Text>(), name: Text = start
   while not numbered.has(name) {
     // No name is copied twice, so the line is never larger than the paths.
     invariant line.all_distinct(done => done)
-    invariant every done in line { parents.has(done) and not numbered.has(done) }
+    invariant every done in line {
+      seen.has(done) and parents.has(done) and not numbered.has(done)
+    }
+
     invariant every at in 1..line.size { parents[line[at - 1]] == line[at] }
     invariant if line.last() is some(last) {
       line[0] == start and parents[last] == name
@@ -149,9 +150,9 @@ fn unnumbered_line(
       name == start
     }
 
-    decreases parents.size - line.size
+    decreases parents.keys().count(other => not seen.has(other))
 
-    if line.size >= parents.size { fail :cycle(name) }
+    if not seen.add(name) { fail :cycle(name) }
     line.push(name)
     name = parents[name] else break
   }

@@ -34,27 +34,10 @@ spec fn is_numbering(
 
 // Whether each name is the parent of the one before, up to a top or a name that has a number.
 spec fn is_line(line: [Text], parents: Map<Text, Text?>, numbered: Map<Text, Category>) -> Bool {
-  (every name in line { parents.has(name) and not numbered.has(name) })
+  line.all_distinct(name => name)
+    and (every name in line { parents.has(name) and not numbered.has(name) })
     and (every at in 1..line.size { parents[line[at - 1]] == line[at] })
     and if line.last() is some(last) and parents[last] is some(parent) { numbered.has(parent) }
-}
-
-// A line that came back to a name would go round forever.
-proof fn has_no_repeat(
-  line: [Text],
-  parents: Map<Text, Text?>,
-  numbered: Map<Text, Category>,
-  a: Int,
-  b: Int,
-) {
-  require is_line(line, parents, numbered), 0 <= a < b < line.size
-  claim line[a] != line[b]
-  decreases line.size - b
-
-  // If two names were the same, their parents would be too.
-  prove parents[line[a]] == line[a + 1]
-
-  if b + 1 < line.size { has_no_repeat(line, parents, numbered, a + 1, b + 1) }
 }
 
 pub proof fn ancestors_share_a_top(hierarchy: Hierarchy, ancestor: Category, category: Category) {
