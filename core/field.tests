@@ -17,3 +17,15 @@ test "each row has to be as wide as the header" {
   expect read_columns(["age", "note"], [["1", "a"], ["2"]], ranges(["age"])) fails :wrong_width(1)
   expect read_columns(["age"], [["1", "a"]], ranges(["age"])) fails :wrong_width(0)
 }
+
+test "a problem names the row that has it, wherever that is" {
+  at = each(0..5)
+  var rows = List<List<Text>>.filled(5, ["1", "2"])
+  rows[at] = ["1", "two"]
+  expect read_columns(["age", "pay"], rows, ranges(["age", "pay"])) fails :not_a_number(cell)
+    and cell.row == at
+    and cell.column == "pay"
+
+  rows[at] = ["1"]
+  expect read_columns(["age", "pay"], rows, ranges(["age"])) fails :wrong_width(row) and row == at
+}

@@ -60,6 +60,13 @@ test "paths that aren't a tree are refused" {
   expect Hierarchy.of([["leaf", "a", "b", "c", "a"]]) fails :cycle("a")
 }
 
+test "a hierarchy may be of any depth, and is refused if its top is put under its bottom" {
+  names = List.filled_by(each(7, 1000), level => "{level}")
+  top = names[names.size - 1]
+  expect Hierarchy.of([names]).meeting("0", top) == top
+  expect Hierarchy.of([names, [top, "0"]]) fails :cycle("0")
+}
+
 type Letter = a | b | c | d | e
 
 test "each name in an accepted path has the next as its parent" (letters: List<List<Letter>>) {

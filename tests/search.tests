@@ -1,7 +1,7 @@
 // Checks from outside that the groups are found as the spec says, against a slow, plain model. The
 // model uses none of the package's own code.
 
-import crowds { Field, Hierarchy }
+import crowds { Field, Hierarchy, Method }
 import random
 
 table Town | path: List<Text> {
@@ -34,17 +34,23 @@ fn people_from(seed: Int, count: Size) -> List<Person> {
   })
 }
 
-// Returns the groups that `blend` forms, as they show in the released rows.
-fn blended_groups(people: [Person], min_size: Int) -> List<Group> {
-  rows: List<List<Text>> =
-    people.map(person => ["{person.age}", "{person.pay}", "{person.town.name}"])
-  fields = [
-    Field { column: "age", method: :range },
-    Field { column: "pay", method: :average },
-    Field { column: "town", method: :ancestor(Hierarchy.of(Town.all.map(town => town.path))) },
-  ]
+// Returns the groups that `blend` forms, as they show in the released rows. The table has each
+// column `copies` times, which multiplies every loss by that and so should change no group.
+fn blended_groups(people: [Person], min_size: Int, copies: Size = 1) -> List<Group> {
+  rows: List<List<Text>> = people.map(person => {
+    ["{person.age}", "{person.pay}", "{person.town.name}"].flat_map(
+      cell => List.filled(copies, cell)
+    )
+  })
 
-  blended = crowds.blend(["age", "pay", "town"], rows, fields, min_size)
+  methods: List<Method> = [
+    :range,
+    :average,
+    :ancestor(Hierarchy.of(Town.all.map(town => town.path))),
+  ]
+  fields = List.filled_by(3 * copies, at => Field { column: "{at}", method: methods[at / copies] })
+
+  blended = crowds.blend(fields.map(field => field.column), rows, fields, min_size)
   expect blended.withheld.is_empty()
   people.group_by(person => blended.rows[person.id]).values()
 }
@@ -150,4 +156,14 @@ test "each country is gathered by all the columns, and then improved until no ex
 
   // Otherwise these tables would be too easy or too hard to show anything.
   expect kept > 0 and improved > 0
+}
+
+test "no exchange helps in a larger table either, with larger groups or more columns" {
+  (min_size, copies) = each((9, 1), (9, 2), (25, 1))
+  people = people_from(each(0..2), 330)
+  scale = Scale.of(people)
+  for _, groups in blended_groups(people, min_size, copies).group_by(group => country(group[0])) {
+    expect groups.size == 110 / min_size
+    expect not scale.has_useful_exchange(groups)
+  }
 }
