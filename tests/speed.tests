@@ -1,0 +1,34 @@
+// Blends tables that take a second or two. These fail by running out of a test's time, if the work
+// grows much faster than README.md says.
+
+import crowds { Field, Hierarchy, Method }
+import random
+
+type Kind = range | average | ancestor
+
+// Blends random rows of two columns, and returns how many were released.
+fn released_count(kinds: [Kind], row_count: Size, min_size: Int) -> Size {
+  // Every cell is a number, and a category under its tens and hundreds too.
+  paths: List<List<Text>> = List.filled_by(1000, n => ["{n}", "{n / 10}x", "{n / 100}xx", "any"])
+  hierarchy = Hierarchy.of(paths)
+
+  var rng = random.new(1)
+  rows: List<List<Text>> = List.filled_by(
+    row_count,
+    _ => kinds.map(kind => "{rng.below(if kind is :ancestor { 1000 } else { 1_000_000 })}"),
+  )
+  fields = List.filled_by(kinds.size, at => Field {
+    column: "{at}",
+    method: match kinds[at] {
+      :range => :range
+      :average => :average
+      :ancestor => :ancestor(hierarchy)
+    },
+  })
+
+  crowds.blend(fields.map(field => field.column), rows, fields, min_size).rows.size
+}
+
+test "a large minimum doesn't stall the exchanges" {
+  expect released_count([:range, :range], 8000, 2000) == 8000
+}
