@@ -32,3 +32,15 @@ fn released_count(kinds: [Kind], row_count: Size, min_size: Int) -> Size {
 test "a large minimum doesn't stall the exchanges" {
   expect released_count([:range, :range], 8000, 2000) == 8000
 }
+
+test "nor does it with any other kinds of column, for a few large groups or just two" {
+  kinds = each(
+    [Kind.range, Kind.average],
+    [Kind.range, Kind.ancestor],
+    [Kind.average, Kind.average],
+    [Kind.average, Kind.ancestor],
+    [Kind.ancestor, Kind.ancestor],
+  )
+
+  expect released_count(kinds, 8000, each(2000, 4000)) == 8000
+}
