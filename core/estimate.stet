@@ -7,13 +7,21 @@ import ./hierarchy { Category, blank }
 // Enough about some rows in one column to compare losses. Each kind of axis uses its own fields.
 data Summary { sum: F64 = 0.0, low: F64 = 0.0, high: F64 = 0.0, ancestor: Category = blank }
 
-// One column of a group: the summary of each member alone, and of the group without that member.
-type Profile { axis: read Axis, members: List<Summary>, others: List<Summary>, cost: F64 }
+// One column of a group: the summary of each member alone, of the group without that member, and of
+// the whole group.
+type Profile {
+  axis: read Axis,
+  members: List<Summary>,
+  others: List<Summary>,
+  whole: Summary,
+  cost: F64,
+}
   claim @members.size >= 2 and @others.size == @members.size
   claim every item in @members + @others { item.is_in(@family(), @axis) }
+  claim @whole.is_in(@family(), @axis)
 
 // A group that has been made ready for estimates. It's out of date once the group changes.
-pub type Side { size: Size, profiles: List<Profile> }
+pub type Side { pub readonly size: Size, profiles: List<Profile> }
   claim @size >= 2 and every profile in @profiles { profile.members.size == @size }
 
 // A member of the other group, and what an exchange with it would gain.
@@ -32,7 +40,7 @@ pub fn Side.of(group: [Size], axes: [Axis]) -> Side {
 
 // Finds the best member of `other` to exchange one of this group's members for.
 pub fn Side.best_offer(self, member: Size, other: Side) -> Offer {
-  proved require @can_offer(member, other)
+  proved require @has_member(member) and @can_meet(other)
   claim never panics
   claim other.has_member(result.member)
 
@@ -40,6 +48,23 @@ pub fn Side.best_offer(self, member: Size, other: Side) -> Offer {
   for column, ours in @profiles { ours.add_gains(edit gains, member, other.profiles[column]) }
   best = gains.find_max_by(gain => gain) else never
   Offer { member: best, gain: gains[best] }
+}
+
+// Returns, for each of this group's members, a gain that no exchange with `other` exceeds. That
+// takes about as long as two offers, and in large groups it rules out nearly every member.
+pub fn Side.ceilings(self, other: Side) -> List<F64> {
+  proved require @can_meet(other)
+  claim never panics
+  claim result.size == @size
+
+  var ours = List.filled(@size, 0.0), theirs = List.filled(other.size, 0.0)
+  for column, profile in @profiles {
+    profile.add_prospects(edit ours, other.profiles[column])
+    other.profiles[column].add_prospects(edit theirs, profile)
+  }
+
+  best = theirs.max_by(prospect => prospect) else never
+  ours.map(prospect => prospect + best)
 }
 
 fn Profile.of(group: [Size], axis: Axis) -> Profile {
@@ -69,7 +94,7 @@ fn Profile.of(group: [Size], axis: Axis) -> Profile {
 
   others[0] = after
   whole = merge(axis, after, members[0])
-  Profile { axis, members, others, cost: cost(axis, whole, F64(group.size)) }
+  Profile { axis, members, others, whole, cost: cost(axis, whole, F64(group.size)) }
 }
 
 fn Profile.add_gains(self, edit gains: [F64], member: Size, theirs: Profile) {
@@ -82,6 +107,33 @@ fn Profile.add_gains(self, edit gains: [F64], member: Size, theirs: Profile) {
     our_cost = cost(@axis, merge(@axis, staying, arriving), F64(@members.size))
     their_cost = cost(@axis, merge(@axis, theirs.others[at], leaving), F64(theirs.members.size))
     gains[at] += (@cost - our_cost) + (theirs.cost - their_cost)
+  }
+}
+
+// A member's *prospect* is the most that it can add to an exchange's gain, whoever its partner is.
+// So an exchange gains no more than its two members' prospects.
+fn Profile.add_prospects(self, edit prospects: [F64], theirs: Profile) {
+  proved require prospects.size == @members.size and @can_meet(theirs)
+  claim never panics
+
+  (our_size, their_size) = (F64(@members.size), F64(theirs.members.size))
+  if @axis is :spread(_) {
+    // Exchanging our x for their y gains 2 (y - x) gap + (y - x)² weight. If both are measured from
+    // `middle`, (y - x)² is at most 2x² + 2y².
+    (our_mean, their_mean) = (@whole.sum / our_size, theirs.whole.sum / their_size)
+    (gap, middle) = (our_mean - their_mean, (our_mean + their_mean) / 2.0)
+    weight = 1.0 / our_size + 1.0 / their_size
+    for at, member in @members {
+      x = member.sum - middle
+      prospects[at] += 2.0 * x * (x * weight - gap)
+    }
+  } else {
+    // A newcomer stretches a group at least as much once another member has left it.
+    for at, member in @members {
+      saved = @cost - cost(@axis, @others[at], our_size)
+      added = cost(@axis, merge(@axis, theirs.whole, member), their_size) - theirs.cost
+      prospects[at] += saved - added
+    }
   }
 }
 
@@ -146,8 +198,7 @@ pub spec fn Side.describes(self, group: [Size], axes: [Axis]) -> Bool {
 
 pub spec fn Side.has_member(self, member: Size) -> Bool { member < @size }
 
-pub spec fn Side.can_offer(self, member: Size, other: Side) -> Bool {
-  @has_member(member)
-    and @profiles.size == other.profiles.size
+pub spec fn Side.can_meet(self, other: Side) -> Bool {
+  @profiles.size == other.profiles.size
     and every column, ours in @profiles { ours.can_meet(other.profiles[column]) }
 }

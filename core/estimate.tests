@@ -4,7 +4,7 @@ fn loss_of(a: [Size], b: [Size], axes: [Axis]) -> F64 {
   axes.sum(axis => axis.loss(a) + axis.loss(b))
 }
 
-test "the best offer is the one that trying every exchange finds" (
+test "the best offer is the one that trying every exchange finds, and none is above its ceiling" (
   first: [Person; 4],
   more: List<Person>,
   split: u8,
@@ -15,6 +15,7 @@ test "the best offer is the one that trying every exchange finds" (
   our_size = 2 + Int(split) % (people.size - 3)
   (ours, theirs) = (rows[..our_size], rows[our_size..])
 
+  ceilings = Side.of(ours, axes).ceilings(Side.of(theirs, axes))
   for member in 0..ours.size {
     gains = List.filled_by(theirs.size, other => {
       var a = copy ours, b = copy theirs
@@ -25,5 +26,20 @@ test "the best offer is the one that trying every exchange finds" (
     offer = Side.of(ours, axes).best_offer(member, Side.of(theirs, axes))
     expect (offer.gain - gains[offer.member]).abs() < 1e-9
     expect gains.all(gain => gain < offer.gain + 1e-9)
+    expect gains.all(gain => gain < ceilings[member] + 1e-9)
+  }
+}
+
+// One column's slack could hide another's ceiling that's too low.
+test "a ceiling holds in each column alone" (ours: [Person; 3], theirs: [Person; 4]) {
+  people = List.filled_by(7, at => if at < 3 { ours[at] } else { theirs[at - 3] })
+  rows = first_rows(7)
+  for axis in axes_of(people) {
+    for (a, b) in [(rows[..3], rows[3..]), (rows[3..], rows[..3])] {
+      (side, other) = (Side.of(a, [axis]), Side.of(b, [axis]))
+      for member, ceiling in side.ceilings(other) {
+        expect side.best_offer(member, other).gain < ceiling + 1e-9
+      }
+    }
   }
 }

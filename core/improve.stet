@@ -54,16 +54,23 @@ fn improve_pair(edit groups: List<List<Size>>, a: Size, b: Size, axes: [Axis]) -
   if group_loss(groups[a], axes) == 0 and group_loss(groups[b], axes) == 0 { return false }
 
   var ours = Side.of(groups[a], axes), theirs = Side.of(groups[b], axes), has_improved = false
+  proof sides_can_meet(ours, theirs, groups, a, b, axes)
+
+  // Making every member an offer would take the square of the groups' size, in every pass.
+  var ceilings = ours.ceilings(theirs)
   for member in 0..groups[a].size {
     invariant is_reshuffle(groups, old groups) and can_exchange(groups, axes)
     invariant ours.describes(groups[a], axes) and theirs.describes(groups[b], axes)
+    invariant ours.can_meet(theirs) and ceilings.size == groups[a].size
 
-    prove is_grouped(groups[a][0], groups) and is_grouped(groups[b][0], groups)
+    if not is_worth_trying(ceilings[member]) { continue }
     offer = ours.best_offer(member, theirs)
     if not is_worth_trying(offer.gain) { continue }
     partner = Seat { group: b, member: offer.member }
     if try_exchange(edit groups, Seat { group: a, member }, partner, axes) {
       (ours, theirs) = (Side.of(groups[a], axes), Side.of(groups[b], axes))
+      proof sides_can_meet(ours, theirs, groups, a, b, axes)
+      ceilings = ours.ceilings(theirs)
       has_improved = true
     }
   }
@@ -112,4 +119,19 @@ pub spec fn can_exchange(groups: [List<Size>], axes: [Axis]) -> Bool {
 
 spec fn are_pairs(pairs: Set<(Size, Size)>, group_count: Int) -> Bool {
   every pair in pairs { pair.0 < pair.1 < group_count }
+}
+
+proof fn sides_can_meet(
+  ours: Side,
+  theirs: Side,
+  groups: [List<Size>],
+  a: Size,
+  b: Size,
+  axes: [Axis],
+) {
+  require a < b < groups.size, can_exchange(groups, axes)
+  require ours.describes(groups[a], axes), theirs.describes(groups[b], axes)
+  claim ours.can_meet(theirs)
+
+  prove is_grouped(groups[a][0], groups) and is_grouped(groups[b][0], groups)
 }
