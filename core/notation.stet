@@ -79,10 +79,13 @@ pub proof fn plain_ends_read_back(low: [u8], high: [u8]) {
   claim ends_of(low) == (low, low)
   claim ends_of(low + ".." + high) == (low, high)
 
-  // No two points in a row begin inside `low`, so the first two are the ones just after it.
   range = low + ".." + high
+
+  // No two points in a row begin inside `low`.
   prove every at in 0..low.size { range[at] != '.' or range[at + 1] != '.' }
   prove range_list(0, range.size - 1)[low.size] == low.size
+
+  // So the first two are the ones just after it.
   prove range_list(0, range.size - 1).find_where(at => range[at] == '.' and range[at + 1] == '.')
     == low.size
 }

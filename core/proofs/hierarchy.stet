@@ -63,6 +63,6 @@ pub proof fn relatives_share_a_top(
     }
   } by {
     ancestors_share_a_top(hierarchy, ancestor, a)
-    ancestors_share_a_top(hierarchy, ancestor, b)
+    ancestors_share_a_top(hierarchy, ancestor, b)  // The same goes for the other.
   }
 }
