@@ -1,5 +1,21 @@
 # Notes
 
+## Open questions about the spec
+- **Should an outlier set a column's scale?** It does, so the column's other rows count for almost
+  nothing. Adding five ages of 999999 to 1,000 rows of age and income took the others' ranges from 3
+  years wide to 49, while age's distortion fell from 0.05 to 0.00005. The alternative is a scale
+  that ignores outliers, or one that the caller gives.
+- **Should identical rows stay together, in a larger group?** They don't, so a table where nobody
+  stands out can still lose detail. With a minimum of 2, three rows of 20 and three of 60 come back
+  with two of them as `20..60`. The alternative is groups of varying size.
+- **Should the exchanges stop early if the minimum is in the thousands?** They go on until none
+  helps, which can take minutes. The alternative is a limit, and a little more loss.
+- **Should a withheld row set how an average is rounded?** It does, so a withheld 1.23456 turns a
+  released 1.67 into 1.6666667, which shows how many places it had. The alternative is to go by the
+  released rows, as the distortions do.
+- **Should an average's distortion count its rounding?** It doesn't, so it's a hair below that of
+  the released text, which rule 6 could be read to forbid.
+
 ## Rules that must always hold
 1. Nobody stands out: every released combination of the chosen fields is shared by at least the
    minimum number of rows.
@@ -37,4 +53,5 @@
 - A number's cell is also blank if it has nothing but other spaces, such as no-break ones.
 - A name that's repeated next to itself in a path is one category.
 - A minimum of 1 is allowed, and hides nobody.
+- A problem with a cycle names a category that's in the cycle.
 - A `Problem` gives a bad cell's row and column, and never its contents.

@@ -72,6 +72,9 @@ A column's distortion is the mean of what its released cells lose:
 Each path of a hierarchy lists a category and then its ancestors. `[child, parent]` pairs work too.
 Numbers are exact decimals, such as `-3`, `0.25` or `1.5e6`, of up to 5,000 digits.
 
+**Leave a missing number blank.** A stand-in such as `999999` stretches its column's span and
+variance, so the real values are blended coarsely while the column's distortion looks tiny.
+
 **A row is withheld** if it has too few possible companions. A blank cell can only be blended with
 other blanks, and a category only with others under the same top. Above, nobody else is from France.
 To release that row, end every path with a name such as `"Anywhere"`.
@@ -87,8 +90,11 @@ number or isn't in its hierarchy. `Hierarchy.of` fails on a blank name, a second
 
 ## Speed
 Time grows with the square of the number of rows. With four chosen columns and a minimum of 5, one
-core took 0.2 s for 10,000 rows, 8 s for 100,000 and 50 s for 250,000. For 100,000 rows, a minimum
-of 500 took 70 s, and a column with 40,000 categories in place of 500 took 45 s.
+core took 0.2 s for 10,000 rows, 8 s for 100,000 and 50 s for 250,000. For 100,000 rows, a column
+with 40,000 categories in place of 500 took 45 s.
+
+It also grows with the minimum, and with a hierarchy's depth. For 100,000 rows, a minimum of 500
+took 15 s, and one of 5,000 took 9 minutes. 4,000 rows in a hierarchy 4,000 levels deep took 20 s.
 
 ## What's proved
 For every call of `blend`, from the text that goes in to the text that comes out:
@@ -108,8 +114,8 @@ For its steps, whose joining up in `blend` is otherwise only tested:
 - An exchange is kept only if it reduces the total loss. The final groups are the ones that were
   first gathered, or else lose less than those. That the loss is measured as the table above says is
   only tested, and so is that a useful exchange does get made.
-- A hierarchy that `Hierarchy.of` returns has the names and links of its paths, and no others. Which
-  paths it refuses is only tested.
+- `Hierarchy.of` never loops forever. A hierarchy that it returns has the names and links of its
+  paths, and no others. Which paths it refuses is only tested.
 
 **Panics.** No index, lookup or integer sum in the package can go wrong, which is proved too. Two
 facts about floats are checked on every call instead, and would panic if they were false: that a
@@ -123,6 +129,8 @@ cover running out of memory or stack, or a panic inside Stet's own libraries, su
   columns. tests/search.tests compares that with a plain model.
 - Which groups are neighbors, and that no useful exchange is left between them. The search is a
   heuristic, so the groups may not be the best possible.
+- That the exchanges which are ruled out unseen, to save time, couldn't have helped.
+- That a large minimum doesn't stall the exchanges, which tests/speed.tests tries on 8,000 rows.
 - Which `Problem` an invalid table gets, and that its message doesn't hold a cell's contents.
 - That numbers are released in their shortest spelling.
 - That another program can import the package, and be built and released. test/importer.sh builds
