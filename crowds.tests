@@ -137,3 +137,25 @@ test "one far-off number doesn't keep the others from their closest companions" 
   blended = blend(["x"], rows, [Field { column: "x", method }], 2)
   expect blended.rows[2..] == rows_of([low, high, low, high])
 }
+
+fn by_pay_and_town(lines: [Str], min_size: Int) -> Blended {
+  chosen = fields().filter(field => field.column != "age")
+  blend(["income", "town"], rows_of(lines), chosen, min_size)
+}
+
+test "an average is rounded by its column's most precise released cell" {
+  (third, average) = each(("2,Leeds", "1.67"), ("2.0,Leeds", "1.667"))
+  blended = by_pay_and_town(["1,Leeds", "2,Leeds", third, "1.23456,Lyon"], 3)
+  expect blended.rows == List.filled(3, [average, "Leeds"]) and blended.withheld == [3]
+}
+
+test "the most precise released cell may be in another group, or under another top" {
+  blended = by_pay_and_town(["1,Leeds", "2,Leeds", "2,Leeds", "7,Lyon", "7,Lyon", "7.00,Lyon"], 3)
+  expect blended.rows[0] == ["1.6667", "Leeds"]
+}
+
+test "a bad cell is refused, even in a row that would be withheld" {
+  expect by_pay_and_town(["1,Leeds", "2,Leeds", "2,Leeds", "abc,Lyon"], 3) fails :not_a_number(
+    Cell { row: 3, column: "income" }
+  )
+}
