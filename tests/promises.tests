@@ -173,3 +173,27 @@ test "the promises hold for a table with many groups, many ties and a few blanks
 
   check_promises(table_of(people), each(2, 5, 40))
 }
+
+fn check_no_trace(rows: [List<Text>], min_size: Int) {
+  blended = blend(rows, min_size)
+  alone = blend(blended.sources.map(source => rows[source]), min_size)
+  expect alone.rows == blended.rows and alone.distortions == blended.distortions
+}
+
+// The numbers differ in size and in places, so a withheld one often has the most of either.
+test "withheld rows leave no trace in the released rows or the distortions" {
+  var rng = random.new(each(0..100))
+  rows: List<List<Text>> = List.filled_by(rng.between(5, 40), at => {
+    numbers = List.filled_by(2, _ => {
+      if rng.chance(0.15) { "" } else { "{rng.between(-99, 99)}e{rng.between(-30, 3)}" }
+    })
+
+    ["{at}", numbers[0], numbers[1], rng.choice(Town.all).map(name => "{name.name}") else ""]
+  })
+
+  check_no_trace(rows, each(2, 3, 5))
+}
+
+test "nor do they in any small table" (people: List<Person>, min_size: MinSize) {
+  check_no_trace(table_of(people), min_size)
+}
