@@ -10,9 +10,6 @@
   with two of them as `20..60`. The alternative is groups of varying size.
 - **Should the exchanges stop early if the minimum is in the thousands?** They go on until none
   helps, which can take minutes. The alternative is a limit, and a little more loss.
-- **Should a withheld row set how an average is rounded?** It does, so a withheld 1.23456 turns a
-  released 1.67 into 1.6666667, which shows how many places it had. The alternative is to go by the
-  released rows, as the distortions do.
 - **Should an average's distortion count its rounding?** It doesn't, so it's a hair below that of
   the released text, which rule 6 could be read to forbid.
 
@@ -27,6 +24,8 @@
 5. An exchange is kept only if it reduces the loss.
 6. The distortion that's reported is that of the table that I get.
 7. A valid table is always blended, and never refused.
+8. A withheld row leaves no trace: the released rows and the distortions are exactly what I'd get if
+   it had never been in the table. A bad cell in it is still refused.
 
 ## Other rules
 - A row is withheld only if it can't be in any group: fewer than the minimum have categories with a

@@ -66,7 +66,7 @@ A column's distortion is the mean of what its released cells lose:
 | Method | A cell becomes | and loses |
 |-|-|-|
 | `:range` | The group's least and greatest numbers, as `20..24`, or one number if they're equal | The range's width, over the column's span |
-| `:average` | The group's mean, to two more decimal places than the column's most precise cell | The square of its distance from the unrounded mean, over the column's variance |
+| `:average` | The group's mean, to two more decimal places than the column's most precise released cell | The square of its distance from the unrounded mean, over the column's variance |
 | `:ancestor(hierarchy)` | The lowest category that covers the group's | The number of the column's different values that it newly covers, over one less than the number that there are |
 
 Each path of a hierarchy lists a category and then its ancestors. `[child, parent]` pairs work too.

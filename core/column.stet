@@ -8,7 +8,7 @@ import ./notation {
   a_blank_is_no_number, ends_of, is_at_most, is_blank, is_in_range, number_in, units_keep_order,
   is_readable_number, smaller_units_spell_too, spells,
 }
-import ./numbers { Numbers }
+import ./numbers { Numbers, Places }
 import ./numeral { Numeral, max_places }
 import ./problem { Cell, Problem }
 
@@ -135,22 +135,34 @@ pub spec fn Column.family_of(self, row: Size) -> Int? {
   }
 }
 
+// Returns the decimal places of the most precise released cell. Only averages depend on it.
+pub fn Column.precision(self, released: [Size]) -> Places {
+  proved require every row in released { @family_of(row) is not none }
+  claim @is_precision_of(result, released)
+
+  if self is :averaged(numbers) { numbers.precision(released) } else { 0 }
+}
+
+pub spec fn Column.is_precision_of(self, precision: Places, released: [Size]) -> Bool {
+  if self is :averaged(numbers) { numbers.is_precision_of(precision, released) }
+}
+
 // Returns what's released in place of these rows' cells, which have to be of one family.
-pub fn Column.shared_cell(self, rows: [Size]) -> Text {
+pub fn Column.shared_cell(self, rows: [Size], precision: Places) -> Text {
   proved require not rows.is_empty() and @is_one_family(rows)
-  claim @is_shared_cell(result, rows)
+  claim @is_shared_cell(result, rows, precision)
 
   match self {
-    :averaged(numbers) => numbers.average_text(rows)
+    :averaged(numbers) => numbers.average_text(rows, precision)
     :ranged(numbers) => numbers.range_text(rows)
     :categorized(categories) => categories.hierarchy.name(categories.ancestor(rows))
   }
 }
 
 // Whether a text is these rows' mean, their narrowest range or their lowest common ancestor.
-pub spec fn Column.is_shared_cell(self, text: Str, rows: [Size]) -> Bool {
+pub spec fn Column.is_shared_cell(self, text: Str, rows: [Size], precision: Places) -> Bool {
   match self {
-    :averaged(numbers) => numbers.is_average_of(text, rows)
+    :averaged(numbers) => numbers.is_average_of(text, rows, precision)
     :ranged(numbers) => numbers.is_range_of(text, rows)
     :categorized(categories) => any ancestor: Category {
       categories.hierarchy.is_called(ancestor, text) and categories.is_ancestor_of(ancestor, rows)

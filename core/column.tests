@@ -8,7 +8,9 @@ fn places() -> Method {
 }
 
 fn shared_by_all(cells: [Str], method: Method) -> Text {
-  Column.read("x", cells, method).shared_cell(List.filled_by(cells.size, row => Size(row)))
+  column = Column.read("x", cells, method)
+  rows = List.filled_by(cells.size, row => Size(row))
+  column.shared_cell(rows, column.precision(rows))
 }
 
 test "a range runs from the least number to the greatest" {
@@ -42,8 +44,8 @@ test "categories rise to their common ancestor" {
 }
 
 test "only the group's own rows count" {
-  expect Column.read("x", ["1", "50", "3"], :range).shared_cell([2, 0]) == "1..3"
-  expect Column.read("x", ["1", "50", "3"], :average).shared_cell([2, 0]) == "2"
+  expect Column.read("x", ["1", "50", "3"], :range).shared_cell([2, 0], 0) == "1..3"
+  expect Column.read("x", ["1", "50", "3"], :average).shared_cell([2, 0], 0) == "2"
 }
 
 test "blanks stay blank" {

@@ -2,13 +2,17 @@
 
 import big
 import ./notation { ends_of, is_blank, plain_ends_read_back, spells }
-import ./numeral { Numeral, max_places }
+import ./numeral { Numeral, max_places, shifted }
 
-// An average has this many more decimal places than the column's most precise cell.
+// An average has this many more decimal places than the column's most precise released cell.
 const extra_places = 2
 
 // Every cell is a count of the same unit, which has `places` decimal places. A blank one is none.
-pub data Numbers { cells: List<big.Integer?>, places: Size } where places <= max_places
+// A cell's *precision* is how many decimal places it was written with.
+pub data Numbers { cells: List<big.Integer?>, places: Places, precisions: List<Places> }
+  where precisions.size == cells.size
+
+pub type Places = Int where 0 <= it <= max_places
 
 pub data Range { low: big.Integer, high: big.Integer }
 
@@ -28,8 +32,17 @@ internal fn Numbers.of(numerals: [Numeral?]) -> Numbers {
     }
   }
 
-  places = numerals.filter_map(numeral => numeral?.places).max() else 0
-  Numbers { cells: numerals.map(numeral => numeral?.units_at(places)), places }
+  precisions = numerals.map(numeral => Places(numeral?.places else 0))
+  places = precisions.max() else 0
+  Numbers { cells: numerals.map(numeral => numeral?.units_at(places)), places, precisions }
+}
+
+// Returns the precision of the most precise of these rows' cells.
+internal fn Numbers.precision(self, rows: [Size]) -> Places {
+  proved require every row in rows { row < @cells.size }
+  claim @is_precision_of(result, rows)
+
+  rows.map(row => @precisions[row]).max() else 0
 }
 
 // Whether a row has the number that the caller's cell spells, or is blank as that cell is.
@@ -85,26 +98,25 @@ internal fn Numbers.range_text(self, rows: [Size]) -> Text {
   "{low}..{high}"
 }
 
-internal fn Numbers.average_text(self, rows: [Size]) -> Text {
+internal fn Numbers.average_text(self, rows: [Size], precision: Places) -> Text {
   proved require every row in rows { row < @cells.size }
-  claim @is_average_of(result, rows)
+  claim @is_average_of(result, rows, precision)
 
   values = rows.filter_map(row => @cells[row])
   prove values.size == rows.count(row => @units_of(row) is not none)
   prove values.sum(value => value.value()) == rows.sum(row => @units_of(row) else 0)
   if values.is_empty() { return "" }
 
-  var total = Numeral { units: big.Integer.from_int(0), places: @places }
+  var total = big.Integer.from_int(0)
   for at, value in values {
-    invariant total.places == @places
-      and total.units.value() == values[..at].sum(done => done.value())
+    invariant total.value() == values[..at].sum(done => done.value())
 
-    total.units = total.units.add(value)
+    total = total.add(value)
   }
 
-  places = @places + extra_places
-  units =
-    total.units_at(places).div_rounded(big.Integer.from_int(values.size), :half_even) else never
+  places = precision + extra_places
+  divisor = shifted(big.Integer.from_int(values.size), @places)
+  units = shifted(total, places).div_rounded(divisor, :half_even) else never
   Numeral { units, places }.written()
 }
 
@@ -130,14 +142,23 @@ pub spec fn Numbers.is_range_of(self, text: [u8], rows: [Size]) -> Bool {
   }
 }
 
-// Whether a text is the mean of these rows' numbers, rounded to two more places than the column
-// has.
-pub spec fn Numbers.is_average_of(self, text: [u8], rows: [Size]) -> Bool {
+pub spec fn Numbers.is_precision_of(self, precision: Int, rows: [Size]) -> Bool {
+  (every row in rows { row < @precisions.size and @precisions[row] <= precision })
+    and (precision == 0 or any row in rows { @precisions.get(row) == precision })
+}
+
+// Whether a text is the mean of these rows' numbers, rounded to two more places than `precision`.
+pub spec fn Numbers.is_average_of(self, text: [u8], rows: [Size], precision: Places) -> Bool {
   count = rows.count(row => @units_of(row) is not none)
   total = rows.sum(row => @units_of(row) else 0)
   if count == 0 { return text.is_empty() }
   any mean: big.Integer {
-    spells(text, mean.value(), @places + 2)
-      and big.is_rounded_quotient(mean.value(), 100 * total, count, :half_even)
+    spells(text, mean.value(), precision + 2)
+      and big.is_rounded_quotient(
+        mean.value(),
+        total * pow10(precision + 2),
+        count * pow10(@places),
+        :half_even,
+      )
   }
 }

@@ -44,7 +44,8 @@ internal fn Numeral.units_at(self, places: Size) -> big.Integer {
   shifted(@units, places - @places)
 }
 
-fn shifted(units: big.Integer, places: Size) -> big.Integer {
+// Multiplies by 10 to the power `places`.
+internal fn shifted(units: big.Integer, places: Size) -> big.Integer {
   claim result.value() == units.value() * pow10(places)
 
   proof powers_of_ten_agree(places)

@@ -3,9 +3,16 @@
 
 import ./column { Column }
 import ./groups { are_disjoint, has_one_seat, is_grouped }
+import ./numbers { Places }
 
-// `rows[i]` was made from the original row `sources[i]`.
-pub data Release { rows: List<List<Text>>, sources: List<Size>, withheld: List<Size> }
+// `rows[i]` was made from the original row `sources[i]`, and `precisions` has an item for each
+// column.
+pub data Release {
+  rows: List<List<Text>>,
+  sources: List<Size>,
+  withheld: List<Size>,
+  precisions: List<Places>,
+}
 
 // Replaces each row's cells in the chosen columns with its group's, and withholds the rows that
 // aren't in a group. `columns` has none for a column that wasn't chosen.
@@ -33,7 +40,14 @@ pub fn release(rows: [List<Text>], columns: [Column?], groups: [List<Size>]) -> 
   // A row's chosen cells are the ones that were worked out for a group that the row is in.
   claim every at, source in result.sources {
     any group in groups {
-      group.has(source) and shows_group(result.rows[at], columns, group)
+      group.has(source) and shows_group(result.rows[at], columns, result.precisions, group)
+    }
+  }
+
+  // Averages are rounded by the rows that are released, and by no others.
+  claim result.precisions.size == columns.size and every at, column in columns {
+    if column is some(chosen) {
+      chosen.is_precision_of(result.precisions[at], groups.flat_map(group => group))
     }
   }
 
@@ -43,7 +57,9 @@ pub fn release(rows: [List<Text>], columns: [Column?], groups: [List<Size>]) -> 
   claim every row in 0..rows.size { result.withheld.has(row) == not is_grouped(row, groups) }
 
   labels = label_rows(rows.size, groups)
-  shared = groups.map(group => shared_cells(columns, group))
+  released = groups.flat_map(group => group)
+  precisions: List<Places> = columns.map(column => column?.precision(released) else 0)
+  shared = groups.map(group => shared_cells(columns, precisions, group))
 
   var blended = List<List<Text>>(), sources = List<Size>(), withheld = List<Size>()
   for source, label in labels {
@@ -81,7 +97,7 @@ pub fn release(rows: [List<Text>], columns: [Column?], groups: [List<Size>]) -> 
     }
   }
 
-  Release { rows: blended, sources, withheld }
+  Release { rows: blended, sources, withheld, precisions }
 }
 
 // Returns the index of each row's group.
@@ -127,17 +143,17 @@ fn label_rows(row_count: Size, groups: [List<Size>]) -> List<Size?> {
   labels
 }
 
-fn shared_cells(columns: [Column?], group: [Size]) -> List<Text?> {
-  proved require can_share(group, columns)
+fn shared_cells(columns: [Column?], precisions: [Places], group: [Size]) -> List<Text?> {
+  proved require can_share(group, columns) and precisions.size == columns.size
   claim result.size == columns.size
   claim every at, column in columns { (result[at] is none) == (column is none) }
   claim every at, column in columns {
     if column is some(chosen) {
-      result[at] is some(text) and chosen.is_shared_cell(text, group)
+      result[at] is some(text) and chosen.is_shared_cell(text, group, precisions[at])
     }
   }
 
-  columns.map(column => column?.shared_cell(group))
+  List.filled_by(columns.size, at => columns[at]?.shared_cell(group, precisions[at]))
 }
 
 fn overlay(row: [Text], shared: [Text?]) -> List<Text> {
@@ -170,9 +186,14 @@ pub spec fn keeps_other_cells(original: [Text], blended: [Text], columns: [Colum
 }
 
 // Whether each of a row's chosen cells is the one that a group shares.
-pub spec fn shows_group(row: [Text], columns: [Column?], group: [Size]) -> Bool {
-  row.size == columns.size and every at, column in columns {
-    if column is some(chosen) { chosen.is_shared_cell(row[at], group) }
+pub spec fn shows_group(
+  row: [Text],
+  columns: [Column?],
+  precisions: [Places],
+  group: [Size],
+) -> Bool {
+  row.size == columns.size and precisions.size == columns.size and every at, column in columns {
+    if column is some(chosen) { chosen.is_shared_cell(row[at], group, precisions[at]) }
   }
 }
 

@@ -70,7 +70,7 @@ proof fn released_rows_cover(
   require are_families(groups, columns.filter_map(column => column))
   require every at, source in released.sources {
     source < rows.size and any group in groups {
-      group.has(source) and shows_group(released.rows[at], columns, group)
+      group.has(source) and shows_group(released.rows[at], columns, released.precisions, group)
     }
   }
 
@@ -78,7 +78,7 @@ proof fn released_rows_cover(
     covers_row(released.rows[at], rows[source], header, fields)
   } by {
     prove every group in groups {
-      if group.has(source) and shows_group(released.rows[at], columns, group) {
+      if group.has(source) and shows_group(released.rows[at], columns, released.precisions, group) {
         covers_row(released.rows[at], rows[source], header, fields)
       }
     } by {
@@ -95,6 +95,7 @@ proof fn released_rows_cover(
             field.method,
             released.rows[at][index],
             group,
+            released.precisions[index],
             source,
             rows[source][index],
           )

@@ -29,10 +29,11 @@ pub proof fn a_shared_cell_covers(
   method: Method,
   text: Str,
   rows: [Size],
+  precision: Places,
   row: Size,
   cell: Str,
 ) {
-  require column.is_shared_cell(text, rows), column.is_one_family(rows)
+  require column.is_shared_cell(text, rows, precision), column.is_one_family(rows)
   require rows.has(row), column.holds(row, cell, method)
   claim method.covers(text, cell)
 
