@@ -1,3 +1,5 @@
+import random
+
 const header: List<Text> = ["age", "town", "income", "illness"]
 
 fn fields() -> List<Field> {
@@ -158,4 +160,41 @@ test "a bad cell is refused, even in a row that would be withheld" {
   expect by_pay_and_town(["1,Leeds", "2,Leeds", "2,Leeds", "abc,Lyon"], 3) fails :not_a_number(
     Cell { row: 3, column: "income" }
   )
+}
+
+// Blends one column of ages, and returns what they became and their distortion.
+fn blend_ages(ages: [Int], min_size: Int, method: Method = :range) -> (List<Text>, F64) {
+  rows: List<List<Text>> = ages.map(age => ["{age}"])
+  blended = blend(["age"], rows, [Field { column: "age", method }], min_size)
+  (blended.rows.map(row => row[0]), blended.distortions[0])
+}
+
+test "rows that are all in crowds keep their values, however those are spelled" {
+  chosen = fields().filter(field => field.column != "income")
+  rows = rows_of(["20,Leeds", "20.0,Leeds", "2e1,Leeds", "60,York", "60,York", "60,York"])
+  kept = rows_of(["20,Leeds", "20,Leeds", "20,Leeds", "60,York", "60,York", "60,York"])
+  blended = blend(["age", "town"], rows, chosen, 2)
+  expect blended.rows == kept and blended.distortions == [0.0, 0.0]
+
+  expect blend(["age", "town"], rows + rows_of(["30,Lyon", "34,Lyon"]), chosen, 2).rows
+    == kept + rows_of(["30..34,Lyon", "30..34,Lyon"])
+}
+
+test "crowds of uneven sizes keep their values, in any order" {
+  var ages = List<Int>()
+  for age in 18..=77 { ages.grow_by(5 + age % 4, age) }
+  expect ages.size == 390
+
+  seed = each(0..4)
+  var rng = random.new(seed)
+  if seed > 0 { rng.shuffle(edit ages) }
+  expect blend_ages(ages, 5) == (ages.map(age => "{age}"), 0.0)
+}
+
+test "a crowd keeps a lone row company" {
+  expect blend_ages([20, 20, 20, 21], 3).0 == List.filled(4, "20..21")
+}
+
+test "groups that can't be bettered stay as they were gathered" {
+  expect blend_ages([20, 21, 60, 61], 2).0 == ["20..21", "20..21", "60..61", "60..61"]
 }
