@@ -197,3 +197,46 @@ test "withheld rows leave no trace in the released rows or the distortions" {
 test "nor do they in any small table" (people: List<Person>, min_size: MinSize) {
   check_no_trace(table_of(people), min_size)
 }
+
+// Returns English rows that come in crowds of uneven sizes. Each is given twice: in its shortest
+// spelling, and in any. Some of the numbers are too close for a float to tell apart.
+fn crowded_rows(
+  edit rng: random.Rng,
+  crowd_count: Size,
+  min_size: Size,
+) -> List<(List<Text>, List<Text>)> {
+  numbers: List<Text> = ["-3.5", "0.5", "1.5", "1.500000000000000000000000000001", "2.5", "99.25"]
+  towns: List<Text> = ["leeds", "york", "yorkshire", "dover", "bath"]
+  endings: List<Text> = ["", "0", "e0", " "]
+
+  var rows = List<(List<Text>, List<Text>)>()
+  for _ in 0..crowd_count {
+    (years, pounds) = (numbers[rng.below(numbers.size)], numbers[rng.below(numbers.size)])
+    place = towns[rng.below(towns.size)]
+    for _ in 0..min_size + rng.below(2 * min_size) {
+      ending = endings[rng.below(endings.size)]
+      rows.push((["", years, pounds, place], ["", years + ending, pounds + ending, " " + place]))
+    }
+  }
+
+  rng.shuffle(edit rows)
+  rows
+}
+
+test "a table where nobody stands out keeps all its values, and has no distortion" {
+  var rng = random.new(each(0..4))
+  min_size = each(1, 2, 3, 7)
+  rows = crowded_rows(edit rng, each(2, 9, 120), min_size)
+  blended = blend(rows.map(row => row.1), min_size)
+  expect blended.rows == rows.map(row => row.0) and blended.distortions == [0.0, 0.0, 0.0, 0.0]
+}
+
+// The far-off numbers make every loss among the English rows too small for the search to see.
+test "rows that can be blended together and are all in crowds keep their values, beside any others" {
+  var rng = random.new(each(0..4))
+  min_size = each(2, 3, 7)
+  rows = crowded_rows(edit rng, each(2, 9, 120), min_size)
+  far = each("", "e300")
+  others: List<List<Text>> = List.filled_by(20, at => ["", "{at}{far}", "-{at}{far}", "lyon"])
+  expect blend(others + rows.map(row => row.1), min_size).rows[20..] == rows.map(row => row.0)
+}
