@@ -26,6 +26,9 @@
 7. A valid table is always blended, and never refused.
 8. A withheld row leaves no trace: the released rows and the distortions are exactly what I'd get if
    it had never been in the table. A bad cell in it is still refused.
+9. A table where nobody stands out comes back with all its values, and with distortions of 0. So
+   does any set of rows with the same blanks and tops in which nobody stands out, whatever the other
+   rows are. Equal numbers are the same value, however they're spelled.
 
 ## Other rules
 - A row is withheld only if it can't be in any group: fewer than the minimum have categories with a

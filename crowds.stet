@@ -8,10 +8,11 @@ must only panic explicitly
 
 part proofs/crowds
 
+import ./core/alike { Values, are_alike, are_all_in_crowds, existing_crowds, row_values }
 import ./core/axis { Axis, can_mix }
 import ./core/cohorts { kinships, viable_cohorts }
 import ./core/column { Column }
-import ./core/exchange { group_loss, loses_less, total_loss }
+import ./core/exchange { group_loss, loses_less }
 import ./core/field { can_blend, covers_row, is_chosen, is_valid_table, read_columns }
 import ./core/gather { gather }
 import ./core/groups { is_grouped, keep_within, times_grouped }
@@ -99,7 +100,7 @@ pub fn blend(header: [Text], rows: [List<Text>], fields: [Field], min_size: Int)
   kept = cohorts.flat_map(cohort => cohort)
   axes = chosen.map(column => Axis.of(column, kept))
   proof families_can_mix(cohorts, chosen, axes)
-  groups = form_groups(cohorts, axes, min_size)
+  groups = form_groups(cohorts, row_values(rows.size, chosen), axes, min_size)
   proof parts_are_families(groups, cohorts, chosen)
   proof families_can_mix(groups, chosen, axes)
 
@@ -115,51 +116,70 @@ pub fn blend(header: [Text], rows: [List<Text>], fields: [Field], min_size: Int)
   }
 }
 
-fn form_groups(cohorts: [List<Size>], axes: [Axis], min_size: Int) -> List<List<Size>> {
+fn form_groups(
+  cohorts: [List<Size>],
+  values: [Values],
+  axes: [Axis],
+  min_size: Int,
+) -> List<List<Size>> {
   proved require min_size >= 1
-  proved require every cohort in cohorts { cohort.size >= min_size and can_mix(cohort, axes) }
-  claim never panics except [group_loss]
+  proved require every cohort in cohorts {
+    cohort.size >= min_size and can_mix(cohort, axes) and every row in cohort { row < values.size }
+  }
+
   claim every group in result { group.size >= min_size }
   claim every row: Size { times_grouped(row, result) == times_grouped(row, cohorts) }
   claim keep_within(result, cohorts)
 
-  // The groups are those that were gathered by all the columns, unless they lose less than those.
-  claim if every cohort in cohorts { gather(cohort, axes, min_size) returns _ } {
-    is_no_worse(result, joined(cohorts.map(cohort => gather(cohort, axes, min_size))), axes)
+  // Each cohort is divided by all the columns.
+  claim if every cohort in cohorts { divide(cohort, values, axes, min_size) returns _ } {
+    result == joined(cohorts.map(cohort => divide(cohort, values, axes, min_size)))
   }
 
-  gathered = cohorts.map(cohort => gather(cohort, axes, min_size))
+  divided = cohorts.map(cohort => divide(cohort, values, axes, min_size))
   var groups = List<List<Size>>()
-  for at, first_groups in gathered {
+  for at, parts in divided {
+    invariant groups == joined(divided[..at])
     invariant every group in groups { group.size >= min_size }
     invariant every row: Size {
       times_grouped(row, groups) == times_grouped(row, cohorts[..at])
     }
 
     invariant keep_within(groups, cohorts)
-    invariant if min_size == 1 {
-      groups == joined(gathered[..at])
-    } else {
-      total_loss(groups, axes) is not none
-    }
 
-    invariant is_no_worse(groups, joined(gathered[..at]), axes)
-
-    var improved = copy first_groups
-    prove every row: Size { times_grouped(row, improved) == cohorts[at].count_of(row) }
-
-    // Exchanging groups of one would change nothing.
-    if min_size > 1 { improve(edit improved, axes) }
-    prove every group in improved {
+    prove every row: Size { times_grouped(row, parts) == cohorts[at].count_of(row) }
+    prove every group in parts {
       every row in group {
-        is_grouped(row, improved) and times_grouped(row, improved) > 0 and cohorts[at].has(row)
+        is_grouped(row, parts) and times_grouped(row, parts) > 0 and cohorts[at].has(row)
       }
     }
 
-    proof gains_add_up(groups, joined(gathered[..at]), improved, first_groups, axes)
-    groups.append(improved)
+    groups.extend(parts)
   }
 
+  groups
+}
+
+// Divides one cohort into groups.
+fn divide(cohort: [Size], values: [Values], axes: [Axis], min_size: Int) -> List<List<Size>> {
+  proved require 1 <= min_size <= cohort.size and can_mix(cohort, axes)
+  proved require every row in cohort { row < values.size }
+  claim never panics except [group_loss]
+  claim every group in result { group.size >= min_size }
+  claim every row: Size { times_grouped(row, result) == cohort.count_of(row) }
+
+  // If nobody stands out, each row is only with its equals. Otherwise the groups are those that
+  // were gathered, unless they lose less than those.
+  claim if are_all_in_crowds(cohort, values, min_size) {
+    every group in result { are_alike(group, values) }
+  } else {
+    is_no_worse(result, gather(cohort, axes, min_size), axes)
+  }
+
+  if existing_crowds(cohort, values, min_size) is some(crowds) { return crowds }
+
+  var groups = gather(cohort, axes, min_size)
+  improve(edit groups, axes)
   groups
 }
 

@@ -2,6 +2,7 @@
 
 part proofs/column
 
+import big
 import ./categories { Categories }
 import ./hierarchy { Category, Hierarchy, relatives_share_a_top }
 import ./notation {
@@ -132,6 +133,18 @@ pub spec fn Column.family_of(self, row: Size) -> Int? {
       none
     }
     :categorized(categories) => categories.tree_of(row)
+  }
+}
+
+// What a cell stands for, however it was spelled.
+pub type Value = number(big.Integer?) | category(Category)
+
+pub fn Column.value(self, row: Size) -> Value {
+  proved require @family_of(row) is not none
+
+  match self {
+    :averaged(numbers) | :ranged(numbers) => :number(numbers.cells[row])
+    :categorized(categories) => :category(categories.cells[row])
   }
 }
 

@@ -134,18 +134,3 @@ proof fn families_can_mix(groups: [List<Size>], columns: [Column], axes: [Axis])
   require every at, column in columns { axes[at].measures(column) }
   claim every group in groups { can_mix(group, axes) }
 }
-
-proof fn gains_add_up(
-  a: [List<Size>],
-  a_before: [List<Size>],
-  b: [List<Size>],
-  b_before: [List<Size>],
-  axes: [Axis],
-) {
-  claim if total_loss(a, axes) is not none
-      and total_loss(b, axes) is not none
-      and is_no_worse(a, a_before, axes)
-      and is_no_worse(b, b_before, axes) {
-    total_loss(a + b, axes) is not none and is_no_worse(a + b, a_before + b_before, axes)
-  }
-}
