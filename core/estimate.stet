@@ -21,7 +21,7 @@ type Profile {
   claim @whole.is_in(@family(), @axis)
 
 // A group that has been made ready for estimates. It's out of date once the group changes.
-pub type Side { pub readonly size: Size, profiles: List<Profile> }
+pub type Side { pub readonly size: Size, pub readonly loss: F64, profiles: List<Profile> }
   claim @size >= 2 and every profile in @profiles { profile.members.size == @size }
 
 // A member of the other group, and what an exchange with it would gain.
@@ -35,7 +35,7 @@ pub fn Side.of(group: [Size], axes: [Axis]) -> Side {
 
   var profiles = List<Profile>()
   for axis in axes { profiles.push(Profile.of(group, axis)) }
-  Side { size: group.size, profiles }
+  Side { size: group.size, loss: axes.sum(axis => axis.loss(group)), profiles }
 }
 
 // Finds the best member of `other` to exchange one of this group's members for.
@@ -78,10 +78,12 @@ fn Profile.of(group: [Size], axis: Axis) -> Profile {
   last = members.size - 1
   var others = List.filled(members.size, members[0])
   spec family = axis.family_of(group[0]) else 0
+  var before = members[0]
   for at in 2..=last {
-    invariant every item in others { item.is_in(family, axis) }
+    invariant before.is_in(family, axis) and every item in others { item.is_in(family, axis) }
 
-    others[at] = merge(axis, others[at - 1], members[at - 1])
+    before = merge(axis, before, members[at - 1])
+    others[at] = before
   }
 
   var after = members[last]

@@ -18,6 +18,7 @@ pub fn improve(edit groups: List<List<Size>>, axes: [Axis]) {
   claim groups == old groups or loses_less(groups, old groups, axes)
 
   pairs = neighboring_pairs(groups, axes)
+  var sides = groups.map(group => Side.of(group, axes))
 
   // A pair is only worth another look if one of its groups changed in the last pass.
   var is_fresh = List.filled(groups.size, true)
@@ -26,6 +27,7 @@ pub fn improve(edit groups: List<List<Size>>, axes: [Axis]) {
 
     invariant is_reshuffle(groups, old groups)
       and can_exchange(groups, axes)
+      and are_described(groups, sides, axes)
       and is_fresh.size == groups.size
 
     spec before = groups
@@ -33,7 +35,7 @@ pub fn improve(edit groups: List<List<Size>>, axes: [Axis]) {
     for (a, b) in pairs {
       invariant if has_improved { loses_less(groups, before, axes) } else { groups == before }
 
-      if (is_fresh[a] or is_fresh[b]) and improve_pair(edit groups, a, b, axes) {
+      if (is_fresh[a] or is_fresh[b]) and improve_pair(edit groups, edit sides, a, b, axes) {
         (changed[a], changed[b], has_improved) = (true, true, true)
       }
     }
@@ -44,33 +46,41 @@ pub fn improve(edit groups: List<List<Size>>, axes: [Axis]) {
 }
 
 // Offers each member of group `a` its best exchange with `b`, and returns whether any was made.
-fn improve_pair(edit groups: List<List<Size>>, a: Size, b: Size, axes: [Axis]) -> Bool {
+fn improve_pair(
+  edit groups: List<List<Size>>,
+  edit sides: List<Side>,
+  a: Size,
+  b: Size,
+  axes: [Axis],
+) -> Bool {
+  from axes
+
   proved require total_loss(groups, axes) is not none
   proved require a < b < groups.size and can_exchange(groups, axes)
+  proved require are_described(groups, sides, axes)
   claim never panics except [group_loss]
   claim is_reshuffle(groups, old groups) and can_exchange(groups, axes)
+  claim are_described(groups, sides, axes)
   claim if result { loses_less(groups, old groups, axes) } else { groups == old groups }
 
-  if group_loss(groups[a], axes) == 0 and group_loss(groups[b], axes) == 0 { return false }
-
-  var ours = Side.of(groups[a], axes), theirs = Side.of(groups[b], axes), has_improved = false
-  proof sides_can_meet(ours, theirs, groups, a, b, axes)
+  if not is_worth_trying(sides[a].loss + sides[b].loss) { return false }
+  proof sides_can_meet(sides[a], sides[b], groups, a, b, axes)
 
   // Making every member an offer would take the square of the groups' size, in every pass.
-  var ceilings = ours.ceilings(theirs)
+  var ceilings = sides[a].ceilings(sides[b]), has_improved = false
   for member in 0..groups[a].size {
     invariant is_reshuffle(groups, old groups) and can_exchange(groups, axes)
-    invariant ours.describes(groups[a], axes) and theirs.describes(groups[b], axes)
-    invariant ours.can_meet(theirs) and ceilings.size == groups[a].size
+    invariant are_described(groups, sides, axes)
+    invariant sides[a].can_meet(sides[b]) and ceilings.size == groups[a].size
 
     if not is_worth_trying(ceilings[member]) { continue }
-    offer = ours.best_offer(member, theirs)
+    offer = sides[a].best_offer(member, sides[b])
     if not is_worth_trying(offer.gain) { continue }
     partner = Seat { group: b, member: offer.member }
     if try_exchange(edit groups, Seat { group: a, member }, partner, axes) {
-      (ours, theirs) = (Side.of(groups[a], axes), Side.of(groups[b], axes))
-      proof sides_can_meet(ours, theirs, groups, a, b, axes)
-      ceilings = ours.ceilings(theirs)
+      (sides[a], sides[b]) = (Side.of(groups[a], axes), Side.of(groups[b], axes))
+      proof sides_can_meet(sides[a], sides[b], groups, a, b, axes)
+      ceilings = sides[a].ceilings(sides[b])
       has_improved = true
     }
   }
@@ -115,6 +125,11 @@ fn add_neighbors(edit pairs: Set<(Size, Size)>, among: [Size], groups: [List<Siz
 // Whether the groups are of one cohort, and each has a row to keep as well as one to exchange.
 pub spec fn can_exchange(groups: [List<Size>], axes: [Axis]) -> Bool {
   can_mix_groups(groups, axes) and every group in groups { group.size >= 2 }
+}
+
+// Whether each group's side is up to date.
+spec fn are_described(groups: [List<Size>], sides: [Side], axes: [Axis]) -> Bool {
+  sides.size == groups.size and every at, group in groups { sides[at].describes(group, axes) }
 }
 
 spec fn are_pairs(pairs: Set<(Size, Size)>, group_count: Int) -> Bool {
