@@ -191,6 +191,12 @@ test "crowds of uneven sizes keep their values, in any order" {
   expect blend_ages(ages, 5) == (ages.map(age => "{age}"), 0.0)
 }
 
+test "a row moves to a neighboring group if its own can spare it" {
+  (ages, distortion) = blend_ages([20, 20, 20, 20, 60, 60, 60, 61], 3)
+  expect ages == List<Text>.filled(4, "20") + List<Text>.filled(4, "60..61")
+  expect (distortion - 1.0 / 82.0).abs() < 1e-15
+}
+
 test "a crowd keeps a lone row company" {
   expect blend_ages([20, 20, 20, 21], 3).0 == List.filled(4, "20..21")
 }
