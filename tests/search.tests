@@ -127,11 +127,31 @@ fn Scale.has_useful_exchange(self, groups: [Group]) -> Bool {
   false
 }
 
+fn Scale.has_useful_move(self, groups: [Group], min_size: Int) -> Bool {
+  for from, ours in groups {
+    if ours.size <= min_size { continue }
+    for to, theirs in groups {
+      if to == from { continue }
+      before = @loss(ours) + @loss(theirs)
+      for leaving in ours {
+        staying = ours.filter(person => person.id != leaving.id)
+        if @loss(staying) + @loss(theirs + [leaving]) < before - 1e-7 { return true }
+      }
+    }
+  }
+
+  false
+}
+
+fn Scale.can_improve(self, groups: [Group], min_size: Int) -> Bool {
+  @has_useful_exchange(groups) or @has_useful_move(groups, min_size)
+}
+
 fn ids(groups: [Group]) -> List<List<Size>> {
   groups.map(group => group.map(person => person.id).sorted()).sorted()
 }
 
-test "each country is gathered by all the columns, and then improved until no exchange helps" {
+test "each country is gathered by all the columns, and then improved until no exchange or move helps" {
   (count, min_size) = each((21, 2), (33, 3), (60, 2), (90, 4))
   var kept = 0, improved = 0
   for seed in 0..12 {
@@ -141,10 +161,10 @@ test "each country is gathered by all the columns, and then improved until no ex
 
     for name, cohort in people.group_by(person => country(person)) {
       (gathered, groups) = (scale.gathered(cohort, min_size), found[name])
-      expect groups.map(group => group.size).sorted() == gathered.map(group => group.size)
-      expect not scale.has_useful_exchange(groups)
+      expect groups.all(group => min_size <= group.size < 2 * min_size)
+      expect not scale.can_improve(groups, min_size)
 
-      if scale.has_useful_exchange(gathered) {
+      if scale.can_improve(gathered, min_size) {
         expect groups.sum(group => scale.loss(group)) < gathered.sum(group => scale.loss(group))
         improved += 1
       } else {
@@ -158,12 +178,12 @@ test "each country is gathered by all the columns, and then improved until no ex
   expect kept > 0 and improved > 0
 }
 
-test "no exchange helps in a larger table either, with larger groups or more columns" {
+test "no exchange or move helps in a larger table either, with larger groups or more columns" {
   (min_size, copies) = each((9, 1), (9, 2), (25, 1))
   people = people_from(each(0..2), 330)
   scale = Scale.of(people)
   for _, groups in blended_groups(people, min_size, copies).group_by(group => country(group[0])) {
-    expect groups.size == 110 / min_size
-    expect not scale.has_useful_exchange(groups)
+    expect groups.all(group => min_size <= group.size < 2 * min_size)
+    expect not scale.can_improve(groups, min_size)
   }
 }
