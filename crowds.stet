@@ -17,8 +17,9 @@ import ./core/field { can_blend, covers_row, is_chosen, is_valid_table, read_col
 import ./core/gather { gather }
 import ./core/groups { is_grouped, keep_within, times_grouped }
 import ./core/hierarchy
-import ./core/improve { improve }
+import ./core/improve { improve, neighboring_pairs }
 import ./core/problem
+import ./core/regroup { regroup }
 import ./core/release { is_rising, release }
 
 pub type Field = field.Field
@@ -179,7 +180,11 @@ fn divide(cohort: [Size], values: [Values], axes: [Axis], min_size: Int) -> List
   if existing_crowds(cohort, values, min_size) is some(crowds) { return crowds }
 
   var groups = gather(cohort, axes, min_size)
-  improve(edit groups, axes)
+  pairs = neighboring_pairs(groups, axes)
+
+  // The exchanges are finished first, so the rest can only better what they'd achieve alone.
+  improve(edit groups, pairs, axes)
+  regroup(edit groups, pairs, axes, min_size)
   groups
 }
 

@@ -1,7 +1,8 @@
-// Estimates what an exchange would gain, without going over the members of its two groups. An
-// estimate only picks the exchange to try, so a wrong one can't make a table worse.
+// Estimates what an exchange or a move would gain, without going over the members of its groups. An
+// estimate only picks the change to try, so a wrong one can't make a table worse.
 
 import ./axis { Axis, can_mix }
+import ./exchange { is_worth_trying }
 import ./hierarchy { Category, blank }
 
 // Enough about some rows in one column to compare losses. Each kind of axis uses its own fields.
@@ -67,6 +68,22 @@ pub fn Side.ceilings(self, other: Side) -> List<F64> {
   ours.map(prospect => prospect + best)
 }
 
+// Returns up to `limit` members that would each gain by moving to `other`, one after another.
+// Moving them together saves going over two large groups again for each.
+pub fn Side.best_moves(self, other: Side, limit: Size) -> List<Size> {
+  var gains = List.filled(@size, 0.0)
+  for column, ours in @profiles { ours.add_move_gains(edit gains, other.profiles[column]) }
+  if not gains.any(gain => is_worth_trying(gain)) { return [] }
+
+  order = List.filled_by(@size, member => Size(member)).sorted_by(member => -gains[member])
+  var steps = List.filled(limit, 0.0)
+  for column, ours in @profiles {
+    ours.add_step_gains(edit steps, order, other.profiles[column])
+  }
+
+  order[..steps.find_where(gain => not is_worth_trying(gain)) else limit]
+}
+
 fn Profile.of(group: [Size], axis: Axis) -> Profile {
   proved require group.size >= 2 and axis.is_one_family(group)
   claim never panics
@@ -110,6 +127,50 @@ fn Profile.add_gains(self, edit gains: [F64], member: Size, theirs: Profile) {
     their_cost = cost(@axis, merge(@axis, theirs.others[at], leaving), F64(theirs.members.size))
     gains[at] += (@cost - our_cost) + (theirs.cost - their_cost)
   }
+}
+
+// Adds what each member would gain by moving alone.
+fn Profile.add_move_gains(self, edit gains: [F64], theirs: Profile) {
+  (our_size, their_size) = (F64(@members.size - 1), F64(theirs.members.size + 1))
+  for at, member in @members {
+    our_cost = cost(@axis, @others[at], our_size)
+    their_cost = cost(@axis, merge(@axis, theirs.whole, member), their_size)
+    gains[at] += (@cost - our_cost) + (theirs.cost - their_cost)
+  }
+}
+
+// Adds what each of the first members in `order` would gain by moving, after those before it have.
+fn Profile.add_step_gains(self, edit steps: [F64], order: [Size], theirs: Profile) {
+  var ours = Tally.of(@members[order[steps.size]], @axis)
+  for member in order[steps.size + 1..] { ours = ours.plus(@members[member], @axis) }
+  for at in reverse 0..steps.size {
+    larger = ours.plus(@members[order[at]], @axis)
+    steps[at] += larger.cost - ours.cost
+    ours = larger
+  }
+
+  var joined = theirs.tally()
+  for at in 0..steps.size {
+    larger = joined.plus(@members[order[at]], @axis)
+    steps[at] -= larger.cost - joined.cost
+    joined = larger
+  }
+}
+
+// One column of a group that's growing.
+data Tally { summary: Summary, size: F64, cost: F64 }
+
+fn Tally.of(member: Summary, axis: Axis) -> Tally {
+  Tally { summary: member, size: 1.0, cost: cost(axis, member, 1.0) }
+}
+
+fn Profile.tally(self) -> Tally {
+  Tally { summary: @whole, size: F64(@members.size), cost: @cost }
+}
+
+inline fn Tally.plus(self, member: Summary, axis: Axis) -> Tally {
+  (merged, size) = (merge(axis, @summary, member), @size + 1.0)
+  Tally { summary: merged, size, cost: cost(axis, merged, size) }
 }
 
 // A member's *prospect* is the most that it can add to an exchange's gain, whoever its partner is.
@@ -158,7 +219,7 @@ inline fn merge(axis: Axis, a: Summary, b: Summary) -> Summary {
 }
 
 // This is `Axis.loss` without the terms that belong to single rows, which are their squares and
-// their own breadths. Those move with the rows, so they cancel out of an exchange.
+// their own breadths. Those move with the rows, so they cancel out of any change.
 inline fn cost(axis: Axis, group: Summary, size: F64) -> F64 {
   match axis {
     :spread(_) => -group.sum * group.sum / size

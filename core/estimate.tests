@@ -1,4 +1,4 @@
-import ./samples { Person, axes_of, first_rows }
+import ./samples { Person, axes_of, first_rows, numbers_axis }
 
 fn loss_of(a: [Size], b: [Size], axes: [Axis]) -> F64 {
   axes.sum(axis => axis.loss(a) + axis.loss(b))
@@ -42,4 +42,36 @@ test "a ceiling holds in each column alone" (ours: [Person; 3], theirs: [Person;
       }
     }
   }
+}
+
+test "each of the best moves gains in its turn, and there's one if any move would gain" (
+  first: [Person; 5],
+  more: List<Person>,
+  split: u8,
+) {
+  people = List.filled_by(5, at => first[at]) + more.first_items(12)
+  axes = axes_of(people)
+  rows = first_rows(people.size)
+  our_size = 3 + Int(split) % (people.size - 4)
+  var ours = copy rows[..our_size], theirs = copy rows[our_size..]
+
+  before = loss_of(ours, theirs, axes)
+  gains =
+    ours.map(row => before - loss_of(ours.filter(other => other != row), theirs + [row], axes))
+  leaving = Side.of(ours, axes).best_moves(Side.of(theirs, axes), our_size - 2)
+  expect leaving.size <= our_size - 2
+  expect gains.all(gain => gain < (leaving.first().map(row => gains[row]) else 1e-8) + 1e-9)
+
+  for row in leaving {
+    loss = loss_of(ours, theirs, axes)
+    ours.retain(other => other != row)
+    theirs.push(row)
+    expect loss_of(ours, theirs, axes) < loss
+  }
+}
+
+test "rows that belong in the other group move together, as far as the limit allows" {
+  axes = [numbers_axis([0, 0, 98, 99, 97, 100, 100], each(:range, :average))]
+  (limit, leaving) = each((1, List<Size>.filled(1, 3)), (3, [3, 2, 4]))
+  expect Side.of([0, 1, 2, 3, 4], axes).best_moves(Side.of([5, 6], axes), limit) == leaving
 }

@@ -1,4 +1,4 @@
-// Makes one exchange, if it reduces the loss. Nothing else moves a row between groups.
+// Makes one exchange, if it reduces the loss.
 
 import ./axis { Axis, can_mix, can_mix_groups }
 import ./groups { is_reshuffle }
@@ -13,7 +13,7 @@ const most_loss = Int.max_value() / 2
 const units_per_cell = 1e9
 
 // A smaller gain could be just a rounding error.
-const least_gain = 10
+pub const least_gain = 10
 
 // Whether an exchange with this estimated gain, in cells, has a chance of being kept.
 pub fn is_worth_trying(gain: F64) -> Bool { gain * units_per_cell >= F64(least_gain) }

@@ -10,14 +10,13 @@ import ./pool { Pool }
 // longer than gathering does.
 const neighbor_count = 16
 
-pub fn improve(edit groups: List<List<Size>>, axes: [Axis]) {
+pub fn improve(edit groups: List<List<Size>>, pairs: Set<(Size, Size)>, axes: [Axis]) {
   proved require can_exchange(groups, axes)
   claim never panics except [group_loss]
   claim is_reshuffle(groups, old groups)
   claim total_loss(groups, axes) is not none
   claim groups == old groups or loses_less(groups, old groups, axes)
 
-  pairs = neighboring_pairs(groups, axes)
   var sides = groups.map(group => Side.of(group, axes))
 
   // A pair is only worth another look if one of its groups changed in the last pass.
@@ -46,7 +45,7 @@ pub fn improve(edit groups: List<List<Size>>, axes: [Axis]) {
 }
 
 // Offers each member of group `a` its best exchange with `b`, and returns whether any was made.
-fn improve_pair(
+pub fn improve_pair(
   edit groups: List<List<Size>>,
   edit sides: List<Side>,
   a: Size,
@@ -56,7 +55,7 @@ fn improve_pair(
   from axes
 
   proved require total_loss(groups, axes) is not none
-  proved require a < b < groups.size and can_exchange(groups, axes)
+  proved require a != b and a < groups.size and b < groups.size and can_exchange(groups, axes)
   proved require are_described(groups, sides, axes)
   claim never panics except [group_loss]
   claim is_reshuffle(groups, old groups) and can_exchange(groups, axes)
@@ -88,7 +87,7 @@ fn improve_pair(
   has_improved
 }
 
-fn neighboring_pairs(groups: [List<Size>], axes: [Axis]) -> Set<(Size, Size)> {
+pub fn neighboring_pairs(groups: [List<Size>], axes: [Axis]) -> Set<(Size, Size)> {
   proved require can_exchange(groups, axes)
   claim never panics except [group_loss]
   claim are_pairs(result, groups.size)

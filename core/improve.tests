@@ -17,9 +17,16 @@ fn plain_loss(groups: [List<Size>], axes: [Axis]) -> F64 {
   groups.sum(group => axes.sum(axis => axis.loss(group)))
 }
 
+fn exchange_all(edit groups: List<List<Size>>, axes: [Axis]) {
+  pairs = neighboring_pairs(groups, axes)
+  improve(edit groups, pairs, axes)
+}
+
 test "exchanges sort out groups that were dealt at random" {
   var groups = dealt(9, 3)
-  improve(edit groups, [numbers_axis([1, 2, 3, 51, 52, 53, 101, 102, 103], each(:range, :average))])
+  exchange_all(edit groups, [
+    numbers_axis([1, 2, 3, 51, 52, 53, 101, 102, 103], each(:range, :average)),
+  ])
   expect in_order(groups) == [[0, 1, 2], [3, 4, 5], [6, 7, 8]]
 }
 
@@ -27,7 +34,7 @@ test "two mixed groups find each other among many that lose nothing" {
   values = List.filled(120, 0) + List.filled(120, 9) + [0, 0, 9, 0, 9, 9]
   axes = [numbers_axis(values, :range)]
   var groups = threes(values.size)
-  improve(edit groups, axes)
+  exchange_all(edit groups, axes)
   expect plain_loss(groups, axes) == 0.0
 }
 
@@ -42,7 +49,7 @@ test "in a small table, no row is lost and no useful exchange is left" (
   var groups = dealt(people.size, people.size / min_size)
   before = plain_loss(groups, axes)
 
-  improve(edit groups, axes)
+  exchange_all(edit groups, axes)
   loss = plain_loss(groups, axes)
   expect loss <= before
   expect groups.flat_map(group => group).sorted() == first_rows(people.size)
@@ -102,7 +109,7 @@ test "in a large table, no useful exchange is left between groups that began as 
   axes = scattered_axes(each(0..4))
   var groups = threes(180)
   pairs = neighboring_pairs(groups, axes)
-  improve(edit groups, axes)
+  improve(edit groups, pairs, axes)
 
   for (a, b) in pairs {
     loss = plain_loss([groups[a], groups[b]], axes)
@@ -119,6 +126,6 @@ test "an exchange has to gain a hundred-millionth of a cell" {
   (gap, is_made) = each((20, false), (30, true))
   axes = [numbers_axis([0, 5_000_000_000 + gap, 5_000_000_000, 10_000_000_000], :range)]
   var groups: List<List<Size>> = [[0, 1], [2, 3]]
-  improve(edit groups, axes)
+  exchange_all(edit groups, axes)
   expect in_order(groups) == if is_made { [[0, 2], [1, 3]] } else { [[0, 1], [2, 3]] }
 }

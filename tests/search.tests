@@ -154,7 +154,7 @@ fn ids(groups: [Group]) -> List<List<Size>> {
 test "each country is gathered by all the columns, and then improved until no exchange or move helps" {
   (count, min_size) = each((21, 2), (33, 3), (60, 2), (90, 4))
   var kept = 0, improved = 0
-  for seed in 0..12 {
+  for seed in 0..30 {
     people = people_from(seed, count)
     scale = Scale.of(people)
     found = blended_groups(people, min_size).group_by(group => country(group[0]))
