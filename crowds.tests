@@ -197,6 +197,14 @@ test "a row moves to a neighboring group if its own can spare it" {
   expect (distortion - 1.0 / 82.0).abs() < 1e-15
 }
 
+test "a group is broken up if its rows are better off with its neighbors" {
+  (method, low, high, share) =
+    each((Method.range, "20..22", "60..62", 1.0 / 21.0), (Method.average, "21", "61", 1.0 / 601.0))
+
+  (ages, distortion) = blend_ages([20, 21, 22, 60, 61, 62], 2, method)
+  expect ages == [low, low, low, high, high, high] and (distortion - share).abs() < 1e-15
+}
+
 test "a crowd keeps a lone row company" {
   expect blend_ages([20, 20, 20, 21], 3).0 == List.filled(4, "20..21")
 }
