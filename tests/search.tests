@@ -187,3 +187,21 @@ test "no exchange or move helps in a larger table either, with larger groups or 
     expect not scale.can_improve(groups, min_size)
   }
 }
+
+test "clusters that are far apart, and each large enough for a group, are never mixed" {
+  var rng = random.new(each(0..10))
+  (min_size, cluster_count) = (each(2, 3, 8), each(2, 5, 40))
+  var ages = List<Int>()
+  for cluster in 0..cluster_count {
+    for _ in 0..min_size + rng.below(2 * min_size) { ages.push(10_000 * cluster + rng.below(20)) }
+  }
+
+  rng.shuffle(edit ages)
+  rows: List<List<Text>> = ages.map(age => ["{age}"])
+  blended =
+    crowds.blend(["age"], rows, [Field { column: "age", method: each(:range, :average) }], min_size)
+  for at, row in blended.rows {
+    expect row[0].split_text("..")
+      .all(end => end.to_float() is some(age) and (age - F64(ages[at])).abs() < 20.0)
+  }
+}
