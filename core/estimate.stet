@@ -1,4 +1,4 @@
-// Estimates what an exchange or a move would gain, without going over the members of its groups. An
+// Estimates what a change to the groups would gain, without measuring their losses again. An
 // estimate only picks the change to try, so a wrong one can't make a table worse.
 
 import ./axis { Axis, can_mix }
@@ -84,6 +84,33 @@ pub fn Side.best_moves(self, other: Side, limit: Size) -> List<Size> {
   order[..steps.find_where(gain => not is_worth_trying(gain)) else limit]
 }
 
+// Shares this group's members among the `hosts`, which are indexes into `sides`. Each in turn joins
+// the one where it adds the least loss. Returns each member's host, or none if that wouldn't gain.
+pub fn Side.share_out(self, hosts: [Size], sides: [Side]) -> List<Size>? {
+  var tallies = List.filled_by(
+    @profiles.size,
+    column => hosts.map(host => sides[host].profiles[column].tally()),
+  )
+  var homes = List<Size>(), gain = @loss
+  for member in 0..@size {
+    var added = List.filled(hosts.size, 0.0)
+    for column, ours in @profiles { ours.add_joining_losses(edit added, member, tallies[column]) }
+    best = try added.find_min_by(loss => loss)
+
+    // The members that are left can only add more.
+    gain -= added[best]
+    if not is_worth_trying(gain) { return none }
+
+    for column, ours in @profiles {
+      tallies[column][best] = tallies[column][best].plus(ours.members[member], ours.axis)
+    }
+
+    homes.push(hosts[best])
+  }
+
+  homes
+}
+
 fn Profile.of(group: [Size], axis: Axis) -> Profile {
   proved require group.size >= 2 and axis.is_one_family(group)
   claim never panics
@@ -154,6 +181,14 @@ fn Profile.add_step_gains(self, edit steps: [F64], order: [Size], theirs: Profil
     larger = joined.plus(@members[order[at]], @axis)
     steps[at] -= larger.cost - joined.cost
     joined = larger
+  }
+}
+
+// Adds the loss that a member would bring to each host.
+fn Profile.add_joining_losses(self, edit added: [F64], member: Size, hosts: [Tally]) {
+  alone = Tally.of(@members[member], @axis)
+  for at, host in hosts {
+    added[at] += host.plus(alone.summary, @axis).cost - host.cost - alone.cost
   }
 }
 

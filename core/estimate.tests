@@ -75,3 +75,25 @@ test "rows that belong in the other group move together, as far as the limit all
   (limit, leaving) = each((1, List<Size>.filled(1, 3)), (3, [3, 2, 4]))
   expect Side.of([0, 1, 2, 3, 4], axes).best_moves(Side.of([5, 6], axes), limit) == leaving
 }
+
+test "each member of a broken group joins the host where it adds least, if that gains in all" (
+  people: [Person; 9],
+  is_one_column: Bool,
+) {
+  axes = copy axes_of(people)[Int(is_one_column) * 2..]
+  groups: List<List<Size>> = [[0, 1], [2, 3, 4], [5, 6, 7, 8]]
+  sides = groups.map(group => Side.of(group, axes))
+  homes = sides[2].share_out([0, 1], sides) else return
+
+  var hosts = copy groups[..2]
+  for member, home in homes {
+    (row, other) = (groups[2][member], hosts[1 - home])
+    elsewhere = loss_of(hosts[home], other + [row], axes)
+    hosts[home].push(row)
+    expect loss_of(hosts[0], hosts[1], axes) < elsewhere + 1e-9
+  }
+
+  expect homes.size == 4
+  expect loss_of(hosts[0], hosts[1], axes)
+    < loss_of(groups[0], groups[1], axes) + axes.sum(axis => axis.loss(groups[2]))
+}

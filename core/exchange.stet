@@ -27,7 +27,7 @@ pub spec fn Seat.is_in(self, groups: [List<Size>]) -> Bool {
 
 // Returns what a group loses in all the columns.
 pub fn group_loss(group: [Size], axes: [Axis]) -> Loss {
-  proved require not group.is_empty() and can_mix(group, axes)
+  proved require can_mix(group, axes)
   claim never panics except [group_loss]
   claim loss_of(group, axes) == result
 
@@ -36,10 +36,11 @@ pub fn group_loss(group: [Size], axes: [Axis]) -> Loss {
 
 // This is none if the floats add up to something that isn't a Loss.
 fn known_loss(group: [Size], axes: [Axis]) -> Loss? {
-  proved require not group.is_empty() and can_mix(group, axes)
+  proved require can_mix(group, axes)
   claim never panics
   claim terminates
 
+  if group.is_empty() { return 0 }
   (axes.sum(axis => axis.loss(group)) * units_per_cell).to_int(0, most_loss)
 }
 
@@ -47,7 +48,7 @@ fn known_loss(group: [Size], axes: [Axis]) -> Loss? {
 pub spec fn loss_of(group: [Size], axes: [Axis]) -> Int? {
   claim if result is some(loss) { loss >= 0 }
 
-  if not (1 <= group.size <= Size.max_items()
+  if not (group.size <= Size.max_items()
       and axes.size <= Size.max_items()
       and can_mix(group, axes)) {
     return none

@@ -15,7 +15,7 @@ pub data Transfer {
 
 // Sends each member of the group `from` to the group that `homes` gives for it, and splits any that
 // reach twice the minimum. Returns none and changes nothing, unless that reduces the loss and
-// leaves no group too small.
+// leaves no group too small. A group that gives up all its rows stays in the list, empty.
 pub fn try_transfer(
   edit groups: List<List<Size>>,
   from: Size,
@@ -33,7 +33,7 @@ pub fn try_transfer(
     proposed[changed.find(home) else never].push(groups[from][member])
   }
 
-  if proposed[0].size < min_size { return none }
+  if 0 < proposed[0].size < min_size { return none }
 
   var added = List<List<Size>>(), parents = List<Size>()
   for at, group in changed {

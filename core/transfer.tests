@@ -30,3 +30,14 @@ test "a group that reaches twice the minimum is split" {
     == Transfer { changed: [0, 1], parents: [1] }
   expect in_order(groups) == [[0, 1], [2, 3], [4, 5]]
 }
+
+test "a group is broken up only if that reduces the loss, and is then left empty" {
+  var groups: List<List<Size>> = [[0, 1], [2, 3], [4, 5]]
+  even = [numbers_axis([0, 1, 2, 3, 4, 5], :range)]
+  expect try_transfer(edit groups, 1, [0, 2], even, 2) is none
+
+  clustered = [numbers_axis([0, 1, 2, 60, 61, 62], :range)]
+  expect try_transfer(edit groups, 1, [0, 2], clustered, 2)
+    == Transfer { changed: [1, 0, 2], parents: [] }
+  expect groups == [[0, 1, 2], [], [4, 5, 3]]
+}

@@ -143,6 +143,24 @@ fn Scale.has_useful_move(self, groups: [Group], min_size: Int) -> Bool {
   false
 }
 
+// Tries every way to share each group's people among the other groups.
+fn Scale.has_useful_break_up(self, groups: [Group]) -> Bool {
+  before = groups.sum(group => @loss(group))
+  for at, broken in groups {
+    for way in 0..(groups.size - 1).pow(broken.size) {
+      var hosts = groups[..at] + groups[at + 1..], digits = way
+      for person in broken {
+        hosts[digits % hosts.size].push(person)
+        digits /= hosts.size
+      }
+
+      if hosts.sum(group => @loss(group)) < before { return true }
+    }
+  }
+
+  false
+}
+
 fn Scale.can_improve(self, groups: [Group], min_size: Int) -> Bool {
   @has_useful_exchange(groups) or @has_useful_move(groups, min_size)
 }
@@ -164,11 +182,11 @@ test "each country is gathered by all the columns, and then improved until no ex
       expect groups.all(group => min_size <= group.size < 2 * min_size)
       expect not scale.can_improve(groups, min_size)
 
-      if scale.can_improve(gathered, min_size) {
+      if scale.can_improve(gathered, min_size) or ids(groups) != ids(gathered) {
+        expect scale.can_improve(gathered, min_size) or scale.has_useful_break_up(gathered)
         expect groups.sum(group => scale.loss(group)) < gathered.sum(group => scale.loss(group))
         improved += 1
       } else {
-        expect ids(groups) == ids(gathered)
         kept += 1
       }
     }
