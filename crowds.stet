@@ -17,7 +17,7 @@ import ./core/field { can_blend, covers_row, is_chosen, is_valid_table, read_col
 import ./core/gather { gather }
 import ./core/groups { is_grouped, keep_within, times_grouped }
 import ./core/hierarchy
-import ./core/improve { improve, neighboring_pairs }
+import ./core/improve { add_distinct_neighbors, improve, neighboring_pairs }
 import ./core/problem
 import ./core/regroup { regroup }
 import ./core/release { is_rising, release }
@@ -180,10 +180,11 @@ fn divide(cohort: [Size], values: [Values], axes: [Axis], min_size: Int) -> List
   if existing_crowds(cohort, values, min_size) is some(crowds) { return crowds }
 
   var groups = gather(cohort, axes, min_size)
-  pairs = neighboring_pairs(groups, axes)
+  var pairs = neighboring_pairs(groups, axes)
 
   // The exchanges are finished first, so the rest can only better what they'd achieve alone.
   improve(edit groups, pairs, axes)
+  add_distinct_neighbors(edit pairs, groups, values, axes)
   regroup(edit groups, pairs, axes, min_size)
   groups
 }

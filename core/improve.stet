@@ -1,5 +1,6 @@
 // Improves groups by exchanges, until no exchange between two neighboring groups would help.
 
+import ./alike { Values }
 import ./axis { Axis, can_mix_groups }
 import ./estimate { Side }
 import ./exchange { Seat, group_loss, is_worth_trying, loses_less, total_loss, try_exchange }
@@ -102,6 +103,22 @@ pub fn neighboring_pairs(groups: [List<Size>], axes: [Axis]) -> Set<(Size, Size)
   // Where many rows are alike, groups that lose nothing can hide the others from each other.
   if lossy.size < all.size { add_neighbors(edit pairs, lossy, groups, axes) }
   pairs
+}
+
+// Where many rows are alike, a group's nearest may all be copies of one another, and none of them
+// a home for its odd rows. So this pairs the groups again, with all such copies counted as one.
+pub fn add_distinct_neighbors(
+  edit pairs: Set<(Size, Size)>,
+  groups: [List<Size>],
+  values: [Values],
+  axes: [Axis],
+) {
+  var distinct = List<Size>(), seen = Set<Values>()
+  for at, group in groups {
+    if group_loss(group, axes) > 0 or seen.add(values[group[0]]) { distinct.push(at) }
+  }
+
+  if distinct.size < groups.size { add_neighbors(edit pairs, distinct, groups, axes) }
 }
 
 // Pairs each of the groups that `among` lists with its nearest others there.

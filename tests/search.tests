@@ -223,3 +223,17 @@ test "clusters that are far apart, and each large enough for a group, are never 
       .all(end => end.to_float() is some(age) and (age - F64(ages[at])).abs() < 20.0)
   }
 }
+
+// Each age fills more groups than a group has neighbors.
+test "in a table of large crowds, one outlier blurs only its own group" {
+  var rng = random.new(each(0..3))
+  min_size = each(2, 5)
+  var ages: List<Int> = [200]
+  for age in 20..32 { ages.grow_by(20 * min_size + rng.below(min_size), age) }
+  rng.shuffle(edit ages)
+
+  rows: List<List<Text>> = ages.map(age => ["{age}"])
+  field = Field { column: "age", method: each(:range, :average) }
+  blended = crowds.blend(["age"], rows, [field], min_size)
+  expect blended.rows.count(row => not rows.has(row)) == min_size
+}
