@@ -16,13 +16,15 @@ type Profile {
   others: List<Summary>,
   whole: Summary,
   cost: F64,
+  // The most that the loss falls if one member leaves.
+  most_saved: F64,
 }
   claim @members.size >= 2 and @others.size == @members.size
   claim every item in @members + @others { item.is_in(@family(), @axis) }
   claim @whole.is_in(@family(), @axis)
 
 // A group that has been made ready for estimates. It's out of date once the group changes.
-pub type Side { pub readonly size: Size, pub readonly loss: F64, profiles: List<Profile> }
+pub type Side { pub readonly size: Size, profiles: List<Profile> }
   claim @size >= 2 and every profile in @profiles { profile.members.size == @size }
 
 // A member of the other group, and what an exchange with it would gain.
@@ -36,7 +38,24 @@ pub fn Side.of(group: [Size], axes: [Axis]) -> Side {
 
   var profiles = List<Profile>()
   for axis in axes { profiles.push(Profile.of(group, axis)) }
-  Side { size: group.size, loss: axes.sum(axis => axis.loss(group)), profiles }
+  Side { size: group.size, profiles }
+}
+
+// Returns false if no exchange or move between two groups could help, since they're too far apart
+// for what they lose. This doesn't look at their members.
+pub fn Side.is_within_reach(self, other: Side) -> Bool {
+  proved require @can_meet(other)
+  claim never panics
+
+  var we_save = 0.0, they_save = 0.0, toll = 0.0
+  for column, ours in @profiles {
+    we_save += ours.most_saved
+    they_save += other.profiles[column].most_saved
+    toll += ours.toll(other.profiles[column])
+  }
+
+  // No more than two rows cross.
+  is_worth_trying(2.0 * (max(we_save, they_save) - toll))
 }
 
 // Finds the best member of `other` to exchange one of this group's members for.
@@ -91,7 +110,7 @@ pub fn Side.share_out(self, hosts: [Size], sides: [Side]) -> List<Size>? {
     @profiles.size,
     column => hosts.map(host => sides[host].profiles[column].tally()),
   )
-  var homes = List<Size>(), gain = @loss
+  var homes = List<Size>(), gain = @profiles.sum(profile => profile.loss())
   for member in 0..@size {
     var added = List.filled(hosts.size, 0.0)
     for column, ours in @profiles { ours.add_joining_losses(edit added, member, tallies[column]) }
@@ -140,7 +159,39 @@ fn Profile.of(group: [Size], axis: Axis) -> Profile {
 
   others[0] = after
   whole = merge(axis, after, members[0])
-  Profile { axis, members, others, whole, cost: cost(axis, whole, F64(group.size)) }
+  whole_cost = cost(axis, whole, F64(group.size))
+
+  var most_saved = 0.0
+  for at, member in members {
+    saved = whole_cost - cost(axis, others[at], F64(last)) - cost(axis, member, 1.0)
+    if saved > most_saved { most_saved = saved }
+  }
+
+  Profile { axis, members, others, whole, cost: whole_cost, most_saved }
+}
+
+fn Profile.loss(self) -> F64 { @cost - @members.sum(member => cost(@axis, member, 1.0)) }
+
+// The least loss that a member of either group adds by joining the other, even if one has left it.
+fn Profile.toll(self, theirs: Profile) -> F64 {
+  proved require @can_meet(theirs)
+  claim never panics
+
+  (our_size, their_size) = (F64(@members.size), F64(theirs.members.size))
+  (a, b) = (@whole, theirs.whole)
+  match @axis {
+    :spread(_) => {
+      // A member saves at least the square of its distance from its group's mean.
+      radii = @most_saved.sqrt() + theirs.most_saved.sqrt()
+      0.5 * max((a.sum / our_size - b.sum / their_size).abs() - radii, 0.0).powi(2)
+    }
+
+    :width(_) => min(our_size, their_size) * max(max(a.low - b.high, b.low - a.high), 0.0)
+    :tree(tree) => {
+      broader = max(tree.breadths[a.ancestor], tree.breadths[b.ancestor])
+      min(our_size, their_size) * (tree.breadths[merge(@axis, a, b).ancestor] - broader)
+    }
+  }
 }
 
 fn Profile.add_gains(self, edit gains: [F64], member: Size, theirs: Profile) {

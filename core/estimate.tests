@@ -1,4 +1,5 @@
-import ./samples { Person, axes_of, first_rows, numbers_axis }
+import random
+import ./samples { Person, Town, axes_of, first_rows, numbers_axis }
 
 fn loss_of(a: [Size], b: [Size], axes: [Axis]) -> F64 {
   axes.sum(axis => axis.loss(a) + axis.loss(b))
@@ -96,4 +97,35 @@ test "each member of a broken group joins the host where it adds least, if that 
   expect homes.size == 4
   expect loss_of(hosts[0], hosts[1], axes)
     < loss_of(groups[0], groups[1], axes) + axes.sum(axis => axis.loss(groups[2]))
+}
+
+// The groups are drawn close to two points, so that they're often out of each other's reach.
+test "no exchange or move helps between groups that are out of reach" {
+  var rng = random.new(1), out_of_reach = 0
+  columns: List<Int> = each([0], [1], [2], [0, 1], [0, 2], [1, 2], [0, 1, 2])
+  for _ in 0..400 {
+    (our_size, their_size, gap) = (2 + rng.below(4), 2 + rng.below(4), rng.below(30))
+    people = List.filled_by(our_size + their_size, row => {
+      is_ours = row < our_size
+      Person {
+        age: u8(rng.below(20) + gap * Int(is_ours)),
+        income: i8(rng.below(20) + gap * Int(is_ours)),
+        town: Town.all[
+          if rng.chance(0.1) { rng.below(6) } else { rng.below(2) + 3 * Int(is_ours) }
+        ],
+      }
+    })
+
+    axes = List.filled_by(columns.size, at => axes_of(people)[columns[at]])
+    rows = first_rows(people.size)
+    for (a, b) in [(rows[..our_size], rows[our_size..]), (rows[our_size..], rows[..our_size])] {
+      (side, other) = (Side.of(a, axes), Side.of(b, axes))
+      if side.is_within_reach(other) { continue }
+      out_of_reach += 1
+      expect side.best_moves(other, 1).is_empty()
+      for member in 0..a.size { expect side.best_offer(member, other).gain < 1e-8 }
+    }
+  }
+
+  expect out_of_reach > 50
 }

@@ -63,8 +63,8 @@ pub fn improve_pair(
   claim are_described(groups, sides, axes)
   claim if result { loses_less(groups, old groups, axes) } else { groups == old groups }
 
-  if not is_worth_trying(sides[a].loss + sides[b].loss) { return false }
   proof sides_can_meet(sides[a], sides[b], groups, a, b, axes)
+  if not sides[a].is_within_reach(sides[b]) { return false }
 
   // Making every member an offer would take the square of the groups' size, in every pass.
   var ceilings = sides[a].ceilings(sides[b]), has_improved = false

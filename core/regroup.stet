@@ -42,7 +42,12 @@ pub fn regroup(
     may_break: List.filled(groups.size, true),
   }
 
-  while search.improve_pairs() | search.break_up_groups() {}
+  loop {
+    var has_improved = search.break_up_groups()
+    while search.improve_pairs() { has_improved = true }
+    if not has_improved { break }
+  }
+
   groups = search.groups
   groups.retain(group => not group.is_empty())
 }
@@ -91,7 +96,7 @@ fn Search.exchange_rows(edit self, a: Size, b: Size) -> Bool {
 
 fn Search.move_rows(edit self, from: Size, to: Size) -> Bool {
   spare = @groups[from].size - @min_size
-  if spare == 0 { return false }
+  if spare == 0 or not @sides[from].is_within_reach(@sides[to]) { return false }
   leaving = @sides[from].best_moves(@sides[to], spare)
   if leaving.is_empty() { return false }
 

@@ -44,3 +44,13 @@ test "nor does it with any other kinds of column, for a few large groups or just
 
   expect released_count(kinds, 8000, each(2000, 4000)) == 8000
 }
+
+test "nor do the moves stall, when one group starts with nearly twice the minimum" {
+  kinds: List<Kind> = each([:average], [:range, :range], [:range, :average], [:average, :ancestor])
+  expect released_count(kinds, 7999, 2000) == 7999
+}
+
+// A row at a time, this would take thousands of moves.
+test "spare rows spread through many large groups in good time" {
+  expect released_count([:average], 62_999, 3000) == 62_999
+}
