@@ -173,10 +173,19 @@ fn width(positions: [F64], group: [Size]) -> F64 {
 
   var low = F64.infinity(), high = -F64.infinity()
   for row in group {
-    (low, high) = (min(low, positions[row]), max(high, positions[row]))
+    (low, high) = (lower(low, positions[row]), higher(high, positions[row]))
   }
 
   high - low
+}
+
+// `min` and `max` look out for NaNs, which makes them much slower. No position is one.
+pub inline fn lower(a: F64, b: F64) -> F64 {
+  if b < a { b } else { a }
+}
+
+pub inline fn higher(a: F64, b: F64) -> F64 {
+  if b > a { b } else { a }
 }
 
 fn Tree.breadth_gained(self, group: [Size]) -> F64 {

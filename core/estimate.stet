@@ -1,7 +1,7 @@
 // Estimates what a change to the groups would gain, without measuring their losses again. An
 // estimate only picks the change to try, so a wrong one can't make a table worse.
 
-import ./axis { Axis, can_mix }
+import ./axis { Axis, can_mix, higher, lower }
 import ./exchange { is_worth_trying }
 import ./hierarchy { Category, blank }
 
@@ -164,7 +164,7 @@ fn Profile.of(group: [Size], axis: Axis) -> Profile {
   var most_saved = 0.0
   for at, member in members {
     saved = whole_cost - cost(axis, others[at], F64(last)) - cost(axis, member, 1.0)
-    if saved > most_saved { most_saved = saved }
+    most_saved = higher(most_saved, saved)
   }
 
   Profile { axis, members, others, whole, cost: whole_cost, most_saved }
@@ -299,7 +299,7 @@ fn summary(axis: Axis, row: Size) -> Summary {
 inline fn merge(axis: Axis, a: Summary, b: Summary) -> Summary {
   match axis {
     :spread(_) => Summary { sum: a.sum + b.sum }
-    :width(_) => Summary { low: min(a.low, b.low), high: max(a.high, b.high) }
+    :width(_) => Summary { low: lower(a.low, b.low), high: higher(a.high, b.high) }
     :tree(tree) => Summary { ancestor: tree.categories.join(a.ancestor, b.ancestor) }
   }
 }
