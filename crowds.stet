@@ -15,7 +15,7 @@ import ./core/column { Column }
 import ./core/exchange { group_loss, loses_less }
 import ./core/field { can_blend, covers_row, is_chosen, is_valid_table, read_columns }
 import ./core/gather { gather }
-import ./core/groups { is_grouped, keep_within, times_grouped }
+import ./core/groups { is_grouped, is_well_sized, keep_within, times_grouped }
 import ./core/hierarchy
 import ./core/improve { add_distinct_neighbors, improve, neighboring_pairs }
 import ./core/problem
@@ -132,30 +132,37 @@ fn form_groups(
   claim every row: Size { times_grouped(row, result) == times_grouped(row, cohorts) }
   claim keep_within(result, cohorts)
 
-  // Each cohort is divided by all the columns.
-  claim if every cohort in cohorts { divide(cohort, values, axes, min_size) returns _ } {
-    result == joined(cohorts.map(cohort => divide(cohort, values, axes, min_size)))
+  claim every cohort in cohorts {
+    any parts: List<List<Size>> {
+      is_division(parts, cohort, values, axes, min_size)
+        and every group in parts { result.has(group) }
+    }
   }
 
-  divided = cohorts.map(cohort => divide(cohort, values, axes, min_size))
   var groups = List<List<Size>>()
-  for at, parts in divided {
-    invariant groups == joined(divided[..at])
+  for at, cohort in cohorts {
     invariant every group in groups { group.size >= min_size }
     invariant every row: Size {
       times_grouped(row, groups) == times_grouped(row, cohorts[..at])
     }
 
     invariant keep_within(groups, cohorts)
-
-    prove every row: Size { times_grouped(row, parts) == cohorts[at].count_of(row) }
-    prove every group in parts {
-      every row in group {
-        is_grouped(row, parts) and times_grouped(row, parts) > 0 and cohorts[at].has(row)
+    invariant every done in cohorts[..at] {
+      any parts: List<List<Size>> {
+        is_division(parts, done, values, axes, min_size)
+          and every group in parts { groups.has(group) }
       }
     }
 
-    groups.extend(parts)
+    parts = divide(cohort, values, axes, min_size)
+    prove every row: Size { times_grouped(row, parts) == cohort.count_of(row) }
+    prove every group in parts {
+      every row in group {
+        is_grouped(row, parts) and times_grouped(row, parts) > 0 and cohort.has(row)
+      }
+    }
+
+    groups.append(parts)
   }
 
   groups
@@ -167,15 +174,7 @@ fn divide(cohort: [Size], values: [Values], axes: [Axis], min_size: Int) -> List
   proved require every row in cohort { row < values.size }
   claim never panics except [group_loss]
   claim every group in result { group.size >= min_size }
-  claim every row: Size { times_grouped(row, result) == cohort.count_of(row) }
-
-  // If nobody stands out, each row is only with its equals. Otherwise the groups are those that
-  // were gathered, unless they lose less than those.
-  claim if are_all_in_crowds(cohort, values, min_size) {
-    every group in result { are_alike(group, values) }
-  } else {
-    is_no_worse(result, gather(cohort, axes, min_size), axes)
-  }
+  claim is_division(result, cohort, values, axes, min_size)
 
   if existing_crowds(cohort, values, min_size) is some(crowds) { return crowds }
 
@@ -206,7 +205,23 @@ fn distortions(columns: [Column?], axes: [Axis], groups: [List<Size>]) -> List<F
   shares
 }
 
-spec fn joined(lists: [List<List<Size>>]) -> [List<Size>] { lists.flat_map(groups => groups) }
+// If nobody in the cohort stands out, each row is only with its equals. Otherwise the groups are
+// those that were gathered by all the columns, unless they lose less than those.
+spec fn is_division(
+  groups: [List<Size>],
+  cohort: [Size],
+  values: [Values],
+  axes: [Axis],
+  min_size: Int,
+) -> Bool {
+  (every row: Size { times_grouped(row, groups) == cohort.count_of(row) })
+    and if are_all_in_crowds(cohort, values, min_size) {
+      every group in groups { are_alike(group, values) }
+    } else {
+      (every group in groups { is_well_sized(group, min_size) })
+        and is_no_worse(groups, gather(cohort, axes, min_size), axes)
+    }
+}
 
 spec fn is_no_worse(now: [List<Size>], before: [List<Size>], axes: [Axis]) -> Bool {
   now == before or loses_less(now, before, axes)

@@ -90,6 +90,10 @@ pub fn Side.ceilings(self, other: Side) -> List<F64> {
 // Returns up to `limit` members that would each gain by moving to `other`, one after another.
 // Moving them together saves going over two large groups again for each.
 pub fn Side.best_moves(self, other: Side, limit: Size) -> List<Size> {
+  proved require limit < @size and @can_meet(other)
+  claim never panics
+  claim every member in result { @has_member(member) }
+
   var gains = List.filled(@size, 0.0)
   for column, ours in @profiles { ours.add_move_gains(edit gains, other.profiles[column]) }
   if not gains.any(gain => is_worth_trying(gain)) { return [] }
@@ -106,12 +110,21 @@ pub fn Side.best_moves(self, other: Side, limit: Size) -> List<Size> {
 // Shares this group's members among the `hosts`, which are indexes into `sides`. Each in turn joins
 // the one where it adds the least loss. Returns each member's host, or none if that wouldn't gain.
 pub fn Side.share_out(self, hosts: [Size], sides: [Side]) -> List<Size>? {
+  proved require every host in hosts { host < sides.size and @can_meet(sides[host]) }
+  claim never panics
+  claim if result is some(homes) {
+    homes.size == @size and every home in homes { hosts.has(home) }
+  }
+
   var tallies = List.filled_by(
     @profiles.size,
     column => hosts.map(host => sides[host].profiles[column].tally()),
   )
   var homes = List<Size>(), gain = @profiles.sum(profile => profile.loss())
   for member in 0..@size {
+    invariant homes.size == member and every home in homes { hosts.has(home) }
+    invariant @can_join(tallies, hosts.size)
+
     var added = List.filled(hosts.size, 0.0)
     for column, ours in @profiles { ours.add_joining_losses(edit added, member, tallies[column]) }
     best = try added.find_min_by(loss => loss)
@@ -121,6 +134,8 @@ pub fn Side.share_out(self, hosts: [Size], sides: [Side]) -> List<Size>? {
     if not is_worth_trying(gain) { return none }
 
     for column, ours in @profiles {
+      invariant @can_join(tallies, hosts.size)
+
       tallies[column][best] = tallies[column][best].plus(ours.members[member], ours.axis)
     }
 
@@ -209,6 +224,9 @@ fn Profile.add_gains(self, edit gains: [F64], member: Size, theirs: Profile) {
 
 // Adds what each member would gain by moving alone.
 fn Profile.add_move_gains(self, edit gains: [F64], theirs: Profile) {
+  proved require gains.size == @members.size and @can_meet(theirs)
+  claim never panics
+
   (our_size, their_size) = (F64(@members.size - 1), F64(theirs.members.size + 1))
   for at, member in @members {
     our_cost = cost(@axis, @others[at], our_size)
@@ -219,9 +237,20 @@ fn Profile.add_move_gains(self, edit gains: [F64], theirs: Profile) {
 
 // Adds what each of the first members in `order` would gain by moving, after those before it have.
 fn Profile.add_step_gains(self, edit steps: [F64], order: [Size], theirs: Profile) {
+  proved require steps.size < order.size and @can_meet(theirs)
+  proved require every member in order { member < @members.size }
+  claim never panics
+
   var ours = Tally.of(@members[order[steps.size]], @axis)
-  for member in order[steps.size + 1..] { ours = ours.plus(@members[member], @axis) }
+  for member in order[steps.size + 1..] {
+    invariant ours.summary.is_in(@family(), @axis)
+
+    ours = ours.plus(@members[member], @axis)
+  }
+
   for at in reverse 0..steps.size {
+    invariant ours.summary.is_in(@family(), @axis)
+
     larger = ours.plus(@members[order[at]], @axis)
     steps[at] += larger.cost - ours.cost
     ours = larger
@@ -229,6 +258,8 @@ fn Profile.add_step_gains(self, edit steps: [F64], order: [Size], theirs: Profil
 
   var joined = theirs.tally()
   for at in 0..steps.size {
+    invariant joined.summary.is_in(@family(), @axis)
+
     larger = joined.plus(@members[order[at]], @axis)
     steps[at] -= larger.cost - joined.cost
     joined = larger
@@ -237,6 +268,9 @@ fn Profile.add_step_gains(self, edit steps: [F64], order: [Size], theirs: Profil
 
 // Adds the loss that a member would bring to each host.
 fn Profile.add_joining_losses(self, edit added: [F64], member: Size, hosts: [Tally]) {
+  proved require member < @members.size and added.size == hosts.size and @can_join(hosts)
+  claim never panics
+
   alone = Tally.of(@members[member], @axis)
   for at, host in hosts {
     added[at] += host.plus(alone.summary, @axis).cost - host.cost - alone.cost
@@ -246,7 +280,7 @@ fn Profile.add_joining_losses(self, edit added: [F64], member: Size, hosts: [Tal
 // One column of a group that's growing.
 data Tally { summary: Summary, size: F64, cost: F64 }
 
-fn Tally.of(member: Summary, axis: Axis) -> Tally {
+inline fn Tally.of(member: Summary, axis: Axis) -> Tally {
   Tally { summary: member, size: 1.0, cost: cost(axis, member, 1.0) }
 }
 
@@ -337,6 +371,17 @@ spec fn Profile.describes(self, group: [Size], axis: Axis) -> Bool {
 
 spec fn Profile.can_meet(self, other: Profile) -> Bool {
   identical(@axis, other.axis) and @family() == other.family()
+}
+
+spec fn Profile.can_join(self, hosts: [Tally]) -> Bool {
+  every host in hosts { host.summary.is_in(@family(), @axis) }
+}
+
+// `tallies` has a list for each column, with an item for each host.
+spec fn Side.can_join(self, tallies: [List<Tally>], host_count: Int) -> Bool {
+  tallies.size == @profiles.size and every column, ours in @profiles {
+    tallies[column].size == host_count and ours.can_join(tallies[column])
+  }
 }
 
 pub spec fn Side.describes(self, group: [Size], axes: [Axis]) -> Bool {

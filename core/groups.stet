@@ -16,11 +16,20 @@ pub spec fn are_disjoint(groups: [List<Size>]) -> Bool {
   every row: Size { times_grouped(row, groups) <= 1 }
 }
 
+pub spec fn have_same_rows(now: [List<Size>], before: [List<Size>]) -> Bool {
+  every row: Size { times_grouped(row, now) == times_grouped(row, before) }
+}
+
+// Whether a group is large enough, and too small to make two.
+pub spec fn is_well_sized(group: [Size], min_size: Int) -> Bool {
+  min_size <= group.size < 2 * min_size
+}
+
 // Whether `now` is `before` with nothing changed but which rows are in which group.
 pub spec fn is_reshuffle(now: [List<Size>], before: [List<Size>]) -> Bool {
   now.size == before.size
     and (every at in 0..now.size { now[at].size == before[at].size })
-    and every row: Size { times_grouped(row, now) == times_grouped(row, before) }
+    and have_same_rows(now, before)
 }
 
 pub proof fn has_one_seat(groups: [List<Size>], index: Int, at: Int) {

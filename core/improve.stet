@@ -12,9 +12,10 @@ import ./pool { Pool }
 const neighbor_count = 16
 
 pub fn improve(edit groups: List<List<Size>>, pairs: Set<(Size, Size)>, axes: [Axis]) {
-  proved require can_exchange(groups, axes)
+  proved require can_exchange(groups, axes) and are_pairs(pairs, groups.size)
+  proved require total_loss(groups, axes) is not none
   claim never panics except [group_loss]
-  claim is_reshuffle(groups, old groups)
+  claim is_reshuffle(groups, old groups) and can_exchange(groups, axes)
   claim total_loss(groups, axes) is not none
   claim groups == old groups or loses_less(groups, old groups, axes)
 
@@ -55,11 +56,11 @@ pub fn improve_pair(
 ) -> Bool {
   from axes
 
-  proved require total_loss(groups, axes) is not none
-  proved require a != b and a < groups.size and b < groups.size and can_exchange(groups, axes)
+  proved require total_loss(groups, axes) is not none and can_mix_groups(groups, axes)
+  proved require a != b and has_rows(groups, a) and has_rows(groups, b)
   proved require are_described(groups, sides, axes)
   claim never panics except [group_loss]
-  claim is_reshuffle(groups, old groups) and can_exchange(groups, axes)
+  claim is_reshuffle(groups, old groups) and can_mix_groups(groups, axes)
   claim are_described(groups, sides, axes)
   claim if result { loses_less(groups, old groups, axes) } else { groups == old groups }
 
@@ -69,7 +70,7 @@ pub fn improve_pair(
   // Making every member an offer would take the square of the groups' size, in every pass.
   var ceilings = sides[a].ceilings(sides[b]), has_improved = false
   for member in 0..groups[a].size {
-    invariant is_reshuffle(groups, old groups) and can_exchange(groups, axes)
+    invariant is_reshuffle(groups, old groups) and can_mix_groups(groups, axes)
     invariant are_described(groups, sides, axes)
     invariant sides[a].can_meet(sides[b]) and ceilings.size == groups[a].size
 
@@ -113,8 +114,20 @@ pub fn add_distinct_neighbors(
   values: [Values],
   axes: [Axis],
 ) {
+  proved require not groups.is_empty() and can_exchange(groups, axes)
+  proved require every row: Size {
+    if is_grouped(row, groups) { row < values.size }
+  }
+
+  claim never panics except [group_loss]
+  claim if are_pairs(old pairs, groups.size) { are_pairs(pairs, groups.size) }
+
   var distinct = List<Size>(), seen = Set<Values>()
   for at, group in groups {
+    invariant if distinct.is_empty() { at == 0 and seen.size == 0 }
+    invariant every done in distinct { done < at }
+
+    prove is_grouped(group[0], groups)
     if group_loss(group, axes) > 0 or seen.add(values[group[0]]) { distinct.push(at) }
   }
 
@@ -143,16 +156,21 @@ pub spec fn can_exchange(groups: [List<Size>], axes: [Axis]) -> Bool {
   can_mix_groups(groups, axes) and every group in groups { group.size >= 2 }
 }
 
-// Whether each group's side is up to date.
-spec fn are_described(groups: [List<Size>], sides: [Side], axes: [Axis]) -> Bool {
-  sides.size == groups.size and every at, group in groups { sides[at].describes(group, axes) }
+pub spec fn has_rows(groups: [List<Size>], at: Size) -> Bool {
+  at < groups.size and not groups[at].is_empty()
 }
 
-spec fn are_pairs(pairs: Set<(Size, Size)>, group_count: Int) -> Bool {
+// Whether each group's side is up to date, unless the group has been broken up.
+pub spec fn are_described(groups: [List<Size>], sides: [Side], axes: [Axis]) -> Bool {
+  sides.size == groups.size
+    and every at, group in groups { group.is_empty() or sides[at].describes(group, axes) }
+}
+
+pub spec fn are_pairs(pairs: Set<(Size, Size)>, group_count: Int) -> Bool {
   every pair in pairs { pair.0 < pair.1 < group_count }
 }
 
-proof fn sides_can_meet(
+pub proof fn sides_can_meet(
   ours: Side,
   theirs: Side,
   groups: [List<Size>],
@@ -160,7 +178,7 @@ proof fn sides_can_meet(
   b: Size,
   axes: [Axis],
 ) {
-  require a < b < groups.size, can_exchange(groups, axes)
+  require has_rows(groups, a), has_rows(groups, b), can_mix_groups(groups, axes)
   require ours.describes(groups[a], axes), theirs.describes(groups[b], axes)
   claim ours.can_meet(theirs)
 

@@ -1,10 +1,12 @@
 // Lets groups vary in size. Rows are moved and exchanged between neighbors, and groups are broken
 // up, until nothing helps.
 
-import ./axis { Axis }
+import ./axis { Axis, can_mix }
 import ./estimate { Side }
-import ./improve { improve_pair }
-import ./transfer { try_transfer }
+import ./exchange { group_loss, loses_less, total_loss }
+import ./groups { have_same_rows, is_well_sized }
+import ./improve { are_described, are_pairs, has_rows, improve_pair, sides_can_meet }
+import ./transfer { are_homes, can_transfer, try_transfer }
 
 // The lists have an item for each group. One that's been broken up is empty, so that the others
 // keep their indexes.
@@ -19,6 +21,10 @@ type Search {
   // Whether it or a neighbor has changed since it was last tried for breaking up.
   may_break: List<Bool>,
 }
+  claim @min_size >= 2 and can_transfer(@groups, @axes, @min_size)
+  claim are_described(@groups, @sides, @axes)
+  claim @neighbors.size == @groups.size and are_links(@neighbors)
+  claim @is_fresh.size == @groups.size and @may_break.size == @groups.size
 
 pub fn regroup(
   edit groups: List<List<Size>>,
@@ -26,8 +32,17 @@ pub fn regroup(
   axes: [Axis],
   min_size: Size,
 ) {
+  proved require min_size >= 2 and can_transfer(groups, axes, min_size)
+  proved require are_pairs(pairs, groups.size) and every group in groups { not group.is_empty() }
+  claim never panics except [group_loss]
+  claim have_same_rows(groups, old groups)
+  claim every group in groups { is_well_sized(group, min_size) }
+  claim groups == old groups or loses_less(groups, old groups, axes)
+
   var neighbors = List.filled(groups.size, List<Size>())
   for (a, b) in pairs {
+    invariant neighbors.size == groups.size and are_links(neighbors)
+
     neighbors[a].push(b)
     neighbors[b].push(a)
   }
@@ -42,23 +57,49 @@ pub fn regroup(
     may_break: List.filled(groups.size, true),
   }
 
-  loop {
-    var has_improved = search.break_up_groups()
-    while search.improve_pairs() { has_improved = true }
-    if not has_improved { break }
+  spec start = search
+  spec var has_improved = false
+  while search.break_up_groups() | search.settle_pairs() {
+    decreases search.loss()
+    invariant search.follows(start, has_improved)
+
+    spec has_improved = true
   }
 
-  groups = search.groups
-  groups.retain(group => not group.is_empty())
+  groups = search.groups.filter(group => not group.is_empty())
+  proof empty_groups_count_for_nothing(search.groups, axes)
+}
+
+// Moves and exchanges rows until neither helps, and returns whether any did.
+fn Search.settle_pairs(edit self) -> Bool {
+  claim never panics except [group_loss]
+  claim @follows(old self, result)
+
+  var has_improved = false
+  while @improve_pairs() {
+    decreases @loss()
+    invariant @follows(old self, has_improved)
+
+    has_improved = true
+  }
+
+  has_improved
 }
 
 // Compares each fresh group with its neighbors, and returns whether that changed anything.
 fn Search.improve_pairs(edit self) -> Bool {
+  claim never panics except [group_loss]
+  claim @follows(old self, result)
+
   var has_improved = false
   for a in 0..@groups.size {
+    invariant @follows(old self, has_improved)
+
     if not @is_fresh[a] { continue }
     (@is_fresh[a], @may_break[a]) = (false, true)
-    for b in @neighbors_of(a) {
+    for b in copy @neighbors[a] {
+      invariant @follows(old self, has_improved)
+
       @may_break[b] = true
 
       // A fresh neighbor's own turn is still to come.
@@ -72,57 +113,149 @@ fn Search.improve_pairs(edit self) -> Bool {
 
 // Returns whether any group was broken up.
 fn Search.break_up_groups(edit self) -> Bool {
+  claim never panics except [group_loss]
+  claim @follows(old self, result)
+
   var has_improved = false
   for group in 0..@groups.size {
-    if not replace(edit @may_break[group], false) { continue }
-    homes = @sides[group].share_out(@neighbors_of(group), @sides) else continue
+    invariant @follows(old self, has_improved)
+
+    if not @may_break[group] or @groups[group].is_empty() { continue }
+    @may_break[group] = false
+    homes = @share_out(group) else continue
     if @transfer(group, homes) { has_improved = true }
   }
 
   has_improved
 }
 
-// This leaves out the groups that have been broken up, and those have no neighbors.
-fn Search.neighbors_of(self, group: Size) -> List<Size> {
-  if @groups[group].is_empty() { return [] }
-  @neighbors[group].filter(other => not @groups[other].is_empty())
+// Finds each of a group's members a home among its neighbors, or returns none if that wouldn't
+// gain.
+fn Search.share_out(self, group: Size) -> List<Size>? {
+  proved require has_rows(@groups, group)
+  claim never panics
+  claim if result is some(homes) { are_homes(homes, group, @groups) }
+
+  hosts = @neighbors[group].filter(other => not @groups[other].is_empty())
+  prove every host in hosts {
+    has_rows(@groups, host) and @sides[group].can_meet(@sides[host])
+  } by {
+    sides_can_meet(@sides[group], @sides[host], @groups, group, host, @axes)
+  }
+
+  @sides[group].share_out(hosts, @sides)
 }
 
 fn Search.exchange_rows(edit self, a: Size, b: Size) -> Bool {
+  proved require a != b and a < @groups.size and b < @groups.size
+  claim never panics except [group_loss]
+  claim @follows(old self, result)
+
+  if @groups[a].is_empty() or @groups[b].is_empty() { return false }
   if not improve_pair(edit @groups, edit @sides, a, b, @axes) { return false }
   (@is_fresh[a], @is_fresh[b]) = (true, true)
   true
 }
 
 fn Search.move_rows(edit self, from: Size, to: Size) -> Bool {
+  proved require from < @groups.size and to < @groups.size
+  claim never panics except [group_loss]
+  claim @follows(old self, result)
+
   spare = @groups[from].size - @min_size
-  if spare == 0 or not @sides[from].is_within_reach(@sides[to]) { return false }
+  if spare <= 0 or @groups[to].is_empty() { return false }
+  proof sides_can_meet(@sides[from], @sides[to], @groups, from, to, @axes)
+  if not @sides[from].is_within_reach(@sides[to]) { return false }
   leaving = @sides[from].best_moves(@sides[to], spare)
   if leaving.is_empty() { return false }
 
   var homes = List.filled(@groups[from].size, from)
-  for member in leaving { homes[member] = to }
+  for member in leaving {
+    invariant are_homes(homes, from, @groups)
+
+    homes[member] = to
+  }
+
   @transfer(from, homes)
 }
 
 fn Search.transfer(edit self, from: Size, homes: [Size]) -> Bool {
+  proved require are_homes(homes, from, @groups)
+  claim never panics except [group_loss]
+  claim @follows(old self, result)
+
   done = try_transfer(edit @groups, from, homes, @axes, @min_size) else return false
-  for group in done.changed {
+  prove every group in @groups { can_mix(group, @axes) }
+  for at, group in done.changed {
+    invariant @sides.size == old @groups.size and @is_fresh.size == @sides.size
+    invariant every other, side in @sides {
+      done.changed[at..].has(other)
+        or @groups[other].is_empty()
+        or side.describes(@groups[other], @axes)
+    }
+
     if @groups[group].is_empty() { continue }
     @sides[group] = Side.of(@groups[group], @axes)
     @is_fresh[group] = true
   }
 
-  // The parts of a group that was split have its neighbors, and each other.
-  for parent in done.parents {
-    group = @sides.size
-    near = @neighbors[parent] + [parent]
-    for other in near { @neighbors[other].push(group) }
-    @neighbors.push(near)
-    @sides.push(Side.of(@groups[group], @axes))
+  for at, parent in done.parents {
+    invariant @sides.size == old @groups.size + at and @neighbors.size == @sides.size
+    invariant @is_fresh.size == @sides.size and @may_break.size == @sides.size
+    invariant are_links(@neighbors)
+    invariant every other, side in @sides {
+      @groups[other].is_empty() or side.describes(@groups[other], @axes)
+    }
+
+    add_part(edit @neighbors, parent)
+    @sides.push(Side.of(@groups[@sides.size], @axes))
     @is_fresh.push(true)
     @may_break.push(true)
   }
 
   true
+}
+
+// Adds a group that was split from `parent`. It's a neighbor of that, and of all its neighbors.
+fn add_part(edit neighbors: List<List<Size>>, parent: Size) {
+  proved require parent < neighbors.size and are_links(neighbors)
+  claim never panics
+  claim neighbors.size == old neighbors.size + 1 and are_links(neighbors)
+
+  group = neighbors.size
+  near = neighbors[parent] + [parent]
+  neighbors.push(near)
+  for other in near {
+    invariant neighbors.size == group + 1 and are_links(neighbors)
+
+    neighbors[other].push(group)
+  }
+}
+
+// Whether each group's neighbors are other groups.
+spec fn are_links(neighbors: [List<Size>]) -> Bool {
+  every group, near in neighbors {
+    every other in near { other != group and other < neighbors.size }
+  }
+}
+
+spec fn Search.loss(self) -> Int { total_loss(@groups, @axes) else 0 }
+
+// Whether the search has the rows that it had, in groups that are either better or the same.
+spec fn Search.follows(self, before: Search, has_improved: Bool) -> Bool {
+  identical(@axes, before.axes)
+    and @min_size == before.min_size
+    and @groups.size >= before.groups.size
+    and have_same_rows(@groups, before.groups)
+    and if has_improved {
+      loses_less(@groups, before.groups, @axes)
+    } else {
+      @groups == before.groups
+    }
+}
+
+proof fn empty_groups_count_for_nothing(groups: [List<Size>], axes: [Axis]) {
+  spec left = groups.filter(group => not group.is_empty())
+  claim have_same_rows(left, groups)
+  claim if total_loss(groups, axes) is some(loss) { total_loss(left, axes) == loss }
 }

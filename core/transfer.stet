@@ -1,9 +1,9 @@
 // Moves rows out of one group and into others, if that reduces the loss.
 
 import ./axis { Axis, can_mix, can_mix_groups }
-import ./exchange { group_loss, least_gain, loses_less, total_loss }
+import ./exchange { group_loss, least_gain, loses_less, loss_of, total_loss }
 import ./gather { gather }
-import ./groups { times_grouped }
+import ./groups { have_same_rows, is_grouped, is_well_sized, times_grouped }
 
 // What a transfer did to a list of groups.
 pub data Transfer {
@@ -11,6 +11,21 @@ pub data Transfer {
   changed: List<Size>,
   // For each group that was added to the end of the list, the one that it was split from.
   parents: List<Size>,
+}
+
+pub spec fn Transfer.explains(self, now: [List<Size>], before: [List<Size>]) -> Bool {
+  now.size == before.size + @parents.size
+    and (every at in @changed { at < before.size })
+    and (every at in @parents { at < before.size })
+    and (every at in 0..before.size { @changed.has(at) or now[at] == before[at] })
+    and every at in before.size..now.size { not now[at].is_empty() }
+}
+
+// Whether the groups are of one cohort, and each is well sized or has been broken up.
+pub spec fn can_transfer(groups: [List<Size>], axes: [Axis], min_size: Int) -> Bool {
+  can_mix_groups(groups, axes)
+    and total_loss(groups, axes) is not none
+    and every group in groups { group.is_empty() or is_well_sized(group, min_size) }
 }
 
 // Sends each member of the group `from` to the group that `homes` gives for it, and splits any that
@@ -23,38 +38,186 @@ pub fn try_transfer(
   axes: [Axis],
   min_size: Size,
 ) -> Transfer? {
-  var changed: List<Size> = [from], proposed: List<List<Size>> = [[]]
-  for member, home in homes {
-    if not changed.has(home) {
-      changed.push(home)
-      proposed.push(groups[home])
-    }
-
-    proposed[changed.find(home) else never].push(groups[from][member])
+  proved require min_size >= 1 and can_transfer(groups, axes, min_size)
+  proved require are_homes(homes, from, groups)
+  claim never panics except [group_loss]
+  claim can_transfer(groups, axes, min_size) and have_same_rows(groups, old groups)
+  claim if result is some(transfer) {
+    loses_less(groups, old groups, axes) and transfer.explains(groups, old groups)
+  } else {
+    groups == old groups
   }
 
-  if 0 < proposed[0].size < min_size { return none }
+  var draft = Draft.of(groups, from, homes)
+  if draft.now.any(group => 0 < group.size < min_size) { return none }
+  proof parts_can_mix(draft.before, groups, axes)
+  proof parts_can_mix(draft.now, groups, axes)
+
+  (added, parents) = split_large(edit draft.now, draft.places, axes, min_size)
+  proof parts_can_mix(draft.now, groups, axes)
+  proof parts_can_mix(added, groups, axes)
+  after = combined_loss(draft.now, axes) + combined_loss(added, axes)
+  if combined_loss(draft.before, axes) - after < least_gain { return none }
+
+  draft.write(edit groups, proof_only(axes))
+  groups.append(added)
+  proof parts_can_mix(groups, old groups, axes)
+  Transfer { changed: draft.places, parents }
+}
+
+pub spec fn are_homes(homes: [Size], from: Size, groups: [List<Size>]) -> Bool {
+  from < groups.size
+    and homes.size == groups[from].size
+    and every home in homes { home < groups.size }
+}
+
+// Some of a list's groups: their indexes, the rows that they have and the rows that they would
+// have.
+data Draft { places: List<Size>, before: List<List<Size>>, now: List<List<Size>> }
+
+spec fn Draft.is_of(self, groups: [List<Size>]) -> Bool {
+  @before.size == @places.size
+    and @now.size == @places.size
+    and @places.all_distinct(place => place)
+    and every at, place in @places { place < groups.size and @before[at] == groups[place] }
+}
+
+fn Draft.of(groups: [List<Size>], from: Size, homes: [Size]) -> Draft {
+  proved require are_homes(homes, from, groups)
+  claim never panics
+  claim result.is_of(groups) and have_same_rows(result.now, result.before)
+  claim every row: Size {
+    if is_grouped(row, result.before) { is_grouped(row, groups) }
+  }
+
+  var draft = Draft { places: [from], before: [groups[from]], now: [[]] }
+  for member, home in homes {
+    invariant draft.is_of(groups)
+    invariant every row: Size {
+      times_grouped(row, draft.now) + groups[from][member..].count_of(row)
+        == times_grouped(row, draft.before)
+    }
+
+    if not draft.places.has(home) {
+      draft.places.push(home)
+      draft.before.push(groups[home])
+      draft.now.push(groups[home])
+    }
+
+    draft.now[draft.places.find(home) else never].push(groups[from][member])
+  }
+
+  draft
+}
+
+fn Draft.write(self, edit groups: List<List<Size>>, axes: ProofOnly<[Axis]>) {
+  proved require @is_of(groups)
+  claim never panics
+  claim groups.size == old groups.size
+  claim every at, place in @places { place < groups.size and groups[place] == @now[at] }
+  claim every at, group in groups { @places.has(at) or group == (old groups)[at] }
+  claim every row: Size {
+    times_grouped(row, groups) + times_grouped(row, @before)
+      == times_grouped(row, old groups) + times_grouped(row, @now)
+  }
+
+  claim sum_of_losses(groups, axes) + sum_of_losses(@before, axes)
+    == sum_of_losses(old groups, axes) + sum_of_losses(@now, axes)
+
+  for at, place in @places {
+    invariant groups.size == old groups.size
+    invariant every done in 0..at { groups[@places[done]] == @now[done] }
+    invariant every other, group in groups {
+      @places[..at].has(other) or group == (old groups)[other]
+    }
+
+    invariant every row: Size {
+      times_grouped(row, groups) + times_grouped(row, @before[..at])
+        == times_grouped(row, old groups) + times_grouped(row, @now[..at])
+    }
+
+    invariant sum_of_losses(groups, axes) + sum_of_losses(@before[..at], axes)
+      == sum_of_losses(old groups, axes) + sum_of_losses(@now[..at], axes)
+
+    prove groups[place] == @before[at]
+    groups[place] = @now[at]
+  }
+}
+
+spec fn sum_of_losses(groups: [List<Size>], axes: [Axis]) -> Int {
+  groups.sum(group => loss_of(group, axes) else 0)
+}
+
+// Gathers each group of twice the minimum or more into smaller ones, which can't raise the loss.
+// One takes its place. This returns the others, and the place that each came from.
+fn split_large(
+  edit groups: List<List<Size>>,
+  places: [Size],
+  axes: [Axis],
+  min_size: Size,
+) -> (List<List<Size>>, List<Size>) {
+  proved require min_size >= 1 and places.size == groups.size
+  proved require every group in groups {
+    can_mix(group, axes) and (group.is_empty() or group.size >= min_size)
+  }
+
+  claim never panics
+  claim groups.size == places.size and result.0.size == result.1.size
+  claim every group in groups { group.is_empty() or is_well_sized(group, min_size) }
+  claim every group in result.0 { is_well_sized(group, min_size) }
+  claim every parent in result.1 { places.has(parent) }
+  claim every row: Size {
+    times_grouped(row, groups) + times_grouped(row, result.0) == times_grouped(row, old groups)
+  }
 
   var added = List<List<Size>>(), parents = List<Size>()
-  for at, group in changed {
-    if proposed[at].size < 2 * min_size { continue }
-    var parts = gather(proposed[at], axes, min_size)
-    proposed[at] = parts.pop() else never
-    parents.grow_by(parts.size, group)
+  for at, place in places {
+    invariant groups.size == places.size and added.size == parents.size
+    invariant every other, group in groups {
+      if other < at {
+        group.is_empty() or is_well_sized(group, min_size)
+      } else {
+        group == (old groups)[other]
+      }
+    }
+
+    invariant every group in added { is_well_sized(group, min_size) }
+    invariant every parent in parents { places.has(parent) }
+    invariant every row: Size {
+      times_grouped(row, groups) + times_grouped(row, added) == times_grouped(row, old groups)
+    }
+
+    if groups[at].size < 2 * min_size { continue }
+    var parts = gather(groups[at], axes, min_size)
+    prove times_grouped(groups[at][0], parts) > 0
+    groups[at] = parts.pop() else never
+    parents.grow_by(parts.size, place)
     added.append(parts)
   }
 
-  before = combined_loss(changed.map(group => groups[group]), axes)
-  after = combined_loss(proposed, axes) + combined_loss(added, axes)
-  if before - after < least_gain { return none }
-
-  for at, group in changed { groups[group] = proposed[at] }
-  groups.append(added)
-  Transfer { changed, parents }
+  (added, parents)
 }
 
 fn combined_loss(groups: [List<Size>], axes: [Axis]) -> i128 {
+  proved require every group in groups { can_mix(group, axes) }
+  claim never panics except [group_loss]
+  claim total_loss(groups, axes) == result and 0 <= result <= groups.size * Int.max_value()
+
   var total: i128 = 0
-  for group in groups { total += group_loss(group, axes) }
+  for at, group in groups {
+    invariant total_loss(groups[..at], axes) == total and 0 <= total <= at * Int.max_value()
+
+    total += group_loss(group, axes)
+  }
+
   total
+}
+
+proof fn parts_can_mix(parts: [List<Size>], groups: [List<Size>], axes: [Axis]) {
+  require can_mix_groups(groups, axes)
+  require every row: Size {
+    if times_grouped(row, parts) > 0 { times_grouped(row, groups) > 0 }
+  }
+
+  claim can_mix_groups(parts, axes) and every part in parts { can_mix(part, axes) }
 }
