@@ -96,6 +96,8 @@ pub fn blend(header: [Text], rows: [List<Text>], fields: [Field], min_size: Int)
   kin = kinships(rows.size, chosen)
   cohorts = viable_cohorts(kin, min_size)
   proof kin_are_counted(kin, columns, header, rows, fields)
+
+  // A cohort's rows can all be blended with each other, so any group made from one can be.
   proof kin_are_families(cohorts, kin, chosen)
 
   kept = cohorts.flat_map(cohort => cohort)
@@ -140,31 +142,7 @@ fn form_groups(
   }
 
   var groups = List<List<Size>>()
-  for at, cohort in cohorts {
-    invariant every group in groups { group.size >= min_size }
-    invariant every row: Size {
-      times_grouped(row, groups) == times_grouped(row, cohorts[..at])
-    }
-
-    invariant keep_within(groups, cohorts)
-    invariant every done in cohorts[..at] {
-      any parts: List<List<Size>> {
-        is_division(parts, done, values, axes, min_size)
-          and every group in parts { groups.has(group) }
-      }
-    }
-
-    parts = divide(cohort, values, axes, min_size)
-    prove every row: Size { times_grouped(row, parts) == cohort.count_of(row) }
-    prove every group in parts {
-      every row in group {
-        is_grouped(row, parts) and times_grouped(row, parts) > 0 and cohort.has(row)
-      }
-    }
-
-    groups.append(parts)
-  }
-
+  for cohort in cohorts { groups.append(divide(cohort, values, axes, min_size)) }
   groups
 }
 

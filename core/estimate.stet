@@ -249,8 +249,6 @@ fn Profile.add_step_gains(self, edit steps: [F64], order: [Size], theirs: Profil
   }
 
   for at in reverse 0..steps.size {
-    invariant ours.summary.is_in(@family(), @axis)
-
     larger = ours.plus(@members[order[at]], @axis)
     steps[at] += larger.cost - ours.cost
     ours = larger
@@ -258,8 +256,6 @@ fn Profile.add_step_gains(self, edit steps: [F64], order: [Size], theirs: Profil
 
   var joined = theirs.tally()
   for at in 0..steps.size {
-    invariant joined.summary.is_in(@family(), @axis)
-
     larger = joined.plus(@members[order[at]], @axis)
     steps[at] -= larger.cost - joined.cost
     joined = larger

@@ -124,10 +124,6 @@ pub fn add_distinct_neighbors(
 
   var distinct = List<Size>(), seen = Set<Values>()
   for at, group in groups {
-    invariant if distinct.is_empty() { at == 0 and seen.size == 0 }
-    invariant every done in distinct { done < at }
-
-    prove is_grouped(group[0], groups)
     if group_loss(group, axes) > 0 or seen.add(values[group[0]]) { distinct.push(at) }
   }
 

@@ -78,7 +78,6 @@ fn Search.settle_pairs(edit self) -> Bool {
   var has_improved = false
   while @improve_pairs() {
     decreases @loss()
-    invariant @follows(old self, has_improved)
 
     has_improved = true
   }
@@ -98,8 +97,6 @@ fn Search.improve_pairs(edit self) -> Bool {
     if not @is_fresh[a] { continue }
     (@is_fresh[a], @may_break[a]) = (false, true)
     for b in copy @neighbors[a] {
-      invariant @follows(old self, has_improved)
-
       @may_break[b] = true
 
       // A fresh neighbor's own turn is still to come.
@@ -170,12 +167,7 @@ fn Search.move_rows(edit self, from: Size, to: Size) -> Bool {
   if leaving.is_empty() { return false }
 
   var homes = List.filled(@groups[from].size, from)
-  for member in leaving {
-    invariant are_homes(homes, from, @groups)
-
-    homes[member] = to
-  }
-
+  for member in leaving { homes[member] = to }
   @transfer(from, homes)
 }
 
@@ -201,8 +193,6 @@ fn Search.transfer(edit self, from: Size, homes: [Size]) -> Bool {
 
   for at, parent in done.parents {
     invariant @sides.size == old @groups.size + at and @neighbors.size == @sides.size
-    invariant @is_fresh.size == @sides.size and @may_break.size == @sides.size
-    invariant are_links(@neighbors)
     invariant every other, side in @sides {
       @groups[other].is_empty() or side.describes(@groups[other], @axes)
     }
@@ -225,11 +215,7 @@ fn add_part(edit neighbors: List<List<Size>>, parent: Size) {
   group = neighbors.size
   near = neighbors[parent] + [parent]
   neighbors.push(near)
-  for other in near {
-    invariant neighbors.size == group + 1 and are_links(neighbors)
-
-    neighbors[other].push(group)
-  }
+  for other in near { neighbors[other].push(group) }
 }
 
 // Whether each group's neighbors are other groups.

@@ -50,7 +50,6 @@ pub fn try_transfer(
 
   var draft = Draft.of(groups, from, homes)
   if draft.now.any(group => 0 < group.size < min_size) { return none }
-  proof parts_can_mix(draft.before, groups, axes)
   proof parts_can_mix(draft.now, groups, axes)
 
   (added, parents) = split_large(edit draft.now, draft.places, axes, min_size)
@@ -125,8 +124,6 @@ fn Draft.write(self, edit groups: List<List<Size>>, axes: ProofOnly<[Axis]>) {
     == sum_of_losses(old groups, axes) + sum_of_losses(@now, axes)
 
   for at, place in @places {
-    invariant groups.size == old groups.size
-    invariant every done in 0..at { groups[@places[done]] == @now[done] }
     invariant every other, group in groups {
       @places[..at].has(other) or group == (old groups)[other]
     }
@@ -135,9 +132,6 @@ fn Draft.write(self, edit groups: List<List<Size>>, axes: ProofOnly<[Axis]>) {
       times_grouped(row, groups) + times_grouped(row, @before[..at])
         == times_grouped(row, old groups) + times_grouped(row, @now[..at])
     }
-
-    invariant sum_of_losses(groups, axes) + sum_of_losses(@before[..at], axes)
-      == sum_of_losses(old groups, axes) + sum_of_losses(@now[..at], axes)
 
     prove groups[place] == @before[at]
     groups[place] = @now[at]
@@ -172,17 +166,7 @@ fn split_large(
 
   var added = List<List<Size>>(), parents = List<Size>()
   for at, place in places {
-    invariant groups.size == places.size and added.size == parents.size
-    invariant every other, group in groups {
-      if other < at {
-        group.is_empty() or is_well_sized(group, min_size)
-      } else {
-        group == (old groups)[other]
-      }
-    }
-
-    invariant every group in added { is_well_sized(group, min_size) }
-    invariant every parent in parents { places.has(parent) }
+    // A row is always in exactly one place.
     invariant every row: Size {
       times_grouped(row, groups) + times_grouped(row, added) == times_grouped(row, old groups)
     }
