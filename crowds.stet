@@ -87,7 +87,7 @@ pub fn blend(header: [Text], rows: [List<Text>], fields: [Field], min_size: Int)
     }
   }
 
-  // The exchanges come to an end.
+  // The search comes to an end.
   claim terminates
 
   if min_size < 1 { fail :min_size_below_one }

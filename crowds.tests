@@ -212,3 +212,22 @@ test "a crowd keeps a lone row company" {
 test "groups that can't be bettered stay as they were gathered" {
   expect blend_ages([20, 21, 60, 61], 2).0 == ["20..21", "20..21", "60..61", "60..61"]
 }
+
+// Moving rows before the exchanges are done would leave some of these tables worse off.
+test "no table loses more than by gathering and exchanges alone" {
+  var rng = random.new(each(0..40))
+  min_size = each(2, 3, 5)
+  rows: List<List<Text>> =
+    List.filled_by(rng.between(10, 60), _ => ["{rng.below(100)}", "{rng.below(100)}"])
+  both = [Field { column: "x", method: :range }, Field { column: "y", method: :average }]
+  all = List.filled_by(rows.size, row => Size(row))
+  axes = read_columns(["x", "y"], rows, both)
+    .filter_map(column => column)
+    .map(column => Axis.of(column, all))
+
+  var groups = gather(all, axes, min_size)
+  pairs = neighboring_pairs(groups, axes)
+  improve(edit groups, pairs, axes)
+  expect blend(["x", "y"], rows, both, min_size).distortions.sum()
+    <= axes.sum(axis => axis.distortion(groups))
+}

@@ -39,6 +39,23 @@ pub fn regroup(
   claim every group in groups { is_well_sized(group, min_size) }
   claim groups == old groups or loses_less(groups, old groups, axes)
 
+  var search = Search.of(groups, pairs, axes, min_size)
+  _ = search.finish()
+  groups = search.groups.filter(group => not group.is_empty())
+  proof empty_groups_count_for_nothing(search.groups, axes)
+}
+
+fn Search.of(
+  groups: [List<Size>],
+  pairs: Set<(Size, Size)>,
+  axes: [Axis],
+  min_size: Size,
+) -> Search {
+  proved require min_size >= 2 and can_transfer(groups, axes, min_size)
+  proved require are_pairs(pairs, groups.size) and every group in groups { not group.is_empty() }
+  claim never panics
+  claim result.groups == groups and identical(result.axes, axes) and result.min_size == min_size
+
   var neighbors = List.filled(groups.size, List<Size>())
   for (a, b) in pairs {
     invariant neighbors.size == groups.size and are_links(neighbors)
@@ -47,7 +64,7 @@ pub fn regroup(
     neighbors[b].push(a)
   }
 
-  var search = Search {
+  Search {
     axes,
     min_size,
     groups,
@@ -56,18 +73,22 @@ pub fn regroup(
     is_fresh: List.filled(groups.size, true),
     may_break: List.filled(groups.size, true),
   }
+}
 
-  spec start = search
-  spec var has_improved = false
-  while search.break_up_groups() | search.settle_pairs() {
-    decreases search.loss()
-    invariant search.follows(start, has_improved)
+// Goes on until nothing helps, and returns whether anything did.
+fn Search.finish(edit self) -> Bool {
+  claim never panics except [group_loss]
+  claim @follows(old self, result)
 
-    spec has_improved = true
+  // Both steps have to be tried each time, so this uses `|` and not `or`.
+  var has_improved = false
+  while @break_up_groups() | @settle_pairs() {
+    decreases @loss()
+
+    has_improved = true
   }
 
-  groups = search.groups.filter(group => not group.is_empty())
-  proof empty_groups_count_for_nothing(search.groups, axes)
+  has_improved
 }
 
 // Moves and exchanges rows until neither helps, and returns whether any did.

@@ -1,7 +1,7 @@
 import random
 import ./gather { gather }
 import ./improve { improve, neighboring_pairs }
-import ./samples { Person, Town, axes_of, first_rows }
+import ./samples { Person, Town, axes_of, first_rows, numbers_axis }
 
 fn plain_loss(groups: [List<Size>], axes: [Axis]) -> F64 {
   groups.sum(group => axes.sum(axis => axis.loss(group)))
@@ -57,4 +57,50 @@ test "so does a table of clusters, whose groups grow until they're split" {
   })
 
   check_regrouping(people, min_size)
+}
+
+test "in a large table, no exchange, move or break-up is left between neighbors" {
+  var rng = random.new(each(0..3))
+  (min_size, ages) = (each(2, 3, 5), each(15, 200))
+  people = List.filled_by(rng.between(300, 400), _ => Person {
+    age: u8(rng.below(ages)),
+    income: i8(rng.below(3).pow(3)),
+    town: Town.all[rng.below(2)],
+  })
+
+  axes = axes_of(people)
+  groups = gather(first_rows(people.size), axes, min_size)
+  pairs = neighboring_pairs(groups, axes)
+  var search = Search.of(groups, pairs, axes, min_size)
+  expect search.finish()
+
+  for (a, b) in pairs {
+    expect search.neighbors[a].has(b) and search.neighbors[b].has(a)
+  }
+
+  for a, ours in search.groups {
+    if ours.is_empty() { continue }
+    expect search.share_out(a) is none
+    for b in search.neighbors[a] {
+      if not search.groups[b].is_empty() { check_pair(ours, search.groups[b], axes, min_size) }
+    }
+  }
+}
+
+test "the parts of a group that's split have its neighbors, and each other" {
+  var neighbors: List<List<Size>> = [[1], [0, 2], [1]]
+  add_part(edit neighbors, 0)
+  add_part(edit neighbors, 0)
+  expect neighbors == [[1, 3, 4], [0, 2, 3, 4], [1], [1, 0, 4], [1, 3, 0]]
+}
+
+// A second try seldom helps. It does for the seed 132, with a minimum of 2.
+test "a group is tried for breaking up again once its neighbors have changed" {
+  var rng = random.new(each(130..135))
+  axes = List.filled_by(2, _ => numbers_axis(List.filled_by(300, _ => rng.below(1000)), :average))
+  min_size = each(2, 3, 5)
+  groups = gather(first_rows(300), axes, min_size)
+  var search = Search.of(groups, neighboring_pairs(groups, axes), axes, min_size)
+  _ = search.finish()
+  for at, group in search.groups { expect group.is_empty() or search.share_out(at) is none }
 }
