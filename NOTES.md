@@ -1,28 +1,23 @@
 # Notes
 
 ## Open questions about the spec
-- **Should an outlier set a column's scale?** It does, so the column's other rows count for almost
-  nothing. Adding five ages of 999999 to 1,000 rows of age and income took the others' ranges from 3
-  years wide to 49, while age's distortion fell from 0.05 to 0.00005. The alternative is a scale
-  that ignores outliers, or one that the caller gives.
-- **Should identical rows stay together, in a larger group?** They don't, so a table where nobody
-  stands out can still lose detail. With a minimum of 2, three rows of 20 and three of 60 come back
-  with two of them as `20..60`. The alternative is groups of varying size.
-- **Should the exchanges stop early if the minimum is in the thousands?** They go on until none
-  helps, which can take minutes. The alternative is a limit, and a little more loss.
-- **Should an average's distortion count its rounding?** It doesn't, so it's a hair below that of
-  the released text, which rule 6 could be read to forbid.
+- **When the moves can't be finished in twice the time of exchanges alone, which should give way?**
+  They're finished. It happens if the table is in effect one smooth column of numbers, the minimum
+  is about 1,000 or more, and many rows are left over, since those have to spread through every
+  group. README.md has the times. The alternative is to stop early, and leave useful moves unmade.
 
 ## Rules that must always hold
 1. Nobody stands out: every released combination of the chosen fields is shared by at least the
    minimum number of rows.
 2. Nothing false is released: each range or category covers the value that it replaced, and each
-   average is its group's.
+   average is its group's, however the groups change.
 3. My other fields come back untouched, with their own record, and in the order that I gave.
 4. No record goes missing: each is either released once or listed as withheld, and is withheld only
    if too few others could be blended with it.
-5. An exchange is kept only if it reduces the loss.
-6. The distortion that's reported is that of the table that I get.
+5. An exchange, a move or a break-up is kept only if it reduces the loss. No table loses more than
+   it would by gathering and exchanges alone.
+6. The distortion that's reported is that of the table that I get, except that an average's is
+   measured from the unrounded mean.
 7. A valid table is always blended, and never refused.
 8. A withheld row leaves no trace: the released rows and the distortions are exactly what I'd get if
    it had never been in the table. A bad cell in it is still refused.
@@ -34,16 +29,22 @@
 - A row is withheld only if it can't be in any group: fewer than the minimum have categories with a
   common ancestor and blanks in the same fields. An outlier is never withheld just to lower the loss.
 - The loss is the sum of the chosen columns' distortions, and each column weighs the same.
-- An exchange is one record for another, so it never changes a group's size.
+- An outlier sets its column's scale, since the package can't tell a stand-in from a real value.
+- An exchange is one record for another. A move takes a row from a group that has more than the
+  minimum. A break-up gives each of a group's rows in turn to the neighbor where it adds least loss.
+- The improving goes on until nothing helps, however large the minimum, so no useful exchange or
+  move is left between neighbors. A change has to gain a hundred-millionth of a cell's detail.
 - The most remote row is the furthest from the center of the rows that are left, which has each
   column's mean or commonest category. Two rows are as far apart as what they'd lose as a pair.
 - The search uses floats. It may take two numbers or two distances as equal if they agree to about
   15 digits, and two numbers if they differ by less than 1e-150 of their column's span.
-- A group has exactly the minimum number of rows, except that the last one among rows that can be
-  blended together takes the remainder.
-- Exchanges are tried between each group and its 16 nearest, and between each group that loses
-  something and the 16 nearest that also do. Groups are as far apart as their most central rows
-  were when they were gathered. An exchange has to gain a hundred-millionth of a cell's detail.
+- A group whose rows differ has fewer than twice the minimum, and is split if it grows to that. Two
+  groups may still be released with the same values.
+- A group's neighbors are its 16 nearest when they're gathered, and if it loses something, the 16
+  nearest that also do. Groups are as far apart as their most central rows.
+- If some groups have the same values and lose nothing once the first exchanges are done, they count
+  as one, and each group gains the 16 that are then nearest. A part that's split off has its group's
+  neighbors.
 - The same input always gives the same output.
 - A column's span, variance and different values are those of the released rows. A blank cell loses
   nothing and counts in the mean. If nothing is released, every distortion is 0.

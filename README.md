@@ -2,8 +2,9 @@
 
 A Stet package that blends a table's records into small crowds, so that no row stands out on the
 columns that you choose (k-anonymity, by microaggregation). It repeatedly groups the most remote
-row with its closest companions, improves the groups by exchanges, and gives each group's rows the
-same values.
+row with its closest companions, improves the groups by exchanging rows, moving them and breaking
+groups up, and gives each group's rows the same values. A table where nobody stands out keeps all of
+its values.
 
 Add it to your project with `stet add PATH_TO_THIS_FOLDER local/crowds`, and then:
 
@@ -77,7 +78,8 @@ variance, so the real values are blended coarsely while the column's distortion 
 
 **A row is withheld** if it has too few possible companions. A blank cell can only be blended with
 other blanks, and a category only with others under the same top. Above, nobody else is from France.
-To release that row, end every path with a name such as `"Anywhere"`.
+To release that row, end every path with a name such as `"Anywhere"`. The released rows and the
+distortions are exactly what they'd be if the withheld rows had never been in the table.
 
 **`blend` fails** with a `Problem` if `min_size` is below 1, there are no fields, a field doesn't
 name exactly one column or is repeated, a row isn't as wide as the header, or a chosen cell isn't a
@@ -90,11 +92,16 @@ number or isn't in its hierarchy. `Hierarchy.of` fails on a blank name, a second
 
 ## Speed
 Time grows with the square of the number of rows. With four chosen columns and a minimum of 5, one
-core took 0.2 s for 10,000 rows, 8 s for 100,000 and 50 s for 250,000. For 100,000 rows, a column
-with 40,000 categories in place of 500 took 45 s.
+core took 0.2 s for 10,000 rows, 9 s for 100,000 and 65 s for 250,000. For 100,000 rows, a column
+with 40,000 categories in place of 500 took 65 s.
 
 It also grows with the minimum, and with a hierarchy's depth. For 100,000 rows, a minimum of 500
-took 15 s, and one of 5,000 took 9 minutes. 4,000 rows in a hierarchy 4,000 levels deep took 20 s.
+took 12 s, and one of 5,000 took 12 minutes. 4,000 rows in a hierarchy 4,000 levels deep took 17 s.
+
+Moves and break-ups seldom add much to the time of gathering and exchanges. The exception is one
+smooth column of numbers with a large minimum and many rows left over. With a minimum of 5,000,
+100,000 random numbers took under 0.1 s to average, but 104,999 took 0.5 s. As many evenly spaced
+ones took 1.1 s as ranges.
 
 ## What's proved
 For every call of `blend`, from the text that goes in to the text that comes out:
@@ -110,12 +117,20 @@ For every call of `blend`, from the text that goes in to the text that comes out
 For its steps, whose joining up in `blend` is otherwise only tested:
 - No row is in two groups, and a row's chosen cells are its own group's. A group's range is the
   narrowest that covers its numbers, its category is the lowest that covers its categories, and its
-  average is its exact mean, rounded. That it's rounded by the most precise cell is only tested.
-- An exchange is kept only if it reduces the total loss. The final groups are the ones that were
-  first gathered, or else lose less than those. That the loss is measured as the table above says is
-  only tested, and so is that a useful exchange does get made.
+  average is its exact mean, rounded. It's rounded by the most precise released cell, but counting
+  a cell's decimal places is only tested.
+- Take the rows that can be blended together. If each has the same values as at least `min_size` of
+  them, counting itself, each is grouped only with its equals. Telling which cells are equal is only
+  tested.
+- Otherwise each of their groups has fewer than twice `min_size` rows. Those groups are the ones
+  that were first gathered, or else lose less than those.
+- An exchange, a break-up or a batch of moves between two groups is kept only if it reduces the
+  total loss. That the loss is measured as the table above says is only tested, and so is that a
+  useful change does get made.
 - `Hierarchy.of` never loops forever. A hierarchy that it returns has the names and links of its
   paths, and no others. Which paths it refuses is only tested.
+
+The proofs take Stet's own libraries on trust, including its sort.
 
 **Panics.** No index, lookup or integer sum in the package can go wrong, which is proved too. Two
 facts about floats are checked on every call instead, and would panic if they were false: that a
@@ -125,12 +140,16 @@ cover running out of memory or stack, or a panic inside Stet's own libraries, su
 
 ## What's only tested
 - The distortions that are reported, which tests/promises.tests works out again from the text.
+- That withheld rows leave no trace, and that a table where nobody stands out comes back with its
+  values and with distortions of 0. tests/promises.tests draws tables for both.
 - That the most remote row and its closest companions are the ones gathered, by all the chosen
   columns. tests/search.tests compares that with a plain model.
-- Which groups are neighbors, and that no useful exchange is left between them. The search is a
-  heuristic, so the groups may not be the best possible.
-- That the exchanges which are ruled out unseen, to save time, couldn't have helped.
-- That a large minimum doesn't stall the exchanges, which tests/speed.tests tries on 8,000 rows.
+- Which groups are neighbors, and that no useful exchange or move is left between them. The search
+  is a heuristic, so the groups may not be the best possible.
+- That each move in a batch gains, and that no table loses more than by exchanges alone.
+- That the exchanges and moves which are ruled out unseen, to save time, couldn't have helped.
+- That a large minimum doesn't stall the search, which tests/speed.tests tries on 8,000 rows and
+  more.
 - Which `Problem` an invalid table gets, and that its message doesn't hold a cell's contents.
 - That numbers are released in their shortest spelling.
 - That another program can import the package, and be built and released. test/importer.sh builds
