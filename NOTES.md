@@ -31,7 +31,8 @@
 - The loss is the sum of the chosen columns' distortions, and each column weighs the same.
 - An outlier sets its column's scale, since the package can't tell a stand-in from a real value.
 - An exchange is one record for another. A move takes a row from a group that has more than the
-  minimum. A break-up gives each of a group's rows in turn to the neighbor where it adds least loss.
+  minimum. A break-up gives each of a group's rows in turn to the neighbor where it adds the least
+  loss.
 - The improving goes on until nothing helps, however large the minimum, so no useful exchange or
   move is left between neighbors. A change has to gain a hundred-millionth of a cell's detail.
 - The most remote row is the furthest from the center of the rows that are left, which has each

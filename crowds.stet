@@ -130,10 +130,12 @@ fn form_groups(
     cohort.size >= min_size and can_mix(cohort, axes) and every row in cohort { row < values.size }
   }
 
+  claim never panics except [group_loss]
   claim every group in result { group.size >= min_size }
   claim every row: Size { times_grouped(row, result) == times_grouped(row, cohorts) }
   claim keep_within(result, cohorts)
 
+  // The groups are made up of each cohort's division.
   claim every cohort in cohorts {
     any parts: List<List<Size>> {
       is_division(parts, cohort, values, axes, min_size)
