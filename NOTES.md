@@ -1,46 +1,55 @@
 # Notes
 
 ## Open questions about the spec
-- **When the moves can't be finished in twice the time of exchanges alone, which should give way?**
-  They're finished. It happens if the table is in effect one smooth column of numbers, the minimum
-  is about 1,000 or more, and many rows are left over, since those have to spread through every
-  group. README.md has the times. The alternative is to stop early, and leave useful moves unmade.
+None.
 
 ## Rules that must always hold
 1. Nobody stands out: every released combination of the chosen fields is shared by at least the
-   minimum number of rows.
+   minimum number of rows, and those rows keep every limit.
 2. Nothing false is released: each range or category covers the value that it replaced, and each
    average is its group's, however the groups change.
 3. My other fields come back untouched, with their own record, and in the order that I gave.
 4. No record goes missing: each is either released once or listed as withheld, and is withheld only
-   if too few others could be blended with it.
-5. An exchange, a move or a break-up is kept only if it reduces the loss. No table loses more than
-   it would by gathering and exchanges alone.
+   as follows. Take each set of rows that can be blended together. While a value is over its limit
+   among those that are left, the last row that has any such value is withheld. If fewer than the
+   minimum are then left, so are they.
+5. An exchange, a move or a break-up is kept only if it reduces the loss, and the groups still keep
+   the limits. Unless a limit makes it, no table loses more than by gathering and exchanges alone.
 6. The distortion that's reported is that of the table that I get, except that an average's is
    measured from the unrounded mean.
-7. A valid table is always blended, and never refused.
+7. A valid table is always blended, and never refused, even if a limit can't be met.
 8. A withheld row leaves no trace: the released rows and the distortions are exactly what I'd get if
    it had never been in the table. A bad cell in it is still refused.
 9. A table where nobody stands out comes back with all its values, and with distortions of 0. So
    does any set of rows with the same blanks and tops in which nobody stands out, whatever the other
-   rows are. Equal numbers are the same value, however they're spelled.
+   rows are. Both need the crowds to keep the limits. Equal numbers are the same value, however
+   they're spelled.
+10. If the groups that the released rows would have without limits keep the limits, the answer is
+    the same as without them. So no limits, or only limits of 100, change nothing.
+11. No message holds a cell or a harmless value.
 
 ## Other rules
-- A row is withheld only if it can't be in any group: fewer than the minimum have categories with a
-  common ancestor and blanks in the same fields. An outlier is never withheld just to lower the loss.
+- Rows can be blended together if they have categories with a common ancestor, and blanks in the
+  same fields. An outlier is never withheld just to lower the loss.
+- A set of rows keeps a limit if no one value of its column is in more than its percentage of them.
+  Blanks and harmless values have no limit, and count in the set's size. Sensitive cells and
+  harmless values are trimmed of ASCII whitespace, and then compared exactly as text.
+- The withheld rows that would have been released without limits are also listed on their own.
 - The loss is the sum of the chosen columns' distortions, and each column weighs the same.
 - An outlier sets its column's scale, since the package can't tell a stand-in from a real value.
 - An exchange is one record for another. A move takes a row from a group that has more than the
   minimum. A break-up gives each of a group's rows in turn to the neighbor where it adds the least
   loss.
-- The improving goes on until nothing helps, however large the minimum, so no useful exchange or
-  move is left between neighbors. A change has to gain a hundred-millionth of a cell's detail.
+- The improving goes on until nothing helps, however large the minimum and however long it takes, so
+  no useful exchange or move that keeps the limits is left between neighbors. A change has to gain a
+  hundred-millionth of a cell's detail.
 - The most remote row is the furthest from the center of the rows that are left, which has each
   column's mean or commonest category. Two rows are as far apart as what they'd lose as a pair.
 - The search uses floats. It may take two numbers or two distances as equal if they agree to about
   15 digits, and two numbers if they differ by less than 1e-150 of their column's span.
-- A group whose rows differ has fewer than twice the minimum, and is split if it grows to that. Two
-  groups may still be released with the same values.
+- A group whose rows differ is never left whole if it could be divided into two that keep the
+  minimum and a single limit. So without limits it has fewer than twice the minimum. With several
+  limits, a way to divide it may be missed. Two groups may still be released with the same values.
 - A group's neighbors are its 16 nearest when they're gathered, and if it loses something, the 16
   nearest that also do. Groups are as far apart as their most central rows.
 - If some groups have the same values and lose nothing once the first exchanges are done, they count
