@@ -31,3 +31,25 @@ Problem is Shown {
     }
   }
 }
+
+// Why a limit is refused. Each case has the name of the limit's column. These aren't cases of
+// Problem, since a new one there would break every `match` that a caller has written on it.
+pub type LimitProblem =
+  | percent_out_of_range(Text)
+  | column_not_in_header(Text)
+  | column_in_header_twice(Text)
+  | column_limited_twice(Text)
+  | column_also_blended(Text)
+
+LimitProblem is Shown {
+  fn text(self) -> Text {
+    match self {
+      :percent_out_of_range(name) => "the limit on \"{name}\" isn't a percentage from 1 to 100"
+      :column_not_in_header(name) => "the header has no column \"{name}\" to limit"
+      :column_in_header_twice(name) => "the header has more than one column \"{name}\" to limit"
+      :column_limited_twice(name) => "the column \"{name}\" has more than one limit"
+      :column_also_blended(name) =>
+        "the column \"{name}\" has a limit, and was chosen to be blended"
+    }
+  }
+}

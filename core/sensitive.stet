@@ -1,0 +1,39 @@
+// A limit, once its column has been read, and what it takes for some rows to keep it.
+
+pub type Percent = Int where 1 <= it <= 100
+
+// Stands for a value that has a limit. The numbers depend on rows that may be withheld, so nothing
+// may go by their order.
+pub type Secret = Size
+
+// `secrets` has an item for each row of the table, which is none if its cell is blank or harmless.
+pub data Sensitive { percent: Percent, secrets: List<Secret?> }
+
+// The most rows that may have one secret, in a set of this size.
+pub fn Sensitive.cap(self, size: Size) -> Size {
+  claim 100 * result <= @percent * size < 100 * (result + 1)
+
+  @percent * size / 100
+}
+
+// Returns how many of these rows have each secret.
+pub fn Sensitive.counts(self, rows: [Size]) -> Map<Secret, Size> {
+  proved require @has_rows(rows)
+
+  var counts = Map<Secret, Size>()
+  for row in rows {
+    if @secrets[row] is some(secret) { counts.get_or_insert(secret, 0) += 1 }
+  }
+
+  counts
+}
+
+pub fn keeps_limits(rows: [Size], limits: [Sensitive]) -> Bool {
+  proved require every limit in limits { limit.has_rows(rows) }
+
+  limits.all(limit => limit.counts(rows).all((_, count) => count <= limit.cap(rows.size)))
+}
+
+pub spec fn Sensitive.has_rows(self, rows: [Size]) -> Bool {
+  every row in rows { row < @secrets.size }
+}
