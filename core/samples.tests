@@ -1,8 +1,10 @@
 // Small tables for the tests of gathering and exchanging.
 
+import random
 import ./axis { Axis }
 import ./column { Column, Method }
 import ./hierarchy { Hierarchy }
+import ./sensitive { Percent, Sensitive }
 
 pub type Town = leeds | york | yorkshire | dover | deal | bath
 
@@ -37,4 +39,32 @@ pub fn axes_of(people: [Person]) -> List<Axis> {
 
 pub fn in_order(groups: [List<Size>]) -> List<List<Size>> {
   groups.map(group => group.sorted()).sorted()
+}
+
+// Each character is a row's secret, and a dot is a harmless cell.
+pub fn limit_of(cells: Str, percent: Percent) -> Sensitive {
+  Sensitive {
+    percent,
+    secrets: cells.bytes.map(cell => if cell == '.' { none } else { Size(cell) }),
+  }
+}
+
+// Draws a limit whose column has a few secrets, the first of them the commonest.
+pub fn random_limit(edit rng: random.Rng, row_count: Size) -> Sensitive {
+  percents: List<Percent> = [10, 20, 25, 33, 34, 40, 50, 50, 60, 67, 75, 99]
+  (harmless, kinds) = (rng.float(), 1 + rng.below(5))
+  Sensitive {
+    percent: percents[rng.below(percents.size)],
+    secrets: List.filled_by(row_count, _ => {
+      if rng.chance(harmless) { none } else { Size(min(rng.below(kinds), rng.below(kinds))) }
+    }),
+  }
+}
+
+// Whether a row's secret is in too many of `rows`. This uses none of the package's own code.
+pub fn is_over(row: Size, rows: [Size], limits: [Sensitive]) -> Bool {
+  limits.any(limit => {
+    limit.secrets[row] is some(secret)
+      and 100 * rows.count(other => limit.secrets[other] == secret) > limit.percent * rows.size
+  })
 }
