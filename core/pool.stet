@@ -89,6 +89,14 @@ pub fn Pool.most_remote(self) -> Size {
   @distances_from(:center).find_max_by(distance => distance) else never
 }
 
+// Returns all the rows, in order of their distance from the most remote.
+pub fn Pool.rows_from_most_remote(self) -> List<Size> {
+  proved require not @rows.is_empty()
+
+  distances = @distances_from(:row(@most_remote()))
+  List.filled_by(@rows.size, at => Size(at)).sorted_by(at => distances[at]).map(at => @rows[at])
+}
+
 // Returns the row that's nearest to the pool's center.
 pub fn Pool.central_row(self) -> Size {
   proved require not @rows.is_empty()

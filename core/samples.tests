@@ -1,8 +1,10 @@
 // Small tables for the tests of gathering and exchanging.
 
+import big
 import random
+import ./alike { Values }
 import ./axis { Axis }
-import ./column { Column, Method }
+import ./column { Column, Method, Value }
 import ./hierarchy { Hierarchy }
 import ./sensitive { Percent, Sensitive }
 
@@ -67,4 +69,23 @@ pub fn is_over(row: Size, rows: [Size], limits: [Sensitive]) -> Bool {
     limit.secrets[row] is some(secret)
       and 100 * rows.count(other => limit.secrets[other] == secret) > limit.percent * rows.size
   })
+}
+
+pub fn is_allowed(group: [Size], limits: [Sensitive], min_size: Int) -> Bool {
+  group.size >= min_size and not group.any(row => is_over(row, group, limits))
+}
+
+// Tries every way to put a small group's rows in two parts.
+pub fn can_divide(group: [Size], limits: [Sensitive], min_size: Int) -> Bool {
+  for way in 0..(1 << group.size) / 2 {
+    var parts: List<List<Size>> = [[], []]
+    for at, row in group { parts[(way >> at) & 1].push(row) }
+    if parts.all(part => is_allowed(part, limits, min_size)) { return true }
+  }
+
+  false
+}
+
+pub fn values_of(numbers: [Int]) -> List<Values> {
+  numbers.map(number => List.filled(1, Value.number(big.Integer.from_int(number))))
 }

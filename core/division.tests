@@ -1,0 +1,57 @@
+import random
+import ./samples {
+  can_divide, first_rows, in_order, is_allowed, limit_of, numbers_axis, random_limit, values_of,
+}
+
+fn divided(numbers: [Int], limits: [Sensitive], min_size: Size) -> List<List<Size>> {
+  rules = Rules { min_size, limits, values: values_of(numbers) }
+  in_order(divide_fully(first_rows(numbers.size), [numbers_axis(numbers, :average)], rules))
+}
+
+test "the most remote row takes the closest companions that the limit allows" {
+  expect divided([0, 1, 2, 3], [limit_of("ffgg", 50)], 2) == [[0, 2], [1, 3]]
+  expect divided([0, 1, 2, 3, 4, 40, 41], [limit_of("f......", 20)], 2) == [[0, 1, 2, 3, 4], [5, 6]]
+}
+
+test "it leaves the others enough rows to keep the limit" {
+  expect divided([0, 10, 11, 12], [limit_of("..ff", 50)], 2) == [[0, 2], [1, 3]]
+}
+
+test "a group stays whole if it can't be divided, or its rows are equal" {
+  expect divided([0, 1, 2, 3, 4, 40, 41], [limit_of("f......", 19)], 2) == [first_rows(7)]
+  expect divided([0, 1, 2, 3, 4, 5], [limit_of("fff...", 50)], 3) == [first_rows(6)]
+  expect divided([7, 7, 7, 7], [limit_of("f...", 50)], 2) == [first_rows(4)]
+}
+
+test "both parts keep every one of several limits" {
+  expect divided([0, 1, 2, 3], [limit_of("ff..", 50), limit_of(".y.y", 50)], 2) == [[0, 3], [1, 2]]
+}
+
+test "every row ends in one allowed part, and with one limit no mixed part could be divided" {
+  var rng = random.new(each(0..12)), tried = 0
+  (min_size, limit_count) = (each(1, 2, 3), each(1, 2))
+  while tried < 20 {
+    numbers = List.filled_by(if tried == 0 { 150 } else { rng.below(14) }, _ => rng.below(30))
+    limits = List.filled_by(limit_count, _ => random_limit(edit rng, numbers.size))
+    if not is_allowed(first_rows(numbers.size), limits, min_size) { continue }
+    tried += 1
+
+    parts = divided(numbers, limits, min_size)
+    expect parts.flat_map(part => part).sorted() == first_rows(numbers.size)
+    for part in parts {
+      expect is_allowed(part, limits, min_size)
+      if limit_count == 1 and part.size < 14 and part.any(row => numbers[row] != numbers[part[0]]) {
+        expect not can_divide(part, limits, min_size)
+      }
+    }
+  }
+}
+
+test "a large group with no room to spare is divided in good time, and in order" {
+  numbers = List.filled_by(20_000, row => row)
+  parts = divided(numbers, [limit_of("f".repeat(10_000) + ".".repeat(10_000), 50)], 3)
+  for part in parts {
+    run = List.filled_by(part.size / 2, at => part[0] + at)
+    expect part.size <= 6 and part == run + run.map(row => row + 10_000)
+  }
+}
