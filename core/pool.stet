@@ -89,11 +89,18 @@ pub fn Pool.most_remote(self) -> Size {
   @distances_from(:center).find_max_by(distance => distance) else never
 }
 
+// Returns each row's distance from the one at `position`.
+pub fn Pool.distances_from_position(self, position: Size) -> List<F64> {
+  proved require position < @rows.size
+
+  @distances_from(:row(position))
+}
+
 // Returns all the rows, in order of their distance from the most remote.
 pub fn Pool.rows_from_most_remote(self) -> List<Size> {
   proved require not @rows.is_empty()
 
-  distances = @distances_from(:row(@most_remote()))
+  distances = @distances_from_position(@most_remote())
   List.filled_by(@rows.size, at => Size(at)).sorted_by(at => distances[at]).map(at => @rows[at])
 }
 
