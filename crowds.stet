@@ -18,9 +18,14 @@ import ./core/gather { gather }
 import ./core/groups { is_grouped, is_well_sized, keep_within, times_grouped }
 import ./core/hierarchy
 import ./core/improve { add_distinct_neighbors, improve, neighboring_pairs }
+import ./core/limit { read_limits }
+import ./core/mend { mend }
 import ./core/problem
 import ./core/regroup { regroup }
 import ./core/release { is_rising, release }
+import ./core/rules { Rules }
+import ./core/sensitive { keeps_limits }
+import ./core/withhold { cohorts_within_limits }
 
 pub type Field = field.Field
 pub type Method = column.Method
@@ -28,6 +33,8 @@ pub type Hierarchy = hierarchy.Hierarchy
 pub type HierarchyProblem = hierarchy.HierarchyProblem
 pub type Problem = problem.Problem
 pub type Cell = problem.Cell
+pub type Limit = limit.Limit
+pub type LimitProblem = problem.LimitProblem
 
 // Only `rows` is meant to be shared. The rest is for the table's keeper.
 pub data Blended {
@@ -39,6 +46,12 @@ pub data Blended {
   withheld: List<Size>,
   // For each column of the header, the share of its detail that was lost, from 0 to 1.
   distortions: List<F64>,
+}
+
+pub data Limited {
+  blended: Blended,
+  // Those of `blended.withheld` that would have been released without limits, in order.
+  withheld_for_limits: List<Size>,
 }
 
 // Gathers similar rows into groups of at least `min_size`, and gives each group's rows the same
@@ -90,11 +103,26 @@ pub fn blend(header: [Text], rows: [List<Text>], fields: [Field], min_size: Int)
   // The search comes to an end.
   claim terminates
 
-  if min_size < 1 { fail :min_size_below_one }
+  limited = blend_with_limits(header, rows, fields, min_size, []) catch LimitProblem(_) { never }
+  limited.blended
+}
+
+// Does what `blend` does, and also keeps any one value of a sensitive column from being in too many
+// of a crowd's rows. It withholds rows if that's the only way.
+pub fn blend_with_limits(
+  header: [Text],
+  rows: [List<Text>],
+  fields: [Field],
+  min_size: Int,
+  limits: [Limit],
+) -> Limited fails Problem | LimitProblem uses nothing {
+  if min_size < 1 { fail Problem.min_size_below_one }
   columns = read_columns(header, rows, fields)
+  sensitives = read_limits(header, rows, fields, limits)
   chosen = columns.filter_map(column => column)
   kin = kinships(rows.size, chosen)
-  cohorts = viable_cohorts(kin, min_size)
+  viable = viable_cohorts(kin, min_size)
+  cohorts = cohorts_within_limits(viable, sensitives, min_size)
   proof kin_are_counted(kin, columns, header, rows, fields)
 
   // A cohort's rows can all be blended with each other, so any group made from one can be.
@@ -103,49 +131,33 @@ pub fn blend(header: [Text], rows: [List<Text>], fields: [Field], min_size: Int)
   kept = cohorts.flat_map(cohort => cohort)
   axes = chosen.map(column => Axis.of(column, kept))
   proof families_can_mix(cohorts, chosen, axes)
-  groups = form_groups(cohorts, row_values(rows.size, chosen), axes, min_size)
+  values = row_values(rows.size, chosen)
+  divisions = cohorts.map(cohort => divide(cohort, values, axes, min_size))
+  var groups = divisions.flat_map(division => division), released = release(rows, columns, groups)
+
+  // It's the crowds that have to keep the limits, and several groups may make one crowd.
+  if not limits.is_empty()
+      and not released.crowds(columns).all(crowd => keeps_limits(crowd, sensitives)) {
+    rules = Rules { min_size, limits: sensitives, values }
+    groups = divisions.flat_map(division => mend(division, axes, rules))
+    released = release(rows, columns, groups)
+  }
+
   proof parts_are_families(groups, cohorts, chosen)
   proof families_can_mix(groups, chosen, axes)
-
-  released = release(rows, columns, groups)
   proof agreeing_rows_look_alike(released.rows, columns, header, fields)
   proof released_rows_cover(released, groups, columns, header, rows, fields)
 
-  Blended {
+  viable_kin = Set.of(viable.map(cohort => kin[cohort[0]]))
+  withheld_for_limits = released.withheld.filter(row => viable_kin.has(kin[row]))
+  blended = Blended {
     rows: released.rows,
     sources: released.sources,
     withheld: released.withheld,
     distortions: distortions(columns, axes, groups),
   }
-}
 
-fn form_groups(
-  cohorts: [List<Size>],
-  values: [Values],
-  axes: [Axis],
-  min_size: Int,
-) -> List<List<Size>> {
-  proved require min_size >= 1
-  proved require every cohort in cohorts {
-    cohort.size >= min_size and can_mix(cohort, axes) and every row in cohort { row < values.size }
-  }
-
-  claim never panics except [group_loss]
-  claim every group in result { group.size >= min_size }
-  claim every row: Size { times_grouped(row, result) == times_grouped(row, cohorts) }
-  claim keep_within(result, cohorts)
-
-  // The groups are made up of each cohort's division.
-  claim every cohort in cohorts {
-    any parts: List<List<Size>> {
-      is_division(parts, cohort, values, axes, min_size)
-        and every group in parts { result.has(group) }
-    }
-  }
-
-  var groups = List<List<Size>>()
-  for cohort in cohorts { groups.append(divide(cohort, values, axes, min_size)) }
-  groups
+  Limited { blended, withheld_for_limits }
 }
 
 // Divides one cohort into groups.

@@ -100,6 +100,17 @@ pub fn release(rows: [List<Text>], columns: [Column?], groups: [List<Size>]) -> 
   Release { rows: blended, sources, withheld, precisions }
 }
 
+// Returns the sources of each set of released rows that are the same in every chosen column.
+pub fn Release.crowds(self, columns: [Column?]) -> List<List<Size>> {
+  chosen = List.filled_by(columns.size, at => Size(at)).filter(at => columns[at] is not none)
+  var crowds = Map<List<Text>, List<Size>>()
+  for at, row in @rows {
+    crowds.get_or_insert(chosen.map(column => row[column]), []).push(@sources[at])
+  }
+
+  crowds.values()
+}
+
 // Returns the index of each row's group.
 fn label_rows(row_count: Size, groups: [List<Size>]) -> List<Size?> {
   proved require are_disjoint(groups)

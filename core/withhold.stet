@@ -2,9 +2,22 @@
 
 import ./sensitive { Secret, Sensitive, keeps_limits }
 
+// Returns what's left of each cohort, if that's enough for a group.
+pub fn cohorts_within_limits(
+  cohorts: [List<Size>],
+  limits: [Sensitive],
+  min_size: Int,
+) -> List<List<Size>> {
+  // The cohorts' order changes how floats are rounded, so it mustn't come from a withheld row.
+  cohorts
+    .map(cohort => rows_within_limits(cohort, limits))
+    .filter(left => left.size >= min_size)
+    .sorted_by(left => left[0])
+}
+
 // While a secret is over its limit among the rows that are left, this withholds the last row that
 // has any such secret. It returns the others, in order.
-pub fn rows_within_limits(cohort: [Size], limits: [Sensitive]) -> List<Size> {
+fn rows_within_limits(cohort: [Size], limits: [Sensitive]) -> List<Size> {
   var left = copy cohort
   while not keeps_limits(left, limits) { left = withhold_up_to_half(left, limits) }
   left

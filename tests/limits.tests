@@ -1,0 +1,111 @@
+// The cases of the ticket that asked for limits, and others like them.
+
+import crowds { Field, Hierarchy, Limit, Limited, Method }
+
+fn rows_of(lines: [Str]) -> List<List<Text>> {
+  lines.map(line => line.split(',').map(cell => "{cell}"))
+}
+
+fn on_illness(percent: Int) -> Limit { Limit { column: "illness", percent, harmless: ["none"] } }
+
+fn by_age(lines: [Str], limits: [Limit], method: Method = :range, min_size: Int = 2) -> Limited {
+  fields = [Field { column: "age", method }]
+  crowds.blend_with_limits(["age", "illness"], rows_of(lines), fields, min_size, limits)
+}
+
+fn ages(limited: Limited) -> List<Text> { limited.blended.rows.map(row => row[0]) }
+
+fn loses(limited: Limited, share: F64) -> Bool {
+  (limited.blended.distortions[0] - share).abs() < 1e-12 and limited.blended.distortions[1] == 0.0
+}
+
+const two_illnesses: List<Str> = ["20,flu", "21,flu", "22,gout", "23,gout"]
+
+test "rows with one illness are kept apart, unless the limit is 100" {
+  limited = by_age(two_illnesses, [on_illness(50)], :average)
+  expect ages(limited) == ["21", "22", "21", "22"] and loses(limited, 0.8)
+  expect limited.blended.withheld == []
+  expect ages(by_age(two_illnesses, [on_illness(100)], :average))
+    == ["20.5", "20.5", "22.5", "22.5"]
+}
+
+test "a crowd that gives its secret away is mended, and the sensitive cells are untouched" {
+  expect by_age(["20,flu", "20, flu ", "60,none", "60,none"], [on_illness(50)]).blended.rows
+    == rows_of(["20..60,flu", "20..60, flu ", "20..60,none", "20..60,none"])
+}
+
+test "crowds that keep the limit keep their values" {
+  (first, second) = each(("20,flu", "20,Flu"), ("20,flu", "20,"), ("20,", "20,"))
+  expect ages(by_age([first, second, "60,none", "60,none"], [on_illness(50)]))
+    == ["20", "20", "60", "60"]
+}
+
+test "the last rows with an illness that's too common are withheld, and leave no trace" {
+  lines = ["20,flu", "21,flu", "22,none", "23,flu", "24,flu", "25,gout"]
+  limited = by_age(lines, [on_illness(50)], :average)
+  expect limited.blended.withheld == [3, 4] and limited.withheld_for_limits == [3, 4]
+  expect ages(limited) == ["21", "23", "21", "23"] and loses(limited, 5.0 / 7.0)
+}
+
+test "a row isn't listed as withheld for a limit if it would have been withheld anyway" {
+  towns = Hierarchy.of([["Leeds", "England"], ["York", "England"], ["Lyon", "France"]])
+  fields = [
+    Field { column: "age", method: :range },
+    Field { column: "town", method: :ancestor(towns) },
+  ]
+
+  rows = rows_of([
+    "20,Leeds,flu",
+    "21,York,none",
+    "22,Leeds,gout",
+    "30,Lyon,flu",
+    "31,Lyon,flu",
+    "32,Lyon,none",
+    "40,,flu",
+  ])
+
+  limited = crowds.blend_with_limits(["age", "town", "illness"], rows, fields, 3, [on_illness(50)])
+  expect limited.blended.rows
+    == rows_of(["20..22,England,flu", "20..22,England,none", "20..22,England,gout"])
+  expect limited.blended.withheld == [3, 4, 5, 6] and limited.withheld_for_limits == [3, 4, 5]
+}
+
+test "a tighter limit makes a larger group, and at last withholds the row" {
+  lines = ["20,flu", "21,none", "22,none", "23,none", "24,none", "60,none", "61,none"]
+  expect ages(by_age(lines, [on_illness(20)]))
+    == List<Text>.filled(5, "20..24") + List<Text>.filled(2, "60..61")
+  expect ages(by_age(lines, [on_illness(19)])) == List<Text>.filled(7, "20..61")
+
+  limited = by_age(lines, [on_illness(14)])
+  expect limited.blended.withheld == [0] and limited.withheld_for_limits == [0]
+  expect ages(limited) == ["21..22", "21..22", "23..24", "23..24", "60..61", "60..61"]
+}
+
+test "groups keep two limits at once" {
+  rows = rows_of(["20,flu,no", "21,flu,yes", "22,none,no", "23,none,yes"])
+  limits = [on_illness(50), Limit { column: "debt", percent: 50, harmless: ["no"] }]
+  fields = [Field { column: "age", method: :range }]
+  expect ages(crowds.blend_with_limits(["age", "illness", "debt"], rows, fields, 2, limits))
+    == ["20..23", "21..22", "21..22", "20..23"]
+}
+
+test "a bad limit is refused, even with no rows" {
+  lines = two_illnesses[..each(0, 4)]
+  expect by_age(lines, [on_illness(each(0, 101))]) fails :percent_out_of_range("illness")
+  expect by_age(lines, [Limit { column: "ilness", percent: 50 }]) fails :column_not_in_header(
+    "ilness"
+  )
+  expect by_age(lines, [Limit { column: "age", percent: 50 }]) fails :column_also_blended("age")
+  expect by_age(lines, [on_illness(50), on_illness(50)]) fails :column_limited_twice("illness")
+}
+
+test "a limit that can't be met withholds every row, and isn't a failure" {
+  limited = by_age(two_illnesses, [on_illness(1)])
+  expect limited.blended.rows == [] and loses(limited, 0.0)
+  expect limited.blended.withheld == [0, 1, 2, 3] and limited.withheld_for_limits == [0, 1, 2, 3]
+}
+
+test "a limit hides a secret even with a minimum of one" {
+  expect ages(by_age(["20,flu", "21,none", "30,none"], [on_illness(50)], min_size: 1))
+    == ["20..21", "20..21", "30"]
+}
