@@ -9,7 +9,7 @@ import ./hierarchy { Category, blank }
 data Summary { sum: F64 = 0.0, low: F64 = 0.0, high: F64 = 0.0, ancestor: Category = blank }
 
 // One column of a group: the summary of each member alone, of the group without that member, and of
-// the whole group.
+// the whole group. A member that's alone stands in for the others.
 type Profile {
   axis: read Axis,
   members: List<Summary>,
@@ -19,19 +19,19 @@ type Profile {
   // The most that the loss falls if one member leaves.
   most_saved: F64,
 }
-  claim @members.size >= 2 and @others.size == @members.size
+  claim @members.size >= 1 and @others.size == @members.size
   claim every item in @members + @others { item.is_in(@family(), @axis) }
   claim @whole.is_in(@family(), @axis)
 
 // A group that has been made ready for estimates. It's out of date once the group changes.
 pub type Side { pub readonly size: Size, profiles: List<Profile> }
-  claim @size >= 2 and every profile in @profiles { profile.members.size == @size }
+  claim @size >= 1 and every profile in @profiles { profile.members.size == @size }
 
 // A member of the other group, and what an exchange with it would gain.
 pub data Offer { member: Size, gain: F64 }
 
 pub fn Side.of(group: [Size], axes: [Axis]) -> Side {
-  require group.size >= 2
+  require group.size >= 1
   proved require can_mix(group, axes)
   claim never panics
   claim result.describes(group, axes)
@@ -146,11 +146,21 @@ pub fn Side.share_out(self, hosts: [Size], sides: [Side]) -> List<Size>? {
 }
 
 fn Profile.of(group: [Size], axis: Axis) -> Profile {
-  proved require group.size >= 2 and axis.is_one_family(group)
+  proved require group.size >= 1 and axis.is_one_family(group)
   claim never panics
   claim result.members.size == group.size and result.describes(group, axis)
 
   members = group.map(row => summary(axis, row))
+  if members is [only] {
+    return Profile {
+      axis,
+      members,
+      others: members,
+      whole: only,
+      cost: cost(axis, only, 1.0),
+      most_saved: 0.0,
+    }
+  }
 
   // The members before each one are merged on the way up, and those after it on the way down.
   last = members.size - 1
@@ -216,10 +226,16 @@ fn Profile.add_gains(self, edit gains: [F64], member: Size, theirs: Profile) {
   leaving = @members[member]
   staying = @others[member]
   for at, arriving in theirs.members {
-    our_cost = cost(@axis, merge(@axis, staying, arriving), F64(@members.size))
-    their_cost = cost(@axis, merge(@axis, theirs.others[at], leaving), F64(theirs.members.size))
+    our_cost = @cost_with(staying, arriving)
+    their_cost = theirs.cost_with(theirs.others[at], leaving)
     gains[at] += (@cost - our_cost) + (theirs.cost - their_cost)
   }
+}
+
+// The cost once a newcomer has taken one member's place beside those that are `staying`.
+inline fn Profile.cost_with(self, staying: Summary, newcomer: Summary) -> F64 {
+  group = if @members.size == 1 { newcomer } else { merge(@axis, staying, newcomer) }
+  cost(@axis, group, F64(@members.size))
 }
 
 // Adds what each member would gain by moving alone.
@@ -310,7 +326,7 @@ fn Profile.add_prospects(self, edit prospects: [F64], theirs: Profile) {
     // A newcomer stretches a group at least as much once another member has left it.
     for at, member in @members {
       saved = @cost - cost(@axis, @others[at], our_size)
-      added = cost(@axis, merge(@axis, theirs.whole, member), their_size) - theirs.cost
+      added = theirs.cost_with(theirs.whole, member) - theirs.cost
       prospects[at] += saved - added
     }
   }

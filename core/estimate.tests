@@ -13,7 +13,7 @@ test "the best offer is the one that trying every exchange finds, and none is ab
   people = List.filled_by(4, at => first[at]) + more.first_items(12)
   axes = axes_of(people)
   rows = first_rows(people.size)
-  our_size = 2 + Int(split) % (people.size - 3)
+  our_size = 1 + Int(split) % (people.size - 1)
   (ours, theirs) = (rows[..our_size], rows[our_size..])
 
   ceilings = Side.of(ours, axes).ceilings(Side.of(theirs, axes))
@@ -34,9 +34,9 @@ test "the best offer is the one that trying every exchange finds, and none is ab
 // One column's slack could hide another's ceiling that's too low.
 test "a ceiling holds in each column alone" (ours: [Person; 3], theirs: [Person; 4]) {
   people = List.filled_by(7, at => if at < 3 { ours[at] } else { theirs[at - 3] })
-  rows = first_rows(7)
+  (rows, cut) = (first_rows(7), each(1, 3))
   for axis in axes_of(people) {
-    for (a, b) in [(rows[..3], rows[3..]), (rows[3..], rows[..3])] {
+    for (a, b) in [(rows[..cut], rows[cut..]), (rows[cut..], rows[..cut])] {
       (side, other) = (Side.of(a, [axis]), Side.of(b, [axis]))
       for member, ceiling in side.ceilings(other) {
         expect side.best_offer(member, other).gain < ceiling + 1e-9
@@ -103,8 +103,9 @@ test "each member of a broken group joins the host where it adds least, if that 
 test "no exchange or move helps between groups that are out of reach" {
   var rng = random.new(1), out_of_reach = 0
   columns: List<Int> = each([0], [1], [2], [0, 1], [0, 2], [1, 2], [0, 1, 2])
+  least = each(1, 2)
   for _ in 0..400 {
-    (our_size, their_size, gap) = (2 + rng.below(4), 2 + rng.below(4), rng.below(30))
+    (our_size, their_size, gap) = (least + rng.below(4), least + rng.below(4), rng.below(30))
     people = List.filled_by(our_size + their_size, row => {
       is_ours = row < our_size
       Person {
@@ -122,7 +123,7 @@ test "no exchange or move helps between groups that are out of reach" {
       (side, other) = (Side.of(a, axes), Side.of(b, axes))
       if side.is_within_reach(other) { continue }
       out_of_reach += 1
-      expect side.best_moves(other, 1).is_empty()
+      expect a.size == 1 or side.best_moves(other, 1).is_empty()
       for member in 0..a.size { expect side.best_offer(member, other).gain < 1e-8 }
     }
   }

@@ -147,9 +147,9 @@ fn add_neighbors(edit pairs: Set<(Size, Size)>, among: [Size], groups: [List<Siz
   }
 }
 
-// Whether the groups are of one cohort, and each has a row to keep as well as one to exchange.
+// Whether the groups are of one cohort, and each has a row to exchange.
 pub spec fn can_exchange(groups: [List<Size>], axes: [Axis]) -> Bool {
-  can_mix_groups(groups, axes) and every group in groups { group.size >= 2 }
+  can_mix_groups(groups, axes) and every group in groups { not group.is_empty() }
 }
 
 pub spec fn has_rows(groups: [List<Size>], at: Size) -> Bool {

@@ -21,7 +21,7 @@ type Search {
   // Whether it or a neighbor has changed since it was last tried for breaking up.
   may_break: List<Bool>,
 }
-  claim @min_size >= 2 and can_transfer(@groups, @axes, @min_size)
+  claim @min_size >= 1 and can_transfer(@groups, @axes, @min_size)
   claim are_described(@groups, @sides, @axes)
   claim @neighbors.size == @groups.size and are_links(@neighbors)
   claim @is_fresh.size == @groups.size and @may_break.size == @groups.size
@@ -32,7 +32,7 @@ pub fn regroup(
   axes: [Axis],
   min_size: Size,
 ) {
-  proved require min_size >= 2 and can_transfer(groups, axes, min_size)
+  proved require min_size >= 1 and can_transfer(groups, axes, min_size)
   proved require are_pairs(pairs, groups.size) and every group in groups { not group.is_empty() }
   claim never panics except [group_loss]
   claim have_same_rows(groups, old groups)
@@ -51,7 +51,7 @@ fn Search.of(
   axes: [Axis],
   min_size: Size,
 ) -> Search {
-  proved require min_size >= 2 and can_transfer(groups, axes, min_size)
+  proved require min_size >= 1 and can_transfer(groups, axes, min_size)
   proved require are_pairs(pairs, groups.size) and every group in groups { not group.is_empty() }
   claim never panics
   claim result.groups == groups and identical(result.axes, axes) and result.min_size == min_size

@@ -49,7 +49,7 @@ test "a small table loses no more than by exchanges alone, and no exchange or mo
 
 test "so does a table of clusters, whose groups grow until they're split" {
   var rng = random.new(each(0..25))
-  min_size = each(2, 3, 6)
+  min_size = each(1, 2, 3, 6)
   people = List.filled_by(rng.between(8 * min_size, 17 * min_size), _ => Person {
     age: u8(60 * rng.below(3) + rng.below(2)),
     income: i8(50 * rng.below(2)),
