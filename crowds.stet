@@ -176,7 +176,7 @@ fn divide(cohort: [Size], values: [Values], axes: [Axis], min_size: Int) -> List
   // The exchanges are finished first, so the rest can only better what they'd achieve alone.
   improve(edit groups, pairs, axes)
   add_distinct_neighbors(edit pairs, groups, values, axes)
-  regroup(edit groups, pairs, axes, min_size)
+  regroup(edit groups, pairs, axes, Rules { min_size, limits: [], values })
   groups
 }
 

@@ -4,15 +4,16 @@
 import ./axis { Axis, can_mix }
 import ./estimate { Side }
 import ./exchange { group_loss, loses_less, total_loss }
-import ./groups { have_same_rows, is_well_sized }
+import ./groups { have_same_rows }
 import ./improve { are_described, are_pairs, has_rows, improve_pair, sides_can_meet }
+import ./rules { Rules }
 import ./transfer { are_homes, can_transfer, try_transfer }
 
 // The lists have an item for each group. One that's been broken up is empty, so that the others
 // keep their indexes.
 type Search {
   axes: [Axis],
-  min_size: Size,
+  rules: Rules,
   groups: List<List<Size>>,
   sides: List<Side>,
   neighbors: List<List<Size>>,
@@ -21,7 +22,7 @@ type Search {
   // Whether it or a neighbor has changed since it was last tried for breaking up.
   may_break: List<Bool>,
 }
-  claim @min_size >= 1 and can_transfer(@groups, @axes, @min_size)
+  claim can_transfer(@groups, @axes, @rules)
   claim are_described(@groups, @sides, @axes)
   claim @neighbors.size == @groups.size and are_links(@neighbors)
   claim @is_fresh.size == @groups.size and @may_break.size == @groups.size
@@ -30,31 +31,26 @@ pub fn regroup(
   edit groups: List<List<Size>>,
   pairs: Set<(Size, Size)>,
   axes: [Axis],
-  min_size: Size,
+  rules: Rules,
 ) {
-  proved require min_size >= 1 and can_transfer(groups, axes, min_size)
+  proved require can_transfer(groups, axes, rules)
   proved require are_pairs(pairs, groups.size) and every group in groups { not group.is_empty() }
   claim never panics except [group_loss]
   claim have_same_rows(groups, old groups)
-  claim every group in groups { is_well_sized(group, min_size) }
+  claim every group in groups { rules.fit(group) }
   claim groups == old groups or loses_less(groups, old groups, axes)
 
-  var search = Search.of(groups, pairs, axes, min_size)
+  var search = Search.of(groups, pairs, axes, rules)
   _ = search.finish()
-  groups = search.groups.filter(group => not group.is_empty())
   proof empty_groups_count_for_nothing(search.groups, axes)
+  groups = search.groups.filter(group => not group.is_empty())
 }
 
-fn Search.of(
-  groups: [List<Size>],
-  pairs: Set<(Size, Size)>,
-  axes: [Axis],
-  min_size: Size,
-) -> Search {
-  proved require min_size >= 1 and can_transfer(groups, axes, min_size)
+fn Search.of(groups: [List<Size>], pairs: Set<(Size, Size)>, axes: [Axis], rules: Rules) -> Search {
+  proved require can_transfer(groups, axes, rules)
   proved require are_pairs(pairs, groups.size) and every group in groups { not group.is_empty() }
   claim never panics
-  claim result.groups == groups and identical(result.axes, axes) and result.min_size == min_size
+  claim result.groups == groups and identical(result.axes, axes) and identical(result.rules, rules)
 
   var neighbors = List.filled(groups.size, List<Size>())
   for (a, b) in pairs {
@@ -66,7 +62,7 @@ fn Search.of(
 
   Search {
     axes,
-    min_size,
+    rules,
     groups,
     sides: groups.map(group => Side.of(group, axes)),
     neighbors,
@@ -180,7 +176,7 @@ fn Search.move_rows(edit self, from: Size, to: Size) -> Bool {
   claim never panics except [group_loss]
   claim @follows(old self, result)
 
-  spare = @groups[from].size - @min_size
+  spare = @groups[from].size - @rules.min_size
   if spare <= 0 or @groups[to].is_empty() { return false }
   proof sides_can_meet(@sides[from], @sides[to], @groups, from, to, @axes)
   if not @sides[from].is_within_reach(@sides[to]) { return false }
@@ -197,7 +193,7 @@ fn Search.transfer(edit self, from: Size, homes: [Size]) -> Bool {
   claim never panics except [group_loss]
   claim @follows(old self, result)
 
-  done = try_transfer(edit @groups, from, homes, @axes, @min_size) else return false
+  done = try_transfer(edit @groups, from, homes, @axes, @rules) else return false
   prove every group in @groups { can_mix(group, @axes) }
   for at, group in done.changed {
     invariant @sides.size == old @groups.size and @is_fresh.size == @sides.size
@@ -251,7 +247,7 @@ spec fn Search.loss(self) -> Int { total_loss(@groups, @axes) else 0 }
 // Whether the search has the rows that it had, in groups that are either better or the same.
 spec fn Search.follows(self, before: Search, has_improved: Bool) -> Bool {
   identical(@axes, before.axes)
-    and @min_size == before.min_size
+    and identical(@rules, before.rules)
     and @groups.size >= before.groups.size
     and have_same_rows(@groups, before.groups)
     and if has_improved {

@@ -1,7 +1,7 @@
 import random
 import ./gather { gather }
 import ./improve { improve, neighboring_pairs }
-import ./samples { Person, Town, axes_of, first_rows, numbers_axis }
+import ./samples { Person, Town, axes_of, first_rows, numbers_axis, without_limits }
 
 fn plain_loss(groups: [List<Size>], axes: [Axis]) -> F64 {
   groups.sum(group => axes.sum(axis => axis.loss(group)))
@@ -28,7 +28,7 @@ fn check_regrouping(people: [Person], min_size: Size) {
   improve(edit groups, pairs, axes)
   exchanged = copy groups
 
-  regroup(edit groups, pairs, axes, min_size)
+  regroup(edit groups, pairs, axes, without_limits(min_size))
   expect groups == exchanged or plain_loss(groups, axes) < plain_loss(exchanged, axes)
   expect groups.flat_map(group => group).sorted() == first_rows(people.size)
   expect groups.all(group => min_size <= group.size < 2 * min_size)
@@ -71,7 +71,7 @@ test "in a large table, no exchange, move or break-up is left between neighbors"
   axes = axes_of(people)
   groups = gather(first_rows(people.size), axes, min_size)
   pairs = neighboring_pairs(groups, axes)
-  var search = Search.of(groups, pairs, axes, min_size)
+  var search = Search.of(groups, pairs, axes, without_limits(min_size))
   expect search.finish()
 
   for (a, b) in pairs {
@@ -100,7 +100,7 @@ test "a group is tried for breaking up again once its neighbors have changed" {
   axes = List.filled_by(2, _ => numbers_axis(List.filled_by(300, _ => rng.below(1000)), :average))
   min_size = each(2, 3, 5)
   groups = gather(first_rows(300), axes, min_size)
-  var search = Search.of(groups, neighboring_pairs(groups, axes), axes, min_size)
+  var search = Search.of(groups, neighboring_pairs(groups, axes), axes, without_limits(min_size))
   _ = search.finish()
   for at, group in search.groups { expect group.is_empty() or search.share_out(at) is none }
 }

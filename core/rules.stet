@@ -10,6 +10,17 @@ pub fn Rules.allow(self, group: [Size]) -> Bool {
   group.size >= @min_size and keeps_limits(group, @limits)
 }
 
+pub spec fn Rules.are_kept_by(self, group: [Size]) -> Bool {
+  group.size >= @min_size
+    and (every row in group { row < @values.size })
+    and every limit in @limits { limit.is_kept_by(group) }
+}
+
+// Whether a group keeps the rules, and is only large enough to make two if there are limits.
+pub spec fn Rules.fit(self, group: [Size]) -> Bool {
+  @are_kept_by(group) and (group.size < 2 * @min_size or not @limits.is_empty())
+}
+
 // Whether some of these rows differ in a chosen column, by however little.
 pub fn Rules.is_mixed(self, group: [Size]) -> Bool {
   group.any(row => @values[row] != @values[group[0]])

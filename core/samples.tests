@@ -6,6 +6,7 @@ import ./alike { Values }
 import ./axis { Axis }
 import ./column { Column, Method, Value }
 import ./hierarchy { Hierarchy }
+import ./rules { Rules }
 import ./sensitive { Percent, Sensitive }
 
 pub type Town = leeds | york | yorkshire | dover | deal | bath
@@ -89,3 +90,6 @@ pub fn can_divide(group: [Size], limits: [Sensitive], min_size: Int) -> Bool {
 pub fn values_of(numbers: [Int]) -> List<Values> {
   numbers.map(number => List.filled(1, Value.number(big.Integer.from_int(number))))
 }
+
+// Only division looks at the rows' values, and that needs a limit.
+pub fn without_limits(min_size: Size) -> Rules { Rules { min_size, limits: [], values: [] } }

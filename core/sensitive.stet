@@ -37,3 +37,11 @@ pub fn keeps_limits(rows: [Size], limits: [Sensitive]) -> Bool {
 pub spec fn Sensitive.has_rows(self, rows: [Size]) -> Bool {
   every row in rows { row < @secrets.size }
 }
+
+pub spec fn Sensitive.count(self, secret: Secret, rows: [Size]) -> Int {
+  rows.count(row => row < @secrets.size and @secrets[row] == secret)
+}
+
+pub spec fn Sensitive.is_kept_by(self, rows: [Size]) -> Bool {
+  @has_rows(rows) and every secret: Secret { 100 * @count(secret, rows) <= @percent * rows.size }
+}

@@ -1,9 +1,11 @@
-// Moves rows out of one group and into others, if that reduces the loss.
+// Moves rows between groups, if that reduces the loss and keeps the rules.
 
 import ./axis { Axis, can_mix, can_mix_groups }
-import ./exchange { group_loss, least_gain, loses_less, loss_of, total_loss }
+import ./division { divide_fully }
+import ./exchange { Seat, group_loss, least_gain, loses_less, loss_of, total_loss }
 import ./gather { gather }
-import ./groups { have_same_rows, is_grouped, is_well_sized, times_grouped }
+import ./groups { have_same_rows, is_grouped, times_grouped }
+import ./rules { Rules }
 
 // What a transfer did to a list of groups.
 pub data Transfer {
@@ -21,47 +23,70 @@ pub spec fn Transfer.explains(self, now: [List<Size>], before: [List<Size>]) -> 
     and every at in before.size..now.size { not now[at].is_empty() }
 }
 
-// Whether the groups are of one cohort, and each is well sized or has been broken up.
-pub spec fn can_transfer(groups: [List<Size>], axes: [Axis], min_size: Int) -> Bool {
-  can_mix_groups(groups, axes)
+// Whether the groups are of one cohort, and each fits the rules or has been broken up.
+pub spec fn can_transfer(groups: [List<Size>], axes: [Axis], rules: Rules) -> Bool {
+  rules.min_size >= 1
+    and can_mix_groups(groups, axes)
     and total_loss(groups, axes) is not none
-    and every group in groups { group.is_empty() or is_well_sized(group, min_size) }
+    and every group in groups { group.is_empty() or rules.fit(group) }
 }
 
 // Sends each member of the group `from` to the group that `homes` gives for it, and splits any that
-// reach twice the minimum. Returns none and changes nothing, unless that reduces the loss and
-// leaves no group too small. A group that gives up all its rows stays in the list, empty.
+// can then be split. Returns none and changes nothing, unless that reduces the loss and keeps the
+// rules. A group that gives up all its rows stays in the list, empty.
 pub fn try_transfer(
   edit groups: List<List<Size>>,
   from: Size,
   homes: [Size],
   axes: [Axis],
-  min_size: Size,
+  rules: Rules,
 ) -> Transfer? {
-  proved require min_size >= 1 and can_transfer(groups, axes, min_size)
-  proved require are_homes(homes, from, groups)
+  proved require can_transfer(groups, axes, rules) and are_homes(homes, from, groups)
   claim never panics except [group_loss]
-  claim can_transfer(groups, axes, min_size) and have_same_rows(groups, old groups)
-  claim if result is some(transfer) {
-    loses_less(groups, old groups, axes) and transfer.explains(groups, old groups)
-  } else {
-    groups == old groups
+  claim is_outcome(result, groups, old groups, axes, rules)
+
+  Draft.of(groups, from, homes).try_on(edit groups, axes, rules)
+}
+
+// Does the same for an exchange, which can let a group be divided if there are limits.
+pub fn try_swap(
+  edit groups: List<List<Size>>,
+  a: Seat,
+  b: Seat,
+  axes: [Axis],
+  rules: Rules,
+) -> Transfer? {
+  proved require can_transfer(groups, axes, rules)
+  proved require a.group != b.group and a.is_in(groups) and b.is_in(groups)
+  claim never panics except [group_loss]
+  claim is_outcome(result, groups, old groups, axes, rules)
+
+  var first = copy groups[a.group], second = copy groups[b.group]
+  swap(edit first[a.member], edit second[b.member])
+  draft = Draft {
+    places: [a.group, b.group],
+    before: [groups[a.group], groups[b.group]],
+    now: [first, second],
   }
 
-  var draft = Draft.of(groups, from, homes)
-  if draft.now.any(group => 0 < group.size < min_size) { return none }
-  proof parts_can_mix(draft.now, groups, axes)
+  draft.try_on(edit groups, axes, rules)
+}
 
-  (added, parents) = split_large(edit draft.now, draft.places, axes, min_size)
-  proof parts_can_mix(draft.now, groups, axes)
-  proof parts_can_mix(added, groups, axes)
-  after = combined_loss(draft.now, axes) + combined_loss(added, axes)
-  if combined_loss(draft.before, axes) - after < least_gain { return none }
-
-  draft.write(edit groups, proof_only(axes))
-  groups.append(added)
-  proof parts_can_mix(groups, old groups, axes)
-  Transfer { changed: draft.places, parents }
+// Whether the groups have the rows that they had, and either lose less or are as they were.
+pub spec fn is_outcome(
+  done: Transfer?,
+  now: [List<Size>],
+  before: [List<Size>],
+  axes: [Axis],
+  rules: Rules,
+) -> Bool {
+  can_transfer(now, axes, rules)
+    and have_same_rows(now, before)
+    and if done is some(transfer) {
+      loses_less(now, before, axes) and transfer.explains(now, before)
+    } else {
+      now == before
+    }
 }
 
 pub spec fn are_homes(homes: [Size], from: Size, groups: [List<Size>]) -> Bool {
@@ -109,6 +134,27 @@ fn Draft.of(groups: [List<Size>], from: Size, homes: [Size]) -> Draft {
   draft
 }
 
+fn Draft.try_on(take self, edit groups: List<List<Size>>, axes: [Axis], rules: Rules) -> Transfer? {
+  proved require can_transfer(groups, axes, rules)
+  proved require @is_of(groups) and have_same_rows(@now, @before)
+  claim never panics except [group_loss]
+  claim is_outcome(result, groups, old groups, axes, rules)
+
+  if @now.any(group => not group.is_empty() and not rules.allow(group)) { return none }
+  proof parts_can_mix(@now, groups, axes)
+
+  (added, parents) = split_large(edit @now, @places, axes, rules)
+  proof parts_can_mix(@now, groups, axes)
+  proof parts_can_mix(added, groups, axes)
+  after = combined_loss(@now, axes) + combined_loss(added, axes)
+  if combined_loss(@before, axes) - after < least_gain { return none }
+
+  @write(edit groups, proof_only(axes))
+  groups.append(added)
+  proof parts_can_mix(groups, old groups, axes)
+  Transfer { changed: @places, parents }
+}
+
 fn Draft.write(self, edit groups: List<List<Size>>, axes: ProofOnly<[Axis]>) {
   proved require @is_of(groups)
   claim never panics
@@ -142,23 +188,23 @@ spec fn sum_of_losses(groups: [List<Size>], axes: [Axis]) -> Int {
   groups.sum(group => loss_of(group, axes) else 0)
 }
 
-// Gathers each group of twice the minimum or more into smaller ones, which can't raise the loss.
-// One takes its place. This returns the others, and the place that each came from.
+// Splits each group of twice the minimum or more, as far as the limits allow, which can't raise the
+// loss. One part takes its place. This returns the others, and the place that each came from.
 fn split_large(
   edit groups: List<List<Size>>,
   places: [Size],
   axes: [Axis],
-  min_size: Size,
+  rules: Rules,
 ) -> (List<List<Size>>, List<Size>) {
-  proved require min_size >= 1 and places.size == groups.size
+  proved require rules.min_size >= 1 and places.size == groups.size
   proved require every group in groups {
-    can_mix(group, axes) and (group.is_empty() or group.size >= min_size)
+    can_mix(group, axes) and (group.is_empty() or rules.are_kept_by(group))
   }
 
   claim never panics
   claim groups.size == places.size and result.0.size == result.1.size
-  claim every group in groups { group.is_empty() or is_well_sized(group, min_size) }
-  claim every group in result.0 { is_well_sized(group, min_size) }
+  claim every group in groups { group.is_empty() or rules.fit(group) }
+  claim every group in result.0 { rules.fit(group) }
   claim every parent in result.1 { places.has(parent) }
   claim every row: Size {
     times_grouped(row, groups) + times_grouped(row, result.0) == times_grouped(row, old groups)
@@ -171,8 +217,13 @@ fn split_large(
       times_grouped(row, groups) + times_grouped(row, added) == times_grouped(row, old groups)
     }
 
-    if groups[at].size < 2 * min_size { continue }
-    var parts = gather(groups[at], axes, min_size)
+    if groups[at].size < 2 * rules.min_size { continue }
+    var parts = if rules.limits.is_empty() {
+      gather(groups[at], axes, rules.min_size)
+    } else {
+      divide_fully(groups[at], axes, rules)
+    }
+
     prove times_grouped(groups[at][0], parts) > 0
     groups[at] = parts.pop() else never
     parents.grow_by(parts.size, place)
