@@ -19,6 +19,35 @@ pub fn Census.add(edit self, row: Size) {
   }
 }
 
+pub fn Census.remove(edit self, row: Size) {
+  @size -= 1
+  for at, limit in @limits {
+    if limit.secrets[row] is some(secret) { @counts[at][secret] -= 1 }
+  }
+}
+
+// Whether rows that keep the limits still would with this one added.
+pub fn Census.has_room_for(self, row: Size) -> Bool {
+  for at, limit in @limits {
+    secret = limit.secrets[row] else continue
+    if @count(at, secret) >= limit.cap(@size + 1) { return false }
+  }
+
+  true
+}
+
+// Whether they would without this one.
+pub fn Census.can_spare(self, row: Size) -> Bool {
+  for at, limit in @limits {
+    cap = limit.cap(@size - 1)
+    if @counts[at].any((secret, count) => count - Int(limit.secrets[row] == secret) > cap) {
+      return false
+    }
+  }
+
+  true
+}
+
 fn Census.count(self, limit: Size, secret: Secret) -> Size { @counts[limit].get(secret) else 0 }
 
 // Returns none if the rows keep the limits.

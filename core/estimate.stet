@@ -64,10 +64,20 @@ pub fn Side.best_offer(self, member: Size, other: Side) -> Offer {
   claim never panics
   claim other.has_member(result.member)
 
-  var gains = List.filled(other.size, 0.0)
-  for column, ours in @profiles { ours.add_gains(edit gains, member, other.profiles[column]) }
+  gains = @exchange_gains(member, other)
   best = gains.find_max_by(gain => gain) else never
   Offer { member: best, gain: gains[best] }
+}
+
+// Returns what exchanging one of this group's members for each member of `other` would gain.
+pub fn Side.exchange_gains(self, member: Size, other: Side) -> List<F64> {
+  proved require @has_member(member) and @can_meet(other)
+  claim never panics
+  claim result.size == other.size
+
+  var gains = List.filled(other.size, 0.0)
+  for column, ours in @profiles { ours.add_gains(edit gains, member, other.profiles[column]) }
+  gains
 }
 
 // Returns, for each of this group's members, a gain that no exchange with `other` exceeds. That
@@ -77,28 +87,45 @@ pub fn Side.ceilings(self, other: Side) -> List<F64> {
   claim never panics
   claim result.size == @size
 
-  var ours = List.filled(@size, 0.0), theirs = List.filled(other.size, 0.0)
-  for column, profile in @profiles {
-    profile.add_prospects(edit ours, other.profiles[column])
-    other.profiles[column].add_prospects(edit theirs, profile)
-  }
-
-  best = theirs.max_by(prospect => prospect) else never
-  ours.map(prospect => prospect + best)
+  best = other.prospects(self).max_by(prospect => prospect) else never
+  @prospects(other).map(prospect => prospect + best)
 }
 
-// Returns up to `limit` members that would each gain by moving to `other`, one after another.
-// Moving them together saves going over two large groups again for each.
-pub fn Side.best_moves(self, other: Side, limit: Size) -> List<Size> {
-  proved require limit < @size and @can_meet(other)
+// Returns the most that each of this group's members can add to the gain of an exchange with
+// `other`.
+pub fn Side.prospects(self, other: Side) -> List<F64> {
+  proved require @can_meet(other)
   claim never panics
+  claim result.size == @size
+
+  var prospects = List.filled(@size, 0.0)
+  for column, ours in @profiles { ours.add_prospects(edit prospects, other.profiles[column]) }
+  prospects
+}
+
+// Returns the members in order of what each would gain by moving to `other` alone, or none of them
+// if none would gain.
+pub fn Side.move_order(self, other: Side) -> List<Size> {
+  proved require @size >= 2 and @can_meet(other)
+  claim never panics
+  claim result.is_empty() or result.size == @size
   claim every member in result { @has_member(member) }
 
   var gains = List.filled(@size, 0.0)
   for column, ours in @profiles { ours.add_move_gains(edit gains, other.profiles[column]) }
   if not gains.any(gain => is_worth_trying(gain)) { return [] }
+  List.filled_by(@size, member => Size(member)).sorted_by(member => -gains[member])
+}
 
-  order = List.filled_by(@size, member => Size(member)).sorted_by(member => -gains[member])
+// Returns up to `limit` of the first members in `order`, which lists them all, that would each gain
+// by moving to `other`, one after another. Moving them together saves going over two large groups
+// again for each.
+pub fn Side.best_moves(self, other: Side, order: [Size], limit: Size) -> List<Size> {
+  proved require limit < order.size and @can_meet(other)
+  proved require every member in order { @has_member(member) }
+  claim never panics
+  claim every member in result { @has_member(member) }
+
   var steps = List.filled(limit, 0.0)
   for column, ours in @profiles {
     ours.add_step_gains(edit steps, order, other.profiles[column])

@@ -5,6 +5,11 @@ fn loss_of(a: [Size], b: [Size], axes: [Axis]) -> F64 {
   axes.sum(axis => axis.loss(a) + axis.loss(b))
 }
 
+fn Side.moves(self, other: Side, limit: Size) -> List<Size> {
+  order = @move_order(other)
+  if order.is_empty() { [] } else { @best_moves(other, order, limit) }
+}
+
 test "the best offer is the one that trying every exchange finds, and none is above its ceiling" (
   first: [Person; 4],
   more: List<Person>,
@@ -59,7 +64,7 @@ test "each of the best moves gains in its turn, and there's one if any move woul
   before = loss_of(ours, theirs, axes)
   gains =
     ours.map(row => before - loss_of(ours.filter(other => other != row), theirs + [row], axes))
-  leaving = Side.of(ours, axes).best_moves(Side.of(theirs, axes), our_size - 2)
+  leaving = Side.of(ours, axes).moves(Side.of(theirs, axes), our_size - 2)
   expect leaving.size <= our_size - 2
   expect gains.all(gain => gain < (leaving.first().map(row => gains[row]) else 1e-8) + 1e-9)
 
@@ -74,7 +79,7 @@ test "each of the best moves gains in its turn, and there's one if any move woul
 test "rows that belong in the other group move together, as far as the limit allows" {
   axes = [numbers_axis([0, 0, 98, 99, 97, 100, 100], each(:range, :average))]
   (limit, leaving) = each((1, List<Size>.filled(1, 3)), (3, [3, 2, 4]))
-  expect Side.of([0, 1, 2, 3, 4], axes).best_moves(Side.of([5, 6], axes), limit) == leaving
+  expect Side.of([0, 1, 2, 3, 4], axes).moves(Side.of([5, 6], axes), limit) == leaving
 }
 
 test "each member of a broken group joins the host where it adds least, if that gains in all" (
@@ -123,7 +128,7 @@ test "no exchange or move helps between groups that are out of reach" {
       (side, other) = (Side.of(a, axes), Side.of(b, axes))
       if side.is_within_reach(other) { continue }
       out_of_reach += 1
-      expect a.size == 1 or side.best_moves(other, 1).is_empty()
+      expect a.size == 1 or side.moves(other, 1).is_empty()
       for member in 0..a.size { expect side.best_offer(member, other).gain < 1e-8 }
     }
   }

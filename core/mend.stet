@@ -5,7 +5,9 @@ import ./alike { Values }
 import ./axis { Axis }
 import ./census { Census, Excess }
 import ./division { divide_fully }
+import ./improve { neighboring_pairs }
 import ./pool { Pool }
+import ./regroup { regroup }
 import ./rules { Rules }
 import ./sensitive { Sensitive, keeps_limits }
 
@@ -16,7 +18,9 @@ pub fn mend(groups: [List<Size>], axes: [Axis], rules: Rules) -> List<List<Size>
   if crowds.all(crowd => keeps_limits(crowd, rules.limits)) { return crowds }
 
   merged = merge_until_kept(crowds, axes, rules.limits)
-  join_equals(merged.flat_map(group => divide_fully(group, axes, rules)), rules)
+  var mended = join_equals(merged.flat_map(group => divide_fully(group, axes, rules)), rules)
+  regroup(edit mended, neighboring_pairs(mended, axes), axes, rules)
+  mended
 }
 
 // Makes one group of any whose rows all have the same values.

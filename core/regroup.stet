@@ -3,11 +3,12 @@
 
 import ./axis { Axis, can_mix }
 import ./estimate { Side }
-import ./exchange { group_loss, loses_less, total_loss }
+import ./exchange { Seat, group_loss, is_worth_trying, loses_less, total_loss }
 import ./groups { have_same_rows }
 import ./improve { are_described, are_pairs, has_rows, improve_pair, sides_can_meet }
+import ./permits { Permits, permitted_moves }
 import ./rules { Rules }
-import ./transfer { are_homes, can_transfer, try_transfer }
+import ./transfer { Transfer, are_homes, can_transfer, try_swap, try_transfer }
 
 // The lists have an item for each group. One that's been broken up is empty, so that the others
 // keep their indexes.
@@ -166,9 +167,49 @@ fn Search.exchange_rows(edit self, a: Size, b: Size) -> Bool {
   claim @follows(old self, result)
 
   if @groups[a].is_empty() or @groups[b].is_empty() { return false }
+  if not @rules.limits.is_empty() { return @exchange_within_limits(a, b) }
   if not improve_pair(edit @groups, edit @sides, a, b, @axes) { return false }
   (@is_fresh[a], @is_fresh[b]) = (true, true)
   true
+}
+
+// Offers each member of group `a` the best exchange with `b` that the limits allow.
+fn Search.exchange_within_limits(edit self, a: Size, b: Size) -> Bool {
+  proved require a != b and has_rows(@groups, a) and has_rows(@groups, b)
+  claim never panics except [group_loss]
+  claim @follows(old self, result)
+
+  var has_improved = false, first = 0
+  while @next_exchange(a, b, first) is some((member, partner)) {
+    first = member + 1
+    (ours, theirs) = (Seat { group: a, member }, Seat { group: b, member: partner })
+    done = try_swap(edit @groups, ours, theirs, @axes, @rules) else continue
+    @record(done)
+    has_improved = true
+  }
+
+  has_improved
+}
+
+// Finds the next member of group `a`, from `first` on, with an exchange that's allowed and would
+// gain. Returns it and its best partner in `b`.
+fn Search.next_exchange(self, a: Size, b: Size, first: Size) -> (Size, Size)? {
+  (ours, theirs) = (@sides[a], @sides[b])
+  if not ours.is_within_reach(theirs) { return none }
+
+  permits = Permits.of(@groups[a], @groups[b], @rules.limits)
+  ceilings = permits.ceilings(ours.prospects(theirs), theirs.prospects(ours))
+  for member in first..ours.size {
+    if not is_worth_trying(ceilings[member]) { continue }
+    var best: Size? = none, most = 0.0
+    for partner, gain in ours.exchange_gains(member, theirs) {
+      if gain > most and permits.allow(member, partner) { (best, most) = (partner, gain) }
+    }
+
+    if best is some(partner) and is_worth_trying(most) { return (member, partner) }
+  }
+
+  none
 }
 
 fn Search.move_rows(edit self, from: Size, to: Size) -> Bool {
@@ -180,7 +221,15 @@ fn Search.move_rows(edit self, from: Size, to: Size) -> Bool {
   if spare <= 0 or @groups[to].is_empty() { return false }
   proof sides_can_meet(@sides[from], @sides[to], @groups, from, to, @axes)
   if not @sides[from].is_within_reach(@sides[to]) { return false }
-  leaving = @sides[from].best_moves(@sides[to], spare)
+  var order = @sides[from].move_order(@sides[to]), most = spare
+  if order.is_empty() { return false }
+  if not @rules.limits.is_empty() {
+    permitted = permitted_moves(order, spare, @groups[from], @groups[to], @rules.limits)
+    moving = Set.of(permitted)
+    (order, most) = (permitted + order.filter(member => not moving.has(member)), permitted.size)
+  }
+
+  leaving = @sides[from].best_moves(@sides[to], order, most)
   if leaving.is_empty() { return false }
 
   var homes = List.filled(@groups[from].size, from)
@@ -194,6 +243,12 @@ fn Search.transfer(edit self, from: Size, homes: [Size]) -> Bool {
   claim @follows(old self, result)
 
   done = try_transfer(edit @groups, from, homes, @axes, @rules) else return false
+  @record(done)
+  true
+}
+
+// Brings the rest of the search up to date with a change to the groups.
+fn Search.record(edit self, done: Transfer) {
   prove every group in @groups { can_mix(group, @axes) }
   for at, group in done.changed {
     invariant @sides.size == old @groups.size and @is_fresh.size == @sides.size
@@ -219,8 +274,6 @@ fn Search.transfer(edit self, from: Size, homes: [Size]) -> Bool {
     @is_fresh.push(true)
     @may_break.push(true)
   }
-
-  true
 }
 
 // Adds a group that was split from `parent`. It's a neighbor of that, and of all its neighbors.

@@ -1,21 +1,30 @@
 import random
+import ./division { divide_fully }
 import ./gather { gather }
 import ./improve { improve, neighboring_pairs }
-import ./samples { Person, Town, axes_of, first_rows, numbers_axis, without_limits }
+import ./samples {
+  Person, Town, axes_of, can_divide, first_rows, is_allowed, numbers_axis, random_limit, values_of,
+  without_limits,
+}
+import ./sensitive { Sensitive }
 
 fn plain_loss(groups: [List<Size>], axes: [Axis]) -> F64 {
   groups.sum(group => axes.sum(axis => axis.loss(group)))
 }
 
-fn check_pair(ours: List<Size>, theirs: List<Size>, axes: [Axis], min_size: Size) {
-  least = plain_loss([ours, theirs], axes) - 1e-7
+fn check_pair(ours: List<Size>, theirs: List<Size>, axes: [Axis], rules: Rules) {
   for at, row in ours {
-    staying = ours.filter(other => other != row)
-    expect staying.size < min_size or plain_loss([staying, theirs + [row]], axes) > least
+    var changes = [[ours.filter(other => other != row), theirs + [row]]].map(pair => pair)
     for other in 0..theirs.size {
       var a = copy ours, b = copy theirs
       swap(edit a[at], edit b[other])
-      expect plain_loss([a, b], axes) > least
+      changes.push([a, b])
+    }
+
+    for pair in changes {
+      if pair.all(group => is_allowed(group, rules.limits, rules.min_size)) {
+        expect plain_loss(pair, axes) > plain_loss([ours, theirs], axes) - 1e-7
+      }
     }
   }
 }
@@ -34,7 +43,7 @@ fn check_regrouping(people: [Person], min_size: Size) {
   expect groups.all(group => min_size <= group.size < 2 * min_size)
   for a, ours in groups {
     for b, theirs in groups {
-      if a != b { check_pair(ours, theirs, axes, min_size) }
+      if a != b { check_pair(ours, theirs, axes, without_limits(min_size)) }
     }
   }
 }
@@ -82,7 +91,41 @@ test "in a large table, no exchange, move or break-up is left between neighbors"
     if ours.is_empty() { continue }
     expect search.share_out(a) is none
     for b in search.neighbors[a] {
-      if not search.groups[b].is_empty() { check_pair(ours, search.groups[b], axes, min_size) }
+      if not search.groups[b].is_empty() {
+        check_pair(ours, search.groups[b], axes, without_limits(min_size))
+      }
+    }
+  }
+}
+
+test "with limits, none that keeps them is left between neighbors, and no group could be divided" {
+  var rng = random.new(each(0..8))
+  (min_size, limit_count) = (each(1, 2, 3), each(1, 2))
+  rows = first_rows(rng.between(20, 120))
+  var limits = List<Sensitive>()
+  while limits.size < limit_count {
+    limit = random_limit(edit rng, rows.size)
+    if is_allowed(rows, [limit], 1) { limits.push(limit) }
+  }
+
+  axes = axes_of(rows.map(row => Person {
+    age: u8(row),
+    income: i8(rng.below(100)),
+    town: Town.all[rng.below(6)],
+  }))
+
+  values = values_of(rows)
+  rules = Rules { min_size, limits, values }
+  groups = divide_fully(rows, axes, rules)
+  var search = Search.of(groups, neighboring_pairs(groups, axes), axes, rules)
+  _ = search.finish()
+
+  for a, ours in search.groups {
+    if ours.is_empty() { continue }
+    expect is_allowed(ours, limits, min_size)
+    if limit_count == 1 and ours.size < 12 { expect not can_divide(ours, limits, min_size) }
+    for b in search.neighbors[a] {
+      if not search.groups[b].is_empty() { check_pair(ours, search.groups[b], axes, rules) }
     }
   }
 }

@@ -89,6 +89,18 @@ test "groups keep two limits at once" {
     == ["20..23", "21..22", "21..22", "20..23"]
 }
 
+test "a large table is mended at little cost" {
+  rows: List<List<Text>> =
+    List.filled_by(10_000, income => ["{income}", if income % 10 < 3 { "flu" } else { "none" }])
+  fields = [Field { column: "income", method: :range }]
+  blended =
+    crowds.blend_with_limits(["income", "illness"], rows, fields, 3, [on_illness(50)]).blended
+  expect blended.withheld == [] and blended.distortions[0] < 0.0004
+  for _, crowd in blended.rows.group_by(row => row[0]) {
+    expect crowd.size >= 3 and 2 * crowd.count(row => row[1] == "flu") <= crowd.size
+  }
+}
+
 test "a bad limit is refused, even with no rows" {
   lines = two_illnesses[..each(0, 4)]
   expect by_age(lines, [on_illness(each(0, 101))]) fails :percent_out_of_range("illness")

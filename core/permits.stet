@@ -1,0 +1,85 @@
+// Works out which exchanges and moves between two groups would keep the limits, so that the search
+// can pick the best of those. The change that's picked is checked again before it's kept.
+
+import ./axis { higher }
+import ./census { Census }
+import ./sensitive { Secret, Sensitive }
+
+// A member's secret under one limit, and whether the other group has all it may of that secret.
+data Badge { secret: Secret?, is_barred: Bool }
+
+// For each limit, the badges of each group's members. It's out of date once either group changes.
+pub type Permits { badges: List<(List<Badge>, List<Badge>)> }
+
+pub fn Permits.of(ours: [Size], theirs: [Size], limits: [Sensitive]) -> Permits {
+  Permits {
+    badges: limits.map(limit => (badges(ours, theirs, limit), badges(theirs, ours, limit))),
+  }
+}
+
+fn badges(members: [Size], others: [Size], limit: Sensitive) -> List<Badge> {
+  (counts, cap) = (limit.counts(others), limit.cap(others.size))
+  members.map(row => Badge {
+    secret: limit.secrets[row],
+    is_barred: limit.secrets[row] is some(secret) and (counts.get(secret) else 0) >= cap,
+  })
+}
+
+// Whether one of our members may be exchanged for one of theirs. One that's barred can only take
+// the place of a row with the same secret.
+pub fn Permits.allow(self, member: Size, partner: Size) -> Bool {
+  @badges.all(((ours, theirs)) => {
+    (a, b) = (ours[member], theirs[partner])
+    a.secret == b.secret or not (a.is_barred or b.is_barred)
+  })
+}
+
+// Takes the prospects of both groups' members. For each of ours, it returns a gain that no exchange
+// which is allowed exceeds.
+pub fn Permits.ceilings(self, our_prospects: [F64], their_prospects: [F64]) -> List<F64> {
+  var ceilings = List.filled(our_prospects.size, F64.infinity())
+  for (ours, theirs) in @badges {
+    var best_unbarred = -F64.infinity(), best_with = Map<Secret, F64>()
+    for partner, badge in theirs {
+      prospect = their_prospects[partner]
+      if not badge.is_barred { best_unbarred = higher(best_unbarred, prospect) }
+      if badge.secret is some(secret) {
+        edit best = best_with.get_or_insert(secret, prospect)
+        best = higher(best, prospect)
+      }
+    }
+
+    for member, badge in ours {
+      var best = if badge.is_barred { -F64.infinity() } else { best_unbarred }
+      if badge.secret is some(secret) and best_with.get(secret) is some(alike) {
+        best = higher(best, alike)
+      }
+
+      ceilings[member] = min(ceilings[member], our_prospects[member] + best)
+    }
+  }
+
+  ceilings
+}
+
+// Goes through `order`, which lists the members of `from`, and returns up to `most` that may each
+// move to `to` once those before it have.
+pub fn permitted_moves(
+  order: [Size],
+  most: Size,
+  from: [Size],
+  to: [Size],
+  limits: [Sensitive],
+) -> List<Size> {
+  var staying = Census.of(from, limits), joined = Census.of(to, limits), leaving = List<Size>()
+  for member in order {
+    if leaving.size == most { break }
+    row = from[member]
+    if not (joined.has_room_for(row) and staying.can_spare(row)) { continue }
+    staying.remove(row)
+    joined.add(row)
+    leaving.push(member)
+  }
+
+  leaving
+}
