@@ -35,10 +35,25 @@ fn divide_in_two(group: [Size], axes: [Axis], rules: Rules) -> (List<Size>, List
 
   order = Pool.of(group, axes).rows_from_most_remote()
   if group.size / most_parts > rules.min_size {
-    if first_cut(order, group.size / 2, largest, rules) is some(halves) { return halves }
+    half = group.size / 2
+    halves = first_cut(order, half, largest, rules)
+      else first_cut(interleaved(order, rules.limits), half, largest, rules)
+    if halves is not none { return halves }
   }
 
   first_cut(order, rules.min_size, largest, rules)
+}
+
+// Spreads the rows with each combination of secrets evenly through the order, so that its first
+// half has the nearer half of each. Under several limits, the nearest rows of all may be a dead
+// end.
+fn interleaved(order: [Size], limits: [Sensitive]) -> List<Size> {
+  var placed = List<(F64, Size)>()
+  for _, alike in order.group_by(row => limits.map(limit => limit.secrets[row])) {
+    for at, row in alike { placed.push(((F64(at) + 0.5) / F64(alike.size), row)) }
+  }
+
+  placed.sorted_by(((place, _)) => place).map(((_, row)) => row)
 }
 
 // Tries each size for the first part in turn.

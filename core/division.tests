@@ -55,3 +55,14 @@ test "a large group with no room to spare is divided in good time, and in order"
     expect part.size <= 6 and part == run + run.map(row => row + 10_000)
   }
 }
+
+// Each limit's secret is in half of the rows, in stripes half as wide as the last one's.
+test "so is one with no room to spare under any of four limits" {
+  limits = List.filled_by(4, at => {
+    stripe = 4000 >> at
+    limit_of(("f".repeat(stripe) + ".".repeat(stripe)).repeat(1 << at), 50)
+  })
+
+  parts = divided(List.filled_by(8000, row => row), limits, 3)
+  expect parts.all(part => part.size <= 32 and is_allowed(part, limits, 3))
+}
