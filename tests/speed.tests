@@ -1,7 +1,7 @@
 // Blends tables that take a second or two. These fail by running out of a test's time, if the work
 // grows much faster than README.md says.
 
-import crowds { Field, Hierarchy, Method }
+import crowds { Field, Hierarchy, Limit, Method }
 import random
 
 type Kind = range | average | ancestor
@@ -53,4 +53,22 @@ test "nor do the moves stall, when one group starts with nearly twice the minimu
 // A row at a time, this would take thousands of moves.
 test "spare rows spread through many large groups in good time" {
   expect released_count([:average], 62_999, 3000) == 62_999
+}
+
+// The rows with flu have to reach past each other, to find as many again without it.
+test "a limit doesn't stall, even if the top fifth of the rows all have one illness" {
+  (min_size, method) = each((3, Method.range), (4, Method.average), (500, Method.average))
+  rows: List<List<Text>> = List.filled_by(8000, at => ["{at}", if at < 6400 { "" } else { "flu" }])
+  limits = [Limit { column: "illness", percent: 50 }]
+  blended = crowds.blend_with_limits(
+    ["pay", "illness"],
+    rows,
+    [Field { column: "pay", method }],
+    min_size,
+    limits,
+  ).blended
+
+  // Pairing each with the row that's a fifth of the span below it loses 0.08 or 0.048.
+  expect blended.rows.size == 8000
+  expect blended.distortions[0] < if method is :range { 0.085 } else { 0.06 }
 }
