@@ -15,16 +15,18 @@ import ./core/column { Column }
 import ./core/exchange { group_loss, loses_less }
 import ./core/field { can_blend, covers_row, is_chosen, is_valid_table, read_columns }
 import ./core/gather { gather }
-import ./core/groups { is_grouped, is_well_sized, keep_within, times_grouped }
+import ./core/groups {
+  are_disjoint, have_same_rows, is_grouped, is_well_sized, keep_within, times_grouped,
+}
 import ./core/hierarchy
 import ./core/improve { add_distinct_neighbors, improve, neighboring_pairs }
-import ./core/limit { read_limits }
-import ./core/mend { mend }
+import ./core/limit { are_valid_limits, read_limits }
+import ./core/mend { can_mend, mend }
 import ./core/problem
 import ./core/regroup { regroup }
-import ./core/release { is_rising, release }
+import ./core/release { Release, is_rising, release }
 import ./core/rules { Rules }
-import ./core/sensitive { keeps_limits }
+import ./core/sensitive { Sensitive, are_kept, keeps_limits }
 import ./core/withhold { cohorts_within_limits }
 
 pub type Field = field.Field
@@ -116,6 +118,63 @@ pub fn blend_with_limits(
   min_size: Int,
   limits: [Limit],
 ) -> Limited fails Problem | LimitProblem uses nothing {
+  // A limit that can't be met is never a failure.
+  spec is_valid = min_size >= 1 and is_valid_table(header, rows, fields)
+  claim succeeds == (is_valid and are_valid_limits(header, fields, limits))
+  claim if is_valid and fails { fails LimitProblem }
+  claim if not is_valid { fails Problem }
+
+  // No crowd gives away a secret.
+  claim if succeeds {
+    every limit in limits {
+      is_kept_by_crowds(limit, result.blended.rows, header, fields)
+    }
+  }
+
+  // What `blend` promises of the released rows still holds.
+  claim if succeeds {
+    every row in result.blended.rows {
+      result.blended.rows.count(other => look_alike(row, other, header, fields)) >= min_size
+    }
+  }
+
+  claim if succeeds {
+    result.blended.sources.size == result.blended.rows.size
+      and every at, source in result.blended.sources {
+        source < rows.size
+          and covers_row(result.blended.rows[at], rows[source], header, fields)
+          and keeps_other_fields(rows[source], result.blended.rows[at], header, fields)
+      }
+  }
+
+  claim if succeeds {
+    is_rising(result.blended.sources)
+      and is_rising(result.blended.withheld)
+      and (every row in result.blended.withheld { row < rows.size })
+      and every row in 0..rows.size {
+        result.blended.sources.has(row) != result.blended.withheld.has(row)
+      }
+  }
+
+  // A withheld row is either one that `blend` would withhold, or is listed as withheld for a limit.
+  claim if succeeds {
+    every at, row in rows {
+      if rows.count(other => can_blend(row, other, header, fields)) < min_size {
+        result.blended.withheld.has(at) and not result.withheld_for_limits.has(at)
+      } else {
+        result.blended.withheld.has(at) == result.withheld_for_limits.has(at)
+      }
+    }
+  }
+
+  claim if succeeds {
+    is_rising(result.withheld_for_limits)
+      and every row in result.withheld_for_limits { row < rows.size }
+  }
+
+  claim if succeeds and limits.is_empty() { result.withheld_for_limits.is_empty() }
+  claim terminates
+
   if min_size < 1 { fail Problem.min_size_below_one }
   columns = read_columns(header, rows, fields)
   sensitives = read_limits(header, rows, fields, limits)
@@ -126,30 +185,47 @@ pub fn blend_with_limits(
   proof kin_are_counted(kin, columns, header, rows, fields)
 
   // A cohort's rows can all be blended with each other, so any group made from one can be.
-  proof kin_are_families(cohorts, kin, chosen)
+  proof kin_are_families(viable, kin, chosen)
+  proof survivors_keep_within(cohorts, viable, sensitives, min_size)
+  proof parts_are_families(cohorts, viable, chosen)
 
   kept = cohorts.flat_map(cohort => cohort)
   axes = chosen.map(column => Axis.of(column, kept))
   proof families_can_mix(cohorts, chosen, axes)
   values = row_values(rows.size, chosen)
-  divisions = cohorts.map(cohort => divide(cohort, values, axes, min_size))
-  var groups = divisions.flat_map(division => division), released = release(rows, columns, groups)
+  divisions = form_groups(cohorts, values, axes, min_size)
+  var groups = divisions.flat_map(division => division)
+  proof parts_are_families(groups, cohorts, chosen)
+  var released = release(rows, columns, groups)
 
   // It's the crowds that have to keep the limits, and several groups may make one crowd.
   if not limits.is_empty()
       and not released.crowds(columns).all(crowd => keeps_limits(crowd, sensitives)) {
-    rules = Rules { min_size, limits: sensitives, values }
-    groups = divisions.flat_map(division => mend(division, axes, rules))
+    groups = mend_groups(divisions, proof_only(cohorts), values, axes, min_size, sensitives)
+    proof parts_are_families(groups, cohorts, chosen)
     released = release(rows, columns, groups)
+    proof groups_make_crowds(released, groups, columns, sensitives, rows.size)
   }
 
-  proof parts_are_families(groups, cohorts, chosen)
   proof families_can_mix(groups, chosen, axes)
   proof agreeing_rows_look_alike(released.rows, columns, header, fields)
   proof released_rows_cover(released, groups, columns, header, rows, fields)
+  proof crowds_keep_the_callers_limits(released, sensitives, limits, columns, header, rows, fields)
 
-  viable_kin = Set.of(viable.map(cohort => kin[cohort[0]]))
-  withheld_for_limits = released.withheld.filter(row => viable_kin.has(kin[row]))
+  viable_rows = Set.of(viable.flat_map(cohort => cohort))
+  withheld_for_limits = released.withheld.filter(row => viable_rows.has(row))
+  proof some_of_rising_rows_rise(released.withheld, viable_rows)
+  prove every row in 0..rows.size { viable_rows.has(row) == is_grouped(row, viable) }
+  prove every row in 0..rows.size { is_grouped(row, viable) or released.withheld.has(row) }
+  prove every row in 0..rows.size {
+    withheld_for_limits.has(row) == (released.withheld.has(row) and is_grouped(row, viable))
+  }
+
+  prove every at, row in rows {
+    is_grouped(at, viable)
+      == (rows.count(other => can_blend(row, other, header, fields)) >= min_size)
+  }
+
   blended = Blended {
     rows: released.rows,
     sources: released.sources,
@@ -158,6 +234,69 @@ pub fn blend_with_limits(
   }
 
   Limited { blended, withheld_for_limits }
+}
+
+// Returns the groups that each cohort has without limits.
+fn form_groups(
+  cohorts: [List<Size>],
+  values: [Values],
+  axes: [Axis],
+  min_size: Int,
+) -> List<List<List<Size>>> {
+  proved require min_size >= 1
+  proved require every cohort in cohorts {
+    cohort.size >= min_size and can_mix(cohort, axes) and every row in cohort { row < values.size }
+  }
+
+  claim never panics except [group_loss]
+  claim are_groups_of(result.flat_map(division => division), cohorts, min_size)
+  claim result.size == cohorts.size and every at, cohort in cohorts {
+    is_division(result[at], cohort, values, axes, min_size)
+      and every group in result[at] { group.size >= min_size }
+  }
+
+  var divisions = List<List<List<Size>>>()
+  for at, cohort in cohorts {
+    invariant are_groups_of(divisions.flat_map(division => division), cohorts[..at], min_size)
+
+    divisions.push(divide(cohort, values, axes, min_size))
+  }
+
+  divisions
+}
+
+fn mend_groups(
+  divisions: [List<List<Size>>],
+  cohorts: ProofOnly<[List<Size>]>,
+  values: [Values],
+  axes: [Axis],
+  min_size: Int,
+  limits: [Sensitive],
+) -> List<List<Size>> {
+  proved require min_size >= 1 and not limits.is_empty()
+  proved require every limit in limits { limit.secrets.size == values.size }
+  proved require divisions.size == cohorts.size and every at, cohort in cohorts {
+    min_size <= cohort.size <= Size.max_items()
+      and can_mix(cohort, axes)
+      and are_kept(limits, cohort)
+      and (every group in divisions[at] { group.size >= min_size })
+      and every row: Size { times_grouped(row, divisions[at]) == cohort.count_of(row) }
+  }
+
+  claim never panics except [group_loss]
+  claim are_groups_of(result, cohorts, min_size)
+  claim every group in result { are_kept(limits, group) }
+
+  var groups = List<List<Size>>()
+  for at, division in divisions {
+    invariant are_groups_of(groups, cohorts[..at], min_size)
+
+    rules = Rules { min_size, limits, values }
+    proof a_division_can_be_mended(division, cohorts[at], axes, rules)
+    groups.append(mend(division, axes, rules))
+  }
+
+  groups
 }
 
 // Divides one cohort into groups.
@@ -215,6 +354,12 @@ spec fn is_division(
     }
 }
 
+spec fn are_groups_of(groups: [List<Size>], cohorts: [List<Size>], min_size: Int) -> Bool {
+  have_same_rows(groups, cohorts)
+    and keep_within(groups, cohorts)
+    and every group in groups { group.size >= min_size }
+}
+
 spec fn is_no_worse(now: [List<Size>], before: [List<Size>], axes: [Axis]) -> Bool {
   now == before or loses_less(now, before, axes)
 }
@@ -225,6 +370,27 @@ spec fn look_alike(a: [Text], b: [Text], header: [Text], fields: [Field]) -> Boo
     if is_chosen(name, fields) { a.get(at) == b.get(at) }
   }
 }
+
+// Whether each value that a limit applies to is in no more than its share of any crowd's rows.
+spec fn is_kept_by_crowds(
+  limit: Limit,
+  rows: [List<Text>],
+  header: [Text],
+  fields: [Field],
+) -> Bool {
+  every at, name in header {
+    every row in rows {
+      if name == limit.column and limit.applies_to(cell_of(row, at)) {
+        100 * rows.count(
+          other => look_alike(row, other, header, fields)
+            and cell_of(other, at).trim() == cell_of(row, at).trim()
+        ) <= limit.percent * rows.count(other => look_alike(row, other, header, fields))
+      }
+    }
+  }
+}
+
+spec fn cell_of(row: [Text], at: Int) -> Str { row.get(at) else "" }
 
 spec fn keeps_other_fields(
   original: [Text],

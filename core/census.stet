@@ -1,60 +1,95 @@
-// Counts the secrets in a group that's changing.
+// Counts the secrets in a group that's growing.
 
-import ./sensitive { Secret, Sensitive }
+import ./sensitive { Secret, Sensitive, are_kept, are_known }
 
 // `counts` has an item for each limit.
-pub type Census { limits: [Sensitive], pub readonly size: Size, counts: List<Map<Secret, Size>> }
+pub type Census {
+  pub readonly limits: [Sensitive],
+  pub readonly rows: List<Size>,
+  counts: List<Map<Secret, Size>>,
+}
+  claim @counts.size == @limits.size and are_known(@rows, @limits)
+  claim every at, limit in @limits { limit.are_counts(@counts[at], @rows) }
 
 // A secret that too many rows have, and the index of its limit.
 pub data Excess { limit: Size, secret: Secret }
 
 pub fn Census.of(rows: [Size], limits: [Sensitive]) -> Census {
-  Census { limits, size: rows.size, counts: limits.map(limit => limit.counts(rows)) }
+  proved require are_known(rows, limits)
+  claim never panics
+  claim result.rows == rows and identical(result.limits, limits)
+
+  Census { limits, rows, counts: limits.map(limit => limit.counts(rows)) }
 }
 
 pub fn Census.add(edit self, row: Size) {
-  @size += 1
+  proved require are_known([row], @limits)
+  claim never panics
+  claim @rows == old @rows + [row] and identical(@limits, old @limits)
+
+  @rows.push(row)
   for at, limit in @limits {
+    invariant @counts.size == @limits.size
+    invariant every other, counted in @limits {
+      counted.are_counts(@counts[other], if other < at { @rows } else { old @rows })
+    }
+
     if limit.secrets[row] is some(secret) { @counts[at].get_or_insert(secret, 0) += 1 }
   }
 }
 
-pub fn Census.remove(edit self, row: Size) {
-  @size -= 1
-  for at, limit in @limits {
-    if limit.secrets[row] is some(secret) { @counts[at][secret] -= 1 }
-  }
+pub fn Census.add_all(edit self, rows: [Size]) {
+  proved require are_known(rows, @limits)
+  claim never panics
+  claim @rows == old @rows + rows and identical(@limits, old @limits)
+
+  for row in rows { @add(row) }
 }
 
 // Whether rows that keep the limits still would with this one added.
 pub fn Census.has_room_for(self, row: Size) -> Bool {
+  proved require are_known([row], @limits)
+  claim never panics
+
   for at, limit in @limits {
     secret = limit.secrets[row] else continue
-    if @count(at, secret) >= limit.cap(@size + 1) { return false }
+    if @count(at, secret) >= limit.cap(@rows.size + 1) { return false }
   }
 
   true
 }
 
-// Whether they would without this one.
-pub fn Census.can_spare(self, row: Size) -> Bool {
+// Whether they would without this one, and those that have `gone` already.
+pub fn Census.can_spare(self, row: Size, gone: Census) -> Bool {
+  proved require are_known([row], @limits) and identical(gone.limits, @limits)
+  proved require gone.rows.size < @rows.size
+  claim never panics
+
   for at, limit in @limits {
-    cap = limit.cap(@size - 1)
-    if @counts[at].any((secret, count) => count - Int(limit.secrets[row] == secret) > cap) {
-      return false
+    cap = limit.cap(@rows.size - gone.rows.size - 1)
+    for secret, count in @counts[at] {
+      if count > cap and count - gone.count(at, secret) - Int(limit.secrets[row] == secret) > cap {
+        return false
+      }
     }
   }
 
   true
 }
 
-fn Census.count(self, limit: Size, secret: Secret) -> Size { @counts[limit].get(secret) else 0 }
+fn Census.count(self, limit: Size, secret: Secret) -> Size {
+  proved require limit < @limits.size
 
-// Returns none if the rows keep the limits.
+  @counts[limit].get(secret) else 0
+}
+
 pub fn Census.excess(self) -> Excess? {
+  claim (result is none) == are_kept(@limits, @rows)
+  claim if result is some(excess) { excess.limit < @limits.size }
+
   for at, limit in @limits {
     for secret, count in @counts[at] {
-      if count > limit.cap(@size) { return Excess { limit: at, secret } }
+      if count > limit.cap(@rows.size) { return Excess { limit: at, secret } }
     }
   }
 
@@ -63,5 +98,7 @@ pub fn Census.excess(self) -> Excess? {
 
 // Whether these rows keep the limit on the secret that's in excess elsewhere.
 pub fn Census.dilutes(self, excess: Excess) -> Bool {
-  @count(excess.limit, excess.secret) <= @limits[excess.limit].cap(@size)
+  proved require excess.limit < @limits.size
+
+  @count(excess.limit, excess.secret) <= @limits[excess.limit].cap(@rows.size)
 }

@@ -1,6 +1,6 @@
 import random
 import ./samples {
-  can_divide, first_rows, in_order, is_allowed, limit_of, numbers_axis, random_limit, values_of,
+  has_division, first_rows, in_order, is_allowed, limit_of, numbers_axis, random_limit, values_of,
 }
 
 fn divided(numbers: [Int], limits: [Sensitive], min_size: Size) -> List<List<Size>> {
@@ -41,7 +41,7 @@ test "every row ends in one allowed part, and with one limit no mixed part could
     for part in parts {
       expect is_allowed(part, limits, min_size)
       if limit_count == 1 and part.size < 14 and part.any(row => numbers[row] != numbers[part[0]]) {
-        expect not can_divide(part, limits, min_size)
+        expect not has_division(part, limits, min_size)
       }
     }
   }

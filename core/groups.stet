@@ -1,5 +1,13 @@
 // Terms for claims about groups, each of which is a list of row indexes.
 
+// Returns the rows in order of the numbers beside them. Those that tie keep their order.
+pub fn ranked(rows: [(F64, Size)]) -> List<Size> {
+  claim never panics
+  claim is_permutation(result, rows.map(((_, row)) => row))
+
+  rows.sorted_by(((rank, _)) => rank).map(((_, row)) => row)
+}
+
 pub spec fn is_grouped(row: Int, groups: [List<Size>]) -> Bool {
   any group in groups { group.has(row) }
 }
@@ -30,6 +38,14 @@ pub spec fn is_reshuffle(now: [List<Size>], before: [List<Size>]) -> Bool {
   now.size == before.size
     and (every at in 0..now.size { now[at].size == before[at].size })
     and have_same_rows(now, before)
+}
+
+pub proof fn joining_keeps_seats(groups: [List<Size>]) {
+  claim every row: Size {
+    groups.flat_map(group => group).count_of(row) == times_grouped(row, groups)
+  }
+
+  if not groups.is_empty() { joining_keeps_seats(groups[..groups.size - 1]) }
 }
 
 pub proof fn has_one_seat(groups: [List<Size>], index: Int, at: Int) {

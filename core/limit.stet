@@ -18,6 +18,37 @@ pub spec fn are_valid_limits(header: [Text], fields: [Field], limits: [Limit]) -
   }
 }
 
+pub spec fn Limit.applies_to(self, cell: Str) -> Bool {
+  cell.trim() != "" and every value in @harmless { value.trim() != cell.trim() }
+}
+
+// Whether a row has a secret exactly if the limit applies to its cell in the column `at`, and two
+// rows have the same secret exactly if those cells are the same.
+pub spec fn is_read_as(limit: Limit, sensitive: Sensitive, rows: [List<Text>], at: Int) -> Bool {
+  sensitive.percent == limit.percent
+    and sensitive.secrets.size == rows.size
+    and (every row in rows { 0 <= at < row.size })
+    and every a, row in rows {
+      (sensitive.secrets[a] is not none) == limit.applies_to(row[at]) and every b, other in rows {
+        sensitive.secrets[a] is none
+          or (sensitive.secrets[a] == sensitive.secrets[b]) == (row[at].trim() == other[at].trim())
+      }
+    }
+}
+
+pub spec fn hold_limits(
+  sensitives: [Sensitive],
+  header: [Text],
+  rows: [List<Text>],
+  limits: [Limit],
+) -> Bool {
+  sensitives.size == limits.size and every index, limit in limits {
+    sensitives[index].secrets.size == rows.size and every at, name in header {
+      if name == limit.column { is_read_as(limit, sensitives[index], rows, at) }
+    }
+  }
+}
+
 // Returns an item for each limit.
 pub fn read_limits(
   header: [Text],
@@ -27,28 +58,49 @@ pub fn read_limits(
 ) -> List<Sensitive> fails LimitProblem {
   proved require every row in rows { row.size == header.size }
   claim succeeds == are_valid_limits(header, fields, limits)
+  claim if succeeds { hold_limits(result, header, rows, limits) }
 
   var sensitives = List<Sensitive>()
-  for limit in limits {
+  for index, limit in limits {
+    invariant hold_limits(sensitives, header, rows, limits[..index])
+
     name = limit.column
     percent = Percent.of(limit.percent) else fail :percent_out_of_range(name)
     at = header.find(name) else fail :column_not_in_header(name)
     if header.count(other => other == name) > 1 { fail :column_in_header_twice(name) }
     if limits.count(other => other.column == name) > 1 { fail :column_limited_twice(name) }
     if fields.any(field => field.column == name) { fail :column_also_blended(name) }
-    secrets = read_secrets(rows.map(row => row[at][..]), limit.harmless)
-    sensitives.push(Sensitive { percent, secrets })
+    sensitive = Sensitive { percent, secrets: read_secrets(rows.map(row => row[at][..]), limit) }
+    prove is_read_as(limit, sensitive, rows, at)
+    prove every other, column in header { column != name or other == at }
+    sensitives.push(sensitive)
   }
 
   sensitives
 }
 
-fn read_secrets(cells: [Str], harmless: [Text]) -> List<Secret?> {
-  unlimited = Set.of(harmless.map(value => value.trim()))
+// A value's secret is the first row that has it.
+fn read_secrets(cells: [Str], limit: Limit) -> List<Secret?> {
+  claim result.size == cells.size
+  claim every a, cell in cells { (result[a] is not none) == limit.applies_to(cell) }
+  claim every a, cell in cells {
+    every b, other in cells {
+      result[a] is none or (result[a] == result[b]) == (cell.trim() == other.trim())
+    }
+  }
+
+  harmless = Set.of(limit.harmless.map(value => value.trim()))
   var first_rows = Map<Str, Secret>(), secrets = List<Secret?>()
   for row, cell in cells {
+    invariant secrets.size == row
+    invariant every value, first in first_rows { first < row and cells[first].trim() == value }
+    invariant every done, secret in secrets {
+      (secret is not none) == limit.applies_to(cells[done])
+        and (secret is none or secret == first_rows.get(cells[done].trim()))
+    }
+
     value = cell.trim()
-    if value.is_empty() or unlimited.has(value) {
+    if value.is_empty() or harmless.has(value) {
       secrets.push(none)
     } else {
       secrets.push(first_rows.get_or_insert(value, row))

@@ -2,31 +2,69 @@
 // until it does, and then divided again.
 
 import ./alike { Values }
-import ./axis { Axis }
+import ./axis { Axis, can_mix, can_mix_groups }
 import ./census { Census, Excess }
-import ./division { divide_fully }
+import ./division { can_divide, divide_fully }
+import ./exchange { group_loss }
+import ./groups { have_same_rows, is_grouped, joining_keeps_seats, times_grouped }
 import ./improve { neighboring_pairs }
 import ./pool { Pool }
 import ./regroup { regroup }
 import ./rules { Rules }
-import ./sensitive { Sensitive, keeps_limits }
+import ./sensitive { Sensitive, are_kept, are_known, keeps_limits, order_keeps_limits }
+import ./transfer { parts_can_mix }
 
-// The cohort as a whole has to keep the limits.
 pub fn mend(groups: [List<Size>], axes: [Axis], rules: Rules) -> List<List<Size>> {
+  proved require rules.are_valid() and not rules.limits.is_empty()
+  proved require can_mend(groups, axes, rules)
+  claim never panics except [group_loss]
+  claim have_same_rows(result, groups) and every group in result { rules.are_kept_by(group) }
+
   // Groups of equal rows may keep the limits together, and then they needn't lose anything.
   crowds = join_equals(groups, rules)
   if crowds.all(crowd => keeps_limits(crowd, rules.limits)) { return crowds }
 
-  merged = merge_until_kept(crowds, axes, rules.limits)
-  var mended = join_equals(merged.flat_map(group => divide_fully(group, axes, rules)), rules)
+  proof same_rows_keep_limits(crowds, groups, rules.limits)
+  proof parts_can_mix(crowds, groups, axes)
+  merged = merge_until_kept(crowds, axes, rules)
+  proof parts_can_mix(merged, groups, axes)
+  var mended = join_equals(divide_all(merged, axes, rules), rules)
+  proof parts_can_mix(mended, groups, axes)
   regroup(edit mended, neighboring_pairs(mended, axes), axes, rules)
   mended
 }
 
+// Whether the groups are large enough, and make up a cohort that keeps the limits as a whole.
+pub spec fn can_mend(groups: [List<Size>], axes: [Axis], rules: Rules) -> Bool {
+  are_of_one_cohort(groups, axes, rules) and are_kept(rules.limits, groups.flat_map(group => group))
+}
+
+spec fn are_of_one_cohort(groups: [List<Size>], axes: [Axis], rules: Rules) -> Bool {
+  can_mix_groups(groups, axes)
+    and (every group in groups { group.size >= rules.min_size })
+    and every row: Size {
+      if is_grouped(row, groups) { row < rules.values.size }
+    }
+}
+
 // Makes one group of any whose rows all have the same values.
 fn join_equals(groups: [List<Size>], rules: Rules) -> List<List<Size>> {
+  proved require every group in groups {
+    group.size >= rules.min_size >= 1 and every row in group { row < rules.values.size }
+  }
+
+  claim never panics
+  claim have_same_rows(result, groups)
+  claim every group in result { group.size >= rules.min_size }
+  claim if every group in groups { are_kept(rules.limits, group) } {
+    every group in result { are_kept(rules.limits, group) }
+  }
+
   var joined = List<List<Size>>(), places = Map<Values, Size>()
-  for group in groups {
+  for at, group in groups {
+    invariant have_same_rows(joined, groups[..at])
+    invariant every _, place in places { place < joined.size }
+
     place = if rules.is_mixed(group) {
       joined.size
     } else {
@@ -39,54 +77,147 @@ fn join_equals(groups: [List<Size>], rules: Rules) -> List<List<Size>> {
   joined
 }
 
+fn divide_all(groups: [List<Size>], axes: [Axis], rules: Rules) -> List<List<Size>> {
+  proved require every group in groups { can_divide(group, axes, rules) }
+  claim never panics
+  claim have_same_rows(result, groups) and every group in result { rules.are_kept_by(group) }
+
+  var parts = List<List<Size>>()
+  for group in groups { parts.append(divide_fully(group, axes, rules)) }
+  parts
+}
+
 // Each group that's over a limit takes in the nearest that isn't, and goes on until it keeps them.
-fn merge_until_kept(groups: [List<Size>], axes: [Axis], limits: [Sensitive]) -> List<List<Size>> {
-  centers = Pool.of(groups.map(group => Pool.of(group, axes).central_row()), axes)
-  var merged = copy groups, censuses = groups.map(group => Census.of(group, limits))
+fn merge_until_kept(groups: [List<Size>], axes: [Axis], rules: Rules) -> List<List<Size>> {
+  proved require rules.are_valid() and not groups.is_empty() and can_mend(groups, axes, rules)
+  claim never panics
+  claim have_same_rows(result, groups) and every group in result { rules.are_kept_by(group) }
 
-  // For each of the first groups, the index of the one that has its rows now.
-  var homes = List.filled_by(groups.size, at => Size(at))
+  proof parts_can_mix(groups, groups, axes)
+  central_rows = groups.map(group => Pool.of(group, axes).central_row())
+  prove every row in central_rows { is_grouped(row, groups) }
+  centers = Pool.of(central_rows, axes)
+  var merger = Merger.of(groups, rules.limits)
   for at in 0..groups.size {
-    if censuses[at].excess() is none { continue }
+    invariant merger.is_of(groups, rules) and merger.are_kept_before(at)
+
+    if merger.groups[at].excess() is none { continue }
     distances = centers.distances_from_position(at)
-    while censuses[at].excess() is some(excess) {
-      other = nearest_help(at, excess, distances, homes, censuses)
+    while merger.groups[at].excess() is some(excess) {
+      decreases merger.group_count()
 
-      // One group can grow very large, so it's the smaller one's rows that move.
-      if merged[other].size > merged[at].size {
-        merged.swap(at, other)
-        censuses.swap(at, other)
-      }
+      invariant merger.is_of(groups, rules) and merger.are_kept_before(at)
 
-      for row in replace(edit merged[other], []) {
-        merged[at].push(row)
-        censuses[at].add(row)
-      }
-
-      censuses[other] = Census.of([], limits)
-      for edit home in homes {
-        if home == other { home = at }
-      }
+      proof a_lone_group_keeps_limits(merger, at, groups, rules)
+      other = merger.nearest_help(at, excess, distances)
+      merger.merge(at, other)
     }
   }
 
-  merged.filter(group => not group.is_empty())
+  merged = merger.groups.map(group => group.rows)
+  proof empty_groups_have_no_seats(merged)
+  merged.filter(rows => not rows.is_empty())
 }
 
-fn nearest_help(
-  group: Size,
-  excess: Excess,
-  distances: [F64],
-  homes: [Size],
-  censuses: [Census],
-) -> Size {
-  var nearest = homes.first_where(home => home != group) else panic("the cohort keeps the limits")
-  var least = F64.infinity()
-  for at, home in homes {
-    if distances[at] < least and censuses[home].dilutes(excess) {
+// Both lists have an item for each of the first groups. One that's been taken in is empty, and its
+// home is the index of the group that has its rows now.
+data Merger { limits: [Sensitive], groups: List<Census>, homes: List<Size> }
+
+fn Merger.of(groups: [List<Size>], limits: [Sensitive]) -> Merger {
+  proved require every group in groups { not group.is_empty() and are_known(group, limits) }
+  claim result.is_valid() and identical(result.limits, limits) and result.rows() == groups
+
+  Merger {
+    limits,
+    groups: groups.map(group => Census.of(group, limits)),
+    homes: List.filled_by(groups.size, at => Size(at)),
+  }
+}
+
+// Finds the nearest other group that keeps the limit which this one is over. There's always one,
+// since the cohort keeps it.
+fn Merger.nearest_help(self, group: Size, excess: Excess, distances: [F64]) -> Size {
+  proved require @is_valid() and distances.size == @homes.size and excess.limit < @limits.size
+  proved require any home in @homes { home != group }
+  claim never panics
+  claim result != group and @homes.has(result)
+
+  var nearest = @homes.first_where(home => home != group) else never, least = F64.infinity()
+  for at, home in @homes {
+    if distances[at] < least and home != group and @groups[home].dilutes(excess) {
       (nearest, least) = (home, distances[at])
     }
   }
 
   nearest
+}
+
+fn Merger.merge(edit self, into: Size, from: Size) {
+  proved require @is_valid() and into != from and into < @groups.size and @homes.has(from)
+  proved require not @groups[into].rows.is_empty()
+  claim never panics
+  claim @is_valid() and identical(@limits, old @limits) and @groups.size == old @groups.size
+  claim have_same_rows(@rows(), (old self).rows()) and @group_count() < (old self).group_count()
+  claim @groups[from].rows.is_empty() and @groups[into].rows.size >= (old @groups)[into].rows.size
+  claim every at, group in @groups {
+    at == into or at == from or group.rows == (old @groups)[at].rows
+  }
+
+  // One group can grow very large, so it's the smaller one's rows that move.
+  var smaller = replace(edit @groups[from], Census.of([], @limits))
+  if smaller.rows.size > @groups[into].rows.size { swap(edit smaller, edit @groups[into]) }
+  @groups[into].add_all(smaller.rows)
+  @homes = @homes.map(home => if home == from { into } else { home })
+}
+
+spec fn Merger.rows(self) -> [List<Size>] { @groups.map(group => group.rows) }
+
+spec fn Merger.group_count(self) -> Int { @groups.count(group => not group.rows.is_empty()) }
+
+spec fn Merger.is_valid(self) -> Bool {
+  @homes.size == @groups.size
+    and (every group in @groups { identical(group.limits, @limits) })
+    and (every home in @homes { home < @groups.size and not @groups[home].rows.is_empty() })
+    and every at, group in @groups { group.rows.is_empty() or @homes[at] == at }
+}
+
+spec fn Merger.is_of(self, groups: [List<Size>], rules: Rules) -> Bool {
+  @is_valid()
+    and identical(@limits, rules.limits)
+    and @groups.size == groups.size
+    and have_same_rows(@rows(), groups)
+    and every group in @groups { group.rows.is_empty() or group.rows.size >= rules.min_size }
+}
+
+spec fn Merger.are_kept_before(self, end: Int) -> Bool {
+  every at, group in @groups { at >= end or are_kept(@limits, group.rows) }
+}
+
+proof fn a_lone_group_keeps_limits(merger: Merger, at: Size, groups: [List<Size>], rules: Rules) {
+  require merger.is_of(groups, rules), at < groups.size
+  require are_kept(rules.limits, groups.flat_map(group => group))
+  claim are_kept(rules.limits, merger.groups[at].rows) or any home in merger.homes { home != at }
+
+  if every home in merger.homes { home == at } {
+    prove every other, rows in merger.rows() { other == at or rows.is_empty() }
+    prove every row: Size {
+      times_grouped(row, merger.rows()) == merger.groups[at].rows.count_of(row)
+    }
+
+    joining_keeps_seats(groups)
+    order_keeps_limits(rules.limits, groups.flat_map(group => group), merger.groups[at].rows)
+  }
+}
+
+proof fn same_rows_keep_limits(now: [List<Size>], before: [List<Size>], limits: [Sensitive]) {
+  require have_same_rows(now, before), are_kept(limits, before.flat_map(group => group))
+  claim are_kept(limits, now.flat_map(group => group))
+
+  joining_keeps_seats(before)
+  joining_keeps_seats(now)
+  order_keeps_limits(limits, before.flat_map(group => group), now.flat_map(group => group))
+}
+
+proof fn empty_groups_have_no_seats(groups: [List<Size>]) {
+  claim have_same_rows(groups.filter(group => not group.is_empty()), groups)
 }

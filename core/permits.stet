@@ -3,7 +3,7 @@
 
 import ./axis { higher }
 import ./census { Census }
-import ./sensitive { Secret, Sensitive }
+import ./sensitive { Secret, Sensitive, are_known }
 
 // A member's secret under one limit, and whether the other group has all it may of that secret.
 data Badge { secret: Secret?, is_barred: Bool }
@@ -11,13 +11,27 @@ data Badge { secret: Secret?, is_barred: Bool }
 // For each limit, the badges of each group's members. It's out of date once either group changes.
 pub type Permits { badges: List<(List<Badge>, List<Badge>)> }
 
+pub spec fn Permits.have_sizes(self, ours: Int, theirs: Int) -> Bool {
+  every pair in @badges { pair.0.size == ours and pair.1.size == theirs }
+}
+
+pub spec fn Permits.have_members(self, member: Size, partner: Size) -> Bool {
+  every pair in @badges { member < pair.0.size and partner < pair.1.size }
+}
+
 pub fn Permits.of(ours: [Size], theirs: [Size], limits: [Sensitive]) -> Permits {
+  proved require are_known(ours, limits) and are_known(theirs, limits)
+  claim never panics
+  claim result.have_sizes(ours.size, theirs.size)
+
   Permits {
     badges: limits.map(limit => (badges(ours, theirs, limit), badges(theirs, ours, limit))),
   }
 }
 
 fn badges(members: [Size], others: [Size], limit: Sensitive) -> List<Badge> {
+  proved require limit.has_rows(members) and limit.has_rows(others)
+
   (counts, cap) = (limit.counts(others), limit.cap(others.size))
   members.map(row => Badge {
     secret: limit.secrets[row],
@@ -28,6 +42,9 @@ fn badges(members: [Size], others: [Size], limit: Sensitive) -> List<Badge> {
 // Whether one of our members may be exchanged for one of theirs. One that's barred can only take
 // the place of a row with the same secret.
 pub fn Permits.allow(self, member: Size, partner: Size) -> Bool {
+  proved require @have_members(member, partner)
+  claim never panics
+
   @badges.all(((ours, theirs)) => {
     (a, b) = (ours[member], theirs[partner])
     a.secret == b.secret or not (a.is_barred or b.is_barred)
@@ -37,6 +54,10 @@ pub fn Permits.allow(self, member: Size, partner: Size) -> Bool {
 // Takes the prospects of both groups' members. For each of ours, it returns a gain that no exchange
 // which is allowed exceeds.
 pub fn Permits.ceilings(self, our_prospects: [F64], their_prospects: [F64]) -> List<F64> {
+  proved require @have_sizes(our_prospects.size, their_prospects.size)
+  claim never panics
+  claim result.size == our_prospects.size
+
   var ceilings = List.filled(our_prospects.size, F64.infinity())
   for (ours, theirs) in @badges {
     var best_unbarred = -F64.infinity(), best_with = Map<Secret, F64>()
@@ -71,12 +92,21 @@ pub fn permitted_moves(
   to: [Size],
   limits: [Sensitive],
 ) -> List<Size> {
-  var staying = Census.of(from, limits), joined = Census.of(to, limits), leaving = List<Size>()
+  proved require most < from.size and every member in order { member < from.size }
+  proved require are_known(from, limits) and are_known(to, limits)
+  claim never panics
+  claim result.size <= most and every member in result { member < from.size }
+
+  whole = Census.of(from, limits)
+  var gone = Census.of([], limits), joined = Census.of(to, limits), leaving = List<Size>()
   for member in order {
+    invariant gone.rows.size == leaving.size and leaving.size <= most
+    invariant identical(gone.limits, limits) and identical(joined.limits, limits)
+
     if leaving.size == most { break }
     row = from[member]
-    if not (joined.has_room_for(row) and staying.can_spare(row)) { continue }
-    staying.remove(row)
+    if not (joined.has_room_for(row) and whole.can_spare(row, gone)) { continue }
+    gone.add(row)
     joined.add(row)
     leaving.push(member)
   }

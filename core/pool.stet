@@ -5,6 +5,7 @@
 
 import math
 import ./axis { Axis, Tree, can_mix }
+import ./groups { ranked }
 import ./hierarchy { Category }
 
 // A row's *position* is its index in `rows` and in each strip. Positions change as rows are
@@ -92,6 +93,8 @@ pub fn Pool.most_remote(self) -> Size {
 // Returns each row's distance from the one at `position`.
 pub fn Pool.distances_from_position(self, position: Size) -> List<F64> {
   proved require position < @rows.size
+  claim never panics
+  claim result.size == @rows.size
 
   @distances_from(:row(position))
 }
@@ -99,9 +102,11 @@ pub fn Pool.distances_from_position(self, position: Size) -> List<F64> {
 // Returns all the rows, in order of their distance from the most remote.
 pub fn Pool.rows_from_most_remote(self) -> List<Size> {
   proved require not @rows.is_empty()
+  claim never panics
+  claim is_permutation(result, @rows)
 
   distances = @distances_from_position(@most_remote())
-  List.filled_by(@rows.size, at => Size(at)).sorted_by(at => distances[at]).map(at => @rows[at])
+  ranked(List.filled_by(@rows.size, at => (distances[at], @rows[at])))
 }
 
 // Returns the row that's nearest to the pool's center.

@@ -8,7 +8,7 @@ import ./groups { have_same_rows }
 import ./improve { are_described, are_pairs, has_rows, improve_pair, sides_can_meet }
 import ./permits { Permits, permitted_moves }
 import ./rules { Rules }
-import ./transfer { Transfer, are_homes, can_transfer, try_swap, try_transfer }
+import ./transfer { Change, are_homes, can_transfer, try_transfer }
 
 // The lists have an item for each group. One that's been broken up is empty, so that the others
 // keep their indexes.
@@ -138,7 +138,7 @@ fn Search.break_up_groups(edit self) -> Bool {
     if not @may_break[group] or @groups[group].is_empty() { continue }
     @may_break[group] = false
     homes = @share_out(group) else continue
-    if @transfer(group, homes) { has_improved = true }
+    if @transfer(:moves(group, homes)) { has_improved = true }
   }
 
   has_improved
@@ -179,13 +179,16 @@ fn Search.exchange_within_limits(edit self, a: Size, b: Size) -> Bool {
   claim never panics except [group_loss]
   claim @follows(old self, result)
 
+  size = @groups[a].size
   var has_improved = false, first = 0
-  while @next_exchange(a, b, first) is some((member, partner)) {
+  while first < size and @next_exchange(a, b, first) is some((member, partner)) {
+    decreases size - first
+
+    invariant @follows(old self, has_improved)
+
     first = member + 1
     (ours, theirs) = (Seat { group: a, member }, Seat { group: b, member: partner })
-    done = try_swap(edit @groups, ours, theirs, @axes, @rules) else continue
-    @record(done)
-    has_improved = true
+    if @transfer(:exchange(ours, theirs)) { has_improved = true }
   }
 
   has_improved
@@ -194,7 +197,15 @@ fn Search.exchange_within_limits(edit self, a: Size, b: Size) -> Bool {
 // Finds the next member of group `a`, from `first` on, with an exchange that's allowed and would
 // gain. Returns it and its best partner in `b`.
 fn Search.next_exchange(self, a: Size, b: Size, first: Size) -> (Size, Size)? {
+  proved require a < @groups.size and b < @groups.size
+  claim never panics
+  claim if result is some((member, partner)) {
+    first <= member < @groups[a].size and partner < @groups[b].size
+  }
+
+  if @groups[a].is_empty() or @groups[b].is_empty() { return none }
   (ours, theirs) = (@sides[a], @sides[b])
+  proof sides_can_meet(ours, theirs, @groups, a, b, @axes)
   if not ours.is_within_reach(theirs) { return none }
 
   permits = Permits.of(@groups[a], @groups[b], @rules.limits)
@@ -226,7 +237,8 @@ fn Search.move_rows(edit self, from: Size, to: Size) -> Bool {
   if not @rules.limits.is_empty() {
     permitted = permitted_moves(order, spare, @groups[from], @groups[to], @rules.limits)
     moving = Set.of(permitted)
-    (order, most) = (permitted + order.filter(member => not moving.has(member)), permitted.size)
+    order.sort_by(member => not moving.has(member))
+    most = permitted.size
   }
 
   leaving = @sides[from].best_moves(@sides[to], order, most)
@@ -234,21 +246,15 @@ fn Search.move_rows(edit self, from: Size, to: Size) -> Bool {
 
   var homes = List.filled(@groups[from].size, from)
   for member in leaving { homes[member] = to }
-  @transfer(from, homes)
+  @transfer(:moves(from, homes))
 }
 
-fn Search.transfer(edit self, from: Size, homes: [Size]) -> Bool {
-  proved require are_homes(homes, from, @groups)
+fn Search.transfer(edit self, change: Change) -> Bool {
+  proved require change.is_for(@groups)
   claim never panics except [group_loss]
   claim @follows(old self, result)
 
-  done = try_transfer(edit @groups, from, homes, @axes, @rules) else return false
-  @record(done)
-  true
-}
-
-// Brings the rest of the search up to date with a change to the groups.
-fn Search.record(edit self, done: Transfer) {
+  done = try_transfer(edit @groups, change, @axes, @rules) else return false
   prove every group in @groups { can_mix(group, @axes) }
   for at, group in done.changed {
     invariant @sides.size == old @groups.size and @is_fresh.size == @sides.size
@@ -274,6 +280,8 @@ fn Search.record(edit self, done: Transfer) {
     @is_fresh.push(true)
     @may_break.push(true)
   }
+
+  true
 }
 
 // Adds a group that was split from `parent`. It's a neighbor of that, and of all its neighbors.

@@ -3,8 +3,8 @@ import ./division { divide_fully }
 import ./gather { gather }
 import ./improve { improve, neighboring_pairs }
 import ./samples {
-  Person, Town, axes_of, can_divide, first_rows, is_allowed, numbers_axis, random_limit, values_of,
-  without_limits,
+  Person, Town, axes_of, has_division, first_rows, is_allowed, numbers_axis, random_limit,
+  values_of, without_limits,
 }
 import ./sensitive { Sensitive }
 
@@ -123,7 +123,7 @@ test "with limits, none that keeps them is left between neighbors, and no group 
   for a, ours in search.groups {
     if ours.is_empty() { continue }
     expect is_allowed(ours, limits, min_size)
-    if limit_count == 1 and ours.size < 12 { expect not can_divide(ours, limits, min_size) }
+    if limit_count == 1 and ours.size < 12 { expect not has_division(ours, limits, min_size) }
     for b in search.neighbors[a] {
       if not search.groups[b].is_empty() { check_pair(ours, search.groups[b], axes, rules) }
     }

@@ -44,6 +44,8 @@ pub fn release(rows: [List<Text>], columns: [Column?], groups: [List<Size>]) -> 
     }
   }
 
+  claim result.keeps_together(groups, columns)
+
   // Averages are rounded by the rows that are released, and by no others.
   claim result.precisions.size == columns.size and every at, column in columns {
     if column is some(chosen) {
@@ -102,13 +104,71 @@ pub fn release(rows: [List<Text>], columns: [Column?], groups: [List<Size>]) -> 
 
 // Returns the sources of each set of released rows that are the same in every chosen column.
 pub fn Release.crowds(self, columns: [Column?]) -> List<List<Size>> {
-  chosen = List.filled_by(columns.size, at => Size(at)).filter(at => columns[at] is not none)
+  proved require @sources.size == @rows.size and every row in @rows { row.size == columns.size }
+  claim every row in @rows {
+    any crowd in result { crowd == @crowd_of(row, columns) }
+  }
+
+  claim every crowd in result {
+    every source in crowd { @sources.has(source) }
+  }
+
   var crowds = Map<List<Text>, List<Size>>()
   for at, row in @rows {
-    crowds.get_or_insert(chosen.map(column => row[column]), []).push(@sources[at])
+    invariant every _, crowd in crowds {
+      every source in crowd { @sources.has(source) }
+    }
+
+    invariant every other in @rows {
+      (crowds.get(chosen_cells(other, columns)) else []) == @crowd_before(at, other, columns)
+    }
+
+    invariant every done in @rows[..at] { crowds.has(chosen_cells(done, columns)) }
+
+    prove every other in @rows {
+      (chosen_cells(other, columns) == chosen_cells(row, columns)) == agree(other, row, columns)
+    }
+
+    crowds.get_or_insert(chosen_cells(row, columns), []).push(@sources[at])
   }
 
   crowds.values()
+}
+
+// The other cells are left blank.
+fn chosen_cells(row: [Text], columns: [Column?]) -> List<Text> {
+  proved require row.size == columns.size
+  claim never panics
+  claim result.size == row.size
+  claim every at, column in columns {
+    result[at] == if column is none { "" } else { row[at] }
+  }
+
+  List.filled_by(row.size, at => if columns[at] is none { "" } else { row[at] })
+}
+
+// The sources of the released rows that agree with this one.
+pub spec fn Release.crowd_of(self, row: [Text], columns: [Column?]) -> [Size] {
+  @crowd_before(@rows.size, row, columns)
+}
+
+pub spec fn Release.crowd_before(self, end: Int, row: [Text], columns: [Column?]) -> [Size] {
+  decreases end
+
+  if end <= 0 or end > @rows.size or end > @sources.size { return [] }
+  earlier = @crowd_before(end - 1, row, columns)
+  if agree(row, @rows[end - 1], columns) { earlier + [@sources[end - 1]] } else { earlier }
+}
+
+// Whether the rows of each group are released with the same values.
+pub spec fn Release.keeps_together(self, groups: [List<Size>], columns: [Column?]) -> Bool {
+  @sources.size == @rows.size and every group in groups {
+    every a, first in @sources {
+      every b, second in @sources {
+        if group.has(first) and group.has(second) { agree(@rows[a], @rows[b], columns) }
+      }
+    }
+  }
 }
 
 // Returns the index of each row's group.

@@ -1,19 +1,25 @@
 // What a group has to be like, apart from losing little.
 
 import ./alike { Values }
-import ./sensitive { Sensitive, keeps_limits }
+import ./sensitive { Sensitive, are_kept, are_known, keeps_limits }
 
 // `values` has an item for each row of the table.
 pub data Rules { min_size: Size, limits: [Sensitive], values: [Values] }
 
+pub spec fn Rules.are_valid(self) -> Bool {
+  @min_size >= 1 and every limit in @limits { limit.secrets.size == @values.size }
+}
+
 pub fn Rules.allow(self, group: [Size]) -> Bool {
+  proved require are_known(group, @limits)
+  claim never panics
+  claim result == @are_kept_by(group)
+
   group.size >= @min_size and keeps_limits(group, @limits)
 }
 
 pub spec fn Rules.are_kept_by(self, group: [Size]) -> Bool {
-  group.size >= @min_size
-    and (every row in group { row < @values.size })
-    and every limit in @limits { limit.is_kept_by(group) }
+  group.size >= @min_size and are_kept(@limits, group)
 }
 
 // Whether a group keeps the rules, and is only large enough to make two if there are limits.
@@ -23,5 +29,8 @@ pub spec fn Rules.fit(self, group: [Size]) -> Bool {
 
 // Whether some of these rows differ in a chosen column, by however little.
 pub fn Rules.is_mixed(self, group: [Size]) -> Bool {
+  proved require every row in group { row < @values.size }
+  claim never panics
+
   group.any(row => @values[row] != @values[group[0]])
 }

@@ -77,7 +77,7 @@ pub fn is_allowed(group: [Size], limits: [Sensitive], min_size: Int) -> Bool {
 }
 
 // Tries every way to put a small group's rows in two parts.
-pub fn can_divide(group: [Size], limits: [Sensitive], min_size: Int) -> Bool {
+pub fn has_division(group: [Size], limits: [Sensitive], min_size: Int) -> Bool {
   for way in 0..(1 << group.size) / 2 {
     var parts: List<List<Size>> = [[], []]
     for at, row in group { parts[(way >> at) & 1].push(row) }

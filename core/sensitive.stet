@@ -19,9 +19,13 @@ pub fn Sensitive.cap(self, size: Size) -> Size {
 // Returns how many of these rows have each secret.
 pub fn Sensitive.counts(self, rows: [Size]) -> Map<Secret, Size> {
   proved require @has_rows(rows)
+  claim never panics
+  claim @are_counts(result, rows)
 
   var counts = Map<Secret, Size>()
-  for row in rows {
+  for at, row in rows {
+    invariant @are_counts(counts, rows[..at])
+
     if @secrets[row] is some(secret) { counts.get_or_insert(secret, 0) += 1 }
   }
 
@@ -29,7 +33,9 @@ pub fn Sensitive.counts(self, rows: [Size]) -> Map<Secret, Size> {
 }
 
 pub fn keeps_limits(rows: [Size], limits: [Sensitive]) -> Bool {
-  proved require every limit in limits { limit.has_rows(rows) }
+  proved require are_known(rows, limits)
+  claim never panics
+  claim result == are_kept(limits, rows)
 
   limits.all(limit => limit.counts(rows).all((_, count) => count <= limit.cap(rows.size)))
 }
@@ -38,10 +44,50 @@ pub spec fn Sensitive.has_rows(self, rows: [Size]) -> Bool {
   every row in rows { row < @secrets.size }
 }
 
+pub spec fn are_known(rows: [Size], limits: [Sensitive]) -> Bool {
+  every limit in limits { limit.has_rows(rows) }
+}
+
+pub spec fn Sensitive.marks(self, row: Size, secret: Secret) -> Bool {
+  row < @secrets.size and @secrets[row] == secret
+}
+
 pub spec fn Sensitive.count(self, secret: Secret, rows: [Size]) -> Int {
-  rows.count(row => row < @secrets.size and @secrets[row] == secret)
+  claim 0 <= result <= rows.size
+
+  rows.count(row => @marks(row, secret))
+}
+
+pub spec fn Sensitive.are_counts(self, counts: Map<Secret, Size>, rows: [Size]) -> Bool {
+  every secret: Secret { (counts.get(secret) else 0) == @count(secret, rows) }
 }
 
 pub spec fn Sensitive.is_kept_by(self, rows: [Size]) -> Bool {
   @has_rows(rows) and every secret: Secret { 100 * @count(secret, rows) <= @percent * rows.size }
+}
+
+pub spec fn are_kept(limits: [Sensitive], rows: [Size]) -> Bool {
+  every limit in limits { limit.is_kept_by(rows) }
+}
+
+pub proof fn two_keep_together(limits: [Sensitive], a: [Size], b: [Size]) {
+  require are_kept(limits, a), are_kept(limits, b)
+  claim are_kept(limits, a + b)
+}
+
+pub proof fn all_keep_together(limits: [Sensitive], groups: [List<Size>]) {
+  require every group in groups { are_kept(limits, group) }
+  claim are_kept(limits, groups.flat_map(group => group))
+
+  if groups.last() is some(last) {
+    all_keep_together(limits, groups[..groups.size - 1])
+    two_keep_together(limits, groups[..groups.size - 1].flat_map(group => group), last)
+  }
+}
+
+pub proof fn order_keeps_limits(limits: [Sensitive], before: [Size], now: [Size]) {
+  require are_kept(limits, before), every row: Size { now.count_of(row) == before.count_of(row) }
+  claim are_kept(limits, now)
+
+  prove is_permutation(now, before)
 }

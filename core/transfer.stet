@@ -6,6 +6,7 @@ import ./exchange { Seat, group_loss, least_gain, loses_less, loss_of, total_los
 import ./gather { gather }
 import ./groups { have_same_rows, is_grouped, times_grouped }
 import ./rules { Rules }
+import ./sensitive { are_known }
 
 // What a transfer did to a list of groups.
 pub data Transfer {
@@ -25,68 +26,61 @@ pub spec fn Transfer.explains(self, now: [List<Size>], before: [List<Size>]) -> 
 
 // Whether the groups are of one cohort, and each fits the rules or has been broken up.
 pub spec fn can_transfer(groups: [List<Size>], axes: [Axis], rules: Rules) -> Bool {
-  rules.min_size >= 1
+  rules.are_valid()
     and can_mix_groups(groups, axes)
     and total_loss(groups, axes) is not none
     and every group in groups { group.is_empty() or rules.fit(group) }
 }
 
-// Sends each member of the group `from` to the group that `homes` gives for it, and splits any that
-// can then be split. Returns none and changes nothing, unless that reduces the loss and keeps the
-// rules. A group that gives up all its rows stays in the list, empty.
+pub type Change =
+  // Sends each member of a group to the group that the list gives for it.
+  | moves(Size, List<Size>)
+  | exchange(Seat, Seat)
+
+pub spec fn Change.is_for(self, groups: [List<Size>]) -> Bool {
+  match self {
+    :moves(from, homes) => are_homes(homes, from, groups)
+    :exchange(a, b) => a.group != b.group and a.is_in(groups) and b.is_in(groups)
+  }
+}
+
+// Makes a change, and splits any group that can then be split. Returns none and changes nothing,
+// unless that reduces the loss and keeps the rules. A group that gives up all its rows stays in the
+// list, empty.
 pub fn try_transfer(
   edit groups: List<List<Size>>,
-  from: Size,
-  homes: [Size],
+  change: Change,
   axes: [Axis],
   rules: Rules,
 ) -> Transfer? {
-  proved require can_transfer(groups, axes, rules) and are_homes(homes, from, groups)
+  proved require can_transfer(groups, axes, rules) and change.is_for(groups)
   claim never panics except [group_loss]
-  claim is_outcome(result, groups, old groups, axes, rules)
-
-  Draft.of(groups, from, homes).try_on(edit groups, axes, rules)
-}
-
-// Does the same for an exchange, which can let a group be divided if there are limits.
-pub fn try_swap(
-  edit groups: List<List<Size>>,
-  a: Seat,
-  b: Seat,
-  axes: [Axis],
-  rules: Rules,
-) -> Transfer? {
-  proved require can_transfer(groups, axes, rules)
-  proved require a.group != b.group and a.is_in(groups) and b.is_in(groups)
-  claim never panics except [group_loss]
-  claim is_outcome(result, groups, old groups, axes, rules)
-
-  var first = copy groups[a.group], second = copy groups[b.group]
-  swap(edit first[a.member], edit second[b.member])
-  draft = Draft {
-    places: [a.group, b.group],
-    before: [groups[a.group], groups[b.group]],
-    now: [first, second],
+  claim can_transfer(groups, axes, rules) and have_same_rows(groups, old groups)
+  claim if result is some(transfer) {
+    loses_less(groups, old groups, axes) and transfer.explains(groups, old groups)
+  } else {
+    groups == old groups
   }
 
-  draft.try_on(edit groups, axes, rules)
-}
+  var draft = match change {
+    :moves(from, homes) => Draft.of(groups, from, homes)
+    :exchange(a, b) => Draft.of_exchange(groups, a, b)
+  }
 
-// Whether the groups have the rows that they had, and either lose less or are as they were.
-pub spec fn is_outcome(
-  done: Transfer?,
-  now: [List<Size>],
-  before: [List<Size>],
-  axes: [Axis],
-  rules: Rules,
-) -> Bool {
-  can_transfer(now, axes, rules)
-    and have_same_rows(now, before)
-    and if done is some(transfer) {
-      loses_less(now, before, axes) and transfer.explains(now, before)
-    } else {
-      now == before
-    }
+  proof parts_are_known(draft.now, groups, rules)
+  if draft.now.any(group => not group.is_empty() and not rules.allow(group)) { return none }
+  proof parts_can_mix(draft.now, groups, axes)
+
+  (added, parents) = split_large(edit draft.now, draft.places, axes, rules)
+  proof parts_can_mix(draft.now, groups, axes)
+  proof parts_can_mix(added, groups, axes)
+  after = combined_loss(draft.now, axes) + combined_loss(added, axes)
+  if combined_loss(draft.before, axes) - after < least_gain { return none }
+
+  draft.write(edit groups, proof_only(axes))
+  groups.append(added)
+  proof parts_can_mix(groups, old groups, axes)
+  Transfer { changed: draft.places, parents }
 }
 
 pub spec fn are_homes(homes: [Size], from: Size, groups: [List<Size>]) -> Bool {
@@ -134,25 +128,21 @@ fn Draft.of(groups: [List<Size>], from: Size, homes: [Size]) -> Draft {
   draft
 }
 
-fn Draft.try_on(take self, edit groups: List<List<Size>>, axes: [Axis], rules: Rules) -> Transfer? {
-  proved require can_transfer(groups, axes, rules)
-  proved require @is_of(groups) and have_same_rows(@now, @before)
-  claim never panics except [group_loss]
-  claim is_outcome(result, groups, old groups, axes, rules)
+fn Draft.of_exchange(groups: [List<Size>], a: Seat, b: Seat) -> Draft {
+  proved require a.group != b.group and a.is_in(groups) and b.is_in(groups)
+  claim never panics
+  claim result.is_of(groups) and have_same_rows(result.now, result.before)
+  claim every row: Size {
+    if is_grouped(row, result.before) { is_grouped(row, groups) }
+  }
 
-  if @now.any(group => not group.is_empty() and not rules.allow(group)) { return none }
-  proof parts_can_mix(@now, groups, axes)
-
-  (added, parents) = split_large(edit @now, @places, axes, rules)
-  proof parts_can_mix(@now, groups, axes)
-  proof parts_can_mix(added, groups, axes)
-  after = combined_loss(@now, axes) + combined_loss(added, axes)
-  if combined_loss(@before, axes) - after < least_gain { return none }
-
-  @write(edit groups, proof_only(axes))
-  groups.append(added)
-  proof parts_can_mix(groups, old groups, axes)
-  Transfer { changed: @places, parents }
+  var first = copy groups[a.group], second = copy groups[b.group]
+  swap(edit first[a.member], edit second[b.member])
+  Draft {
+    places: [a.group, b.group],
+    before: [groups[a.group], groups[b.group]],
+    now: [first, second],
+  }
 }
 
 fn Draft.write(self, edit groups: List<List<Size>>, axes: ProofOnly<[Axis]>) {
@@ -196,7 +186,7 @@ fn split_large(
   axes: [Axis],
   rules: Rules,
 ) -> (List<List<Size>>, List<Size>) {
-  proved require rules.min_size >= 1 and places.size == groups.size
+  proved require rules.are_valid() and places.size == groups.size
   proved require every group in groups {
     can_mix(group, axes) and (group.is_empty() or rules.are_kept_by(group))
   }
@@ -248,11 +238,30 @@ fn combined_loss(groups: [List<Size>], axes: [Axis]) -> i128 {
   total
 }
 
-proof fn parts_can_mix(parts: [List<Size>], groups: [List<Size>], axes: [Axis]) {
+pub proof fn parts_can_mix(parts: [List<Size>], groups: [List<Size>], axes: [Axis]) {
   require can_mix_groups(groups, axes)
   require every row: Size {
     if times_grouped(row, parts) > 0 { times_grouped(row, groups) > 0 }
   }
 
   claim can_mix_groups(parts, axes) and every part in parts { can_mix(part, axes) }
+}
+
+proof fn parts_are_known(parts: [List<Size>], groups: [List<Size>], rules: Rules) {
+  require every group in groups { group.is_empty() or rules.fit(group) }
+  require every row: Size {
+    if times_grouped(row, parts) > 0 { times_grouped(row, groups) > 0 }
+  }
+
+  claim every part in parts { are_known(part, rules.limits) }
+
+  prove every row: Size {
+    if is_grouped(row, groups) {
+      every limit in rules.limits { row < limit.secrets.size }
+    }
+  }
+
+  prove every part in parts {
+    every row in part { times_grouped(row, parts) > 0 and is_grouped(row, groups) }
+  }
 }

@@ -1,6 +1,9 @@
 // Withholds rows from a cohort until those that are left keep the limits.
 
-import ./sensitive { Secret, Sensitive, keeps_limits }
+part proofs/withhold
+
+import ./groups { times_grouped }
+import ./sensitive { Secret, Sensitive, are_kept, are_known, keeps_limits }
 
 // Returns what's left of each cohort, if that's enough for a group.
 pub fn cohorts_within_limits(
@@ -8,55 +11,158 @@ pub fn cohorts_within_limits(
   limits: [Sensitive],
   min_size: Int,
 ) -> List<List<Size>> {
+  proved require min_size >= 1 and every cohort in cohorts { are_known(cohort, limits) }
+  claim every left in result {
+    left.size >= min_size
+      and are_kept(limits, left)
+      and any cohort in cohorts { left == survivors(cohort, limits) }
+  }
+
+  claim every cohort in cohorts {
+    survivors(cohort, limits).size < min_size
+      or any left in result { left == survivors(cohort, limits) }
+  }
+
+  claim every row: Size { times_grouped(row, result) <= times_grouped(row, cohorts) }
+
+  var kept = List<List<Size>>()
+  for at, cohort in cohorts {
+    invariant every row: Size {
+      times_grouped(row, kept) <= times_grouped(row, cohorts[..at])
+    }
+
+    left = rows_within_limits(cohort, limits)
+    if left.size >= min_size { kept.push(left) }
+  }
+
   // The cohorts' order changes how floats are rounded, so it mustn't come from a withheld row.
-  cohorts
-    .map(cohort => rows_within_limits(cohort, limits))
-    .filter(left => left.size >= min_size)
-    .sorted_by(left => left[0])
+  kept.sorted_by(left => left[0])
 }
 
-// While a secret is over its limit among the rows that are left, this withholds the last row that
-// has any such secret. It returns the others, in order.
+// While a secret is over its limit among the rows that are left, the last row that has any such
+// secret is withheld. These are the others.
+pub spec fn survivors(rows: [Size], limits: [Sensitive]) -> [Size] {
+  decreases rows.size
+
+  claim every row: Size { result.count_of(row) <= rows.count_of(row) }
+
+  at = rows.find_last_where(row => is_over_a_limit(row, rows, limits)) else return rows
+  survivors(rows[..at] + rows[at + 1..], limits)
+}
+
+spec fn is_over_a_limit(row: Size, rows: [Size], limits: [Sensitive]) -> Bool {
+  any limit in limits {
+    row < limit.secrets.size
+      and limit.secrets[row] is some(secret)
+      and 100 * limit.count(secret, rows) > limit.percent * rows.size
+  }
+}
+
 fn rows_within_limits(cohort: [Size], limits: [Sensitive]) -> List<Size> {
+  proved require are_known(cohort, limits)
+  claim result == survivors(cohort, limits) and are_kept(limits, result)
+
   var left = copy cohort
-  while not keeps_limits(left, limits) { left = withhold_up_to_half(left, limits) }
+  while not keeps_limits(left, limits) {
+    decreases left.size
+
+    invariant are_known(left, limits) and survivors(left, limits) == survivors(cohort, limits)
+
+    left = withhold_up_to_half(left, limits)
+  }
+
+  proof kept_rows_survive(left, limits)
   left
 }
-
-// A secret that may be over its limit. `count` of the rows that are left have it, and they're all
-// before the position `end`.
-type Suspect { limit: read Sensitive, secret: Secret, count: Size, end: Size }
 
 // Each row that goes can put another secret over its limit, and there may be too many secrets to
 // look at them all every time. But only a few are common enough for that, until half have gone.
 fn withhold_up_to_half(rows: [Size], limits: [Sensitive]) -> List<Size> {
+  proved require are_known(rows, limits) and not are_kept(limits, rows)
+  claim result.size < rows.size and are_known(result, limits)
+  claim survivors(result, limits) == survivors(rows, limits)
+
   half = rows.size / 2
-  var suspects = List<Suspect>()
-  for limit in limits {
-    for secret, count in limit.counts(rows) {
-      if count > limit.cap(half) {
-        suspects.push(Suspect { limit, secret, count, end: rows.size })
-      }
-    }
-  }
+  var seats: List<Size?> = rows.map(row => some(row)), size = rows.size
+  prove seated(seats) == rows
+  var suspects = common_secrets(seats, half, limits)
+  while size > half {
+    decreases size
 
-  var left: List<Size?> = rows.map(row => some(row))
-  for size in reverse half + 1..=rows.size {
-    var end = 0
-    for edit suspect in suspects {
-      if suspect.count <= suspect.limit.cap(size) { continue }
-      while not suspect.is_in(left[suspect.end - 1]) { suspect.end -= 1 }
-      end = max(end, suspect.end)
-    }
+    invariant size == seated(seats).size and size <= rows.size and are_known(seated(seats), limits)
+    invariant survivors(seated(seats), limits) == survivors(rows, limits)
+    invariant size < rows.size or seated(seats) == rows
+    invariant every suspect in suspects { suspect.describes(seats, limits) }
+    invariant are_all_suspects(suspects, seated(seats), half, limits)
 
+    proof suspects_tell_who_is_over(suspects, seats, half, limits)
+    last = suspects.max_by(suspect => suspect.end_if_over(size, limits)) else break
+    end = last.end_if_over(size, limits)
     if end == 0 { break }
-    withheld = left[end - 1].take()
-    for edit suspect in suspects {
-      if suspect.is_in(withheld) { suspect.count -= 1 }
+
+    prove every suspect in suspects {
+      if suspect.is_over(size, limits) { suspect.end <= end }
     }
+
+    proof the_last_over_goes(seats, end - 1, limits)
+    prove end <= seats.size
+    suspects = suspects.map(suspect => suspect.without(end - 1, seats, limits))
+    seats[end - 1] = none
+    size -= 1
   }
 
-  left.filter_map(row => row)
+  seats.filter_map(seat => seat)
 }
 
-fn Suspect.is_in(self, row: Size?) -> Bool { row is some(at) and @limit.secrets[at] == @secret }
+// A secret that may be over the limit with this index. `count` of the rows that are left have it,
+// and `end` is just past the seat of the last of them.
+data Suspect { limit: Size, secret: Secret, count: Size, end: Size }
+
+// Returns the secrets that these rows have too many of for a set of the size `half`.
+fn common_secrets(seats: [Size?], half: Size, limits: [Sensitive]) -> List<Suspect> {
+  proved require are_known(seated(seats), limits)
+  claim are_all_suspects(result, seated(seats), half, limits)
+  claim every suspect in result { suspect.describes(seats, limits) }
+
+  rows = seats.filter_map(seat => seat)
+  var suspects = List<Suspect>()
+  for at, limit in limits {
+    for secret, count in limit.counts(rows) {
+      if count <= limit.cap(half) { continue }
+      suspects.push(Suspect { limit: at, secret, count, end: end_of(secret, limit, seats) })
+    }
+  }
+
+  suspects
+}
+
+fn Suspect.end_if_over(self, size: Size, limits: [Sensitive]) -> Size {
+  proved require @limit < limits.size
+  claim result == if @is_over(size, limits) { @end } else { 0 }
+
+  if @count > limits[@limit].cap(size) { @end } else { 0 }
+}
+
+// Returns the suspect as it will be once the seat `at` is empty.
+fn Suspect.without(self, at: Size, seats: [Size?], limits: [Sensitive]) -> Suspect {
+  proved require @describes(seats, limits) and are_known(seated(seats), limits) and at < seats.size
+  claim result.describes(seats.with_item_at(at, none), limits)
+  claim result.limit == @limit and result.secret == @secret
+
+  proof a_row_leaves(seats, at)
+  limit = limits[@limit]
+  if not (seats[at] is some(row) and limit.secrets[row] == @secret) { return self }
+  end = if @end == at + 1 { end_of(@secret, limit, seats[..at]) } else { @end }
+  Suspect { ..self, count: @count - 1, end }
+}
+
+// Returns the position just past the last seat whose row has this secret, or 0 if there's none.
+fn end_of(secret: Secret, limit: Sensitive, seats: [Size?]) -> Size {
+  proved require every seat in seats {
+    if seat is some(row) { row < limit.secrets.size }
+  }
+
+  claim is_end_of(result, secret, limit, seats)
+
+  (seats.find_last_where(seat => seat is some(row) and limit.secrets[row] == secret) else -1) + 1
+}

@@ -5,7 +5,11 @@ part of crowds
 import ../core/cohorts { Kinship, are_families, are_kinships, have_one_kinship }
 import ../core/column { a_family_can_blend, a_shared_cell_covers }
 import ../core/field { holds_table }
-import ../core/release { Release, agree, shows_group }
+import ../core/groups { joining_keeps_seats }
+import ../core/limit { hold_limits, is_read_as }
+import ../core/release { agree, keeps_other_cells, shows_group }
+import ../core/sensitive { Secret, all_keep_together, order_keeps_limits }
+import ../core/withhold { survivors }
 
 proof fn kin_are_counted(
   kin: [Kinship],
@@ -133,4 +137,212 @@ proof fn families_can_mix(groups: [List<Size>], columns: [Column], axes: [Axis])
   require are_families(groups, columns), axes.size == columns.size
   require every at, column in columns { axes[at].measures(column) }
   claim every group in groups { can_mix(group, axes) }
+}
+
+proof fn survivors_keep_within(
+  cohorts: [List<Size>],
+  viable: [List<Size>],
+  limits: [Sensitive],
+  min_size: Int,
+) {
+  require every left in cohorts {
+    any cohort in viable { left == survivors(cohort, limits) }
+  }
+
+  require every cohort in viable {
+    cohort.size >= min_size
+      and (survivors(cohort, limits).size < min_size
+        or any left in cohorts { left == survivors(cohort, limits) })
+  }
+
+  claim keep_within(cohorts, viable)
+  claim if limits.is_empty() {
+    every row: Size {
+      if is_grouped(row, viable) { is_grouped(row, cohorts) }
+    }
+  }
+
+  prove if limits.is_empty() {
+    every cohort in viable { survivors(cohort, limits) == cohort }
+  }
+}
+
+proof fn a_division_can_be_mended(
+  groups: [List<Size>],
+  cohort: [Size],
+  axes: [Axis],
+  rules: Rules,
+) {
+  require rules.are_valid(), not rules.limits.is_empty()
+  require can_mix(cohort, axes), are_kept(rules.limits, cohort)
+  require every group in groups { group.size >= rules.min_size }
+  require every row: Size { times_grouped(row, groups) == cohort.count_of(row) }
+  claim can_mend(groups, axes, rules)
+
+  prove rules.limits[0].has_rows(cohort)
+
+  joining_keeps_seats(groups)
+  order_keeps_limits(rules.limits, cohort, groups.flat_map(group => group))
+}
+
+// A crowd is made of whole groups, so it keeps the limits if they do.
+proof fn groups_make_crowds(
+  released: Release,
+  groups: [List<Size>],
+  columns: [Column?],
+  limits: [Sensitive],
+  row_count: Int,
+) {
+  require released.keeps_together(groups, columns),
+    are_disjoint(groups),
+    is_rising(released.sources)
+  require every group in groups { are_kept(limits, group) }
+  require every row: Size { released.sources.has(row) == is_grouped(row, groups) }
+  claim every row in released.rows { are_kept(limits, released.crowd_of(row, columns)) } by {
+    spec crowd = released.crowd_of(row, columns)
+    a_crowd_has_its_rows_once(released, released.rows.size, row, columns)
+    whole_groups_keep_limits(crowd, groups, limits)
+  }
+}
+
+proof fn a_crowd_has_its_rows_once(released: Release, end: Int, row: [Text], columns: [Column?]) {
+  decreases end
+
+  require released.sources.size == released.rows.size, 0 <= end <= released.rows.size
+  require is_rising(released.sources)
+
+  spec crowd = released.crowd_before(end, row, columns)
+  claim every source: Size { crowd.count_of(source) <= 1 }
+  claim every source in crowd { released.sources[..end].has(source) }
+  claim every at in 0..end {
+    crowd.has(released.sources[at]) == agree(row, released.rows[at], columns)
+  }
+
+  if end > 0 {
+    a_crowd_has_its_rows_once(released, end - 1, row, columns)
+    prove every at in 0..end - 1 { released.sources[at] < released.sources[end - 1] }
+  }
+}
+
+proof fn whole_groups_keep_limits(crowd: [Size], groups: [List<Size>], limits: [Sensitive]) {
+  require are_disjoint(groups), every group in groups { are_kept(limits, group) }
+  require every row: Size { crowd.count_of(row) <= 1 }
+  require every row in crowd { is_grouped(row, groups) }
+  require every group in groups {
+    every a in group {
+      every b in group { crowd.has(a) == crowd.has(b) }
+    }
+  }
+
+  claim are_kept(limits, crowd)
+
+  spec parts = groups.filter(group => group.all(row => crowd.has(row)))
+  prove every row: Size { times_grouped(row, parts) <= times_grouped(row, groups) }
+  prove every row: Size { is_grouped(row, parts) == crowd.has(row) }
+  prove every row: Size { times_grouped(row, parts) == crowd.count_of(row) }
+  joining_keeps_seats(parts)
+  all_keep_together(limits, parts)
+  order_keeps_limits(limits, parts.flat_map(group => group), crowd)
+}
+
+proof fn crowds_keep_the_callers_limits(
+  released: Release,
+  sensitives: [Sensitive],
+  limits: [Limit],
+  columns: [Column?],
+  header: [Text],
+  rows: [List<Text>],
+  fields: [Field],
+) {
+  require hold_limits(sensitives, header, rows, limits), are_valid_limits(header, fields, limits)
+  require columns.size == header.size, released.sources.size == released.rows.size
+  require every at, name in header { (columns[at] is not none) == is_chosen(name, fields) }
+  require every at, source in released.sources {
+    source < rows.size and keeps_other_cells(rows[source], released.rows[at], columns)
+  }
+
+  require every row in released.rows { are_kept(sensitives, released.crowd_of(row, columns)) }
+  claim every index, limit in limits {
+    is_kept_by_crowds(limit, released.rows, header, fields)
+  } by {
+    prove every at, name in header {
+      every place, row in released.rows {
+        if name == limit.column and limit.applies_to(cell_of(row, at)) {
+          100 * released.rows.count(
+            other => look_alike(row, other, header, fields)
+              and cell_of(other, at).trim() == cell_of(row, at).trim()
+          ) <= limit.percent * released.rows.count(other => look_alike(row, other, header, fields))
+        }
+      }
+    } by {
+      if name == limit.column and limit.applies_to(cell_of(row, at)) {
+        prove columns[at] is none and is_read_as(limit, sensitives[index], rows, at)
+        prove every other, source in released.sources {
+          cell_of(released.rows[other], at) == rows[source][at]
+        }
+
+        if sensitives[index].secrets[released.sources[place]] is some(secret) {
+          a_crowd_is_counted(
+            released,
+            released.rows.size,
+            row,
+            at,
+            sensitives[index],
+            secret,
+            columns,
+            header,
+            fields,
+          )
+        }
+      }
+    }
+  }
+}
+
+// Counting a crowd's secrets by their sources is the same as counting its released cells.
+proof fn a_crowd_is_counted(
+  released: Release,
+  end: Int,
+  row: [Text],
+  at: Int,
+  sensitive: Sensitive,
+  secret: Secret,
+  columns: [Column?],
+  header: [Text],
+  fields: [Field],
+) {
+  decreases end
+
+  require released.sources.size == released.rows.size, 0 <= end <= released.rows.size
+  require columns.size == header.size
+  require every index, name in header { (columns[index] is not none) == is_chosen(name, fields) }
+  require every other, source in released.sources {
+    sensitive.marks(source, secret)
+      == (cell_of(released.rows[other], at).trim() == cell_of(row, at).trim())
+  }
+
+  spec crowd = released.crowd_before(end, row, columns)
+  claim crowd.size == released.rows[..end].count(other => look_alike(row, other, header, fields))
+  claim sensitive.count(secret, crowd) == released.rows[..end].count(
+    other => look_alike(row, other, header, fields)
+      and cell_of(other, at).trim() == cell_of(row, at).trim()
+  )
+
+  if end > 0 {
+    a_crowd_is_counted(released, end - 1, row, at, sensitive, secret, columns, header, fields)
+    prove look_alike(row, released.rows[end - 1], header, fields)
+      == agree(row, released.rows[end - 1], columns)
+  }
+}
+
+proof fn some_of_rising_rows_rise(rows: [Size], wanted: Set<Size>) {
+  require is_rising(rows)
+  claim is_rising(rows.filter(row => wanted.has(row)))
+
+  if rows.last() is some(last) {
+    spec earlier = rows[..rows.size - 1]
+    some_of_rising_rows_rise(earlier, wanted)
+    prove every at in 0..earlier.size { rows[at] < last }
+    prove every row in earlier.filter(other => wanted.has(other)) { row < last }
+  }
 }

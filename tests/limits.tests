@@ -117,6 +117,11 @@ test "a limit that can't be met withholds every row, and isn't a failure" {
   expect limited.blended.withheld == [0, 1, 2, 3] and limited.withheld_for_limits == [0, 1, 2, 3]
 }
 
+test "a minimum that no table could reach withholds every row, but not for a limit" {
+  limited = by_age(two_illnesses, [on_illness(50)], min_size: Int.max_value())
+  expect limited.blended.withheld == [0, 1, 2, 3] and limited.withheld_for_limits == []
+}
+
 test "a limit hides a secret even with a minimum of one" {
   expect ages(by_age(["20,flu", "21,none", "30,none"], [on_illness(50)], min_size: 1))
     == ["20..21", "20..21", "30"]
