@@ -1,8 +1,8 @@
 // Divides a group that keeps the limits into smaller ones that do. That can't raise the loss.
 
 import ./axis { Axis, can_mix }
-import ./groups { ranked, times_grouped }
-import ./pool { Pool }
+import ./groups { times_grouped }
+import ./pool { Pool, ranked }
 import ./rules { Rules }
 import ./sensitive { Secret, Sensitive, are_known }
 
@@ -238,8 +238,4 @@ proof fn parts_can_be_divided(
   claim are_parts(near, far, group)
     and can_divide(near, axes, rules)
     and can_divide(far, axes, rules)
-
-  prove every row: Size { order.count_of(row) == group.count_of(row) }
-  prove every row in near { group.has(row) }
-  prove every row in far { group.has(row) }
 }

@@ -1,13 +1,5 @@
 // Terms for claims about groups, each of which is a list of row indexes.
 
-// Returns the rows in order of the numbers beside them. Those that tie keep their order.
-pub fn ranked(rows: [(F64, Size)]) -> List<Size> {
-  claim never panics
-  claim is_permutation(result, rows.map(((_, row)) => row))
-
-  rows.sorted_by(((rank, _)) => rank).map(((_, row)) => row)
-}
-
 pub spec fn is_grouped(row: Int, groups: [List<Size>]) -> Bool {
   any group in groups { group.has(row) }
 }

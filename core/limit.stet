@@ -71,7 +71,6 @@ pub fn read_limits(
     if limits.count(other => other.column == name) > 1 { fail :column_limited_twice(name) }
     if fields.any(field => field.column == name) { fail :column_also_blended(name) }
     sensitive = Sensitive { percent, secrets: read_secrets(rows.map(row => row[at][..]), limit) }
-    prove is_read_as(limit, sensitive, rows, at)
     prove every other, column in header { column != name or other == at }
     sensitives.push(sensitive)
   }

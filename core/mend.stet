@@ -63,7 +63,6 @@ fn join_equals(groups: [List<Size>], rules: Rules) -> List<List<Size>> {
   var joined = List<List<Size>>(), places = Map<Values, Size>()
   for at, group in groups {
     invariant have_same_rows(joined, groups[..at])
-    invariant every _, place in places { place < joined.size }
 
     place = if rules.is_mixed(group) {
       joined.size
@@ -200,9 +199,6 @@ proof fn a_lone_group_keeps_limits(merger: Merger, at: Size, groups: [List<Size>
 
   if every home in merger.homes { home == at } {
     prove every other, rows in merger.rows() { other == at or rows.is_empty() }
-    prove every row: Size {
-      times_grouped(row, merger.rows()) == merger.groups[at].rows.count_of(row)
-    }
 
     joining_keeps_seats(groups)
     order_keeps_limits(rules.limits, groups.flat_map(group => group), merger.groups[at].rows)

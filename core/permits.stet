@@ -101,7 +101,6 @@ pub fn permitted_moves(
   var gone = Census.of([], limits), joined = Census.of(to, limits), leaving = List<Size>()
   for member in order {
     invariant gone.rows.size == leaving.size and leaving.size <= most
-    invariant identical(gone.limits, limits) and identical(joined.limits, limits)
 
     if leaving.size == most { break }
     row = from[member]

@@ -5,7 +5,6 @@
 
 import math
 import ./axis { Axis, Tree, can_mix }
-import ./groups { ranked }
 import ./hierarchy { Category }
 
 // A row's *position* is its index in `rows` and in each strip. Positions change as rows are
@@ -107,6 +106,14 @@ pub fn Pool.rows_from_most_remote(self) -> List<Size> {
 
   distances = @distances_from_position(@most_remote())
   ranked(List.filled_by(@rows.size, at => (distances[at], @rows[at])))
+}
+
+// Returns the rows in order of the numbers beside them. Those that tie keep their order.
+pub fn ranked(rows: [(F64, Size)]) -> List<Size> {
+  claim never panics
+  claim is_permutation(result, rows.map(((_, row)) => row))
+
+  rows.sorted_by(((rank, _)) => rank).map(((_, row)) => row)
 }
 
 // Returns the row that's nearest to the pool's center.

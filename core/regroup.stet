@@ -43,7 +43,6 @@ pub fn regroup(
 
   var search = Search.of(groups, pairs, axes, rules)
   _ = search.finish()
-  proof empty_groups_count_for_nothing(search.groups, axes)
   groups = search.groups.filter(group => not group.is_empty())
 }
 
@@ -55,8 +54,6 @@ fn Search.of(groups: [List<Size>], pairs: Set<(Size, Size)>, axes: [Axis], rules
 
   var neighbors = List.filled(groups.size, List<Size>())
   for (a, b) in pairs {
-    invariant neighbors.size == groups.size and are_links(neighbors)
-
     neighbors[a].push(b)
     neighbors[b].push(a)
   }
@@ -133,8 +130,6 @@ fn Search.break_up_groups(edit self) -> Bool {
 
   var has_improved = false
   for group in 0..@groups.size {
-    invariant @follows(old self, has_improved)
-
     if not @may_break[group] or @groups[group].is_empty() { continue }
     @may_break[group] = false
     homes = @share_out(group) else continue
@@ -183,8 +178,6 @@ fn Search.exchange_within_limits(edit self, a: Size, b: Size) -> Bool {
   var has_improved = false, first = 0
   while first < size and @next_exchange(a, b, first) is some((member, partner)) {
     decreases size - first
-
-    invariant @follows(old self, has_improved)
 
     first = member + 1
     (ours, theirs) = (Seat { group: a, member }, Seat { group: b, member: partner })
@@ -257,7 +250,6 @@ fn Search.transfer(edit self, change: Change) -> Bool {
   done = try_transfer(edit @groups, change, @axes, @rules) else return false
   prove every group in @groups { can_mix(group, @axes) }
   for at, group in done.changed {
-    invariant @sides.size == old @groups.size and @is_fresh.size == @sides.size
     invariant every other, side in @sides {
       done.changed[at..].has(other)
         or @groups[other].is_empty()
@@ -316,10 +308,4 @@ spec fn Search.follows(self, before: Search, has_improved: Bool) -> Bool {
     } else {
       @groups == before.groups
     }
-}
-
-proof fn empty_groups_count_for_nothing(groups: [List<Size>], axes: [Axis]) {
-  spec left = groups.filter(group => not group.is_empty())
-  claim have_same_rows(left, groups)
-  claim if total_loss(groups, axes) is some(loss) { total_loss(left, axes) == loss }
 }

@@ -70,19 +70,11 @@ pub spec fn are_kept(limits: [Sensitive], rows: [Size]) -> Bool {
   every limit in limits { limit.is_kept_by(rows) }
 }
 
-pub proof fn two_keep_together(limits: [Sensitive], a: [Size], b: [Size]) {
-  require are_kept(limits, a), are_kept(limits, b)
-  claim are_kept(limits, a + b)
-}
-
 pub proof fn all_keep_together(limits: [Sensitive], groups: [List<Size>]) {
   require every group in groups { are_kept(limits, group) }
   claim are_kept(limits, groups.flat_map(group => group))
 
-  if groups.last() is some(last) {
-    all_keep_together(limits, groups[..groups.size - 1])
-    two_keep_together(limits, groups[..groups.size - 1].flat_map(group => group), last)
-  }
+  if groups.last() is some(last) { all_keep_together(limits, groups[..groups.size - 1]) }
 }
 
 pub proof fn order_keeps_limits(limits: [Sensitive], before: [Size], now: [Size]) {

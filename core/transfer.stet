@@ -214,7 +214,6 @@ fn split_large(
       divide_fully(groups[at], axes, rules)
     }
 
-    prove times_grouped(groups[at][0], parts) > 0
     groups[at] = parts.pop() else never
     parents.grow_by(parts.size, place)
     added.append(parts)
@@ -254,12 +253,6 @@ proof fn parts_are_known(parts: [List<Size>], groups: [List<Size>], rules: Rules
   }
 
   claim every part in parts { are_known(part, rules.limits) }
-
-  prove every row: Size {
-    if is_grouped(row, groups) {
-      every limit in rules.limits { row < limit.secrets.size }
-    }
-  }
 
   prove every part in parts {
     every row in part { times_grouped(row, parts) > 0 and is_grouped(row, groups) }

@@ -66,6 +66,7 @@ fn rows_within_limits(cohort: [Size], limits: [Sensitive]) -> List<Size> {
   while not keeps_limits(left, limits) {
     decreases left.size
 
+    // The plain rule would go on from here to the same end.
     invariant are_known(left, limits) and survivors(left, limits) == survivors(cohort, limits)
 
     left = withhold_up_to_half(left, limits)

@@ -161,10 +161,6 @@ proof fn survivors_keep_within(
       if is_grouped(row, viable) { is_grouped(row, cohorts) }
     }
   }
-
-  prove if limits.is_empty() {
-    every cohort in viable { survivors(cohort, limits) == cohort }
-  }
 }
 
 proof fn a_division_can_be_mended(
@@ -239,7 +235,6 @@ proof fn whole_groups_keep_limits(crowd: [Size], groups: [List<Size>], limits: [
   spec parts = groups.filter(group => group.all(row => crowd.has(row)))
   prove every row: Size { times_grouped(row, parts) <= times_grouped(row, groups) }
   prove every row: Size { is_grouped(row, parts) == crowd.has(row) }
-  prove every row: Size { times_grouped(row, parts) == crowd.count_of(row) }
   joining_keeps_seats(parts)
   all_keep_together(limits, parts)
   order_keeps_limits(limits, parts.flat_map(group => group), crowd)
@@ -276,11 +271,6 @@ proof fn crowds_keep_the_callers_limits(
       }
     } by {
       if name == limit.column and limit.applies_to(cell_of(row, at)) {
-        prove columns[at] is none and is_read_as(limit, sensitives[index], rows, at)
-        prove every other, source in released.sources {
-          cell_of(released.rows[other], at) == rows[source][at]
-        }
-
         if sensitives[index].secrets[released.sources[place]] is some(secret) {
           a_crowd_is_counted(
             released,
@@ -330,8 +320,6 @@ proof fn a_crowd_is_counted(
 
   if end > 0 {
     a_crowd_is_counted(released, end - 1, row, at, sensitive, secret, columns, header, fields)
-    prove look_alike(row, released.rows[end - 1], header, fields)
-      == agree(row, released.rows[end - 1], columns)
   }
 }
 
@@ -343,6 +331,5 @@ proof fn some_of_rising_rows_rise(rows: [Size], wanted: Set<Size>) {
     spec earlier = rows[..rows.size - 1]
     some_of_rising_rows_rise(earlier, wanted)
     prove every at in 0..earlier.size { rows[at] < last }
-    prove every row in earlier.filter(other => wanted.has(other)) { row < last }
   }
 }

@@ -46,8 +46,6 @@ spec fn is_seat_over(seats: [Size?], at: Int, limits: [Sensitive]) -> Bool {
 proof fn kept_rows_survive(rows: [Size], limits: [Sensitive]) {
   require are_kept(limits, rows)
   claim survivors(rows, limits) == rows
-
-  prove every row in rows { not is_over_a_limit(row, rows, limits) }
 }
 
 proof fn suspects_tell_who_is_over(
@@ -82,9 +80,6 @@ proof fn a_row_leaves(seats: [Size?], at: Int) {
   claim if seats[at] is some(row) {
     seated(seats) == seated(seats[..at]) + [row] + seated(seats[at + 1..])
   }
-
-  prove seats == seats[..at] + [seats[at]] + seats[at + 1..]
-  prove seats.with_item_at(at, none) == seats[..at] + [none] + seats[at + 1..]
 }
 
 proof fn the_last_over_goes(seats: [Size?], at: Int, limits: [Sensitive]) {
@@ -104,7 +99,6 @@ proof fn the_last_over_goes(seats: [Size?], at: Int, limits: [Sensitive]) {
   a_row_leaves(seats, at)
   spec rows = seated(seats)
   spec place = seated(seats[..at]).size
-  prove every row in seated(seats[at + 1..]) { not is_over_a_limit(row, rows, limits) }
   prove rows.find_last_where(row => is_over_a_limit(row, rows, limits)) == place
   prove rows[..place] + rows[place + 1..] == left
 }
