@@ -80,6 +80,7 @@ fn rows_within_limits(cohort: [Size], limits: [Sensitive]) -> List<Size> {
 // look at them all every time. But only a few are common enough for that, until half have gone.
 fn withhold_up_to_half(rows: [Size], limits: [Sensitive]) -> List<Size> {
   proved require are_known(rows, limits) and not are_kept(limits, rows)
+  claim never panics
   claim result.size < rows.size and are_known(result, limits)
   claim survivors(result, limits) == survivors(rows, limits)
 
@@ -97,16 +98,10 @@ fn withhold_up_to_half(rows: [Size], limits: [Sensitive]) -> List<Size> {
     invariant are_all_suspects(suspects, seated(seats), half, limits)
 
     proof suspects_tell_who_is_over(suspects, seats, half, limits)
-    last = suspects.max_by(suspect => suspect.end_if_over(size, limits)) else break
-    end = last.end_if_over(size, limits)
+    end = end_of_those_over(suspects, size, limits)
     if end == 0 { break }
 
-    prove every suspect in suspects {
-      if suspect.is_over(size, limits) { suspect.end <= end }
-    }
-
     proof the_last_over_goes(seats, end - 1, limits)
-    prove end <= seats.size
     suspects = suspects.map(suspect => suspect.without(end - 1, seats, limits))
     seats[end - 1] = none
     size -= 1
@@ -137,11 +132,22 @@ fn common_secrets(seats: [Size?], half: Size, limits: [Sensitive]) -> List<Suspe
   suspects
 }
 
-fn Suspect.end_if_over(self, size: Size, limits: [Sensitive]) -> Size {
-  proved require @limit < limits.size
-  claim result == if @is_over(size, limits) { @end } else { 0 }
+// Returns the greatest end of any suspect that's over its limit, or 0 if none is.
+fn end_of_those_over(suspects: [Suspect], size: Size, limits: [Sensitive]) -> Size {
+  proved require every suspect in suspects { suspect.limit < limits.size }
+  claim every suspect in suspects {
+    if suspect.is_over(size, limits) { suspect.end <= result }
+  }
 
-  if @count > limits[@limit].cap(size) { @end } else { 0 }
+  claim result == 0
+    or any suspect in suspects { suspect.is_over(size, limits) and suspect.end == result }
+
+  var end = 0
+  for suspect in suspects {
+    if suspect.count > limits[suspect.limit].cap(size) { end = max(end, suspect.end) }
+  }
+
+  end
 }
 
 // Returns the suspect as it will be once the seat `at` is empty.
