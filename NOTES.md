@@ -1,7 +1,11 @@
 # Notes
 
 ## Open questions about the spec
-None.
+- **Should a limit take at most three times as long even where nobody stood out?** It doesn't. Such
+  a table needs no search without limits, and takes about 0.1 s for 100,000 rows. Mending many of
+  its crowds took 4 to 23 times that, and with a minimum of 1, where no table needs a search, up to
+  175 times. README.md has the times. The alternative is to leave mended groups undivided or
+  unimproved, which the rules below forbid.
 
 ## Rules that must always hold
 1. Nobody stands out: every released combination of the chosen fields is shared by at least the
@@ -34,6 +38,12 @@ None.
 - A set of rows keeps a limit if no one value of its column is in more than its percentage of them.
   Blanks and harmless values have no limit, and count in the set's size. Sensitive cells and
   harmless values are trimmed of ASCII whitespace, and then compared exactly as text.
+- Groups that would be released with the same values count as one when deciding whether the answer
+  without limits will do.
+- A group that's over a limit takes in the nearest groups that aren't over it, until it keeps them
+  all, and is then divided. Groups whose rows all have the same values become one, and the neighbors
+  are chosen afresh. So mending may change any group among the rows that can be blended with it.
+- A table that `blend` would refuse gets its `Problem`, even if a limit is bad too.
 - The withheld rows that would have been released without limits are also listed on their own.
 - The loss is the sum of the chosen columns' distortions, and each column weighs the same.
 - An outlier sets its column's scale, since the package can't tell a stand-in from a real value.

@@ -4,7 +4,7 @@ A Stet package that blends a table's records into small crowds, so that no row s
 columns that you choose (k-anonymity, by microaggregation). It repeatedly groups the most remote
 row with its closest companions, improves the groups by exchanging rows, moving them and breaking
 groups up, and gives each group's rows the same values. A table where nobody stands out keeps all of
-its values.
+its values. [Limits](#limits) also keep a crowd from giving away its members' secret.
 
 Add it to your project with `stet add PATH_TO_THIS_FOLDER local/crowds`, and then:
 
@@ -85,8 +85,72 @@ distortions are exactly what they'd be if the withheld rows had never been in th
 name exactly one column or is repeated, a row isn't as wide as the header, or a chosen cell isn't a
 number or isn't in its hierarchy. `Hierarchy.of` fails on a blank name, a second parent or a cycle.
 
+## Limits
+A crowd hides nobody if most of it has one illness. `blend_with_limits` takes any number of limits,
+and sees that no one value of a limit's column is in more than its percentage of any crowd's rows.
+
+```stet
+import local/crowds { Field, Limit }
+
+fn main() {
+  header: List<Text> = ["age", "illness"]
+  rows: List<List<Text>> = [
+    ["20", "flu"],
+    ["21", "flu"],
+    ["22", "none"],
+    ["23", "flu"],
+    ["24", "flu"],
+    ["25", "gout"],
+  ]
+
+  fields = [Field { column: "age", method: :average }]
+  limits = [Limit { column: "illness", percent: 50, harmless: ["none"] }]
+  limited = crowds.blend_with_limits(header, rows, fields, min_size: 2, limits: limits)
+
+  for row in limited.blended.rows { Console.print(row.join(",")) }
+  Console.print("withheld for a limit: {limited.withheld_for_limits}")
+}
+```
+```text
+21,flu
+23,flu
+21,none
+23,gout
+withheld for a limit: [3, 4]
+```
+
+`limited.blended` is what `blend` returns. Exactly the percentage is allowed. Blanks and `harmless`
+values have no limit, and their rows count in a crowd's size. Sensitive cells come back untouched,
+and their column's distortion is 0.
+
+**Rows are withheld** if a value is too common among all those that can be blended together. While
+one is over its limit among those that are left, the last row with any such value goes. If fewer
+than `min_size` are then left, they go too. All of these are in `blended.withheld`, and leave no
+trace. Losing them skews your counts, so `withheld_for_limits` lists those that would have been
+released without limits.
+
+**Groups are mended** only if they need it. If the crowds that `blend` makes of the released rows
+keep the limits, you get those. Otherwise each group that's over a limit is merged with others and
+divided again, and the groups are improved as far as the limits allow. One may end up with twice the
+minimum or more, and rows that were already in a crowd may lose detail to dilute another.
+
+**Take care:**
+- **A tight limit costs much detail.** In the large table under Speed, where a fifth have flu, the
+  distortions add up to 0.19 with no limit, 0.20 with a limit of 50, 0.28 with 25 and 0.34 with 20.
+  With 10 they're 0.44, and over half of the rows with flu are withheld.
+- **Spellings count apart.** Cells and harmless values are trimmed of ASCII whitespace, and then
+  compared exactly, so a crowd can be half `Flu` and half `flu`. Make your spellings agree first.
+- **Limits hide less from someone who knows how the groups were chosen.** If a crowd is wider or
+  larger than it had to be, they can infer that its closest rows had the same secret. A missing row
+  may give its secret away too.
+
+**It fails** with a `Problem` as `blend` does, or with a `LimitProblem` if a percentage isn't from 1
+to 100, or a limit's column is missing, is in the header twice, has another limit or is chosen for
+blending. A limit that can't be met is never a failure.
+
 ## What it doesn't hide
-- The other columns. Remove names and ids yourself. If a whole crowd has one illness, it shows.
+- The other columns. Remove names and ids yourself. If a whole crowd has one illness, it shows,
+  unless you set a limit.
 - The order. If your rows are sorted by something identifying, shuffle them.
 - The ends of a range, which are real values from its group.
 
@@ -103,6 +167,23 @@ smooth column of numbers with a large minimum and many rows left over. With a mi
 100,000 random numbers took under 0.1 s to average, but 104,999 took 0.5 s. As many evenly spaced
 ones took 1.1 s as ranges.
 
+These times are for a limit of 50 on flu, which a fifth of the rows have:
+
+| Rows | Chosen columns | Minimum | Who has flu | No limit | The limit |
+|-|-|-|-|-|-|
+| 100,000 | Four | 5 | Anyone | 6 s | 7 s |
+| 100,000 | Four | 5 | The top fifth of one column | 6 s | 8 s |
+| 250,000 | Four | 5 | The same | 50 s | 58 s |
+| 100,000 | Four | 500 | The same | 9 s | 11 s |
+| 100,000 | One | 5 | The same | 8 s | 15 s |
+| 100,000 | Age and sex | 5 | Anyone | 0.09 s | 0.09 s |
+| 100,000 | Age and sex | 5 | The oldest fifth | 0.09 s | 0.4 s |
+| 100,000 | Age | 2 | The oldest fifth | 0.05 s | 1.2 s |
+| 100,000 | Four | 1 | Anyone | 0.14 s | 25 s |
+
+In the last four, nobody stands out, so there's no search until a limit calls for one. Three or four
+limits that all have no room to spare took up to 12 times as long as none.
+
 ## What's proved
 For every call of `blend`, from the text that goes in to the text that comes out:
 - It never loops forever, and it fails only for the reasons listed above, and always for those.
@@ -114,19 +195,27 @@ For every call of `blend`, from the text that goes in to the text that comes out
   `min_size` rows, counting itself, have blanks in the same chosen fields and categories under the
   same tops.
 
-For its steps, whose joining up in `blend` is otherwise only tested:
+For every call of `blend_with_limits`, the same is proved, with these changes:
+- In each set of released rows that share a combination of the chosen fields, no value that has a
+  limit is in more than its percentage of them.
+- It fails exactly when `blend` would or a limit is refused, for the reasons listed under Limits.
+- A row that `blend` would withhold is withheld. Any other withheld row is listed once in
+  `withheld_for_limits`, in order, and no other row is.
+
+For their steps, whose joining up is otherwise only tested:
 - No row is in two groups, and a row's chosen cells are its own group's. A group's range is the
   narrowest that covers its numbers, its category is the lowest that covers its categories, and its
   average is its exact mean, rounded. It's rounded by the most precise released cell, but counting
   a cell's decimal places is only tested.
-- Take the rows that can be blended together. If each has the same values as at least `min_size` of
+- Of the rows that can be blended together, just those are withheld that the rule under Limits says.
+- Take the others, before any group is mended. If each has the same values as at least `min_size` of
   them, counting itself, each is grouped only with its equals. Telling which cells are equal is only
   tested.
-- Otherwise each of their groups has fewer than twice `min_size` rows. Those groups are the ones
+- Otherwise each of those groups has fewer than twice `min_size` rows. Those groups are the ones
   that were first gathered, or else lose less than those.
 - An exchange, a break-up or a batch of moves between two groups is kept only if it reduces the
-  total loss. That the loss is measured as the table above says is only tested, and so is that a
-  useful change does get made.
+  total loss and every group still keeps the limits. That the loss is measured as the table above
+  says is only tested, and so is that a useful change does get made.
 - `Hierarchy.of` never loops forever. A hierarchy that it returns has the names and links of its
   paths, and no others. Which paths it refuses is only tested.
 
@@ -142,17 +231,22 @@ cover running out of memory or stack, or a panic inside Stet's own libraries, su
 - The distortions that are reported, which tests/promises.tests works out again from the text.
 - That withheld rows leave no trace, and that a table where nobody stands out comes back with its
   values and with distortions of 0. tests/promises.tests draws tables for both.
+- With limits: that withheld rows leave no trace, that the answer is `blend`'s if its crowds keep
+  the limits, and that under one limit no group whose rows differ could be divided.
+  tests/limit_promises.tests draws tables for those, and for the whole rule on withholding.
 - That the most remote row and its closest companions are the ones gathered, by all the chosen
   columns. tests/search.tests compares that with a plain model.
 - Which groups are neighbors, and that no useful exchange or move is left between them. The search
   is a heuristic, so the groups may not be the best possible.
-- That each move in a batch gains, and that no table loses more than by exchanges alone.
+- That each move in a batch gains, and that no table without limits loses more than by exchanges
+  alone.
 - That the exchanges and moves which are ruled out unseen, to save time, couldn't have helped.
-- That a large minimum doesn't stall the search, which tests/speed.tests tries on 8,000 rows and
-  more.
-- Which `Problem` an invalid table gets, and that its message doesn't hold a cell's contents.
+- That a large minimum or a limit doesn't stall the search, which tests/speed.tests tries on 8,000
+  rows and more.
+- Which problem an invalid table or limit gets, and that its message doesn't hold a cell's
+  contents.
 - That numbers are released in their shortest spelling.
 - That another program can import the package, and be built and released. test/importer.sh builds
-  the example above and a program that uses every public name. test/claims.sh looks for the kind of
+  the examples above and a program that uses every public name. test/claims.sh looks for the kind of
   claim that passes here and fails in an importer's release. slow/release.sh, which is run by hand,
-  adds the package to both programs and releases them.
+  adds the package to those programs and releases them.

@@ -5,23 +5,52 @@ package=$PWD
 work=$(mktemp -d)
 trap 'rm -rf "$work"' EXIT
 
-# Prints README.md's blocks of one language.
-readme_block() { sed -n "/^\`\`\`$1\$/,/^\`\`\`\$/{/^\`\`\`/!p;}" "$package/README.md"; }
+# Prints one of README.md's blocks, by its language and its number among those.
+readme_block() {
+  awk -v start="\`\`\`$1" -v wanted="$2" '
+    /^```/ { is_shown = ($0 == start && ++seen == wanted); next }
+    is_shown' "$package/README.md"
+}
 
 cd "$work"
 
-readme_block stet > example.stet
-readme_block text > example.expected
+readme_block stet 1 > example.stet
+readme_block text 1 > example.expected
 check_program example
+
+readme_block stet 2 > limits.stet
+readme_block text 2 > limits.expected
+check_program limits
 
 # This one uses every name that the package offers, so all of the package is compiled for it.
 cat > cases.stet <<'END'
-import local/crowds { Blended, Cell, Field, Hierarchy, HierarchyProblem, Method, Problem }
+import local/crowds {
+  Blended, Cell, Field, Hierarchy, HierarchyProblem, Limit, LimitProblem, Limited, Method, Problem,
+}
 
+// A new field of Blended or a new case of Problem would break these two, as it would any caller's.
 fn show(blended: Blended) {
-  for row in blended.rows { Console.print(row.join(",")) }
-  Console.print("sources: {blended.sources}, withheld: {blended.withheld}")
-  Console.print(blended.distortions.map(share => share.to_fixed(9)).join(" "))
+  Blended { rows, sources, withheld, distortions } = blended
+  for row in rows { Console.print(row.join(",")) }
+  Console.print("sources: {sources}, withheld: {withheld}")
+  Console.print(distortions.map(share => share.to_fixed(9)).join(" "))
+}
+
+fn place(problem: Problem) -> Text {
+  match problem {
+    :min_size_below_one | :no_fields => "the arguments"
+    :missing_column(name) | :ambiguous_column(name) | :repeated_field(name) => name
+    :wrong_width(row) => "row {row}"
+    :not_a_number(Cell { row, column }) | :unknown_category(Cell { row, column }) =>
+      "row {row}, {column}"
+  }
+}
+
+fn with_limit(percent: Int) -> Limited fails Problem | LimitProblem {
+  rows: List<List<Text>> = [["20", "flu"], ["20", "flu"], ["60", ""], ["60", ""]]
+  fields = [Field { column: "age", method: :range }]
+  limits = [Limit { column: "illness", percent }]
+  crowds.blend_with_limits(["age", "illness"], rows, fields, 2, limits)
 }
 
 fn by_age(rows: [List<Text>]) -> Blended fails Problem {
@@ -42,11 +71,14 @@ fn main() {
   show(one_column("town", ["Leeds", "York"], towns([["Leeds", "North"], ["York", "North"]])))
 
   _ = by_age([["20", "flu"], ["sixty", "gout"]]) catch problem {
-    if problem is :not_a_number(Cell { row, column }) { Console.print("row {row}, {column}") }
+    Console.print(place(problem))
     Console.print("{problem}")
   }
 
   _ = towns([["Leeds", "North"], ["Leeds", "South"]]) catch problem { Console.print("{problem}") }
+
+  show(with_limit(50).blended)
+  _ = with_limit(0) catch LimitProblem(problem) { Console.print("{problem}") }
 }
 END
 
@@ -74,6 +106,13 @@ sources: [0, 1], withheld: []
 row 1, age
 "age" in rows[1] isn't a number of up to 5000 digits
 the category "Leeds" has two parents
+20..60,flu
+20..60,flu
+20..60,
+20..60,
+sources: [0, 1, 2, 3], withheld: []
+1.000000000 0.000000000
+the limit on "illness" isn't a percentage from 1 to 100
 END
 
 check_program cases
