@@ -1,7 +1,7 @@
 // Checks the promises about limits from outside, on drawn tables, against a slow, plain model. The
 // model uses none of the package's own code.
 
-import crowds { Field, Limit, Limited }
+import crowds { Field, Hierarchy, Limit, Limited }
 import random
 
 const header: List<Text> = ["age", "pay", "illness", "debt"]
@@ -114,6 +114,20 @@ test "every crowd keeps the limits, and just the right rows are withheld, withou
   expect alone.rows == blended.rows and alone.distortions == blended.distortions
 }
 
+// The sums behind a distortion are rounded by the order of the rows that can be blended together.
+test "nor does the very first row leave a trace, if it's withheld for a limit" {
+  var rng = random.new(each(0..20))
+  others: List<Row> = List.filled_by(40, at => {
+    [if at % 3 == 0 { "" } else { "{rng.below(99)}" }, "{rng.below(9999)}", "", ""]
+  })
+
+  trial = Trial { rows: others, min_size: 2, limits: [Limit { column: "illness", percent: 1 }] }
+  first: Row = ["50", "50", "flu", ""]
+  (limited, alone) = (trial.blend([first] + others), trial.blend(others).blended)
+  expect limited.withheld_for_limits == [0]
+  expect limited.blended.rows == alone.rows and limited.blended.distortions == alone.distortions
+}
+
 test "if the crowds would keep the limits anyway, the answer is the same as without them" {
   var rng = random.new(each(0..3)), same = 0
   ages = each(3, 20, 1000)
@@ -125,6 +139,26 @@ test "if the crowds would keep the limits anyway, the answer is the same as with
     if crowds_of(plain.rows, blended.sources).all(crowd => trial.allows(crowd)) {
       expect blended.rows == plain.rows and blended.distortions == plain.distortions
       if not originals.is_empty() { same += 1 }
+    }
+  }
+
+  expect same > 0
+}
+
+// Several groups often rise to the same category, and one of them may be over the limit alone.
+test "so it is if they only keep the limit because two groups have the same values" {
+  paths: List<List<Text>> = List.filled_by(30, town => ["{town}", "region {town / 2}", "all"])
+  towns = [Field { column: "town", method: :ancestor(Hierarchy.of(paths)) }]
+  limits = [Limit { column: "illness", percent: 50 }]
+  var rng = random.new(each(0..4)), same = 0
+  for _ in 0..100 {
+    rows: List<Row> =
+      List.filled_by(20, _ => ["{rng.below(30)}", if rng.chance(0.3) { "flu" } else { "" }])
+    plain = crowds.blend(["town", "illness"], rows, towns, 3)
+    by_town = plain.rows.group_by(row => row[0]).values()
+    if by_town.all(crowd => 2 * crowd.count(row => row[1] == "flu") <= crowd.size) {
+      expect crowds.blend_with_limits(["town", "illness"], rows, towns, 3, limits).blended == plain
+      same += 1
     }
   }
 
