@@ -51,8 +51,8 @@ age lost 0.10
 
 demo/main.stet does the same from CSV to CSV.
 
-Adding the package takes about a minute, and your program's first `stet release` half that, since
-Stet goes through the package's proofs.
+Adding the package takes about two minutes, and your program's first `stet release` half that,
+since Stet goes through the package's proofs.
 
 ## What you get
 | `blended.` | What it is |

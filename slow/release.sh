@@ -1,6 +1,6 @@
 #!/bin/sh
 # Adds the package to new programs as README.md says, and builds and releases them. Run it from the
-# package's folder after changing a claim or a proof. It takes about two minutes.
+# package's folder after changing a claim or a proof. It takes about three minutes.
 set -eu
 
 check_program() (
