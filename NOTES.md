@@ -4,8 +4,8 @@
 - **Should a limit take at most three times as long even where nobody stood out?** It doesn't. Such
   a table needs no search without limits, and takes about 0.1 s for 100,000 rows. Mending many of
   its crowds took 4 to 23 times that, and with a minimum of 1, where no table needs a search, up to
-  175 times. README.md has the times. The alternative is to leave mended groups undivided or
-  unimproved, which the rules below forbid.
+  175 times. README.md has the times. Finding each group's neighbors takes the square of the number
+  of groups, so coming closer would need an index for that, or fewer neighbors.
 
 ## Rules that must always hold
 1. Nobody stands out: every released combination of the chosen fields is shared by at least the
