@@ -1,17 +1,18 @@
 # Notes
 
 ## Open questions about the spec
-- **Should a limit take at most three times as long even where nobody stood out?** It doesn't. Such
-  a table needs no search without limits, and takes about 0.1 s for 100,000 rows. Mending many of
-  its crowds took 4 to 23 times that, and with a minimum of 1, where no table needs a search, up to
-  175 times. README.md has the times. Finding each group's neighbors takes the square of the number
-  of groups, so coming closer would need an index for that, or fewer neighbors.
+- **Which wins when a blend reads like a stand-in, rule 10 or rule 13?** Rule 10, for now. With the
+  stand-in `99`, the scores 98 and 100 average to `99`, so I see one crowd. If both have flu and two
+  missing rows don't, that crowd keeps a limit of 50, and nothing is mended. Change the stand-in to
+  `NA` and they're a crowd of their own, which has to be mended. So the spelling changed something
+  else. Keeping rule 13 there would mean mending crowds that, as I see them, keep the limits.
 
 ## Rules that must always hold
 1. Nobody stands out: every released combination of the chosen fields is shared by at least the
    minimum number of rows, and those rows keep every limit.
 2. Nothing false is released: each range or category covers the value that it replaced, and each
-   average is its group's, however the groups change.
+   average is its group's, however the groups change. A missing cell is never blended with a real
+   value.
 3. My other fields come back untouched, with their own record, and in the order that I gave.
 4. No record goes missing: each is either released once or listed as withheld, and is withheld only
    as follows. Take each set of rows that can be blended together. While a value is over its limit
@@ -25,28 +26,41 @@
 8. A withheld row leaves no trace: the released rows and the distortions are exactly what I'd get if
    it had never been in the table. A bad cell in it is still refused.
 9. A table where nobody stands out comes back with all its values, and with distortions of 0. So
-   does any set of rows with the same blanks and tops in which nobody stands out, whatever the other
-   rows are. Both need the crowds to keep the limits. Equal numbers are the same value, however
-   they're spelled.
+   does any set of rows with the same blanks, stand-ins and tops in which nobody stands out,
+   whatever the other rows are. Both need the crowds to keep the limits. Equal numbers are the same
+   value, however they're spelled.
 10. If the groups that the released rows would have without limits keep the limits, the answer is
     the same as without them. So no limits, or only limits of 100, change nothing.
 11. No message holds a cell or a harmless value.
+12. A released cell that matched a stand-in is still that stand-in, trimmed and spelled as in my
+    list.
+13. Changing a stand-in to another unused one, in both the list and the table, changes nothing else.
+    The one exception is in the open question.
+14. Programs written for an earlier version of the package build unchanged and give the same
+    answers, as fast. So no public record gains a field, and no public variant gains a case.
 
 ## Other rules
-- Rows can be blended together if they have categories with a common ancestor, and blanks in the
-  same fields. An outlier is never withheld just to lower the loss.
+- Rows can be blended together if they have categories with a common ancestor, and blanks and the
+  same stand-ins in the same fields. An outlier is never withheld just to lower the loss.
+- A cell is missing if it's blank or matches one of its own field's stand-ins. Both are trimmed of
+  ASCII whitespace and compared exactly, or in a column of numbers, as numbers if both are. The
+  first match in the list wins, even if the cell is also a number or in the hierarchy.
+- A stand-in that would be a blank cell in its column is ignored. One with too many digits or too
+  large an exponent to be read as a number only matches its own spelling.
 - A set of rows keeps a limit if no one value of its column is in more than its percentage of them.
   Blanks and harmless values have no limit, and count in the set's size. Sensitive cells and
   harmless values are trimmed of ASCII whitespace, and then compared exactly as text.
 - Groups that would be released with the same values count as one when deciding whether the answer
-  without limits will do.
+  without limits will do. That includes a blend that reads like a stand-in.
+- A limit may take up to three times as long as none, on a table that needs a search without limits.
+  For other tables, the times in README.md will do.
 - A group that's over a limit takes in the nearest groups that aren't over it, until it keeps them
   all, and is then divided. Groups whose rows all have the same values become one, and the neighbors
   are chosen afresh. So mending may change any group among the rows that can be blended with it.
 - A table that `blend` would refuse gets its `Problem`, even if a limit is bad too.
 - The withheld rows that would have been released without limits are also listed on their own.
 - The loss is the sum of the chosen columns' distortions, and each column weighs the same.
-- An outlier sets its column's scale, since the package can't tell a stand-in from a real value.
+- An outlier sets its column's scale, unless it's listed as a stand-in.
 - An exchange is one record for another. A move takes a row from a group that has more than the
   minimum. A break-up gives each of a group's rows in turn to the neighbor where it adds the least
   loss.
@@ -66,8 +80,9 @@
   as one, and each group gains the 16 that are then nearest. A part that's split off has its group's
   neighbors.
 - The same input always gives the same output.
-- A column's span, variance and different values are those of the released rows. A blank cell loses
-  nothing and counts in the mean. If nothing is released, every distortion is 0.
+- A column's span, variance, different values and decimal places are those of the released cells
+  that aren't missing. A missing cell loses nothing and counts in the mean. If nothing is released,
+  every distortion is 0.
 - An average that's halfway between two roundings goes to the even one.
 - Numbers are released with no exponent, plus sign or needless zeros, so a postal code should be a
   category. An exponent can be from -5,000 to 5,000.
