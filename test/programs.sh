@@ -46,6 +46,15 @@ fn place(problem: Problem) -> Text {
   }
 }
 
+// So would a new field of Field, even with a default, or a new case of Method.
+fn describe(field: Field) -> Text {
+  Field { column, method } = field
+  match method {
+    :average | :range => "{column} has numbers"
+    :ancestor(_) => "{column} has categories"
+  }
+}
+
 fn with_limit(percent: Int) -> Limited fails Problem | LimitProblem {
   rows: List<List<Text>> = [["20", "flu"], ["20", "flu"], ["60", ""], ["60", ""]]
   fields = [Field { column: "age", method: :range }]
@@ -79,6 +88,7 @@ fn main() {
 
   show(with_limit(50).blended)
   _ = with_limit(0) catch LimitProblem(problem) { Console.print("{problem}") }
+  Console.print(describe(Field { column: "age", method: :range }))
 }
 END
 
@@ -113,6 +123,7 @@ the category "Leeds" has two parents
 sources: [0, 1, 2, 3], withheld: []
 1.000000000 0.000000000
 the limit on "illness" isn't a percentage from 1 to 100
+age has numbers
 END
 
 check_program cases
