@@ -69,6 +69,11 @@ pub spec fn is_at_most(a: [u8], b: [u8]) -> Bool {
   }
 }
 
+// Whether both texts can be read as numbers, and have the same value.
+pub spec fn is_same_number(a: [u8], b: [u8]) -> Bool {
+  is_readable_number(a) and is_readable_number(b) and is_at_most(a, b) and is_at_most(b, a)
+}
+
 pub spec fn is_in_range(number: [u8], range: [u8]) -> Bool {
   (low, high) = ends_of(range)
   is_at_most(low, number) and is_at_most(number, high)
