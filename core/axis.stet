@@ -70,14 +70,14 @@ pub fn Axis.of(column: Column, released: [Size]) -> Axis {
   proved require every row in released { column.family_of(row) is not none }
   claim result.measures(column)
 
-  match column {
+  match column.contents {
     :averaged(numbers) => :spread(standard_scores(numbers, released))
     :ranged(numbers) => :width(fractions_of_span(numbers, released))
     :categorized(categories) => :tree(Tree { categories, breadths: breadths(categories, released) })
   }
 }
 
-// Blanks are all at 0. They only meet each other, so they lose nothing.
+// Missing cells are all at 0. They only meet each other, so they lose nothing.
 fn fractions_of_span(numbers: Numbers, released: [Size]) -> List<F64> {
   proved require every row in released { row < numbers.cells.size }
   claim result.size == numbers.cells.size

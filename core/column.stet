@@ -4,7 +4,7 @@ part proofs/column
 
 import big
 import ./categories { Categories }
-import ./hierarchy { Category, Hierarchy, relatives_share_a_top }
+import ./hierarchy { Category, Hierarchy, blank, relatives_share_a_top }
 import ./notation {
   a_blank_is_no_number, ends_of, is_at_most, is_blank, is_in_range, number_in, units_keep_order,
   is_readable_number, smaller_units_spell_too, spells,
@@ -12,6 +12,7 @@ import ./notation {
 import ./numbers { Numbers, Places }
 import ./numeral { Numeral, max_places }
 import ./problem { Cell, Problem }
+import ./stand_ins { category_match, match_categories, match_numbers, number_match }
 
 // What a group's values in a column are replaced with.
 pub type Method = average | range | ancestor(Hierarchy)
@@ -41,10 +42,47 @@ pub spec fn Method.covers(self, released: Str, original: Str) -> Bool {
   }
 }
 
-pub type Column = averaged(Numbers) | ranged(Numbers) | categorized(Categories)
+// The position of the stand-in that a cell matches, if there's one.
+pub spec fn Method.match_of(self, cell: Str, stand_ins: [Text]) -> Int? {
+  match self {
+    :average | :range => number_match(cell, stand_ins)
+    :ancestor(_) => category_match(cell, stand_ins)
+  }
+}
 
-// Whether a row of the column is the caller's cell, as the caller's method reads it.
-pub spec fn Column.holds(self, row: Int, cell: Str, method: Method) -> Bool {
+// `matches` has the position of the stand-in that each row's cell matched. Such a cell is blank in
+// `contents`, so it has no part in any measure of the column.
+pub type Column { pub readonly contents: Contents, stand_ins: List<Text>, matches: List<Size?> }
+  claim @matches.size == @contents.size()
+  claim every row, matched in @matches {
+    if matched is some(at) { at < @stand_ins.size and @contents.is_blank_at(row) }
+  }
+
+pub type Contents = averaged(Numbers) | ranged(Numbers) | categorized(Categories)
+
+spec fn Contents.size(self) -> Int {
+  match self {
+    :averaged(numbers) | :ranged(numbers) => numbers.cells.size
+    :categorized(categories) => categories.cells.size
+  }
+}
+
+spec fn Contents.is_blank_at(self, row: Int) -> Bool {
+  0 <= row < @size() and match self {
+    :averaged(numbers) | :ranged(numbers) => numbers.cells[row] is none
+    :categorized(categories) => categories.cells[row] == blank
+  }
+}
+
+// Whether a row of the column is the caller's cell, as the caller's method and stand-ins read it.
+pub spec fn Column.holds(self, row: Int, cell: Str, method: Method, stand_ins: [Text]) -> Bool {
+  0 <= row < @matches.size
+    and @stand_ins == stand_ins
+    and @matches[row] == method.match_of(cell, stand_ins)
+    and (@matches[row] is not none or @contents.holds(row, cell, method))
+}
+
+spec fn Contents.holds(self, row: Int, cell: Str, method: Method) -> Bool {
   match self {
     :averaged(numbers) => method is :average and numbers.holds(row, cell)
     :ranged(numbers) => method is :range and numbers.holds(row, cell)
@@ -55,10 +93,29 @@ pub spec fn Column.holds(self, row: Int, cell: Str, method: Method) -> Bool {
   }
 }
 
-pub fn Column.read(name: Str, cells: [Str], method: Method) -> Column fails Problem {
+pub fn Column.read(name: Str, cells: [Str], method: Method, stand_ins: [Text] = []) -> Column
+    fails Problem {
+  claim succeeds == every cell in cells {
+    method.match_of(cell, stand_ins) is not none or method.accepts(cell)
+  }
+
+  claim if succeeds {
+    every row, cell in cells { result.holds(row, cell, method, stand_ins) }
+  }
+
+  matches = match method {
+    :average | :range => match_numbers(cells, stand_ins)
+    :ancestor(_) => match_categories(cells, stand_ins)
+  }
+
+  real_cells = List.filled_by(cells.size, row => if matches[row] is none { cells[row] } else { "" })
+  Column { contents: Contents.read(name, real_cells, method), stand_ins, matches }
+}
+
+fn Contents.read(name: Str, cells: [Str], method: Method) -> Contents fails Problem {
   claim succeeds == every cell in cells { method.accepts(cell) }
   claim if succeeds {
-    every row, cell in cells { result.holds(row, cell, method) }
+    result.size() == cells.size and every row, cell in cells { result.holds(row, cell, method) }
   }
 
   match method {
@@ -113,12 +170,14 @@ fn read_categories(name: Str, cells: [Str], hierarchy: Hierarchy) -> Categories 
 }
 
 // One value can cover two rows' cells exactly when they're in the same family. Blanks are one
-// family, numbers are another, and so is each tree of categories.
+// family, numbers are another, and so is each tree of categories and each stand-in. Only the
+// stand-ins' families are negative.
 pub fn Column.family(self, row: Size) -> Int {
   proved require @family_of(row) is not none
   claim result == @family_of(row)
 
-  match self {
+  if @matches[row] is some(at) { return -1 - at }
+  match @contents {
     :averaged(numbers) | :ranged(numbers) => Int(numbers.cells[row] is not none)
     :categorized(categories) => categories.hierarchy.root(categories.cells[row])
   }
@@ -126,23 +185,21 @@ pub fn Column.family(self, row: Size) -> Int {
 
 // What `family` returns, or none for a row that the column doesn't have.
 pub spec fn Column.family_of(self, row: Size) -> Int? {
-  match self {
-    :averaged(numbers) | :ranged(numbers) => if row < numbers.cells.size {
-      Int(numbers.cells[row] is not none)
-    } else {
-      none
-    }
+  if row >= @matches.size { return none }
+  if @matches[row] is some(at) { return -1 - at }
+  match @contents {
+    :averaged(numbers) | :ranged(numbers) => Int(numbers.cells[row] is not none)
     :categorized(categories) => categories.tree_of(row)
   }
 }
 
-// What a cell stands for, however it was spelled.
+// What tells a cell from the others of its family, however it was spelled.
 pub type Value = number(big.Integer?) | category(Category)
 
 pub fn Column.value(self, row: Size) -> Value {
   proved require @family_of(row) is not none
 
-  match self {
+  match @contents {
     :averaged(numbers) | :ranged(numbers) => :number(numbers.cells[row])
     :categorized(categories) => :category(categories.cells[row])
   }
@@ -153,11 +210,11 @@ pub fn Column.precision(self, released: [Size]) -> Places {
   proved require every row in released { @family_of(row) is not none }
   claim @is_precision_of(result, released)
 
-  if self is :averaged(numbers) { numbers.precision(released) } else { 0 }
+  if @contents is :averaged(numbers) { numbers.precision(released) } else { 0 }
 }
 
 pub spec fn Column.is_precision_of(self, precision: Places, released: [Size]) -> Bool {
-  if self is :averaged(numbers) { numbers.is_precision_of(precision, released) }
+  if @contents is :averaged(numbers) { numbers.is_precision_of(precision, released) }
 }
 
 // Returns what's released in place of these rows' cells, which have to be of one family.
@@ -165,16 +222,22 @@ pub fn Column.shared_cell(self, rows: [Size], precision: Places) -> Text {
   proved require not rows.is_empty() and @is_one_family(rows)
   claim @is_shared_cell(result, rows, precision)
 
-  match self {
+  if @matches[rows[0]] is some(at) { return @stand_ins[at].trim() }
+  match @contents {
     :averaged(numbers) => numbers.average_text(rows, precision)
     :ranged(numbers) => numbers.range_text(rows)
     :categorized(categories) => categories.hierarchy.name(categories.ancestor(rows))
   }
 }
 
-// Whether a text is these rows' mean, their narrowest range or their lowest common ancestor.
+// Whether a text is these rows' stand-in, their mean, their narrowest range or their lowest common
+// ancestor.
 pub spec fn Column.is_shared_cell(self, text: Str, rows: [Size], precision: Places) -> Bool {
-  match self {
+  if rows.first() is some(first) and @matches.get(first) is some(some(at)) {
+    return text == @stand_ins[at].trim()
+  }
+
+  match @contents {
     :averaged(numbers) => numbers.is_average_of(text, rows, precision)
     :ranged(numbers) => numbers.is_range_of(text, rows)
     :categorized(categories) => any ancestor: Category {

@@ -66,6 +66,23 @@ test "blanks and separate trees are families of their own" {
   expect Set.of([towns.family(0), towns.family(2), towns.family(3)]).size == 3
 }
 
+test "each stand-in is a family of its own, apart from blanks and real values" {
+  (method, real) = each((Method.average, "1"), (Method.range, "1"), (places(), "York"))
+  column = Column.read("x", ["NA", "9", "", real, " NA"], method, ["9", "NA"])
+  expect column.family(0) == column.family(4)
+  expect Set.of(List.filled_by(4, row => column.family(row))).size == 4
+}
+
+test "a stand-in comes back trimmed, and spelled as in the list" {
+  column = Column.read("x", ["9", "9.0"], each(Method.average, Method.range), ["NA", " +09.00 "])
+  expect column.shared_cell([0, 1], 0) == "+09.00"
+  expect Column.read("x", ["York "], places(), [" York"]).shared_cell([0], 0) == "York"
+}
+
+test "a stand-in's decimal places aren't the column's" {
+  expect Column.read("x", ["1.5", "-1.000"], :average, ["-1.00"]).precision([0, 1]) == 1
+}
+
 test "a cell that can't be read is reported by its place" {
   expect Column.read("age", ["1", "n/a"], :range) fails :not_a_number(Cell {
     row: 1,

@@ -43,7 +43,7 @@ pub spec fn holds_table(
       every field in fields {
         if field.column == name {
           columns[at] is some(column)
-            and every index, row in rows { column.holds(index, row[at], field.method) }
+            and every index, row in rows { column.holds(index, row[at], field.method, []) }
         }
       }
     }

@@ -3,7 +3,8 @@ fn ranges(names: [Text]) -> List<Field> { names.map(column => Field { column, me
 test "only the chosen columns are read, each by its own method" {
   fields = [Field { column: "pay", method: :average }, Field { column: "age", method: :range }]
   columns = read_columns(["age", "note", "note", "pay"], [["30", "a", "b", "9"]], fields)
-  expect columns is [some(:ranged(_)), none, none, some(:averaged(_))]
+  expect columns.map(column => column?.contents)
+    is [some(:ranged(_)), none, none, some(:averaged(_))]
 }
 
 test "each field has to name exactly one column" {

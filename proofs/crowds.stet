@@ -57,7 +57,7 @@ proof fn kin_can_blend(
     }
   } by {
     if field.column == name and columns[at] is some(column) {
-      a_family_can_blend(column, field.method, a, rows[a][at], b, rows[b][at])
+      a_family_can_blend(column, field.method, [], a, rows[a][at], b, rows[b][at])
     }
   }
 }
@@ -97,6 +97,7 @@ proof fn released_rows_cover(
           a_shared_cell_covers(
             column,
             field.method,
+            [],
             released.rows[at][index],
             group,
             released.precisions[index],
