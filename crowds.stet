@@ -13,7 +13,9 @@ import ./core/axis { Axis, can_mix }
 import ./core/cohorts { kinships, viable_cohorts }
 import ./core/column { Column }
 import ./core/exchange { group_loss, loses_less }
-import ./core/field { can_blend, covers_row, is_chosen, is_valid_table, read_columns }
+import ./core/field {
+  can_blend, covers_row, is_chosen, is_valid_table, read_columns, with_no_stand_ins,
+}
 import ./core/gather { gather }
 import ./core/groups {
   are_disjoint, have_same_rows, is_grouped, is_well_sized, keep_within, times_grouped,
@@ -30,6 +32,7 @@ import ./core/sensitive { Sensitive, are_kept, keeps_limits }
 import ./core/withhold { cohorts_within_limits }
 
 pub type Field = field.Field
+pub type FieldWithStandIns = field.FieldWithStandIns
 pub type Method = column.Method
 pub type Hierarchy = hierarchy.Hierarchy
 pub type HierarchyProblem = hierarchy.HierarchyProblem
@@ -60,27 +63,29 @@ pub data Limited {
 // values in the columns that `fields` names. `rows` doesn't include the header.
 pub fn blend(header: [Text], rows: [List<Text>], fields: [Field], min_size: Int) -> Blended
     fails Problem uses nothing {
+  spec plain = with_no_stand_ins(fields)
+
   // A valid table is never refused.
-  claim succeeds == (min_size >= 1 and is_valid_table(header, rows, fields))
+  claim succeeds == (min_size >= 1 and is_valid_table(header, rows, plain))
 
   // Nobody stands out.
   claim if succeeds {
     every row in result.rows {
-      result.rows.count(other => look_alike(row, other, header, fields)) >= min_size
+      result.rows.count(other => look_alike(row, other, header, plain)) >= min_size
     }
   }
 
   // Each range or category covers the value that it replaced.
   claim if succeeds {
     result.sources.size == result.rows.size and every at, source in result.sources {
-      source < rows.size and covers_row(result.rows[at], rows[source], header, fields)
+      source < rows.size and covers_row(result.rows[at], rows[source], header, plain)
     }
   }
 
   // Other fields are untouched.
   claim if succeeds {
     result.sources.size == result.rows.size and every at, source in result.sources {
-      source < rows.size and keeps_other_fields(rows[source], result.rows[at], header, fields)
+      source < rows.size and keeps_other_fields(rows[source], result.rows[at], header, plain)
     }
   }
 
@@ -98,7 +103,7 @@ pub fn blend(header: [Text], rows: [List<Text>], fields: [Field], min_size: Int)
   claim if succeeds {
     every at, row in rows {
       result.withheld.has(at)
-        == (rows.count(other => can_blend(row, other, header, fields)) < min_size)
+        == (rows.count(other => can_blend(row, other, header, plain)) < min_size)
     }
   }
 
@@ -118,6 +123,75 @@ pub fn blend_with_limits(
   min_size: Int,
   limits: [Limit],
 ) -> Limited fails Problem | LimitProblem uses nothing {
+  spec plain = with_no_stand_ins(fields)
+
+  // A limit that can't be met is never a failure.
+  spec is_valid = min_size >= 1 and is_valid_table(header, rows, plain)
+  claim succeeds == (is_valid and are_valid_limits(header, plain, limits))
+  claim if is_valid and fails { fails LimitProblem }
+  claim if not is_valid { fails Problem }
+
+  // No crowd gives away a secret.
+  claim if succeeds {
+    every limit in limits { is_kept_by_crowds(limit, result.blended.rows, header, plain) }
+  }
+
+  // What `blend` promises of the released rows still holds.
+  claim if succeeds {
+    every row in result.blended.rows {
+      result.blended.rows.count(other => look_alike(row, other, header, plain)) >= min_size
+    }
+  }
+
+  claim if succeeds {
+    result.blended.sources.size == result.blended.rows.size
+      and every at, source in result.blended.sources {
+        source < rows.size
+          and covers_row(result.blended.rows[at], rows[source], header, plain)
+          and keeps_other_fields(rows[source], result.blended.rows[at], header, plain)
+      }
+  }
+
+  claim if succeeds {
+    is_rising(result.blended.sources)
+      and is_rising(result.blended.withheld)
+      and (every row in result.blended.withheld { row < rows.size })
+      and every row in 0..rows.size {
+        result.blended.sources.has(row) != result.blended.withheld.has(row)
+      }
+  }
+
+  // A withheld row is either one that `blend` would withhold, or is listed as withheld for a limit.
+  claim if succeeds {
+    every at, row in rows {
+      if rows.count(other => can_blend(row, other, header, plain)) < min_size {
+        result.blended.withheld.has(at) and not result.withheld_for_limits.has(at)
+      } else {
+        result.blended.withheld.has(at) == result.withheld_for_limits.has(at)
+      }
+    }
+  }
+
+  claim if succeeds {
+    is_rising(result.withheld_for_limits)
+      and every row in result.withheld_for_limits { row < rows.size }
+  }
+
+  claim if succeeds and limits.is_empty() { result.withheld_for_limits.is_empty() }
+  claim terminates
+
+  blend_with_stand_ins(header, rows, with_no_stand_ins(fields), min_size, limits)
+}
+
+// Does what `blend_with_limits` does, and takes a cell that matches one of its field's stand-ins as
+// missing. Such a cell is never blended with anything else, and is released as that stand-in.
+pub fn blend_with_stand_ins(
+  header: [Text],
+  rows: [List<Text>],
+  fields: [FieldWithStandIns],
+  min_size: Int,
+  limits: [Limit] = [],
+) -> Limited fails Problem | LimitProblem uses nothing {
   // A limit that can't be met is never a failure.
   spec is_valid = min_size >= 1 and is_valid_table(header, rows, fields)
   claim succeeds == (is_valid and are_valid_limits(header, fields, limits))
@@ -131,13 +205,14 @@ pub fn blend_with_limits(
     }
   }
 
-  // What `blend` promises of the released rows still holds.
+  // Nobody stands out.
   claim if succeeds {
     every row in result.blended.rows {
       result.blended.rows.count(other => look_alike(row, other, header, fields)) >= min_size
     }
   }
 
+  // A cell that matched a stand-in is still that stand-in, and any other is covered.
   claim if succeeds {
     result.blended.sources.size == result.blended.rows.size
       and every at, source in result.blended.sources {
@@ -156,7 +231,7 @@ pub fn blend_with_limits(
       }
   }
 
-  // A withheld row is either one that `blend` would withhold, or is listed as withheld for a limit.
+  // A withheld row either has too few possible companions, or is listed as withheld for a limit.
   claim if succeeds {
     every at, row in rows {
       if rows.count(other => can_blend(row, other, header, fields)) < min_size {
@@ -365,7 +440,7 @@ spec fn is_no_worse(now: [List<Size>], before: [List<Size>], axes: [Axis]) -> Bo
 }
 
 // Whether two rows are the same in all the chosen fields.
-spec fn look_alike(a: [Text], b: [Text], header: [Text], fields: [Field]) -> Bool {
+spec fn look_alike(a: [Text], b: [Text], header: [Text], fields: [FieldWithStandIns]) -> Bool {
   every at, name in header {
     if is_chosen(name, fields) { a.get(at) == b.get(at) }
   }
@@ -376,7 +451,7 @@ spec fn is_kept_by_crowds(
   limit: Limit,
   rows: [List<Text>],
   header: [Text],
-  fields: [Field],
+  fields: [FieldWithStandIns],
 ) -> Bool {
   every at, name in header {
     every row in rows {
@@ -396,7 +471,7 @@ spec fn keeps_other_fields(
   original: [Text],
   blended: [Text],
   header: [Text],
-  fields: [Field],
+  fields: [FieldWithStandIns],
 ) -> Bool {
   blended.size == original.size and every at, name in header {
     is_chosen(name, fields) or blended.get(at) == original.get(at)

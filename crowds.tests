@@ -40,7 +40,7 @@ test "exchanges mend what gathering alone gets wrong" {
   // Gathering pairs the remote first row with the second, which leaves the last two far apart.
   rows = rows_of(["0,0", "6,4", "10,2", "3,8"])
   both = ["x", "y"].map(name => Field { column: name, method: :range })
-  columns = read_columns(["x", "y"], rows, both).filter_map(column => column)
+  columns = read_columns(["x", "y"], rows, with_no_stand_ins(both)).filter_map(column => column)
   axes = columns.map(column => Axis.of(column, [0, 1, 2, 3]))
   expect gather([0, 1, 2, 3], axes, 2).any(group => group.sorted() == [0, 1])
 
@@ -221,7 +221,7 @@ test "no table loses more than by gathering and exchanges alone" {
     List.filled_by(rng.between(10, 60), _ => ["{rng.below(100)}", "{rng.below(100)}"])
   both = [Field { column: "x", method: :range }, Field { column: "y", method: :average }]
   all = List.filled_by(rows.size, row => Size(row))
-  axes = read_columns(["x", "y"], rows, both)
+  axes = read_columns(["x", "y"], rows, with_no_stand_ins(both))
     .filter_map(column => column)
     .map(column => Axis.of(column, all))
 

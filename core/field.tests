@@ -1,7 +1,12 @@
-fn ranges(names: [Text]) -> List<Field> { names.map(column => Field { column, method: :range }) }
+fn ranges(names: [Text]) -> List<FieldWithStandIns> {
+  names.map(column => FieldWithStandIns { column, method: :range })
+}
 
 test "only the chosen columns are read, each by its own method" {
-  fields = [Field { column: "pay", method: :average }, Field { column: "age", method: :range }]
+  fields = [
+    FieldWithStandIns { column: "pay", method: :average },
+    FieldWithStandIns { column: "age", method: :range },
+  ]
   columns = read_columns(["age", "note", "note", "pay"], [["30", "a", "b", "9"]], fields)
   expect columns.map(column => column?.contents)
     is [some(:ranged(_)), none, none, some(:averaged(_))]

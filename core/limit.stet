@@ -1,6 +1,6 @@
 // Checks the caller's limits, and reads their sensitive columns.
 
-import ./field { Field, is_chosen }
+import ./field { FieldWithStandIns, is_chosen }
 import ./problem { LimitProblem }
 import ./sensitive { Percent, Secret, Sensitive }
 
@@ -9,7 +9,7 @@ import ./sensitive { Percent, Secret, Sensitive }
 pub data Limit { column: Text, percent: Int, harmless: List<Text> = [] }
 
 // Whether each limit has a percentage, and names a column of its own that isn't blended.
-pub spec fn are_valid_limits(header: [Text], fields: [Field], limits: [Limit]) -> Bool {
+pub spec fn are_valid_limits(header: [Text], fields: [FieldWithStandIns], limits: [Limit]) -> Bool {
   every limit in limits {
     1 <= limit.percent <= 100
       and header.count(name => name == limit.column) == 1
@@ -53,7 +53,7 @@ pub spec fn hold_limits(
 pub fn read_limits(
   header: [Text],
   rows: [List<Text>],
-  fields: [Field],
+  fields: [FieldWithStandIns],
   limits: [Limit],
 ) -> List<Sensitive> fails LimitProblem {
   proved require every row in rows { row.size == header.size }

@@ -4,7 +4,7 @@ const header: List<Text> = ["age", "illness", "debt", "note", "note"]
 
 fn read(illnesses: [Text], limits: [Limit]) -> List<Sensitive> fails LimitProblem {
   rows: List<List<Text>> = illnesses.map(illness => ["20", illness, "", "", ""])
-  read_limits(header, rows, [Field { column: "age", method: :range }], limits)
+  read_limits(header, rows, [FieldWithStandIns { column: "age", method: :range }], limits)
 }
 
 fn on(column: Text, percent: Int) -> Limit { Limit { column, percent, harmless: [" none"] } }

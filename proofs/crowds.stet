@@ -16,7 +16,7 @@ proof fn kin_are_counted(
   columns: [Column?],
   header: [Text],
   rows: [List<Text>],
-  fields: [Field],
+  fields: [FieldWithStandIns],
 ) {
   require holds_table(columns, header, rows, fields), kin.size == rows.size
   require every at, name in header { (columns[at] is not none) == is_chosen(name, fields) }
@@ -37,7 +37,7 @@ proof fn kin_can_blend(
   columns: [Column?],
   header: [Text],
   rows: [List<Text>],
-  fields: [Field],
+  fields: [FieldWithStandIns],
   a: Size,
   b: Size,
 ) {
@@ -51,13 +51,13 @@ proof fn kin_can_blend(
   prove every at, name in header {
     every field in fields {
       if field.column == name and columns[at] is some(column) {
-        field.method.can_blend(rows[a][at], rows[b][at])
+        field.can_blend_cells(rows[a][at], rows[b][at])
           == (column.family_of(a) == column.family_of(b))
       }
     }
   } by {
     if field.column == name and columns[at] is some(column) {
-      a_family_can_blend(column, field.method, [], a, rows[a][at], b, rows[b][at])
+      a_family_can_blend(column, field.method, field.stand_ins, a, rows[a][at], b, rows[b][at])
     }
   }
 }
@@ -68,7 +68,7 @@ proof fn released_rows_cover(
   columns: [Column?],
   header: [Text],
   rows: [List<Text>],
-  fields: [Field],
+  fields: [FieldWithStandIns],
 ) {
   require holds_table(columns, header, rows, fields), released.sources.size == released.rows.size
   require are_families(groups, columns.filter_map(column => column))
@@ -88,16 +88,14 @@ proof fn released_rows_cover(
     } by {
       prove every index, name in header {
         every field in fields {
-          if field.column == name {
-            field.method.covers(released.rows[at][index], rows[source][index])
-          }
+          if field.column == name { field.covers(released.rows[at][index], rows[source][index]) }
         }
       } by {
         if columns[index] is some(column) {
           a_shared_cell_covers(
             column,
             field.method,
-            [],
+            field.stand_ins,
             released.rows[at][index],
             group,
             released.precisions[index],
@@ -124,7 +122,7 @@ proof fn agreeing_rows_look_alike(
   rows: [List<Text>],
   columns: [Column?],
   header: [Text],
-  fields: [Field],
+  fields: [FieldWithStandIns],
 ) {
   require columns.size == header.size
   require every at, name in header { (columns[at] is not none) == is_chosen(name, fields) }
@@ -248,7 +246,7 @@ proof fn crowds_keep_the_callers_limits(
   columns: [Column?],
   header: [Text],
   rows: [List<Text>],
-  fields: [Field],
+  fields: [FieldWithStandIns],
 ) {
   require hold_limits(sensitives, header, rows, limits), are_valid_limits(header, fields, limits)
   require columns.size == header.size, released.sources.size == released.rows.size
@@ -300,7 +298,7 @@ proof fn a_crowd_is_counted(
   secret: Secret,
   columns: [Column?],
   header: [Text],
-  fields: [Field],
+  fields: [FieldWithStandIns],
 ) {
   decreases end
 
