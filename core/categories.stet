@@ -2,7 +2,8 @@
 
 import ./hierarchy { Category, Hierarchy, ancestors_share_a_top, covering_is_transitive }
 
-pub data Categories { cells: List<Category>, hierarchy: Hierarchy }
+// The copies of a column share its hierarchy, which may be much larger than the table.
+pub data Categories { cells: List<Category>, hierarchy: Frozen<Hierarchy> }
 
 // The top of the tree that a row's category is in, or none if there's no such row or category.
 pub spec fn Categories.tree_of(self, row: Size) -> Category? {

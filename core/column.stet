@@ -87,7 +87,7 @@ spec fn Contents.holds(self, row: Int, cell: Str, method: Method) -> Bool {
     :averaged(numbers) => method is :average and numbers.holds(row, cell)
     :ranged(numbers) => method is :range and numbers.holds(row, cell)
     :categorized(categories) => method is :ancestor(hierarchy)
-      and identical(categories.hierarchy, hierarchy)
+      and identical(categories.hierarchy.value, hierarchy)
       and 0 <= row < categories.cells.size
       and hierarchy.is_called(categories.cells[row], cell.trim())
   }
@@ -166,7 +166,7 @@ fn read_categories(name: Str, cells: [Str], hierarchy: Hierarchy) -> Categories 
     hierarchy.find(cells[row]) else fail Problem.unknown_category(Cell { row, column: name })
   })
 
-  Categories { cells: categories, hierarchy }
+  Categories { cells: categories, hierarchy: Frozen.of(hierarchy) }
 }
 
 // One value can cover two rows' cells exactly when they're in the same family. Blanks are one
