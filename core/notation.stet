@@ -106,6 +106,23 @@ pub proof fn units_keep_order(a: [u8], a_units: Int, b: [u8], b_units: Int, plac
   }
 }
 
+pub proof fn same_numbers_have_same_units(
+  a: [u8],
+  a_units: Int,
+  b: [u8],
+  b_units: Int,
+  places: Int,
+) {
+  require spells(a, a_units, places), spells(b, b_units, places)
+  claim (is_at_most(a, b) and is_at_most(b, a)) == (a_units == b_units)
+
+  if number_in(a) is some(first) and number_in(b) is some(second) {
+    common = max(first.places, second.places)
+    pow10_of_sum(common - first.places, places - common)
+    pow10_of_sum(common - second.places, places - common)
+  }
+}
+
 pub proof fn smaller_units_spell_too(text: [u8], units: Int, places: Int, more_places: Int) {
   require spells(text, units, places), places <= more_places
   claim spells(text, units * pow10(more_places - places), more_places)

@@ -18,7 +18,9 @@ pub proof fn a_family_can_blend(
     == (matched == method.match_of(b_cell, stand_ins)
       and (matched is not none or method.can_blend(a_cell, b_cell)))
 
-  if column.contents is :categorized(categories) {
+  if matched is none
+      and method.match_of(b_cell, stand_ins) is none
+      and column.contents is :categorized(categories) {
     relatives_share_a_top(
       categories.hierarchy,
       categories.cells[a],
