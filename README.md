@@ -4,7 +4,8 @@ A Stet package that blends a table's records into small crowds, so that no row s
 columns that you choose (k-anonymity, by microaggregation). It repeatedly groups the most remote
 row with its closest companions, improves the groups by exchanging rows, moving them and breaking
 groups up, and gives each group's rows the same values. A table where nobody stands out keeps all of
-its values. [Limits](#limits) also keep a crowd from giving away its members' secret.
+its values. [Stand-ins](#stand-ins) such as `999` or `NA` can mark a missing value, and
+[limits](#limits) keep a crowd from giving away its members' secret.
 
 Add it to your project with `stet add PATH_TO_THIS_FOLDER local/crowds`, and then:
 
@@ -73,9 +74,6 @@ A column's distortion is the mean of what its released cells lose:
 Each path of a hierarchy lists a category and then its ancestors. `[child, parent]` pairs work too.
 Numbers are exact decimals, such as `-3`, `0.25` or `1.5e6`, of up to 5,000 digits.
 
-**Leave a missing number blank.** A stand-in such as `999999` stretches its column's span and
-variance, so the real values are blended coarsely while the column's distortion looks tiny.
-
 **A row is withheld** if it has too few possible companions. A blank cell can only be blended with
 other blanks, and a category only with others under the same top. Above, nobody else is from France.
 To release that row, end every path with a name such as `"Anywhere"`. The released rows and the
@@ -84,6 +82,63 @@ distortions are exactly what they'd be if the withheld rows had never been in th
 **`blend` fails** with a `Problem` if `min_size` is below 1, there are no fields, a field doesn't
 name exactly one column or is repeated, a row isn't as wide as the header, or a chosen cell isn't a
 number or isn't in its hierarchy. `Hierarchy.of` fails on a blank name, a second parent or a cycle.
+
+## Stand-ins
+If your table marks a missing value with `999`, `NA` or `refused`, list those for its field.
+Otherwise a word is refused, and a number is taken as real, which stretches its column's span and
+has the other rows blended coarsely. Use `FieldWithStandIns` in place of `Field`, and call
+`blend_with_stand_ins`:
+
+```stet
+import local/crowds { FieldWithStandIns }
+
+fn main() {
+  header: List<Text> = ["age", "income"]
+  rows: List<List<Text>> = [
+    ["20", "999"],
+    ["22", "1001"],
+    ["NA", "1003"],
+    ["999", "1010"],
+    ["NA", "1005"],
+    ["999.0", "1020"],
+  ]
+
+  fields = [
+    FieldWithStandIns { column: "age", method: :range, stand_ins: ["999", "NA"] },
+    FieldWithStandIns { column: "income", method: :average },
+  ]
+
+  blended = crowds.blend_with_stand_ins(header, rows, fields, min_size: 2).blended
+  for row in blended.rows { Console.print(row.join(",")) }
+}
+```
+```text
+20..22,1000
+20..22,1000
+NA,1004
+999,1015
+NA,1004
+999,1015
+```
+
+It also takes `limits`, and it returns and fails as [`blend_with_limits`](#limits) does.
+
+**Matching.** Stand-ins and cells are trimmed of ASCII whitespace, and then compared exactly. In a
+column of numbers, a number also matches its other spellings. The first match in the list wins, and
+a blank in the list is ignored. A stand-in applies to its own field alone. It needn't be a number or
+in the hierarchy, and it's a stand-in even if it is.
+
+**A cell that matches is missing.** It comes back as its stand-in, trimmed and spelled as in your
+list, and its row's other fields are blended as usual. Like a blank, it loses nothing and counts in
+the mean, and has no part in its column's span, variance, different values or decimal places.
+
+**Take care:**
+- **Real values can blend into something that reads like a stand-in.** With the stand-in `99`, the
+  scores 98 and 100 still average to `99`, and a category can rise to an ancestor that you listed.
+  Your readers can't tell those cells from missing ones, and for a limit, rows that read the same
+  are one crowd. So choose stand-ins that no blend can give, such as `NA`.
+- **A rare stand-in has its rows withheld.** Each is only blended with itself, and never with
+  another stand-in or a blank.
 
 ## Limits
 A crowd hides nobody if most of it has one illness. `blend_with_limits` takes any number of limits,
@@ -184,6 +239,8 @@ These times are for a limit of 50 on flu, which a fifth of the rows have:
 In the last four, nobody stands out, so there's no search until a limit calls for one. Three or four
 limits that all have no room to spare took up to 12 times as long as none.
 
+For 100,000 rows, matching three stand-ins in each of four columns took 0.05 s, and a thousand 1 s.
+
 ## What's proved
 For every call of `blend`, from the text that goes in to the text that comes out:
 - It never loops forever, and it fails only for the reasons listed above, and always for those.
@@ -202,11 +259,18 @@ For every call of `blend_with_limits`, the same is proved, with these changes:
 - A row that `blend` would withhold is withheld. Any other withheld row is listed once in
   `withheld_for_limits`, in order, and no other row is.
 
+For every call of `blend_with_stand_ins`, all that is proved too, with these changes:
+- A released cell that matches a stand-in, as Stand-ins describes, is the first that it matches,
+  trimmed. Such a cell is never the reason for a failure. The other cells are covered as above.
+- In counting whether a row has enough companions, a cell that matches a stand-in goes with the
+  cells that match the same one, and with no others.
+
 For their steps, whose joining up is otherwise only tested:
-- No row is in two groups, and a row's chosen cells are its own group's. A group's range is the
-  narrowest that covers its numbers, its category is the lowest that covers its categories, and its
-  average is its exact mean, rounded. It's rounded by the most precise released cell, but counting
-  a cell's decimal places is only tested.
+- No row is in two groups, and a row's chosen cells are its own group's. In each column, a group's
+  cells all match one stand-in, or else none of them matches any. A group's range is the narrowest
+  that covers its numbers, its category is the lowest that covers its categories, and its average is
+  its exact mean, rounded. It's rounded by the most precise released cell, but counting a cell's
+  decimal places is only tested.
 - Of the rows that can be blended together, just those are withheld that the rule under Limits says.
 - Take the others, before any group is mended. If each has the same values as at least `min_size` of
   them, counting itself, each is grouped only with its equals. Telling which cells are equal is only
@@ -234,6 +298,10 @@ cover running out of memory or stack, or a panic inside Stet's own libraries, su
 - With limits: that withheld rows leave no trace, that the answer is `blend`'s if its crowds keep
   the limits, and that under one limit no group whose rows differ could be divided.
   tests/limit_promises.tests draws tables for those, and for the whole rule on withholding.
+- With stand-ins: that they have no part in a column's span, variance, different values or decimal
+  places, that withheld rows leave no trace, and that changing one to an unused one changes nothing
+  else. tests/stand_in_promises.tests draws tables for those. The last can fail where there are
+  limits and a blend reads like a stand-in, as NOTES.md explains.
 - That the most remote row and its closest companions are the ones gathered, by all the chosen
   columns. tests/search.tests compares that with a plain model.
 - Which groups are neighbors, and that no useful exchange or move is left between them. The search

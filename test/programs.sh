@@ -18,14 +18,19 @@ readme_block stet 1 > example.stet
 readme_block text 1 > example.expected
 check_program example
 
-readme_block stet 2 > limits.stet
-readme_block text 2 > limits.expected
+readme_block stet 2 > stand_ins.stet
+readme_block text 2 > stand_ins.expected
+check_program stand_ins
+
+readme_block stet 3 > limits.stet
+readme_block text 3 > limits.expected
 check_program limits
 
 # This one uses every name that the package offers, so all of the package is compiled for it.
 cat > cases.stet <<'END'
 import local/crowds {
-  Blended, Cell, Field, Hierarchy, HierarchyProblem, Limit, LimitProblem, Limited, Method, Problem,
+  Blended, Cell, Field, FieldWithStandIns, Hierarchy, HierarchyProblem, Limit, LimitProblem,
+  Limited, Method, Problem,
 }
 
 // A new field of Blended or a new case of Problem would break these two, as it would any caller's.
@@ -89,6 +94,9 @@ fn main() {
   show(with_limit(50).blended)
   _ = with_limit(0) catch LimitProblem(problem) { Console.print("{problem}") }
   Console.print(describe(Field { column: "age", method: :range }))
+
+  age = FieldWithStandIns { column: "age", method: :range, stand_ins: ["NA"] }
+  show(crowds.blend_with_stand_ins(["age"], [["NA"], ["20"], [" NA"]], [age], 2).blended)
 }
 END
 
@@ -124,6 +132,10 @@ sources: [0, 1, 2, 3], withheld: []
 1.000000000 0.000000000
 the limit on "illness" isn't a percentage from 1 to 100
 age has numbers
+NA
+NA
+sources: [0, 2], withheld: [1]
+0.000000000
 END
 
 check_program cases
