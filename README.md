@@ -242,46 +242,45 @@ limits that all have no room to spare took up to 12 times as long as none.
 For 100,000 rows, matching three stand-ins in each of four columns took 0.05 s, and a thousand 1 s.
 
 ## What's proved
-For every call of `blend`, from the text that goes in to the text that comes out:
-- It never loops forever, and it fails only for the reasons listed above, and always for those.
+**For every call** of the three `blend` functions, from the text that goes in to the text that comes
+out:
+- It never loops forever. It fails only for the reasons listed above, and always for those.
 - Every released combination of the chosen fields is shared by at least `min_size` rows.
+- No crowd has more of one value than its limit allows. Each spelling is a value of its own.
 - Each released range covers the number that it replaced, and each released category is the
   original or one of its ancestors. A cell is released blank only if it was blank.
+- A cell that matches a stand-in is never refused. If its row is released, it comes back as the
+  first stand-in that it matches, trimmed.
 - Other fields are untouched, and rows keep their order.
-- Each row is either released once or listed once as withheld. It's withheld exactly when fewer than
-  `min_size` rows, counting itself, have blanks in the same chosen fields and categories under the
-  same tops.
+- Each row is either released once or listed once as withheld.
+- A row is withheld if fewer than `min_size` rows, counting itself, can be blended with it. Those
+  are the rows with blanks and the same stand-ins in the same chosen fields, and with categories
+  under the same tops.
+- Without limits, no other row is withheld. With limits, `withheld_for_limits` lists just the other
+  withheld rows, once each and in order.
 
-For every call of `blend_with_limits`, the same is proved, with these changes:
-- In each set of released rows that share a combination of the chosen fields, no value that has a
-  limit is in more than its percentage of them.
-- It fails exactly when `blend` would or a limit is refused, for the reasons listed under Limits.
-- A row that `blend` would withhold is withheld. Any other withheld row is listed once in
-  `withheld_for_limits`, in order, and no other row is.
-
-For every call of `blend_with_stand_ins`, all that is proved too, with these changes:
-- A released cell that matches a stand-in, as Stand-ins describes, is the first that it matches,
-  trimmed. Such a cell is never the reason for a failure. The other cells are covered as above.
-- In counting whether a row has enough companions, a cell that matches a stand-in goes with the
-  cells that match the same one, and with no others.
-
-For their steps, whose joining up is otherwise only tested:
-- No row is in two groups, and a row's chosen cells are its own group's. In each column, a group's
-  cells all match one stand-in, or else none of them matches any. A group's range is the narrowest
-  that covers its numbers, its category is the lowest that covers its categories, and its average is
-  its exact mean, rounded. It's rounded by the most precise released cell, but counting a cell's
-  decimal places is only tested.
-- Of the rows that can be blended together, just those are withheld that the rule under Limits says.
-- Take the others, before any group is mended. If each has the same values as at least `min_size` of
-  them, counting itself, each is grouped only with its equals. Telling which cells are equal is only
-  tested.
-- Otherwise each of those groups has fewer than twice `min_size` rows. Those groups are the ones
-  that were first gathered, or else lose less than those.
+That much would allow a wrong average, a needlessly wide range, or too many rows withheld for a
+limit. The rules against those are **proved of single steps**, and it's only tested that a call puts
+the steps together rightly:
+- No row is in two groups, and each row gets its own group's values. A stand-in is only grouped with
+  itself.
+- A group's range is the narrowest that covers its numbers, and its category is the lowest that
+  covers its categories.
+- A group's average is its exact mean, rounded to two more places than the column's most precise
+  released cell. Counting a cell's decimal places is only tested.
+- A row is withheld for a limit exactly when the rule under [Limits](#limits) says so.
+- If nobody stands out among the rows that can be blended together, each is grouped only with its
+  equals. Otherwise each group has fewer than twice `min_size` rows, and the groups lose no more in
+  all than when they were first gathered. Mending for a limit may undo any of that. Telling which
+  cells are equal is only tested.
 - An exchange, a break-up or a batch of moves between two groups is kept only if it reduces the
-  total loss and every group still keeps the limits. That the loss is measured as the table above
-  says is only tested, and so is that a useful change does get made.
-- `Hierarchy.of` never loops forever. A hierarchy that it returns has the names and links of its
-  paths, and no others. Which paths it refuses is only tested.
+  total loss. After mending, the groups also have to keep the limits. It's only tested that the loss
+  is measured as under [What you get](#what-you-get), and that a useful change does get made.
+
+**`Hierarchy.of`** never loops forever. A hierarchy that it returns has the names and links of its
+paths, and no others. Which paths it refuses is only tested.
+
+Nothing is proved about how long a call takes, or how much detail mending costs.
 
 The proofs take Stet's own libraries on trust, including its sort.
 
