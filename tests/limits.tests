@@ -34,6 +34,24 @@ test "a crowd that gives its secret away is mended, and the sensitive cells are 
     == rows_of(["20..60,flu", "20..60, flu ", "20..60,none", "20..60,none"])
 }
 
+test "an invisible space doesn't make a secret another one, and comes back untouched" {
+  space = each("\u{a0}", "\u{200b}", "\u{3000}")
+  flu = each("flu{space}", "{space}flu")
+  expect by_age(["20,flu", "20,{flu}", "60,none", "60,none"], [on_illness(50)]).blended.rows
+    == rows_of(["20..60,flu", "20..60,{flu}", "20..60,none", "20..60,none"])
+}
+
+test "nor does it when rows are withheld" {
+  limited = by_age(["20,flu", "21,\u{3000}flu", "22,flu\u{a0}", "23,none"], [on_illness(50)])
+  expect limited.withheld_for_limits == [1, 2] and ages(limited) == ["20..23", "20..23"]
+}
+
+test "nor does it make a secret of a blank or a harmless value" {
+  limit = Limit { column: "illness", percent: 50, harmless: [each("none", "\u{a0}none")] }
+  expect ages(by_age(["20,none\u{a0}", "20,none\u{a0}", "60,\u{a0}", "60,\u{a0}"], [limit]))
+    == ["20", "20", "60", "60"]
+}
+
 test "crowds that keep the limit keep their values" {
   (first, second) = each(("20,flu", "20,Flu"), ("20,flu", "20,"), ("20,", "20,"))
   expect ages(by_age([first, second, "60,none", "60,none"], [on_illness(50)]))
