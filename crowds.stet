@@ -22,7 +22,7 @@ import ./core/groups {
 }
 import ./core/hierarchy
 import ./core/improve { add_distinct_neighbors, improve, neighboring_pairs }
-import ./core/limit { are_valid_limits, read_limits }
+import ./core/limit { are_valid_limits, read_limits, seen }
 import ./core/mend { can_mend, mend }
 import ./core/problem
 import ./core/regroup { regroup }
@@ -458,7 +458,7 @@ spec fn is_kept_by_crowds(
       if name == limit.column and limit.applies_to(cell_of(row, at)) {
         100 * rows.count(
           other => look_alike(row, other, header, fields)
-            and cell_of(other, at).trim() == cell_of(row, at).trim()
+            and seen(cell_of(other, at)) == seen(cell_of(row, at))
         ) <= limit.percent * rows.count(other => look_alike(row, other, header, fields))
       }
     }

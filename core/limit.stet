@@ -18,12 +18,21 @@ pub spec fn are_valid_limits(header: [Text], fields: [FieldWithStandIns], limits
   }
 }
 
+// What a reader sees of a sensitive cell or a harmless value: its code points, without the Unicode
+// spaces and the zero-width ones at either end.
+pub spec fn seen(cell: [u8]) -> [Int] {
+  points = utf8_chars(cell)
+  first = points.find_where(point => not is_blank_char(point)) else return []
+  last = points.find_last_where(point => not is_blank_char(point)) else return []
+  points[first..last + 1]
+}
+
 pub spec fn Limit.applies_to(self, cell: Str) -> Bool {
-  cell.trim() != "" and every value in @harmless { value.trim() != cell.trim() }
+  not seen(cell).is_empty() and every value in @harmless { seen(value) != seen(cell) }
 }
 
 // Whether a row has a secret exactly if the limit applies to its cell in the column `at`, and two
-// rows have the same secret exactly if those cells are the same.
+// rows have the same secret exactly if those cells look the same.
 pub spec fn is_read_as(limit: Limit, sensitive: Sensitive, rows: [List<Text>], at: Int) -> Bool {
   sensitive.percent == limit.percent
     and sensitive.secrets.size == rows.size
@@ -31,7 +40,7 @@ pub spec fn is_read_as(limit: Limit, sensitive: Sensitive, rows: [List<Text>], a
     and every a, row in rows {
       (sensitive.secrets[a] is not none) == limit.applies_to(row[at]) and every b, other in rows {
         sensitive.secrets[a] is none
-          or (sensitive.secrets[a] == sensitive.secrets[b]) == (row[at].trim() == other[at].trim())
+          or (sensitive.secrets[a] == sensitive.secrets[b]) == (seen(row[at]) == seen(other[at]))
       }
     }
 }
@@ -84,7 +93,7 @@ fn read_secrets(cells: [Str], limit: Limit) -> List<Secret?> {
   claim every a, cell in cells { (result[a] is not none) == limit.applies_to(cell) }
   claim every a, cell in cells {
     every b, other in cells {
-      result[a] is none or (result[a] == result[b]) == (cell.trim() == other.trim())
+      result[a] is none or (result[a] == result[b]) == (seen(cell) == seen(other))
     }
   }
 

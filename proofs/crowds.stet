@@ -264,7 +264,7 @@ proof fn crowds_keep_the_callers_limits(
         if name == limit.column and limit.applies_to(cell_of(row, at)) {
           100 * released.rows.count(
             other => look_alike(row, other, header, fields)
-              and cell_of(other, at).trim() == cell_of(row, at).trim()
+              and seen(cell_of(other, at)) == seen(cell_of(row, at))
           ) <= limit.percent * released.rows.count(other => look_alike(row, other, header, fields))
         }
       }
@@ -307,14 +307,14 @@ proof fn a_crowd_is_counted(
   require every index, name in header { (columns[index] is not none) == is_chosen(name, fields) }
   require every other, source in released.sources {
     sensitive.marks(source, secret)
-      == (cell_of(released.rows[other], at).trim() == cell_of(row, at).trim())
+      == (seen(cell_of(released.rows[other], at)) == seen(cell_of(row, at)))
   }
 
   spec crowd = released.crowd_before(end, row, columns)
   claim crowd.size == released.rows[..end].count(other => look_alike(row, other, header, fields))
   claim sensitive.count(secret, crowd) == released.rows[..end].count(
     other => look_alike(row, other, header, fields)
-      and cell_of(other, at).trim() == cell_of(row, at).trim()
+      and seen(cell_of(other, at)) == seen(cell_of(row, at))
   )
 
   if end > 0 {

@@ -14,6 +14,17 @@ fn fields() -> List<Field> {
   [Field { column: "age", method: :range }, Field { column: "pay", method: :average }]
 }
 
+// All the characters that make a number's cell blank.
+const spaces = "\t\n\u{b}\u{c}\r \u{85}\u{a0}\u{1680}\u{2000}\u{2001}\u{2002}\u{2003}\u{2004}"
+  + "\u{2005}\u{2006}\u{2007}\u{2008}\u{2009}\u{200a}\u{200b}\u{200c}\u{200d}\u{2028}\u{2029}"
+  + "\u{202f}\u{205f}\u{2060}\u{3000}\u{feff}"
+
+fn padded(cell: Str, edit rng: random.Rng) -> Text {
+  (choices, before, after) = (spaces.char_list(), rng.below(3), rng.below(3))
+  pads: List<Text> = List.filled_by(before + after, _ => "{choices[rng.below(choices.size)]}")
+  pads[..before].join("") + cell + pads[before..].join("")
+}
+
 // The illnesses' spellings vary. With few ages and no pay to tell them apart, many rows are equal.
 data Trial { rows: List<Row>, min_size: Int, limits: List<Limit> }
 
@@ -112,6 +123,26 @@ test "every crowd keeps the limits, and just the right rows are withheld, withou
 
   alone = trial.blend(originals).blended
   expect alone.rows == blended.rows and alone.distortions == blended.distortions
+}
+
+test "spaces around the sensitive cells and harmless values change nothing but those cells" {
+  var rng = random.new(each(0..60))
+  trial = Trial.draw(edit rng, rng.below(70), each(3, 1000), blanks: 0.2)
+  spaced = Trial {
+    ..trial,
+    rows: trial.rows.map(row => row[..2] + row[2..].map(cell => padded(cell, edit rng))),
+    limits: trial.limits.map(limit => Limit {
+      ..limit,
+      harmless: limit.harmless.map(value => padded(value, edit rng)),
+    }),
+  }
+
+  var expected = trial.blend(trial.rows)
+  for at, source in expected.blended.sources {
+    expected.blended.rows[at] = expected.blended.rows[at][..2] + spaced.rows[source][2..]
+  }
+
+  expect spaced.blend(spaced.rows) == expected
 }
 
 // The sums behind a distortion are rounded by the order of the rows that can be blended together.
