@@ -9,7 +9,8 @@
 
 ## Rules that must always hold
 1. Nobody stands out: every released combination of the chosen fields is shared by at least the
-   minimum number of rows, and those rows keep every limit.
+   minimum number of rows, and those rows keep every limit, whatever spaces surround their sensitive
+   cells.
 2. Nothing false is released: each range or category covers the value that it replaced, and each
    average is its group's, however the groups change. A missing cell is never blended with a real
    value.
@@ -49,7 +50,8 @@
   large an exponent to be read as a number only matches its own spelling.
 - A set of rows keeps a limit if no one value of its column is in more than its percentage of them.
   Blanks and harmless values have no limit, and count in the set's size. Sensitive cells and
-  harmless values are trimmed of ASCII whitespace, and then compared exactly as text.
+  harmless values are trimmed of all the characters that make a number's cell blank, and then
+  compared exactly as text.
 - Groups that would be released with the same values count as one when deciding whether the answer
   without limits will do. That includes a blend that reads like a stand-in.
 - A limit may take up to three times as long as none, on a table that needs a search without limits.
@@ -88,7 +90,7 @@
   category. An exponent can be from -5,000 to 5,000.
 - Chosen cells and a hierarchy's names are trimmed of ASCII whitespace, and otherwise have to match
   exactly. A cell may name a category at any level.
-- A number's cell is also blank if it has nothing but other spaces, such as no-break ones.
+- A number's cell is also blank if it has nothing but Unicode spaces and zero-width ones.
 - A name that's repeated next to itself in a path is one category.
 - A minimum of 1 is allowed, and hides nobody.
 - A problem with a cycle names a category that's in the cycle.

@@ -193,8 +193,9 @@ minimum or more, and rows that were already in a crowd may lose detail to dilute
 - **A tight limit costs much detail.** In the large table under Speed, where a fifth have flu, the
   distortions add up to 0.19 with no limit, 0.20 with a limit of 50, 0.28 with 25 and 0.34 with 20.
   With 10 they're 0.44, and over half of the rows with flu are withheld.
-- **Spellings count apart.** Cells and harmless values are trimmed of ASCII whitespace, and then
-  compared exactly, so a crowd can be half `Flu` and half `flu`. Make your spellings agree first.
+- **Spellings count apart.** Cells and harmless values are trimmed of Unicode spaces and zero-width
+  ones, and then compared exactly, so a crowd can be half `Flu` and half `flu`. Make your spellings
+  agree first.
 - **Limits hide less from someone who knows how the groups were chosen.** If a crowd is wider or
   larger than it had to be, they can infer that its closest rows had the same secret. A missing row
   may give its secret away too.
@@ -246,7 +247,8 @@ For 100,000 rows, matching three stand-ins in each of four columns took 0.05 s, 
 out:
 - It never loops forever. It fails only for the reasons listed above, and always for those.
 - Every released combination of the chosen fields is shared by at least `min_size` rows.
-- No crowd has more of one value than its limit allows. Each spelling is a value of its own.
+- No crowd has more of one value than its limit allows. Each spelling is a value of its own,
+  whatever spaces are around it.
 - Each released range covers the number that it replaced, and each released category is the
   original or one of its ancestors. A cell is released blank only if it was blank.
 - A cell that matches a stand-in is never refused. If its row is released, it comes back as the

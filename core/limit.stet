@@ -97,17 +97,17 @@ fn read_secrets(cells: [Str], limit: Limit) -> List<Secret?> {
     }
   }
 
-  harmless = Set.of(limit.harmless.map(value => value.trim()))
-  var first_rows = Map<Str, Secret>(), secrets = List<Secret?>()
+  harmless = Set.of(limit.harmless.map(value => trimmed(value)))
+  var first_rows = Map<List<Int>, Secret>(), secrets = List<Secret?>()
   for row, cell in cells {
     invariant secrets.size == row
-    invariant every value, first in first_rows { first < row and cells[first].trim() == value }
+    invariant every value, first in first_rows { first < row and seen(cells[first]) == value }
     invariant every done, secret in secrets {
       (secret is not none) == limit.applies_to(cells[done])
-        and (secret is none or secret == first_rows.get(cells[done].trim()))
+        and (secret is none or secret == first_rows.get(trimmed(cells[done])))
     }
 
-    value = cell.trim()
+    value = trimmed(cell)
     if value.is_empty() or harmless.has(value) {
       secrets.push(none)
     } else {
@@ -116,4 +116,22 @@ fn read_secrets(cells: [Str], limit: Limit) -> List<Secret?> {
   }
 
   secrets
+}
+
+// Neither `Str.trim` nor `unicode.trim` removes the zero-width spaces.
+fn trimmed(cell: Str) -> List<Int> {
+  claim never panics
+  claim result == seen(cell)
+
+  points = cell.char_list().map(char => Int(u32(char)))
+  first = points.find_where(point => not is_space(point)) else return []
+  last = points.find_last_where(point => not is_space(point)) else never
+  points[first..last + 1]
+}
+
+fn is_space(point: Int) -> Bool {
+  claim result == is_blank_char(point)
+
+  point is 9..=13 | 32 | 0x85 | 0xa0 | 0x1680 | 0x2000..=0x200d
+    or point is 0x2028 | 0x2029 | 0x202f | 0x205f | 0x2060 | 0x3000 | 0xfeff
 }

@@ -21,10 +21,10 @@ test "exactly the percentage is allowed, and blank and harmless rows count in th
   expect is_kept(["flu", "flu"], 100) and not is_kept(["flu", "flu"], 99)
 }
 
-test "cells are trimmed as categories are, and then compared exactly" {
-  expect not is_kept(["flu", " flu\t"], 50)
-  expect is_kept(each(["flu", "Flu"], ["1", "1.0"], ["flu", "flu\u{a0}"]), 50)
-  expect not is_kept(each(["None", "None"], ["\u{a0}", "\u{a0}"]), 50)
+test "cells are trimmed of every kind of space, and then compared exactly" {
+  expect not is_kept(["flu", each(" flu\t", "flu\u{a0}", "\u{feff} flu\u{200b}\u{3000}")], 50)
+  expect is_kept(each(["flu", "Flu"], ["1", "1.0"], ["a b", "a\u{a0}b"], ["\u{a0}", "\u{a0}"]), 50)
+  expect not is_kept(["None", "None"], 50)
 }
 
 test "a refusal says what's wrong with a limit, and names its column" {
