@@ -43,3 +43,56 @@ test "one rare age blurs only the next, if the others have too few rows to spare
 
   expect (found.distortions[0] - 1.0 / 3305.0).abs() < 1e-12
 }
+
+// The fewest rows that can lose their town, if each town has this many rows.
+fn fewest_blurred(sizes: [Int], min_size: Int) -> Int {
+  standing_out = sizes.filter(size => size < min_size).sum()
+  if standing_out == 0 or standing_out >= min_size { return standing_out }
+
+  full = sizes.filter(size => size >= min_size)
+  if standing_out + full.sum(size => size - min_size) >= min_size { return min_size }
+  standing_out + (full.min() else panic("some town is a crowd"))
+}
+
+// Draws the sizes of many crowds, which may have few rows to spare or none.
+fn crowd_sizes(edit rng: random.Rng, min_size: Int) -> List<Int> {
+  (least, choices) = (min_size + rng.below(2), 1 + rng.below(2) * rng.below(3 * min_size))
+  List.filled_by(rng.between(2, 120), _ => least + rng.below(choices))
+}
+
+test "whatever the towns' sizes and order, as few rows as possible lose their town" {
+  var rng = random.new(each(0..40))
+  min_size = each(2, 3, 5, 10)
+  rare = List.filled_by(1 + rng.below(2) * rng.below(30), _ => 1 + rng.below(min_size - 1))
+  sizes = crowd_sizes(edit rng, min_size) + rare
+  towns = List.filled_by(sizes.size, town => List.filled(sizes[town], town)).flat_map(rows => rows)
+  expect in_england(by_town(towns, min_size, rng.below(1000))) == fewest_blurred(sizes, min_size)
+}
+
+fn squared_error(numbers: [Int]) -> F64 {
+  mean = F64(numbers.sum()) / F64(numbers.size)
+  numbers.sum(number => (F64(number) - mean).powi(2))
+}
+
+fn total_width(numbers: [Int]) -> F64 {
+  F64(numbers.size * ((numbers.max() else 0) - (numbers.min() else 0)))
+}
+
+test "rare numbers cost no more than if each joined the crowd that it's next to" {
+  var rng = random.new(each(0..20))
+  (min_size, method) = (each(2, 3, 5, 10), each(Method.range, Method.average))
+  var groups = List<List<Int>>()
+  for at, size in crowd_sizes(edit rng, min_size) {
+    rare: List<Int> = if at == 0 or rng.chance(0.1) { [10 * at + rng.between(1, 4)] } else { [] }
+    groups.push(List.filled(size, 10 * at) + rare)
+  }
+
+  numbers = groups.flat_map(group => group)
+  most = if method is :range {
+    groups.sum(group => total_width(group)) / total_width(numbers)
+  } else {
+    groups.sum(group => squared_error(group)) / squared_error(numbers)
+  }
+
+  expect blended(numbers, method, min_size, rng.below(1000)).distortions[0] <= most * (1.0 + 1e-9)
+}
