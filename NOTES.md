@@ -37,8 +37,9 @@
     list.
 13. Changing a stand-in to another unused one, in both the list and the table, changes nothing else.
     The one exception is in the open question.
-14. Programs written for an earlier version of the package build unchanged and give the same
-    answers, as fast. So no public record gains a field, and no public variant gains a case.
+14. Programs written for an earlier version of the package build unchanged. So no public record
+    gains a field, and no public variant gains a case. They may get other groups, but without limits
+    no table loses more than it did.
 
 ## Other rules
 - Rows can be blended together if they have categories with a common ancestor, and blanks and the
@@ -69,6 +70,10 @@
 - The improving goes on until nothing helps, however large the minimum and however long it takes, so
   no useful exchange or move that keeps the limits is left between neighbors. A change has to gain a
   hundred-millionth of a cell's detail.
+- Limits aside, a row that's already in a crowd should be blurred only to keep company with rows that
+  stand out, or because the table then loses less. So if the search blurs one, it's run again from
+  groups that leave the crowds as they are. There, rows that stand out borrow the nearest that can
+  be spared, or join a group. That answer is taken unless it loses more.
 - The most remote row is the furthest from the center of the rows that are left, which has each
   column's mean or commonest category. Two rows are as far apart as what they'd lose as a pair.
 - The search uses floats. It may take two numbers or two distances as equal if they agree to about

@@ -12,7 +12,7 @@ import ./core/alike { Values, are_alike, are_all_in_crowds, existing_crowds, row
 import ./core/axis { Axis, can_mix }
 import ./core/cohorts { kinships, viable_cohorts }
 import ./core/column { Column }
-import ./core/exchange { group_loss, loses_less }
+import ./core/exchange { group_loss, loses_no_more }
 import ./core/field {
   can_blend, covers_row, is_chosen, is_valid_table, read_columns, with_no_stand_ins,
 }
@@ -25,10 +25,12 @@ import ./core/improve { add_distinct_neighbors, improve, neighboring_pairs }
 import ./core/limit { are_valid_limits, read_limits, seen }
 import ./core/mend { can_mend, mend }
 import ./core/problem
+import ./core/regather { regather }
 import ./core/regroup { regroup }
 import ./core/release { Release, is_rising, release }
-import ./core/rules { Rules }
+import ./core/rules { Rules, are_of_one_cohort }
 import ./core/sensitive { Sensitive, are_kept, keeps_limits }
+import ./core/transfer { combined_loss }
 import ./core/withhold { cohorts_within_limits }
 
 pub type Field = field.Field
@@ -390,8 +392,35 @@ fn divide(cohort: [Size], values: [Values], axes: [Axis], min_size: Int) -> List
   // The exchanges are finished first, so the rest can only better what they'd achieve alone.
   improve(edit groups, pairs, axes)
   add_distinct_neighbors(edit pairs, groups, values, axes)
-  regroup(edit groups, pairs, axes, Rules { min_size, limits: [], values })
-  groups
+  rules = Rules { min_size, limits: [], values }
+  regroup(edit groups, pairs, axes, rules)
+  spare_crowds(groups, axes, rules) else groups
+}
+
+// Searches again from groups that are formed around the crowds, and returns none if that would lose
+// more.
+fn spare_crowds(groups: [List<Size>], axes: [Axis], rules: Rules) -> List<List<Size>>? {
+  proved require rules.min_size >= 1 and rules.limits.is_empty()
+  proved require are_of_one_cohort(groups, axes, rules)
+  claim never panics except [group_loss]
+  claim if result is some(spared) {
+    have_same_rows(spared, groups)
+      and loses_no_more(spared, groups, axes)
+      and every group in spared { is_well_sized(group, rules.min_size) }
+  }
+
+  var spared = try regather(groups, axes, rules)
+  var pairs = neighboring_pairs(spared, axes)
+  add_distinct_neighbors(edit pairs, spared, rules.values, axes)
+  regroup(edit spared, pairs, axes, rules)
+  if combined_loss(spared, axes) > combined_loss(groups, axes) { return none }
+
+  // Those losses are rounded, and the distortions that are reported aren't.
+  if axes.sum(axis => axis.distortion(spared)) > axes.sum(axis => axis.distortion(groups)) {
+    return none
+  }
+
+  spared
 }
 
 // `axes` has an item for each column that was chosen.
@@ -412,7 +441,7 @@ fn distortions(columns: [Column?], axes: [Axis], groups: [List<Size>]) -> List<F
 }
 
 // If nobody in the cohort stands out, each row is only with its equals. Otherwise the groups are
-// those that were gathered by all the columns, unless they lose less than those.
+// those that were gathered by all the columns, or others that lose no more than those.
 spec fn is_division(
   groups: [List<Size>],
   cohort: [Size],
@@ -436,7 +465,7 @@ spec fn are_groups_of(groups: [List<Size>], cohorts: [List<Size>], min_size: Int
 }
 
 spec fn is_no_worse(now: [List<Size>], before: [List<Size>], axes: [Axis]) -> Bool {
-  now == before or loses_less(now, before, axes)
+  now == before or loses_no_more(now, before, axes)
 }
 
 // Whether two rows are the same in all the chosen fields.

@@ -26,27 +26,43 @@ pub fn existing_crowds(cohort: [Size], values: [Values], min_size: Int) -> List<
       and every row: Size { times_grouped(row, crowds) == cohort.count_of(row) }
   }
 
-  var crowds = Map<Values, List<Size>>()
-  for at, row in cohort {
-    invariant every key, crowd in crowds {
-      crowd.size == cohort[..at].count(other => values.get(other) == key)
+  crowds = rows_by_values(cohort, values)
+  if crowds.any((_, crowd) => crowd.size < min_size) { return none }
+  crowds.values()
+}
+
+pub fn rows_by_values(rows: [Size], values: [Values]) -> Map<Values, List<Size>> {
+  proved require every row in rows { row < values.size }
+  claim never panics
+  claim every key, set in result {
+    set.size == rows.count(other => values.get(other) == key)
+      and set.size > 0
+      and every member in set { rows.has(member) and values.get(member) == key }
+  }
+
+  claim every row: Size { times_grouped(row, result.values()) == rows.count_of(row) }
+  claim every row in rows { result.has(values[row]) }
+
+  var sets = Map<Values, List<Size>>()
+  for at, row in rows {
+    invariant every key, set in sets {
+      set.size == rows[..at].count(other => values.get(other) == key)
     }
 
-    invariant every key, crowd in crowds {
-      crowd.size > 0 and every member in crowd { cohort.has(member) and values.get(member) == key }
+    invariant every key, set in sets {
+      set.size > 0 and every member in set { rows.has(member) and values.get(member) == key }
     }
 
     invariant every member: Size {
-      times_grouped(member, crowds.values()) == cohort[..at].count_of(member)
+      times_grouped(member, sets.values()) == rows[..at].count_of(member)
     }
 
-    invariant every done in cohort[..at] { crowds.has(values[done]) }
+    invariant every done in rows[..at] { sets.has(values[done]) }
 
-    crowds.get_or_insert(values[row], []).push(row)
+    sets.get_or_insert(values[row], []).push(row)
   }
 
-  if crowds.any((_, crowd) => crowd.size < min_size) { return none }
-  crowds.values()
+  sets
 }
 
 // Whether each row has the same values as at least `min_size` of these rows, counting itself.

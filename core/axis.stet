@@ -148,6 +148,14 @@ pub fn Axis.loss(self, group: [Size]) -> F64 {
   }
 }
 
+// Returns what a group's cells lose in all the columns.
+pub fn cells_lost(group: [Size], axes: [Axis]) -> F64 {
+  proved require not group.is_empty() and can_mix(group, axes)
+  claim never panics
+
+  axes.sum(axis => axis.loss(group))
+}
+
 // Returns what the groups' cells lose on average, from 0 to 1.
 pub fn Axis.distortion(self, groups: [List<Size>]) -> F64 {
   proved require every group in groups { not group.is_empty() and @is_one_family(group) }

@@ -1,6 +1,6 @@
 // Makes one exchange, if it reduces the loss.
 
-import ./axis { Axis, can_mix, can_mix_groups }
+import ./axis { Axis, can_mix, can_mix_groups, cells_lost }
 import ./groups { is_reshuffle }
 
 // Losses are compared in whole billionths of a cell, so a series of exchanges has to come to an
@@ -41,7 +41,7 @@ fn known_loss(group: [Size], axes: [Axis]) -> Loss? {
   claim terminates
 
   if group.is_empty() { return 0 }
-  (axes.sum(axis => axis.loss(group)) * units_per_cell).to_int(0, most_loss)
+  (cells_lost(group, axes) * units_per_cell).to_int(0, most_loss)
 }
 
 // A group's loss, or none if it can't be worked out.
@@ -68,6 +68,13 @@ pub spec fn total_loss(groups: [List<Size>], axes: [Axis]) -> Int? {
 // Whether both losses can be worked out, and `now` has the smaller.
 pub spec fn loses_less(now: [List<Size>], before: [List<Size>], axes: [Axis]) -> Bool {
   total_loss(now, axes) is some(less) and total_loss(before, axes) is some(more) and less < more
+}
+
+// Whether both losses can be worked out, and `now` doesn't have the greater.
+pub spec fn loses_no_more(now: [List<Size>], before: [List<Size>], axes: [Axis]) -> Bool {
+  total_loss(now, axes) is some(ours)
+    and total_loss(before, axes) is some(theirs)
+    and ours <= theirs
 }
 
 // Swaps the rows in two seats if that reduces the loss, and returns whether it did.

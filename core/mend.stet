@@ -10,7 +10,7 @@ import ./groups { have_same_rows, is_grouped, joining_keeps_seats, times_grouped
 import ./improve { neighboring_pairs }
 import ./pool { Pool }
 import ./regroup { regroup }
-import ./rules { Rules }
+import ./rules { Rules, are_of_one_cohort }
 import ./sensitive { Sensitive, are_kept, are_known, keeps_limits, order_keeps_limits }
 import ./transfer { parts_can_mix }
 
@@ -37,14 +37,6 @@ pub fn mend(groups: [List<Size>], axes: [Axis], rules: Rules) -> List<List<Size>
 // Whether the groups are large enough, and make up a cohort that keeps the limits as a whole.
 pub spec fn can_mend(groups: [List<Size>], axes: [Axis], rules: Rules) -> Bool {
   are_of_one_cohort(groups, axes, rules) and are_kept(rules.limits, groups.flat_map(group => group))
-}
-
-spec fn are_of_one_cohort(groups: [List<Size>], axes: [Axis], rules: Rules) -> Bool {
-  can_mix_groups(groups, axes)
-    and (every group in groups { group.size >= rules.min_size })
-    and every row: Size {
-      if is_grouped(row, groups) { row < rules.values.size }
-    }
 }
 
 // Makes one group of any whose rows all have the same values.

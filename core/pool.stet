@@ -135,7 +135,17 @@ pub fn Pool.closest(self, position: Size, count: Size) -> List<Size> {
   claim (every at in result { at < @rows.size })
     and every at in 1..count { result[at - 1] < result[at] }
 
-  distances = @distances_from(:row(position))
+  least_positions(@distances_from(:row(position)), count)
+}
+
+// Returns the positions of the `count` least distances, in order of position.
+pub fn least_positions(distances: [F64], count: Size) -> List<Size> {
+  proved require 1 <= count <= distances.size
+  claim never panics
+  claim result.size == count
+  claim (every at in result { at < distances.size })
+    and every at in 1..count { result[at - 1] < result[at] }
+
   var best = Heap.of(List.filled_by(count, at => (distances[at], Size(at))), is_further)
   var limit = furthest(best)
   for at in count..distances.size {

@@ -1,6 +1,8 @@
 // What a group has to be like, apart from losing little.
 
 import ./alike { Values }
+import ./axis { Axis, can_mix_groups }
+import ./groups { is_grouped }
 import ./sensitive { Sensitive, are_kept, are_known, keeps_limits }
 
 // `values` has an item for each row of the table.
@@ -33,4 +35,13 @@ pub fn Rules.is_mixed(self, group: [Size]) -> Bool {
   claim never panics
 
   group.any(row => @values[row] != @values[group[0]])
+}
+
+// Whether the groups are large enough, and any of their rows can be put together.
+pub spec fn are_of_one_cohort(groups: [List<Size>], axes: [Axis], rules: Rules) -> Bool {
+  can_mix_groups(groups, axes)
+    and (every group in groups { group.size >= rules.min_size })
+    and every row: Size {
+      if is_grouped(row, groups) { row < rules.values.size }
+    }
 }

@@ -222,7 +222,7 @@ fn split_large(
   (added, parents)
 }
 
-fn combined_loss(groups: [List<Size>], axes: [Axis]) -> i128 {
+pub fn combined_loss(groups: [List<Size>], axes: [Axis]) -> i128 {
   proved require every group in groups { can_mix(group, axes) }
   claim never panics except [group_loss]
   claim total_loss(groups, axes) == result and 0 <= result <= groups.size * Int.max_value()
