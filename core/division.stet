@@ -10,8 +10,8 @@ import ./sensitive { Secret, Sensitive, are_known }
 // rows. So a group is halved first if it has more than this many times the minimum.
 const most_parts = 32
 
-// A cap is an exact share of the rows at least once in this many sizes.
-const cap_cycle = 100
+// With several limits, a cut may fail at every size that leaves room for it.
+const most_tries = 100
 
 // Goes on dividing until each part's rows are equal, or it can't be divided. With several limits, a
 // way to divide a part may be missed.
@@ -49,7 +49,7 @@ pub spec fn can_divide(group: [Size], axes: [Axis], rules: Rules) -> Bool {
     and every row in group { row < rules.values.size }
 }
 
-spec fn are_parts(near: [Size], far: [Size], whole: [Size]) -> Bool {
+pub spec fn are_parts(near: [Size], far: [Size], whole: [Size]) -> Bool {
   near.size + far.size == whole.size and every row: Size {
     near.count_of(row) + far.count_of(row) == whole.count_of(row)
   }
@@ -63,25 +63,37 @@ fn divide_in_two(group: [Size], axes: [Axis], rules: Rules) -> (List<Size>, List
     are_parts(near, far, group) and can_divide(near, axes, rules) and can_divide(far, axes, rules)
   }
 
-  largest = group.size - rules.min_size
-  if largest < rules.min_size or not rules.is_mixed(group) { return none }
+  if group.size - rules.min_size < rules.min_size or not rules.is_mixed(group) { return none }
 
   order = Pool.of(group, axes).rows_from_most_remote()
-  parts = try (halve(order, rules) else first_cut(order, rules.min_size, largest, rules))
+  parts = try (halve(order, rules) else first_cut(order, rules.min_size, rules, rules))
   proof parts_can_be_divided(parts.0, parts.1, order, group, axes, rules)
   parts
+}
+
+// Splits off as few rows as it can that keep `rules`, so that the rest keep the `tighter` ones.
+pub fn carve(
+  group: [Size],
+  axes: [Axis],
+  rules: Rules,
+  tighter: Rules,
+) -> (List<Size>, List<Size>)? {
+  proved require can_divide(group, axes, rules) and can_pair(rules, tighter, group)
+  claim never panics
+  claim if result is some((near, far)) { is_cut(near, far, group, rules, tighter) }
+
+  first_cut(Pool.of(group, axes).rows_from_most_remote(), rules.min_size, rules, tighter)
 }
 
 // Returns none if there are few enough rows to take one part at a time, or it finds no way.
 fn halve(order: [Size], rules: Rules) -> (List<Size>, List<Size>)? {
   proved require are_known(order, rules.limits)
   claim never panics
-  claim if result is some((near, far)) { is_cut(near, far, order, rules) }
+  claim if result is some((near, far)) { is_cut(near, far, order, rules, rules) }
 
   if order.size / most_parts <= rules.min_size { return none }
-  (half, largest) = (order.size / 2, order.size - rules.min_size)
-  first_cut(order, half, largest, rules)
-    else first_cut(interleaved(order, rules.limits), half, largest, rules)
+  first_cut(order, order.size / 2, rules, rules)
+    else first_cut(interleaved(order, rules.limits), order.size / 2, rules, rules)
 }
 
 // Spreads the rows with each combination of secrets evenly through the order, so that its first
@@ -114,40 +126,40 @@ fn secrets_of(row: Size, limits: [Sensitive]) -> List<Secret?> {
   limits.map(limit => limit.secrets[row])
 }
 
-// Tries each size for the first part in turn.
-fn first_cut(order: [Size], least: Size, most: Size, rules: Rules) -> (List<Size>, List<Size>)? {
-  proved require most <= order.size and are_known(order, rules.limits)
+// Tries each size for the first part in turn. It has to keep our rules, and the other part theirs.
+fn first_cut(order: [Size], least: Size, ours: Rules, theirs: Rules) -> (List<Size>, List<Size>)? {
+  proved require not order.is_empty() and can_pair(ours, theirs, order)
   claim never panics
-  claim if result is some((near, far)) { is_cut(near, far, order, rules) }
+  claim if result is some((near, far)) { is_cut(near, far, order, ours, theirs) }
 
-  totals = rules.limits.map(limit => limit.counts(order))
+  totals = ours.limits.map(limit => limit.counts(order))
+  var tries = 0
+  for size in least..=order.size - theirs.min_size {
+    quotas = quotas_of(totals, ours.limits, size, theirs.limits, order.size - size) else continue
+    if not quotas.all(quota => quota.admits(order[0])) { continue }
+    if cut(order, size, quotas) is some((near, far)) and ours.allow(near) and theirs.allow(far) {
+      return (near, far)
+    }
 
-  // One limit gives way long before the sizes of a large group run out, but several may never.
-  last = if rules.limits.size > 1 { min(most, least + cap_cycle) } else { most }
-  for size in least..=last {
-    (near, far) = cut(order, size, totals, rules.limits) else continue
-    if rules.allow(near) and rules.allow(far) { return (near, far) }
+    tries += 1
+    if tries == most_tries { break }
   }
 
   none
 }
 
-// Chooses `size` rows, starting with the first, and skipping only those that would leave no way for
-// both parts to keep a limit. With one limit, that finds a way whenever there is one.
-fn cut(
-  order: [Size],
-  size: Size,
-  totals: [Map<Secret, Size>],
-  limits: [Sensitive],
-) -> (List<Size>, List<Size>)? {
-  proved require size <= order.size and totals.size == limits.size and are_known(order, limits)
+pub spec fn can_pair(ours: Rules, theirs: Rules, rows: [Size]) -> Bool {
+  ours.limits.size == theirs.limits.size
+    and are_known(rows, ours.limits)
+    and are_known(rows, theirs.limits)
+}
+
+// Chooses `size` rows in order, skipping only those that would leave no way for both parts to keep
+// a limit. With one limit, that finds a way whenever there is one.
+fn cut(order: [Size], size: Size, take quotas: List<Quota>) -> (List<Size>, List<Size>)? {
+  proved require every quota in quotas { quota.limit.has_rows(order) }
   claim never panics
   claim if result is some((near, far)) { are_parts(near, far, order) }
-
-  var quotas = List<Quota>()
-  for at, limit in limits {
-    quotas.push(try Quota.of(limit, totals[at], size, order.size - size))
-  }
 
   var near = List<Size>(), far = List<Size>()
   for at, row in order {
@@ -158,7 +170,6 @@ fn cut(
       for edit quota in quotas { quota.admit(row) }
       near.push(row)
     } else {
-      if near.is_empty() { return none }
       far.push(row)
     }
   }
@@ -178,17 +189,34 @@ type Quota {
   free: Size,
 }
 
-// Returns none if parts of these sizes clearly can't both keep the limit.
-fn Quota.of(
-  limit: Sensitive,
-  totals: Map<Secret, Size>,
+// Returns none if parts of these sizes clearly can't both keep their limits.
+fn quotas_of(
+  totals: [Map<Secret, Size>],
+  near_limits: [Sensitive],
   near_size: Size,
+  far_limits: [Sensitive],
   far_size: Size,
-) -> Quota? {
+) -> List<Quota>? {
+  proved require totals.size == near_limits.size and far_limits.size == near_limits.size
+  claim never panics
+  claim if result is some(quotas) {
+    quotas.size == near_limits.size
+      and every at, quota in quotas { identical(quota.limit, near_limits[at]) }
+  }
+
+  var quotas = List<Quota>()
+  for at, limit in near_limits {
+    quotas.push(try Quota.of(limit, totals[at], near_size, far_limits[at].cap(far_size)))
+  }
+
+  quotas
+}
+
+fn Quota.of(limit: Sensitive, totals: Map<Secret, Size>, near_size: Size, far_cap: Size) -> Quota? {
   claim never panics
   claim if result is some(quota) { identical(quota.limit, limit) }
 
-  (near_cap, far_cap) = (limit.cap(near_size), limit.cap(far_size))
+  near_cap = limit.cap(near_size)
   var free = near_size
   for _, total in totals {
     owed = max(total - far_cap, 0)
@@ -220,8 +248,8 @@ fn Quota.is_owed(self, secret: Secret) -> Bool {
   (@totals.get(secret) else 0) - (@taken.get(secret) else 0) > @far_cap
 }
 
-spec fn is_cut(near: [Size], far: [Size], whole: [Size], rules: Rules) -> Bool {
-  are_parts(near, far, whole) and rules.are_kept_by(near) and rules.are_kept_by(far)
+spec fn is_cut(near: [Size], far: [Size], whole: [Size], ours: Rules, theirs: Rules) -> Bool {
+  are_parts(near, far, whole) and ours.are_kept_by(near) and theirs.are_kept_by(far)
 }
 
 proof fn parts_can_be_divided(
@@ -232,7 +260,7 @@ proof fn parts_can_be_divided(
   axes: [Axis],
   rules: Rules,
 ) {
-  require is_cut(near, far, order, rules),
+  require is_cut(near, far, order, rules, rules),
     is_permutation(order, group),
     can_divide(group, axes, rules)
   claim are_parts(near, far, group)

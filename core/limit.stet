@@ -34,7 +34,8 @@ pub spec fn Limit.applies_to(self, cell: Str) -> Bool {
 // Whether a row has a secret exactly if the limit applies to its cell in the column `at`, and two
 // rows have the same secret exactly if those cells look the same.
 pub spec fn is_read_as(limit: Limit, sensitive: Sensitive, rows: [List<Text>], at: Int) -> Bool {
-  sensitive.percent == limit.percent
+  sensitive.most == limit.percent
+    and sensitive.per == 100
     and sensitive.secrets.size == rows.size
     and (every row in rows { 0 <= at < row.size })
     and every a, row in rows {
@@ -79,7 +80,8 @@ pub fn read_limits(
     if header.count(other => other == name) > 1 { fail :column_in_header_twice(name) }
     if limits.count(other => other.column == name) > 1 { fail :column_limited_twice(name) }
     if fields.any(field => field.column == name) { fail :column_also_blended(name) }
-    sensitive = Sensitive { percent, secrets: read_secrets(rows.map(row => row[at][..]), limit) }
+    secrets = read_secrets(rows.map(row => row[at][..]), limit)
+    sensitive = Sensitive { most: percent, secrets: Frozen.of(secrets) }
     prove every other, column in header { column != name or other == at }
     sensitives.push(sensitive)
   }

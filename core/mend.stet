@@ -4,15 +4,21 @@
 import ./alike { Values }
 import ./axis { Axis, can_mix, can_mix_groups }
 import ./census { Census, Excess }
-import ./division { can_divide, divide_fully }
+import ./division { are_parts, can_divide, carve, divide_fully }
 import ./exchange { group_loss }
 import ./groups { have_same_rows, is_grouped, joining_keeps_seats, times_grouped }
 import ./improve { neighboring_pairs }
 import ./pool { Pool }
 import ./regroup { regroup }
+import ./rounding { are_within, greatest_exceeded, simplest_kept, tighter_limits_suffice }
 import ./rules { Rules, are_of_one_cohort }
-import ./sensitive { Sensitive, are_kept, are_known, keeps_limits, order_keeps_limits }
-import ./transfer { parts_can_mix }
+import ./sensitive {
+  Percent, Sensitive, are_kept, are_known, keeps_limits, order_keeps_limits, two_keep_together,
+}
+import ./transfer { combined_loss, parts_can_mix }
+
+// The roundings that are tried after the simplest. The last leaves every limit as it is.
+const finer_roundings: List<Percent> = [2, 4, 100]
 
 pub fn mend(groups: [List<Size>], axes: [Axis], rules: Rules) -> List<List<Size>> {
   proved require rules.are_valid() and not rules.limits.is_empty()
@@ -26,9 +32,16 @@ pub fn mend(groups: [List<Size>], axes: [Axis], rules: Rules) -> List<List<Size>
 
   proof same_rows_keep_limits(crowds, groups, rules.limits)
   proof parts_can_mix(crowds, groups, axes)
-  merged = merge_until_kept(crowds, axes, rules)
-  proof parts_can_mix(merged, groups, axes)
-  var mended = join_equals(divide_all(merged, axes, rules), rules)
+  var parts = merge_and_divide(crowds, axes, rules)
+  proof parts_can_mix(parts, groups, axes)
+  proof a_cohort_can_be_divided(crowds, axes, rules)
+  if divide_around_excess(crowds.flat_map(crowd => crowd), axes, rules) is some(others) {
+    proof parts_can_mix(others, groups, axes)
+    if combined_loss(others, axes) < combined_loss(parts, axes) { parts = others }
+  }
+
+  // What couldn't be divided under simpler limits may yet be under the real ones.
+  var mended = join_equals(divide_all(parts, axes, rules), rules)
   proof parts_can_mix(mended, groups, axes)
   regroup(edit mended, neighboring_pairs(mended, axes), axes, rules)
   mended
@@ -55,6 +68,9 @@ fn join_equals(groups: [List<Size>], rules: Rules) -> List<List<Size>> {
   var joined = List<List<Size>>(), places = Map<Values, Size>()
   for at, group in groups {
     invariant have_same_rows(joined, groups[..at])
+    invariant if every given in groups { are_kept(rules.limits, given) } {
+      every done in joined { are_kept(rules.limits, done) }
+    }
 
     place = if rules.is_mixed(group) {
       joined.size
@@ -62,7 +78,12 @@ fn join_equals(groups: [List<Size>], rules: Rules) -> List<List<Size>> {
       places.get_or_insert(rules.values[group[0]], joined.size)
     }
 
-    if place == joined.size { joined.push(group) } else { joined[place].extend(group) }
+    if place == joined.size {
+      joined.push(group)
+    } else {
+      proof two_keep_together(rules.limits, joined[place], group)
+      joined[place].extend(group)
+    }
   }
 
   joined
@@ -78,9 +99,98 @@ fn divide_all(groups: [List<Size>], axes: [Axis], rules: Rules) -> List<List<Siz
   parts
 }
 
-// Each group that's over a limit takes in the nearest that isn't, and goes on until it keeps them.
-fn merge_until_kept(groups: [List<Size>], axes: [Axis], rules: Rules) -> List<List<Size>> {
+fn merge_and_divide(groups: [List<Size>], axes: [Axis], rules: Rules) -> List<List<Size>> {
   proved require rules.are_valid() and not groups.is_empty() and can_mend(groups, axes, rules)
+  claim never panics except [group_loss]
+  claim have_same_rows(result, groups) and every group in result { rules.are_kept_by(group) }
+
+  aims = simplest_kept(rules.limits, groups.flat_map(group => group))
+  merged = merge_until_kept(groups, axes, rules, aims)
+  proof parts_can_mix(merged, groups, axes)
+  var parts = List<List<Size>>()
+  for at, group in merged {
+    invariant have_same_rows(parts, merged[..at])
+    invariant every part in parts { rules.are_kept_by(part) }
+
+    parts.append(best_division(group, axes, rules))
+  }
+
+  parts
+}
+
+// Simpler limits make smaller groups, but finer ones let rows stay nearer to others with their
+// secret. So this tries finer ones until they lose more.
+fn best_division(group: [Size], axes: [Axis], rules: Rules) -> List<List<Size>> {
+  proved require rules.are_valid() and can_divide(group, axes, rules)
+  claim never panics except [group_loss]
+  claim is_division_of(result, group, axes, rules)
+
+  var limits = simplest_kept(rules.limits, group)
+  var best = divide_under(limits, group, axes, rules)
+  for fineness in finer_roundings {
+    invariant is_division_of(best, group, axes, rules)
+
+    finer = simplest_kept(rules.limits, group, fineness)
+    if finer.map(limit => limit.per) == limits.map(limit => limit.per) { continue }
+    parts = divide_under(finer, group, axes, rules)
+    if combined_loss(parts, axes) > combined_loss(best, axes) { break }
+    (best, limits) = (parts, finer)
+  }
+
+  best
+}
+
+// If the rows are just over a simple share, a few of them can take all of the excess, and leave the
+// rest to be divided by that share. Returns none if they aren't over one, or it finds no way.
+fn divide_around_excess(rows: [Size], axes: [Axis], rules: Rules) -> List<List<Size>>? {
+  proved require rules.are_valid() and can_divide(rows, axes, rules)
+  claim never panics
+  claim if result is some(parts) { is_division_of(parts, rows, axes, rules) }
+
+  tighter = greatest_exceeded(rules.limits, rows)
+  if keeps_limits(rows, tighter) { return none }
+  looser = simplest_kept(rules.limits, rows)
+  (few, rest) =
+    try carve(rows, axes, Rules { ..rules, limits: looser }, Rules { ..rules, limits: tighter })
+  proof parts_of_a_group(few, rest, rows, axes, rules)
+  divide_under(looser, few, axes, rules) + divide_under(tighter, rest, axes, rules)
+}
+
+// Divides a group by limits that are at least as tight as the rules' own.
+fn divide_under(
+  limits: [Sensitive],
+  group: [Size],
+  axes: [Axis],
+  rules: Rules,
+) -> List<List<Size>> {
+  proved require are_within(limits, rules.limits)
+  proved require can_divide(group, axes, Rules { ..rules, limits })
+  claim never panics
+  claim is_division_of(result, group, axes, rules)
+
+  parts = divide_fully(group, axes, Rules { ..rules, limits })
+  prove every part in parts { are_kept(rules.limits, part) } by {
+    tighter_limits_suffice(limits, rules.limits, part)
+  }
+
+  parts
+}
+
+spec fn is_division_of(parts: [List<Size>], group: [Size], axes: [Axis], rules: Rules) -> Bool {
+  (every part in parts { rules.are_kept_by(part) and can_mix(part, axes) })
+    and every row: Size { times_grouped(row, parts) == group.count_of(row) }
+}
+
+// Each group that's over a limit takes in the nearest that isn't, and goes on until it keeps the
+// `aims`, which are at least as tight.
+fn merge_until_kept(
+  groups: [List<Size>],
+  axes: [Axis],
+  rules: Rules,
+  aims: [Sensitive],
+) -> List<List<Size>> {
+  proved require rules.are_valid() and not groups.is_empty() and can_mend(groups, axes, rules)
+  proved require are_within(aims, rules.limits) and are_kept(aims, groups.flat_map(group => group))
   claim never panics
   claim have_same_rows(result, groups) and every group in result { rules.are_kept_by(group) }
 
@@ -88,21 +198,24 @@ fn merge_until_kept(groups: [List<Size>], axes: [Axis], rules: Rules) -> List<Li
   central_rows = groups.map(group => Pool.of(group, axes).central_row())
   prove every row in central_rows { is_grouped(row, groups) }
   centers = Pool.of(central_rows, axes)
-  var merger = Merger.of(groups, rules.limits)
+  aimed = Rules { ..rules, limits: aims }
+  var merger = Merger.of(groups, aims)
   for at in 0..groups.size {
-    invariant merger.is_of(groups, rules) and merger.are_kept_before(at)
+    invariant merger.is_of(groups, aimed) and merger.are_kept_before(at, rules.limits)
 
-    if merger.groups[at].excess() is none { continue }
+    if keeps_limits(merger.groups[at].rows, rules.limits) { continue }
     distances = centers.distances_from_position(at)
     while merger.groups[at].excess() is some(excess) {
       decreases merger.group_count()
 
-      invariant merger.is_of(groups, rules) and merger.are_kept_before(at)
+      invariant merger.is_of(groups, aimed) and merger.are_kept_before(at, rules.limits)
 
-      proof a_lone_group_keeps_limits(merger, at, groups, rules)
+      proof a_lone_group_keeps_limits(merger, at, groups, aimed)
       other = merger.nearest_help(at, excess, distances)
       merger.merge(at, other)
     }
+
+    proof tighter_limits_suffice(aims, rules.limits, merger.groups[at].rows)
   }
 
   merged = merger.groups.map(group => group.rows)
@@ -180,8 +293,8 @@ spec fn Merger.is_of(self, groups: [List<Size>], rules: Rules) -> Bool {
     and every group in @groups { group.rows.is_empty() or group.rows.size >= rules.min_size }
 }
 
-spec fn Merger.are_kept_before(self, end: Int) -> Bool {
-  every at, group in @groups { at >= end or are_kept(@limits, group.rows) }
+spec fn Merger.are_kept_before(self, end: Int, limits: [Sensitive]) -> Bool {
+  every at, group in @groups { at >= end or are_kept(limits, group.rows) }
 }
 
 proof fn a_lone_group_keeps_limits(merger: Merger, at: Size, groups: [List<Size>], rules: Rules) {
@@ -195,6 +308,25 @@ proof fn a_lone_group_keeps_limits(merger: Merger, at: Size, groups: [List<Size>
     joining_keeps_seats(groups)
     order_keeps_limits(rules.limits, groups.flat_map(group => group), merger.groups[at].rows)
   }
+}
+
+proof fn a_cohort_can_be_divided(groups: [List<Size>], axes: [Axis], rules: Rules) {
+  require rules.are_valid(), not groups.is_empty(), can_mend(groups, axes, rules)
+
+  spec rows = groups.flat_map(group => group)
+  claim can_divide(rows, axes, rules)
+  claim every row: Size { rows.count_of(row) == times_grouped(row, groups) }
+
+  joining_keeps_seats(groups)
+  prove every row in rows { is_grouped(row, groups) }
+}
+
+proof fn parts_of_a_group(near: [Size], far: [Size], whole: [Size], axes: [Axis], rules: Rules) {
+  require are_parts(near, far, whole), can_divide(whole, axes, rules)
+  claim can_mix(near, axes) and can_mix(far, axes)
+  claim every row in near + far { row < rules.values.size }
+
+  prove every row in near + far { whole.has(row) }
 }
 
 proof fn same_rows_keep_limits(now: [List<Size>], before: [List<Size>], limits: [Sensitive]) {

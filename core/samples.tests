@@ -7,7 +7,7 @@ import ./axis { Axis }
 import ./column { Column, Method, Value }
 import ./hierarchy { Hierarchy }
 import ./rules { Rules }
-import ./sensitive { Percent, Sensitive }
+import ./sensitive { Percent, Secret, Sensitive }
 
 pub type Town = leeds | york | yorkshire | dover | deal | bath
 
@@ -47,8 +47,8 @@ pub fn in_order(groups: [List<Size>]) -> List<List<Size>> {
 // Each character is a row's secret, and a dot is a harmless cell.
 pub fn limit_of(cells: Str, percent: Percent) -> Sensitive {
   Sensitive {
-    percent,
-    secrets: cells.bytes.map(cell => if cell == '.' { none } else { Size(cell) }),
+    most: percent,
+    secrets: Frozen.of(cells.bytes.map(cell => if cell == '.' { none } else { some(Size(cell)) })),
   }
 }
 
@@ -57,10 +57,10 @@ pub fn random_limit(edit rng: random.Rng, row_count: Size) -> Sensitive {
   percents: List<Percent> = [10, 20, 25, 33, 34, 40, 50, 50, 60, 67, 75, 99]
   (harmless, kinds) = (rng.float(), 1 + rng.below(5))
   Sensitive {
-    percent: percents[rng.below(percents.size)],
-    secrets: List.filled_by(row_count, _ => {
+    most: percents[rng.below(percents.size)],
+    secrets: Frozen.of(List<Secret?>.filled_by(row_count, _ => {
       if rng.chance(harmless) { none } else { Size(min(rng.below(kinds), rng.below(kinds))) }
-    }),
+    })),
   }
 }
 
@@ -68,7 +68,7 @@ pub fn random_limit(edit rng: random.Rng, row_count: Size) -> Sensitive {
 pub fn is_over(row: Size, rows: [Size], limits: [Sensitive]) -> Bool {
   limits.any(limit => {
     limit.secrets[row] is some(secret)
-      and 100 * rows.count(other => limit.secrets[other] == secret) > limit.percent * rows.size
+      and limit.per * rows.count(other => limit.secrets[other] == secret) > limit.most * rows.size
   })
 }
 

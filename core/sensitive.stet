@@ -6,14 +6,16 @@ pub type Percent = Int where 1 <= it <= 100
 // may go by their order.
 pub type Secret = Size
 
-// `secrets` has an item for each row of the table, which is none if its cell is blank or harmless.
-pub data Sensitive { percent: Percent, secrets: List<Secret?> }
+// No secret may be in more than `most` of every `per` rows. `secrets` has an item for each row of
+// the table, which is none if its cell is blank or harmless.
+pub data Sensitive { most: Percent, per: Percent = 100, secrets: Frozen<List<Secret?>> }
+  where most <= per
 
 // The most rows that may have one secret, in a set of this size.
 pub fn Sensitive.cap(self, size: Size) -> Size {
-  claim 100 * result <= @percent * size < 100 * (result + 1)
+  claim @per * result <= @most * size < @per * (result + 1)
 
-  @percent * size / 100
+  @most * size / @per
 }
 
 // Returns how many of these rows have each secret.
@@ -63,11 +65,15 @@ pub spec fn Sensitive.are_counts(self, counts: Map<Secret, Size>, rows: [Size]) 
 }
 
 pub spec fn Sensitive.is_kept_by(self, rows: [Size]) -> Bool {
-  @has_rows(rows) and every secret: Secret { 100 * @count(secret, rows) <= @percent * rows.size }
+  @has_rows(rows) and every secret: Secret { @per * @count(secret, rows) <= @most * rows.size }
 }
 
 pub spec fn are_kept(limits: [Sensitive], rows: [Size]) -> Bool {
   every limit in limits { limit.is_kept_by(rows) }
+}
+
+pub proof fn two_keep_together(limits: [Sensitive], ours: [Size], theirs: [Size]) {
+  claim if are_kept(limits, ours) and are_kept(limits, theirs) { are_kept(limits, ours + theirs) }
 }
 
 pub proof fn all_keep_together(limits: [Sensitive], groups: [List<Size>]) {

@@ -54,7 +54,7 @@ spec fn is_over_a_limit(row: Size, rows: [Size], limits: [Sensitive]) -> Bool {
   any limit in limits {
     row < limit.secrets.size
       and limit.secrets[row] is some(secret)
-      and 100 * limit.count(secret, rows) > limit.percent * rows.size
+      and limit.per * limit.count(secret, rows) > limit.most * rows.size
   }
 }
 

@@ -36,5 +36,7 @@ test "the rows that are left are those of a plain model" {
 test "many rows are withheld in good time, among many secrets that take turns to be over" {
   secrets =
     List.filled_by(100_000, row => some(Size(if row < 50_000 { 20 + row } else { row % 20 })))
-  expect rows_within_limits(first_rows(100_000), [Sensitive { percent: 1, secrets }]).size == 62_500
+  expect rows_within_limits(first_rows(100_000), [
+    Sensitive { most: 1, secrets: Frozen.of(secrets) },
+  ]).size == 62_500
 }

@@ -29,14 +29,14 @@ spec fn are_all_suspects(
 ) -> Bool {
   every at, limit in limits {
     every secret: Secret {
-      100 * limit.count(secret, rows) <= limit.percent * half
+      limit.per * limit.count(secret, rows) <= limit.most * half
         or any suspect in suspects { suspect.limit == at and suspect.secret == secret }
     }
   }
 }
 
 spec fn Suspect.is_over(self, size: Int, limits: [Sensitive]) -> Bool {
-  @limit < limits.size and 100 * @count > limits[@limit].percent * size
+  @limit < limits.size and limits[@limit].per * @count > limits[@limit].most * size
 }
 
 spec fn is_seat_over(seats: [Size?], at: Int, limits: [Sensitive]) -> Bool {
@@ -71,7 +71,7 @@ proof fn suspects_tell_who_is_over(
 
   claim are_kept(limits, seated(seats)) or any suspect in suspects { suspect.is_over(size, limits) }
 
-  prove every limit in limits { limit.percent * half <= limit.percent * size }
+  prove every limit in limits { limit.most * half <= limit.most * size }
 }
 
 proof fn a_row_leaves(seats: [Size?], at: Int) {

@@ -1,0 +1,88 @@
+// Rounds limits down to simpler shares.
+//
+// Five rows with one secret keep a limit of 21%, and so do five with none. If groups like the
+// second use up the spare room, 21% of the rows that are left have the secret, and no fewer than
+// 100 of those can keep the limit. Under a limit of 1 in 5, that never comes about.
+
+import ./sensitive { Percent, Sensitive, are_kept, are_known, keeps_limits }
+
+// Rounds each limit down to the simplest share that these rows keep. With a `fineness` above 1,
+// it's the nearest share of up to that many times as many rows as the simplest.
+pub fn simplest_kept(limits: [Sensitive], rows: [Size], fineness: Percent = 1) -> List<Sensitive> {
+  proved require are_kept(limits, rows)
+  claim never panics
+  claim are_within(result, limits) and are_kept(result, rows)
+
+  var rounded = List<Sensitive>()
+  for at, limit in limits {
+    invariant are_within(rounded, limits[..at]) and are_kept(rounded, rows)
+
+    rounded.push(simplest_share(limit, rows, fineness))
+  }
+
+  rounded
+}
+
+fn simplest_share(limit: Sensitive, rows: [Size], fineness: Percent) -> Sensitive {
+  proved require limit.is_kept_by(rows)
+  claim never panics
+  claim is_within(result, limit) and result.is_kept_by(rows)
+
+  var best = copy limit, simplest: Percent? = none
+  for rounded in roundings(limit) {
+    invariant is_within(best, limit) and best.is_kept_by(rows)
+
+    if simplest is some(per) and rounded.per > fineness * per { break }
+    if keeps_limits(rows, [rounded]) { (best, simplest) = (rounded, simplest else rounded.per) }
+  }
+
+  best
+}
+
+// Rounds each limit down to the greatest share that these rows are over, or if there's none, to the
+// simplest.
+pub fn greatest_exceeded(limits: [Sensitive], rows: [Size]) -> List<Sensitive> {
+  proved require are_known(rows, limits)
+  claim never panics
+  claim are_within(result, limits)
+
+  limits.map(limit => {
+    shares = roundings(limit)
+    shares.last_where(rounded => not keeps_limits(rows, [rounded])) else shares.first() else limit
+  })
+}
+
+// Returns each share within the limit that's nearer to it than any of fewer rows. For 21%, those
+// are 1 in 5, 5 in 24, 9 in 43 and so on, up to 21 in 100.
+fn roundings(limit: Sensitive) -> List<Sensitive> {
+  claim never panics
+  claim every rounded in result { is_within(rounded, limit) }
+
+  var shares = List<Sensitive>()
+  for per in 1..=limit.per {
+    most = limit.cap(per)
+    is_nearer = if shares.last() is some(last) {
+      most * last.per > last.most * per
+    } else {
+      most > 0
+    }
+
+    if is_nearer { shares.push(Sensitive { most, per, secrets: limit.secrets }) }
+  }
+
+  shares
+}
+
+// Whether two limits are on one column, and the first is at least as tight.
+spec fn is_within(tighter: Sensitive, limit: Sensitive) -> Bool {
+  tighter.secrets == limit.secrets and tighter.most * limit.per <= limit.most * tighter.per
+}
+
+pub spec fn are_within(tighter: [Sensitive], limits: [Sensitive]) -> Bool {
+  tighter.size == limits.size and every at, limit in limits { is_within(tighter[at], limit) }
+}
+
+pub proof fn tighter_limits_suffice(tighter: [Sensitive], limits: [Sensitive], rows: [Size]) {
+  require are_within(tighter, limits)
+  claim if are_kept(tighter, rows) { are_kept(limits, rows) }
+}

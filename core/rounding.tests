@@ -1,0 +1,23 @@
+import ./samples { first_rows, limit_of }
+
+fn shares(limits: [Sensitive]) -> List<(Int, Int)> { limits.map(limit => (limit.most, limit.per)) }
+
+// So many of a hundred rows have the secret.
+fn with_ill(count: Size, percent: Percent) -> Sensitive {
+  limit_of("f".repeat(count) + ".".repeat(100 - count), percent)
+}
+
+test "the roundings come nearer and nearer to the limit, and end with it" {
+  expect shares(roundings(with_ill(0, 21)))
+    == [(1, 5), (5, 24), (9, 43), (13, 62), (17, 81), (21, 100)]
+  expect shares(roundings(with_ill(0, 50))) == [(1, 2)]
+  expect shares(roundings(with_ill(0, 100))) == [(1, 1)]
+}
+
+test "each limit is rounded by how many of the rows have its own secrets" {
+  (limits, rows) = ([with_ill(20, 24), with_ill(22, 24)], first_rows(100))
+  expect shares(simplest_kept(limits, rows)) == [(1, 5), (2, 9)]
+  expect shares(simplest_kept(limits, rows, 2)) == [(2, 9), (4, 17)]
+  expect shares(simplest_kept(limits, rows, 100)) == [(6, 25), (6, 25)]
+  expect shares(greatest_exceeded(limits, rows)) == [(1, 5), (1, 5)]
+}
