@@ -72,3 +72,22 @@ test "a limit doesn't stall, even if the top fifth of the rows all have one illn
   expect blended.rows.size == 8000
   expect blended.distortions[0] < if method is :range { 0.085 } else { 0.06 }
 }
+
+// Each row has a score and says whether it has flu, which has a limit of 50. Returns the loss.
+fn loss_by_score(people: [(Int, Bool)], method: Method, min_size: Int) -> F64 {
+  rows: List<List<Text>> =
+    people.map(((score, is_ill)) => ["{score}", if is_ill { "flu" } else { "none" }])
+  fields = [Field { column: "score", method }]
+  limits = [Limit { column: "illness", percent: 50, harmless: ["none"] }]
+  blended = crowds.blend_with_limits(["score", "illness"], rows, fields, min_size, limits).blended
+  expect blended.withheld == []
+  blended.distortions[0]
+}
+
+test "a limit doesn't stall on five scores, where nobody stands out" {
+  people = List.filled_by(each(100_000, 250_000), at => {
+    (at % 5, (at / 5) % 40 < if at % 5 == 4 { 28 } else { 3 })
+  })
+
+  expect loss_by_score(people, :average, 5) <= 0.021
+}
