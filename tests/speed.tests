@@ -91,3 +91,18 @@ test "a limit doesn't stall on five scores, where nobody stands out" {
 
   expect loss_by_score(people, :average, 5) <= 0.021
 }
+
+// Most of one score's rows have flu, and have to borrow from the crowds beside it.
+test "nor does it on any few scores, in any order" {
+  var rng = random.new(each(0..10))
+  (scores, risk) = (rng.between(3, 12), 0.55 + 0.4 * rng.float())
+  riskiest = rng.below(scores)
+  people = List.filled_by(150_000, _ => {
+    score = rng.below(scores)
+    (score, rng.chance(if score == riskiest { risk } else { 0.1 }))
+  })
+
+  // It would do to blend all of that score with all of the next, or of the two beside it.
+  variance = F64(scores * scores - 1) / 12.0
+  expect loss_by_score(people, :average, rng.between(2, 10)) <= 2.0 / F64(scores) / variance
+}
