@@ -61,8 +61,8 @@
   at the simplest share within each limit that the rows keep, such as 1 in 5 for 21%.
 - A group that's over a limit takes in the nearest groups that aren't over that share, until it keeps
   them all. It's then divided, by a finer share if that loses less. Groups whose rows all have the
-  same values become one, and the neighbors are chosen afresh. So mending may change any group among
-  the rows that can be blended with it.
+  same values become one, which is halved while it's large, and the neighbors are chosen afresh. So
+  mending may change any group among the rows that can be blended with it.
 - If the rows are just over a simpler share, some of them at one edge of the table may take all the
   excess, in larger crowds, so that the others can be divided by that share.
 - A table that `blend` would refuse gets its `Problem`, even if a limit is bad too.

@@ -13,9 +13,14 @@ const most_parts = 32
 // With several limits, a cut may fail at every size that leaves room for it.
 const most_tries = 100
 
-// Goes on dividing until each part's rows are equal, or it can't be divided. With several limits, a
-// way to divide a part may be missed.
-pub fn divide_fully(group: [Size], axes: [Axis], rules: Rules) -> List<List<Size>> {
+// Goes on dividing until each part can't be divided, or has equal rows and no more than
+// `most_equals` of them. With several limits, a way to divide a part may be missed.
+pub fn divide_fully(
+  group: [Size],
+  axes: [Axis],
+  rules: Rules,
+  most_equals: Size = Size.max_items(),
+) -> List<List<Size>> {
   proved require can_divide(group, axes, rules)
   claim never panics
   claim every part in result { rules.are_kept_by(part) }
@@ -31,7 +36,7 @@ pub fn divide_fully(group: [Size], axes: [Axis], rules: Rules) -> List<List<Size
       times_grouped(row, waiting) + times_grouped(row, parts) == group.count_of(row)
     }
 
-    if divide_in_two(rows, axes, rules) is some((near, far)) {
+    if divide_in_two(rows, axes, rules, most_equals) is some((near, far)) {
       waiting.push(far)
       waiting.push(near)
     } else {
@@ -56,17 +61,31 @@ pub spec fn are_parts(near: [Size], far: [Size], whole: [Size]) -> Bool {
 }
 
 // The first part has the most remote row, and the closest companions that the limits let it have.
-fn divide_in_two(group: [Size], axes: [Axis], rules: Rules) -> (List<Size>, List<Size>)? {
+fn divide_in_two(
+  group: [Size],
+  axes: [Axis],
+  rules: Rules,
+  most_equals: Size,
+) -> (List<Size>, List<Size>)? {
   proved require can_divide(group, axes, rules)
   claim never panics
   claim if result is some((near, far)) {
     are_parts(near, far, group) and can_divide(near, axes, rules) and can_divide(far, axes, rules)
   }
 
-  if group.size - rules.min_size < rules.min_size or not rules.is_mixed(group) { return none }
+  if group.size - rules.min_size < rules.min_size { return none }
+  is_mixed = rules.is_mixed(group)
+  if not is_mixed and group.size <= most_equals { return none }
 
-  order = Pool.of(group, axes).rows_from_most_remote()
-  parts = try (halve(order, rules) else first_cut(order, rules.min_size, rules, rules))
+  // Each half of a crowd should have rows of every kind to lend.
+  order = if is_mixed {
+    Pool.of(group, axes).rows_from_most_remote()
+  } else {
+    interleaved(group, rules.limits)
+  }
+
+  parts = try (halve(order, rules)
+    else if is_mixed { first_cut(order, rules.min_size, rules, rules) } else { none })
   proof parts_can_be_divided(parts.0, parts.1, order, group, axes, rules)
   parts
 }

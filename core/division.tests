@@ -23,6 +23,14 @@ test "a group stays whole if it can't be divided, or its rows are equal" {
   expect divided([7, 7, 7, 7], [limit_of("f...", 50)], 2) == [first_rows(4)]
 }
 
+test "a crowd that's too large is halved evenly, however its rows are ordered" {
+  limits = [limit_of("f".repeat(200) + ".".repeat(600), 50)]
+  numbers = List.filled(800, 7)
+  rules = Rules { min_size: 2, limits, values: values_of(numbers) }
+  parts = divide_fully(first_rows(800), [numbers_axis(numbers, :average)], rules, most_equals: 200)
+  expect parts.map(part => (part.size, part.count(row => row < 200))) == List.filled(4, (200, 50))
+}
+
 test "both parts keep every one of several limits" {
   expect divided([0, 1, 2, 3], [limit_of("ff..", 50), limit_of(".y.y", 50)], 2) == [[0, 3], [1, 2]]
 }

@@ -139,8 +139,9 @@ fn add_neighbors(edit pairs: Set<(Size, Size)>, among: [Size], groups: [List<Siz
   claim if are_pairs(old pairs, groups.size) { are_pairs(pairs, groups.size) }
 
   centers = Pool.of(among.map(at => Pool.of(groups[at], axes).central_row()), axes)
+  nearest = centers.closest_to_each(min(neighbor_count + 1, among.size))
   for position, group in among {
-    for neighbor in centers.closest(position, min(neighbor_count + 1, among.size)) {
+    for neighbor in nearest[position] {
       other = among[neighbor]
       if other != group { pairs.add((min(group, other), max(group, other))) }
     }

@@ -17,6 +17,10 @@ import ./sensitive {
 }
 import ./transfer { combined_loss, parts_can_mix }
 
+// Each look at a pair of groups goes over all their rows, and one crowd may be the neighbor of
+// thousands of groups. So it's searched in parts of up to this many rows, if the minimum is small.
+const most_equals = 256
+
 // The roundings that are tried after the simplest. The last leaves every limit as it is.
 const finer_roundings: List<Percent> = [2, 4, 100]
 
@@ -41,7 +45,9 @@ pub fn mend(groups: [List<Size>], axes: [Axis], rules: Rules) -> List<List<Size>
   }
 
   // What couldn't be divided under simpler limits may yet be under the real ones.
-  var mended = join_equals(divide_all(parts, axes, rules), rules)
+  joined = join_equals(parts, rules)
+  proof parts_can_mix(joined, groups, axes)
+  var mended = divide_all(joined, axes, rules)
   proof parts_can_mix(mended, groups, axes)
   regroup(edit mended, neighboring_pairs(mended, axes), axes, rules)
   mended
@@ -95,7 +101,7 @@ fn divide_all(groups: [List<Size>], axes: [Axis], rules: Rules) -> List<List<Siz
   claim have_same_rows(result, groups) and every group in result { rules.are_kept_by(group) }
 
   var parts = List<List<Size>>()
-  for group in groups { parts.append(divide_fully(group, axes, rules)) }
+  for group in groups { parts.append(divide_fully(group, axes, rules, most_equals)) }
   parts
 }
 

@@ -138,6 +138,34 @@ pub fn Pool.closest(self, position: Size, count: Size) -> List<Size> {
   least_positions(@distances_from(:row(position)), count)
 }
 
+// Returns what `closest` does for each position. Rows that are in one place share one search.
+pub fn Pool.closest_to_each(self, count: Size) -> List<List<Size>> {
+  proved require 1 <= count <= @rows.size
+  claim never panics
+  claim result.size == @rows.size and every near in result {
+    every at in near { at < @rows.size }
+  }
+
+  var all = List<List<Size>>(), firsts = Map<List<u64>, Size>()
+  for position in 0..@rows.size {
+    invariant all.size == position and every _, first in firsts { first < position }
+
+    first = firsts.get_or_insert(@place_of(position), position)
+    all.push(if first == position { @closest(position, count) } else { all[first] })
+  }
+
+  all
+}
+
+fn Pool.place_of(self, position: Size) -> List<u64> {
+  proved require position < @rows.size
+
+  @strips.map(strip => match strip {
+    :spread(values) | :width(values) => values[position].bits()
+    :tree(coded) => u64(coded.codes[position])
+  })
+}
+
 // Returns the positions of the `count` least distances, in order of position.
 pub fn least_positions(distances: [F64], count: Size) -> List<Size> {
   proved require 1 <= count <= distances.size

@@ -28,9 +28,12 @@ test "the closest rows are those that lose least as a pair" (people: List<Person
   var pool = Pool.of(first_rows(people.size), axes)
   _ = pool.remove(0)
 
+  wanted = 1 + Int(count) % pool.rows.size
+  expect pool.closest_to_each(wanted)
+    == first_rows(pool.rows.size).map(at => pool.closest(at, wanted))
   for origin, origin_row in pool.rows {
     losses = pool.rows.map(row => axes.sum(axis => axis.loss([origin_row, row])))
-    closest = pool.closest(origin, 1 + Int(count) % pool.rows.size)
+    closest = pool.closest(origin, wanted)
     expect Set.of(closest).size == closest.size
 
     for other, loss in losses {
