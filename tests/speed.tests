@@ -106,3 +106,26 @@ test "nor does it on any few scores, in any order" {
   variance = F64(scores * scores - 1) / 12.0
   expect loss_by_score(people, :average, rng.between(2, 10)) <= 2.0 / F64(scores) / variance
 }
+
+// Each band is a noisy fifth of the age, and the code is anything. A group that's left large loses
+// much, and slows every change that it has a part in.
+test "limits on columns that follow a chosen one don't stall, or leave a group large" {
+  var rng = random.new(each(0..8))
+  (noise, min_size) = (rng.between(1, 2), [5, 20, 100][rng.below(3)])
+  rows: List<List<Text>> = List.filled_by(6000, _ => {
+    age = rng.below(70)
+    bands = List.filled_by(2, _ => (age / 14 + rng.between(-noise, noise)).clamp(0, 4))
+    ([age, rng.below(100_000)] + bands + [rng.below(101)]).map(cell => "{cell}")
+  })
+
+  header: List<Text> = ["age", "income", "band1", "band2", "code"]
+  age: Method = if rng.chance(0.5) { :range } else { :average }
+  fields = [Field { column: "age", method: age }, Field { column: "income", method: :average }]
+  limits = List.filled_by(rng.between(2, 3), at => Limit {
+    column: header[2 + at],
+    percent: if at < 2 { rng.between(25, 30) } else { rng.between(2, 5) },
+  })
+
+  blended = crowds.blend_with_limits(header, rows, fields, min_size, limits).blended
+  expect blended.rows.group_by(row => copy row[..2]).all((_, crowd) => crowd.size <= 400)
+}
