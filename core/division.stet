@@ -1,17 +1,18 @@
 // Divides a group that keeps the limits into smaller ones that do. That can't raise the loss.
 
 import ./axis { Axis, can_mix }
-import ./groups { times_grouped }
+import ./balance { balance }
+import ./groups { are_parts, times_grouped }
 import ./pool { Pool, ranked }
 import ./rules { Rules }
-import ./sensitive { Secret, Sensitive, are_known }
+import ./sensitive { Secret, Sensitive, are_known, secrets_of }
 
 // Taking one small part at a time makes the best groups, but takes the square of the number of
 // rows. So a group is halved first if it has more than this many times the minimum.
 const most_parts = 32
 
 // With several limits, a cut may fail at every size that leaves room for it.
-const most_tries = 100
+const most_tries = 4
 
 // Goes on dividing until each part can't be divided, or has equal rows and no more than
 // `most_equals` of them. With several limits, a way to divide a part may be missed.
@@ -54,13 +55,6 @@ pub spec fn can_divide(group: [Size], axes: [Axis], rules: Rules) -> Bool {
     and every row in group { row < rules.values.size }
 }
 
-pub spec fn are_parts(near: [Size], far: [Size], whole: [Size]) -> Bool {
-  near.size + far.size == whole.size and every row: Size {
-    near.count_of(row) + far.count_of(row) == whole.count_of(row)
-  }
-}
-
-// The first part has the most remote row, and the closest companions that the limits let it have.
 fn divide_in_two(
   group: [Size],
   axes: [Axis],
@@ -74,20 +68,48 @@ fn divide_in_two(
   }
 
   if group.size - rules.min_size < rules.min_size { return none }
-  is_mixed = rules.is_mixed(group)
-  if not is_mixed and group.size <= most_equals { return none }
-
-  // Each half of a crowd should have rows of every kind to lend.
-  order = if is_mixed {
-    Pool.of(group, axes).rows_from_most_remote()
+  parts = try (if rules.is_mixed(group) {
+    cut_mixed(group, axes, rules)
+  } else if group.size > most_equals and is_large(group, rules) {
+    // Each half of a crowd should have rows of every kind to lend.
+    halve_evenly(group, rules)
   } else {
-    interleaved(group, rules.limits)
+    none
+  })
+
+  proof parts_can_be_divided(parts.0, parts.1, group, axes, rules)
+  parts
+}
+
+fn is_large(group: [Size], rules: Rules) -> Bool { group.size / most_parts > rules.min_size }
+
+// The first part has the most remote row, and the closest companions that the limits let it have.
+fn cut_mixed(group: [Size], axes: [Axis], rules: Rules) -> (List<Size>, List<Size>)? {
+  proved require can_divide(group, axes, rules)
+  claim never panics
+  claim if result is some((near, far)) { is_cut(near, far, group, rules, rules) }
+
+  // A group that can't be divided is tried again after every change, so that has to be quick.
+  if not has_room_to_cut(group, rules) { return none }
+
+  order = Pool.of(group, axes).rows_from_most_remote()
+  least = if is_large(group, rules) { group.size / 2 } else { rules.min_size }
+  first_cut(order, least, rules, rules) else halve_evenly(order, rules)
+}
+
+// Whether there are two sizes of part that would have room for all the rows with each secret.
+fn has_room_to_cut(group: [Size], rules: Rules) -> Bool {
+  proved require are_known(group, rules.limits)
+  claim never panics
+
+  totals = rules.limits.map(limit => limit.counts(group))
+  for size in rules.min_size..=group.size / 2 {
+    if quotas_of(totals, rules.limits, size, rules.limits, group.size - size) is not none {
+      return true
+    }
   }
 
-  parts = try (halve(order, rules)
-    else if is_mixed { first_cut(order, rules.min_size, rules, rules) } else { none })
-  proof parts_can_be_divided(parts.0, parts.1, order, group, axes, rules)
-  parts
+  false
 }
 
 // Splits off as few rows as it can that keep `rules`, so that the rest keep the `tighter` ones.
@@ -104,20 +126,17 @@ pub fn carve(
   first_cut(Pool.of(group, axes).rows_from_most_remote(), rules.min_size, rules, tighter)
 }
 
-// Returns none if there are few enough rows to take one part at a time, or it finds no way.
-fn halve(order: [Size], rules: Rules) -> (List<Size>, List<Size>)? {
-  proved require are_known(order, rules.limits)
+// Under several limits, the nearest rows of all may be a dead end. So this takes the nearer half of
+// the rows with each combination of secrets.
+fn halve_evenly(order: [Size], rules: Rules) -> (List<Size>, List<Size>)? {
+  proved require not order.is_empty() and are_known(order, rules.limits)
   claim never panics
   claim if result is some((near, far)) { is_cut(near, far, order, rules, rules) }
 
-  if order.size / most_parts <= rules.min_size { return none }
-  first_cut(order, order.size / 2, rules, rules)
-    else first_cut(interleaved(order, rules.limits), order.size / 2, rules, rules)
+  first_cut(interleaved(order, rules.limits), order.size / 2, rules, rules)
 }
 
-// Spreads the rows with each combination of secrets evenly through the order, so that its first
-// half has the nearer half of each. Under several limits, the nearest rows of all may be a dead
-// end.
+// Spreads the rows with each combination of secrets evenly through the order.
 fn interleaved(order: [Size], limits: [Sensitive]) -> List<Size> {
   proved require are_known(order, limits)
   claim never panics
@@ -139,12 +158,6 @@ fn interleaved(order: [Size], limits: [Sensitive]) -> List<Size> {
   ranked(places)
 }
 
-fn secrets_of(row: Size, limits: [Sensitive]) -> List<Secret?> {
-  proved require are_known([row], limits)
-
-  limits.map(limit => limit.secrets[row])
-}
-
 // Tries each size for the first part in turn. It has to keep our rules, and the other part theirs.
 fn first_cut(order: [Size], least: Size, ours: Rules, theirs: Rules) -> (List<Size>, List<Size>)? {
   proved require not order.is_empty() and can_pair(ours, theirs, order)
@@ -155,11 +168,12 @@ fn first_cut(order: [Size], least: Size, ours: Rules, theirs: Rules) -> (List<Si
   var tries = 0
   for size in least..=order.size - theirs.min_size {
     quotas = quotas_of(totals, ours.limits, size, theirs.limits, order.size - size) else continue
-    if not quotas.all(quota => quota.admits(order[0])) { continue }
-    if cut(order, size, quotas) is some((near, far)) and ours.allow(near) and theirs.allow(far) {
-      return (near, far)
-    }
 
+    // A small part is there to take the first row out of the way.
+    if size < order.size / 2 and not quotas.all(quota => quota.admits(order[0])) { continue }
+    var (near, far) = cut(order, size, quotas)
+    balance(edit near, edit far, size, ours.limits)
+    if ours.allow(near) and theirs.allow(far) { return (near, far) }
     tries += 1
     if tries == most_tries { break }
   }
@@ -174,11 +188,12 @@ pub spec fn can_pair(ours: Rules, theirs: Rules, rows: [Size]) -> Bool {
 }
 
 // Chooses `size` rows in order, skipping only those that would leave no way for both parts to keep
-// a limit. With one limit, that finds a way whenever there is one.
-fn cut(order: [Size], size: Size, take quotas: List<Quota>) -> (List<Size>, List<Size>)? {
+// a limit. With one limit, that finds a way whenever there is one. With several, it may find too
+// few.
+fn cut(order: [Size], size: Size, take quotas: List<Quota>) -> (List<Size>, List<Size>) {
   proved require every quota in quotas { quota.limit.has_rows(order) }
   claim never panics
-  claim if result is some((near, far)) { are_parts(near, far, order) }
+  claim are_parts(result.0, result.1, order)
 
   var near = List<Size>(), far = List<Size>()
   for at, row in order {
@@ -193,7 +208,6 @@ fn cut(order: [Size], size: Size, take quotas: List<Quota>) -> (List<Size>, List
     }
   }
 
-  if near.size < size { return none }
   (near, far)
 }
 
@@ -274,15 +288,10 @@ spec fn is_cut(near: [Size], far: [Size], whole: [Size], ours: Rules, theirs: Ru
 proof fn parts_can_be_divided(
   near: [Size],
   far: [Size],
-  order: [Size],
   group: [Size],
   axes: [Axis],
   rules: Rules,
 ) {
-  require is_cut(near, far, order, rules, rules),
-    is_permutation(order, group),
-    can_divide(group, axes, rules)
-  claim are_parts(near, far, group)
-    and can_divide(near, axes, rules)
-    and can_divide(far, axes, rules)
+  require is_cut(near, far, group, rules, rules), can_divide(group, axes, rules)
+  claim can_divide(near, axes, rules) and can_divide(far, axes, rules)
 }

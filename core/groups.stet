@@ -20,6 +20,13 @@ pub spec fn have_same_rows(now: [List<Size>], before: [List<Size>]) -> Bool {
   every row: Size { times_grouped(row, now) == times_grouped(row, before) }
 }
 
+// Whether two lists have the rows of a third between them.
+pub spec fn are_parts(near: [Size], far: [Size], whole: [Size]) -> Bool {
+  near.size + far.size == whole.size and every row: Size {
+    near.count_of(row) + far.count_of(row) == whole.count_of(row)
+  }
+}
+
 // Whether a group is large enough, and too small to make two.
 pub spec fn is_well_sized(group: [Size], min_size: Int) -> Bool {
   min_size <= group.size < 2 * min_size

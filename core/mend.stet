@@ -4,9 +4,9 @@
 import ./alike { Values }
 import ./axis { Axis, can_mix, can_mix_groups }
 import ./census { Census, Excess }
-import ./division { are_parts, can_divide, carve, divide_fully }
+import ./division { can_divide, carve, divide_fully }
 import ./exchange { group_loss }
-import ./groups { have_same_rows, is_grouped, joining_keeps_seats, times_grouped }
+import ./groups { are_parts, have_same_rows, is_grouped, joining_keeps_seats, times_grouped }
 import ./improve { neighboring_pairs }
 import ./pool { Pool }
 import ./regroup { regroup }

@@ -42,6 +42,12 @@ pub fn keeps_limits(rows: [Size], limits: [Sensitive]) -> Bool {
   limits.all(limit => limit.counts(rows).all((_, count) => count <= limit.cap(rows.size)))
 }
 
+pub fn secrets_of(row: Size, limits: [Sensitive]) -> List<Secret?> {
+  proved require are_known([row], limits)
+
+  limits.map(limit => limit.secrets[row])
+}
+
 pub spec fn Sensitive.has_rows(self, rows: [Size]) -> Bool {
   every row in rows { row < @secrets.size }
 }

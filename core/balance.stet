@@ -1,0 +1,66 @@
+// Finishes a cut that has come to a dead end. Under several limits, the last few seats of a part
+// may each need a combination of secrets that no row has.
+
+import ./census { Census, Excess }
+import ./groups { are_parts }
+import ./permits { Permits }
+import ./sensitive { Secret, Sensitive, are_known, secrets_of }
+
+// Each exchange goes over all the rows, so a cut that's further out than this isn't worth
+// finishing.
+const most_missing = 32
+
+// Fills `near` up to `size` from `far`, and exchanges rows between them until both keep the limits.
+// It tries the rows that are nearest to the cut first, and it may give up.
+pub fn balance(edit near: List<Size>, edit far: List<Size>, size: Size, limits: [Sensitive]) {
+  proved require are_known(near, limits) and are_known(far, limits)
+  claim never panics
+  claim are_parts(near, far, old near + old far)
+
+  missing = size - near.size
+  if not 0 < missing <= min(most_missing, far.size) { return }
+  near.extend(far[..missing])
+  far.remove_range(0, missing)
+  near.reverse()
+  for _ in 0..2 * most_missing {
+    invariant are_parts(near, far, old near + old far)
+    invariant are_known(near, limits) and are_known(far, limits)
+
+    if not (relieve(edit near, edit far, limits) or relieve(edit far, edit near, limits)) { return }
+  }
+}
+
+// If too many of our rows have some secret, exchanges one of them in a way that puts no other
+// secret over its limit. Returns whether it did.
+fn relieve(edit ours: List<Size>, edit theirs: List<Size>, limits: [Sensitive]) -> Bool {
+  proved require are_known(ours, limits) and are_known(theirs, limits)
+  claim never panics
+  claim are_parts(ours, theirs, old ours + old theirs)
+  claim are_known(ours, limits) and are_known(theirs, limits)
+
+  excess = Census.of(ours, limits).excess() else return false
+  (member, partner) = relief(ours, theirs, excess, limits) else return false
+  swap(edit ours[member], edit theirs[partner])
+  true
+}
+
+fn relief(ours: [Size], theirs: [Size], excess: Excess, limits: [Sensitive]) -> (Size, Size)? {
+  proved require are_known(ours, limits)
+    and are_known(theirs, limits)
+    and excess.limit < limits.size
+  claim never panics
+  claim if result is some((member, partner)) { member < ours.size and partner < theirs.size }
+
+  (permits, secrets) = (Permits.of(ours, theirs, limits), limits[excess.limit].secrets)
+  var tried = Set<List<Secret?>>()
+  for member, row in ours {
+    if secrets[row] != excess.secret or not tried.add(secrets_of(row, limits)) { continue }
+    for partner, other in theirs {
+      if secrets[other] != excess.secret and permits.allow(member, partner) {
+        return (member, partner)
+      }
+    }
+  }
+
+  none
+}
