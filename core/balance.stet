@@ -1,10 +1,9 @@
 // Finishes a cut that has come to a dead end. Under several limits, the last few seats of a part
 // may each need a combination of secrets that no row has.
 
-import ./census { Census, Excess }
 import ./groups { are_parts }
 import ./permits { Permits }
-import ./sensitive { Secret, Sensitive, are_known, secrets_of }
+import ./sensitive { Excess, Secret, Sensitive, are_known, excess_in, secrets_of }
 
 // Each exchange goes over all the rows, so a cut that's further out than this isn't worth
 // finishing.
@@ -38,7 +37,7 @@ fn relieve(edit ours: List<Size>, edit theirs: List<Size>, limits: [Sensitive]) 
   claim are_parts(ours, theirs, old ours + old theirs)
   claim are_known(ours, limits) and are_known(theirs, limits)
 
-  excess = Census.of(ours, limits).excess() else return false
+  excess = excess_in(ours, limits) else return false
   (member, partner) = relief(ours, theirs, excess, limits) else return false
   swap(edit ours[member], edit theirs[partner])
   true
@@ -55,10 +54,8 @@ fn relief(ours: [Size], theirs: [Size], excess: Excess, limits: [Sensitive]) -> 
   var tried = Set<List<Secret?>>()
   for member, row in ours {
     if secrets[row] != excess.secret or not tried.add(secrets_of(row, limits)) { continue }
-    for partner, other in theirs {
-      if secrets[other] != excess.secret and permits.allow(member, partner) {
-        return (member, partner)
-      }
+    for partner in permits.partners(member, theirs.size) {
+      if secrets[theirs[partner]] != excess.secret { return (member, partner) }
     }
   }
 

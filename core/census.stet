@@ -1,6 +1,6 @@
 // Counts the secrets in a group that's growing.
 
-import ./sensitive { Secret, Sensitive, are_kept, are_known }
+import ./sensitive { Excess, Secret, Sensitive, are_kept, are_known }
 
 // `counts` has an item for each limit.
 pub type Census {
@@ -10,9 +10,6 @@ pub type Census {
 }
   claim @counts.size == @limits.size and are_known(@rows, @limits)
   claim every at, limit in @limits { limit.are_counts(@counts[at], @rows) }
-
-// A secret that too many rows have, and the index of its limit.
-pub data Excess { limit: Size, secret: Secret }
 
 pub fn Census.of(rows: [Size], limits: [Sensitive]) -> Census {
   proved require are_known(rows, limits)

@@ -70,13 +70,29 @@ pub fn Side.best_offer(self, member: Size, other: Side) -> Offer {
 }
 
 // Returns what exchanging one of this group's members for each member of `other` would gain.
-pub fn Side.exchange_gains(self, member: Size, other: Side) -> List<F64> {
+fn Side.exchange_gains(self, member: Size, other: Side) -> List<F64> {
   proved require @has_member(member) and @can_meet(other)
   claim never panics
   claim result.size == other.size
 
   var gains = List.filled(other.size, 0.0)
   for column, ours in @profiles { ours.add_gains(edit gains, member, other.profiles[column]) }
+  gains
+}
+
+// Does the same for just some of the members of `other`.
+pub fn Side.gains_with(self, member: Size, other: Side, partners: [Size]) -> List<F64> {
+  proved require @has_member(member) and @can_meet(other)
+  proved require every partner in partners { other.has_member(partner) }
+  claim never panics
+  claim result.size == partners.size
+
+  var gains = List.filled(partners.size, 0.0)
+  for column, ours in @profiles {
+    theirs = other.profiles[column]
+    for at, partner in partners { gains[at] += ours.gain(member, theirs, partner) }
+  }
+
   gains
 }
 
@@ -250,13 +266,13 @@ fn Profile.add_gains(self, edit gains: [F64], member: Size, theirs: Profile) {
   proved require member < @members.size and gains.size == theirs.members.size and @can_meet(theirs)
   claim never panics
 
-  leaving = @members[member]
-  staying = @others[member]
-  for at, arriving in theirs.members {
-    our_cost = @cost_with(staying, arriving)
-    their_cost = theirs.cost_with(theirs.others[at], leaving)
-    gains[at] += (@cost - our_cost) + (theirs.cost - their_cost)
-  }
+  for partner in 0..gains.size { gains[partner] += @gain(member, theirs, partner) }
+}
+
+inline fn Profile.gain(self, member: Size, theirs: Profile, partner: Size) -> F64 {
+  our_cost = @cost_with(@others[member], theirs.members[partner])
+  their_cost = theirs.cost_with(theirs.others[partner], @members[member])
+  (@cost - our_cost) + (theirs.cost - their_cost)
 }
 
 // The cost once a newcomer has taken one member's place beside those that are `staying`.

@@ -89,7 +89,7 @@ pub fn read_limits(
   sensitives
 }
 
-// A value's secret is the first row that has it.
+// The values are numbered in the order that they first appear.
 fn read_secrets(cells: [Str], limit: Limit) -> List<Secret?> {
   claim result.size == cells.size
   claim every a, cell in cells { (result[a] is not none) == limit.applies_to(cell) }
@@ -100,20 +100,23 @@ fn read_secrets(cells: [Str], limit: Limit) -> List<Secret?> {
   }
 
   harmless = Set.of(limit.harmless.map(value => trimmed(value)))
-  var first_rows = Map<List<Int>, Secret>(), secrets = List<Secret?>()
+  var numbers = Map<List<Int>, Secret>(), secrets = List<Secret?>()
   for row, cell in cells {
     invariant secrets.size == row
-    invariant every value, first in first_rows { first < row and seen(cells[first]) == value }
+    invariant every value, number in numbers {
+      number < numbers.size and every other, same in numbers { same != number or other == value }
+    }
+
     invariant every done, secret in secrets {
       (secret is not none) == limit.applies_to(cells[done])
-        and (secret is none or secret == first_rows.get(trimmed(cells[done])))
+        and (secret is none or secret == numbers.get(trimmed(cells[done])))
     }
 
     value = trimmed(cell)
     if value.is_empty() or harmless.has(value) {
       secrets.push(none)
     } else {
-      secrets.push(first_rows.get_or_insert(value, row))
+      secrets.push(numbers.get_or_insert(value, numbers.size))
     }
   }
 

@@ -3,7 +3,7 @@
 
 import ./alike { Values }
 import ./axis { Axis, can_mix, can_mix_groups }
-import ./census { Census, Excess }
+import ./census { Census }
 import ./division { can_divide, carve, divide_fully }
 import ./exchange { group_loss }
 import ./groups { are_parts, have_same_rows, is_grouped, joining_keeps_seats, times_grouped }
@@ -13,7 +13,8 @@ import ./regroup { regroup }
 import ./rounding { are_within, greatest_exceeded, simplest_kept, tighter_limits_suffice }
 import ./rules { Rules, are_of_one_cohort }
 import ./sensitive {
-  Percent, Sensitive, are_kept, are_known, keeps_limits, order_keeps_limits, two_keep_together,
+  Excess, Percent, Sensitive, are_kept, are_known, keeps_limits, order_keeps_limits,
+  two_keep_together,
 }
 import ./transfer { combined_loss, parts_can_mix }
 

@@ -1,7 +1,8 @@
 // Works out which exchanges and moves between two groups would keep the limits, so that the search
 // can pick the best of those. The change that's picked is checked again before it's kept.
 
-import ./axis { higher }
+import ./axis { higher, lower }
+import ./by_secret { BySecret }
 import ./census { Census }
 import ./sensitive { Secret, Sensitive, are_known }
 
@@ -13,10 +14,6 @@ pub type Permits { badges: List<(List<Badge>, List<Badge>)> }
 
 pub spec fn Permits.have_sizes(self, ours: Int, theirs: Int) -> Bool {
   every pair in @badges { pair.0.size == ours and pair.1.size == theirs }
-}
-
-pub spec fn Permits.have_members(self, member: Size, partner: Size) -> Bool {
-  every pair in @badges { member < pair.0.size and partner < pair.1.size }
 }
 
 pub fn Permits.of(ours: [Size], theirs: [Size], limits: [Sensitive]) -> Permits {
@@ -32,23 +29,37 @@ pub fn Permits.of(ours: [Size], theirs: [Size], limits: [Sensitive]) -> Permits 
 fn badges(members: [Size], others: [Size], limit: Sensitive) -> List<Badge> {
   proved require limit.has_rows(members) and limit.has_rows(others)
 
-  (counts, cap) = (limit.counts(others), limit.cap(others.size))
+  cap = limit.cap(others.size)
+  var counts = BySecret<Size>.new(0)
+  for at, row in others {
+    invariant every secret: Secret { counts.get(secret) <= at }
+
+    if limit.secrets[row] is some(secret) { counts.put(secret, counts.get(secret) + 1) }
+  }
+
   members.map(row => Badge {
     secret: limit.secrets[row],
-    is_barred: limit.secrets[row] is some(secret) and (counts.get(secret) else 0) >= cap,
+    is_barred: limit.secrets[row] is some(secret) and counts.get(secret) >= cap,
   })
 }
 
-// Whether one of our members may be exchanged for one of theirs. One that's barred can only take
-// the place of a row with the same secret.
-pub fn Permits.allow(self, member: Size, partner: Size) -> Bool {
-  proved require @have_members(member, partner)
+// Returns those of their `count` members that one of ours may be exchanged for. One that's barred
+// can only take the place of a row with the same secret.
+pub fn Permits.partners(self, member: Size, count: Size) -> List<Size> {
+  proved require every pair in @badges { member < pair.0.size and pair.1.size == count }
   claim never panics
+  claim every partner in result { partner < count }
 
-  @badges.all(((ours, theirs)) => {
-    (a, b) = (ours[member], theirs[partner])
-    a.secret == b.secret or not (a.is_barred or b.is_barred)
-  })
+  var partners = List.filled_by(count, at => Size(at))
+  for (ours, theirs) in @badges {
+    a = ours[member]
+    partners.retain(partner => {
+      b = theirs[partner]
+      (a.secret == b.secret) | (not (a.is_barred | b.is_barred))
+    })
+  }
+
+  partners
 }
 
 // Takes the prospects of both groups' members. For each of ours, it returns a gain that no exchange
@@ -60,23 +71,19 @@ pub fn Permits.ceilings(self, our_prospects: [F64], their_prospects: [F64]) -> L
 
   var ceilings = List.filled(our_prospects.size, F64.infinity())
   for (ours, theirs) in @badges {
-    var best_unbarred = -F64.infinity(), best_with = Map<Secret, F64>()
+    var best_unbarred = -F64.infinity(), best_with = BySecret<F64>.new(-F64.infinity())
     for partner, badge in theirs {
       prospect = their_prospects[partner]
       if not badge.is_barred { best_unbarred = higher(best_unbarred, prospect) }
       if badge.secret is some(secret) {
-        edit best = best_with.get_or_insert(secret, prospect)
-        best = higher(best, prospect)
+        best_with.put(secret, higher(best_with.get(secret), prospect))
       }
     }
 
     for member, badge in ours {
       var best = if badge.is_barred { -F64.infinity() } else { best_unbarred }
-      if badge.secret is some(secret) and best_with.get(secret) is some(alike) {
-        best = higher(best, alike)
-      }
-
-      ceilings[member] = min(ceilings[member], our_prospects[member] + best)
+      if badge.secret is some(secret) { best = higher(best, best_with.get(secret)) }
+      ceilings[member] = lower(ceilings[member], our_prospects[member] + best)
     }
   }
 

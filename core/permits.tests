@@ -23,12 +23,12 @@ test "an exchange is allowed exactly if both groups would keep the limits, and i
 
   for member, ceiling in permits.ceilings(ours.map(row => F64(row)), prospects) {
     var best = -F64.infinity()
+    partners = permits.partners(member, theirs.size)
     for partner in 0..theirs.size {
       var a = copy ours, b = copy theirs
       swap(edit a[member], edit b[partner])
-      expect permits.allow(member, partner)
-        == (is_allowed(a, limits, 1) and is_allowed(b, limits, 1))
-      if permits.allow(member, partner) { best = max(best, F64(member) + prospects[partner]) }
+      expect partners.has(partner) == (is_allowed(a, limits, 1) and is_allowed(b, limits, 1))
+      if partners.has(partner) { best = max(best, F64(member) + prospects[partner]) }
     }
 
     expect if limit_count == 1 { ceiling == best } else { ceiling >= best }

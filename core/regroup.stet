@@ -206,8 +206,9 @@ fn Search.next_exchange(self, a: Size, b: Size, first: Size) -> (Size, Size)? {
   for member in first..ours.size {
     if not is_worth_trying(ceilings[member]) { continue }
     var best: Size? = none, most = 0.0
-    for partner, gain in ours.exchange_gains(member, theirs) {
-      if gain > most and permits.allow(member, partner) { (best, most) = (partner, gain) }
+    partners = permits.partners(member, theirs.size)
+    for at, gain in ours.gains_with(member, theirs, partners) {
+      if gain > most { (best, most) = (partners[at], gain) }
     }
 
     if best is some(partner) and is_worth_trying(most) { return (member, partner) }

@@ -1,5 +1,7 @@
 // A limit, once its column has been read, and what it takes for some rows to keep it.
 
+import ./by_secret { BySecret }
+
 pub type Percent = Int where 1 <= it <= 100
 
 // Stands for a value that has a limit. The numbers depend on rows that may be withheld, so nothing
@@ -34,12 +36,51 @@ pub fn Sensitive.counts(self, rows: [Size]) -> Map<Secret, Size> {
   counts
 }
 
+// A secret that too many rows have, and the index of its limit.
+pub data Excess { limit: Size, secret: Secret }
+
 pub fn keeps_limits(rows: [Size], limits: [Sensitive]) -> Bool {
   proved require are_known(rows, limits)
   claim never panics
   claim result == are_kept(limits, rows)
 
-  limits.all(limit => limit.counts(rows).all((_, count) => count <= limit.cap(rows.size)))
+  excess_in(rows, limits) is none
+}
+
+pub fn excess_in(rows: [Size], limits: [Sensitive]) -> Excess? {
+  proved require are_known(rows, limits)
+  claim never panics
+  claim (result is none) == are_kept(limits, rows)
+  claim if result is some(excess) { excess.limit < limits.size }
+
+  for at, limit in limits {
+    if limit.secret_over(rows) is some(secret) { return Excess { limit: at, secret } }
+  }
+
+  none
+}
+
+fn Sensitive.secret_over(self, rows: [Size]) -> Secret? {
+  proved require @has_rows(rows)
+  claim never panics
+  claim (result is none) == @is_kept_by(rows)
+
+  cap = @cap(rows.size)
+  var counts = BySecret<Size>.new(0)
+  for at, row in rows {
+    invariant every other: Secret { counts.get(other) == @count(other, rows[..at]) <= cap }
+
+    secret = @secrets[row] else continue
+    count = counts.get(secret)
+    if count == cap {
+      prove @count(secret, rows) >= @count(secret, rows[..at + 1]) > cap
+      return secret
+    }
+
+    counts.put(secret, count + 1)
+  }
+
+  none
 }
 
 pub fn secrets_of(row: Size, limits: [Sensitive]) -> List<Secret?> {
