@@ -1,6 +1,6 @@
 // Divides a group that keeps the limits into smaller ones that do. That can't raise the loss.
 
-import ./axis { Axis, can_mix }
+import ./axis { Axis, can_mix, cells_lost }
 import ./balance { balance }
 import ./groups { are_parts, times_grouped }
 import ./pool { Pool, ranked }
@@ -92,9 +92,39 @@ fn cut_mixed(group: [Size], axes: [Axis], rules: Rules) -> (List<Size>, List<Siz
   // A group that can't be divided is tried again after every change, so that has to be quick.
   if not has_room_to_cut(group, rules) { return none }
 
-  order = Pool.of(group, axes).rows_from_most_remote()
+  orders = orders_to_cut(group, axes, rules)
   least = if is_large(group, rules) { group.size / 2 } else { rules.min_size }
-  first_cut(order, least, rules, rules) else halve_evenly(order, rules)
+  var cuts = orders.filter_map(order => first_cut(order, least, rules, rules))
+  if cuts.is_empty() {
+    cuts = orders.filter_map(order => halve_evenly(order, rules))
+  }
+
+  if cuts.size <= 1 { return cuts.pop() }
+  prove every parts in cuts { is_cut(parts.0, parts.1, group, rules, rules) }
+  prove every parts in cuts {
+    can_divide(parts.0, axes, rules) and can_divide(parts.1, axes, rules)
+  } by {
+    parts_can_be_divided(parts.0, parts.1, group, axes, rules)
+  }
+
+  cuts.min_by(((near, far)) => cells_lost(near, axes) + cells_lost(far, axes))
+}
+
+// If the secrets follow one column, each part has to span much of it anyway, and a cut across
+// another gains more. So a large group is also tried by each column alone.
+fn orders_to_cut(group: [Size], axes: [Axis], rules: Rules) -> List<List<Size>> {
+  proved require not group.is_empty() and can_mix(group, axes)
+  claim never panics
+  claim every order in result { is_permutation(order, group) }
+
+  var orders: List<List<Size>> = [Pool.of(group, axes).rows_from_most_remote()]
+  if axes.size > 1 and is_large(group, rules) {
+    for at in 0..axes.size {
+      orders.push(Pool.of(group, axes[at..at + 1]).rows_from_most_remote())
+    }
+  }
+
+  orders
 }
 
 // Whether there are two sizes of part that would have room for all the rows with each secret.

@@ -64,6 +64,18 @@ test "a large group with no room to spare is divided in good time, and in order"
   }
 }
 
+// Every part has to span half of the first column, so it should span little of the second.
+test "a large group whose secrets follow one column is cut across the other" {
+  rows = first_rows(1024)
+  others = rows.map(row => row * 397 % 1024)
+  axes = [numbers_axis(rows, :range), numbers_axis(others, :range)]
+  limits = [limit_of("f".repeat(512) + "g".repeat(512), 50)]
+  rules = Rules { min_size: 4, limits, values: values_of(rows) }
+  (near, far) = cut_mixed(rows, axes, rules) else panic("it can be halved")
+  expect near.size == 512
+  expect cells_lost(near, axes) + cells_lost(far, axes) < 1.55 * 1024.0
+}
+
 // Each limit's secret is in half of the rows, in stripes half as wide as the last one's.
 test "so is one with no room to spare under any of four limits" {
   limits = List.filled_by(4, at => {
