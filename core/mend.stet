@@ -111,7 +111,7 @@ fn merge_and_divide(groups: [List<Size>], axes: [Axis], rules: Rules) -> List<Li
   claim never panics except [group_loss]
   claim have_same_rows(result, groups) and every group in result { rules.are_kept_by(group) }
 
-  aims = simplest_kept(rules.limits, groups.flat_map(group => group))
+  aims = simplest_kept(rules, groups.flat_map(group => group))
   merged = merge_until_kept(groups, axes, rules, aims)
   proof parts_can_mix(merged, groups, axes)
   var parts = List<List<Size>>()
@@ -132,12 +132,12 @@ fn best_division(group: [Size], axes: [Axis], rules: Rules) -> List<List<Size>> 
   claim never panics except [group_loss]
   claim is_division_of(result, group, axes, rules)
 
-  var limits = simplest_kept(rules.limits, group)
+  var limits = simplest_kept(rules, group)
   var best = divide_under(limits, group, axes, rules)
   for fineness in finer_roundings {
     invariant is_division_of(best, group, axes, rules)
 
-    finer = simplest_kept(rules.limits, group, fineness)
+    finer = simplest_kept(rules, group, fineness)
     if finer.map(limit => limit.per) == limits.map(limit => limit.per) { continue }
     parts = divide_under(finer, group, axes, rules)
     if combined_loss(parts, axes) > combined_loss(best, axes) { break }
@@ -156,7 +156,7 @@ fn divide_around_excess(rows: [Size], axes: [Axis], rules: Rules) -> List<List<S
 
   tighter = greatest_exceeded(rules.limits, rows)
   if keeps_limits(rows, tighter) { return none }
-  looser = simplest_kept(rules.limits, rows)
+  looser = simplest_kept(rules, rows)
   (few, rest) =
     try carve(rows, axes, Rules { ..rules, limits: looser }, Rules { ..rules, limits: tighter })
   proof parts_of_a_group(few, rest, rows, axes, rules)

@@ -4,26 +4,31 @@
 // second use up the spare room, 21% of the rows that are left have the secret, and no fewer than
 // 100 of those can keep the limit. Under a limit of 1 in 5, that never comes about.
 
+import ./rules { Rules }
 import ./sensitive { Percent, Sensitive, are_kept, are_known, keeps_limits }
 
-// Rounds each limit down to the simplest share that these rows keep. With a `fineness` above 1,
-// it's the nearest share of up to that many times as many rows as the simplest.
-pub fn simplest_kept(limits: [Sensitive], rows: [Size], fineness: Percent = 1) -> List<Sensitive> {
-  proved require are_kept(limits, rows)
+// A share is simple enough if this many times its rows would fit in the minimum, since a group then
+// has to grow very little to meet it exactly.
+const shares_in_minimum = 8
+
+// Rounds each limit down to the simplest share that these rows keep, or a nearer one that's simple
+// enough. With a `fineness` above 1, the share may be of that many times as many rows.
+pub fn simplest_kept(rules: Rules, rows: [Size], fineness: Percent = 1) -> List<Sensitive> {
+  proved require are_kept(rules.limits, rows)
   claim never panics
-  claim are_within(result, limits) and are_kept(result, rows)
+  claim are_within(result, rules.limits) and are_kept(result, rows)
 
   var rounded = List<Sensitive>()
-  for at, limit in limits {
-    invariant are_within(rounded, limits[..at]) and are_kept(rounded, rows)
+  for at, limit in rules.limits {
+    invariant are_within(rounded, rules.limits[..at]) and are_kept(rounded, rows)
 
-    rounded.push(simplest_share(limit, rows, fineness))
+    rounded.push(simplest_share(limit, rows, rules.min_size / shares_in_minimum, fineness))
   }
 
   rounded
 }
 
-fn simplest_share(limit: Sensitive, rows: [Size], fineness: Percent) -> Sensitive {
+fn simplest_share(limit: Sensitive, rows: [Size], enough: Size, fineness: Percent) -> Sensitive {
   proved require limit.is_kept_by(rows)
   claim never panics
   claim is_within(result, limit) and result.is_kept_by(rows)
@@ -32,7 +37,7 @@ fn simplest_share(limit: Sensitive, rows: [Size], fineness: Percent) -> Sensitiv
   for rounded in roundings(limit) {
     invariant is_within(best, limit) and best.is_kept_by(rows)
 
-    if simplest is some(per) and rounded.per > fineness * per { break }
+    if simplest is some(per) and rounded.per > fineness * max(per, enough) { break }
     if keeps_limits(rows, [rounded]) { (best, simplest) = (rounded, simplest else rounded.per) }
   }
 
