@@ -110,8 +110,9 @@ fn cut_mixed(group: [Size], axes: [Axis], rules: Rules) -> (List<Size>, List<Siz
   cuts.min_by(((near, far)) => cells_lost(near, axes) + cells_lost(far, axes))
 }
 
-// If the secrets follow one column, each part has to span much of it anyway, and a cut across
-// another gains more. So a large group is also tried by each column alone.
+// If the secrets follow one column, each part has to span much of it anyway, and a cut across the
+// others gains more. So a large group is also tried without each column of numbers. Categories are
+// never left out, since they may gain nothing until they've been cut several times.
 fn orders_to_cut(group: [Size], axes: [Axis], rules: Rules) -> List<List<Size>> {
   proved require not group.is_empty() and can_mix(group, axes)
   claim never panics
@@ -119,8 +120,9 @@ fn orders_to_cut(group: [Size], axes: [Axis], rules: Rules) -> List<List<Size>> 
 
   var orders: List<List<Size>> = [Pool.of(group, axes).rows_from_most_remote()]
   if axes.size > 1 and is_large(group, rules) {
-    for at in 0..axes.size {
-      orders.push(Pool.of(group, axes[at..at + 1]).rows_from_most_remote())
+    for at, axis in axes {
+      if axis is :tree(_) { continue }
+      orders.push(Pool.of(group, axes, left_out: at).rows_from_most_remote())
     }
   }
 

@@ -1,6 +1,7 @@
 import random
 import ./samples {
-  has_division, first_rows, in_order, is_allowed, limit_of, numbers_axis, random_limit, values_of,
+  Person, Town, axes_of, has_division, first_rows, in_order, is_allowed, limit_of, numbers_axis,
+  random_limit, values_of,
 }
 
 fn divided(numbers: [Int], limits: [Sensitive], min_size: Size) -> List<List<Size>> {
@@ -74,6 +75,15 @@ test "a large group whose secrets follow one column is cut across the other" {
   (near, far) = cut_mixed(rows, axes, rules) else panic("it can be halved")
   expect near.size == 512
   expect cells_lost(near, axes) + cells_lost(far, axes) < 1.55 * 1024.0
+}
+
+// Half of the rows are from two towns and a half, so the first cut by town gains little.
+test "a large group is divided by its categories, even if a cut by its numbers gains more at first" {
+  towns: List<Town> = [:leeds, :dover, :bath, :york, :deal]
+  people = List.filled_by(1200, at => Person { age: u8(at % 251), income: 0, town: towns[at % 5] })
+  (rows, axes) = (first_rows(1200), axes_of(people))
+  rules = Rules { min_size: 2, limits: [limit_of(".".repeat(1200), 50)], values: values_of(rows) }
+  expect axes[2].distortion(divide_fully(rows, axes, rules)) < 0.03
 }
 
 // Each limit's secret is in half of the rows, in stripes half as wide as the last one's.

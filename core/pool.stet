@@ -37,13 +37,15 @@ spec fn TreeStrip.is_valid(self) -> Bool {
     }
 }
 
-pub fn Pool.of(rows: [Size], axes: [Axis]) -> Pool {
+// Distances take no account of the axis whose index is `left_out`.
+pub fn Pool.of(rows: [Size], axes: [Axis], left_out: Size? = none) -> Pool {
   proved require not rows.is_empty() and can_mix(rows, axes)
   claim never panics
   claim result.rows == rows
 
   var strips = List<Strip>()
-  for axis in axes {
+  for at, axis in axes {
+    if at == left_out { continue }
     strips.push(match axis {
       :spread(scores) => :spread(rows.map(row => scores[row]))
       :width(fractions) => :width(rows.map(row => fractions[row]))
