@@ -134,7 +134,7 @@ fn has_room_to_cut(group: [Size], rules: Rules) -> Bool {
   proved require are_known(group, rules.limits)
   claim never panics
 
-  totals = rules.limits.map(limit => limit.counts(group))
+  totals = rules.limits.map(limit => Totals.of(group, limit))
   for size in rules.min_size..=group.size / 2 {
     if quotas_of(totals, rules.limits, size, rules.limits, group.size - size) is not none {
       return true
@@ -196,7 +196,7 @@ fn first_cut(order: [Size], least: Size, ours: Rules, theirs: Rules) -> (List<Si
   claim never panics
   claim if result is some((near, far)) { is_cut(near, far, order, ours, theirs) }
 
-  totals = ours.limits.map(limit => limit.counts(order))
+  totals = ours.limits.map(limit => Totals.of(order, limit))
   var tries = 0
   for size in least..=order.size - theirs.min_size {
     quotas = quotas_of(totals, ours.limits, size, theirs.limits, order.size - size) else continue
@@ -243,6 +243,18 @@ fn cut(order: [Size], size: Size, take quotas: List<Quota>) -> (List<Size>, List
   (near, far)
 }
 
+// How many of a group's rows have each secret. Many sizes of cut may be tried, and only the
+// commonest secrets can rule one out.
+data Totals { by_secret: Map<Secret, Size>, in_order: List<Size> }
+
+fn Totals.of(group: [Size], limit: Sensitive) -> Totals {
+  proved require limit.has_rows(group)
+  claim never panics
+
+  by_secret = limit.counts(group)
+  Totals { in_order: by_secret.values().sorted(), by_secret }
+}
+
 // What one limit asks of the part that's being chosen. It has to take the rows that the other part
 // has no room for, and `free` counts the seats that it has left for any others.
 type Quota {
@@ -256,7 +268,7 @@ type Quota {
 
 // Returns none if parts of these sizes clearly can't both keep their limits.
 fn quotas_of(
-  totals: [Map<Secret, Size>],
+  totals: [Totals],
   near_limits: [Sensitive],
   near_size: Size,
   far_limits: [Sensitive],
@@ -277,19 +289,20 @@ fn quotas_of(
   quotas
 }
 
-fn Quota.of(limit: Sensitive, totals: Map<Secret, Size>, near_size: Size, far_cap: Size) -> Quota? {
+fn Quota.of(limit: Sensitive, totals: Totals, near_size: Size, far_cap: Size) -> Quota? {
   claim never panics
   claim if result is some(quota) { identical(quota.limit, limit) }
 
   near_cap = limit.cap(near_size)
   var free = near_size
-  for _, total in totals {
-    owed = max(total - far_cap, 0)
+  for total in reverse totals.in_order {
+    owed = total - far_cap
+    if owed <= 0 { break }
     if owed > min(near_cap, free) { return none }
     free -= owed
   }
 
-  Quota { limit, totals, near_cap, far_cap, taken: Map(), free }
+  Quota { limit, totals: totals.by_secret, near_cap, far_cap, taken: Map(), free }
 }
 
 fn Quota.admits(self, row: Size) -> Bool {

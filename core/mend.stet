@@ -10,7 +10,9 @@ import ./groups { are_parts, have_same_rows, is_grouped, joining_keeps_seats, ti
 import ./improve { neighboring_pairs }
 import ./pool { Pool }
 import ./regroup { regroup }
-import ./rounding { are_within, greatest_exceeded, simplest_kept, tighter_limits_suffice }
+import ./rounding {
+  are_same_shares, are_within, greatest_exceeded, simplest_kept, tighter_limits_suffice,
+}
 import ./rules { Rules, are_of_one_cohort }
 import ./sensitive {
   Excess, Percent, Sensitive, are_kept, are_known, keeps_limits, order_keeps_limits,
@@ -20,10 +22,10 @@ import ./transfer { combined_loss, parts_can_mix }
 
 // Each look at a pair of groups goes over all their rows, and one crowd may be the neighbor of
 // thousands of groups. So it's searched in parts of up to this many rows, if the minimum is small.
-const most_equals = 256
+const crowd_part_size = 256
 
-// The roundings that are tried after the simplest. The last leaves every limit as it is.
-const finer_roundings: List<Percent> = [2, 4, 100]
+// The fineness of each rounding that a merged group is tried by, after the simplest.
+const finer_roundings: List<Percent> = [2, 4]
 
 pub fn mend(groups: [List<Size>], axes: [Axis], rules: Rules) -> List<List<Size>> {
   proved require rules.are_valid() and not rules.limits.is_empty()
@@ -37,18 +39,13 @@ pub fn mend(groups: [List<Size>], axes: [Axis], rules: Rules) -> List<List<Size>
 
   proof same_rows_keep_limits(crowds, groups, rules.limits)
   proof parts_can_mix(crowds, groups, axes)
-  var parts = merge_and_divide(crowds, axes, rules)
+  parts = first_groups(crowds, axes, rules)
   proof parts_can_mix(parts, groups, axes)
-  proof a_cohort_can_be_divided(crowds, axes, rules)
-  if divide_around_excess(crowds.flat_map(crowd => crowd), axes, rules) is some(others) {
-    proof parts_can_mix(others, groups, axes)
-    if combined_loss(others, axes) < combined_loss(parts, axes) { parts = others }
-  }
 
   // What couldn't be divided under simpler limits may yet be under the real ones.
   joined = join_equals(parts, rules)
   proof parts_can_mix(joined, groups, axes)
-  var mended = divide_all(joined, axes, rules)
+  var mended = divide_all(joined, axes, rules, crowd_part_size)
   proof parts_can_mix(mended, groups, axes)
   regroup(edit mended, neighboring_pairs(mended, axes), axes, rules)
   mended
@@ -96,7 +93,12 @@ fn join_equals(groups: [List<Size>], rules: Rules) -> List<List<Size>> {
   joined
 }
 
-fn divide_all(groups: [List<Size>], axes: [Axis], rules: Rules) -> List<List<Size>> {
+fn divide_all(
+  groups: [List<Size>],
+  axes: [Axis],
+  rules: Rules,
+  most_equals: Size = Size.max_items(),
+) -> List<List<Size>> {
   proved require every group in groups { can_divide(group, axes, rules) }
   claim never panics
   claim have_same_rows(result, groups) and every group in result { rules.are_kept_by(group) }
@@ -106,12 +108,55 @@ fn divide_all(groups: [List<Size>], axes: [Axis], rules: Rules) -> List<List<Siz
   parts
 }
 
-fn merge_and_divide(groups: [List<Size>], axes: [Axis], rules: Rules) -> List<List<Size>> {
+// Tries up to three ways to make groups that keep the limits, and returns those that lose least.
+fn first_groups(groups: [List<Size>], axes: [Axis], rules: Rules) -> List<List<Size>> {
   proved require rules.are_valid() and not groups.is_empty() and can_mend(groups, axes, rules)
   claim never panics except [group_loss]
   claim have_same_rows(result, groups) and every group in result { rules.are_kept_by(group) }
 
-  aims = simplest_kept(rules, groups.flat_map(group => group))
+  rows = groups.flat_map(group => group)
+  proof a_cohort_can_be_divided(groups, axes, rules)
+  aims = simplest_kept(rules, rows)
+  var best = merge_and_divide(groups, axes, rules, aims)
+  if not are_same_shares(aims, rules.limits) {
+    // This merges fewer rows, which is better where the others have plenty of room to spare.
+    merged = merge_until_kept(groups, axes, rules, rules.limits)
+    proof parts_can_mix(merged, groups, axes)
+    best = better(best, divide_all(merged, axes, rules), proof_only(groups), axes)
+  }
+
+  others = divide_around_excess(rows, axes, rules) else return best
+  better(best, others, proof_only(groups), axes)
+}
+
+// Takes two ways to group the rows of `given`.
+fn better(
+  take first: List<List<Size>>,
+  take second: List<List<Size>>,
+  given: ProofOnly<[List<Size>]>,
+  axes: [Axis],
+) -> List<List<Size>> {
+  proved require can_mix_groups(given, axes)
+  proved require have_same_rows(first, given) and have_same_rows(second, given)
+  claim never panics except [group_loss]
+  claim result == first or result == second
+
+  proof parts_can_mix(first, given, axes)
+  proof parts_can_mix(second, given, axes)
+  if combined_loss(second, axes) < combined_loss(first, axes) { second } else { first }
+}
+
+fn merge_and_divide(
+  groups: [List<Size>],
+  axes: [Axis],
+  rules: Rules,
+  aims: [Sensitive],
+) -> List<List<Size>> {
+  proved require rules.are_valid() and not groups.is_empty() and can_mend(groups, axes, rules)
+  proved require are_within(aims, rules.limits) and are_kept(aims, groups.flat_map(group => group))
+  claim never panics except [group_loss]
+  claim have_same_rows(result, groups) and every group in result { rules.are_kept_by(group) }
+
   merged = merge_until_kept(groups, axes, rules, aims)
   proof parts_can_mix(merged, groups, axes)
   var parts = List<List<Size>>()
@@ -138,7 +183,7 @@ fn best_division(group: [Size], axes: [Axis], rules: Rules) -> List<List<Size>> 
     invariant is_division_of(best, group, axes, rules)
 
     finer = simplest_kept(rules, group, fineness)
-    if finer.map(limit => limit.per) == limits.map(limit => limit.per) { continue }
+    if are_same_shares(finer, limits) { continue }
     parts = divide_under(finer, group, axes, rules)
     if combined_loss(parts, axes) > combined_loss(best, axes) { break }
     (best, limits) = (parts, finer)

@@ -78,6 +78,17 @@ fn roundings(limit: Sensitive) -> List<Sensitive> {
   shares
 }
 
+pub fn are_same_shares(ours: [Sensitive], theirs: [Sensitive]) -> Bool {
+  proved require ours.size == theirs.size
+  claim never panics
+
+  for at, limit in ours {
+    if limit.most * theirs[at].per != theirs[at].most * limit.per { return false }
+  }
+
+  true
+}
+
 // Whether two limits are on one column, and the first is at least as tight.
 spec fn is_within(tighter: Sensitive, limit: Sensitive) -> Bool {
   tighter.secrets == limit.secrets and tighter.most * limit.per <= limit.most * tighter.per

@@ -99,6 +99,15 @@ test "a tighter limit makes a larger group, and at last withholds the row" {
   expect ages(limited) == ["21..22", "21..22", "23..24", "23..24", "60..61", "60..61"]
 }
 
+// Aiming at 1 in 3 would take in a sixth row, and lose a third more.
+test "a limit is met as it stands, if that loses less than a simpler share" {
+  lines = ["10,", "11,", "13,", "14,", "17,", "19,flu", "21,flu", "28,", "31,"]
+  expect ages(by_age(lines, [on_illness(40)]))
+    == List<Text>.filled(2, "10..11")
+      + List<Text>.filled(5, "13..21")
+      + List<Text>.filled(2, "28..31")
+}
+
 test "groups keep two limits at once" {
   rows = rows_of(["20,flu,no", "21,flu,yes", "22,none,no", "23,none,yes"])
   limits = [on_illness(50), Limit { column: "debt", percent: 50, harmless: ["no"] }]
