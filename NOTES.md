@@ -1,11 +1,7 @@
 # Notes
 
 ## Open questions about the spec
-- **Which wins when a blend reads like a stand-in, rule 10 or rule 13?** Rule 10, for now. With the
-  stand-in `99`, the scores 98 and 100 average to `99`, so I see one crowd. If both have flu and two
-  missing rows don't, that crowd keeps a limit of 50, and nothing is mended. Change the stand-in to
-  `NA` and they're a crowd of their own, which has to be mended. So the spelling changed something
-  else. Keeping rule 13 there would mean mending crowds that, as I see them, keep the limits.
+None.
 
 ## Rules that must always hold
 1. Nobody stands out: every released combination of the chosen fields is shared by at least the
@@ -36,7 +32,10 @@
 12. A released cell that matched a stand-in is still that stand-in, trimmed and spelled as in my
     list.
 13. Changing a stand-in to another unused one, in both the list and the table, changes nothing else.
-    The one exception is in the open question.
+    The one exception is a blend that reads like a stand-in, where rule 10 wins, since a reader sees
+    one crowd. With the stand-in `99`, the scores 98 and 100 average to `99`, and are in one crowd
+    with the missing rows, which may keep a limit. With `NA` they're a crowd of their own, which may
+    have to be mended.
 14. Programs written for an earlier version of the package build unchanged. So no public record
     gains a field, and no public variant gains a case. They may get other groups, but without limits
     no table loses more than it did.
