@@ -120,13 +120,40 @@ fn common_secrets(seats: [Size?], half: Size, limits: [Sensitive]) -> List<Suspe
   claim are_all_suspects(result, seated(seats), half, limits)
   claim every suspect in result { suspect.describes(seats, limits) }
 
-  rows = seats.filter_map(seat => seat)
   var suspects = List<Suspect>()
-  for at, limit in limits {
-    for secret, count in limit.counts(rows) {
-      if count <= limit.cap(half) { continue }
-      suspects.push(Suspect { limit: at, secret, count, end: end_of(secret, limit, seats) })
+  for at in 0..limits.size {
+    // An importer's release may not find these loops' invariants by itself.
+    invariant are_all_suspects(suspects, seated(seats), half, limits[..at])
+    invariant every suspect in suspects { suspect.describes(seats, limits) }
+
+    suspects.append(common_secrets_of(at, seats, half, limits))
+  }
+
+  suspects
+}
+
+fn common_secrets_of(at: Size, seats: [Size?], half: Size, limits: [Sensitive]) -> List<Suspect> {
+  proved require at < limits.size and are_known(seated(seats), limits)
+  claim every suspect in result { suspect.describes(seats, limits) }
+  claim every secret: Secret {
+    limits[at].per * limits[at].count(secret, seated(seats)) <= limits[at].most * half
+      or any suspect in result { suspect.limit == at and suspect.secret == secret }
+  }
+
+  limit = limits[at]
+  (counts, cap) = (limit.counts(seats.filter_map(seat => seat)), limit.cap(half))
+  var suspects = List<Suspect>()
+  for secret, count in counts {
+    // Each secret that's been seen is either rare enough or a suspect.
+    invariant every suspect in suspects { suspect.describes(seats, limits) }
+    invariant every done, total in counts {
+      _rest.has(done)
+        or total <= cap
+        or any suspect in suspects { suspect.limit == at and suspect.secret == done }
     }
+
+    if count <= cap { continue }
+    suspects.push(Suspect { limit: at, secret, count, end: end_of(secret, limit, seats) })
   }
 
   suspects
