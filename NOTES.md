@@ -59,10 +59,10 @@ None.
   other tables, the times in README.md will do.
 - If the same rows are released, a looser limit should lose about the same or less. So mending aims
   at the simplest share within each limit that the rows keep, such as 1 in 5 for 21%.
-- A group that's over a limit takes in the nearest groups that aren't over that share, until it keeps
-  them all. It's then divided, by a finer share if that loses less. Groups whose rows all have the
-  same values become one, which is halved while it's large, and the neighbors are chosen afresh. So
-  mending may change any group among the rows that can be blended with it.
+- A group that's over a limit takes in the nearest groups that aren't over that share, until it
+  keeps them all. It's then divided, by a finer share if that loses less. Groups whose rows all have
+  the same values become one, which is halved while it's large, and the neighbors are chosen afresh.
+  So mending may change any group among the rows that can be blended with it.
 - Two other ways are taken if they lose less before the improving. One goes by the limits as they
   stand. In the other, if the rows are just over a simpler share, some at one edge of the table take
   all the excess, in larger crowds, so that the rest can be divided by that share.
@@ -76,10 +76,11 @@ None.
 - The improving goes on until nothing helps, however large the minimum and however long it takes, so
   no useful exchange or move that keeps the limits is left between neighbors. A change has to gain a
   hundred-millionth of a cell's detail.
-- Limits aside, a row that's already in a crowd should be blurred only to keep company with rows that
-  stand out, or because the table then loses less. So if the search blurs one, it's run again from
-  groups that leave the crowds as they are. There, rows that stand out borrow the nearest that can
-  be spared, or join a group. That answer is taken unless it loses more.
+- Limits aside, a row that's already in a crowd should be blurred only to keep company with rows
+  that stand out, or because the table then loses less. So if the search blurs one, it's run again
+  from groups that leave the crowds as they are. There, rows that stand out borrow the nearest that
+  can be spared, or join a group, and the neighbors are chosen afresh. That answer is taken unless
+  it loses more.
 - The most remote row is the furthest from the center of the rows that are left, which has each
   column's mean or commonest category. Two rows are as far apart as what they'd lose as a pair.
 - The search uses floats. It may take two numbers or two distances as equal if they agree to about

@@ -4,8 +4,9 @@ A Stet package that blends a table's records into small crowds, so that no row s
 columns that you choose (k-anonymity, by microaggregation). It repeatedly groups the most remote
 row with its closest companions, improves the groups by exchanging rows, moving them and breaking
 groups up, and gives each group's rows the same values. A table where nobody stands out keeps all of
-its values. [Stand-ins](#stand-ins) such as `999` or `NA` can mark a missing value, and
-[limits](#limits) keep a crowd from giving away its members' secret.
+its values, and where a few do, the others are blurred only to keep them company or to lose less in
+all. [Stand-ins](#stand-ins) such as `999` or `NA` can mark a missing value, and [limits](#limits)
+keep a crowd from giving away its members' secret.
 
 Add it to your project with `stet add PATH_TO_THIS_FOLDER local/crowds`, and then:
 
@@ -191,8 +192,13 @@ minimum or more, and rows that were already in a crowd may lose detail to dilute
 
 **Take care:**
 - **A tight limit costs much detail.** In the large table under Speed, where a fifth have flu, the
-  distortions add up to 0.19 with no limit, 0.20 with a limit of 50, 0.28 with 25 and 0.34 with 20.
-  With 10 they're 0.44, and over half of the rows with flu are withheld.
+  distortions add up to 0.19 with no limit or a limit of 50, 0.22 with 25, 0.34 with 21 and 0.39
+  with 20. With 10 they're 0.53, and over half of the rows with flu are withheld.
+- **A looser limit can lose more.** If the same rows are released, it was at most 9% more in the
+  tables that were tried. But withholding stops just at the limit, and rows that are 21% flu need
+  crowds of up to 100, where 20% need five. Of 5,000 rows with 21.5% flu, a limit of 20 withheld 94
+  and lost 0.07, and a limit of 21 withheld 32 and lost 0.31. So if your table is over a limit or
+  close to it, try a round one such as 20, 25 or 50.
 - **Spellings count apart.** Cells and harmless values are trimmed of Unicode spaces and zero-width
   ones, and then compared exactly, so a crowd can be half `Flu` and half `flu`. Make your spellings
   agree first.
@@ -220,25 +226,44 @@ took 12 s, and one of 5,000 took 12 minutes. 4,000 rows in a hierarchy 4,000 lev
 
 Moves and break-ups seldom add much to the time of gathering and exchanges. The exception is one
 smooth column of numbers with a large minimum and many rows left over. With a minimum of 5,000,
-100,000 random numbers took under 0.1 s to average, but 104,999 took 0.5 s. As many evenly spaced
-ones took 1.1 s as ranges.
+100,000 random numbers took 0.15 s to average, but 104,999 took 0.6 s. As many evenly spaced
+ones took 1.3 s as ranges.
+
+If the search blurs rows that were already in crowds, it's run again around those crowds. That
+usually adds a fifth to a half to the time, and at worst about doubles it.
 
 These times are for a limit of 50 on flu, which a fifth of the rows have:
 
 | Rows | Chosen columns | Minimum | Who has flu | No limit | The limit |
 |-|-|-|-|-|-|
-| 100,000 | Four | 5 | Anyone | 6 s | 7 s |
-| 100,000 | Four | 5 | The top fifth of one column | 6 s | 8 s |
-| 250,000 | Four | 5 | The same | 50 s | 58 s |
-| 100,000 | Four | 500 | The same | 9 s | 11 s |
-| 100,000 | One | 5 | The same | 8 s | 15 s |
-| 100,000 | Age and sex | 5 | Anyone | 0.09 s | 0.09 s |
-| 100,000 | Age and sex | 5 | The oldest fifth | 0.09 s | 0.4 s |
-| 100,000 | Age | 2 | The oldest fifth | 0.05 s | 1.2 s |
-| 100,000 | Four | 1 | Anyone | 0.14 s | 25 s |
+| 100,000 | Four | 5 | Anyone | 8 s | 10 s |
+| 100,000 | Four | 5 | The top fifth of one column | 8 s | 11 s |
+| 250,000 | Four | 5 | The same | 55 s | 55 s |
+| 100,000 | Four | 500 | The same | 6 s | 7 s |
+| 100,000 | One | 5 | The same | 7 s | 14 s |
+| 100,000 | Age and sex | 5 | Anyone | 0.07 s | 0.08 s |
+| 100,000 | Age and sex | 5 | The oldest fifth | 0.07 s | 0.3 s |
+| 100,000 | Age | 2 | The oldest fifth | 0.05 s | 0.3 s |
+| 100,000 | One of five scores | 5 | Most of the top score | 0.05 s | 0.2 s |
+| 100,000 | Four | 1 | Anyone | 0.2 s | 28 s |
 
-In the last four, nobody stands out, so there's no search until a limit calls for one. Three or four
-limits that all have no room to spare took up to 12 times as long as none.
+In the last five, nobody stands out, so there's no search until a limit calls for one.
+
+Tight limits on columns that follow a chosen one are the slowest. Here the chosen columns are an age
+and an averaged income, a band is a noisy fifth of the age, and a code has 100 or 200 values:
+
+| Rows | Age as | Minimum | Limits | No limits | With them |
+|-|-|-|-|-|-|
+| 100,000 | An average | 100 | 25 on one band | 0.5 s | 2.5 s |
+| 100,000 | A range | 100 | 30 on two bands | 0.6 s | 2.6 s |
+| 100,000 | A range | 5 | 25 on two bands, and 2 on a code | 3.3 s | 11 s |
+| 20,000 | A range | 5 | The same | 0.17 s | 2.1 s |
+| 100,000 | A range | 100 | 25 on two bands, and 4 on a skewed code | 0.4 s | 6 s |
+| 100,000 | An average | 100 | 30 on two bands | 0.6 s | 10 s |
+
+So several tight limits can still take more than twelve times as long as none, where the search
+without them is quick. The worst that was seen is 10,000 rows with six chosen columns and three
+limits with no room to spare, which took 4 s in place of 0.1 s.
 
 For 100,000 rows, matching three stand-ins in each of four columns took 0.05 s, and a thousand 1 s.
 
@@ -275,6 +300,8 @@ the steps together rightly:
   equals. Otherwise each group has fewer than twice `min_size` rows, and the groups lose no more in
   all than when they were first gathered. Mending for a limit may undo any of that. Telling which
   cells are equal is only tested.
+- The groups that are formed around existing crowds are taken only if they lose no more than the
+  first search's. The two losses are compared on every call.
 - An exchange, a break-up or a batch of moves between two groups is kept only if it reduces the
   total loss. After mending, the groups also have to keep the limits. It's only tested that the loss
   is measured as under [What you get](#what-you-get), and that a useful change does get made.
@@ -301,17 +328,21 @@ cover running out of memory or stack, or a panic inside Stet's own libraries, su
   tests/limit_promises.tests draws tables for those, and for the whole rule on withholding.
 - With stand-ins: that they have no part in a column's span, variance, different values or decimal
   places, that withheld rows leave no trace, and that changing one to an unused one changes nothing
-  else. tests/stand_in_promises.tests draws tables for those. The last can fail where there are
-  limits and a blend reads like a stand-in, as NOTES.md explains.
+  else. tests/stand_in_promises.tests draws tables for those. The last doesn't hold where there are
+  limits and a blend reads like a stand-in, as rule 13 of NOTES.md says.
 - That the most remote row and its closest companions are the ones gathered, by all the chosen
   columns. tests/search.tests compares that with a plain model.
 - Which groups are neighbors, and that no useful exchange or move is left between them. The search
   is a heuristic, so the groups may not be the best possible.
+- That a few rows which stand out blur few others. tests/crowded.tests draws tables of one column,
+  and for towns under one top it expects the fewest possible.
+- That a looser limit loses about the same or less. tests/looser.tests draws tables, and allows 15%.
 - That each move in a batch gains, and that no table without limits loses more than by exchanges
   alone.
 - That the exchanges and moves which are ruled out unseen, to save time, couldn't have helped.
-- That a large minimum or a limit doesn't stall the search, which tests/speed.tests tries on 8,000
-  rows and more.
+- That a large minimum or a limit doesn't stall the search, which tests/speed.tests tries on 6,000
+  to 250,000 rows. test/bands.sh checks the time and the loss of limits on columns that follow a
+  chosen one, and slow/bands.sh, which is run by hand, holds them to twelve times as long as none.
 - Which problem an invalid table or limit gets, and that its message doesn't hold a cell's
   contents.
 - That numbers are released in their shortest spelling.
