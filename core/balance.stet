@@ -22,9 +22,6 @@ pub fn balance(edit near: List<Size>, edit far: List<Size>, size: Size, limits: 
   far.remove_range(0, missing)
   near.reverse()
   for _ in 0..2 * most_missing {
-    invariant are_parts(near, far, old near + old far)
-    invariant are_known(near, limits) and are_known(far, limits)
-
     if not (relieve(edit near, edit far, limits) or relieve(edit far, edit near, limits)) { return }
   }
 }

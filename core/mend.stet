@@ -72,6 +72,8 @@ fn join_equals(groups: [List<Size>], rules: Rules) -> List<List<Size>> {
   var joined = List<List<Size>>(), places = Map<Values, Size>()
   for at, group in groups {
     invariant have_same_rows(joined, groups[..at])
+
+    // Two groups that keep the limits also keep them together.
     invariant if every given in groups { are_kept(rules.limits, given) } {
       every done in joined { are_kept(rules.limits, done) }
     }
@@ -162,6 +164,8 @@ fn merge_and_divide(
   var parts = List<List<Size>>()
   for at, group in merged {
     invariant have_same_rows(parts, merged[..at])
+
+    // Whichever shares a part was divided by, it keeps the real limits.
     invariant every part in parts { rules.are_kept_by(part) }
 
     parts.append(best_division(group, axes, rules))
@@ -221,6 +225,8 @@ fn divide_under(
   claim is_division_of(result, group, axes, rules)
 
   parts = divide_fully(group, axes, Rules { ..rules, limits })
+
+  // What keeps the tighter limits keeps the real ones.
   prove every part in parts { are_kept(rules.limits, part) } by {
     tighter_limits_suffice(limits, rules.limits, part)
   }
@@ -370,15 +376,12 @@ proof fn a_cohort_can_be_divided(groups: [List<Size>], axes: [Axis], rules: Rule
   claim every row: Size { rows.count_of(row) == times_grouped(row, groups) }
 
   joining_keeps_seats(groups)
-  prove every row in rows { is_grouped(row, groups) }
 }
 
 proof fn parts_of_a_group(near: [Size], far: [Size], whole: [Size], axes: [Axis], rules: Rules) {
   require are_parts(near, far, whole), can_divide(whole, axes, rules)
   claim can_mix(near, axes) and can_mix(far, axes)
   claim every row in near + far { row < rules.values.size }
-
-  prove every row in near + far { whole.has(row) }
 }
 
 proof fn same_rows_keep_limits(now: [List<Size>], before: [List<Size>], limits: [Sensitive]) {

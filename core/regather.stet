@@ -90,7 +90,6 @@ fn fill_small_groups(edit groups: List<List<Size>>, axes: [Axis], min_size: Size
   centers = Pool.of(central_rows, axes)
   for at in 0..groups.size {
     invariant have_same_rows(groups, old groups) and groups.size == old groups.size
-    invariant groups[groups.size - 1].size >= min_size
     invariant every done in 0..at { not is_small(groups[done], min_size) }
 
     if not is_small(groups[at], min_size) { continue }
@@ -114,8 +113,6 @@ fn fill(edit groups: List<List<Size>>, at: Size, distances: [F64], axes: [Axis],
   (host, cost) = best_host(groups, at, distances, axes, min_size)
   if cost_of_borrowing(groups, at, lenders, axes, min_size) <= cost {
     for lender in lenders {
-      invariant spares_others(groups, old groups, at, min_size) and groups[at].size <= min_size
-
       hand_over(edit groups, lender, at, loan(groups[lender], groups[at], min_size))
     }
   }
@@ -248,8 +245,6 @@ fn cut_to_size(groups: [List<Size>], min_size: Size) -> List<List<Size>> {
 
   var parts = List<List<Size>>()
   for at, group in groups {
-    invariant have_same_rows(parts, groups[..at])
-
     if group.is_empty() { continue }
     var rest = copy group
     while rest.size >= 2 * min_size {

@@ -20,6 +20,7 @@ pub fn simplest_kept(rules: Rules, rows: [Size], fineness: Percent = 1) -> List<
 
   var rounded = List<Sensitive>()
   for at, limit in rules.limits {
+    // No limit is rounded up, or down past the rows' own share.
     invariant are_within(rounded, rules.limits[..at]) and are_kept(rounded, rows)
 
     rounded.push(simplest_share(limit, rows, rules.min_size / shares_in_minimum, fineness))
@@ -35,6 +36,7 @@ fn simplest_share(limit: Sensitive, rows: [Size], enough: Size, fineness: Percen
 
   var best = copy limit, simplest: Percent? = none
   for rounded in roundings(limit) {
+    // The limit itself will do until a rounding is found.
     invariant is_within(best, limit) and best.is_kept_by(rows)
 
     if simplest is some(per) and rounded.per > fineness * max(per, enough) { break }

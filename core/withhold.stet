@@ -124,6 +124,8 @@ fn common_secrets(seats: [Size?], half: Size, limits: [Sensitive]) -> List<Suspe
   for at in 0..limits.size {
     // An importer's release may not find these loops' invariants by itself.
     invariant are_all_suspects(suspects, seated(seats), half, limits[..at])
+
+    // No suspect is changed once it's listed.
     invariant every suspect in suspects { suspect.describes(seats, limits) }
 
     suspects.append(common_secrets_of(at, seats, half, limits))
