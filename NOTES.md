@@ -57,15 +57,15 @@ None.
 - On a table that needs a search without limits, a limit of 50 on a value that a fifth of the rows
   have may take three times as long as none. Tighter limits, or several, may take twelve times. For
   other tables, the times in README.md will do.
-- If the same rows are released, a looser limit should lose about the same or less. So mending aims
-  at the simplest share within each limit that the rows keep, such as 1 in 5 for 21%.
-- A group that's over a limit takes in the nearest groups that aren't over that share, until it
-  keeps them all. It's then divided, by a finer share if that loses less. Groups whose rows all have
-  the same values become one, which is halved while it's large, and the neighbors are chosen afresh.
-  So mending may change any group among the rows that can be blended with it.
-- Two other ways are taken if they lose less before the improving. One goes by the limits as they
-  stand. In the other, if the rows are just over a simpler share, some at one edge of the table take
-  all the excess, in larger crowds, so that the rest can be divided by that share.
+- If the same rows are released, a looser limit should lose about the same or less. So mending is
+  tried with each limit rounded down to the simplest share that the rows keep, such as 1 in 5 for
+  21%, with finer shares, and with the limits as they stand. What loses least is then improved.
+- A group that's over a limit takes in the nearest groups that aren't over those shares, until it
+  keeps them all, and is then divided. Groups whose rows all have the same values become one, which
+  is halved while it's large, and the neighbors are chosen afresh. So mending may change any group
+  among the rows that can be blended with it.
+- If the rows are just over a simpler share, one more way is tried. Some at one edge of the table
+  take all the excess, in larger crowds, so that the rest can be divided by that share.
 - A table that `blend` would refuse gets its `Problem`, even if a limit is bad too.
 - The withheld rows that would have been released without limits are also listed on their own.
 - The loss is the sum of the chosen columns' distortions, and each column weighs the same.

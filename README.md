@@ -194,11 +194,13 @@ minimum or more, and rows that were already in a crowd may lose detail to dilute
 - **A tight limit costs much detail.** In the large table under Speed, where a fifth have flu, the
   distortions add up to 0.19 with no limit or a limit of 50, 0.22 with 25, 0.34 with 21 and 0.39
   with 20. With 10 they're 0.53, and over half of the rows with flu are withheld.
-- **A looser limit can lose more.** If the same rows are released, it was at most 9% more in the
-  tables that were tried. But withholding stops just at the limit, and rows that are 21% flu need
-  crowds of up to 100, where 20% need five. Of 5,000 rows with 21.5% flu, a limit of 20 withheld 94
-  and lost 0.07, and a limit of 21 withheld 32 and lost 0.31. So if your table is over a limit or
-  close to it, try a round one such as 20, 25 or 50.
+- **A looser limit can lose more.** If the same rows are released, it usually loses about the same
+  or less. But of 300 random tables, each under the 14 tightest limits that withheld nobody, 30 had
+  a limit that lost a tenth more than a tighter one, and 7 a quarter more. The worst was 1.9 times.
+- **A limit with no room to spare makes large crowds, unless it's a round one.** Withholding stops
+  just at the limit, and rows that are 21% flu need crowds of up to 100, where 20% need five. Of
+  5,000 rows with 21.5% flu, a limit of 20 withheld 94 and lost 0.07, and a limit of 21 withheld 32
+  and lost 0.31. So if your table is over a limit or close to it, try 20, 25 or 50.
 - **Spellings count apart.** Cells and harmless values are trimmed of Unicode spaces and zero-width
   ones, and then compared exactly, so a crowd can be half `Flu` and half `flu`. Make your spellings
   agree first.
@@ -247,7 +249,9 @@ These times are for a limit of 50 on flu, which a fifth of the rows have:
 | 100,000 | One of five scores | 5 | Most of the top score | 0.05 s | 0.2 s |
 | 100,000 | Four | 1 | Anyone | 0.2 s | 28 s |
 
-In the last five, nobody stands out, so there's no search until a limit calls for one.
+In the last five, nobody stands out, so there's no search until a limit calls for one. A limit that
+isn't a simple share, such as 33 or 49, is mended in up to five ways, and the best is kept. That
+took 0.3 s for the ages above, and 12 s for 100,000 rows of two columns with a minimum of 3.
 
 Tight limits on columns that follow a chosen one are the slowest. Here the chosen columns are an age
 and an averaged income, a band is a noisy fifth of the age, and a code has 100 or 200 values:

@@ -22,10 +22,10 @@ import ./transfer { combined_loss, parts_can_mix }
 
 // Each look at a pair of groups goes over all their rows, and one crowd may be the neighbor of
 // thousands of groups. So it's searched in parts of up to this many rows, if the minimum is small.
-const crowd_part_size = 256
+const most_equals = 256
 
-// The fineness of each rounding that a merged group is tried by, after the simplest.
-const finer_roundings: List<Percent> = [2, 4]
+// The fineness of each rounding that's tried after the simplest. The last leaves a limit as it is.
+const finer_roundings: List<Percent> = [2, 4, 100]
 
 pub fn mend(groups: [List<Size>], axes: [Axis], rules: Rules) -> List<List<Size>> {
   proved require rules.are_valid() and not rules.limits.is_empty()
@@ -45,7 +45,7 @@ pub fn mend(groups: [List<Size>], axes: [Axis], rules: Rules) -> List<List<Size>
   // What couldn't be divided under simpler limits may yet be under the real ones.
   joined = join_equals(parts, rules)
   proof parts_can_mix(joined, groups, axes)
-  var mended = divide_all(joined, axes, rules, crowd_part_size)
+  var mended = divide_all(joined, axes, rules)
   proof parts_can_mix(mended, groups, axes)
   regroup(edit mended, neighboring_pairs(mended, axes), axes, rules)
   mended
@@ -95,12 +95,7 @@ fn join_equals(groups: [List<Size>], rules: Rules) -> List<List<Size>> {
   joined
 }
 
-fn divide_all(
-  groups: [List<Size>],
-  axes: [Axis],
-  rules: Rules,
-  most_equals: Size = Size.max_items(),
-) -> List<List<Size>> {
+fn divide_all(groups: [List<Size>], axes: [Axis], rules: Rules) -> List<List<Size>> {
   proved require every group in groups { can_divide(group, axes, rules) }
   claim never panics
   claim have_same_rows(result, groups) and every group in result { rules.are_kept_by(group) }
@@ -110,7 +105,8 @@ fn divide_all(
   parts
 }
 
-// Tries up to three ways to make groups that keep the limits, and returns those that lose least.
+// Simpler shares make smaller groups, but finer ones let rows stay nearer to others with their
+// secret. So this tries several, and returns the groups that lose least.
 fn first_groups(groups: [List<Size>], axes: [Axis], rules: Rules) -> List<List<Size>> {
   proved require rules.are_valid() and not groups.is_empty() and can_mend(groups, axes, rules)
   claim never panics except [group_loss]
@@ -118,13 +114,16 @@ fn first_groups(groups: [List<Size>], axes: [Axis], rules: Rules) -> List<List<S
 
   rows = groups.flat_map(group => group)
   proof a_cohort_can_be_divided(groups, axes, rules)
-  aims = simplest_kept(rules, rows)
+  var aims = simplest_kept(rules, rows)
   var best = merge_and_divide(groups, axes, rules, aims)
-  if not are_same_shares(aims, rules.limits) {
-    // This merges fewer rows, which is better where the others have plenty of room to spare.
-    merged = merge_until_kept(groups, axes, rules, rules.limits)
-    proof parts_can_mix(merged, groups, axes)
-    best = better(best, divide_all(merged, axes, rules), proof_only(groups), axes)
+  for fineness in finer_roundings {
+    invariant have_same_rows(best, groups) and every group in best { rules.are_kept_by(group) }
+    invariant aims.size == rules.limits.size
+
+    finer = simplest_kept(rules, rows, fineness)
+    if are_same_shares(finer, aims) { continue }
+    best = better(best, merge_and_divide(groups, axes, rules, finer), proof_only(groups), axes)
+    aims = finer
   }
 
   others = divide_around_excess(rows, axes, rules) else return best
@@ -156,7 +155,7 @@ fn merge_and_divide(
 ) -> List<List<Size>> {
   proved require rules.are_valid() and not groups.is_empty() and can_mend(groups, axes, rules)
   proved require are_within(aims, rules.limits) and are_kept(aims, groups.flat_map(group => group))
-  claim never panics except [group_loss]
+  claim never panics
   claim have_same_rows(result, groups) and every group in result { rules.are_kept_by(group) }
 
   merged = merge_until_kept(groups, axes, rules, aims)
@@ -168,32 +167,15 @@ fn merge_and_divide(
     // Whichever shares a part was divided by, it keeps the real limits.
     invariant every part in parts { rules.are_kept_by(part) }
 
-    parts.append(best_division(group, axes, rules))
+    // A group that needed no mending may be over the aims.
+    if keeps_limits(group, aims) {
+      parts.append(divide_under(aims, group, axes, rules))
+    } else {
+      parts.push(group)
+    }
   }
 
   parts
-}
-
-// Simpler limits make smaller groups, but finer ones let rows stay nearer to others with their
-// secret. So this tries finer ones until they lose more.
-fn best_division(group: [Size], axes: [Axis], rules: Rules) -> List<List<Size>> {
-  proved require rules.are_valid() and can_divide(group, axes, rules)
-  claim never panics except [group_loss]
-  claim is_division_of(result, group, axes, rules)
-
-  var limits = simplest_kept(rules, group)
-  var best = divide_under(limits, group, axes, rules)
-  for fineness in finer_roundings {
-    invariant is_division_of(best, group, axes, rules)
-
-    finer = simplest_kept(rules, group, fineness)
-    if are_same_shares(finer, limits) { continue }
-    parts = divide_under(finer, group, axes, rules)
-    if combined_loss(parts, axes) > combined_loss(best, axes) { break }
-    (best, limits) = (parts, finer)
-  }
-
-  best
 }
 
 // If the rows are just over a simple share, a few of them can take all of the excess, and leave the

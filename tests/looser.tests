@@ -1,6 +1,6 @@
 // Tables under each of a run of limits.
 
-import crowds { Blended, Field, Limit, Method }
+import crowds { Blended, Field, Hierarchy, Limit, Method }
 import random
 
 // Each row has an age, an income and an illness.
@@ -69,4 +69,30 @@ test "nor does it if there's a row too many for the tighter one" {
   looser = limited(rows, method, 3, 100 * ill / per + each(1, 2))
   expect tightest.withheld.size > 0 and looser.withheld == []
   expect looser.distortions.sum() <= 1.15 * tightest.distortions.sum()
+}
+
+// These rows keep 1 in 3 with next to no room, so aiming at that alone would merge nearly all.
+test "nor does it if the simplest share is too tight to aim at" {
+  var rng = random.new(each(0..4))
+  rows: List<List<Text>> = List.filled_by(2000, at => {
+    ["{rng.below(70)}", "{rng.below(10)}", if at < 650 { "flu" } else { "" }]
+  })
+
+  towns = Hierarchy.of(List.filled_by(10, town => ["{town}", "county {town / 2}", "England"]))
+  fields = [
+    Field { column: "age", method: :average },
+    Field { column: "town", method: :ancestor(towns) },
+  ]
+  losses = [40, 41, 42].map(percent => {
+    limits = [Limit { column: "illness", percent }]
+    crowds.blend_with_limits(
+      ["age", "town", "illness"],
+      rows,
+      fields,
+      2,
+      limits,
+    ).blended.distortions.sum()
+  })
+
+  expect losses.all(loss => loss <= 1.15 * losses[0])
 }
