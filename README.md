@@ -220,11 +220,11 @@ blending. A limit that can't be met is never a failure.
 
 ## Speed
 Time grows with the square of the number of rows. With four chosen columns and a minimum of 5, one
-core took 0.2 s for 10,000 rows, 9 s for 100,000 and 65 s for 250,000. For 100,000 rows, a column
+core took 0.2 s for 10,000 rows, 8 s for 100,000 and 55 s for 250,000. For 100,000 rows, a column
 with 40,000 categories in place of 500 took 65 s.
 
 It also grows with the minimum, and with a hierarchy's depth. For 100,000 rows, a minimum of 500
-took 12 s, and one of 5,000 took 12 minutes. 4,000 rows in a hierarchy 4,000 levels deep took 17 s.
+took 6 s, and one of 5,000 took 12 minutes. 4,000 rows in a hierarchy 4,000 levels deep took 17 s.
 
 Moves and break-ups seldom add much to the time of gathering and exchanges. The exception is one
 smooth column of numbers with a large minimum and many rows left over. With a minimum of 5,000,
