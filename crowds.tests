@@ -1,4 +1,5 @@
 import random
+import ./tests/helpers { rows_of }
 
 const header: List<Text> = ["age", "town", "income", "illness"]
 
@@ -15,10 +16,6 @@ fn fields() -> List<Field> {
     Field { column: "age", method: :range },
     Field { column: "town", method: :ancestor(towns) },
   ]
-}
-
-fn rows_of(lines: [Str]) -> List<List<Text>> {
-  lines.map(line => line.split(',').map(cell => "{cell}"))
 }
 
 test "similar rows are blended, and each column's distortion is measured" {

@@ -1,5 +1,5 @@
 import random
-import ./samples { Person, axes_of, first_rows, in_order, numbers_axis }
+import ./samples { Person, axes_of, first_rows, in_order, numbers_axis, plain_loss }
 
 // Deals the rows out in turn, which pays no attention to their values.
 fn dealt(row_count: Size, group_count: Size) -> List<List<Size>> {
@@ -11,10 +11,6 @@ fn dealt(row_count: Size, group_count: Size) -> List<List<Size>> {
 
 fn threes(row_count: Size) -> List<List<Size>> {
   first_rows(row_count).chunks(3).map(chunk => copy chunk)
-}
-
-fn plain_loss(groups: [List<Size>], axes: [Axis]) -> F64 {
-  groups.sum(group => axes.sum(axis => axis.loss(group)))
 }
 
 fn exchange_all(edit groups: List<List<Size>>, axes: [Axis]) {

@@ -3,14 +3,10 @@ import ./division { divide_fully }
 import ./gather { gather }
 import ./improve { improve, neighboring_pairs }
 import ./samples {
-  Person, Town, axes_of, has_division, first_rows, is_allowed, numbers_axis, random_limit,
-  values_of, without_limits,
+  Person, Town, axes_of, has_division, first_rows, is_allowed, numbers_axis, plain_loss,
+  random_limit, values_of, without_limits,
 }
 import ./sensitive { Sensitive }
-
-fn plain_loss(groups: [List<Size>], axes: [Axis]) -> F64 {
-  groups.sum(group => axes.sum(axis => axis.loss(group)))
-}
 
 fn check_pair(ours: List<Size>, theirs: List<Size>, axes: [Axis], rules: Rules) {
   for at, row in ours {

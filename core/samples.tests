@@ -40,6 +40,11 @@ pub fn axes_of(people: [Person]) -> List<Axis> {
   ]
 }
 
+// Adds up the columns' own losses, with no rounding to whole units.
+pub fn plain_loss(groups: [List<Size>], axes: [Axis]) -> F64 {
+  groups.sum(group => axes.sum(axis => axis.loss(group)))
+}
+
 pub fn in_order(groups: [List<Size>]) -> List<List<Size>> {
   groups.map(group => group.sorted()).sorted()
 }

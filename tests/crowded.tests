@@ -2,6 +2,7 @@
 
 import crowds { Blended, Field, Hierarchy, Method }
 import random
+import ./helpers { squared_error, width }
 
 // Blends one column, in the order given or shuffled by a seed. Each town is directly under England.
 fn blended(cells: [Int], method: Method, min_size: Int, seed: Int?) -> Blended {
@@ -69,13 +70,10 @@ test "whatever the towns' sizes and order, as few rows as possible lose their to
   expect in_england(by_town(towns, min_size, rng.below(1000))) == fewest_blurred(sizes, min_size)
 }
 
-fn squared_error(numbers: [Int]) -> F64 {
-  mean = F64(numbers.sum()) / F64(numbers.size)
-  numbers.sum(number => (F64(number) - mean).powi(2))
-}
-
-fn total_width(numbers: [Int]) -> F64 {
-  F64(numbers.size * ((numbers.max() else 0) - (numbers.min() else 0)))
+// What these numbers lose if they're blended, before that's scaled by their column.
+fn unscaled_loss(numbers: [Int], method: Method) -> F64 {
+  values = numbers.map(number => F64(number))
+  if method is :range { F64(values.size) * width(values) } else { squared_error(values) }
 }
 
 test "rare numbers cost no more than if each joined the crowd that it's next to" {
@@ -88,11 +86,6 @@ test "rare numbers cost no more than if each joined the crowd that it's next to"
   }
 
   numbers = groups.flat_map(group => group)
-  most = if method is :range {
-    groups.sum(group => total_width(group)) / total_width(numbers)
-  } else {
-    groups.sum(group => squared_error(group)) / squared_error(numbers)
-  }
-
+  most = groups.sum(group => unscaled_loss(group, method)) / unscaled_loss(numbers, method)
   expect blended(numbers, method, min_size, rng.below(1000)).distortions[0] <= most * (1.0 + 1e-9)
 }

@@ -3,6 +3,7 @@
 
 import crowds { Field, Hierarchy, Limit, Limited }
 import random
+import ./helpers { squared_error, width }
 
 const header: List<Text> = ["age", "pay", "illness", "debt"]
 const age = 0
@@ -216,13 +217,6 @@ test "rows that are all in crowds that keep the limit keep their values, while o
 
 fn Trial.numbers(self, group: [Size], column: Int) -> List<F64> {
   group.map(row => @rows[row][column].to_float() else panic("no number is blank"))
-}
-
-fn width(values: [F64]) -> F64 { (values.max() else 0.0) - (values.min() else 0.0) }
-
-fn squared_error(values: [F64]) -> F64 {
-  mean = values.sum() / F64(values.size)
-  values.sum(value => (value - mean).powi(2))
 }
 
 fn Trial.loss(self, groups: [List<Size>], released: [Size]) -> F64 {

@@ -1,10 +1,7 @@
 // The cases of the ticket that asked for limits, and others like them.
 
 import crowds { Field, Hierarchy, Limit, Limited, Method }
-
-fn rows_of(lines: [Str]) -> List<List<Text>> {
-  lines.map(line => line.split(',').map(cell => "{cell}"))
-}
+import ./helpers { loses, rows_of }
 
 fn on_illness(percent: Int) -> Limit { Limit { column: "illness", percent, harmless: ["none"] } }
 
@@ -15,15 +12,11 @@ fn by_age(lines: [Str], limits: [Limit], method: Method = :range, min_size: Int 
 
 fn ages(limited: Limited) -> List<Text> { limited.blended.rows.map(row => row[0]) }
 
-fn loses(limited: Limited, share: F64) -> Bool {
-  (limited.blended.distortions[0] - share).abs() < 1e-12 and limited.blended.distortions[1] == 0.0
-}
-
 const two_illnesses: List<Str> = ["20,flu", "21,flu", "22,gout", "23,gout"]
 
 test "rows with one illness are kept apart, unless the limit is 100" {
   limited = by_age(two_illnesses, [on_illness(50)], :average)
-  expect ages(limited) == ["21", "22", "21", "22"] and loses(limited, 0.8)
+  expect ages(limited) == ["21", "22", "21", "22"] and loses(limited.blended, [0.8, 0.0])
   expect limited.blended.withheld == []
   expect ages(by_age(two_illnesses, [on_illness(100)], :average))
     == ["20.5", "20.5", "22.5", "22.5"]
@@ -62,7 +55,7 @@ test "the last rows with an illness that's too common are withheld, and leave no
   lines = ["20,flu", "21,flu", "22,none", "23,flu", "24,flu", "25,gout"]
   limited = by_age(lines, [on_illness(50)], :average)
   expect limited.blended.withheld == [3, 4] and limited.withheld_for_limits == [3, 4]
-  expect ages(limited) == ["21", "23", "21", "23"] and loses(limited, 5.0 / 7.0)
+  expect ages(limited) == ["21", "23", "21", "23"] and loses(limited.blended, [5.0 / 7.0, 0.0])
 }
 
 test "a row isn't listed as withheld for a limit if it would have been withheld anyway" {
@@ -140,7 +133,7 @@ test "a bad limit is refused, even with no rows" {
 
 test "a limit that can't be met withholds every row, and isn't a failure" {
   limited = by_age(two_illnesses, [on_illness(1)])
-  expect limited.blended.rows == [] and loses(limited, 0.0)
+  expect limited.blended.rows == [] and loses(limited.blended, [0.0, 0.0])
   expect limited.blended.withheld == [0, 1, 2, 3] and limited.withheld_for_limits == [0, 1, 2, 3]
 }
 

@@ -3,6 +3,7 @@
 
 import crowds { Blended, Field, Hierarchy }
 import random
+import ./helpers { squared_error, width }
 
 const header: List<Text> = ["id", "age", "pay", "town"]
 const id = 0
@@ -128,9 +129,10 @@ fn changes(column: Int, originals: [List<Text>], released: [List<Text>]) -> List
     .filter(change => change.was != "")
 }
 
+fn original_numbers(cells: [Change]) -> List<F64> { cells.map(cell => number(cell.was)) }
+
 fn range_loss(cells: [Change]) -> F64 {
-  values = cells.map(cell => number(cell.was))
-  span = (values.max() else 0.0) - (values.min() else 0.0)
+  span = width(original_numbers(cells))
   if span == 0.0 { return 0.0 }
   cells.sum(cell => (bounds(cell.now).1 - bounds(cell.now).0) / span)
 }
@@ -138,13 +140,9 @@ fn range_loss(cells: [Change]) -> F64 {
 // This is measured from each group's mean, before that's rounded.
 fn average_loss(cells: [Change]) -> F64 {
   if cells.all(cell => cell.was == cells[0].was) { return 0.0 }
-  variance = squared_error(cells) / F64(cells.size)
-  cells.group_by(cell => cell.now).values().sum(group => squared_error(group)) / variance
-}
-
-fn squared_error(cells: [Change]) -> F64 {
-  mean = cells.sum(cell => number(cell.was)) / F64(cells.size)
-  cells.sum(cell => (number(cell.was) - mean).powi(2))
+  variance = squared_error(original_numbers(cells)) / F64(cells.size)
+  groups = cells.group_by(cell => cell.now).values()
+  groups.sum(group => squared_error(original_numbers(group))) / variance
 }
 
 fn category_loss(cells: [Change]) -> F64 {

@@ -3,6 +3,7 @@
 
 import crowds { Field, Hierarchy, Method }
 import random
+import ./helpers { mean, squared_error, width }
 
 table Town | path: List<Text> {
   leeds    | ["leeds", "yorkshire", "england"]
@@ -56,15 +57,6 @@ fn blended_groups(people: [Person], min_size: Int, copies: Size = 1) -> List<Gro
 }
 
 fn country(person: Person) -> Text { person.town.path[person.town.path.size - 1] }
-
-fn mean(values: [F64]) -> F64 { values.sum() / F64(values.size) }
-
-fn width(values: [F64]) -> F64 { (values.max() else 0.0) - (values.min() else 0.0) }
-
-fn squared_error(values: [F64]) -> F64 {
-  middle = mean(values)
-  values.sum(value => (value - middle).powi(2))
-}
 
 // What README.md's table divides each column's loss by.
 data Scale { span: F64, variance: F64, towns: List<Town> }

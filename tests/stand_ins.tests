@@ -1,10 +1,7 @@
 // The cases of the ticket that asked for stand-ins, and others like them.
 
 import crowds { Blended, Cell, FieldWithStandIns, Hierarchy, Limit, Limited }
-
-fn rows_of(lines: [Str]) -> List<List<Text>> {
-  lines.map(line => line.split(',').map(cell => "{cell}"))
-}
+import ./helpers { loses, rows_of }
 
 fn age() -> FieldWithStandIns {
   FieldWithStandIns { column: "age", method: :range, stand_ins: ["999", "NA"] }
@@ -31,13 +28,6 @@ fn blend(lines: [Str], fields: [FieldWithStandIns], min_size: Int = 2) -> Blende
 fn blend_patients(lines: [Str], field: FieldWithStandIns) -> Limited {
   limits = [Limit { column: "illness", percent: 50, harmless: ["none"] }]
   crowds.blend_with_stand_ins([field.column, "illness"], rows_of(lines), [field], 2, limits)
-}
-
-fn loses(blended: Blended, shares: [F64]) -> Bool {
-  blended.distortions.size == shares.size
-    and List
-      .filled_by(shares.size, at => blended.distortions[at] - shares[at])
-      .all(error => error.abs() < 1e-12)
 }
 
 test "a stand-in comes back as it is, counts in the mean and has no part in the span" {
