@@ -1,6 +1,6 @@
 // The cases of the ticket that asked for limits, and others like them.
 
-import crowds { Field, Hierarchy, Limit, Limited, Method }
+import crowds { Cell, Field, Hierarchy, Limit, Limited, Method }
 import ./helpers { loses, rows_of }
 
 fn on_illness(percent: Int) -> Limit { Limit { column: "illness", percent, harmless: ["none"] } }
@@ -119,6 +119,31 @@ test "a large table is mended at little cost" {
   for _, crowd in blended.rows.group_by(row => row[0]) {
     expect crowd.size >= 3 and 2 * crowd.count(row => row[1] == "flu") <= crowd.size
   }
+}
+
+test "a limit is kept on the last of hundreds of secrets" {
+  rows: List<List<Text>> = List.filled_by(600, at => ["{at / 2}", "{min(at, 598)}"])
+  fields = [Field { column: "age", method: :range }]
+  limits = [Limit { column: "code", percent: 50 }]
+  limited = crowds.blend_with_limits(["age", "code"], rows, fields, 2, limits)
+  expect ages(limited) == rows[..596].map(row => row[0]) + List<Text>.filled(4, "298..299")
+  expect loses(limited.blended, [1.0 / 44_850.0, 0.0])
+}
+
+test "a limit that's kept anyway doesn't change how few rows a rare town blurs" {
+  header: List<Text> = ["town", "illness"]
+  rows: List<List<Text>> =
+    List.filled_by(5001, at => ["{at / 5}", if at == 5000 { "flu" } else { "none" }])
+  towns = Hierarchy.of(List.filled_by(1001, town => ["{town}", "England"]))
+  fields = [Field { column: "town", method: :ancestor(towns) }]
+
+  blended = crowds.blend_with_limits(header, rows, fields, 3, [on_illness(34)]).blended
+  expect blended == crowds.blend(header, rows, fields, 3) and blended.withheld == []
+  expect blended.rows.count(row => row[0] == "England") == 3 and loses(blended, [3.0 / 5001.0, 0.0])
+}
+
+test "a bad table is refused for its own problem, even if a limit is bad too" {
+  expect by_age(["abc,flu"], [on_illness(0)]) fails :not_a_number(Cell { row: 0, column: "age" })
 }
 
 test "a bad limit is refused, even with no rows" {

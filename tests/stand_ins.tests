@@ -73,6 +73,13 @@ test "missing rows that break a limit are withheld for it, and not diluted with 
   expect limited.blended.withheld == [2, 3] and limited.withheld_for_limits == [2, 3]
 }
 
+test "missing rows keep a limit among themselves, whatever spaces surround their secrets" {
+  limited = blend_patients(["NA,flu", "NA,flu\u{a0}", "NA,none", "20,none", "22,none"], age())
+  expect limited.blended.rows == rows_of(["NA,flu", "NA,none", "20..22,none", "20..22,none"])
+  expect limited.blended.withheld == [1] and limited.withheld_for_limits == [1]
+  expect loses(limited.blended, [0.5, 0.0])
+}
+
 test "real values may blend into something that reads like a stand-in" {
   blended = blend(["98", "100"], [score("99")])
   expect blended.rows == rows_of(["99", "99"])
