@@ -1,4 +1,4 @@
-// Small tables for the tests of gathering and exchanging.
+// Small tables and plain models for the tests of the search's steps.
 
 import big
 import random
@@ -96,5 +96,6 @@ pub fn values_of(numbers: [Int]) -> List<Values> {
   numbers.map(number => List.filled(1, Value.number(big.Integer.from_int(number))))
 }
 
-// Only division looks at the rows' values, and that needs a limit.
+// These are for transfers and regrouping, which read the rows' values only under a limit. They have
+// no values, so they won't do for `regather` or for division.
 pub fn without_limits(min_size: Size) -> Rules { Rules { min_size, limits: [], values: [] } }

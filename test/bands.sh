@@ -22,7 +22,9 @@ fn row_at(at: Int) -> List<Text> {
   ]
 }
 
-fn passes(age: Method, min_size: Int, percents: [Int], old_loss: F64, most_times: F64) -> Bool {
+// `baseline_loss` is the sum of the distortions that mending once gave this table, when it took 15
+// to 50 times as long as no limits. A faster search may lose no more than 5% over that.
+fn passes(age: Method, min_size: Int, percents: [Int], baseline_loss: F64, most_times: F64) -> Bool {
   rows = List.filled_by(100_000, at => row_at(at))
   fields = [Field { column: "age", method: age }, Field { column: "income", method: :average }]
   limits = List.filled_by(percents.size, at => Limit { column: header[2 + at], percent: percents[at] })
@@ -35,7 +37,7 @@ fn passes(age: Method, min_size: Int, percents: [Int], old_loss: F64, most_times
 
   loss = limited.distortions.sum()
   Console.print("{percents}: {times.to_fixed(1)} times {middle - start}, and lost {loss.to_fixed(3)}")
-  limited.sources == plain.sources and loss <= 1.05 * old_loss and times <= most_times
+  limited.sources == plain.sources and loss <= 1.05 * baseline_loss and times <= most_times
 }
 
 fn main() -> u8 {

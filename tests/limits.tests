@@ -1,4 +1,4 @@
-// The cases of the ticket that asked for limits, and others like them.
+// Tables with limits whose answers are known. limit_promises.tests checks drawn ones.
 
 import crowds { Cell, Field, Hierarchy, Limit, Limited, Method }
 import ./helpers { loses, rows_of }

@@ -6,7 +6,7 @@ import random
 
 type Kind = range | average | ancestor
 
-// Blends random rows of two columns, and returns how many were released.
+// Blends random rows with a column of each of these kinds, and returns how many were released.
 fn released_count(kinds: [Kind], row_count: Size, min_size: Int) -> Size {
   // Every cell is a number, and a category under its tens and hundreds too.
   paths: List<List<Text>> = List.filled_by(1000, n => ["{n}", "{n / 10}x", "{n / 100}xx", "any"])

@@ -1,4 +1,4 @@
-// The cases of the ticket that asked for stand-ins, and others like them.
+// Tables with stand-ins whose answers are known. stand_in_promises.tests checks drawn ones.
 
 import crowds { Blended, Cell, FieldWithStandIns, Hierarchy, Limit, Limited }
 import ./helpers { loses, rows_of }
@@ -104,7 +104,7 @@ test "a column with nothing but missing cells loses nothing" {
   expect blended.rows == rows_of(lines) and blended.distortions == [0.0]
 }
 
-// This is the open question in NOTES.md.
+// A reader sees one crowd, so here a stand-in's spelling does change the answer.
 test "a blend that reads like a stand-in is one crowd with it, when limits are checked" {
   others: List<Str> = ["98,flu", "100,flu", "10,none", "12,none"]
   expect blend_patients(others + ["99,none", "99,none"], score("99")).blended.rows
