@@ -12,25 +12,22 @@ import ./core/alike { Values, are_alike, are_all_in_crowds, existing_crowds, row
 import ./core/axis { Axis, can_mix }
 import ./core/cohorts { kinships, viable_cohorts }
 import ./core/column { Column }
-import ./core/exchange { group_loss, loses_no_more }
 import ./core/field {
   can_blend, covers_row, is_chosen, is_valid_table, read_columns, with_no_stand_ins,
 }
 import ./core/gather { gather }
-import ./core/groups {
-  are_disjoint, have_same_rows, is_grouped, is_well_sized, keep_within, times_grouped,
-}
+import ./core/groups { have_same_rows, is_grouped, is_well_sized, keep_within, times_grouped }
 import ./core/hierarchy
 import ./core/improve { add_distinct_neighbors, improve, neighboring_pairs }
 import ./core/limit { are_valid_limits, read_limits, seen }
-import ./core/mend { can_mend, mend }
+import ./core/loss { combined_loss, group_loss, loses_no_more }
+import ./core/mend { mend }
 import ./core/problem
 import ./core/regather { regather }
 import ./core/regroup { regroup }
-import ./core/release { Release, is_rising, release }
+import ./core/release { is_rising, release }
 import ./core/rules { Rules, are_of_one_cohort }
 import ./core/sensitive { Sensitive, are_kept, keeps_limits }
-import ./core/transfer { combined_loss }
 import ./core/withhold { cohorts_within_limits }
 
 pub type Field = field.Field

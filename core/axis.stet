@@ -5,7 +5,7 @@
 import big
 import ./categories { Categories }
 import ./column { Column }
-import ./groups { is_grouped }
+import ./groups { is_grouped, times_grouped }
 import ./hierarchy { blank }
 import ./numbers { Numbers }
 
@@ -62,6 +62,15 @@ pub spec fn can_mix_groups(groups: [List<Size>], axes: [Axis]) -> Bool {
       }
     }
   }
+}
+
+pub proof fn parts_can_mix(parts: [List<Size>], groups: [List<Size>], axes: [Axis]) {
+  require can_mix_groups(groups, axes)
+  require every row: Size {
+    if times_grouped(row, parts) > 0 { times_grouped(row, groups) > 0 }
+  }
+
+  claim can_mix_groups(parts, axes) and every part in parts { can_mix(part, axes) }
 }
 
 // The scale comes only from the rows that will be released, or else one outlier that's withheld

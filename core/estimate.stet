@@ -2,8 +2,8 @@
 // estimate only picks the change to try, so a wrong one can't make a table worse.
 
 import ./axis { Axis, can_mix, higher, lower }
-import ./exchange { is_worth_trying }
 import ./hierarchy { Category, blank }
+import ./loss { is_worth_trying }
 
 // Enough about some rows in one column to compare losses. Each kind of axis uses its own fields.
 data Summary { sum: F64 = 0.0, low: F64 = 0.0, high: F64 = 0.0, ancestor: Category = blank }

@@ -3,8 +3,9 @@
 import ./alike { Values }
 import ./axis { Axis, can_mix_groups }
 import ./estimate { Side }
-import ./exchange { Seat, group_loss, is_worth_trying, loses_less, total_loss, try_exchange }
+import ./exchange { Seat, try_exchange }
 import ./groups { is_grouped, is_reshuffle }
+import ./loss { group_loss, is_worth_trying, loses_less, total_loss }
 import ./pool { Pool }
 
 // Groups that are far apart seldom gain from an exchange, and trying every pair would take much

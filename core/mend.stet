@@ -2,12 +2,12 @@
 // until it does, and then divided again.
 
 import ./alike { Values }
-import ./axis { Axis, can_mix, can_mix_groups }
+import ./axis { Axis, can_mix, can_mix_groups, parts_can_mix }
 import ./census { Census }
 import ./division { can_divide, carve, divide_fully }
-import ./exchange { group_loss }
 import ./groups { are_parts, have_same_rows, is_grouped, joining_keeps_seats, times_grouped }
 import ./improve { neighboring_pairs }
+import ./loss { combined_loss, group_loss }
 import ./pool { Pool }
 import ./regroup { regroup }
 import ./rounding {
@@ -18,7 +18,6 @@ import ./sensitive {
   Excess, Percent, Sensitive, are_kept, are_known, keeps_limits, order_keeps_limits,
   two_keep_together,
 }
-import ./transfer { combined_loss, parts_can_mix }
 
 // Each look at a pair of groups goes over all their rows, and one crowd may be the neighbor of
 // thousands of groups. So it's searched in parts of up to this many rows, if the minimum is small.

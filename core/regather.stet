@@ -1,12 +1,11 @@
 // Forms a cohort's groups again, around the crowds that it already has. Gathering takes exactly the
 // minimum at a time, so what's left of one crowd is mixed with the next, and so on down the line.
 
-import ./alike { Values, rows_by_values }
-import ./axis { Axis, can_mix_groups, cells_lost }
+import ./alike { rows_by_values }
+import ./axis { Axis, can_mix_groups, cells_lost, parts_can_mix }
 import ./groups { have_same_rows, is_grouped, is_well_sized, joining_keeps_seats, times_grouped }
 import ./pool { Pool, least_positions, ranked }
 import ./rules { Rules, are_of_one_cohort }
-import ./transfer { parts_can_mix }
 
 // How many of the nearest groups are tried as a home for rows that stand out.
 const host_count = 16

@@ -1,10 +1,11 @@
 // Moves rows between groups, if that reduces the loss and keeps the rules.
 
-import ./axis { Axis, can_mix, can_mix_groups }
+import ./axis { Axis, can_mix, can_mix_groups, parts_can_mix }
 import ./division { divide_fully }
-import ./exchange { Seat, group_loss, least_gain, loses_less, loss_of, total_loss }
+import ./exchange { Seat }
 import ./gather { gather }
 import ./groups { have_same_rows, is_grouped, times_grouped }
+import ./loss { combined_loss, group_loss, least_gain, loses_less, loss_of, total_loss }
 import ./rules { Rules }
 import ./sensitive { are_known }
 
@@ -220,30 +221,6 @@ fn split_large(
   }
 
   (added, parents)
-}
-
-pub fn combined_loss(groups: [List<Size>], axes: [Axis]) -> i128 {
-  proved require every group in groups { can_mix(group, axes) }
-  claim never panics except [group_loss]
-  claim total_loss(groups, axes) == result and 0 <= result <= groups.size * Int.max_value()
-
-  var total: i128 = 0
-  for at, group in groups {
-    invariant total_loss(groups[..at], axes) == total and 0 <= total <= at * Int.max_value()
-
-    total += group_loss(group, axes)
-  }
-
-  total
-}
-
-pub proof fn parts_can_mix(parts: [List<Size>], groups: [List<Size>], axes: [Axis]) {
-  require can_mix_groups(groups, axes)
-  require every row: Size {
-    if times_grouped(row, parts) > 0 { times_grouped(row, groups) > 0 }
-  }
-
-  claim can_mix_groups(parts, axes) and every part in parts { can_mix(part, axes) }
 }
 
 proof fn parts_are_known(parts: [List<Size>], groups: [List<Size>], rules: Rules) {

@@ -5,9 +5,10 @@ part of crowds
 import ../core/cohorts { Kinship, are_families, are_kinships, have_one_kinship }
 import ../core/column { a_family_can_blend, a_shared_cell_covers }
 import ../core/field { holds_table }
-import ../core/groups { joining_keeps_seats }
-import ../core/limit { hold_limits, is_read_as }
-import ../core/release { agree, keeps_other_cells, shows_group }
+import ../core/groups { are_disjoint, joining_keeps_seats }
+import ../core/limit { hold_limits }
+import ../core/mend { can_mend }
+import ../core/release { Release, agree, keeps_other_cells, shows_group }
 import ../core/sensitive { Secret, all_keep_together, order_keeps_limits }
 import ../core/withhold { survivors }
 
