@@ -18,10 +18,11 @@ import ./core/field {
 import ./core/gather { gather }
 import ./core/groups { have_same_rows, is_grouped, is_well_sized, keep_within, times_grouped }
 import ./core/hierarchy
-import ./core/improve { add_distinct_neighbors, improve, neighboring_pairs }
+import ./core/improve { improve }
 import ./core/limit { are_valid_limits, read_limits, seen }
 import ./core/loss { combined_loss, group_loss, loses_no_more }
 import ./core/mend { mend }
+import ./core/neighbors { add_distinct_neighbors, neighboring_pairs }
 import ./core/problem
 import ./core/regather { regather }
 import ./core/regroup { regroup }

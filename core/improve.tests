@@ -1,5 +1,7 @@
-import random
-import ./samples { Person, axes_of, first_rows, in_order, numbers_axis, plain_loss }
+import ./neighbors { neighboring_pairs }
+import ./samples {
+  Person, axes_of, first_rows, in_order, numbers_axis, plain_loss, scattered_axes, threes,
+}
 
 // Deals the rows out in turn, which pays no attention to their values.
 fn dealt(row_count: Size, group_count: Size) -> List<List<Size>> {
@@ -7,10 +9,6 @@ fn dealt(row_count: Size, group_count: Size) -> List<List<Size>> {
     group_count,
     group => first_rows(row_count).filter(row => row % group_count == group),
   )
-}
-
-fn threes(row_count: Size) -> List<List<Size>> {
-  first_rows(row_count).chunks(3).map(chunk => copy chunk)
 }
 
 fn exchange_all(edit groups: List<List<Size>>, axes: [Axis]) {
@@ -57,48 +55,6 @@ test "in a small table, no row is lost and no useful exchange is left" (
       expect plain_loss(swapped, axes) > loss - 1e-7
     }
   }
-}
-
-// Returns two averaged columns for 60 groups of three rows in turn. Every third group has three
-// equal rows, so it loses nothing. Other rows are all different, so no distances tie.
-fn scattered_axes(seed: Int) -> List<Axis> {
-  var rng = random.new(seed)
-  List.filled_by(2, _ => {
-    numbers = List.filled_by(180, _ => rng.below(1_000_000))
-    repeated = List.filled_by(180, row => numbers[if row % 9 < 3 { row - row % 9 } else { row }])
-    numbers_axis(repeated, :average)
-  })
-}
-
-// Returns the row that's nearest to the group's mean.
-fn plain_center(group: [Size], axes: [Axis]) -> Size {
-  central = group.min_by(row => axes.sum(axis => {
-    :spread(scores) = axis else panic("the columns are averaged")
-    (scores[row] - group.sum(other => scores[other]) / F64(group.size)).powi(2)
-  }))
-
-  central else panic("a group has rows")
-}
-
-fn plain_pairs(among: [Size], groups: [List<Size>], axes: [Axis]) -> Set<(Size, Size)> {
-  centers = groups.map(group => plain_center(group, axes))
-  var pairs = Set<(Size, Size)>()
-  for group in among {
-    others = among
-      .filter(other => other != group)
-      .sorted_by(other => plain_loss([[centers[group], centers[other]]], axes))
-    for other in others[..16] { pairs.add((min(group, other), max(group, other))) }
-  }
-
-  pairs
-}
-
-test "a group meets its 16 nearest, and one that loses something also meets the 16 nearest such" {
-  axes = scattered_axes(each(0..4))
-  groups = threes(180)
-  lossy = first_rows(60).filter(group => group % 3 != 0)
-  expect neighboring_pairs(groups, axes)
-    == plain_pairs(first_rows(60), groups, axes).union(plain_pairs(lossy, groups, axes))
 }
 
 test "in a large table, no useful exchange is left between groups that began as neighbors" {

@@ -5,9 +5,9 @@ import ./alike { Values }
 import ./axis { Axis, can_mix, can_mix_groups, parts_can_mix }
 import ./census { Census }
 import ./division { can_divide, carve, divide_fully }
-import ./groups { are_parts, have_same_rows, is_grouped, joining_keeps_seats, times_grouped }
-import ./improve { neighboring_pairs }
+import ./groups { are_parts, have_same_rows, joining_keeps_seats, times_grouped }
 import ./loss { combined_loss, group_loss }
+import ./neighbors { neighboring_pairs }
 import ./pool { Pool }
 import ./regroup { regroup }
 import ./rounding {
@@ -233,10 +233,7 @@ fn merge_until_kept(
   claim never panics
   claim have_same_rows(result, groups) and every group in result { rules.are_kept_by(group) }
 
-  proof parts_can_mix(groups, groups, axes)
-  central_rows = groups.map(group => Pool.of(group, axes).central_row())
-  prove every row in central_rows { is_grouped(row, groups) }
-  centers = Pool.of(central_rows, axes)
+  centers = Pool.of_centers(groups, axes)
   aimed = Rules { ..rules, limits: aims }
   var merger = Merger.of(groups, aims)
   for at in 0..groups.size {

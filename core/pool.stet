@@ -4,7 +4,8 @@
 // Every search visits every row, so the pool keeps a dense copy of each column.
 
 import math
-import ./axis { Axis, Tree, can_mix }
+import ./axis { Axis, Tree, can_mix, can_mix_groups, parts_can_mix }
+import ./groups { is_grouped }
 import ./hierarchy { Category }
 
 // A row's *position* is its index in `rows` and in each strip. Positions change as rows are
@@ -54,6 +55,19 @@ pub fn Pool.of(rows: [Size], axes: [Axis], left_out: Size? = none) -> Pool {
   }
 
   Pool { rows, strips }
+}
+
+// Pools each group's most central row, so that a position is the index of a group.
+pub fn Pool.of_centers(groups: [List<Size>], axes: [Axis]) -> Pool {
+  proved require not groups.is_empty() and can_mix_groups(groups, axes)
+  proved require every group in groups { not group.is_empty() }
+  claim never panics
+  claim result.rows.size == groups.size
+
+  proof parts_can_mix(groups, groups, axes)
+  central_rows = groups.map(group => Pool.of(group, axes).central_row())
+  prove every row in central_rows { is_grouped(row, groups) }
+  Pool.of(central_rows, axes)
 }
 
 fn TreeStrip.of(rows: [Size], tree: Tree) -> TreeStrip {
@@ -119,7 +133,7 @@ pub fn ranked(rows: [(F64, Size)]) -> List<Size> {
 }
 
 // Returns the row that's nearest to the pool's center.
-pub fn Pool.central_row(self) -> Size {
+fn Pool.central_row(self) -> Size {
   proved require not @rows.is_empty()
   claim never panics
   claim @rows.has(result)

@@ -22,6 +22,11 @@ test "the central row is the nearest to the mean, and is given as a row and not 
   expect Pool.of([5, 4, 3, 2, 1], axes).central_row() == 3
 }
 
+test "a pool of centers has each group's central row, at that group's index" {
+  axes = [numbers_axis([7, 0, 100, 45, 30, 55], each(:average, :range))]
+  expect Pool.of_centers([[2, 5, 3], [1, 0, 4]], axes).rows == [5, 0]
+}
+
 test "the closest rows are those that lose least as a pair" (people: List<Person>, count: u8) {
   if people.size < 2 { return }
   axes = axes_of(people)

@@ -83,10 +83,7 @@ fn fill_small_groups(edit groups: List<List<Size>>, axes: [Axis], min_size: Size
   claim groups[groups.size - 1].size >= min_size
   claim every group in groups { not is_small(group, min_size) }
 
-  proof parts_can_mix(groups, groups, axes)
-  central_rows = groups.map(group => Pool.of(group, axes).central_row())
-  prove every row in central_rows { is_grouped(row, groups) }
-  centers = Pool.of(central_rows, axes)
+  centers = Pool.of_centers(groups, axes)
   for at in 0..groups.size {
     invariant have_same_rows(groups, old groups) and groups.size == old groups.size
     invariant every done in 0..at { not is_small(groups[done], min_size) }

@@ -5,8 +5,9 @@ import ./axis { Axis, can_mix }
 import ./estimate { Side }
 import ./exchange { Seat }
 import ./groups { have_same_rows }
-import ./improve { are_described, are_pairs, has_rows, improve_pair, sides_can_meet }
+import ./improve { are_described, has_rows, improve_pair, sides_can_meet }
 import ./loss { group_loss, is_worth_trying, loses_less, total_loss }
+import ./neighbors { are_pairs }
 import ./permits { Permits, permitted_moves }
 import ./rules { Rules }
 import ./transfer { Change, are_homes, can_transfer, try_transfer }

@@ -1,7 +1,8 @@
 import random
 import ./division { divide_fully }
 import ./gather { gather }
-import ./improve { improve, neighboring_pairs }
+import ./improve { improve }
+import ./neighbors { neighboring_pairs }
 import ./samples {
   Person, Town, axes_of, has_division, first_rows, is_allowed, numbers_axis, plain_loss,
   random_limit, values_of, without_limits,

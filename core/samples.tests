@@ -40,6 +40,21 @@ pub fn axes_of(people: [Person]) -> List<Axis> {
   ]
 }
 
+pub fn threes(row_count: Size) -> List<List<Size>> {
+  first_rows(row_count).chunks(3).map(chunk => copy chunk)
+}
+
+// Returns two averaged columns for 60 groups of three rows in turn. Every third group has three
+// equal rows, so it loses nothing. Other rows are all different, so no distances tie.
+pub fn scattered_axes(seed: Int) -> List<Axis> {
+  var rng = random.new(seed)
+  List.filled_by(2, _ => {
+    numbers = List.filled_by(180, _ => rng.below(1_000_000))
+    repeated = List.filled_by(180, row => numbers[if row % 9 < 3 { row - row % 9 } else { row }])
+    numbers_axis(repeated, :average)
+  })
+}
+
 // Adds up the columns' own losses, with no rounding to whole units.
 pub fn plain_loss(groups: [List<Size>], axes: [Axis]) -> F64 {
   groups.sum(group => axes.sum(axis => axis.loss(group)))
