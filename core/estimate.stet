@@ -64,28 +64,19 @@ pub fn Side.best_offer(self, member: Size, other: Side) -> Offer {
   claim never panics
   claim other.has_member(result.member)
 
-  gains = @exchange_gains(member, other)
+  var gains = List.filled(other.size, 0.0)
+  for column, ours in @profiles { ours.add_gains(edit gains, member, other.profiles[column]) }
   best = gains.find_max_by(gain => gain) else never
   Offer { member: best, gain: gains[best] }
 }
 
-// Returns what exchanging one of this group's members for each member of `other` would gain.
-fn Side.exchange_gains(self, member: Size, other: Side) -> List<F64> {
-  proved require @has_member(member) and @can_meet(other)
-  claim never panics
-  claim result.size == other.size
-
-  var gains = List.filled(other.size, 0.0)
-  for column, ours in @profiles { ours.add_gains(edit gains, member, other.profiles[column]) }
-  gains
-}
-
-// Does the same for just some of the members of `other`.
-pub fn Side.gains_with(self, member: Size, other: Side, partners: [Size]) -> List<F64> {
+// Does the same for just some of the members of `other`, and returns none if none would gain.
+// `best_offer` could call this with all of them, but listing them adds up to 2% to a search's work.
+pub fn Side.best_offer_among(self, member: Size, other: Side, partners: [Size]) -> Offer? {
   proved require @has_member(member) and @can_meet(other)
   proved require every partner in partners { other.has_member(partner) }
   claim never panics
-  claim result.size == partners.size
+  claim if result is some(offer) { partners.has(offer.member) }
 
   var gains = List.filled(partners.size, 0.0)
   for column, ours in @profiles {
@@ -93,7 +84,12 @@ pub fn Side.gains_with(self, member: Size, other: Side, partners: [Size]) -> Lis
     for at, partner in partners { gains[at] += ours.gain(member, theirs, partner) }
   }
 
-  gains
+  var best: Size? = none, most = 0.0
+  for at, gain in gains {
+    if gain > most { (best, most) = (partners[at], gain) }
+  }
+
+  Offer { member: try best, gain: most }
 }
 
 // Returns, for each of this group's members, a gain that no exchange with `other` exceeds. That

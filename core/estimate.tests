@@ -50,6 +50,16 @@ test "a ceiling holds in each column alone" (ours: [Person; 3], theirs: [Person;
   }
 }
 
+test "the best offer among some partners is the best of theirs, and the first if they tie" {
+  axes = [numbers_axis([0, 90, 100, 40, 10, 10], each(:range, :average))]
+  (ours, theirs) = (Side.of([0, 1], axes), Side.of([2, 3, 4, 5], axes))
+  expect ours.best_offer_among(1, theirs, [0, 1, 2, 3]) == ours.best_offer(1, theirs)
+  expect ours.best_offer_among(1, theirs, [0, 1])?.member == 1
+  expect ours.best_offer_among(1, theirs, [1, 3, 2])?.member == 3
+  expect ours.best_offer_among(1, theirs, []) is none
+  expect Side.of([0, 4], axes).best_offer_among(0, Side.of([1, 2], axes), [0, 1]) is none
+}
+
 test "each of the best moves gains in its turn, and there's one if any move would gain" (
   first: [Person; 5],
   more: List<Person>,

@@ -3,9 +3,8 @@
 
 import ./axis { Axis, can_mix }
 import ./estimate { Side }
-import ./exchange { Seat }
+import ./exchange { Seat, are_described, exchange_freely, has_rows, sides_can_meet }
 import ./groups { have_same_rows }
-import ./improve { are_described, has_rows, improve_pair, sides_can_meet }
 import ./loss { group_loss, is_worth_trying, loses_less, total_loss }
 import ./neighbors { are_pairs }
 import ./permits { Permits, permitted_moves }
@@ -165,12 +164,13 @@ fn Search.exchange_rows(edit self, a: Size, b: Size) -> Bool {
 
   if @groups[a].is_empty() or @groups[b].is_empty() { return false }
   if not @rules.limits.is_empty() { return @exchange_within_limits(a, b) }
-  if not improve_pair(edit @groups, edit @sides, a, b, @axes) { return false }
+  if not exchange_freely(edit @groups, edit @sides, a, b, @axes) { return false }
   (@is_fresh[a], @is_fresh[b]) = (true, true)
   true
 }
 
-// Offers each member of group `a` the best exchange with `b` that the limits allow.
+// Offers each member of group `a` the best exchange with `b` that the limits allow. The top of
+// exchange.stet says why this isn't `exchange_freely`.
 fn Search.exchange_within_limits(edit self, a: Size, b: Size) -> Bool {
   proved require a != b and has_rows(@groups, a) and has_rows(@groups, b)
   claim never panics except [group_loss]
@@ -207,13 +207,9 @@ fn Search.next_exchange(self, a: Size, b: Size, first: Size) -> (Size, Size)? {
   ceilings = permits.ceilings(ours.prospects(theirs), theirs.prospects(ours))
   for member in first..ours.size {
     if not is_worth_trying(ceilings[member]) { continue }
-    var best: Size? = none, most = 0.0
     partners = permits.partners(member, theirs.size)
-    for at, gain in ours.gains_with(member, theirs, partners) {
-      if gain > most { (best, most) = (partners[at], gain) }
-    }
-
-    if best is some(partner) and is_worth_trying(most) { return (member, partner) }
+    offer = ours.best_offer_among(member, theirs, partners) else continue
+    if is_worth_trying(offer.gain) { return (member, offer.member) }
   }
 
   none

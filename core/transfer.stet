@@ -2,7 +2,7 @@
 
 import ./axis { Axis, can_mix, can_mix_groups, parts_can_mix }
 import ./division { divide_fully }
-import ./exchange { Seat }
+import ./exchange { Seat, exchanged }
 import ./gather { gather }
 import ./groups { have_same_rows, is_grouped, times_grouped }
 import ./loss { combined_loss, group_loss, least_gain, loses_less, loss_of, total_loss }
@@ -137,8 +137,7 @@ fn Draft.of_exchange(groups: [List<Size>], a: Seat, b: Seat) -> Draft {
     if is_grouped(row, result.before) { is_grouped(row, groups) }
   }
 
-  var first = copy groups[a.group], second = copy groups[b.group]
-  swap(edit first[a.member], edit second[b.member])
+  (first, second) = exchanged(groups, a, b)
   Draft {
     places: [a.group, b.group],
     before: [groups[a.group], groups[b.group]],
