@@ -45,3 +45,8 @@ pub spec fn are_of_one_cohort(groups: [List<Size>], axes: [Axis], rules: Rules) 
       if is_grouped(row, groups) { row < rules.values.size }
     }
 }
+
+// Whether the groups are large enough, and make up a cohort that keeps the limits as a whole.
+pub spec fn can_mend(groups: [List<Size>], axes: [Axis], rules: Rules) -> Bool {
+  are_of_one_cohort(groups, axes, rules) and are_kept(rules.limits, groups.flat_map(group => group))
+}

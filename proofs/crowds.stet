@@ -7,8 +7,8 @@ import ../core/column { a_family_can_blend, a_shared_cell_covers }
 import ../core/field { holds_table }
 import ../core/groups { are_disjoint, joining_keeps_seats }
 import ../core/limit { hold_limits }
-import ../core/mend { can_mend }
 import ../core/release { Release, agree, keeps_other_cells, shows_group }
+import ../core/rules { can_mend }
 import ../core/sensitive { Secret, all_keep_together, order_keeps_limits }
 import ../core/withhold { survivors }
 

@@ -1,0 +1,139 @@
+// Merges each group that's over a limit with others, which is the first half of mending it.
+
+import ./axis { Axis }
+import ./census { Census }
+import ./groups { have_same_rows, joining_keeps_seats }
+import ./pool { Pool }
+import ./rounding { are_within, tighter_limits_suffice }
+import ./rules { Rules, can_mend }
+import ./sensitive { Excess, Sensitive, are_kept, are_known, keeps_limits, order_keeps_limits }
+
+// Each group that's over a limit takes in the nearest that isn't, and goes on until it keeps the
+// `aims`, which are at least as tight.
+pub fn merge_until_kept(
+  groups: [List<Size>],
+  axes: [Axis],
+  rules: Rules,
+  aims: [Sensitive],
+) -> List<List<Size>> {
+  proved require rules.are_valid() and not groups.is_empty() and can_mend(groups, axes, rules)
+  proved require are_within(aims, rules.limits) and are_kept(aims, groups.flat_map(group => group))
+  claim never panics
+  claim have_same_rows(result, groups) and every group in result { rules.are_kept_by(group) }
+
+  centers = Pool.of_centers(groups, axes)
+  aimed = Rules { ..rules, limits: aims }
+  var merger = Merger.of(groups, aims)
+  for at in 0..groups.size {
+    invariant merger.is_of(groups, aimed) and merger.are_kept_before(at, rules.limits)
+
+    if keeps_limits(merger.groups[at].rows, rules.limits) { continue }
+    distances = centers.distances_from_position(at)
+    while merger.groups[at].excess() is some(excess) {
+      decreases merger.group_count()
+
+      invariant merger.is_of(groups, aimed) and merger.are_kept_before(at, rules.limits)
+
+      proof a_lone_group_keeps_limits(merger, at, groups, aimed)
+      other = merger.nearest_help(at, excess, distances)
+      merger.merge(at, other)
+    }
+
+    proof tighter_limits_suffice(aims, rules.limits, merger.groups[at].rows)
+  }
+
+  merged = merger.groups.map(group => group.rows)
+  proof empty_groups_have_no_seats(merged)
+  merged.filter(rows => not rows.is_empty())
+}
+
+// Both lists have an item for each of the first groups. One that's been taken in is empty, and its
+// home is the index of the group that has its rows now.
+data Merger { limits: [Sensitive], groups: List<Census>, homes: List<Size> }
+
+fn Merger.of(groups: [List<Size>], limits: [Sensitive]) -> Merger {
+  proved require every group in groups { not group.is_empty() and are_known(group, limits) }
+  claim result.is_valid() and identical(result.limits, limits) and result.rows() == groups
+
+  Merger {
+    limits,
+    groups: groups.map(group => Census.of(group, limits)),
+    homes: List.filled_by(groups.size, at => Size(at)),
+  }
+}
+
+// Finds the nearest other group that keeps the limit which this one is over. There's always one,
+// since the cohort keeps it.
+fn Merger.nearest_help(self, group: Size, excess: Excess, distances: [F64]) -> Size {
+  proved require @is_valid() and distances.size == @homes.size and excess.limit < @limits.size
+  proved require any home in @homes { home != group }
+  claim never panics
+  claim result != group and @homes.has(result)
+
+  var nearest = @homes.first_where(home => home != group) else never, least = F64.infinity()
+  for at, home in @homes {
+    if distances[at] < least and home != group and @groups[home].dilutes(excess) {
+      (nearest, least) = (home, distances[at])
+    }
+  }
+
+  nearest
+}
+
+fn Merger.merge(edit self, into: Size, from: Size) {
+  proved require @is_valid() and into != from and into < @groups.size and @homes.has(from)
+  proved require not @groups[into].rows.is_empty()
+  claim never panics
+  claim @is_valid() and identical(@limits, old @limits) and @groups.size == old @groups.size
+  claim have_same_rows(@rows(), (old self).rows()) and @group_count() < (old self).group_count()
+  claim @groups[from].rows.is_empty() and @groups[into].rows.size >= (old @groups)[into].rows.size
+  claim every at, group in @groups {
+    at == into or at == from or group.rows == (old @groups)[at].rows
+  }
+
+  // One group can grow very large, so it's the smaller one's rows that move.
+  var smaller = replace(edit @groups[from], Census.of([], @limits))
+  if smaller.rows.size > @groups[into].rows.size { swap(edit smaller, edit @groups[into]) }
+  @groups[into].add_all(smaller.rows)
+  @homes = @homes.map(home => if home == from { into } else { home })
+}
+
+spec fn Merger.rows(self) -> [List<Size>] { @groups.map(group => group.rows) }
+
+spec fn Merger.group_count(self) -> Int { @groups.count(group => not group.rows.is_empty()) }
+
+spec fn Merger.is_valid(self) -> Bool {
+  @homes.size == @groups.size
+    and (every group in @groups { identical(group.limits, @limits) })
+    and (every home in @homes { home < @groups.size and not @groups[home].rows.is_empty() })
+    and every at, group in @groups { group.rows.is_empty() or @homes[at] == at }
+}
+
+spec fn Merger.is_of(self, groups: [List<Size>], rules: Rules) -> Bool {
+  @is_valid()
+    and identical(@limits, rules.limits)
+    and @groups.size == groups.size
+    and have_same_rows(@rows(), groups)
+    and every group in @groups { group.rows.is_empty() or group.rows.size >= rules.min_size }
+}
+
+spec fn Merger.are_kept_before(self, end: Int, limits: [Sensitive]) -> Bool {
+  every at, group in @groups { at >= end or are_kept(limits, group.rows) }
+}
+
+proof fn a_lone_group_keeps_limits(merger: Merger, at: Size, groups: [List<Size>], rules: Rules) {
+  require merger.is_of(groups, rules), at < groups.size
+  require are_kept(rules.limits, groups.flat_map(group => group))
+  claim are_kept(rules.limits, merger.groups[at].rows) or any home in merger.homes { home != at }
+
+  if every home in merger.homes { home == at } {
+    prove every other, rows in merger.rows() { other == at or rows.is_empty() }
+
+    joining_keeps_seats(groups)
+    order_keeps_limits(rules.limits, groups.flat_map(group => group), merger.groups[at].rows)
+  }
+}
+
+proof fn empty_groups_have_no_seats(groups: [List<Size>]) {
+  claim have_same_rows(groups.filter(group => not group.is_empty()), groups)
+}
