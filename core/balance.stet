@@ -20,6 +20,9 @@ pub fn balance(edit near: List<Size>, edit far: List<Size>, size: Size, limits: 
   if not 0 < missing <= min(most_missing, far.size) { return }
   near.extend(far[..missing])
   far.remove_range(0, missing)
+
+  // Both parts are in order of distance from the most remote row, and `relief` takes the first rows
+  // that will do. Those by the cut are the first of `far`, but the last of `near`.
   near.reverse()
   for _ in 0..2 * most_missing {
     if not (relieve(edit near, edit far, limits) or relieve(edit far, edit near, limits)) { return }

@@ -1,5 +1,8 @@
 // Holds a contest between ways to round the limits down. Simpler shares make smaller groups, but
 // finer ones let rows stay nearer to others with their secret, so no one rounding is always best.
+//
+// Wherever they go, the limits that have been rounded down are a list called `rounded`, and `rules`
+// still has the real ones.
 
 import ./axis { Axis, can_mix, can_mix_groups, parts_can_mix }
 import ./division { can_divide, carve, divide_fully }
@@ -7,13 +10,10 @@ import ./groups { are_parts, have_same_rows, joining_keeps_seats, times_grouped 
 import ./loss { combined_loss, group_loss }
 import ./merge { merge_until_kept }
 import ./rounding {
-  are_same_shares, are_within, greatest_exceeded, simplest_kept, tighter_limits_suffice,
+  Fineness, are_same_shares, are_within, greatest_exceeded, rounded_limits_suffice, simplest_kept,
 }
 import ./rules { Rules, can_mend }
-import ./sensitive { Percent, Sensitive, are_kept, keeps_limits }
-
-// The fineness of each rounding that's tried after the simplest. The last leaves a limit as it is.
-const finer_roundings: List<Percent> = [2, 4, 100]
+import ./sensitive { Sensitive, are_kept, keeps_limits }
 
 // Merges and divides the groups under each rounding, from the simplest to the limits as they stand,
 // and also tries dividing them around their excess. Returns the groups that lose least.
@@ -24,16 +24,16 @@ pub fn best_of_roundings(groups: [List<Size>], axes: [Axis], rules: Rules) -> Li
 
   rows = groups.flat_map(group => group)
   proof a_cohort_can_be_divided(groups, axes, rules)
-  var aims = simplest_kept(rules, rows)
-  var best = merge_and_divide(groups, axes, rules, aims)
-  for fineness in finer_roundings {
+  var rounded = simplest_kept(rules, rows, :simplest)
+  var best = merge_and_divide(groups, axes, rules, rounded)
+  for fineness in Fineness.all[1..] {
     invariant have_same_rows(best, groups) and every group in best { rules.are_kept_by(group) }
-    invariant aims.size == rules.limits.size
+    invariant rounded.size == rules.limits.size
 
-    finer = simplest_kept(rules, rows, fineness)
-    if are_same_shares(finer, aims) { continue }
-    best = better(best, merge_and_divide(groups, axes, rules, finer), proof_only(groups), axes)
-    aims = finer
+    next_rounded = simplest_kept(rules, rows, fineness)
+    if are_same_shares(next_rounded, rounded) { continue }
+    rounded = next_rounded
+    best = better(best, merge_and_divide(groups, axes, rules, rounded), proof_only(groups), axes)
   }
 
   others = divide_around_excess(rows, axes, rules) else return best
@@ -61,14 +61,15 @@ fn merge_and_divide(
   groups: [List<Size>],
   axes: [Axis],
   rules: Rules,
-  aims: [Sensitive],
+  rounded: [Sensitive],
 ) -> List<List<Size>> {
   proved require rules.are_valid() and not groups.is_empty() and can_mend(groups, axes, rules)
-  proved require are_within(aims, rules.limits) and are_kept(aims, groups.flat_map(group => group))
+  proved require are_within(rounded, rules.limits)
+    and are_kept(rounded, groups.flat_map(group => group))
   claim never panics
   claim have_same_rows(result, groups) and every group in result { rules.are_kept_by(group) }
 
-  merged = merge_until_kept(groups, axes, rules, aims)
+  merged = merge_until_kept(groups, axes, rules, rounded)
   proof parts_can_mix(merged, groups, axes)
   var parts = List<List<Size>>()
   for at, group in merged {
@@ -77,9 +78,9 @@ fn merge_and_divide(
     // Whichever shares a part was divided by, it keeps the real limits.
     invariant every part in parts { rules.are_kept_by(part) }
 
-    // A group that needed no mending may be over the aims.
-    if keeps_limits(group, aims) {
-      parts.append(divide_under(aims, group, axes, rules))
+    // A group that needed no mending may be over the rounded limits.
+    if keeps_limits(group, rounded) {
+      parts.append(divide_under(rounded, group, axes, rules))
     } else {
       parts.push(group)
     }
@@ -88,39 +89,39 @@ fn merge_and_divide(
   parts
 }
 
-// If the rows are just over a simple share, a few of them can take all of the excess, and leave the
-// rest to be divided by that share. Returns none if they aren't over one, or it finds no way.
+// If the rows are just over a simple share, a few at one edge of the table can take all of the
+// excess, in larger crowds, and leave the rest to be divided by that share. Returns none if they
+// aren't over one, or it finds no way.
 fn divide_around_excess(rows: [Size], axes: [Axis], rules: Rules) -> List<List<Size>>? {
   proved require rules.are_valid() and can_divide(rows, axes, rules)
   claim never panics
   claim if result is some(parts) { is_division_of(parts, rows, axes, rules) }
 
-  tighter = greatest_exceeded(rules.limits, rows)
-  if keeps_limits(rows, tighter) { return none }
-  looser = simplest_kept(rules, rows)
-  (few, rest) =
-    try carve(rows, axes, Rules { ..rules, limits: looser }, Rules { ..rules, limits: tighter })
+  rounded_for_rest = greatest_exceeded(rules.limits, rows)
+  if keeps_limits(rows, rounded_for_rest) { return none }
+  rounded_for_few = simplest_kept(rules, rows, :simplest)
+  (few, rest) = try carve(rows, axes, rules, rounded_for_few, rounded_for_rest)
   proof parts_of_a_group(few, rest, rows, axes, rules)
-  divide_under(looser, few, axes, rules) + divide_under(tighter, rest, axes, rules)
+  divide_under(rounded_for_few, few, axes, rules)
+    + divide_under(rounded_for_rest, rest, axes, rules)
 }
 
-// Divides a group by limits that are at least as tight as the rules' own.
 fn divide_under(
-  limits: [Sensitive],
+  rounded: [Sensitive],
   group: [Size],
   axes: [Axis],
   rules: Rules,
 ) -> List<List<Size>> {
-  proved require are_within(limits, rules.limits)
-  proved require can_divide(group, axes, Rules { ..rules, limits })
+  proved require are_within(rounded, rules.limits)
+  proved require can_divide(group, axes, Rules { ..rules, limits: rounded })
   claim never panics
   claim is_division_of(result, group, axes, rules)
 
-  parts = divide_fully(group, axes, Rules { ..rules, limits })
+  parts = divide_fully(group, axes, Rules { ..rules, limits: rounded })
 
-  // What keeps the tighter limits keeps the real ones.
+  // What keeps the rounded limits keeps the real ones.
   prove every part in parts { are_kept(rules.limits, part) } by {
-    tighter_limits_suffice(limits, rules.limits, part)
+    rounded_limits_suffice(rounded, rules.limits, part)
   }
 
   parts

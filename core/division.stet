@@ -144,18 +144,31 @@ fn has_room_to_cut(group: [Size], rules: Rules) -> Bool {
   false
 }
 
-// Splits off as few rows as it can that keep `rules`, so that the rest keep the `tighter` ones.
+// Splits off as few rows as it can that keep the `near_limits`, so that the rest keep the
+// `far_limits`. Those take the place of the rules' own.
 pub fn carve(
   group: [Size],
   axes: [Axis],
   rules: Rules,
-  tighter: Rules,
+  near_limits: [Sensitive],
+  far_limits: [Sensitive],
 ) -> (List<Size>, List<Size>)? {
-  proved require can_divide(group, axes, rules) and can_pair(rules, tighter, group)
+  proved require can_divide(group, axes, rules) and can_cut_under(near_limits, far_limits, group)
   claim never panics
-  claim if result is some((near, far)) { is_cut(near, far, group, rules, tighter) }
+  claim if result is some((near, far)) {
+    is_cut(
+      near,
+      far,
+      group,
+      Rules { ..rules, limits: near_limits },
+      Rules { ..rules, limits: far_limits },
+    )
+  }
 
-  first_cut(Pool.of(group, axes).rows_from_most_remote(), rules.min_size, rules, tighter)
+  order = Pool.of(group, axes).rows_from_most_remote()
+  near_rules = Rules { ..rules, limits: near_limits }
+  far_rules = Rules { ..rules, limits: far_limits }
+  first_cut(order, rules.min_size, near_rules, far_rules)
 }
 
 // Under several limits, the nearest rows of all may be a dead end. So this takes the nearer half of
@@ -190,22 +203,28 @@ fn interleaved(order: [Size], limits: [Sensitive]) -> List<Size> {
   ranked(places)
 }
 
-// Tries each size for the first part in turn. It has to keep our rules, and the other part theirs.
-fn first_cut(order: [Size], least: Size, ours: Rules, theirs: Rules) -> (List<Size>, List<Size>)? {
-  proved require not order.is_empty() and can_pair(ours, theirs, order)
+// Tries each size for the near part in turn, from `least` up. Each part has rules of its own.
+fn first_cut(
+  order: [Size],
+  least: Size,
+  near_rules: Rules,
+  far_rules: Rules,
+) -> (List<Size>, List<Size>)? {
+  proved require not order.is_empty() and can_cut_under(near_rules.limits, far_rules.limits, order)
   claim never panics
-  claim if result is some((near, far)) { is_cut(near, far, order, ours, theirs) }
+  claim if result is some((near, far)) { is_cut(near, far, order, near_rules, far_rules) }
 
-  totals = ours.limits.map(limit => Totals.of(order, limit))
+  totals = near_rules.limits.map(limit => Totals.of(order, limit))
   var tries = 0
-  for size in least..=order.size - theirs.min_size {
-    quotas = quotas_of(totals, ours.limits, size, theirs.limits, order.size - size) else continue
+  for size in least..=order.size - far_rules.min_size {
+    quotas =
+      quotas_of(totals, near_rules.limits, size, far_rules.limits, order.size - size) else continue
 
     // A small part is there to take the first row out of the way.
     if size < order.size / 2 and not quotas.all(quota => quota.admits(order[0])) { continue }
     var (near, far) = cut(order, size, quotas)
-    balance(edit near, edit far, size, ours.limits)
-    if ours.allow(near) and theirs.allow(far) { return (near, far) }
+    balance(edit near, edit far, size, near_rules.limits)
+    if near_rules.allow(near) and far_rules.allow(far) { return (near, far) }
     tries += 1
     if tries == most_tries { break }
   }
@@ -213,10 +232,12 @@ fn first_cut(order: [Size], least: Size, ours: Rules, theirs: Rules) -> (List<Si
   none
 }
 
-pub spec fn can_pair(ours: Rules, theirs: Rules, rows: [Size]) -> Bool {
-  ours.limits.size == theirs.limits.size
-    and are_known(rows, ours.limits)
-    and are_known(rows, theirs.limits)
+// Whether the two parts of a cut have as many limits as each other, and all of them know these
+// rows.
+pub spec fn can_cut_under(near_limits: [Sensitive], far_limits: [Sensitive], rows: [Size]) -> Bool {
+  near_limits.size == far_limits.size
+    and are_known(rows, near_limits)
+    and are_known(rows, far_limits)
 }
 
 // Chooses `size` rows in order, skipping only those that would leave no way for both parts to keep
@@ -326,8 +347,14 @@ fn Quota.is_owed(self, secret: Secret) -> Bool {
   (@totals.get(secret) else 0) - (@taken.get(secret) else 0) > @far_cap
 }
 
-spec fn is_cut(near: [Size], far: [Size], whole: [Size], ours: Rules, theirs: Rules) -> Bool {
-  are_parts(near, far, whole) and ours.are_kept_by(near) and theirs.are_kept_by(far)
+spec fn is_cut(
+  near: [Size],
+  far: [Size],
+  whole: [Size],
+  near_rules: Rules,
+  far_rules: Rules,
+) -> Bool {
+  are_parts(near, far, whole) and near_rules.are_kept_by(near) and far_rules.are_kept_by(far)
 }
 
 proof fn parts_can_be_divided(

@@ -4,42 +4,44 @@ import ./axis { Axis }
 import ./census { Census }
 import ./groups { have_same_rows, joining_keeps_seats }
 import ./pool { Pool }
-import ./rounding { are_within, tighter_limits_suffice }
+import ./rounding { are_within, rounded_limits_suffice }
 import ./rules { Rules, can_mend }
 import ./sensitive { Excess, Sensitive, are_kept, are_known, keeps_limits, order_keeps_limits }
 
-// Each group that's over a limit takes in the nearest that isn't, and goes on until it keeps the
-// `aims`, which are at least as tight.
+// Each group that's over one of the rules' limits takes in the nearest that isn't over the
+// `rounded` ones, and goes on until it keeps those.
 pub fn merge_until_kept(
   groups: [List<Size>],
   axes: [Axis],
   rules: Rules,
-  aims: [Sensitive],
+  rounded: [Sensitive],
 ) -> List<List<Size>> {
   proved require rules.are_valid() and not groups.is_empty() and can_mend(groups, axes, rules)
-  proved require are_within(aims, rules.limits) and are_kept(aims, groups.flat_map(group => group))
+  proved require are_within(rounded, rules.limits)
+    and are_kept(rounded, groups.flat_map(group => group))
   claim never panics
   claim have_same_rows(result, groups) and every group in result { rules.are_kept_by(group) }
 
   centers = Pool.of_centers(groups, axes)
-  aimed = Rules { ..rules, limits: aims }
-  var merger = Merger.of(groups, aims)
+  var merger = Merger.of(groups, rounded)
   for at in 0..groups.size {
-    invariant merger.is_of(groups, aimed) and merger.are_kept_before(at, rules.limits)
+    invariant merger.is_of(groups, rules.min_size, rounded)
+    invariant merger.are_kept_before(at, rules.limits)
 
     if keeps_limits(merger.groups[at].rows, rules.limits) { continue }
     distances = centers.distances_from_position(at)
     while merger.groups[at].excess() is some(excess) {
       decreases merger.group_count()
 
-      invariant merger.is_of(groups, aimed) and merger.are_kept_before(at, rules.limits)
+      invariant merger.is_of(groups, rules.min_size, rounded)
+      invariant merger.are_kept_before(at, rules.limits)
 
-      proof a_lone_group_keeps_limits(merger, at, groups, aimed)
+      proof a_lone_group_keeps_limits(merger, at, groups, rules.min_size, rounded)
       other = merger.nearest_help(at, excess, distances)
       merger.merge(at, other)
     }
 
-    proof tighter_limits_suffice(aims, rules.limits, merger.groups[at].rows)
+    proof rounded_limits_suffice(rounded, rules.limits, merger.groups[at].rows)
   }
 
   merged = merger.groups.map(group => group.rows)
@@ -109,28 +111,34 @@ spec fn Merger.is_valid(self) -> Bool {
     and every at, group in @groups { group.rows.is_empty() or @homes[at] == at }
 }
 
-spec fn Merger.is_of(self, groups: [List<Size>], rules: Rules) -> Bool {
+spec fn Merger.is_of(self, groups: [List<Size>], min_size: Size, limits: [Sensitive]) -> Bool {
   @is_valid()
-    and identical(@limits, rules.limits)
+    and identical(@limits, limits)
     and @groups.size == groups.size
     and have_same_rows(@rows(), groups)
-    and every group in @groups { group.rows.is_empty() or group.rows.size >= rules.min_size }
+    and every group in @groups { group.rows.is_empty() or group.rows.size >= min_size }
 }
 
 spec fn Merger.are_kept_before(self, end: Int, limits: [Sensitive]) -> Bool {
   every at, group in @groups { at >= end or are_kept(limits, group.rows) }
 }
 
-proof fn a_lone_group_keeps_limits(merger: Merger, at: Size, groups: [List<Size>], rules: Rules) {
-  require merger.is_of(groups, rules), at < groups.size
-  require are_kept(rules.limits, groups.flat_map(group => group))
-  claim are_kept(rules.limits, merger.groups[at].rows) or any home in merger.homes { home != at }
+proof fn a_lone_group_keeps_limits(
+  merger: Merger,
+  at: Size,
+  groups: [List<Size>],
+  min_size: Size,
+  limits: [Sensitive],
+) {
+  require merger.is_of(groups, min_size, limits), at < groups.size
+  require are_kept(limits, groups.flat_map(group => group))
+  claim are_kept(limits, merger.groups[at].rows) or any home in merger.homes { home != at }
 
   if every home in merger.homes { home == at } {
     prove every other, rows in merger.rows() { other == at or rows.is_empty() }
 
     joining_keeps_seats(groups)
-    order_keeps_limits(rules.limits, groups.flat_map(group => group), merger.groups[at].rows)
+    order_keeps_limits(limits, groups.flat_map(group => group), merger.groups[at].rows)
   }
 }
 

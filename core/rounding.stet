@@ -11,9 +11,18 @@ import ./sensitive { Percent, Sensitive, are_kept, are_known, keeps_limits }
 // has to grow very little to meet it exactly.
 const shares_in_minimum = 8
 
+// A finer rounding may be a share of up to `multiple` times as many rows as the simplest. The last
+// has no such bound, so it leaves a limit as it stands.
+pub table Fineness | multiple: Int? {
+  simplest         | 1
+  fine             | 2
+  finer            | 4
+  exact            | none
+}
+
 // Rounds each limit down to the simplest share that these rows keep, or a nearer one that's simple
-// enough. With a `fineness` above 1, the share may be of that many times as many rows.
-pub fn simplest_kept(rules: Rules, rows: [Size], fineness: Percent = 1) -> List<Sensitive> {
+// enough for this fineness.
+pub fn simplest_kept(rules: Rules, rows: [Size], fineness: Fineness) -> List<Sensitive> {
   proved require are_kept(rules.limits, rows)
   claim never panics
   claim are_within(result, rules.limits) and are_kept(result, rows)
@@ -29,7 +38,7 @@ pub fn simplest_kept(rules: Rules, rows: [Size], fineness: Percent = 1) -> List<
   rounded
 }
 
-fn simplest_share(limit: Sensitive, rows: [Size], enough: Size, fineness: Percent) -> Sensitive {
+fn simplest_share(limit: Sensitive, rows: [Size], enough: Size, fineness: Fineness) -> Sensitive {
   proved require limit.is_kept_by(rows)
   claim never panics
   claim is_within(result, limit) and result.is_kept_by(rows)
@@ -39,7 +48,10 @@ fn simplest_share(limit: Sensitive, rows: [Size], enough: Size, fineness: Percen
     // The limit itself will do until a rounding is found.
     invariant is_within(best, limit) and best.is_kept_by(rows)
 
-    if simplest is some(per) and rounded.per > fineness * max(per, enough) { break }
+    if simplest is some(per) and fineness.multiple is some(multiple) {
+      if rounded.per > multiple * max(per, enough) { break }
+    }
+
     if keeps_limits(rows, [rounded]) { (best, simplest) = (rounded, simplest else rounded.per) }
   }
 
@@ -80,27 +92,27 @@ fn roundings(limit: Sensitive) -> List<Sensitive> {
   shares
 }
 
-pub fn are_same_shares(ours: [Sensitive], theirs: [Sensitive]) -> Bool {
-  proved require ours.size == theirs.size
+pub fn are_same_shares(first: [Sensitive], second: [Sensitive]) -> Bool {
+  proved require first.size == second.size
   claim never panics
 
-  for at, limit in ours {
-    if limit.most * theirs[at].per != theirs[at].most * limit.per { return false }
+  for at, limit in first {
+    if limit.most * second[at].per != second[at].most * limit.per { return false }
   }
 
   true
 }
 
 // Whether two limits are on one column, and the first is at least as tight.
-spec fn is_within(tighter: Sensitive, limit: Sensitive) -> Bool {
-  tighter.secrets == limit.secrets and tighter.most * limit.per <= limit.most * tighter.per
+spec fn is_within(rounded: Sensitive, limit: Sensitive) -> Bool {
+  rounded.secrets == limit.secrets and rounded.most * limit.per <= limit.most * rounded.per
 }
 
-pub spec fn are_within(tighter: [Sensitive], limits: [Sensitive]) -> Bool {
-  tighter.size == limits.size and every at, limit in limits { is_within(tighter[at], limit) }
+pub spec fn are_within(rounded: [Sensitive], limits: [Sensitive]) -> Bool {
+  rounded.size == limits.size and every at, limit in limits { is_within(rounded[at], limit) }
 }
 
-pub proof fn tighter_limits_suffice(tighter: [Sensitive], limits: [Sensitive], rows: [Size]) {
-  require are_within(tighter, limits)
-  claim if are_kept(tighter, rows) { are_kept(limits, rows) }
+pub proof fn rounded_limits_suffice(rounded: [Sensitive], limits: [Sensitive], rows: [Size]) {
+  require are_within(rounded, limits)
+  claim if are_kept(rounded, rows) { are_kept(limits, rows) }
 }

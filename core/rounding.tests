@@ -17,14 +17,15 @@ test "the roundings come nearer and nearer to the limit, and end with it" {
 test "each limit is rounded by how many of the rows have its own secrets" {
   (limits, rows) = ([with_ill(20, 24), with_ill(22, 24)], first_rows(100))
   rules = Rules { min_size: 3, limits, values: [] }
-  expect shares(simplest_kept(rules, rows)) == [(1, 5), (2, 9)]
-  expect shares(simplest_kept(rules, rows, 2)) == [(2, 9), (4, 17)]
-  expect shares(simplest_kept(rules, rows, 100)) == [(6, 25), (6, 25)]
+  expect shares(simplest_kept(rules, rows, :simplest)) == [(1, 5), (2, 9)]
+  expect shares(simplest_kept(rules, rows, :fine)) == [(2, 9), (4, 17)]
+  expect shares(simplest_kept(rules, rows, :exact)) == [(6, 25), (6, 25)]
   expect shares(greatest_exceeded(limits, rows)) == [(1, 5), (1, 5)]
 }
 
 test "a large minimum needs less rounding" {
   (min_size, share) = each((55, (1, 4)), (56, (2, 7)), (100, (3, 10)))
   limits = [with_ill(20, 30)]
-  expect shares(simplest_kept(Rules { min_size, limits, values: [] }, first_rows(100))) == [share]
+  rules = Rules { min_size, limits, values: [] }
+  expect shares(simplest_kept(rules, first_rows(100), :simplest)) == [share]
 }
