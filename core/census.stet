@@ -1,12 +1,13 @@
 // Counts the secrets in a group that's growing.
 
-import ./sensitive { Excess, Secret, Sensitive, are_kept, are_known }
+import hint
+import ./sensitive { Counts, Excess, Sensitive, are_kept, are_known }
 
 // `counts` has an item for each limit.
 pub type Census {
   pub readonly limits: [Sensitive],
   pub readonly rows: List<Size>,
-  counts: List<Map<Secret, Size>>,
+  counts: List<Counts>,
 }
   claim @counts.size == @limits.size and are_known(@rows, @limits)
   claim every at, limit in @limits { limit.are_counts(@counts[at], @rows) }
@@ -31,7 +32,7 @@ pub fn Census.add(edit self, row: Size) {
       counted.are_counts(@counts[other], if other < at { @rows } else { old @rows })
     }
 
-    if limit.secrets[row] is some(secret) { @counts[at].get_or_insert(secret, 0) += 1 }
+    if limit.secrets[row] is some(secret) { @counts[at].entry(secret) += 1 }
   }
 }
 
@@ -50,7 +51,7 @@ pub fn Census.has_room_for(self, row: Size) -> Bool {
 
   for at, limit in @limits {
     secret = limit.secrets[row] else continue
-    if @count(at, secret) >= limit.cap(@rows.size + 1) { return false }
+    if @counts[at].get(secret) >= limit.cap(@rows.size + 1) { return false }
   }
 
   true
@@ -64,20 +65,14 @@ pub fn Census.can_spare(self, row: Size, gone: Census) -> Bool {
 
   for at, limit in @limits {
     cap = limit.cap(@rows.size - gone.rows.size - 1)
-    for secret, count in @counts[at] {
-      if count > cap and count - gone.count(at, secret) - Int(limit.secrets[row] == secret) > cap {
-        return false
-      }
-    }
+    is_over = @counts[at].any((secret, count) => {
+      count > cap and count - gone.counts[at].get(secret) - Int(limit.secrets[row] == secret) > cap
+    })
+
+    if is_over { return false }
   }
 
   true
-}
-
-fn Census.count(self, limit: Size, secret: Secret) -> Size {
-  proved require limit < @limits.size
-
-  @counts[limit].get(secret) else 0
 }
 
 pub fn Census.excess(self) -> Excess? {
@@ -85,8 +80,11 @@ pub fn Census.excess(self) -> Excess? {
   claim if result is some(excess) { excess.limit < @limits.size }
 
   for at, limit in @limits {
-    for secret, count in @counts[at] {
-      if count > limit.cap(@rows.size) { return Excess { limit: at, secret } }
+    (counts, cap) = (@counts[at], limit.cap(@rows.size))
+    if not counts.any((_, count) => count > cap) { continue }
+    for row in @rows {
+      secret = limit.secrets[row] else continue
+      if counts.get(secret) > cap { return Excess { limit: at, secret } }
     }
   }
 
@@ -97,5 +95,7 @@ pub fn Census.excess(self) -> Excess? {
 pub fn Census.dilutes(self, excess: Excess) -> Bool {
   proved require excess.limit < @limits.size
 
-  @count(excess.limit, excess.secret) <= @limits[excess.limit].cap(@rows.size)
+  // If this is inlined, the loop that looks for the nearest help is no longer vectorized.
+  hint.no_inline()
+  @counts[excess.limit].get(excess.secret) <= @limits[excess.limit].cap(@rows.size)
 }

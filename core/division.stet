@@ -5,7 +5,7 @@ import ./balance { balance }
 import ./groups { are_parts, times_grouped }
 import ./pool { Pool, ranked }
 import ./rules { Rules }
-import ./sensitive { Secret, Sensitive, are_known, secrets_of }
+import ./sensitive { Counts, Secret, Sensitive, are_known, secrets_of }
 
 // Taking one small part at a time makes the best groups, but takes the square of the number of
 // rows. So a group is halved first if it has more than this many times the minimum.
@@ -266,24 +266,24 @@ fn cut(order: [Size], size: Size, take quotas: List<Quota>) -> (List<Size>, List
 
 // How many of a group's rows have each secret. Many sizes of cut may be tried, and only the
 // commonest secrets can rule one out.
-data Totals { by_secret: Map<Secret, Size>, in_order: List<Size> }
+data Totals { counts: Counts, in_order: List<Size> }
 
 fn Totals.of(group: [Size], limit: Sensitive) -> Totals {
   proved require limit.has_rows(group)
   claim never panics
 
-  by_secret = limit.counts(group)
-  Totals { in_order: by_secret.values().sorted(), by_secret }
+  counts = limit.counts(group)
+  Totals { in_order: counts.values().sorted(), counts }
 }
 
 // What one limit asks of the part that's being chosen. It has to take the rows that the other part
 // has no room for, and `free` counts the seats that it has left for any others.
 type Quota {
   limit: read Sensitive,
-  totals: read Map<Secret, Size>,
+  totals: read Counts,
   near_cap: Size,
   far_cap: Size,
-  taken: Map<Secret, Size>,
+  taken: Counts,
   free: Size,
 }
 
@@ -323,14 +323,14 @@ fn Quota.of(limit: Sensitive, totals: Totals, near_size: Size, far_cap: Size) ->
     free -= owed
   }
 
-  Quota { limit, totals: totals.by_secret, near_cap, far_cap, taken: Map(), free }
+  Quota { limit, totals: totals.counts, near_cap, far_cap, taken: Counts.new(0, near_size), free }
 }
 
 fn Quota.admits(self, row: Size) -> Bool {
   proved require row < @limit.secrets.size
 
   secret = @limit.secrets[row] else return @free > 0
-  (@taken.get(secret) else 0) < @near_cap and (@free > 0 or @is_owed(secret))
+  @taken.get(secret) < @near_cap and (@free > 0 or @is_owed(secret))
 }
 
 fn Quota.admit(edit self, row: Size) {
@@ -340,11 +340,11 @@ fn Quota.admit(edit self, row: Size) {
 
   secret = @limit.secrets[row]
   if not (secret is some(held) and @is_owed(held)) { @free -= 1 }
-  if secret is some(held) { @taken.get_or_insert(held, 0) += 1 }
+  if secret is some(held) { @taken.entry(held) += 1 }
 }
 
 fn Quota.is_owed(self, secret: Secret) -> Bool {
-  (@totals.get(secret) else 0) - (@taken.get(secret) else 0) > @far_cap
+  @totals.get(secret) - @taken.get(secret) > @far_cap
 }
 
 spec fn is_cut(

@@ -29,14 +29,7 @@ pub fn Permits.of(ours: [Size], theirs: [Size], limits: [Sensitive]) -> Permits 
 fn badges(members: [Size], others: [Size], limit: Sensitive) -> List<Badge> {
   proved require limit.has_rows(members) and limit.has_rows(others)
 
-  cap = limit.cap(others.size)
-  var counts = BySecret<Size>.new(0)
-  for at, row in others {
-    invariant every secret: Secret { counts.get(secret) <= at }
-
-    if limit.secrets[row] is some(secret) { counts.put(secret, counts.get(secret) + 1) }
-  }
-
+  (counts, cap) = (limit.counts(others), limit.cap(others.size))
   members.map(row => Badge {
     secret: limit.secrets[row],
     is_barred: limit.secrets[row] is some(secret) and counts.get(secret) >= cap,
@@ -71,12 +64,14 @@ pub fn Permits.ceilings(self, our_prospects: [F64], their_prospects: [F64]) -> L
 
   var ceilings = List.filled(our_prospects.size, F64.infinity())
   for (ours, theirs) in @badges {
-    var best_unbarred = -F64.infinity(), best_with = BySecret<F64>.new(-F64.infinity())
+    var best_unbarred = -F64.infinity()
+    var best_with = BySecret<F64>.new(-F64.infinity(), theirs.size)
     for partner, badge in theirs {
       prospect = their_prospects[partner]
       if not badge.is_barred { best_unbarred = higher(best_unbarred, prospect) }
       if badge.secret is some(secret) {
-        best_with.put(secret, higher(best_with.get(secret), prospect))
+        edit best = best_with.entry(secret)
+        best = higher(best, prospect)
       }
     }
 

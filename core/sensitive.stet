@@ -8,6 +8,9 @@ pub type Percent = Int where 1 <= it <= 100
 // may go by their order.
 pub type Secret = Size
 
+// How many of some rows have each secret. Everything that counts secrets keeps them in this.
+pub type Counts = BySecret<Size>
+
 // No secret may be in more than `most` of every `per` rows. `secrets` has an item for each row of
 // the table, which is none if its cell is blank or harmless.
 pub data Sensitive { most: Percent, per: Percent = 100, secrets: Frozen<List<Secret?>> }
@@ -21,16 +24,16 @@ pub fn Sensitive.cap(self, size: Size) -> Size {
 }
 
 // Returns how many of these rows have each secret.
-pub fn Sensitive.counts(self, rows: [Size]) -> Map<Secret, Size> {
+pub fn Sensitive.counts(self, rows: [Size]) -> Counts {
   proved require @has_rows(rows)
   claim never panics
   claim @are_counts(result, rows)
 
-  var counts = Map<Secret, Size>()
+  var counts = Counts.new(0, rows.size)
   for at, row in rows {
     invariant @are_counts(counts, rows[..at])
 
-    if @secrets[row] is some(secret) { counts.get_or_insert(secret, 0) += 1 }
+    if @secrets[row] is some(secret) { counts.entry(secret) += 1 }
   }
 
   counts
@@ -66,18 +69,18 @@ fn Sensitive.secret_over(self, rows: [Size]) -> Secret? {
   claim (result is none) == @is_kept_by(rows)
 
   cap = @cap(rows.size)
-  var counts = BySecret<Size>.new(0)
+  var counts = Counts.new(0, rows.size)
   for at, row in rows {
     invariant every other: Secret { counts.get(other) == @count(other, rows[..at]) <= cap }
 
     secret = @secrets[row] else continue
-    count = counts.get(secret)
+    edit count = counts.entry(secret)
     if count == cap {
       prove @count(secret, rows) >= @count(secret, rows[..at + 1]) > cap
       return secret
     }
 
-    counts.put(secret, count + 1)
+    count += 1
   }
 
   none
@@ -107,8 +110,8 @@ pub spec fn Sensitive.count(self, secret: Secret, rows: [Size]) -> Int {
   rows.count(row => @marks(row, secret))
 }
 
-pub spec fn Sensitive.are_counts(self, counts: Map<Secret, Size>, rows: [Size]) -> Bool {
-  every secret: Secret { (counts.get(secret) else 0) == @count(secret, rows) }
+pub spec fn Sensitive.are_counts(self, counts: Counts, rows: [Size]) -> Bool {
+  every secret: Secret { counts.get(secret) == @count(secret, rows) }
 }
 
 pub spec fn Sensitive.is_kept_by(self, rows: [Size]) -> Bool {

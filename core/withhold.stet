@@ -144,21 +144,12 @@ fn common_secrets_of(at: Size, seats: [Size?], half: Size, limits: [Sensitive]) 
 
   limit = limits[at]
   (counts, cap) = (limit.counts(seats.filter_map(seat => seat)), limit.cap(half))
-  var suspects = List<Suspect>()
-  for secret, count in counts {
-    // Each secret that's been seen is either rare enough or a suspect.
-    invariant every suspect in suspects { suspect.describes(seats, limits) }
-    invariant every done, total in counts {
-      _rest.has(done)
-        or total <= cap
-        or any suspect in suspects { suspect.limit == at and suspect.secret == done }
-    }
-
-    if count <= cap { continue }
-    suspects.push(Suspect { limit: at, secret, count, end: end_of(secret, limit, seats) })
-  }
-
-  suspects
+  counts.filter(count => count > cap).map(((secret, count)) => Suspect {
+    limit: at,
+    secret,
+    count,
+    end: end_of(secret, limit, seats),
+  })
 }
 
 // Returns the greatest end of any suspect that's over its limit, or 0 if none is.
