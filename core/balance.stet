@@ -3,7 +3,7 @@
 
 import ./groups { are_parts }
 import ./permits { Permits }
-import ./sensitive { Excess, Secret, Sensitive, are_known, excess_in, secrets_of }
+import ./sensitive { Secret, Sensitive, are_known, secrets_of }
 
 // Each exchange goes over all the rows, so a cut that's further out than this isn't worth
 // finishing.
@@ -37,25 +37,35 @@ fn relieve(edit ours: List<Size>, edit theirs: List<Size>, limits: [Sensitive]) 
   claim are_parts(ours, theirs, old ours + old theirs)
   claim are_known(ours, limits) and are_known(theirs, limits)
 
-  excess = excess_in(ours, limits) else return false
-  (member, partner) = relief(ours, theirs, excess, limits) else return false
-  swap(edit ours[member], edit theirs[partner])
-  true
+  for limit in limits {
+    secret = limit.first_past_cap(ours) else continue
+    (member, partner) = relief(ours, theirs, secret, limit, limits) else return false
+    swap(edit ours[member], edit theirs[partner])
+    return true
+  }
+
+  false
 }
 
-fn relief(ours: [Size], theirs: [Size], excess: Excess, limits: [Sensitive]) -> (Size, Size)? {
-  proved require are_known(ours, limits)
-    and are_known(theirs, limits)
-    and excess.limit < limits.size
+// Finds a member of ours with this secret and one of theirs without it, which may be exchanged.
+fn relief(
+  ours: [Size],
+  theirs: [Size],
+  secret: Secret,
+  limit: Sensitive,
+  limits: [Sensitive],
+) -> (Size, Size)? {
+  proved require are_known(ours, limits) and are_known(theirs, limits)
+  proved require limit.has_rows(ours) and limit.has_rows(theirs)
   claim never panics
   claim if result is some((member, partner)) { member < ours.size and partner < theirs.size }
 
-  (permits, secrets) = (Permits.of(ours, theirs, limits), limits[excess.limit].secrets)
+  permits = Permits.of(ours, theirs, limits)
   var tried = Set<List<Secret?>>()
   for member, row in ours {
-    if secrets[row] != excess.secret or not tried.add(secrets_of(row, limits)) { continue }
+    if limit.secrets[row] != secret or not tried.add(secrets_of(row, limits)) { continue }
     for partner in permits.partners(member, theirs.size) {
-      if secrets[theirs[partner]] != excess.secret { return (member, partner) }
+      if limit.secrets[theirs[partner]] != secret { return (member, partner) }
     }
   }
 

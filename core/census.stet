@@ -1,7 +1,10 @@
-// Counts the secrets in a group that's growing.
+// A group that's growing, with the counts of its secrets kept up to date.
 
 import hint
-import ./sensitive { Counts, Excess, Sensitive, are_kept, are_known }
+import ./sensitive { Counts, Secret, Sensitive, are_kept, are_known }
+
+// A secret that too many rows have, and the index of its limit.
+pub data Excess { limit: Size, secret: Secret }
 
 // `counts` has an item for each limit.
 pub type Census {
@@ -75,6 +78,9 @@ pub fn Census.can_spare(self, row: Size, gone: Census) -> Bool {
   true
 }
 
+// Names the secret that a growing group should dilute next, which is the earliest row's of those
+// that are over. `Sensitive.first_past_cap` would count all the rows again, and if several secrets
+// are over it may name another, which would lead to other groups.
 pub fn Census.excess(self) -> Excess? {
   claim (result is none) == are_kept(@limits, @rows)
   claim if result is some(excess) { excess.limit < @limits.size }

@@ -1,12 +1,12 @@
 // Merges each group that's over a limit with others, which is the first half of mending it.
 
 import ./axis { Axis }
-import ./census { Census }
+import ./census { Census, Excess }
 import ./groups { have_same_rows, joining_keeps_seats }
 import ./pool { Pool }
 import ./rounding { are_within, rounded_limits_suffice }
 import ./rules { Rules, can_mend }
-import ./sensitive { Excess, Sensitive, are_kept, are_known, keeps_limits, order_keeps_limits }
+import ./sensitive { Sensitive, are_kept, are_known, keeps_limits, order_keeps_limits }
 
 // Each group that's over one of the rules' limits takes in the nearest that isn't over the
 // `rounded` ones, and goes on until it keeps those.

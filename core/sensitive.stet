@@ -39,31 +39,16 @@ pub fn Sensitive.counts(self, rows: [Size]) -> Counts {
   counts
 }
 
-// A secret that too many rows have, and the index of its limit.
-pub data Excess { limit: Size, secret: Secret }
-
 pub fn keeps_limits(rows: [Size], limits: [Sensitive]) -> Bool {
   proved require are_known(rows, limits)
   claim never panics
   claim result == are_kept(limits, rows)
 
-  excess_in(rows, limits) is none
+  limits.all(limit => limit.first_past_cap(rows) is none)
 }
 
-pub fn excess_in(rows: [Size], limits: [Sensitive]) -> Excess? {
-  proved require are_known(rows, limits)
-  claim never panics
-  claim (result is none) == are_kept(limits, rows)
-  claim if result is some(excess) { excess.limit < limits.size }
-
-  for at, limit in limits {
-    if limit.secret_over(rows) is some(secret) { return Excess { limit: at, secret } }
-  }
-
-  none
-}
-
-fn Sensitive.secret_over(self, rows: [Size]) -> Secret? {
+// Counts through the rows, and stops at the first secret that goes past its cap.
+pub fn Sensitive.first_past_cap(self, rows: [Size]) -> Secret? {
   proved require @has_rows(rows)
   claim never panics
   claim (result is none) == @is_kept_by(rows)
