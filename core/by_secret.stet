@@ -9,12 +9,18 @@ const most_listed = 256
 const listed_per_row = 16
 
 // The secrets below `list_end` are in the list, which grows as it's needed.
-pub type BySecret<T: Plain> { listed: List<T>, list_end: Size, others: Map<Size, T>, initial: T }
+pub type BySecret<T: Plain> {
+  listed: List<T>,
+  list_end: Size,
+  others: Map<Size, T>,
+  pub readonly initial: T,
+}
   claim @listed.size <= @list_end <= most_listed
   claim every secret, _ in @others { secret >= @list_end }
 
 // `row_count` is about how many rows' secrets it will hold. It only affects speed and memory.
 pub fn BySecret.new(initial: T, row_count: Size) -> BySecret<T> {
+  claim identical(result.initial, initial)
   claim every secret: Size { identical(result.get(secret), initial) }
 
   list_end = min(listed_per_row * (row_count + 1), most_listed)
@@ -49,18 +55,15 @@ pub inline fn BySecret.any(self, passes: pure fn(Size, T) -> Bool) -> Bool {
   false
 }
 
-// Returns the secrets whose numbers pass such a test, each with its number.
-pub inline fn BySecret.filter(self, passes: pure fn(T) -> Bool) -> List<(Size, T)> {
-  var found = List<(Size, T)>()
-  for secret, value in @listed {
-    if passes(value) { found.push((secret, value)) }
+// Returns each secret with its number, but may leave out any that has the initial one.
+pub fn BySecret.entries(self) -> List<(Size, T)> {
+  claim every entry in result { identical(entry.1, @get(entry.0)) }
+  claim every secret: Size {
+    identical(@get(secret), @initial) or any entry in result { entry.0 == secret }
   }
 
-  for secret, value in @others {
-    if passes(value) { found.push((secret, value)) }
-  }
-
-  found
+  listed = List.filled_by(@listed.size, secret => (Size(secret), @listed[secret]))
+  listed + @others.map((secret, value) => (secret, value))
 }
 
 // Returns the numbers that aren't the initial one.

@@ -13,7 +13,7 @@ test "each secret has the last number that it was given, however great the secre
 
   changed = plain.filter((_, value) => value != 7)
   expect found.values().sorted() == changed.values().sorted()
-  expect found.filter(value => value != 7).sorted()
+  expect found.entries().filter(((_, value)) => value != 7).sorted()
     == changed.map((secret, value) => (secret, value)).sorted()
   expect found.any((secret, value) => value > secret + 7)
     == plain.any((secret, value) => value > secret + 7)

@@ -68,8 +68,9 @@ pub fn Census.can_spare(self, row: Size, gone: Census) -> Bool {
 
   for at, limit in @limits {
     cap = limit.cap(@rows.size - gone.rows.size - 1)
+    (gone_counts, leaving) = (gone.counts[at], limit.secrets[row])
     is_over = @counts[at].any((secret, count) => {
-      count > cap and count - gone.counts[at].get(secret) - Int(limit.secrets[row] == secret) > cap
+      count > cap and count - gone_counts.get(secret) - Int(leaving == secret) > cap
     })
 
     if is_over { return false }

@@ -96,7 +96,7 @@ pub spec fn Sensitive.count(self, secret: Secret, rows: [Size]) -> Int {
 }
 
 pub spec fn Sensitive.are_counts(self, counts: Counts, rows: [Size]) -> Bool {
-  every secret: Secret { counts.get(secret) == @count(secret, rows) }
+  counts.initial == 0 and every secret: Secret { counts.get(secret) == @count(secret, rows) }
 }
 
 pub spec fn Sensitive.is_kept_by(self, rows: [Size]) -> Bool {

@@ -144,11 +144,9 @@ fn common_secrets_of(at: Size, seats: [Size?], half: Size, limits: [Sensitive]) 
 
   limit = limits[at]
   (counts, cap) = (limit.counts(seats.filter_map(seat => seat)), limit.cap(half))
-  counts.filter(count => count > cap).map(((secret, count)) => Suspect {
-    limit: at,
-    secret,
-    count,
-    end: end_of(secret, limit, seats),
+  common = counts.entries().filter(((_, count)) => count > cap)
+  common.map(((secret, count)) => {
+    Suspect { limit: at, secret, count, end: end_of(secret, limit, seats) }
   })
 }
 
