@@ -346,27 +346,27 @@ fn mend_groups(
   values: [Values],
   axes: [Axis],
   min_size: Int,
-  limits: [Sensitive],
+  sensitives: [Sensitive],
 ) -> List<List<Size>> {
-  proved require min_size >= 1 and not limits.is_empty()
-  proved require every limit in limits { limit.secrets.size == values.size }
+  proved require min_size >= 1 and not sensitives.is_empty()
+  proved require every sensitive in sensitives { sensitive.secrets.size == values.size }
   proved require divisions.size == cohorts.size and every at, cohort in cohorts {
     min_size <= cohort.size <= Size.max_items()
       and can_mix(cohort, axes)
-      and are_kept(limits, cohort)
+      and are_kept(sensitives, cohort)
       and (every group in divisions[at] { group.size >= min_size })
       and every row: Size { times_grouped(row, divisions[at]) == cohort.count_of(row) }
   }
 
   claim never panics except [group_loss]
   claim are_groups_of(result, cohorts, min_size)
-  claim every group in result { are_kept(limits, group) }
+  claim every group in result { are_kept(sensitives, group) }
 
   var groups = List<List<Size>>()
   for at, division in divisions {
     invariant are_groups_of(groups, cohorts[..at], min_size)
 
-    rules = Rules { min_size, limits, values }
+    rules = Rules { min_size, sensitives, values }
     proof a_division_can_be_mended(division, cohorts[at], axes, rules)
     groups.append(mend(division, axes, rules))
   }
@@ -390,7 +390,7 @@ fn divide(cohort: [Size], values: [Values], axes: [Axis], min_size: Int) -> List
   // The exchanges are finished first, so the rest can only better what they'd achieve alone.
   improve(edit groups, pairs, axes)
   add_distinct_neighbors(edit pairs, groups, values, axes)
-  rules = Rules { min_size, limits: [], values }
+  rules = Rules { min_size, sensitives: [], values }
   regroup(edit groups, pairs, axes, rules)
   spare_crowds(groups, axes, rules) else groups
 }
@@ -398,7 +398,7 @@ fn divide(cohort: [Size], values: [Values], axes: [Axis], min_size: Int) -> List
 // Searches again from groups that are formed around the crowds, and returns none if that would lose
 // more.
 fn spare_crowds(groups: [List<Size>], axes: [Axis], rules: Rules) -> List<List<Size>>? {
-  proved require rules.min_size >= 1 and rules.limits.is_empty()
+  proved require rules.min_size >= 1 and rules.sensitives.is_empty()
   proved require are_of_one_cohort(groups, axes, rules)
   claim never panics except [group_loss]
   claim if result is some(spared) {

@@ -11,8 +11,8 @@ const most_missing = 32
 
 // Fills `near` up to `size` from `far`, and exchanges rows between them until both keep the limits.
 // It tries the rows that are nearest to the cut first, and it may give up.
-pub fn balance(edit near: List<Size>, edit far: List<Size>, size: Size, limits: [Sensitive]) {
-  proved require are_known(near, limits) and are_known(far, limits)
+pub fn balance(edit near: List<Size>, edit far: List<Size>, size: Size, sensitives: [Sensitive]) {
+  proved require are_known(near, sensitives) and are_known(far, sensitives)
   claim never panics
   claim are_parts(near, far, old near + old far)
 
@@ -25,21 +25,23 @@ pub fn balance(edit near: List<Size>, edit far: List<Size>, size: Size, limits: 
   // that will do. Those by the cut are the first of `far`, but the last of `near`.
   near.reverse()
   for _ in 0..2 * most_missing {
-    if not (relieve(edit near, edit far, limits) or relieve(edit far, edit near, limits)) { return }
+    if not (relieve(edit near, edit far, sensitives) or relieve(edit far, edit near, sensitives)) {
+      return
+    }
   }
 }
 
 // If too many of our rows have some secret, exchanges one of them in a way that puts no other
 // secret over its limit. Returns whether it did.
-fn relieve(edit ours: List<Size>, edit theirs: List<Size>, limits: [Sensitive]) -> Bool {
-  proved require are_known(ours, limits) and are_known(theirs, limits)
+fn relieve(edit ours: List<Size>, edit theirs: List<Size>, sensitives: [Sensitive]) -> Bool {
+  proved require are_known(ours, sensitives) and are_known(theirs, sensitives)
   claim never panics
   claim are_parts(ours, theirs, old ours + old theirs)
-  claim are_known(ours, limits) and are_known(theirs, limits)
+  claim are_known(ours, sensitives) and are_known(theirs, sensitives)
 
-  for limit in limits {
-    secret = limit.first_past_cap(ours) else continue
-    (member, partner) = relief(ours, theirs, secret, limit, limits) else return false
+  for sensitive in sensitives {
+    secret = sensitive.first_past_cap(ours) else continue
+    (member, partner) = relief(ours, theirs, secret, sensitive, sensitives) else return false
     swap(edit ours[member], edit theirs[partner])
     return true
   }
@@ -52,20 +54,20 @@ fn relief(
   ours: [Size],
   theirs: [Size],
   secret: Secret,
-  limit: Sensitive,
-  limits: [Sensitive],
+  sensitive: Sensitive,
+  sensitives: [Sensitive],
 ) -> (Size, Size)? {
-  proved require are_known(ours, limits) and are_known(theirs, limits)
-  proved require limit.has_rows(ours) and limit.has_rows(theirs)
+  proved require are_known(ours, sensitives) and are_known(theirs, sensitives)
+  proved require sensitive.has_rows(ours) and sensitive.has_rows(theirs)
   claim never panics
   claim if result is some((member, partner)) { member < ours.size and partner < theirs.size }
 
-  permits = Permits.of(ours, theirs, limits)
+  permits = Permits.of(ours, theirs, sensitives)
   var tried = Set<List<Secret?>>()
   for member, row in ours {
-    if limit.secrets[row] != secret or not tried.add(secrets_of(row, limits)) { continue }
+    if sensitive.secrets[row] != secret or not tried.add(secrets_of(row, sensitives)) { continue }
     for partner in permits.partners(member, theirs.size) {
-      if limit.secrets[theirs[partner]] != secret { return (member, partner) }
+      if sensitive.secrets[theirs[partner]] != secret { return (member, partner) }
     }
   }
 

@@ -28,7 +28,7 @@ pub fn best_of_roundings(groups: [List<Size>], axes: [Axis], rules: Rules) -> Li
   var best = merge_and_divide(groups, axes, rules, rounded)
   for fineness in Fineness.all[1..] {
     invariant have_same_rows(best, groups) and every group in best { rules.are_kept_by(group) }
-    invariant rounded.size == rules.limits.size
+    invariant rounded.size == rules.sensitives.size
 
     next_rounded = simplest_kept(rules, rows, fineness)
     if are_same_shares(next_rounded, rounded) { continue }
@@ -64,7 +64,7 @@ fn merge_and_divide(
   rounded: [Sensitive],
 ) -> List<List<Size>> {
   proved require rules.are_valid() and not groups.is_empty() and can_mend(groups, axes, rules)
-  proved require are_within(rounded, rules.limits)
+  proved require are_within(rounded, rules.sensitives)
     and are_kept(rounded, groups.flat_map(group => group))
   claim never panics
   claim have_same_rows(result, groups) and every group in result { rules.are_kept_by(group) }
@@ -97,7 +97,7 @@ fn divide_around_excess(rows: [Size], axes: [Axis], rules: Rules) -> List<List<S
   claim never panics
   claim if result is some(parts) { is_division_of(parts, rows, axes, rules) }
 
-  rounded_for_rest = greatest_exceeded(rules.limits, rows)
+  rounded_for_rest = greatest_exceeded(rules.sensitives, rows)
   if keeps_limits(rows, rounded_for_rest) { return none }
   rounded_for_few = simplest_kept(rules, rows, :simplest)
   (few, rest) = try carve(rows, axes, rules, rounded_for_few, rounded_for_rest)
@@ -112,16 +112,16 @@ fn divide_under(
   axes: [Axis],
   rules: Rules,
 ) -> List<List<Size>> {
-  proved require are_within(rounded, rules.limits)
-  proved require can_divide(group, axes, Rules { ..rules, limits: rounded })
+  proved require are_within(rounded, rules.sensitives)
+  proved require can_divide(group, axes, Rules { ..rules, sensitives: rounded })
   claim never panics
   claim is_division_of(result, group, axes, rules)
 
-  parts = divide_fully(group, axes, Rules { ..rules, limits: rounded })
+  parts = divide_fully(group, axes, Rules { ..rules, sensitives: rounded })
 
   // What keeps the rounded limits keeps the real ones.
-  prove every part in parts { are_kept(rules.limits, part) } by {
-    rounded_limits_suffice(rounded, rules.limits, part)
+  prove every part in parts { are_kept(rules.sensitives, part) } by {
+    rounded_limits_suffice(rounded, rules.sensitives, part)
   }
 
   parts

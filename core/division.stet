@@ -131,12 +131,12 @@ fn orders_to_cut(group: [Size], axes: [Axis], rules: Rules) -> List<List<Size>> 
 
 // Whether there are two sizes of part that would have room for all the rows with each secret.
 fn has_room_to_cut(group: [Size], rules: Rules) -> Bool {
-  proved require are_known(group, rules.limits)
+  proved require are_known(group, rules.sensitives)
   claim never panics
 
-  totals = rules.limits.map(limit => Totals.of(group, limit))
+  totals = rules.sensitives.map(sensitive => Totals.of(group, sensitive))
   for size in rules.min_size..=group.size / 2 {
-    if quotas_of(totals, rules.limits, size, rules.limits, group.size - size) is not none {
+    if quotas_of(totals, rules.sensitives, size, rules.sensitives, group.size - size) is not none {
       return true
     }
   }
@@ -144,57 +144,60 @@ fn has_room_to_cut(group: [Size], rules: Rules) -> Bool {
   false
 }
 
-// Splits off as few rows as it can that keep the `near_limits`, so that the rest keep the
-// `far_limits`. Those take the place of the rules' own.
+// Splits off as few rows as it can that keep the `near_sensitives`, so that the rest keep the
+// `far_sensitives`. Those take the place of the rules' own.
 pub fn carve(
   group: [Size],
   axes: [Axis],
   rules: Rules,
-  near_limits: [Sensitive],
-  far_limits: [Sensitive],
+  near_sensitives: [Sensitive],
+  far_sensitives: [Sensitive],
 ) -> (List<Size>, List<Size>)? {
-  proved require can_divide(group, axes, rules) and can_cut_under(near_limits, far_limits, group)
+  proved require can_divide(group, axes, rules)
+    and can_cut_under(near_sensitives, far_sensitives, group)
   claim never panics
   claim if result is some((near, far)) {
     is_cut(
       near,
       far,
       group,
-      Rules { ..rules, limits: near_limits },
-      Rules { ..rules, limits: far_limits },
+      Rules { ..rules, sensitives: near_sensitives },
+      Rules { ..rules, sensitives: far_sensitives },
     )
   }
 
   order = Pool.of(group, axes).rows_from_most_remote()
-  near_rules = Rules { ..rules, limits: near_limits }
-  far_rules = Rules { ..rules, limits: far_limits }
+  near_rules = Rules { ..rules, sensitives: near_sensitives }
+  far_rules = Rules { ..rules, sensitives: far_sensitives }
   first_cut(order, rules.min_size, near_rules, far_rules)
 }
 
 // Under several limits, the nearest rows of all may be a dead end. So this takes the nearer half of
 // the rows with each combination of secrets.
 fn halve_evenly(order: [Size], rules: Rules) -> (List<Size>, List<Size>)? {
-  proved require not order.is_empty() and are_known(order, rules.limits)
+  proved require not order.is_empty() and are_known(order, rules.sensitives)
   claim never panics
   claim if result is some((near, far)) { is_cut(near, far, order, rules, rules) }
 
-  first_cut(interleaved(order, rules.limits), order.size / 2, rules, rules)
+  first_cut(interleaved(order, rules.sensitives), order.size / 2, rules, rules)
 }
 
 // Spreads the rows with each combination of secrets evenly through the order.
-fn interleaved(order: [Size], limits: [Sensitive]) -> List<Size> {
-  proved require are_known(order, limits)
+fn interleaved(order: [Size], sensitives: [Sensitive]) -> List<Size> {
+  proved require are_known(order, sensitives)
   claim never panics
   claim is_permutation(result, order)
 
   var counts = Map<List<Secret?>, F64>()
-  for row in order { counts.get_or_insert(secrets_of(row, limits), 0.0) += 1.0 }
+  for row in order {
+    counts.get_or_insert(secrets_of(row, sensitives), 0.0) += 1.0
+  }
 
   var seen = Map<List<Secret?>, F64>(), places = List<(F64, Size)>()
   for at, row in order {
     invariant places.map(((_, placed)) => placed) == order[..at]
 
-    secrets = secrets_of(row, limits)
+    secrets = secrets_of(row, sensitives)
     edit before = seen.get_or_insert(secrets, 0.0)
     places.push(((before + 0.5) / counts[secrets], row))
     before += 1.0
@@ -210,20 +213,21 @@ fn first_cut(
   near_rules: Rules,
   far_rules: Rules,
 ) -> (List<Size>, List<Size>)? {
-  proved require not order.is_empty() and can_cut_under(near_rules.limits, far_rules.limits, order)
+  proved require not order.is_empty()
+    and can_cut_under(near_rules.sensitives, far_rules.sensitives, order)
   claim never panics
   claim if result is some((near, far)) { is_cut(near, far, order, near_rules, far_rules) }
 
-  totals = near_rules.limits.map(limit => Totals.of(order, limit))
+  totals = near_rules.sensitives.map(sensitive => Totals.of(order, sensitive))
   var tries = 0
   for size in least..=order.size - far_rules.min_size {
-    quotas =
-      quotas_of(totals, near_rules.limits, size, far_rules.limits, order.size - size) else continue
+    quotas = quotas_of(totals, near_rules.sensitives, size, far_rules.sensitives, order.size - size)
+      else continue
 
     // A small part is there to take the first row out of the way.
     if size < order.size / 2 and not quotas.all(quota => quota.admits(order[0])) { continue }
     var (near, far) = cut(order, size, quotas)
-    balance(edit near, edit far, size, near_rules.limits)
+    balance(edit near, edit far, size, near_rules.sensitives)
     if near_rules.allow(near) and far_rules.allow(far) { return (near, far) }
     tries += 1
     if tries == most_tries { break }
@@ -234,24 +238,28 @@ fn first_cut(
 
 // Whether the two parts of a cut have as many limits as each other, and all of them know these
 // rows.
-pub spec fn can_cut_under(near_limits: [Sensitive], far_limits: [Sensitive], rows: [Size]) -> Bool {
-  near_limits.size == far_limits.size
-    and are_known(rows, near_limits)
-    and are_known(rows, far_limits)
+pub spec fn can_cut_under(
+  near_sensitives: [Sensitive],
+  far_sensitives: [Sensitive],
+  rows: [Size],
+) -> Bool {
+  near_sensitives.size == far_sensitives.size
+    and are_known(rows, near_sensitives)
+    and are_known(rows, far_sensitives)
 }
 
 // Chooses `size` rows in order, skipping only those that would leave no way for both parts to keep
 // a limit. With one limit, that finds a way whenever there is one. With several, it may find too
 // few.
 fn cut(order: [Size], size: Size, take quotas: List<Quota>) -> (List<Size>, List<Size>) {
-  proved require every quota in quotas { quota.limit.has_rows(order) }
+  proved require every quota in quotas { quota.sensitive.has_rows(order) }
   claim never panics
   claim are_parts(result.0, result.1, order)
 
   var near = List<Size>(), far = List<Size>()
   for at, row in order {
     invariant are_parts(near, far, order[..at])
-    invariant every quota in quotas { quota.limit.has_rows(order) }
+    invariant every quota in quotas { quota.sensitive.has_rows(order) }
 
     if near.size < size and quotas.all(quota => quota.admits(row)) {
       for edit quota in quotas { quota.admit(row) }
@@ -268,18 +276,18 @@ fn cut(order: [Size], size: Size, take quotas: List<Quota>) -> (List<Size>, List
 // commonest secrets can rule one out.
 data Totals { counts: Counts, in_order: List<Size> }
 
-fn Totals.of(group: [Size], limit: Sensitive) -> Totals {
-  proved require limit.has_rows(group)
+fn Totals.of(group: [Size], sensitive: Sensitive) -> Totals {
+  proved require sensitive.has_rows(group)
   claim never panics
 
-  counts = limit.counts(group)
+  counts = sensitive.counts(group)
   Totals { in_order: counts.values().sorted(), counts }
 }
 
 // What one limit asks of the part that's being chosen. It has to take the rows that the other part
 // has no room for, and `free` counts the seats that it has left for any others.
 type Quota {
-  limit: read Sensitive,
+  sensitive: read Sensitive,
   totals: read Counts,
   near_cap: Size,
   far_cap: Size,
@@ -290,31 +298,31 @@ type Quota {
 // Returns none if parts of these sizes clearly can't both keep their limits.
 fn quotas_of(
   totals: [Totals],
-  near_limits: [Sensitive],
+  near_sensitives: [Sensitive],
   near_size: Size,
-  far_limits: [Sensitive],
+  far_sensitives: [Sensitive],
   far_size: Size,
 ) -> List<Quota>? {
-  proved require totals.size == near_limits.size and far_limits.size == near_limits.size
+  proved require totals.size == near_sensitives.size and far_sensitives.size == near_sensitives.size
   claim never panics
   claim if result is some(quotas) {
-    quotas.size == near_limits.size
-      and every at, quota in quotas { identical(quota.limit, near_limits[at]) }
+    quotas.size == near_sensitives.size
+      and every at, quota in quotas { identical(quota.sensitive, near_sensitives[at]) }
   }
 
   var quotas = List<Quota>()
-  for at, limit in near_limits {
-    quotas.push(try Quota.of(limit, totals[at], near_size, far_limits[at].cap(far_size)))
+  for at, sensitive in near_sensitives {
+    quotas.push(try Quota.of(sensitive, totals[at], near_size, far_sensitives[at].cap(far_size)))
   }
 
   quotas
 }
 
-fn Quota.of(limit: Sensitive, totals: Totals, near_size: Size, far_cap: Size) -> Quota? {
+fn Quota.of(sensitive: Sensitive, totals: Totals, near_size: Size, far_cap: Size) -> Quota? {
   claim never panics
-  claim if result is some(quota) { identical(quota.limit, limit) }
+  claim if result is some(quota) { identical(quota.sensitive, sensitive) }
 
-  near_cap = limit.cap(near_size)
+  near_cap = sensitive.cap(near_size)
   var free = near_size
   for total in reverse totals.in_order {
     owed = total - far_cap
@@ -323,22 +331,29 @@ fn Quota.of(limit: Sensitive, totals: Totals, near_size: Size, far_cap: Size) ->
     free -= owed
   }
 
-  Quota { limit, totals: totals.counts, near_cap, far_cap, taken: Counts.new(0, near_size), free }
+  Quota {
+    sensitive,
+    totals: totals.counts,
+    near_cap,
+    far_cap,
+    taken: Counts.new(0, near_size),
+    free,
+  }
 }
 
 fn Quota.admits(self, row: Size) -> Bool {
-  proved require row < @limit.secrets.size
+  proved require row < @sensitive.secrets.size
 
-  secret = @limit.secrets[row] else return @free > 0
+  secret = @sensitive.secrets[row] else return @free > 0
   @taken.get(secret) < @near_cap and (@free > 0 or @is_owed(secret))
 }
 
 fn Quota.admit(edit self, row: Size) {
-  proved require row < @limit.secrets.size and @admits(row)
+  proved require row < @sensitive.secrets.size and @admits(row)
   claim never panics
-  claim identical(@limit, old @limit)
+  claim identical(@sensitive, old @sensitive)
 
-  secret = @limit.secrets[row]
+  secret = @sensitive.secrets[row]
   if not (secret is some(held) and @is_owed(held)) { @free -= 1 }
   if secret is some(held) { @taken.entry(held) += 1 }
 }

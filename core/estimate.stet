@@ -129,21 +129,21 @@ pub fn Side.move_order(self, other: Side) -> List<Size> {
   List.filled_by(@size, member => Size(member)).sorted_by(member => -gains[member])
 }
 
-// Returns up to `limit` of the first members in `order`, which lists them all, that would each gain
+// Returns up to `most` of the first members in `order`, which lists them all, that would each gain
 // by moving to `other`, one after another. Moving them together saves going over two large groups
 // again for each.
-pub fn Side.best_moves(self, other: Side, order: [Size], limit: Size) -> List<Size> {
-  proved require limit < order.size and @can_meet(other)
+pub fn Side.best_moves(self, other: Side, order: [Size], most: Size) -> List<Size> {
+  proved require most < order.size and @can_meet(other)
   proved require every member in order { @has_member(member) }
   claim never panics
   claim every member in result { @has_member(member) }
 
-  var steps = List.filled(limit, 0.0)
+  var steps = List.filled(most, 0.0)
   for column, ours in @profiles {
     ours.add_step_gains(edit steps, order, other.profiles[column])
   }
 
-  order[..steps.find_where(gain => not is_worth_trying(gain)) else limit]
+  order[..steps.find_where(gain => not is_worth_trying(gain)) else most]
 }
 
 // Shares this group's members among the `hosts`, which are indexes into `sides`. Each in turn joins

@@ -5,9 +5,9 @@ fn loss_of(a: [Size], b: [Size], axes: [Axis]) -> F64 {
   axes.sum(axis => axis.loss(a) + axis.loss(b))
 }
 
-fn Side.moves(self, other: Side, limit: Size) -> List<Size> {
+fn Side.moves(self, other: Side, most: Size) -> List<Size> {
   order = @move_order(other)
-  if order.is_empty() { [] } else { @best_moves(other, order, limit) }
+  if order.is_empty() { [] } else { @best_moves(other, order, most) }
 }
 
 test "the best offer is the one that trying every exchange finds, and none is above its ceiling" (
@@ -86,10 +86,10 @@ test "each of the best moves gains in its turn, and there's one if any move woul
   }
 }
 
-test "rows that belong in the other group move together, as far as the limit allows" {
+test "rows that belong in the other group move together, up to the most that may go" {
   axes = [numbers_axis([0, 0, 98, 99, 97, 100, 100], each(:range, :average))]
-  (limit, leaving) = each((1, List<Size>.filled(1, 3)), (3, [3, 2, 4]))
-  expect Side.of([0, 1, 2, 3, 4], axes).moves(Side.of([5, 6], axes), limit) == leaving
+  (most, leaving) = each((1, List<Size>.filled(1, 3)), (3, [3, 2, 4]))
+  expect Side.of([0, 1, 2, 3, 4], axes).moves(Side.of([5, 6], axes), most) == leaving
 }
 
 test "each member of a broken group joins the host where it adds least, if that gains in all" (

@@ -112,6 +112,6 @@ test "a cycle among many other names is refused without filling the memory" {
   for at in 0..20_000 { paths.push(["{at}"]) }
 
   // The paths hold about 150 KB of text.
-  limits = tasks.Limits { memory: 32 << 20 }
-  expect tasks.isolated(limits, f: () => Hierarchy.of(paths)) fails HierarchyProblem.cycle(_)
+  sensitives = tasks.Limits { memory: 32 << 20 }
+  expect tasks.isolated(sensitives, f: () => Hierarchy.of(paths)) fails HierarchyProblem.cycle(_)
 }

@@ -20,16 +20,16 @@ const most_equals = 256
 // contest between roundings of the limits forms new groups, and those are regrouped among neighbors
 // that are chosen afresh. So mending may change any group of the cohort.
 pub fn mend(groups: [List<Size>], axes: [Axis], rules: Rules) -> List<List<Size>> {
-  proved require rules.are_valid() and not rules.limits.is_empty()
+  proved require rules.are_valid() and not rules.sensitives.is_empty()
   proved require can_mend(groups, axes, rules)
   claim never panics except [group_loss]
   claim have_same_rows(result, groups) and every group in result { rules.are_kept_by(group) }
 
   // Groups of equal rows may keep the limits together, and then they needn't lose anything.
   crowds = join_equals(groups, rules)
-  if crowds.all(crowd => keeps_limits(crowd, rules.limits)) { return crowds }
+  if crowds.all(crowd => keeps_limits(crowd, rules.sensitives)) { return crowds }
 
-  proof same_rows_keep_limits(crowds, groups, rules.limits)
+  proof same_rows_keep_limits(crowds, groups, rules.sensitives)
   proof parts_can_mix(crowds, groups, axes)
   parts = best_of_roundings(crowds, axes, rules)
   proof parts_can_mix(parts, groups, axes)
@@ -52,8 +52,8 @@ fn join_equals(groups: [List<Size>], rules: Rules) -> List<List<Size>> {
   claim never panics
   claim have_same_rows(result, groups)
   claim every group in result { group.size >= rules.min_size }
-  claim if every group in groups { are_kept(rules.limits, group) } {
-    every group in result { are_kept(rules.limits, group) }
+  claim if every group in groups { are_kept(rules.sensitives, group) } {
+    every group in result { are_kept(rules.sensitives, group) }
   }
 
   var joined = List<List<Size>>(), places = Map<Values, Size>()
@@ -61,8 +61,8 @@ fn join_equals(groups: [List<Size>], rules: Rules) -> List<List<Size>> {
     invariant have_same_rows(joined, groups[..at])
 
     // Two groups that keep the limits also keep them together.
-    invariant if every given in groups { are_kept(rules.limits, given) } {
-      every done in joined { are_kept(rules.limits, done) }
+    invariant if every given in groups { are_kept(rules.sensitives, given) } {
+      every done in joined { are_kept(rules.sensitives, done) }
     }
 
     place = if rules.is_mixed(group) {
@@ -74,7 +74,7 @@ fn join_equals(groups: [List<Size>], rules: Rules) -> List<List<Size>> {
     if place == joined.size {
       joined.push(group)
     } else {
-      proof two_keep_together(rules.limits, joined[place], group)
+      proof two_keep_together(rules.sensitives, joined[place], group)
       joined[place].extend(group)
     }
   }
@@ -92,11 +92,11 @@ fn divide_all(groups: [List<Size>], axes: [Axis], rules: Rules) -> List<List<Siz
   parts
 }
 
-proof fn same_rows_keep_limits(now: [List<Size>], before: [List<Size>], limits: [Sensitive]) {
-  require have_same_rows(now, before), are_kept(limits, before.flat_map(group => group))
-  claim are_kept(limits, now.flat_map(group => group))
+proof fn same_rows_keep_limits(now: [List<Size>], before: [List<Size>], sensitives: [Sensitive]) {
+  require have_same_rows(now, before), are_kept(sensitives, before.flat_map(group => group))
+  claim are_kept(sensitives, now.flat_map(group => group))
 
   joining_keeps_seats(before)
   joining_keeps_seats(now)
-  order_keeps_limits(limits, before.flat_map(group => group), now.flat_map(group => group))
+  order_keeps_limits(sensitives, before.flat_map(group => group), now.flat_map(group => group))
 }

@@ -16,23 +16,25 @@ pub spec fn Permits.have_sizes(self, ours: Int, theirs: Int) -> Bool {
   every pair in @badges { pair.0.size == ours and pair.1.size == theirs }
 }
 
-pub fn Permits.of(ours: [Size], theirs: [Size], limits: [Sensitive]) -> Permits {
-  proved require are_known(ours, limits) and are_known(theirs, limits)
+pub fn Permits.of(ours: [Size], theirs: [Size], sensitives: [Sensitive]) -> Permits {
+  proved require are_known(ours, sensitives) and are_known(theirs, sensitives)
   claim never panics
   claim result.have_sizes(ours.size, theirs.size)
 
   Permits {
-    badges: limits.map(limit => (badges(ours, theirs, limit), badges(theirs, ours, limit))),
+    badges: sensitives.map(
+      sensitive => (badges(ours, theirs, sensitive), badges(theirs, ours, sensitive))
+    ),
   }
 }
 
-fn badges(members: [Size], others: [Size], limit: Sensitive) -> List<Badge> {
-  proved require limit.has_rows(members) and limit.has_rows(others)
+fn badges(members: [Size], others: [Size], sensitive: Sensitive) -> List<Badge> {
+  proved require sensitive.has_rows(members) and sensitive.has_rows(others)
 
-  (counts, cap) = (limit.counts(others), limit.cap(others.size))
+  (counts, cap) = (sensitive.counts(others), sensitive.cap(others.size))
   members.map(row => Badge {
-    secret: limit.secrets[row],
-    is_barred: limit.secrets[row] is some(secret) and counts.get(secret) >= cap,
+    secret: sensitive.secrets[row],
+    is_barred: sensitive.secrets[row] is some(secret) and counts.get(secret) >= cap,
   })
 }
 
@@ -92,15 +94,15 @@ pub fn permitted_moves(
   most: Size,
   from: [Size],
   to: [Size],
-  limits: [Sensitive],
+  sensitives: [Sensitive],
 ) -> List<Size> {
   proved require most < from.size and every member in order { member < from.size }
-  proved require are_known(from, limits) and are_known(to, limits)
+  proved require are_known(from, sensitives) and are_known(to, sensitives)
   claim never panics
   claim result.size <= most and every member in result { member < from.size }
 
-  whole = Census.of(from, limits)
-  var gone = Census.of([], limits), joined = Census.of(to, limits), leaving = List<Size>()
+  whole = Census.of(from, sensitives)
+  var gone = Census.of([], sensitives), joined = Census.of(to, sensitives), leaving = List<Size>()
   for member in order {
     invariant gone.rows.size == leaving.size and leaving.size <= most
 

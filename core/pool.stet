@@ -191,14 +191,14 @@ pub fn least_positions(distances: [F64], count: Size) -> List<Size> {
     and every at in 1..count { result[at - 1] < result[at] }
 
   var best = Heap.of(List.filled_by(count, at => (distances[at], Size(at))), is_further)
-  var limit = furthest(best)
+  var cutoff = furthest(best)
   for at in count..distances.size {
     invariant best.size == count and every entry in best.unordered() { entry.1 < at }
     invariant best.unordered().all_distinct(entry => entry.1)
 
-    if distances[at] < limit {
+    if distances[at] < cutoff {
       best.replace_first((distances[at], at), is_further)
-      limit = furthest(best)
+      cutoff = furthest(best)
     }
   }
 

@@ -163,7 +163,7 @@ fn Search.exchange_rows(edit self, a: Size, b: Size) -> Bool {
   claim @follows(old self, result)
 
   if @groups[a].is_empty() or @groups[b].is_empty() { return false }
-  if not @rules.limits.is_empty() { return @exchange_within_limits(a, b) }
+  if not @rules.sensitives.is_empty() { return @exchange_within_limits(a, b) }
   if not exchange_freely(edit @groups, edit @sides, a, b, @axes) { return false }
   (@is_fresh[a], @is_fresh[b]) = (true, true)
   true
@@ -203,7 +203,7 @@ fn Search.next_exchange(self, a: Size, b: Size, first: Size) -> (Size, Size)? {
   proof sides_can_meet(ours, theirs, @groups, a, b, @axes)
   if not ours.is_within_reach(theirs) { return none }
 
-  permits = Permits.of(@groups[a], @groups[b], @rules.limits)
+  permits = Permits.of(@groups[a], @groups[b], @rules.sensitives)
   ceilings = permits.ceilings(ours.prospects(theirs), theirs.prospects(ours))
   for member in first..ours.size {
     if not is_worth_trying(ceilings[member]) { continue }
@@ -226,8 +226,8 @@ fn Search.move_rows(edit self, from: Size, to: Size) -> Bool {
   if not @sides[from].is_within_reach(@sides[to]) { return false }
   var order = @sides[from].move_order(@sides[to]), most = spare
   if order.is_empty() { return false }
-  if not @rules.limits.is_empty() {
-    permitted = permitted_moves(order, spare, @groups[from], @groups[to], @rules.limits)
+  if not @rules.sensitives.is_empty() {
+    permitted = permitted_moves(order, spare, @groups[from], @groups[to], @rules.sensitives)
     moving = Set.of(permitted)
     order.sort_by(member => not moving.has(member))
     most = permitted.size

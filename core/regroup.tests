@@ -4,8 +4,8 @@ import ./gather { gather }
 import ./improve { improve }
 import ./neighbors { neighboring_pairs }
 import ./samples {
-  Person, Town, axes_of, has_division, first_rows, is_allowed, numbers_axis, plain_loss,
-  random_limit, values_of, without_limits,
+  Person, Town, axes_of, first_rows, has_division, is_allowed, numbers_axis, plain_loss,
+  random_sensitive, values_of, without_limits,
 }
 import ./sensitive { Sensitive }
 
@@ -19,7 +19,7 @@ fn check_pair(ours: List<Size>, theirs: List<Size>, axes: [Axis], rules: Rules) 
     }
 
     for pair in changes {
-      if pair.all(group => is_allowed(group, rules.limits, rules.min_size)) {
+      if pair.all(group => is_allowed(group, rules.sensitives, rules.min_size)) {
         expect plain_loss(pair, axes) > plain_loss([ours, theirs], axes) - 1e-7
       }
     }
@@ -99,10 +99,10 @@ test "with limits, none that keeps them is left between neighbors, and no group 
   var rng = random.new(each(0..8))
   (min_size, limit_count) = (each(1, 2, 3), each(1, 2))
   rows = first_rows(rng.between(20, 120))
-  var limits = List<Sensitive>()
-  while limits.size < limit_count {
-    limit = random_limit(edit rng, rows.size)
-    if is_allowed(rows, [limit], 1) { limits.push(limit) }
+  var sensitives = List<Sensitive>()
+  while sensitives.size < limit_count {
+    sensitive = random_sensitive(edit rng, rows.size)
+    if is_allowed(rows, [sensitive], 1) { sensitives.push(sensitive) }
   }
 
   axes = axes_of(rows.map(row => Person {
@@ -112,15 +112,15 @@ test "with limits, none that keeps them is left between neighbors, and no group 
   }))
 
   values = values_of(rows)
-  rules = Rules { min_size, limits, values }
+  rules = Rules { min_size, sensitives, values }
   groups = divide_fully(rows, axes, rules)
   var search = Search.of(groups, neighboring_pairs(groups, axes), axes, rules)
   _ = search.finish()
 
   for a, ours in search.groups {
     if ours.is_empty() { continue }
-    expect is_allowed(ours, limits, min_size)
-    if limit_count == 1 and ours.size < 12 { expect not has_division(ours, limits, min_size) }
+    expect is_allowed(ours, sensitives, min_size)
+    if limit_count == 1 and ours.size < 12 { expect not has_division(ours, sensitives, min_size) }
     for b in search.neighbors[a] {
       if not search.groups[b].is_empty() { check_pair(ours, search.groups[b], axes, rules) }
     }

@@ -23,30 +23,35 @@ pub table Fineness | multiple: Int? {
 // Rounds each limit down to the simplest share that these rows keep, or a nearer one that's simple
 // enough for this fineness.
 pub fn simplest_kept(rules: Rules, rows: [Size], fineness: Fineness) -> List<Sensitive> {
-  proved require are_kept(rules.limits, rows)
+  proved require are_kept(rules.sensitives, rows)
   claim never panics
-  claim are_within(result, rules.limits) and are_kept(result, rows)
+  claim are_within(result, rules.sensitives) and are_kept(result, rows)
 
   var rounded = List<Sensitive>()
-  for at, limit in rules.limits {
+  for at, sensitive in rules.sensitives {
     // No limit is rounded up, or down past the rows' own share.
-    invariant are_within(rounded, rules.limits[..at]) and are_kept(rounded, rows)
+    invariant are_within(rounded, rules.sensitives[..at]) and are_kept(rounded, rows)
 
-    rounded.push(simplest_share(limit, rows, rules.min_size / shares_in_minimum, fineness))
+    rounded.push(simplest_share(sensitive, rows, rules.min_size / shares_in_minimum, fineness))
   }
 
   rounded
 }
 
-fn simplest_share(limit: Sensitive, rows: [Size], enough: Size, fineness: Fineness) -> Sensitive {
-  proved require limit.is_kept_by(rows)
+fn simplest_share(
+  sensitive: Sensitive,
+  rows: [Size],
+  enough: Size,
+  fineness: Fineness,
+) -> Sensitive {
+  proved require sensitive.is_kept_by(rows)
   claim never panics
-  claim is_within(result, limit) and result.is_kept_by(rows)
+  claim is_within(result, sensitive) and result.is_kept_by(rows)
 
-  var best = copy limit, simplest: Percent? = none
-  for rounded in roundings(limit) {
+  var best = copy sensitive, simplest: Percent? = none
+  for rounded in roundings(sensitive) {
     // The limit itself will do until a rounding is found.
-    invariant is_within(best, limit) and best.is_kept_by(rows)
+    invariant is_within(best, sensitive) and best.is_kept_by(rows)
 
     if simplest is some(per) and fineness.multiple is some(multiple) {
       if rounded.per > multiple * max(per, enough) { break }
@@ -60,33 +65,37 @@ fn simplest_share(limit: Sensitive, rows: [Size], enough: Size, fineness: Finene
 
 // Rounds each limit down to the greatest share that these rows are over, or if there's none, to the
 // simplest.
-pub fn greatest_exceeded(limits: [Sensitive], rows: [Size]) -> List<Sensitive> {
-  proved require are_known(rows, limits)
+pub fn greatest_exceeded(sensitives: [Sensitive], rows: [Size]) -> List<Sensitive> {
+  proved require are_known(rows, sensitives)
   claim never panics
-  claim are_within(result, limits)
+  claim are_within(result, sensitives)
 
-  limits.map(limit => {
-    shares = roundings(limit)
-    shares.last_where(rounded => not keeps_limits(rows, [rounded])) else shares.first() else limit
+  sensitives.map(sensitive => {
+    shares = roundings(sensitive)
+    shares.last_where(rounded => not keeps_limits(rows, [rounded]))
+      else shares.first()
+      else sensitive
   })
 }
 
 // Returns each share within the limit that's nearer to it than any of fewer rows. For 21%, those
 // are 1 in 5, 5 in 24, 9 in 43 and so on, up to 21 in 100.
-fn roundings(limit: Sensitive) -> List<Sensitive> {
+fn roundings(sensitive: Sensitive) -> List<Sensitive> {
   claim never panics
-  claim every rounded in result { is_within(rounded, limit) }
+  claim every rounded in result { is_within(rounded, sensitive) }
 
   var shares = List<Sensitive>()
-  for per in 1..=limit.per {
-    most = limit.cap(per)
+  for per in 1..=sensitive.per {
+    most = sensitive.cap(per)
     is_nearer = if shares.last() is some(last) {
       most * last.per > last.most * per
     } else {
       most > 0
     }
 
-    if is_nearer { shares.push(Sensitive { most, per, secrets: limit.secrets }) }
+    if is_nearer {
+      shares.push(Sensitive { most, per, secrets: sensitive.secrets })
+    }
   }
 
   shares
@@ -96,23 +105,25 @@ pub fn are_same_shares(first: [Sensitive], second: [Sensitive]) -> Bool {
   proved require first.size == second.size
   claim never panics
 
-  for at, limit in first {
-    if limit.most * second[at].per != second[at].most * limit.per { return false }
+  for at, sensitive in first {
+    if sensitive.most * second[at].per != second[at].most * sensitive.per { return false }
   }
 
   true
 }
 
 // Whether two limits are on one column, and the first is at least as tight.
-spec fn is_within(rounded: Sensitive, limit: Sensitive) -> Bool {
-  rounded.secrets == limit.secrets and rounded.most * limit.per <= limit.most * rounded.per
+spec fn is_within(rounded: Sensitive, sensitive: Sensitive) -> Bool {
+  rounded.secrets == sensitive.secrets
+    and rounded.most * sensitive.per <= sensitive.most * rounded.per
 }
 
-pub spec fn are_within(rounded: [Sensitive], limits: [Sensitive]) -> Bool {
-  rounded.size == limits.size and every at, limit in limits { is_within(rounded[at], limit) }
+pub spec fn are_within(rounded: [Sensitive], sensitives: [Sensitive]) -> Bool {
+  rounded.size == sensitives.size
+    and every at, sensitive in sensitives { is_within(rounded[at], sensitive) }
 }
 
-pub proof fn rounded_limits_suffice(rounded: [Sensitive], limits: [Sensitive], rows: [Size]) {
-  require are_within(rounded, limits)
-  claim if are_kept(rounded, rows) { are_kept(limits, rows) }
+pub proof fn rounded_limits_suffice(rounded: [Sensitive], sensitives: [Sensitive], rows: [Size]) {
+  require are_within(rounded, sensitives)
+  claim if are_kept(rounded, rows) { are_kept(sensitives, rows) }
 }

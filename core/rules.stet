@@ -6,27 +6,27 @@ import ./groups { is_grouped }
 import ./sensitive { Sensitive, are_kept, are_known, keeps_limits }
 
 // `values` has an item for each row of the table.
-pub data Rules { min_size: Size, limits: [Sensitive], values: [Values] }
+pub data Rules { min_size: Size, sensitives: [Sensitive], values: [Values] }
 
 pub spec fn Rules.are_valid(self) -> Bool {
-  @min_size >= 1 and every limit in @limits { limit.secrets.size == @values.size }
+  @min_size >= 1 and every sensitive in @sensitives { sensitive.secrets.size == @values.size }
 }
 
 pub fn Rules.allow(self, group: [Size]) -> Bool {
-  proved require are_known(group, @limits)
+  proved require are_known(group, @sensitives)
   claim never panics
   claim result == @are_kept_by(group)
 
-  group.size >= @min_size and keeps_limits(group, @limits)
+  group.size >= @min_size and keeps_limits(group, @sensitives)
 }
 
 pub spec fn Rules.are_kept_by(self, group: [Size]) -> Bool {
-  group.size >= @min_size and are_kept(@limits, group)
+  group.size >= @min_size and are_kept(@sensitives, group)
 }
 
 // Whether a group keeps the rules, and is only large enough to make two if there are limits.
 pub spec fn Rules.fit(self, group: [Size]) -> Bool {
-  @are_kept_by(group) and (group.size < 2 * @min_size or not @limits.is_empty())
+  @are_kept_by(group) and (group.size < 2 * @min_size or not @sensitives.is_empty())
 }
 
 // Whether some of these rows differ in a chosen column, by however little.
@@ -48,5 +48,6 @@ pub spec fn are_of_one_cohort(groups: [List<Size>], axes: [Axis], rules: Rules) 
 
 // Whether the groups are large enough, and make up a cohort that keeps the limits as a whole.
 pub spec fn can_mend(groups: [List<Size>], axes: [Axis], rules: Rules) -> Bool {
-  are_of_one_cohort(groups, axes, rules) and are_kept(rules.limits, groups.flat_map(group => group))
+  are_of_one_cohort(groups, axes, rules)
+    and are_kept(rules.sensitives, groups.flat_map(group => group))
 }

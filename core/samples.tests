@@ -65,7 +65,7 @@ pub fn in_order(groups: [List<Size>]) -> List<List<Size>> {
 }
 
 // Each character is a row's secret, and a dot is a harmless cell.
-pub fn limit_of(cells: Str, percent: Percent) -> Sensitive {
+pub fn sensitive_of(cells: Str, percent: Percent) -> Sensitive {
   Sensitive {
     most: percent,
     secrets: Frozen.of(cells.bytes.map(cell => if cell == '.' { none } else { some(Size(cell)) })),
@@ -73,7 +73,7 @@ pub fn limit_of(cells: Str, percent: Percent) -> Sensitive {
 }
 
 // Draws a limit whose column has a few secrets, the first of them the commonest.
-pub fn random_limit(edit rng: random.Rng, row_count: Size) -> Sensitive {
+pub fn random_sensitive(edit rng: random.Rng, row_count: Size) -> Sensitive {
   percents: List<Percent> = [10, 20, 25, 33, 34, 40, 50, 50, 60, 67, 75, 99]
   (harmless, kinds) = (rng.float(), 1 + rng.below(5))
   Sensitive {
@@ -85,23 +85,24 @@ pub fn random_limit(edit rng: random.Rng, row_count: Size) -> Sensitive {
 }
 
 // Whether a row's secret is in too many of `rows`. This uses none of the package's own code.
-pub fn is_over(row: Size, rows: [Size], limits: [Sensitive]) -> Bool {
-  limits.any(limit => {
-    limit.secrets[row] is some(secret)
-      and limit.per * rows.count(other => limit.secrets[other] == secret) > limit.most * rows.size
+pub fn is_over(row: Size, rows: [Size], sensitives: [Sensitive]) -> Bool {
+  sensitives.any(sensitive => {
+    sensitive.secrets[row] is some(secret)
+      and sensitive.per * rows.count(other => sensitive.secrets[other] == secret)
+        > sensitive.most * rows.size
   })
 }
 
-pub fn is_allowed(group: [Size], limits: [Sensitive], min_size: Int) -> Bool {
-  group.size >= min_size and not group.any(row => is_over(row, group, limits))
+pub fn is_allowed(group: [Size], sensitives: [Sensitive], min_size: Int) -> Bool {
+  group.size >= min_size and not group.any(row => is_over(row, group, sensitives))
 }
 
 // Tries every way to put a small group's rows in two parts.
-pub fn has_division(group: [Size], limits: [Sensitive], min_size: Int) -> Bool {
+pub fn has_division(group: [Size], sensitives: [Sensitive], min_size: Int) -> Bool {
   for way in 0..(1 << group.size) / 2 {
     var parts: List<List<Size>> = [[], []]
     for at, row in group { parts[(way >> at) & 1].push(row) }
-    if parts.all(part => is_allowed(part, limits, min_size)) { return true }
+    if parts.all(part => is_allowed(part, sensitives, min_size)) { return true }
   }
 
   false
@@ -113,4 +114,4 @@ pub fn values_of(numbers: [Int]) -> List<Values> {
 
 // These are for transfers and regrouping, which read the rows' values only under a limit. They have
 // no values, so they won't do for `regather` or for division.
-pub fn without_limits(min_size: Size) -> Rules { Rules { min_size, limits: [], values: [] } }
+pub fn without_limits(min_size: Size) -> Rules { Rules { min_size, sensitives: [], values: [] } }

@@ -1,4 +1,6 @@
 // A limit, once its column has been read, and what it takes for some rows to keep it.
+//
+// In names, a `limit` is always the caller's `Limit`, and a `sensitive` is what's read from one.
 
 import ./by_secret { BySecret }
 
@@ -39,12 +41,12 @@ pub fn Sensitive.counts(self, rows: [Size]) -> Counts {
   counts
 }
 
-pub fn keeps_limits(rows: [Size], limits: [Sensitive]) -> Bool {
-  proved require are_known(rows, limits)
+pub fn keeps_limits(rows: [Size], sensitives: [Sensitive]) -> Bool {
+  proved require are_known(rows, sensitives)
   claim never panics
-  claim result == are_kept(limits, rows)
+  claim result == are_kept(sensitives, rows)
 
-  limits.all(limit => limit.first_past_cap(rows) is none)
+  sensitives.all(sensitive => sensitive.first_past_cap(rows) is none)
 }
 
 // Counts through the rows, and stops at the first secret that goes past its cap.
@@ -71,18 +73,18 @@ pub fn Sensitive.first_past_cap(self, rows: [Size]) -> Secret? {
   none
 }
 
-pub fn secrets_of(row: Size, limits: [Sensitive]) -> List<Secret?> {
-  proved require are_known([row], limits)
+pub fn secrets_of(row: Size, sensitives: [Sensitive]) -> List<Secret?> {
+  proved require are_known([row], sensitives)
 
-  limits.map(limit => limit.secrets[row])
+  sensitives.map(sensitive => sensitive.secrets[row])
 }
 
 pub spec fn Sensitive.has_rows(self, rows: [Size]) -> Bool {
   every row in rows { row < @secrets.size }
 }
 
-pub spec fn are_known(rows: [Size], limits: [Sensitive]) -> Bool {
-  every limit in limits { limit.has_rows(rows) }
+pub spec fn are_known(rows: [Size], sensitives: [Sensitive]) -> Bool {
+  every sensitive in sensitives { sensitive.has_rows(rows) }
 }
 
 pub spec fn Sensitive.marks(self, row: Size, secret: Secret) -> Bool {
@@ -103,24 +105,27 @@ pub spec fn Sensitive.is_kept_by(self, rows: [Size]) -> Bool {
   @has_rows(rows) and every secret: Secret { @per * @count(secret, rows) <= @most * rows.size }
 }
 
-pub spec fn are_kept(limits: [Sensitive], rows: [Size]) -> Bool {
-  every limit in limits { limit.is_kept_by(rows) }
+pub spec fn are_kept(sensitives: [Sensitive], rows: [Size]) -> Bool {
+  every sensitive in sensitives { sensitive.is_kept_by(rows) }
 }
 
-pub proof fn two_keep_together(limits: [Sensitive], ours: [Size], theirs: [Size]) {
-  claim if are_kept(limits, ours) and are_kept(limits, theirs) { are_kept(limits, ours + theirs) }
+pub proof fn two_keep_together(sensitives: [Sensitive], ours: [Size], theirs: [Size]) {
+  claim if are_kept(sensitives, ours) and are_kept(sensitives, theirs) {
+    are_kept(sensitives, ours + theirs)
+  }
 }
 
-pub proof fn all_keep_together(limits: [Sensitive], groups: [List<Size>]) {
-  require every group in groups { are_kept(limits, group) }
-  claim are_kept(limits, groups.flat_map(group => group))
+pub proof fn all_keep_together(sensitives: [Sensitive], groups: [List<Size>]) {
+  require every group in groups { are_kept(sensitives, group) }
+  claim are_kept(sensitives, groups.flat_map(group => group))
 
-  if groups.last() is some(last) { all_keep_together(limits, groups[..groups.size - 1]) }
+  if groups.last() is some(last) { all_keep_together(sensitives, groups[..groups.size - 1]) }
 }
 
-pub proof fn order_keeps_limits(limits: [Sensitive], before: [Size], now: [Size]) {
-  require are_kept(limits, before), every row: Size { now.count_of(row) == before.count_of(row) }
-  claim are_kept(limits, now)
+pub proof fn order_keeps_limits(sensitives: [Sensitive], before: [Size], now: [Size]) {
+  require are_kept(sensitives, before),
+    every row: Size { now.count_of(row) == before.count_of(row) }
+  claim are_kept(sensitives, now)
 
   prove is_permutation(now, before)
 }

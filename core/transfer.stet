@@ -208,7 +208,7 @@ fn split_large(
     }
 
     if groups[at].size < 2 * rules.min_size { continue }
-    var parts = if rules.limits.is_empty() {
+    var parts = if rules.sensitives.is_empty() {
       gather(groups[at], axes, rules.min_size)
     } else {
       divide_fully(groups[at], axes, rules)
@@ -228,7 +228,7 @@ proof fn parts_are_known(parts: [List<Size>], groups: [List<Size>], rules: Rules
     if times_grouped(row, parts) > 0 { times_grouped(row, groups) > 0 }
   }
 
-  claim every part in parts { are_known(part, rules.limits) }
+  claim every part in parts { are_known(part, rules.sensitives) }
 
   prove every part in parts {
     every row in part { times_grouped(row, parts) > 0 and is_grouped(row, groups) }

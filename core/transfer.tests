@@ -1,4 +1,4 @@
-import ./samples { in_order, limit_of, numbers_axis, values_of, without_limits }
+import ./samples { in_order, numbers_axis, sensitive_of, values_of, without_limits }
 
 test "a move that reduces the loss is kept, and undoing it is refused" {
   axes = [numbers_axis([1, 2, 50, 51, 52], each(:range, :average))]
@@ -45,10 +45,10 @@ test "a group is broken up only if that reduces the loss, and is then left empty
 test "a move or an exchange that would break a limit is refused, whatever it would gain" {
   numbers = [1, 2, 50, 51, 52]
   (axes, values) = ([numbers_axis(numbers, :range)], values_of(numbers))
-  limits = [limit_of(each("f.f.f", "ff..."), 67)]
-  rules = Rules { min_size: 2, limits, values }
+  sensitives = [sensitive_of(each("f.f.f", "ff..."), 67)]
+  rules = Rules { min_size: 2, sensitives, values }
   var groups: List<List<Size>> = [[0, 2, 1], [3, 4]]
-  is_kept = limits[0].secrets[1] is none
+  is_kept = sensitives[0].secrets[1] is none
   expect (try_transfer(edit groups, :moves(0, [0, 1, 0]), axes, rules) is not none) == is_kept
 
   groups = [[0, 2], [1, 3, 4]]
@@ -60,7 +60,7 @@ test "a move or an exchange that would break a limit is refused, whatever it wou
 test "a large group is divided once an exchange lets it be" {
   numbers = [0, 1, 2, 3, 4, 50, 51, 52, 53]
   (axes, values) = ([numbers_axis(numbers, :range)], values_of(numbers))
-  rules = Rules { min_size: 3, limits: [limit_of("ff...f...", 50)], values }
+  rules = Rules { min_size: 3, sensitives: [sensitive_of("ff...f...", 50)], values }
   var groups: List<List<Size>> = [[0, 1, 2, 3, 5, 7], [4, 6, 8]]
   (a, b) = (Seat { group: 0, member: 4 }, Seat { group: 1, member: 0 })
   expect try_transfer(edit groups, :exchange(a, b), axes, rules)

@@ -142,21 +142,21 @@ proof fn families_can_mix(groups: [List<Size>], columns: [Column], axes: [Axis])
 proof fn survivors_keep_within(
   cohorts: [List<Size>],
   viable: [List<Size>],
-  limits: [Sensitive],
+  sensitives: [Sensitive],
   min_size: Int,
 ) {
   require every left in cohorts {
-    any cohort in viable { left == survivors(cohort, limits) }
+    any cohort in viable { left == survivors(cohort, sensitives) }
   }
 
   require every cohort in viable {
     cohort.size >= min_size
-      and (survivors(cohort, limits).size < min_size
-        or any left in cohorts { left == survivors(cohort, limits) })
+      and (survivors(cohort, sensitives).size < min_size
+        or any left in cohorts { left == survivors(cohort, sensitives) })
   }
 
   claim keep_within(cohorts, viable)
-  claim if limits.is_empty() {
+  claim if sensitives.is_empty() {
     every row: Size {
       if is_grouped(row, viable) { is_grouped(row, cohorts) }
     }
@@ -169,16 +169,16 @@ proof fn a_division_can_be_mended(
   axes: [Axis],
   rules: Rules,
 ) {
-  require rules.are_valid(), not rules.limits.is_empty()
-  require can_mix(cohort, axes), are_kept(rules.limits, cohort)
+  require rules.are_valid(), not rules.sensitives.is_empty()
+  require can_mix(cohort, axes), are_kept(rules.sensitives, cohort)
   require every group in groups { group.size >= rules.min_size }
   require every row: Size { times_grouped(row, groups) == cohort.count_of(row) }
   claim can_mend(groups, axes, rules)
 
-  prove rules.limits[0].has_rows(cohort)
+  prove rules.sensitives[0].has_rows(cohort)
 
   joining_keeps_seats(groups)
-  order_keeps_limits(rules.limits, cohort, groups.flat_map(group => group))
+  order_keeps_limits(rules.sensitives, cohort, groups.flat_map(group => group))
 }
 
 // A crowd is made of whole groups, so it keeps the limits if they do.
@@ -186,18 +186,18 @@ proof fn groups_make_crowds(
   released: Release,
   groups: [List<Size>],
   columns: [Column?],
-  limits: [Sensitive],
+  sensitives: [Sensitive],
   row_count: Int,
 ) {
   require released.keeps_together(groups, columns),
     are_disjoint(groups),
     is_rising(released.sources)
-  require every group in groups { are_kept(limits, group) }
+  require every group in groups { are_kept(sensitives, group) }
   require every row: Size { released.sources.has(row) == is_grouped(row, groups) }
-  claim every row in released.rows { are_kept(limits, released.crowd_of(row, columns)) } by {
+  claim every row in released.rows { are_kept(sensitives, released.crowd_of(row, columns)) } by {
     spec crowd = released.crowd_of(row, columns)
     a_crowd_has_its_rows_once(released, released.rows.size, row, columns)
-    whole_groups_keep_limits(crowd, groups, limits)
+    whole_groups_keep_limits(crowd, groups, sensitives)
   }
 }
 
@@ -220,8 +220,8 @@ proof fn a_crowd_has_its_rows_once(released: Release, end: Int, row: [Text], col
   }
 }
 
-proof fn whole_groups_keep_limits(crowd: [Size], groups: [List<Size>], limits: [Sensitive]) {
-  require are_disjoint(groups), every group in groups { are_kept(limits, group) }
+proof fn whole_groups_keep_limits(crowd: [Size], groups: [List<Size>], sensitives: [Sensitive]) {
+  require are_disjoint(groups), every group in groups { are_kept(sensitives, group) }
   require every row: Size { crowd.count_of(row) <= 1 }
   require every row in crowd { is_grouped(row, groups) }
   require every group in groups {
@@ -230,14 +230,14 @@ proof fn whole_groups_keep_limits(crowd: [Size], groups: [List<Size>], limits: [
     }
   }
 
-  claim are_kept(limits, crowd)
+  claim are_kept(sensitives, crowd)
 
   spec parts = groups.filter(group => group.all(row => crowd.has(row)))
   prove every row: Size { times_grouped(row, parts) <= times_grouped(row, groups) }
   prove every row: Size { is_grouped(row, parts) == crowd.has(row) }
   joining_keeps_seats(parts)
-  all_keep_together(limits, parts)
-  order_keeps_limits(limits, parts.flat_map(group => group), crowd)
+  all_keep_together(sensitives, parts)
+  order_keeps_limits(sensitives, parts.flat_map(group => group), crowd)
 }
 
 proof fn crowds_keep_the_callers_limits(
