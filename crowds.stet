@@ -20,14 +20,14 @@ import ./core/groups { have_same_rows, is_grouped, is_well_sized, keep_within, t
 import ./core/hierarchy
 import ./core/improve { improve }
 import ./core/limit { are_valid_limits, read_limits, seen }
-import ./core/loss { combined_loss, group_loss, loses_no_more }
+import ./core/loss { group_loss, loses_no_more }
 import ./core/mend { mend }
 import ./core/neighbors { add_distinct_neighbors, neighboring_pairs }
 import ./core/problem
 import ./core/regather { regather }
 import ./core/regroup { regroup }
 import ./core/release { is_rising, release }
-import ./core/rules { Rules, are_of_one_cohort }
+import ./core/rules { Rules }
 import ./core/sensitive { Sensitive, are_kept, keeps_limits }
 import ./core/withhold { cohorts_within_limits }
 
@@ -392,33 +392,7 @@ fn divide(cohort: [Size], values: [Values], axes: [Axis], min_size: Int) -> List
   add_distinct_neighbors(edit pairs, groups, values, axes)
   rules = Rules { min_size, sensitives: [], values }
   regroup(edit groups, pairs, axes, rules)
-  spare_crowds(groups, axes, rules) else groups
-}
-
-// Searches again from groups that are formed around the crowds, and returns none if that would lose
-// more.
-fn spare_crowds(groups: [List<Size>], axes: [Axis], rules: Rules) -> List<List<Size>>? {
-  proved require rules.min_size >= 1 and rules.sensitives.is_empty()
-  proved require are_of_one_cohort(groups, axes, rules)
-  claim never panics except [group_loss]
-  claim if result is some(spared) {
-    have_same_rows(spared, groups)
-      and loses_no_more(spared, groups, axes)
-      and every group in spared { is_well_sized(group, rules.min_size) }
-  }
-
-  var spared = try regather(groups, axes, rules)
-  var pairs = neighboring_pairs(spared, axes)
-  add_distinct_neighbors(edit pairs, spared, rules.values, axes)
-  regroup(edit spared, pairs, axes, rules)
-  if combined_loss(spared, axes) > combined_loss(groups, axes) { return none }
-
-  // Those losses are rounded, and the distortions that are reported aren't.
-  if axes.sum(axis => axis.distortion(spared)) > axes.sum(axis => axis.distortion(groups)) {
-    return none
-  }
-
-  spared
+  regather(groups, axes, rules) else groups
 }
 
 // `axes` has an item for each column that was chosen.

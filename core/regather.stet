@@ -4,14 +4,45 @@
 import ./alike { rows_by_values }
 import ./axis { Axis, can_mix_groups, cells_lost, parts_can_mix }
 import ./groups { have_same_rows, is_grouped, is_well_sized, joining_keeps_seats, times_grouped }
+import ./loss { combined_loss, group_loss, loses_no_more }
+import ./neighbors { add_distinct_neighbors, neighboring_pairs }
 import ./pool { Pool, least_positions, ranked }
+import ./regroup { regroup }
 import ./rules { Rules, are_of_one_cohort }
 
 // How many of the nearest groups are tried as a home for rows that stand out.
 const host_count = 16
 
-// Returns none if no row that's in a crowd has been blurred. Groups with no such row are kept.
+// Forms groups around the crowds, and regroups those among neighbors that are chosen afresh.
+// Returns none if no crowd was blurred, or if that would lose more.
 pub fn regather(groups: [List<Size>], axes: [Axis], rules: Rules) -> List<List<Size>>? {
+  proved require rules.min_size >= 1 and rules.sensitives.is_empty()
+  proved require are_of_one_cohort(groups, axes, rules)
+  claim never panics except [group_loss]
+  claim if result is some(spared) {
+    have_same_rows(spared, groups)
+      and loses_no_more(spared, groups, axes)
+      and every group in spared { is_well_sized(group, rules.min_size) }
+  }
+
+  var spared = try gather_around_crowds(groups, axes, rules)
+  var pairs = neighboring_pairs(spared, axes)
+  add_distinct_neighbors(edit pairs, spared, rules.values, axes)
+  regroup(edit spared, pairs, axes, rules)
+  if combined_loss(spared, axes) > combined_loss(groups, axes) { return none }
+
+  // Those losses are rounded, and the distortions that are reported aren't.
+  if axes.sum(axis => axis.distortion(spared)) > axes.sum(axis => axis.distortion(groups)) {
+    return none
+  }
+
+  spared
+}
+
+// Puts the crowds back together, and has the rows that stand out borrow the nearest that can be
+// spared, or join a group. Groups with no row of a crowd are kept. Returns none if no row that's in
+// a crowd has been blurred.
+fn gather_around_crowds(groups: [List<Size>], axes: [Axis], rules: Rules) -> List<List<Size>>? {
   proved require rules.min_size >= 1 and are_of_one_cohort(groups, axes, rules)
   claim never panics
   claim if result is some(formed) {

@@ -6,7 +6,7 @@ import ./samples { first_rows, numbers_axis, values_of }
 fn regathered(numbers: [Int], min_size: Size) -> List<List<Int>>? {
   axes = [numbers_axis(numbers, :range)]
   rules = Rules { min_size, sensitives: [], values: values_of(numbers) }
-  groups = try regather(gather(first_rows(numbers.size), axes, min_size), axes, rules)
+  groups = try gather_around_crowds(gather(first_rows(numbers.size), axes, min_size), axes, rules)
   groups.map(group => group.map(row => numbers[row]).sorted()).sorted()
 }
 
