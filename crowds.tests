@@ -1,4 +1,8 @@
 import random
+import ./core/axis { Axis }
+import ./core/gather { gather }
+import ./core/improve { improve }
+import ./core/neighbors { neighboring_pairs }
 import ./tests/helpers { rows_of }
 
 const header: List<Text> = ["age", "town", "income", "illness"]

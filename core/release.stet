@@ -17,7 +17,7 @@ pub data Release {
 // Replaces each row's cells in the chosen columns with its group's, and withholds the rows that
 // aren't in a group. `columns` has none for a column that wasn't chosen.
 pub fn release(rows: [List<Text>], columns: [Column?], groups: [List<Size>]) -> Release {
-  require every row in rows { row.size == columns.size }
+  proved require every row in rows { row.size == columns.size }
 
   // A row that was counted twice would leave its group too small.
   proved require are_disjoint(groups)

@@ -2,14 +2,13 @@
 
 part of crowds
 
-import ../core/cohorts { Kinship, are_families, are_kinships, have_one_kinship }
-import ../core/column { a_family_can_blend, a_shared_cell_covers }
+import ../core/cohorts { Kinship, are_families, are_kinships, have_one_kinship, parts_are_families }
+import ../core/column { Column, a_family_can_blend, a_shared_cell_covers }
 import ../core/field { holds_table }
-import ../core/groups { are_disjoint, joining_keeps_seats }
+import ../core/groups { keep_within }
 import ../core/limit { hold_limits }
 import ../core/release { Release, agree, keeps_other_cells, shows_group }
-import ../core/rules { can_mend }
-import ../core/sensitive { Secret, all_keep_together, order_keeps_limits }
+import ../core/sensitive { Secret, Sensitive, are_kept }
 import ../core/withhold { survivors }
 
 proof fn kin_are_counted(
@@ -109,16 +108,6 @@ proof fn released_rows_cover(
   }
 }
 
-proof fn kin_are_families(cohorts: [List<Size>], kin: [Kinship], columns: [Column]) {
-  require are_kinships(kin, columns), every cohort in cohorts { have_one_kinship(cohort, kin) }
-  claim are_families(cohorts, columns)
-}
-
-proof fn parts_are_families(groups: [List<Size>], cohorts: [List<Size>], columns: [Column]) {
-  require are_families(cohorts, columns), keep_within(groups, cohorts)
-  claim are_families(groups, columns)
-}
-
 proof fn agreeing_rows_look_alike(
   rows: [List<Text>],
   columns: [Column?],
@@ -133,18 +122,16 @@ proof fn agreeing_rows_look_alike(
   }
 }
 
-proof fn families_can_mix(groups: [List<Size>], columns: [Column], axes: [Axis]) {
-  require are_families(groups, columns), axes.size == columns.size
-  require every at, column in columns { axes[at].measures(column) }
-  claim every group in groups { can_mix(group, axes) }
-}
-
-proof fn survivors_keep_within(
+// A cohort's rows can all be blended with each other, so those that survive the limits can be.
+proof fn survivors_are_families(
   cohorts: [List<Size>],
   viable: [List<Size>],
+  kin: [Kinship],
+  chosen: [Column],
   sensitives: [Sensitive],
   min_size: Int,
 ) {
+  require are_kinships(kin, chosen), every cohort in viable { have_one_kinship(cohort, kin) }
   require every left in cohorts {
     any cohort in viable { left == survivors(cohort, sensitives) }
   }
@@ -155,89 +142,16 @@ proof fn survivors_keep_within(
         or any left in cohorts { left == survivors(cohort, sensitives) })
   }
 
-  claim keep_within(cohorts, viable)
+  claim keep_within(cohorts, viable) and are_families(cohorts, chosen)
   claim if sensitives.is_empty() {
     every row: Size {
       if is_grouped(row, viable) { is_grouped(row, cohorts) }
     }
   }
-}
 
-proof fn a_division_can_be_mended(
-  groups: [List<Size>],
-  cohort: [Size],
-  axes: [Axis],
-  rules: Rules,
-) {
-  require rules.are_valid(), not rules.sensitives.is_empty()
-  require can_mix(cohort, axes), are_kept(rules.sensitives, cohort)
-  require every group in groups { group.size >= rules.min_size }
-  require every row: Size { times_grouped(row, groups) == cohort.count_of(row) }
-  claim can_mend(groups, axes, rules)
+  prove are_families(viable, chosen) and keep_within(cohorts, viable)
 
-  prove rules.sensitives[0].has_rows(cohort)
-
-  joining_keeps_seats(groups)
-  order_keeps_limits(rules.sensitives, cohort, groups.flat_map(group => group))
-}
-
-// A crowd is made of whole groups, so it keeps the limits if they do.
-proof fn groups_make_crowds(
-  released: Release,
-  groups: [List<Size>],
-  columns: [Column?],
-  sensitives: [Sensitive],
-  row_count: Int,
-) {
-  require released.keeps_together(groups, columns),
-    are_disjoint(groups),
-    is_rising(released.sources)
-  require every group in groups { are_kept(sensitives, group) }
-  require every row: Size { released.sources.has(row) == is_grouped(row, groups) }
-  claim every row in released.rows { are_kept(sensitives, released.crowd_of(row, columns)) } by {
-    spec crowd = released.crowd_of(row, columns)
-    a_crowd_has_its_rows_once(released, released.rows.size, row, columns)
-    whole_groups_keep_limits(crowd, groups, sensitives)
-  }
-}
-
-proof fn a_crowd_has_its_rows_once(released: Release, end: Int, row: [Text], columns: [Column?]) {
-  decreases end
-
-  require released.sources.size == released.rows.size, 0 <= end <= released.rows.size
-  require is_rising(released.sources)
-
-  spec crowd = released.crowd_before(end, row, columns)
-  claim every source: Size { crowd.count_of(source) <= 1 }
-  claim every source in crowd { released.sources[..end].has(source) }
-  claim every at in 0..end {
-    crowd.has(released.sources[at]) == agree(row, released.rows[at], columns)
-  }
-
-  if end > 0 {
-    a_crowd_has_its_rows_once(released, end - 1, row, columns)
-    prove every at in 0..end - 1 { released.sources[at] < released.sources[end - 1] }
-  }
-}
-
-proof fn whole_groups_keep_limits(crowd: [Size], groups: [List<Size>], sensitives: [Sensitive]) {
-  require are_disjoint(groups), every group in groups { are_kept(sensitives, group) }
-  require every row: Size { crowd.count_of(row) <= 1 }
-  require every row in crowd { is_grouped(row, groups) }
-  require every group in groups {
-    every a in group {
-      every b in group { crowd.has(a) == crowd.has(b) }
-    }
-  }
-
-  claim are_kept(sensitives, crowd)
-
-  spec parts = groups.filter(group => group.all(row => crowd.has(row)))
-  prove every row: Size { times_grouped(row, parts) <= times_grouped(row, groups) }
-  prove every row: Size { is_grouped(row, parts) == crowd.has(row) }
-  joining_keeps_seats(parts)
-  all_keep_together(sensitives, parts)
-  order_keeps_limits(sensitives, parts.flat_map(group => group), crowd)
+  parts_are_families(cohorts, viable, chosen)
 }
 
 proof fn crowds_keep_the_callers_limits(
