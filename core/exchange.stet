@@ -1,8 +1,9 @@
 // Exchanges a row of one group for a row of another, if that reduces the loss.
 //
-// `exchange_freely` does that where limits don't count, and `Search.exchange_within_limits` where
-// they do. Both skip the members whose ceilings are too low, take the `Offer` that's estimated to
-// gain most, and measure the `exchanged` groups before they keep them. They differ for two reasons:
+// `exchange_freely` does that where limits don't count, and `Regrouping.exchange_within_limits`
+// where they do. Both skip the members whose ceilings are too low, take the `Offer` that's
+// estimated to gain most, and measure the `exchanged` groups before keeping them. They differ for
+// two reasons:
 // - Under limits, only some partners are allowed, and an exchange may let a large group be divided.
 //   So it's made by `try_transfer`, which checks the limits and may add groups. A free exchange
 //   changes no group's size, which `improve` relies on.

@@ -5,8 +5,8 @@ import ./axis { Axis, can_mix }
 import ./groups { times_grouped }
 import ./pool { Pool }
 
-// Repeatedly groups the most remote row with its closest companions. The last group takes all that
-// are left, since they can't make two.
+// Repeatedly groups the most remote row, which is the furthest from the center of those that are
+// left, with its closest companions. The last group takes all the rest, since they can't make two.
 pub fn gather(rows: [Size], axes: [Axis], min_size: Int) -> List<List<Size>> {
   require 1 <= min_size <= rows.size
   proved require can_mix(rows, axes)

@@ -1,5 +1,9 @@
-// Lets groups vary in size. Rows are moved and exchanged between neighbors, and groups are broken
-// up, until nothing helps.
+// Lets groups vary in size. It makes three kinds of change between neighbors, until none helps:
+// - An exchange gives one row for another.
+// - A move takes rows from a group that has more than the minimum.
+// - A break-up gives each of a group's rows in turn to the neighbor where it adds the least loss.
+//
+// A group that grows large enough is split, and its parts have its neighbors.
 
 import ./axis { Axis, can_mix }
 import ./estimate { Side }
@@ -13,7 +17,7 @@ import ./transfer { Change, are_homes, can_transfer, try_transfer }
 
 // The lists have an item for each group. One that's been broken up is empty, so that the others
 // keep their indexes.
-type Search {
+type Regrouping {
   axes: [Axis],
   rules: Rules,
   groups: List<List<Size>>,
@@ -42,12 +46,17 @@ pub fn regroup(
   claim every group in groups { rules.fit(group) }
   claim groups == old groups or loses_less(groups, old groups, axes)
 
-  var search = Search.of(groups, pairs, axes, rules)
-  _ = search.finish()
-  groups = search.groups.filter(group => not group.is_empty())
+  var regrouping = Regrouping.of(groups, pairs, axes, rules)
+  _ = regrouping.finish()
+  groups = regrouping.groups.filter(group => not group.is_empty())
 }
 
-fn Search.of(groups: [List<Size>], pairs: Set<(Size, Size)>, axes: [Axis], rules: Rules) -> Search {
+fn Regrouping.of(
+  groups: [List<Size>],
+  pairs: Set<(Size, Size)>,
+  axes: [Axis],
+  rules: Rules,
+) -> Regrouping {
   proved require can_transfer(groups, axes, rules)
   proved require are_pairs(pairs, groups.size) and every group in groups { not group.is_empty() }
   claim never panics
@@ -59,7 +68,7 @@ fn Search.of(groups: [List<Size>], pairs: Set<(Size, Size)>, axes: [Axis], rules
     neighbors[b].push(a)
   }
 
-  Search {
+  Regrouping {
     axes,
     rules,
     groups,
@@ -71,7 +80,7 @@ fn Search.of(groups: [List<Size>], pairs: Set<(Size, Size)>, axes: [Axis], rules
 }
 
 // Goes on until nothing helps, and returns whether anything did.
-fn Search.finish(edit self) -> Bool {
+fn Regrouping.finish(edit self) -> Bool {
   claim never panics except [group_loss]
   claim @follows(old self, result)
 
@@ -87,7 +96,7 @@ fn Search.finish(edit self) -> Bool {
 }
 
 // Moves and exchanges rows until neither helps, and returns whether any did.
-fn Search.settle_pairs(edit self) -> Bool {
+fn Regrouping.settle_pairs(edit self) -> Bool {
   claim never panics except [group_loss]
   claim @follows(old self, result)
 
@@ -102,7 +111,7 @@ fn Search.settle_pairs(edit self) -> Bool {
 }
 
 // Compares each fresh group with its neighbors, and returns whether that changed anything.
-fn Search.improve_pairs(edit self) -> Bool {
+fn Regrouping.improve_pairs(edit self) -> Bool {
   claim never panics except [group_loss]
   claim @follows(old self, result)
 
@@ -125,7 +134,7 @@ fn Search.improve_pairs(edit self) -> Bool {
 }
 
 // Returns whether any group was broken up.
-fn Search.break_up_groups(edit self) -> Bool {
+fn Regrouping.break_up_groups(edit self) -> Bool {
   claim never panics except [group_loss]
   claim @follows(old self, result)
 
@@ -142,7 +151,7 @@ fn Search.break_up_groups(edit self) -> Bool {
 
 // Finds each of a group's members a home among its neighbors, or returns none if that wouldn't
 // gain.
-fn Search.share_out(self, group: Size) -> List<Size>? {
+fn Regrouping.share_out(self, group: Size) -> List<Size>? {
   proved require has_rows(@groups, group)
   claim never panics
   claim if result is some(homes) { are_homes(homes, group, @groups) }
@@ -157,7 +166,7 @@ fn Search.share_out(self, group: Size) -> List<Size>? {
   @sides[group].share_out(hosts, @sides)
 }
 
-fn Search.exchange_rows(edit self, a: Size, b: Size) -> Bool {
+fn Regrouping.exchange_rows(edit self, a: Size, b: Size) -> Bool {
   proved require a != b and a < @groups.size and b < @groups.size
   claim never panics except [group_loss]
   claim @follows(old self, result)
@@ -171,7 +180,7 @@ fn Search.exchange_rows(edit self, a: Size, b: Size) -> Bool {
 
 // Offers each member of group `a` the best exchange with `b` that the limits allow. The top of
 // exchange.stet says why this isn't `exchange_freely`.
-fn Search.exchange_within_limits(edit self, a: Size, b: Size) -> Bool {
+fn Regrouping.exchange_within_limits(edit self, a: Size, b: Size) -> Bool {
   proved require a != b and has_rows(@groups, a) and has_rows(@groups, b)
   claim never panics except [group_loss]
   claim @follows(old self, result)
@@ -191,7 +200,7 @@ fn Search.exchange_within_limits(edit self, a: Size, b: Size) -> Bool {
 
 // Finds the next member of group `a`, from `first` on, with an exchange that's allowed and would
 // gain. Returns it and its best partner in `b`.
-fn Search.next_exchange(self, a: Size, b: Size, first: Size) -> (Size, Size)? {
+fn Regrouping.next_exchange(self, a: Size, b: Size, first: Size) -> (Size, Size)? {
   proved require a < @groups.size and b < @groups.size
   claim never panics
   claim if result is some((member, partner)) {
@@ -215,7 +224,7 @@ fn Search.next_exchange(self, a: Size, b: Size, first: Size) -> (Size, Size)? {
   none
 }
 
-fn Search.move_rows(edit self, from: Size, to: Size) -> Bool {
+fn Regrouping.move_rows(edit self, from: Size, to: Size) -> Bool {
   proved require from < @groups.size and to < @groups.size
   claim never panics except [group_loss]
   claim @follows(old self, result)
@@ -241,7 +250,7 @@ fn Search.move_rows(edit self, from: Size, to: Size) -> Bool {
   @transfer(:moves(from, homes))
 }
 
-fn Search.transfer(edit self, change: Change) -> Bool {
+fn Regrouping.transfer(edit self, change: Change) -> Bool {
   proved require change.is_for(@groups)
   claim never panics except [group_loss]
   claim @follows(old self, result)
@@ -294,10 +303,10 @@ spec fn are_links(neighbors: [List<Size>]) -> Bool {
   }
 }
 
-spec fn Search.loss(self) -> Int { total_loss(@groups, @axes) else 0 }
+spec fn Regrouping.loss(self) -> Int { total_loss(@groups, @axes) else 0 }
 
-// Whether the search has the rows that it had, in groups that are either better or the same.
-spec fn Search.follows(self, before: Search, has_improved: Bool) -> Bool {
+// Whether it has the rows that it had, in groups that are either better or the same.
+spec fn Regrouping.follows(self, before: Regrouping, has_improved: Bool) -> Bool {
   identical(@axes, before.axes)
     and identical(@rules, before.rules)
     and @groups.size >= before.groups.size

@@ -77,19 +77,19 @@ test "in a large table, no exchange, move or break-up is left between neighbors"
   axes = axes_of(people)
   groups = gather(first_rows(people.size), axes, min_size)
   pairs = neighboring_pairs(groups, axes)
-  var search = Search.of(groups, pairs, axes, without_limits(min_size))
-  expect search.finish()
+  var regrouping = Regrouping.of(groups, pairs, axes, without_limits(min_size))
+  expect regrouping.finish()
 
   for (a, b) in pairs {
-    expect search.neighbors[a].has(b) and search.neighbors[b].has(a)
+    expect regrouping.neighbors[a].has(b) and regrouping.neighbors[b].has(a)
   }
 
-  for a, ours in search.groups {
+  for a, ours in regrouping.groups {
     if ours.is_empty() { continue }
-    expect search.share_out(a) is none
-    for b in search.neighbors[a] {
-      if not search.groups[b].is_empty() {
-        check_pair(ours, search.groups[b], axes, without_limits(min_size))
+    expect regrouping.share_out(a) is none
+    for b in regrouping.neighbors[a] {
+      if not regrouping.groups[b].is_empty() {
+        check_pair(ours, regrouping.groups[b], axes, without_limits(min_size))
       }
     }
   }
@@ -114,15 +114,15 @@ test "with limits, none that keeps them is left between neighbors, and no group 
   values = values_of(rows)
   rules = Rules { min_size, sensitives, values }
   groups = divide_fully(rows, axes, rules)
-  var search = Search.of(groups, neighboring_pairs(groups, axes), axes, rules)
-  _ = search.finish()
+  var regrouping = Regrouping.of(groups, neighboring_pairs(groups, axes), axes, rules)
+  _ = regrouping.finish()
 
-  for a, ours in search.groups {
+  for a, ours in regrouping.groups {
     if ours.is_empty() { continue }
     expect is_allowed(ours, sensitives, min_size)
     if limit_count == 1 and ours.size < 12 { expect not has_division(ours, sensitives, min_size) }
-    for b in search.neighbors[a] {
-      if not search.groups[b].is_empty() { check_pair(ours, search.groups[b], axes, rules) }
+    for b in regrouping.neighbors[a] {
+      if not regrouping.groups[b].is_empty() { check_pair(ours, regrouping.groups[b], axes, rules) }
     }
   }
 }
@@ -140,7 +140,8 @@ test "a group is tried for breaking up again once its neighbors have changed" {
   axes = List.filled_by(2, _ => numbers_axis(List.filled_by(300, _ => rng.below(1000)), :average))
   min_size = each(2, 3, 5)
   groups = gather(first_rows(300), axes, min_size)
-  var search = Search.of(groups, neighboring_pairs(groups, axes), axes, without_limits(min_size))
-  _ = search.finish()
-  for at, group in search.groups { expect group.is_empty() or search.share_out(at) is none }
+  var regrouping =
+    Regrouping.of(groups, neighboring_pairs(groups, axes), axes, without_limits(min_size))
+  _ = regrouping.finish()
+  for at, group in regrouping.groups { expect group.is_empty() or regrouping.share_out(at) is none }
 }
