@@ -1,14 +1,20 @@
 # crowds
 
-A Stet package that blends a table's records into small crowds, so that no row stands out on the
-columns that you choose (k-anonymity, by microaggregation). It repeatedly groups the most remote
-row with its closest companions, improves the groups by exchanging rows, moving them and breaking
-groups up, and gives each group's rows the same values. A table where nobody stands out keeps all of
-its values, and where a few do, the others are blurred only to keep them company or to lose less in
-all. [Stand-ins](#stand-ins) such as `999` or `NA` can mark a missing value, and [limits](#limits)
-keep a crowd from giving away its members' secret.
+This Stet package is for anyone who has to share a table about people, such as patients or survey
+answers, without letting a reader pick one person out. Removing names isn't enough, since an age, a
+town and an income together often belong to just one person.
 
-Add it to your project with `stet add PATH_TO_THIS_FOLDER local/crowds`, and then:
+You choose those columns and a minimum size. The package puts similar rows into groups, and gives
+each group the same values, so that every row is in a *crowd* of at least that many which look alike
+(k-anonymity, by microaggregation). Numbers become ranges or averages, and categories become broader
+ones. It keeps as much detail as it can, and tells you how much was lost and which rows it had to
+withhold. [Stand-ins](#stand-ins) such as `999` or `NA` can mark a missing value, and
+[limits](#limits) keep a crowd from giving away its members' secret.
+
+## Blending a table
+Add the package to your project with `stet add PATH_TO_THIS_FOLDER local/crowds`. That takes about
+two minutes, and your first `stet release` takes about one, since Stet goes through the proofs. Then
+put this in src/main.stet, and run it with `stet run`:
 
 ```stet
 import local/crowds { Field, Hierarchy }
@@ -51,10 +57,7 @@ withheld: [2]
 age lost 0.10
 ```
 
-demo/main.stet does the same from CSV to CSV.
-
-Adding the package takes about two minutes, and your program's first `stet release` half that,
-since Stet goes through the package's proofs.
+demo/main.stet does the same from CSV to CSV. Run it in this folder with `stet run demo/main.stet`.
 
 ## What you get
 | `blended.` | What it is |
@@ -75,6 +78,9 @@ A column's distortion is the mean of what its released cells lose:
 Each path of a hierarchy lists a category and then its ancestors. `[child, parent]` pairs work too.
 Numbers are exact decimals, such as `-3`, `0.25` or `1.5e6`, of up to 5,000 digits.
 
+A table where nobody stands out keeps all of its values. Where a few rows do, the others are blurred
+only to keep them company, or because the table then loses less in all.
+
 **A row is withheld** if it has too few possible companions. A blank cell can only be blended with
 other blanks, and a category only with others under the same top. Above, nobody else is from France.
 To release that row, end every path with a name such as `"Anywhere"`. The released rows and the
@@ -83,6 +89,17 @@ distortions are exactly what they'd be if the withheld rows had never been in th
 **`blend` fails** with a `Problem` if `min_size` is below 1, there are no fields, a field doesn't
 name exactly one column or is repeated, a row isn't as wide as the header, or a chosen cell isn't a
 number or isn't in its hierarchy. `Hierarchy.of` fails on a blank name, a second parent or a cycle.
+
+**Take care:**
+- **A name is one category at every level of a hierarchy.** With the paths `Atlanta, Georgia, USA`
+  and `Tbilisi, Georgia`, Tbilisi is in the USA, and may be released as `USA`. Give different places
+  different names.
+- **An average can round a rare value away.** With a minimum of 200, one `1` among 999 of `0` is
+  released as `0` in every row, so the table says that it never happened. A range would show it.
+- **A low distortion can mislead.** It's a share of the column's span or variance, which an outlier
+  or an unlisted stand-in stretches. The ages 20, 24, 56 and 60 lose 0.1, but with two of `999`
+  beside them, the same ranges lose 0.003. Every distortion is also 0 if nothing is released, so
+  look at `withheld` too.
 
 ## Stand-ins
 If your table marks a missing value with `999`, `NA` or `refused`, list those for its field.
@@ -186,14 +203,16 @@ trace. Losing them skews your counts, so `withheld_for_limits` lists those that 
 released without limits.
 
 **Groups are mended** only if they need it. If the crowds that `blend` makes of the released rows
-keep the limits, you get those. Otherwise each group that's over a limit is merged with others and
-divided again, and the groups are improved as far as the limits allow. One may end up with twice the
-minimum or more, and rows that were already in a crowd may lose detail to dilute another.
+keep the limits, you get those. Otherwise any group may change, and one may end up with twice the
+minimum or more. Rows that were already in a crowd may lose detail to dilute another.
 
 **Take care:**
-- **A tight limit costs much detail.** In the large table under Speed, where a fifth have flu, the
-  distortions add up to 0.19 with no limit or a limit of 50, 0.22 with 25, 0.34 with 21 and 0.39
-  with 20. With 10 they're 0.53, and over half of the rows with flu are withheld.
+- **A sorted table can gain a false trend,** since it's the last rows that are withheld. Take twelve
+  people aged 20 to 31, in that order, of whom every other one has flu. A limit of 25 withholds
+  those with flu from 24 up, so flu seems to strike only the youngest. Shuffle your rows first.
+- **A tight limit costs much detail.** In a table of 100,000 rows and four chosen columns, where a
+  fifth have flu, the distortions add up to 0.19 with no limit or a limit of 50, 0.22 with 25, 0.34
+  with 21 and 0.39 with 20. With 10 they're 0.53, and over half of the rows with flu are withheld.
 - **A looser limit can lose more.** If the same rows are released, it usually loses about the same
   or less. But of 300 random tables, each under the 14 tightest limits that withheld nobody, 30 had
   a limit that lost a tenth more than a tighter one, and 7 a quarter more. The worst was 1.9 times.
@@ -213,63 +232,30 @@ to 100, or a limit's column is missing, is in the header twice, has another limi
 blending. A limit that can't be met is never a failure.
 
 ## What it doesn't hide
-- The other columns. Remove names and ids yourself. If a whole crowd has one illness, it shows,
-  unless you set a limit.
-- The order. If your rows are sorted by something identifying, shuffle them.
-- The ends of a range, which are real values from its group.
+- The other columns are untouched, so remove names and ids yourself. If a whole crowd has one
+  illness, it shows, unless you set a limit.
+- The rows keep their order. If they're sorted by something identifying, shuffle them.
+- The ends of a range are real values from its group.
 
 ## Speed
 Time grows with the square of the number of rows. With four chosen columns and a minimum of 5, one
-core took 0.2 s for 10,000 rows, 8 s for 100,000 and 55 s for 250,000. For 100,000 rows, a column
-with 40,000 categories in place of 500 took 65 s.
+core took 0.2 s for 10,000 rows, 8 s for 100,000 and 55 s for 250,000. If nobody stands out, there's
+no search, and 100,000 rows take about a tenth of a second. Stand-ins add next to nothing, unless
+you list hundreds.
 
-It also grows with the minimum, and with a hierarchy's depth. For 100,000 rows, a minimum of 500
-took 6 s, and one of 5,000 took 12 minutes. 4,000 rows in a hierarchy 4,000 levels deep took 17 s.
+On a table that needs a search, a limit of 50 on a value that a fifth of the rows have takes up to
+twice as long as none. Tight limits on columns that follow a chosen one, such as bands of age,
+usually take three to twelve times as long. These are the slowest tables that are known:
 
-Moves and break-ups seldom add much to the time of gathering and exchanges. The exception is one
-smooth column of numbers with a large minimum and many rows left over. With a minimum of 5,000,
-100,000 random numbers took 0.15 s to average, but 104,999 took 0.6 s. As many evenly spaced
-ones took 1.3 s as ranges.
-
-If the search blurs rows that were already in crowds, it's run again around those crowds. That
-usually adds a fifth to a half to the time, and at worst about doubles it.
-
-These times are for a limit of 50 on flu, which a fifth of the rows have:
-
-| Rows | Chosen columns | Minimum | Who has flu | No limit | The limit |
-|-|-|-|-|-|-|
-| 100,000 | Four | 5 | Anyone | 8 s | 10 s |
-| 100,000 | Four | 5 | The top fifth of one column | 8 s | 11 s |
-| 250,000 | Four | 5 | The same | 55 s | 55 s |
-| 100,000 | Four | 500 | The same | 6 s | 7 s |
-| 100,000 | One | 5 | The same | 7 s | 14 s |
-| 100,000 | Age and sex | 5 | Anyone | 0.07 s | 0.08 s |
-| 100,000 | Age and sex | 5 | The oldest fifth | 0.07 s | 0.3 s |
-| 100,000 | Age | 2 | The oldest fifth | 0.05 s | 0.3 s |
-| 100,000 | One of five scores | 5 | Most of the top score | 0.05 s | 0.2 s |
-| 100,000 | Four | 1 | Anyone | 0.2 s | 28 s |
-
-In the last five, nobody stands out, so there's no search until a limit calls for one. A limit that
-isn't a simple share, such as 33 or 49, is mended in up to five ways, and the best is kept. That
-took 0.3 s for the ages above, and 12 s for 100,000 rows of two columns with a minimum of 3.
-
-Tight limits on columns that follow a chosen one are the slowest. Here the chosen columns are an age
-and an averaged income, a band is a noisy fifth of the age, and a code has 100 or 200 values:
-
-| Rows | Age as | Minimum | Limits | No limits | With them |
-|-|-|-|-|-|-|
-| 100,000 | An average | 100 | 25 on one band | 0.5 s | 2.5 s |
-| 100,000 | A range | 100 | 30 on two bands | 0.6 s | 2.6 s |
-| 100,000 | A range | 5 | 25 on two bands, and 2 on a code | 3.3 s | 11 s |
-| 20,000 | A range | 5 | The same | 0.17 s | 2.1 s |
-| 100,000 | A range | 100 | 25 on two bands, and 4 on a skewed code | 0.4 s | 6 s |
-| 100,000 | An average | 100 | 30 on two bands | 0.6 s | 10 s |
-
-So several tight limits can still take more than twelve times as long as none, where the search
-without them is quick. The worst that was seen is 10,000 rows with six chosen columns and three
-limits with no room to spare, which took 4 s in place of 0.1 s.
-
-For 100,000 rows, matching three stand-ins in each of four columns took 0.05 s, and a thousand 1 s.
+| The table | Rows | It took |
+|-|-|-|
+| A minimum of 5,000, with four chosen columns | 100,000 | 12 minutes |
+| A column with 40,000 categories | 100,000 | 65 s |
+| A hierarchy 4,000 levels deep | 4,000 | 17 s |
+| A minimum of 1 and a limit, which calls for a search | 100,000 | 28 s, or 0.2 s with no limit |
+| A limit that isn't a simple share, such as 33 or 49 | 100,000 | 12 s, with two chosen columns |
+| Two tight limits on bands, and a minimum of 100 | 100,000 | 10 s, or 0.6 s with none |
+| Six chosen columns, and three limits with no room to spare | 10,000 | 4 s, or 0.1 s with none |
 
 ## What's proved
 **For every call** of the three `blend` functions, from the text that goes in to the text that comes
@@ -324,33 +310,27 @@ about four billion cells. They're tested on numbers from `1e-5000` to `9e5000`. 
 cover running out of memory or stack, or a panic inside Stet's own libraries, such as `big`.
 
 ## What's only tested
-- The distortions that are reported, which tests/promises.tests works out again from the text.
-- That withheld rows leave no trace, and that a table where nobody stands out comes back with its
-  values and with distortions of 0. tests/promises.tests draws tables for both.
-- With limits: that withheld rows leave no trace, that the answer is `blend`'s if its crowds keep
-  the limits, and that under one limit no group whose rows differ could be divided.
-  tests/limit_promises.tests draws tables for those, and for the whole rule on withholding.
-- With stand-ins: that they have no part in a column's span, variance, different values or decimal
-  places, that withheld rows leave no trace, and that changing one to an unused one changes nothing
-  else. tests/stand_in_promises.tests draws tables for those. The last doesn't hold where there are
-  limits and a blend reads like a stand-in, as rule 13 of NOTES.md says.
-- That the most remote row and its closest companions are the ones gathered, by all the chosen
-  columns. tests/search.tests compares that with a plain model.
-- Which groups are neighbors, and that no useful exchange or move is left between them. The search
-  is a heuristic, so the groups may not be the best possible.
-- That a few rows which stand out blur few others. tests/crowded.tests draws tables of one column,
-  and for towns under one top it expects the fewest possible.
-- That a looser limit loses about the same or less. tests/looser.tests draws tables, and allows 15%.
-- That each move in a batch gains, and that no table without limits loses more than by exchanges
-  alone.
-- That the exchanges and moves which are ruled out unseen, to save time, couldn't have helped.
-- That a large minimum or a limit doesn't stall the search, which tests/speed.tests tries on 6,000
-  to 250,000 rows. test/bands.sh checks the time and the loss of limits on columns that follow a
-  chosen one, and slow/bands.sh, which is run by hand, holds them to twelve times as long as none.
-- Which problem an invalid table or limit gets, and that its message doesn't hold a cell's
-  contents.
-- That numbers are released in their shortest spelling.
-- That another program can import the package, and be built and released. test/importer.sh builds
-  the examples above and a program that uses every public name. test/claims.sh looks for the kind of
-  claim that passes here and fails in an importer's release. slow/release.sh, which is run by hand,
-  adds the package to those programs and releases them.
+These are tested on examples and on drawn tables, mostly against slow, plain models:
+- The distortions that are reported are those of the released table, and numbers are released in
+  their shortest spelling.
+- Withheld rows leave no trace, and a table where nobody stands out comes back with its values and
+  with distortions of 0.
+- With limits, the answer is `blend`'s if its crowds keep them. Under one limit, no group whose rows
+  differ could be divided, and a looser limit loses at most 15% more on the tables that are tried.
+- Stand-ins have no part in a column's scale or decimal places. Changing one to an unused one
+  changes nothing else, unless there are limits and a blend reads like a stand-in.
+- The search gathers the most remote row with its closest companions, leaves no useful exchange or
+  move between neighboring groups, and blurs few others for a few rows that stand out. It's a
+  heuristic, so the groups may not be the best possible.
+- A large minimum or a limit doesn't stall the search, on tables of up to 250,000 rows.
+- An invalid table or limit gets the right problem, and its message doesn't hold a cell's contents.
+- The examples above print what's shown, in programs of their own that import the package.
+
+## Working on the package
+crowds.stet has the public functions and their claims. Read core/search.stet next, which says how
+the groups are found. NOTES.md has the rules that a change has to keep.
+
+A change has to pass `stet prove --thorough` and `stet test --thorough --scripts`. Two more checks
+are run by hand. After changing a claim or a proof, run `sh slow/release.sh`, since a proof can pass
+here and fail in an importer's release. After changing how limits are met, run `sh slow/bands.sh`,
+which times them.

@@ -14,7 +14,7 @@ const paths: List<List<Text>> = [
   ["lyon", "france"],
 ]
 
-// No real values blend into any of these, since NOTES.md has an exception for that.
+// No real values blend into any of these, since rule 12 of NOTES.md has an exception for that.
 const lists: List<List<Text>> = [
   ["999", "", " NA", "999.0"],
   ["refused", "-1.000", "NA "],
