@@ -1,7 +1,7 @@
 // Decides which rows can be released at all.
 
 import ./column { Column }
-import ./groups { are_disjoint, is_grouped, keep_within, times_grouped }
+import ./groups { are_disjoint, is_grouped, times_grouped }
 
 // A row's family in each chosen column. Rows can share a group only if they have the same kinship.
 pub type Kinship = List<Int>
@@ -81,9 +81,4 @@ pub spec fn are_families(groups: [List<Size>], columns: [Column]) -> Bool {
   every group in groups {
     every column in columns { column.is_one_family(group) }
   }
-}
-
-pub proof fn parts_are_families(groups: [List<Size>], cohorts: [List<Size>], columns: [Column]) {
-  require are_families(cohorts, columns), keep_within(groups, cohorts)
-  claim are_families(groups, columns)
 }

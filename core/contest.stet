@@ -27,6 +27,7 @@ pub fn best_of_roundings(groups: [List<Size>], axes: [Axis], rules: Rules) -> Li
   var rounded = simplest_kept(rules, rows, :simplest)
   var best = merge_and_divide(groups, axes, rules, rounded)
   for fineness in Fineness.all[1..] {
+    // Whichever rounding is winning, its groups keep the real limits.
     invariant have_same_rows(best, groups) and every group in best { rules.are_kept_by(group) }
     invariant rounded.size == rules.sensitives.size
 
@@ -121,6 +122,7 @@ fn divide_under(
 
   // What keeps the rounded limits keeps the real ones.
   prove every part in parts { are_kept(rules.sensitives, part) } by {
+    // Each rounded share is within its limit.
     rounded_limits_suffice(rounded, rules.sensitives, part)
   }
 

@@ -32,6 +32,8 @@ pub fn divide_fully(
     decreases waiting.sum(part => 2 * part.size - 1)
 
     invariant every part in waiting { can_divide(part, axes, rules) }
+
+    // A finished part keeps the rules, and a row is always in exactly one part.
     invariant every part in parts { rules.are_kept_by(part) }
     invariant every row: Size {
       times_grouped(row, waiting) + times_grouped(row, parts) == group.count_of(row)
@@ -259,6 +261,8 @@ fn cut(order: [Size], size: Size, take quotas: List<Quota>) -> (List<Size>, List
   var near = List<Size>(), far = List<Size>()
   for at, row in order {
     invariant are_parts(near, far, order[..at])
+
+    // Admitting a row doesn't change which limit a quota is for.
     invariant every quota in quotas { quota.sensitive.has_rows(order) }
 
     if near.size < size and quotas.all(quota => quota.admits(row)) {

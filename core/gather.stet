@@ -23,6 +23,7 @@ pub fn gather(rows: [Size], axes: [Axis], min_size: Int) -> List<List<Size>> {
     // Going backward, a removal never moves a row that's still to be removed.
     positions = pool.closest(pool.most_remote(), min_size)
     for at, position in reverse positions {
+      // The next position is still in the pool.
       invariant at == 0 or positions[at - 1] < pool.rows.size
 
       // A row is always in exactly one place.

@@ -38,6 +38,8 @@ pub fn mend(groups: [List<Size>], axes: [Axis], rules: Rules) -> List<List<Size>
   joined = join_equals(parts, rules)
   proof parts_can_mix(joined, groups, axes)
   var mended = divide_all(joined, axes, rules)
+
+  // The parts are still of one cohort, so any two can be neighbors.
   proof parts_can_mix(mended, groups, axes)
   regroup(edit mended, neighboring_pairs(mended, axes), axes, rules)
   mended
@@ -58,6 +60,7 @@ fn join_equals(groups: [List<Size>], rules: Rules) -> List<List<Size>> {
 
   var joined = List<List<Size>>(), places = Map<Values, Size>()
   for at, group in groups {
+    // Joining loses no row, and adds none.
     invariant have_same_rows(joined, groups[..at])
 
     // Two groups that keep the limits also keep them together.

@@ -117,6 +117,8 @@ fn fill_small_groups(edit groups: List<List<Size>>, axes: [Axis], min_size: Size
   centers = Pool.of_centers(groups, axes)
   for at in 0..groups.size {
     invariant have_same_rows(groups, old groups) and groups.size == old groups.size
+
+    // Filling one group never makes an earlier one too small.
     invariant every done in 0..at { not is_small(groups[done], min_size) }
 
     if not is_small(groups[at], min_size) { continue }

@@ -16,7 +16,7 @@ part proofs/search
 
 import ./alike { Values, are_alike, are_all_in_crowds, existing_crowds, row_values }
 import ./axis { Axis, can_mix }
-import ./cohorts { are_families, parts_are_families }
+import ./cohorts { are_families }
 import ./column { Column }
 import ./gather { gather }
 import ./groups {

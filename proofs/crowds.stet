@@ -2,7 +2,7 @@
 
 part of crowds
 
-import ../core/cohorts { Kinship, are_families, are_kinships, have_one_kinship, parts_are_families }
+import ../core/cohorts { Kinship, are_families, are_kinships, have_one_kinship }
 import ../core/column { Column, a_family_can_blend, a_shared_cell_covers }
 import ../core/field { holds_table }
 import ../core/groups { keep_within }
@@ -150,8 +150,6 @@ proof fn survivors_are_families(
   }
 
   prove are_families(viable, chosen) and keep_within(cohorts, viable)
-
-  parts_are_families(cohorts, viable, chosen)
 }
 
 proof fn crowds_keep_the_callers_limits(

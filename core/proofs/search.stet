@@ -6,6 +6,11 @@ import ../groups { joining_keeps_seats }
 import ../rules { can_mend }
 import ../sensitive { all_keep_together, order_keeps_limits }
 
+proof fn parts_are_families(groups: [List<Size>], cohorts: [List<Size>], columns: [Column]) {
+  require are_families(cohorts, columns), keep_within(groups, cohorts)
+  claim are_families(groups, columns)
+}
+
 proof fn families_can_mix(groups: [List<Size>], columns: [Column], axes: [Axis]) {
   require are_families(groups, columns), axes.size == columns.size
   require every at, column in columns { axes[at].measures(column) }
