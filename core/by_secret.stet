@@ -32,7 +32,7 @@ pub inline fn BySecret.get(self, secret: Size) -> T {
   if secret < @list_end { @initial } else { @others.get(secret) else @initial }
 }
 
-// Returns a secret's number, to be changed in place.
+// Returns a secret's number, to be changed in place. That saves a second lookup in the hot loops.
 pub inline fn BySecret.entry(edit self, secret: Size) -> edit T {
   if secret < @listed.size { return @listed[secret] }
   if secret < @list_end {
@@ -43,6 +43,14 @@ pub inline fn BySecret.entry(edit self, secret: Size) -> edit T {
   // Making room for a secret from each of the first rows saves growing the Map several times.
   if @others.is_empty() { @others.reserve(@list_end / listed_per_row) }
   @others.get_or_insert(secret, @initial)
+}
+
+pub inline fn BySecret.put(edit self, secret: Size, value: T) {
+  claim every other: Size {
+    identical(@get(other), if other == secret { value } else { (old self).get(other) })
+  }
+
+  @entry(secret) = value
 }
 
 // Whether some secret's number passes a test, which the initial number has to fail.

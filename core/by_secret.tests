@@ -4,8 +4,7 @@ test "each secret has the last number that it was given, however great the secre
   var found = BySecret<Int>.new(7, each(0, 3, 100)), plain = Map<Size, Int>()
   for (drawn, value) in changes {
     secret = Int(drawn) % (2 * most_listed)
-    edit entry = found.entry(secret)
-    entry = value
+    found.put(secret, value)
     plain[secret] = value
   }
 

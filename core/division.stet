@@ -359,7 +359,7 @@ fn Quota.admit(edit self, row: Size) {
 
   secret = @sensitive.secrets[row]
   if not (secret is some(held) and @is_owed(held)) { @free -= 1 }
-  if secret is some(held) { @taken.entry(held) += 1 }
+  if secret is some(held) { @taken.put(held, @taken.get(held) + 1) }
 }
 
 fn Quota.is_owed(self, secret: Secret) -> Bool {
