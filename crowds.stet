@@ -272,8 +272,7 @@ pub fn blend_with_stand_ins(
 
 // Returns those of these rows that are in any of the cohorts.
 fn rows_in_cohorts(rows: [Size], cohorts: [List<Size>]) -> List<Size> {
-  proved require is_rising(rows)
-  claim is_rising(result)
+  claim if is_rising(rows) { is_rising(result) }
   claim every row: Size {
     result.has(row) == (rows.has(row) and is_grouped(row, cohorts))
   }

@@ -236,10 +236,9 @@ proof fn a_crowd_is_counted(
 }
 
 proof fn some_of_rising_rows_rise(rows: [Size], wanted: Set<Size>) {
-  require is_rising(rows)
-  claim is_rising(rows.filter(row => wanted.has(row)))
+  claim if is_rising(rows) { is_rising(rows.filter(row => wanted.has(row))) }
 
-  if rows.last() is some(last) {
+  if is_rising(rows) and rows.last() is some(last) {
     spec earlier = rows[..rows.size - 1]
     some_of_rising_rows_rise(earlier, wanted)
     prove every at in 0..earlier.size { rows[at] < last }
