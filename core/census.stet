@@ -1,6 +1,5 @@
 // A group that's growing, with the counts of its secrets kept up to date.
 
-import hint
 import ./sensitive { Counts, Secret, Sensitive, are_kept, are_known }
 
 // A secret that too many rows have, and the index of its limit.
@@ -102,8 +101,6 @@ pub fn Census.excess(self) -> Excess? {
 pub fn Census.dilutes(self, excess: Excess) -> Bool {
   proved require excess.sensitive_index < @sensitives.size
 
-  // If this is inlined, the loop that looks for the nearest help is no longer vectorized.
-  hint.no_inline()
   @counts[excess.sensitive_index].get(excess.secret)
     <= @sensitives[excess.sensitive_index].cap(@rows.size)
 }

@@ -66,7 +66,7 @@ fn Merger.of(groups: [List<Size>], sensitives: [Sensitive]) -> Merger {
 
 // Finds the nearest other group that keeps the limit which this one is over. There's always one,
 // since the cohort keeps it.
-fn Merger.nearest_help(self, group: Size, excess: Excess, distances: [F64]) -> Size {
+simd fn Merger.nearest_help(self, group: Size, excess: Excess, distances: [F64]) -> Size {
   proved require @is_valid()
     and distances.size == @homes.size
     and excess.sensitive_index < @sensitives.size
@@ -75,13 +75,29 @@ fn Merger.nearest_help(self, group: Size, excess: Excess, distances: [F64]) -> S
   claim result != group and @homes.has(result)
 
   var nearest = @homes.first_where(home => home != group) else never, least = F64.infinity()
-  for at, home in @homes {
-    if distances[at] < least and home != group and @groups[home].dilutes(excess) {
-      (nearest, least) = (home, distances[at])
-    }
+  var start = 0
+  while next_nearer(distances, start, least) is some(at) {
+    decreases distances.size - start
+
+    home = @homes[at]
+    if home != group and @groups[home].dilutes(excess) { (nearest, least) = (home, distances[at]) }
+    start = at + 1
   }
 
   nearest
+}
+
+// Finds the next distance that's less than `least`. Few are, and this scan is most of what merging
+// takes, so it has a loop of its own that can be vectorized.
+inline fn next_nearer(distances: [F64], start: Size, least: F64) -> Size? {
+  claim never panics
+  claim if result is some(at) { start <= at < distances.size }
+
+  for at in start..distances.size {
+    if distances[at] < least { return at }
+  }
+
+  none
 }
 
 fn Merger.merge(edit self, into: Size, from: Size) {
