@@ -101,6 +101,7 @@ pub fn Census.excess(self) -> Excess? {
 pub fn Census.dilutes(self, excess: Excess) -> Bool {
   proved require excess.sensitive_index < @sensitives.size
 
-  @counts[excess.sensitive_index].get(excess.secret)
-    <= @sensitives[excess.sensitive_index].cap(@rows.size)
+  // Merging asks this of many groups, and `cap` would take a division.
+  (sensitive, counts) = (@sensitives[excess.sensitive_index], @counts[excess.sensitive_index])
+  sensitive.per * counts.get(excess.secret) <= sensitive.most * @rows.size
 }
