@@ -116,6 +116,7 @@ fn fill_small_groups(edit groups: List<List<Size>>, axes: [Axis], min_size: Size
 
   centers = Pool.of_centers(groups, axes)
   for at in 0..groups.size {
+    // Filling only hands rows from one group to another.
     invariant have_same_rows(groups, old groups) and groups.size == old groups.size
 
     // Filling one group never makes an earlier one too small.
